@@ -1,0 +1,101 @@
+// The water cycle: from the deck to the lake, down the rivers to the sea, and back to the deck.
+import random { Rng }
+import ./cards { Card, pack_size }
+import ./gates { Plan }
+import ./valley { Place, downstream, first_reach }
+
+// There are no piles to keep in step. Each card has one place, so none can be lost or doubled.
+pub type Water { places: [Place; pack_size] }
+
+pub fn Water.new() -> Water { Water { places: [Place.deck; pack_size] } }
+
+pub fn Water.place_of(self, card: Card) -> Place { @places[card.id] }
+
+// The cards are in order of rank.
+pub fn Water.cards_in(self, place: Place) -> List<Card> {
+  claim every card: Card { result.has(card) == (@place_of(card) == place) }
+  claim result.size == @count_in(place)
+
+  var found = List<Card>()
+  for id, other in @places {
+    invariant every card: Card {
+      found.has(card) == (card.id < id and @place_of(card) == place)
+    }
+
+    invariant found.size == @places[..id].count(earlier => earlier == place)
+
+    if other == place { found.push(Card { id }) }
+  }
+
+  found
+}
+
+pub fn Water.count_in(self, place: Place) -> Int { @places.count(other => other == place) }
+
+pub fn Water.count_in_rivers(self) -> Int { @places.count(place => place is :river(_)) }
+
+pub proof fn the_four_counts_add_up(water: Water) {
+  claim water.count_in(:deck)
+      + water.count_in(:lake)
+      + water.count_in_rivers()
+      + water.count_in(:sea)
+    == pack_size
+}
+
+// Where a card goes when the gates open.
+pub fn next_place(place: Place, card: Card, plan: Plan) -> Place {
+  if place == :lake and plan.gate_of(card) is some(gate) {
+    :river(first_reach(gate))
+  } else {
+    downstream(place)
+  }
+}
+
+// Releases the planned cards, and moves everything that's in a river down one reach.
+pub fn Water.flow(edit self, plan: Plan) {
+  claim every card: Card {
+    @place_of(card) == next_place(old @place_of(card), card, plan)
+  }
+
+  for id in 0..pack_size { @places[id] = next_place(@places[id], Card { id }, plan) }
+}
+
+// Deals cards from the deck into the lake. When the deck runs out, the sea evaporates to refill it.
+pub fn Water.rain(edit self, count: Size, edit rng: Rng) {
+  claim @count_in(:lake)
+    == old @count_in(:lake) + min(count, old @count_in(:deck) + old @count_in(:sea))
+  claim every card: Card { is_rain_step(old @place_of(card), @place_of(card)) }
+
+  for dealt in 0..count {
+    invariant @count_in(:lake) == old @count_in(:lake) + dealt
+    invariant @count_in(:deck) + @count_in(:sea) == old (@count_in(:deck) + @count_in(:sea)) - dealt
+    invariant every card: Card { is_rain_step(old @place_of(card), @place_of(card)) }
+
+    if @count_in(:deck) == 0 { @evaporate() }
+    deck = @cards_in(:deck)
+    if deck.is_empty() { return }
+    card = deck[rng.below(deck.size)]
+    prove deck.has(card)
+    @places[card.id] = :lake
+  }
+}
+
+// Rain touches nothing that's in the lake or in a river.
+pub spec fn is_rain_step(before: Place, after: Place) -> Bool {
+  after == before or (before is :deck | :sea and after is :deck | :lake)
+}
+
+fn Water.evaporate(edit self) {
+  claim @count_in(:deck) == old @count_in(:deck) + old @count_in(:sea) and @count_in(:sea) == 0
+  claim @count_in(:lake) == old @count_in(:lake)
+  claim every card: Card { is_rain_step(old @place_of(card), @place_of(card)) }
+
+  for id in 0..pack_size {
+    invariant @count_in(:deck) + @count_in(:sea) == old (@count_in(:deck) + @count_in(:sea))
+    invariant @count_in(:lake) == old @count_in(:lake)
+    invariant every card: Card { is_rain_step(old @place_of(card), @place_of(card)) }
+    invariant every earlier in 0..id { @places[earlier] != :sea }
+
+    if @places[id] == :sea { @places[id] = :deck }
+  }
+}
