@@ -1,0 +1,102 @@
+// One year at the dam, a week at a time.
+import random { Rng }
+import ./cards { Card }
+import ./gates { Gate, Plan }
+import ./outcome { Outcome }
+import ./water { Water, is_rain_step, next_place }
+import ./weather { Climate, Season, Sky, Week }
+
+pub const lake_capacity = 12
+pub const full_hearts = 3
+
+pub type Status = playing | running_off | survived | overflowed | dismissed
+
+pub type Refusal = year_is_over | gates_are_shut | not_in_lake | wrong_combination
+
+pub type Game {
+  pub readonly climate: Climate,
+  pub readonly water: Water,
+  pub readonly past: List<Outcome> = [],
+  // These two are private because they hold the rain and the cards that are still to come.
+  weeks: List<Week>,
+  rng: Rng,
+}
+
+// The same climate and seed always give the same year.
+pub fn Game.new(climate: Climate, seed: Int) -> Game {
+  var rng = random.new(seed), water = Water()
+  weeks = weather.draw_year(climate, edit rng)
+  water.rain(weeks[0].rain, edit rng)
+  Game { climate, water, weeks, rng }
+}
+
+// Weeks are counted from 0.
+pub fn Game.week(self) -> Int { @past.size }
+
+pub fn Game.week_count(self) -> Int { @weeks.size }
+
+pub fn Game.season_in(self, week: Int) -> Season { @weeks.get(week)?.season else :runoff }
+
+pub fn Game.sky_in(self, week: Int) -> Sky { @weeks.get(week)?.sky else :sun }
+
+// This is none for a week whose rain hasn't fallen.
+pub fn Game.rain_in(self, week: Int) -> Size? {
+  if week > @week() or (week == @week() and @hearts() == 0) { return none }
+  @weeks.get(week)?.rain else 0
+}
+
+pub fn Game.lake(self) -> List<Card> { @water.cards_in(:lake) }
+
+pub fn Game.hearts(self) -> Int { max(0, full_hearts - @past.sum(outcome => outcome.harm())) }
+
+pub fn Game.power(self) -> Int { @past.sum(outcome => outcome.power()) }
+
+pub fn Game.status(self) -> Status {
+  claim (result == :overflowed) == (@water.count_in(:lake) > lake_capacity)
+
+  if @water.count_in(:lake) > lake_capacity { return :overflowed }
+  if @hearts() == 0 { return :dismissed }
+  if @week() < @week_count() { return :playing }
+  if @water.count_in_rivers() > 0 { :running_off } else { :survived }
+}
+
+pub fn Game.is_over(self) -> Bool { @status() is :survived | :overflowed | :dismissed }
+
+// One star is for surviving, one for harming no town, and one for reaching the goal for power.
+pub fn Game.stars(self) -> Int {
+  if @status() != :survived { return 0 }
+  1 + Int(@hearts() == full_hearts) + Int(@power() >= @climate.power_goal)
+}
+
+pub fn Game.refusal(self, plan: Plan) -> Refusal? {
+  if @is_over() { return :year_is_over }
+  if @status() == :running_off and plan.gates.size > 0 { return :gates_are_shut }
+  if plan.gates.any((card, _) => @water.place_of(card) != :lake) { return :not_in_lake }
+  if not plan.fits_gates() { return :wrong_combination }
+  none
+}
+
+// Opens the gates, lets the rivers flow, and then deals the next week's rain.
+pub fn Game.end_week(edit self, plan: Plan) {
+  claim fails == (old @refusal(plan) is not none)
+  claim if fails { identical(self, old self) }
+  claim if succeeds {
+    every card: Card {
+      is_rain_step(next_place(old @water.place_of(card), card, plan), @water.place_of(card))
+    }
+  }
+
+  // The only way out of the lake is through a gate that accepts the combination.
+  claim every card: Card {
+    if old @water.place_of(card) == :lake and @water.place_of(card) != :lake {
+      any gate: Gate {
+        plan.cards_at(gate).has(card) and gate.accepts(plan.cards_at(gate))
+      }
+    }
+  }
+
+  if @refusal(plan) is some(reason) { fail reason }
+  @water.flow(plan)
+  @past.push(Outcome { season: @season_in(@week()), water: @water })
+  if @rain_in(@week()) is some(rain) { @water.rain(rain, edit @rng) }
+}

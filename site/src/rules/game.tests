@@ -1,0 +1,60 @@
+import ./notation { plan }
+import ./water { lake_of }
+
+const sunny = Week { season: :wet, sky: :sun, rain: 0 }
+const parched = Week { season: :dry, sky: :sun, rain: 0 }
+const stormy = Week { season: :wet, sky: :storm, rain: 7 }
+
+pub fn game_with(lake: Str, weeks: List<Week> = List.filled(10, sunny)) -> Game {
+  Game { climate: :gentle, water: lake_of(lake), weeks, rng: random.new(1) }
+}
+
+test "a full lake holds, and one more card overflows it" {
+  var held = game_with("As 2s 3s 4s 5s", weeks: [sunny, stormy])
+  held.end_week(plan())
+  expect held.lake().size == 12 and held.status() == :playing
+
+  var burst = game_with("As 2s 3s 4s 5s 6s", weeks: [sunny, stormy])
+  burst.end_week(plan())
+  expect burst.lake().size == 13 and burst.status() == :overflowed and burst.stars() == 0
+  expect burst.end_week(plan()) fails Refusal.year_is_over
+}
+
+test "the gates open before the rain falls" {
+  var game = game_with("As 2s 3s 4s 5s 6s 7s", weeks: [sunny, stormy])
+  expect game.rain_in(1) is none
+  game.end_week(plan(suit: "As 7s"))
+  expect game.lake().size == 12 and game.status() == :playing and game.rain_in(1) == 7
+}
+
+test "a release needs cards from the lake, in a combination that the gate accepts" {
+  var game = game_with("7s 7h 2c")
+  expect game.end_week(plan(pairs: "7s 7d")) fails Refusal.not_in_lake
+  expect game.end_week(plan(suit: "7s 2c")) fails Refusal.wrong_combination
+  game.end_week(plan(pairs: "7s 7h"))
+  expect game.end_week(plan(pairs: "7s 7h")) fails Refusal.not_in_lake
+}
+
+test "three thirsty weeks cost the keeper the job, and no more rain falls" {
+  var game = game_with("7s", weeks: [parched, parched, parched, stormy])
+  for hearts in [2, 1, 0] {
+    game.end_week(plan())
+    expect game.hearts() == hearts
+  }
+
+  expect game.status() == :dismissed and game.lake().size == 1 and game.rain_in(3) is none
+}
+
+test "water that's released in the last week still turns mills and floods towns" {
+  var game = game_with("2s 3h 4c 5d 6s Ks Kh", weeks: [sunny])
+  game.end_week(plan(runs: "2s 3h 4c 5d 6s"))
+  expect game.status() == :running_off
+  expect game.end_week(plan(pairs: "Ks Kh")) fails Refusal.gates_are_shut
+  while not game.is_over() { game.end_week(plan()) }
+  expect (game.status(), game.hearts(), game.power(), game.stars()) == (:survived, 2, 40, 1)
+}
+
+test "a seed decides the year" (climate: Climate, seed: u32) {
+  expect Game(climate, seed).lake() == Game(climate, seed).lake()
+  expect Game(climate, seed).lake().size == Game(climate, seed).rain_in(0)
+}

@@ -1,0 +1,30 @@
+// What one week's water does to the towns and the mills. The preview and the real week both use
+// this.
+import ./valley { Mill, Town }
+import ./water { Water }
+import ./weather { Season }
+
+// `water` is as it stands after the week's flow, so whatever is in a reach has just arrived there.
+pub data Outcome { season: Season, water: Water }
+
+pub fn Outcome.arriving(self, town: Town) -> Int { @water.count_in(:river(town.reach)) }
+
+pub fn Outcome.floods(self, town: Town) -> Bool { @arriving(town) > town.limit }
+
+pub fn Outcome.need(self, town: Town) -> Int {
+  if @season == :dry { town.need } else { 0 }
+}
+
+pub fn Outcome.parches(self, town: Town) -> Bool { @arriving(town) < @need(town) }
+
+// How many hearts the week costs.
+pub fn Outcome.harm(self) -> Int {
+  Town.all.count(town => @floods(town)) + Town.all.count(town => @parches(town))
+}
+
+// A mill earns the ranks of the cards that arrive at it.
+pub fn Outcome.power_at(self, mill: Mill) -> Int {
+  @water.cards_in(:river(mill.reach)).sum(card => card.rank()) * @season.mill_rate
+}
+
+pub fn Outcome.power(self) -> Int { Mill.all.sum(mill => @power_at(mill)) }
