@@ -3,6 +3,7 @@ import random { Rng }
 import ./cards { Card }
 import ./gates { Gate, Plan }
 import ./outcome { Outcome }
+import ./valley { Town }
 import ./water { Water, is_rain_step, next_place }
 import ./weather { Climate, Season, Sky, Week }
 
@@ -80,9 +81,13 @@ pub fn Game.refusal(self, plan: Plan) -> Refusal? {
 pub fn Game.end_week(edit self, plan: Plan) {
   claim fails == (old @refusal(plan) is not none)
   claim if fails { identical(self, old self) }
+  claim if succeeds { @follows(old self, plan) }
+
+  // A town floods exactly when the cards arriving together exceed its limit.
   claim if succeeds {
-    every card: Card {
-      is_rain_step(next_place(old @water.place_of(card), card, plan), @water.place_of(card))
+    every town: Town {
+      @past[old @week()].floods(town)
+        == ((old @water).count_bound_for(:river(town.reach), plan) > town.limit)
     }
   }
 
@@ -99,4 +104,17 @@ pub fn Game.end_week(edit self, plan: Plan) {
   @water.flow(plan)
   @past.push(Outcome { season: @season_in(@week()), water: @water })
   if @rain_in(@week()) is some(rain) { @water.rain(rain, edit @rng) }
+}
+
+// One week has passed, in which each card made its move, and then rain fell.
+pub spec fn Game.follows(self, before: Game, plan: Plan) -> Bool {
+  @weeks == before.weeks
+    and @week() == before.week() + 1
+    and @past[..before.week()] == before.past
+    and @past[before.week()].season == before.season_in(before.week())
+    and every card: Card {
+      moved = next_place(before.water.place_of(card), card, plan)
+      @past[before.week()].water.place_of(card) == moved
+        and is_rain_step(moved, @water.place_of(card))
+    }
 }

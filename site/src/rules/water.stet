@@ -57,7 +57,13 @@ pub fn Water.flow(edit self, plan: Plan) {
     @place_of(card) == next_place(old @place_of(card), card, plan)
   }
 
+  claim every place: Place { @count_in(place) == (old self).count_bound_for(place, plan) }
+
   for id in 0..pack_size { @places[id] = next_place(@places[id], Card { id }, plan) }
+}
+
+pub spec fn Water.count_bound_for(self, place: Place, plan: Plan) -> Int {
+  range_list(0, pack_size).count(id => next_place(@places[id], Card { id }, plan) == place)
 }
 
 // Deals cards from the deck into the lake. When the deck runs out, the sea evaporates to refill it.
