@@ -18,9 +18,9 @@ pub table Season | label: Str   | mill_rate: Int {
 }
 
 pub table Climate | label: Str | power_goal: Int {
-  gentle          | "Gentle"   | 250
-  stormy          | "Stormy"   | 350
-  monsoon         | "Monsoon"  | 450
+  gentle          | "Gentle"   | 340
+  stormy          | "Stormy"   | 470
+  monsoon         | "Monsoon"  | 550
 }
 
 pub data Week { season: Season, sky: Sky, rain: Size } where sky.least <= rain <= sky.most

@@ -1,0 +1,122 @@
+// Suggests a release by rules of thumb. It goes only by what the player can see.
+import ./cards { Card }
+import ./game { Game, lake_capacity }
+import ./gates { Gate, Plan }
+import ./outcome { Outcome }
+import ./preview { preview }
+import ./valley { Town }
+
+// Any more than this at one gate would flood a town.
+const largest_release = 5
+
+// What things are worth, measured in power.
+const overflow_cost = 6000
+const heart_cost = 1000
+const crowding_cost = 60
+const saved_combination_worth = 150
+const saved_card_worth = 20
+
+pub fn advise(game: Game) -> Plan {
+  claim if game.status() == :playing { game.refusal(result) is none }
+
+  var best = Plan {}, best_worth = worth(game, best)
+  for plan in candidates(game.lake()) {
+    invariant if game.status() == :playing { game.refusal(best) is none }
+
+    plan_worth = worth(game, plan)
+    if plan_worth > best_worth and game.refusal(plan) is none {
+      best = plan
+      best_worth = plan_worth
+    }
+  }
+
+  best
+}
+
+// Every way to load the gates from the lake.
+fn candidates(lake: [Card]) -> List<Plan> {
+  handfuls = small_subsets(lake)
+  var plans: List<Plan> = [Plan {}]
+  for gate in Gate.all {
+    earlier = copy plans
+    for cards in handfuls.filter(cards => gate.accepts(cards)) {
+      for plan in earlier.filter(plan => cards.all(card => plan.gate_of(card) is none)) {
+        var larger = plan
+        larger.load(gate, cards)
+        plans.push(larger)
+      }
+    }
+  }
+
+  plans
+}
+
+fn small_subsets(cards: [Card]) -> List<List<Card>> {
+  var subsets: List<List<Card>> = [[]]
+  for card in cards {
+    larger = subsets.filter(some_cards => some_cards.size < largest_release).map(it => it + [card])
+    subsets.append(larger)
+  }
+
+  subsets
+}
+
+fn worth(game: Game, plan: Plan) -> Int {
+  outcomes = preview(game, plan)
+  kept = outcomes[0].water.cards_in(:lake)
+  outcomes.sum(outcome => outcome.power())
+    - certain_harm(outcomes, kept) * heart_cost
+    - overflow_risk(game, kept.size)
+    + reserve_worth(game, outcomes, kept)
+}
+
+// Thirst that's further off than two weeks can still be prevented by a later release.
+fn certain_harm(outcomes: [Outcome], kept: [Card]) -> Int {
+  floods = outcomes.sum(outcome => Town.all.count(town => outcome.floods(town)))
+  too_late = if count_pairs(kept) > 0 { 2 } else { 3 }
+  floods + outcomes[..too_late].count(outcome => outcome.parches(:alderford))
+}
+
+fn overflow_risk(game: Game, kept: Int) -> Int {
+  (next, later) = (game.sky_in(game.week() + 1), game.sky_in(game.week() + 2))
+  amounts = next.most - next.least + 1
+  overflowing = (kept + next.most - lake_capacity).clamp(0, amounts)
+
+  // The rivers can carry only about four cards a week, so a second storm needs room made early.
+  crowding = max(0, kept + next.most + later.most - 4 - lake_capacity)
+  overflow_cost * overflowing / amounts + crowding * crowding_cost
+}
+
+// Cards are worth keeping for later mills, and more so as the dry weeks come near.
+fn reserve_worth(game: Game, outcomes: [Outcome], kept: [Card]) -> Int {
+  if game.week() + 1 >= game.week_count() { return 0 }
+  ranks = kept.sum(card => card.rank())
+  if game.season_in(game.week() + 4) == :wet { return ranks }
+
+  var thirsty_weeks = 0
+  for week in game.week() + 2..game.week_count() {
+    is_supplied =
+      outcomes.get(week - game.week()) is some(outcome) and not outcome.parches(:alderford)
+    if game.season_in(week) == :dry and not is_supplied { thirsty_weeks += 1 }
+  }
+
+  missing = max(0, thirsty_weeks - count_pairs(kept) - count_spare_runs(kept))
+  ranks + min(kept.size, thirsty_weeks * 2) * saved_card_worth - missing * saved_combination_worth
+}
+
+fn rank_counts(cards: [Card]) -> List<Int> {
+  List.filled_by(13, index => cards.count(card => card.rank() == index + 1))
+}
+
+fn count_pairs(cards: [Card]) -> Int { rank_counts(cards).sum(count => count / 2) }
+
+// Counts the runs of three among the cards that aren't in a pair.
+fn count_spare_runs(cards: [Card]) -> Int {
+  var runs = 0, length = 0
+  for count in rank_counts(cards) {
+    length = if count % 2 == 1 { length + 1 } else { 0 }
+    if length == 3 { (runs, length) = (runs + 1, 0) }
+  }
+
+  runs
+}
