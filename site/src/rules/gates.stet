@@ -1,10 +1,10 @@
 // The three spillways in the dam, and the combinations that each one accepts.
 import ./cards { Card, cards_where }
 
-pub table Gate | label: Str | fewest_cards: Int {
-  pairs        | "Pairs"    | 2
-  runs         | "Runs"     | 3
-  suit         | "Suit"     | 2
+pub table Gate | label: Str | fewest_cards: Int | rule: Str {
+  pairs        | "Pairs"    | 2                 | "one or more pairs"
+  runs         | "Runs"     | 3                 | "3 or more in a row"
+  suit         | "Suit"     | 2                 | "2 or more of one suit"
 }
 
 // The cards may be in any order.
@@ -39,6 +39,17 @@ pub fn Plan.cards_at(self, gate: Gate) -> List<Card> {
 pub fn Plan.load(edit self, gate: Gate, cards: [Card]) {
   @gates.retain((_, other) => other != gate)
   for card in cards { @gates[card] = gate }
+}
+
+// What a gate would hold if it were given some more cards. They join those that are there if they
+// can, and otherwise replace them. It's none if the gate won't take them either way.
+pub fn Plan.loaded_with(self, gate: Gate, picked: [Card]) -> List<Card>? {
+  claim if result is some(cards) { gate.accepts(cards) }
+
+  if picked.is_empty() { return none }
+  joined = @cards_at(gate) + picked
+  if gate.accepts(joined) { return joined }
+  if gate.accepts(picked) { picked } else { none }
 }
 
 // Whether each gate either stays shut or has a combination that it accepts.

@@ -50,3 +50,11 @@ test "loading a gate replaces its cards, and leaves the other gates alone" {
 
 expect plan().fits_gates()
 expect not plan(pairs: "7s 7h", runs: "2c 3c").fits_gates()
+
+test "more cards join a gate's combination if they can, and otherwise replace it" {
+  release = plan(runs: "2s 3h 4c")
+  expect release.loaded_with(:runs, hand("5d")) == hand("2s 3h 4c 5d")
+  expect release.loaded_with(:runs, hand("7s 8h 9d")) == hand("7s 8h 9d")
+  expect release.loaded_with(:runs, hand("7s")) is none
+  expect release.loaded_with(:runs, []) is none
+}

@@ -1,0 +1,62 @@
+// The game that's being played, and the player's work on this week's release.
+import ./rules/cards { Card }
+import ./rules/game { Game }
+import ./rules/gates { Gate, Plan }
+
+// Everyone begins with this year, because its opening hand has something for every gate.
+const first_year = 7
+
+// The water takes this long to move on the map.
+const flow_time = 700ms
+
+pub type Complaint = nothing_picked | does_not_fit(Gate) | still_picked
+
+pub var game = Game(:gentle, first_year)
+pub var plan = Plan {}
+pub var picked: List<Card> = []
+pub var complaint: Complaint? = none
+
+pub live is_playing = @game.status() == :playing
+
+// The cards in the lake that aren't waiting at a gate.
+pub live kept = @game.lake().filter(card => @plan.gate_of(card) is none)
+
+pub fn toggle(card: Card) {
+  @complaint = none
+  if @picked.has(card) { @picked.retain(other => other != card) } else { @picked.push(card) }
+}
+
+pub fn drop_picked() {
+  @picked = []
+  @complaint = none
+}
+
+pub fn load(gate: Gate) {
+  if @plan.loaded_with(gate, @picked) is some(cards) {
+    @plan.load(gate, cards)
+    drop_picked()
+  } else {
+    @complaint = if @picked.is_empty() { :nothing_picked } else { :does_not_fit(gate) }
+  }
+}
+
+pub fn unload(gate: Gate) {
+  @plan.load(gate, [])
+  @complaint = none
+}
+
+pub action end_week() {
+  // A second press while the water moves would throw a week away.
+  skip if running
+
+  if not @is_playing { return }
+  if not @picked.is_empty() {
+    @complaint = :still_picked
+    return
+  }
+
+  @game.end_week(@plan)
+  @plan = Plan {}
+  @complaint = none
+  await sleep(flow_time)
+}

@@ -1,0 +1,66 @@
+.dam {
+  --strip-height: calc(44 * var(--unit));
+  z-index: 1;
+  display: grid;
+  grid-template-rows: repeat(3, 1fr);
+  background:
+    repeating-linear-gradient(transparent 0 31px, #0000001a 31px 32px),
+    linear-gradient(90deg, #a59f91, #d3cdbd 14%, #c6bfae 88%, #8f897b);
+  box-shadow: 4px 0 10px #0005;
+}
+
+.spillway { position: relative; display: grid; min-width: 0; padding: calc(16 * var(--unit)) calc(9 * var(--unit)) }
+
+.gate {
+  display: grid;
+  grid-template: auto auto 1fr / minmax(0, 1fr);
+  gap: 0;
+  justify-items: center;
+  padding: calc(7 * var(--unit));
+  border-radius: 22px 22px 8px 8px;
+  background: #e9e3d3;
+  box-shadow: 0 0 0 2px #7d7768;
+  color: var(--ink);
+  text-align: center;
+  cursor: pointer;
+  opacity: 1;
+  transition: box-shadow 0.15s, background 0.15s;
+}
+
+.gate:hover:enabled { background: var(--paper) }
+.gate:focus-visible { outline: 3px solid var(--ink); outline-offset: 3px }
+
+strong { font: 700 max(16px, 21 * var(--unit)) / 1.15 var(--font-heading) }
+small { font-size: max(11px, 12.5 * var(--unit)); color: #4c5559 }
+
+.sluice {
+  display: grid;
+  place-items: center;
+  width: 100%;
+  height: calc(100% - 4px);
+  margin-top: 4px;
+  padding: 0 3px;
+  border-radius: 5px;
+  background: repeating-linear-gradient(90deg, #4b5a61 0 12px, #38454b 12px 15px);
+  font-size: 0.85rem;
+  font-weight: 700;
+}
+
+.loaded .sluice { background: var(--water) }
+.fits .gate { background: var(--paper); box-shadow: 0 0 0 4px var(--gold), 0 0 18px 4px var(--gold) }
+.fits .sluice { background: var(--gold) }
+
+.take-back {
+  position: absolute;
+  top: calc(6 * var(--unit));
+  right: 3px;
+  display: grid;
+  place-items: center;
+  width: 28px;
+  height: 28px;
+  padding: 0;
+  border-radius: 50%;
+  background: var(--ink);
+  color: var(--paper);
+  cursor: pointer;
+}

@@ -1,0 +1,56 @@
+// The player's hand, which floats in the lake and raises its level.
+import ../rules/game { lake_capacity }
+import ../session
+import ./faces { Face }
+
+const columns = 3
+const rows = lake_capacity / columns
+
+var is_sorted_by_suit = false
+
+live cards = if @is_sorted_by_suit {
+  session.kept.sorted_by(card => Int(card.suit()))
+} else {
+  session.kept
+}
+
+pub view Lake() {
+  live level = min(@cards.size, lake_capacity) * 100 / lake_capacity
+
+  <section class="lake" aria-label="The lake">
+    <div class="basin">
+      <div class="water" style.height="{@level}%"></div>
+      <p class="brim">"Holds {lake_capacity}"</p>
+      for position, card in @cards {
+        <Slot index={lake_capacity - @cards.size + position}>
+          <button
+            class="plain floating"
+            aria-label={card.name()}
+            aria-pressed={session.picked.has(card)}
+            disabled={not session.is_playing}
+            on.click={session.toggle(card)}
+          >
+            <Face card={card}/>
+          </button>
+        </Slot>
+      }
+    </div>
+    <footer>
+      <p class="level">"Lake " <b>"{@cards.size}"</b> " of {lake_capacity}"</p>
+      <button class="ghost small" on.click={@is_sorted_by_suit = not @is_sorted_by_suit}>
+        if @is_sorted_by_suit { "Sort by rank" } else { "Sort by suit" }
+      </button>
+    </footer>
+  </section>
+}
+
+// Slots are numbered in reading order, so the lake fills from the last one. Those below 0 are over
+// the brim, where they're fanned out in one row.
+view Slot(index: Int, children: view()) {
+  live left = if index >= 0 { index % columns * 100 / columns } else { 66 + (index + 1) * 11 }
+  live top = if index >= 0 { index / columns * 100 / rows } else { -80 / rows }
+
+  <div class="slot" class.spilled={index < 0} style.left="{@left}%" style.top="{@top}%">
+    children()
+  </div>
+}
