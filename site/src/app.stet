@@ -2,6 +2,7 @@
 import ./views/controls { Controls }
 import ./views/dam { Dam }
 import ./views/lake { Lake }
+import ./views/map { ValleyMap }
 
 view Page() {
   <main class="dark">
@@ -10,6 +11,7 @@ view Page() {
       <div class="board">
         <Lake/>
         <Dam/>
+        <ValleyMap/>
       </div>
     </div>
     <div class="console">

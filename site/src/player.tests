@@ -22,3 +22,7 @@ pub fn lake(tab: BrowserTab) -> Text { tab.texts(css(".floating")).join(" ") }
 pub fn waiting_at(tab: BrowserTab, gate: Str) -> Text {
   tab.texts(css(".spillway-{gate} .small-face")).join(" ")
 }
+
+pub fn afloat_at(tab: BrowserTab, reach: Str) -> Text {
+  tab.texts(css("[data-reach={reach}]")).join(" ")
+}

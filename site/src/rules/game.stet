@@ -46,6 +46,11 @@ pub fn Game.rain_in(self, week: Int) -> Size? {
   @weeks.get(week)?.rain else 0
 }
 
+// How the valley stands now, which is as the last week left it.
+pub fn Game.latest(self) -> Outcome {
+  Outcome { season: @past.last()?.season else :wet, water: @water }
+}
+
 pub fn Game.lake(self) -> List<Card> { @water.cards_in(:lake) }
 
 pub fn Game.hearts(self) -> Int { max(0, full_hearts - @past.sum(outcome => outcome.harm())) }

@@ -5,7 +5,16 @@
 //   Suit    marsh ------- reeds -------------------------------/
 import ./gates { Gate }
 
-pub type Reach = weir_mill | high_mill | low_mill | marsh | reeds | alderford | meadow | saltmouth
+pub table Reach | label: Str {
+  weir_mill     | "Weir Mill"
+  high_mill     | "High Mill"
+  low_mill      | "Low Mill"
+  marsh         | "the marsh"
+  reeds         | "the reeds"
+  alderford     | "Alderford"
+  meadow        | "the meadow"
+  saltmouth     | "Saltmouth"
+}
 
 // Where a card can be.
 pub type Place = deck | lake | river(Reach) | sea

@@ -1,0 +1,23 @@
+.map { --grass: #9cbf7d; --pine: #3d6f4b; --leaf: #5e9a52; --stream: 20px; display: block; width: 100%; height: auto }
+.season-dry { --grass: #dcc588; --pine: #6f7a42; --leaf: #b39a45; --stream: 12px }
+.season-runoff { --grass: #c4c483; --pine: #56754a; --leaf: #c4823c; --stream: 16px }
+
+.banks { fill: #e4d9ab; stroke: #e4d9ab; stroke-width: 30 }
+.channels { fill: var(--water); stroke: var(--water); stroke-width: var(--stream); transition: stroke-width 1.5s }
+.banks path, .channels path { fill: none }
+
+.current {
+  fill: none;
+  stroke: #d6f0f799;
+  stroke-width: 2.5;
+  stroke-linecap: round;
+  stroke-dasharray: 9 39;
+  animation: flow 2.4s linear infinite;
+}
+
+.planned { stroke: #ffd97d; stroke-width: 5; stroke-dasharray: 1 11 }
+
+@keyframes flow { to { stroke-dashoffset: -48 } }
+
+.traveler { opacity: 0; transition: translate 0.7s ease-in-out, opacity 0.7s }
+.traveler[data-reach] { opacity: 1; filter: drop-shadow(0 2px 2px #0a2c4280) }

@@ -1,0 +1,99 @@
+// The valley below the dam, with the cards that are traveling down it.
+import ../rules/cards { Card, cards_where }
+import ../rules/gates { Gate }
+import ../rules/outcome { Outcome }
+import ../rules/valley { Mill, Reach, Town }
+import ../rules/water { Water }
+import ../session
+import ./faces { SmallFace }
+import ./geography { Point }
+import ./landmarks { MillHouse, Orchard, TownSquare }
+import ./scenery { Land, Sea, Woods }
+
+// Cards in one pool overlap if they'd be wider than this.
+const widest_raft = 150
+
+pub view ValleyMap() {
+  live outcome = session.game.latest()
+
+  <svg
+    class="map season-{@outcome.season.name}"
+    viewBox="0 0 {geography.width} {geography.height}"
+    role="img"
+    aria-label={describe(@outcome.water)}
+  >
+    <Land/>
+    <Rivers/>
+    <Sea/>
+    <Woods/>
+    <Orchard is_parched={@outcome.parches(:alderford)}/>
+    for mill in Mill.all { <MillHouse mill={mill} outcome={@outcome}/> }
+    for town in Town.all { <TownSquare town={town} outcome={@outcome}/> }
+    for card in cards_where(_ => true) { <Traveler card={card} water={@outcome.water}/> }
+  </svg>
+}
+
+view Rivers() {
+  // All the banks go under all the water, so that no bank crosses a confluence.
+  <g class="banks"><Channels/></g>
+  <g class="channels"><Channels/></g>
+  for gate in Gate.all {
+    <path class="current" d={geography.course(gate)}/>
+  }
+  for gate in Gate.all {
+    if not session.plan.cards_at(gate).is_empty() {
+      <path class="current planned" d={geography.course(gate)}/>
+    }
+  }
+}
+
+view Channels() {
+  for gate in Gate.all { <path d={geography.course(gate)}/> }
+  for reach in Reach.all {
+    <ellipse rx="36" ry="15" transform={geography.pool(reach).translate()}/>
+  }
+}
+
+// A card stays drawn, though unseen, at its gate and in the sea, so that it slides in and out.
+view Traveler(card: Card, water: Water) {
+  live place = water.place_of(card)
+
+  if drawn_at(card, water) is some(point) {
+    <g
+      class="traveler"
+      data-reach={if @place is :river(reach) { reach.name } else { none }}
+      style.translate="{point.x}px {point.y}px"
+    >
+      <SmallFace card={card}/>
+    </g>
+  }
+}
+
+fn drawn_at(card: Card, water: Water) -> Point? {
+  place = water.place_of(card)
+  match place {
+    :deck => none
+    :lake => geography.spout(try session.plan.gate_of(card))
+    :sea => geography.river_mouth
+    :river(reach) => {
+      raft = water.cards_in(place)
+      spacing = min(28, widest_raft / raft.size)
+      pool = geography.pool(reach)
+      Point { ..pool, x: pool.x + (2 * (try raft.find(card)) + 1 - raft.size) * spacing / 2 }
+    }
+  }
+}
+
+// The map in words, for a screen reader.
+fn describe(water: Water) -> Text {
+  rafts = Reach.all.filter_map(reach => {
+    names = water.cards_in(:river(reach)).map(card => card.name())
+    if names.is_empty() { none } else { "At {reach.label}: {names.join(", ")}." }
+  })
+
+  if rafts.is_empty() {
+    "The valley. Its rivers are empty."
+  } else {
+    "The valley. {rafts.join(" ")}"
+  }
+}
