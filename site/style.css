@@ -27,6 +27,8 @@ main {
   padding: 10px 0;
 }
 
+.masthead { display: flex; flex-wrap: wrap; gap: 4px 20px; align-items: center; justify-content: space-between }
+
 h1 { margin: 0; font: italic 600 1.6rem / 1.2 var(--font-heading) }
 
 /* Inside the board, --unit is one unit of the map. */

@@ -1,21 +1,30 @@
 // A card game in which your hand is the lake behind a dam.
+import widgets/tooltips
+import ./views/calendar { Calendar }
 import ./views/controls { Controls }
 import ./views/dam { Dam }
 import ./views/lake { Lake }
 import ./views/map { ValleyMap }
+import ./views/scoreboard { Census, Scoreboard }
 
 view Page() {
   <main class="dark">
-    <h1>"A Hand Like a Reservoir"</h1>
+    <header class="masthead">
+      <h1>"A Hand Like a Reservoir"</h1>
+      <Scoreboard/>
+    </header>
+    <Calendar/>
     <div class="board-frame">
       <div class="board">
         <Lake/>
         <Dam/>
         <ValleyMap/>
+        <Census/>
       </div>
     </div>
     <div class="console">
       <Controls/>
     </div>
+    <tooltips.Tooltips/>
   </main>
 }

@@ -9,7 +9,7 @@ test "cards go from the lake to a gate, and the rain deals more" {
   expect lake(tab) == "2 2 3 4 7 8 9"
   load(tab, "Runs", "9d 7s 8h")
   expect lake(tab) == "2 2 3 4" and waiting_at(tab, "runs") == "7 8 9"
-  expect tab.texts(css(".level")) == ["Lake 4 of 12"]
+  expect tab.texts(css(".level")) == ["Keeping 4 of 12"]
   tab.click("Release 3 cards")
   expect lake(tab) == "2 2 2 3 4 5 10 J" and waiting_at(tab, "runs") == ""
 }

@@ -40,6 +40,12 @@ pub fn Game.season_in(self, week: Int) -> Season { @weeks.get(week)?.season else
 
 pub fn Game.sky_in(self, week: Int) -> Sky { @weeks.get(week)?.sky else :sun }
 
+pub fn Game.next_sky(self) -> Sky { @sky_in(@week() + 1) }
+
+pub fn Game.weeks_of(self, season: Season) -> List<Int> {
+  List.filled_by(@weeks.size, week => week).filter(week => @season_in(week) == season)
+}
+
 // This is none for a week whose rain hasn't fallen.
 pub fn Game.rain_in(self, week: Int) -> Size? {
   if week > @week() or (week == @week() and @hearts() == 0) { return none }

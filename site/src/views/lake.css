@@ -2,13 +2,40 @@
   position: relative;
   display: grid;
   grid-template-rows: calc(88 * var(--unit)) 1fr auto;
-  background: linear-gradient(#5d7d92, #a9c4cf 40%);
 }
+
+/* The rain is a tile of streaks, and a heavier sky has a smaller tile. */
+.sky {
+  --streak: linear-gradient(transparent, transparent);
+  display: flex;
+  gap: 10px;
+  align-items: start;
+  padding: calc(9 * var(--unit)) 14px 0;
+  background:
+    var(--streak) 0 0 / var(--tile) 46px,
+    var(--streak) calc(var(--tile) / 2) 23px / var(--tile) 46px,
+    linear-gradient(var(--cloud), var(--haze));
+  animation: pour 0.7s linear infinite;
+}
+
+.sky:not(.sky-sun) { --streak: radial-gradient(1px 9px, #ffffff70 70%, transparent) }
+.sky-sun { --cloud: #f3c35e; --haze: #f7e7b9; --tile: 90px; color: var(--ink) }
+.sky-drizzle { --cloud: #4f7f9e; --haze: #b9d3dc; --tile: 90px }
+.sky-showers { --cloud: #436a85; --haze: #9db8c6; --tile: 52px }
+.sky-downpour { --cloud: #33506a; --haze: #7d97aa; --tile: 30px }
+.sky-storm { --cloud: #2a2a52; --haze: #6b7194; --tile: 18px }
+
+@keyframes pour { to { background-position: 0 92px, calc(var(--tile) / 2) 115px, 0 0 } }
+
+.sky :global(svg) { width: 32px; height: 32px }
+.forecast { margin: 0; font-weight: 700; line-height: 1.15 }
+.forecast small { display: block; color: inherit; font-weight: 400 }
 
 .basin {
   position: relative;
   grid-row: 2;
-  background: linear-gradient(#8c9a84, #6d7466);
+  border-top: 3px solid #c8503c;
+  background: repeating-linear-gradient(176deg, #0000 0 26px, #0000000f 26px 47px), linear-gradient(#84765e, #594f41);
 }
 
 .water {
@@ -28,14 +55,6 @@
 }
 
 @keyframes ripple { to { background-position-x: 34px } }
-
-.brim {
-  position: absolute;
-  inset: 0 0 auto;
-  margin: 0;
-  font-size: 0;
-  border-top: 2px dashed #b5382a;
-}
 
 .slot {
   position: absolute;
@@ -70,6 +89,23 @@
 .spilled .floating { rotate: 9deg; box-shadow: 0 0 0 3px var(--alarm) }
 
 @keyframes fall { from { translate: 0 -70px; opacity: 0 } }
+
+.raindrop {
+  display: grid;
+  place-items: center;
+  width: calc(58 * var(--unit));
+  aspect-ratio: 60 / 82;
+  border: 2px dashed #cdeafa80;
+  border-radius: 12% / 9%;
+  color: #cdeafa;
+}
+
+.raindrop :global(svg) { width: 24px; height: 24px }
+.certain { border-style: solid; background: #8fd0f233 }
+.certain :global(svg) { fill: currentColor }
+.spilled { pointer-events: none }
+.spilled .raindrop { width: 28px; aspect-ratio: 1; border: 0; border-radius: 50%; background: #b5382a; color: white }
+.spilled .raindrop :global(svg) { width: 18px; height: 18px }
 
 footer {
   display: flex;

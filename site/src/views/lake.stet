@@ -1,7 +1,9 @@
 // The player's hand, which floats in the lake and raises its level.
+import icons { Icon }
 import ../rules/game { lake_capacity }
 import ../session
 import ./faces { Face }
+import ./skies { SkyIcon, rain_range }
 
 const columns = 3
 const rows = lake_capacity / columns
@@ -18,9 +20,10 @@ pub view Lake() {
   live level = min(@cards.size, lake_capacity) * 100 / lake_capacity
 
   <section class="lake" aria-label="The lake">
+    <Forecast/>
     <div class="basin">
       <div class="water" style.height="{@level}%"></div>
-      <p class="brim">"Holds {lake_capacity}"</p>
+      if session.is_playing { <ComingRain/> }
       for position, card in @cards {
         <Slot index={lake_capacity - @cards.size + position}>
           <button
@@ -36,7 +39,11 @@ pub view Lake() {
       }
     </div>
     <footer>
-      <p class="level">"Lake " <b>"{@cards.size}"</b> " of {lake_capacity}"</p>
+      <p class="level">
+        if session.plan.gates.size > 0 { "Keeping " } else { "Holding " }
+        <b>"{@cards.size}"</b>
+        " of {lake_capacity}"
+      </p>
       <button class="ghost small" on.click={@is_sorted_by_suit = not @is_sorted_by_suit}>
         if @is_sorted_by_suit { "Sort by rank" } else { "Sort by suit" }
       </button>
@@ -44,11 +51,40 @@ pub view Lake() {
   </section>
 }
 
+view Forecast() {
+  live sky = if session.is_playing {
+    session.game.next_sky()
+  } else {
+    session.game.sky_in(session.game.week())
+  }
+
+  <div class="sky sky-{@sky.name}">
+    if session.is_playing {
+      <SkyIcon sky={@sky}/>
+      <p class="forecast">
+        <small>"Next week: "</small>
+        if @sky.most == 0 { "No rain" } else { "{@sky.label}, {rain_range(@sky)} cards" }
+      </p>
+    }
+  </div>
+}
+
+// Marks the room that next week's rain will take, and more faintly the room that it might.
+view ComingRain() {
+  live sky = session.game.next_sky()
+
+  for drop in 1..=@sky.most {
+    <Slot index={lake_capacity - @cards.size - drop}>
+      <span class="raindrop" class.certain={drop <= @sky.least}><Icon name={icons.droplet}/></span>
+    </Slot>
+  }
+}
+
 // Slots are numbered in reading order, so the lake fills from the last one. Those below 0 are over
 // the brim, where they're fanned out in one row.
 view Slot(index: Int, children: view()) {
   live left = if index >= 0 { index % columns * 100 / columns } else { 66 + (index + 1) * 11 }
-  live top = if index >= 0 { index / columns * 100 / rows } else { -80 / rows }
+  live top = if index >= 0 { index / columns * 100 / rows } else { -62 / rows }
 
   <div class="slot" class.spilled={index < 0} style.left="{@left}%" style.top="{@top}%">
     children()

@@ -1,0 +1,38 @@
+import test_tabs { css, open_tab }
+import ./player { end_week, load }
+
+with test_tabs
+
+test "the calendar gives a range for each coming week, and the count once the rain has fallen" {
+  tab = open_tab("/")
+  expect tab.texts(css(".season-wet .rain"))[..2] == ["7", "2–4"]
+  expect tab.count(css(".calendar .season-wet li")) == 7
+  expect tab.texts(css(".season-dry .rain")) == ["1–2", "1–2", "0", "0"]
+  end_week(tab)
+  expect tab.texts(css(".season-wet .rain"))[..2] == ["7", "4"]
+  expect tab.texts(css("[aria-current] .week")) == ["2"]
+}
+
+test "the lake marks the room that the coming rain needs" {
+  tab = open_tab("/")
+  expect tab.has_text(css(".forecast"), "Showers, 2–4 cards")
+  expect (tab.count(css(".raindrop")), tab.count(css(".raindrop.certain"))) == (4, 2)
+  expect tab.count(css(".spilled")) == 0
+}
+
+test "the scoreboard and the census follow a flood" {
+  tab = open_tab("/")
+  load(tab, "Runs", "7s 8h 9d")
+  end_week(tab)
+  expect tab.texts(css(".census li")) == ["Deck 41", "Lake 8", "Rivers 3", "Sea 0"]
+  load(tab, "Pairs", "2c 2d")
+  end_week(tab)
+  expect tab.attribute(css(".hearts"), "aria-label") == "3 of 3 hearts"
+  end_week(tab)
+  expect tab.attribute(css(".hearts"), "aria-label") == "2 of 3 hearts"
+  expect tab.count(css(".hearts .lost")) == 1 and tab.texts(css(".harmed .week")) == ["3"]
+
+  // The run earned 24 at each of two mills, and the pair earned 4 at one.
+  expect tab.texts(css(".scoreboard .power")) == ["52 · goal 340"]
+  expect tab.texts(css(".scoreboard .week")) == ["4 of 11"]
+}

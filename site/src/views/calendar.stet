@@ -1,0 +1,36 @@
+// The year at a glance: the rain that fell in past weeks, and the forecast for the rest.
+import ../rules/weather { Season }
+import ../session
+import ./skies { SkyIcon, rain_range }
+
+pub view Calendar() {
+  <section class="calendar" aria-label="The year's weather">
+    for season in [Season.wet, Season.dry] {
+      weeks = session.game.weeks_of(season)
+      <div class="season season-{season.name}" style.flex-grow="{weeks.size}">
+        <h2>{season.label}</h2>
+        <ol>
+          for week in weeks { <WeekTile week={week}/> }
+        </ol>
+      </div>
+    }
+  </section>
+}
+
+view WeekTile(week: Int) {
+  live sky = session.game.sky_in(week)
+  live rain = if session.game.rain_in(week) is some(fallen) { "{fallen}" } else { rain_range(@sky) }
+
+  <li
+    class="sky-{@sky.name}"
+    class.past={week < session.game.week()}
+    class.harmed={session.game.past.get(week) is some(outcome) and outcome.harm() > 0}
+    aria-current={if week == session.game.week() { "step" } else { none }}
+    aria-label="Week {week + 1}: {@sky.label}, {@rain} cards"
+    data-tip="Week {week + 1}: {@sky.label}"
+  >
+    <span class="week">"{week + 1}"</span>
+    <SkyIcon sky={@sky}/>
+    <span class="rain">{@rain}</span>
+  </li>
+}
