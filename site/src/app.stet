@@ -5,6 +5,7 @@ import ./views/controls { Controls }
 import ./views/dam { Dam }
 import ./views/lake { Lake }
 import ./views/map { ValleyMap }
+import ./views/preview_chart { PreviewChart }
 import ./views/scoreboard { Census, Scoreboard }
 
 view Page() {
@@ -24,6 +25,7 @@ view Page() {
     </div>
     <div class="console">
       <Controls/>
+      <PreviewChart/>
     </div>
     <tooltips.Tooltips/>
   </main>

@@ -26,3 +26,7 @@ pub fn waiting_at(tab: BrowserTab, gate: Str) -> Text {
 pub fn afloat_at(tab: BrowserTab, reach: Str) -> Text {
   tab.texts(css("[data-reach={reach}]")).join(" ")
 }
+
+pub fn previewed_at(tab: BrowserTab, town: Str) -> Text {
+  tab.texts(css(".gauge-{town} b")).join(" ")
+}

@@ -2,6 +2,7 @@
 import ./rules/cards { Card }
 import ./rules/game { Game }
 import ./rules/gates { Gate, Plan }
+import ./rules/preview { preview }
 
 // Everyone begins with this year, because its opening hand has something for every gate.
 const first_year = 7
@@ -16,6 +17,10 @@ pub var plan = Plan {}
 pub var picked: List<Card> = []
 pub var complaint: Complaint? = none
 
+// Which week of the preview the map is showing, if it isn't showing the present.
+pub var weeks_ahead: Int? = none
+
+pub live outlook = preview(@game, @plan)
 pub live is_playing = @game.status() == :playing
 
 // The cards in the lake that aren't waiting at a gate.
@@ -45,6 +50,10 @@ pub fn unload(gate: Gate) {
   @complaint = none
 }
 
+pub fn look_ahead(weeks: Int) { @weeks_ahead = weeks }
+
+pub fn look_at_present() { @weeks_ahead = none }
+
 pub action end_week() {
   // A second press while the water moves would throw a week away.
   skip if running
@@ -57,6 +66,7 @@ pub action end_week() {
 
   @game.end_week(@plan)
   @plan = Plan {}
+  @weeks_ahead = none
   @complaint = none
   await sleep(flow_time)
 }

@@ -21,3 +21,17 @@
 
 .traveler { opacity: 0; transition: translate 0.7s ease-in-out, opacity 0.7s }
 .traveler[data-reach] { opacity: 1; filter: drop-shadow(0 2px 2px #0a2c4280) }
+
+.foresight {
+  position: absolute;
+  top: 8px;
+  right: 8px;
+  display: flex;
+  gap: 8px;
+  align-items: center;
+  width: auto;
+  padding: 4px 14px;
+  border-radius: 99px;
+  background: var(--night);
+  font-weight: 700;
+}

@@ -1,4 +1,5 @@
 // The valley below the dam, with the cards that are traveling down it.
+import icons { Icon }
 import ../rules/cards { Card, cards_where }
 import ../rules/gates { Gate }
 import ../rules/outcome { Outcome }
@@ -14,7 +15,11 @@ import ./scenery { Land, Sea, Woods }
 const widest_raft = 150
 
 pub view ValleyMap() {
-  live outcome = session.game.latest()
+  live outcome = if session.weeks_ahead is some(ahead) {
+    session.outlook[ahead]
+  } else {
+    session.game.latest()
+  }
 
   <svg
     class="map season-{@outcome.season.name}"
@@ -31,6 +36,12 @@ pub view ValleyMap() {
     for town in Town.all { <TownSquare town={town} outcome={@outcome}/> }
     for card in cards_where(_ => true) { <Traveler card={card} water={@outcome.water}/> }
   </svg>
+  if session.weeks_ahead is some(ahead) {
+    <button class="plain foresight" on.click={session.look_at_present()}>
+      "Preview of week {session.game.week() + ahead + 1}"
+      <Icon name={icons.x}/>
+    </button>
+  }
 }
 
 view Rivers() {

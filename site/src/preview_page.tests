@@ -1,0 +1,36 @@
+import test_tabs { css, open_tab }
+import ./player { afloat_at, end_week, load, previewed_at }
+
+with test_tabs
+
+test "the preview adds the gates' cards to the water that's already traveling" {
+  tab = open_tab("/")
+  expect previewed_at(tab, "alderford") == "0 0 0 0 0"
+  load(tab, "Runs", "7s 8h 9d")
+  expect previewed_at(tab, "alderford") == "0 0 3 0 0"
+  end_week(tab)
+  expect previewed_at(tab, "alderford") == "0 3 0 0 0" and tab.count(css(".flood")) == 0
+
+  load(tab, "Pairs", "2c 2d")
+  load(tab, "Suit", "10h Jh")
+  expect previewed_at(tab, "alderford") == "0 5 0 0 0"
+  expect previewed_at(tab, "saltmouth") == "0 0 2 5 0"
+  expect tab.texts(css(".preview .power")) == ["+28", "+0", "+0", "+0", "+0"]
+  expect tab.texts(css(".preview .title")) == ["This week", "Week 3", "Week 4", "Week 5", "Week 6"]
+  expect tab.count(css(".flood")) == 1 and tab.count(css(".ahead-1 .gauge-alderford.flood")) == 1
+
+  boxes = ["traveling", "planned", "excess"].map(kind => tab.count(css(".ahead-1 rect.{kind}")))
+  expect boxes == [3, 2, 1]
+  expect tab.attribute(css(".ahead-1"), "aria-label")
+    == "Week 3: 5 at Alderford, a flood; 0 at Saltmouth; 0 power"
+}
+
+test "pointing at a week shows it on the map, and changes nothing" {
+  tab = open_tab("/")
+  load(tab, "Runs", "7s 8h 9d")
+  tab.hover(css(".ahead-2"))
+  expect afloat_at(tab, "alderford") == "7 8 9" and tab.is_visible("Preview of week 3")
+  tab.hover(css("h1"))
+  expect tab.count(css("[data-reach]")) == 0 and not tab.is_visible("Preview of week 3")
+  expect tab.texts(css(".scoreboard .week")) == ["1 of 11"]
+}
