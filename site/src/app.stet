@@ -1,4 +1,5 @@
 // A card game in which your hand is the lake behind a dam.
+import widgets/dialog
 import widgets/tooltips
 import ./views/calendar { Calendar }
 import ./views/controls { Controls }
@@ -27,6 +28,7 @@ view Page() {
       <Controls/>
       <PreviewChart/>
     </div>
+    <dialog.ConfirmDialog/>
     <tooltips.Tooltips/>
   </main>
 }

@@ -30,3 +30,5 @@ pub fn afloat_at(tab: BrowserTab, reach: Str) -> Text {
 pub fn previewed_at(tab: BrowserTab, town: Str) -> Text {
   tab.texts(css(".gauge-{town} b")).join(" ")
 }
+
+pub fn warnings(tab: BrowserTab) -> List<Text> { tab.texts(css(".warnings li")) }

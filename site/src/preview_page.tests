@@ -1,5 +1,5 @@
 import test_tabs { css, open_tab }
-import ./player { afloat_at, end_week, load, previewed_at }
+import ./player { afloat_at, end_week, load, previewed_at, warnings }
 
 with test_tabs
 
@@ -19,6 +19,8 @@ test "the preview adds the gates' cards to the water that's already traveling" {
   expect tab.texts(css(".preview .title")) == ["This week", "Week 3", "Week 4", "Week 5", "Week 6"]
   expect tab.count(css(".flood")) == 1 and tab.count(css(".ahead-1 .gauge-alderford.flood")) == 1
 
+  expect warnings(tab) == ["Alderford floods in week 3."]
+
   boxes = ["traveling", "planned", "excess"].map(kind => tab.count(css(".ahead-1 rect.{kind}")))
   expect boxes == [3, 2, 1]
   expect tab.attribute(css(".ahead-1"), "aria-label")
@@ -33,4 +35,23 @@ test "pointing at a week shows it on the map, and changes nothing" {
   tab.hover(css("h1"))
   expect tab.count(css("[data-reach]")) == 0 and not tab.is_visible("Preview of week 3")
   expect tab.texts(css(".scoreboard .week")) == ["1 of 11"]
+}
+
+test "the page asks before a week that could overflow the lake, and keeps the plan if told not to" {
+  tab = open_tab("/")
+  expect warnings(tab) == ["No overflow next week, and no flood in sight."]
+  end_week(tab)
+  expect warnings(tab) == ["The lake may overflow. Release 1 more to be safe."]
+  expect tab.count(css(".spilled .raindrop")) == 1
+  load(tab, "Pairs", "2c 2d")
+  end_week(tab)
+
+  // Drizzle has brought a tenth card, and a downpour of 4 or 5 is next.
+  expect warnings(tab) == ["The lake will overflow. Release 3 more to be safe."]
+  load(tab, "Suit", "10h Jh")
+  expect warnings(tab) == ["The lake may overflow. Release 1 more to be safe."]
+  end_week(tab)
+  expect tab.has_text(css("dialog"), "You're keeping 8 cards, and next week brings 4 to 5 more.")
+  tab.click("Go back")
+  expect tab.texts(css(".scoreboard .week")) == ["3 of 11"] and tab.is_visible("Release 2 cards")
 }

@@ -1,6 +1,8 @@
 // The game that's being played, and the player's work on this week's release.
+import widgets/dialog
 import ./rules/cards { Card }
-import ./rules/game { Game }
+import ./rules/dangers { worst_excess }
+import ./rules/game { Game, lake_capacity }
 import ./rules/gates { Gate, Plan }
 import ./rules/preview { preview }
 
@@ -64,9 +66,22 @@ pub action end_week() {
     return
   }
 
+  if worst_excess(@game, @plan) > 0 and not await confirm_risk() { return }
   @game.end_week(@plan)
   @plan = Plan {}
   @weeks_ahead = none
   @complaint = none
   await sleep(flow_time)
+}
+
+fn confirm_risk() -> Bool {
+  sky = @game.next_sky()
+  await dialog.confirm(
+    "Risk an overflow?",
+    detail: "You're keeping {@kept.size} cards, and next week brings {sky.least} to {sky.most} more. "
+      + "If the lake holds more than {lake_capacity}, the year is lost.",
+    accept: "Risk it",
+    decline: "Go back",
+    is_destructive: true,
+  )
 }

@@ -122,6 +122,7 @@ pub spec fn Game.follows(self, before: Game, plan: Plan) -> Bool {
   @weeks == before.weeks
     and @week() == before.week() + 1
     and @past[..before.week()] == before.past
+    and @water.count_in(:lake) <= before.water.count_bound_for(:lake, plan) + before.next_sky().most
     and @past[before.week()].season == before.season_in(before.week())
     and every card: Card {
       moved = next_place(before.water.place_of(card), card, plan)

@@ -6,3 +6,8 @@
 .buttons { display: flex; gap: 8px; margin-top: auto }
 .buttons button { min-height: 42px }
 #end-week { flex: 1; font-size: 1.05rem; font-weight: 700 }
+
+.warnings { margin: 0; padding: 0; font-size: 0.9rem; list-style: none }
+.warnings li { display: flex; gap: 7px; align-items: center; margin: 0; color: var(--alarm); line-height: 1.45 }
+.warnings .thirst { color: #f0a35e }
+.warnings .safe { color: var(--calm) }

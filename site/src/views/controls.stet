@@ -1,4 +1,6 @@
 // What to do next, and the button that ends the week.
+import icons { Icon }
+import ../rules/dangers { Danger, dangers }
 import ../session { Complaint }
 
 fn explain(complaint: Complaint) -> Text {
@@ -8,6 +10,20 @@ fn explain(complaint: Complaint) -> Text {
     :still_picked => "Put the picked cards in a gate, or unpick them."
   }
 }
+
+fn warn_of(danger: Danger) -> Text {
+  match danger {
+    :will_overflow(excess) => "The lake will overflow. Release {excess} more to be safe."
+    :may_overflow(excess) => "The lake may overflow. Release {excess} more to be safe."
+    :flood(town, week) => "{town.label} floods in week {week + 1}."
+    :thirst(town, week) => "{town.label} has no water coming for week {week + 1}."
+  }
+}
+
+// There's room for this many, and the preview shows the rest.
+const most_warnings = 3
+
+live warnings = dangers(session.game, session.plan)
 
 live prompt = if session.complaint is some(complaint) {
   explain(complaint)
@@ -22,6 +38,19 @@ live released = session.plan.gates.size
 pub view Controls() {
   <section class="panel controls" aria-label="This week">
     <p class="prompt" role="status" class.complaint={session.complaint is not none}>{@prompt}</p>
+    <ul class="warnings" aria-live="polite">
+      for position, danger in @warnings key position {
+        if position >= most_warnings { continue }
+        <li class.thirst={danger is :thirst(_, _)}>
+          <Icon name={icons.triangle_alert}/>{warn_of(danger)}
+        </li>
+      }
+      if @warnings.is_empty() {
+        <li class="safe">
+          <Icon name={icons.circle_check}/>"No overflow next week, and no flood in sight."
+        </li>
+      }
+    </ul>
     <div class="buttons">
       <button
         id="end-week"
