@@ -1,19 +1,29 @@
 // A card game in which your hand is the lake behind a dam.
 import widgets/dialog
 import widgets/tooltips
+import ./session
 import ./views/calendar { Calendar }
 import ./views/controls { Controls }
 import ./views/dam { Dam }
+import ./views/ending { Ending }
 import ./views/lake { Lake }
 import ./views/map { ValleyMap }
 import ./views/preview_chart { PreviewChart }
 import ./views/scoreboard { Census, Scoreboard }
+import ./views/year_dialog { YearDialog }
+
+type Sheet = new_year
+
+var sheet: Sheet? = none
 
 view Page() {
   <main class="dark">
     <header class="masthead">
       <h1>"A Hand Like a Reservoir"</h1>
       <Scoreboard/>
+      <nav aria-label="Game">
+        <button class="ghost small" on.click={@sheet = :new_year}>"New year"</button>
+      </nav>
     </header>
     <Calendar/>
     <div class="board-frame">
@@ -25,9 +35,14 @@ view Page() {
       </div>
     </div>
     <div class="console">
-      <Controls/>
-      <PreviewChart/>
+      if session.game.is_over() {
+        <Ending on.choose_year={@sheet = :new_year}/>
+      } else {
+        <Controls/>
+        <PreviewChart/>
+      }
     </div>
+    if @sheet == :new_year { <YearDialog on.close={@sheet = none}/> }
     <dialog.ConfirmDialog/>
     <tooltips.Tooltips/>
   </main>

@@ -32,3 +32,31 @@ pub fn previewed_at(tab: BrowserTab, town: Str) -> Text {
 }
 
 pub fn warnings(tab: BrowserTab) -> List<Text> { tab.texts(css(".warnings li")) }
+
+pub fn play_week(tab: BrowserTab, pairs: Str = "", runs: Str = "", suit: Str = "") {
+  for (gate, cards) in [("Pairs", pairs), ("Runs", runs), ("Suit", suit)] {
+    if not cards.is_empty() { load(tab, gate, cards) }
+  }
+
+  end_week(tab)
+}
+
+// Plays the first year up to its last wet week, which makes 48 + 28 + 60 = 136 power.
+pub fn play_six_weeks(tab: BrowserTab) {
+  play_week(tab, runs: "7s 8h 9d")
+  play_week(tab, runs: "2h 3c 4h 5s")
+  play_week(tab)
+  play_week(tab, runs: "9s 10h Jh")
+  play_week(tab, suit: "2d 7d")
+  play_week(tab, suit: "Ah Qh")
+}
+
+// The run earns 46 in the wet season and 92 in the dry, and the pairs earn 4, 76 and 28.
+pub fn play_perfect_year(tab: BrowserTab) {
+  play_six_weeks(tab)
+  play_week(tab, pairs: "2s 2c", runs: "10c Jd Qd Ks")
+  play_week(tab)
+  play_week(tab, pairs: "6s 6d Kc Kd")
+  play_week(tab, pairs: "3h 3d 4s 4c")
+  play_week(tab)
+}

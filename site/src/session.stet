@@ -5,6 +5,7 @@ import ./rules/dangers { worst_excess }
 import ./rules/game { Game, lake_capacity }
 import ./rules/gates { Gate, Plan }
 import ./rules/preview { preview }
+import ./rules/weather { Climate, YearNumber }
 
 // Everyone begins with this year, because its opening hand has something for every gate.
 const first_year = 7
@@ -14,6 +15,7 @@ const flow_time = 700ms
 
 pub type Complaint = nothing_picked | does_not_fit(Gate) | still_picked
 
+pub var year: YearNumber = first_year
 pub var game = Game(:gentle, first_year)
 pub var plan = Plan {}
 pub var picked: List<Card> = []
@@ -27,6 +29,20 @@ pub live is_playing = @game.status() == :playing
 
 // The cards in the lake that aren't waiting at a gate.
 pub live kept = @game.lake().filter(card => @plan.gate_of(card) is none)
+
+pub fn start(climate: Climate, year: YearNumber) {
+  @year = year
+  @game = Game(climate, year)
+  clear_table()
+}
+
+pub fn restart() { start(@game.climate, @year) }
+
+fn clear_table() {
+  @plan = Plan {}
+  @weeks_ahead = none
+  drop_picked()
+}
 
 pub fn toggle(card: Card) {
   @complaint = none
@@ -68,10 +84,18 @@ pub action end_week() {
 
   if worst_excess(@game, @plan) > 0 and not await confirm_risk() { return }
   @game.end_week(@plan)
-  @plan = Plan {}
-  @weeks_ahead = none
-  @complaint = none
+  clear_table()
   await sleep(flow_time)
+}
+
+// After the last week there's nothing left to decide, so the rivers empty by themselves.
+task run_off {
+  run while @game.status() == :running_off
+
+  loop {
+    await sleep(flow_time * 2)
+    @game.end_week(Plan {})
+  }
 }
 
 fn confirm_risk() -> Bool {

@@ -74,10 +74,15 @@ pub fn Game.status(self) -> Status {
 
 pub fn Game.is_over(self) -> Bool { @status() is :survived | :overflowed | :dismissed }
 
-// One star is for surviving, one for harming no town, and one for reaching the goal for power.
+// There's a star for surviving, and two more that only a survivor can win.
 pub fn Game.stars(self) -> Int {
-  if @status() != :survived { return 0 }
-  1 + Int(@hearts() == full_hearts) + Int(@power() >= @climate.power_goal)
+  Int(@status() == :survived) + Int(@has_harmed_nobody()) + Int(@has_met_goal())
+}
+
+pub fn Game.has_harmed_nobody(self) -> Bool { @status() == :survived and @hearts() == full_hearts }
+
+pub fn Game.has_met_goal(self) -> Bool {
+  @status() == :survived and @power() >= @climate.power_goal
 }
 
 pub fn Game.refusal(self, plan: Plan) -> Refusal? {

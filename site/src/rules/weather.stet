@@ -23,6 +23,11 @@ pub table Climate | label: Str | power_goal: Int {
   monsoon         | "Monsoon"  | 550
 }
 
+pub const last_year = 9999
+
+// A year's number is the seed for its weather and its cards.
+pub type YearNumber = Int where 1 <= it <= last_year, "Choose a year from 1 to 9999."
+
 pub data Week { season: Season, sky: Sky, rain: Size } where sky.least <= rain <= sky.most
 
 // The wet season's skies come in a different order each year, apart from the first two.

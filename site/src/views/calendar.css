@@ -2,6 +2,7 @@
 .season { flex-basis: 0; min-width: 0 }
 
 h2 { margin: 0 0 3px; font: 700 0.7rem / 1.2 var(--font-sans); letter-spacing: 0.09em; text-transform: uppercase }
+h2 span { font-weight: 400; letter-spacing: 0.02em; text-transform: none }
 .season-wet { --tile: #1d465e; color: #a9dcf5 }
 .season-dry { --tile: #4d3f22; color: #f5d58f }
 

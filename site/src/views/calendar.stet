@@ -8,7 +8,14 @@ pub view Calendar() {
     for season in [Season.wet, Season.dry] {
       weeks = session.game.weeks_of(season)
       <div class="season season-{season.name}" style.flex-grow="{weeks.size}">
-        <h2>{season.label}</h2>
+        <h2>
+          {season.label}
+          if season == :wet {
+            <span class="year">" · {session.game.climate.label} year {session.year}"</span>
+          } else {
+            <span>" · mills pay double"</span>
+          }
+        </h2>
         <ol>
           for week in weeks { <WeekTile week={week}/> }
         </ol>

@@ -25,7 +25,9 @@ const most_warnings = 3
 
 live warnings = dangers(session.game, session.plan)
 
-live prompt = if session.complaint is some(complaint) {
+live prompt = if not session.is_playing {
+  "The year is over, and the last water is running off to the sea."
+} else if session.complaint is some(complaint) {
   explain(complaint)
 } else if not session.picked.is_empty() {
   "A gate lights up when your cards fit it."
@@ -45,7 +47,7 @@ pub view Controls() {
           <Icon name={icons.triangle_alert}/>{warn_of(danger)}
         </li>
       }
-      if @warnings.is_empty() {
+      if @warnings.is_empty() and session.is_playing {
         <li class="safe">
           <Icon name={icons.circle_check}/>"No overflow next week, and no flood in sight."
         </li>

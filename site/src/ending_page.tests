@@ -1,0 +1,73 @@
+import test_tabs { css, open_tab, wait }
+import ./player {
+  end_week, lake, load, pick, play_perfect_year, play_six_weeks, play_week, warnings,
+}
+
+with test_tabs
+
+test "a whole year can be won, and its last water runs off by itself" {
+  tab = open_tab("/")
+  play_perfect_year(tab)
+  expect tab.is_visible("The year is over, and the last water is running off to the sea.")
+  expect tab.is_disabled(css("#end-week"))
+  wait(10s)
+  expect tab.is_visible("A perfect year") and tab.count(css(".stars .won")) == 3
+  expect tab.is_visible("You made 382 power, with no floods and no thirsty weeks.")
+  expect tab.texts(css(".census li")) == ["Deck 22", "Lake 2", "Rivers 0", "Sea 28"]
+}
+
+test "a thirsty week and too little power each cost a star" {
+  tab = open_tab("/")
+  play_six_weeks(tab)
+  play_week(tab, pairs: "2s 2c")
+  play_week(tab, pairs: "3h 3d")
+  play_week(tab, pairs: "6s 6d")
+  for _ in 0..2 { play_week(tab) }
+  wait(10s)
+  expect tab.is_visible("The dam held")
+  expect tab.is_visible("You made 176 power, with no floods and 1 thirsty week.")
+  expect tab.count(css(".stars .won")) == 1 and tab.has_text(css(".stars .won"), "Survive")
+}
+
+test "a keeper who sends Alderford nothing in the dry weeks is dismissed" {
+  tab = open_tab("/")
+  play_six_weeks(tab)
+  load(tab, "Suit", "6d Jd Qd Kd")
+  expect warnings(tab) == [8, 9].map(week => "Alderford has no water coming for week {week}.")
+  for _ in 0..2 { end_week(tab) }
+  expect tab.texts(css(".town-state")) == ["Thirsty: 0 of 2", "limit 5"]
+  for _ in 0..2 { end_week(tab) }
+  expect tab.is_visible("The valley has had enough") and tab.count(css(".stars .won")) == 0
+}
+
+test "an overflow ends the year, which can then be tried again" {
+  tab = open_tab("/")
+  for _ in 0..2 { end_week(tab) }
+  tab.click("Risk it")
+  wait(1s)
+  end_week(tab)
+  tab.click("Risk it")
+  expect tab.is_visible("The rain in week 4 brought the lake to 16 cards, and it holds only 12.")
+  expect tab.count(css(".spilled .floating")) == 4 and tab.is_disabled("Pairs gate")
+  tab.click("Try this year again")
+  expect lake(tab) == "2 2 3 4 7 8 9"
+}
+
+test "a new year clears the gates and the picked cards, and cancelling keeps them" {
+  tab = open_tab("/")
+  load(tab, "Runs", "7s 8h 9d")
+  pick(tab, "2c")
+  tab.click("New year")
+  tab.click("Cancel")
+  expect tab.is_visible("Release 3 cards")
+
+  tab.click("New year")
+  tab.click("Monsoon")
+  tab.type("Year", "0")
+  expect tab.is_disabled("Begin")
+  tab.type("Year", "42")
+  tab.click("Begin")
+  expect tab.has_text(css(".year"), "Monsoon year 42") and tab.is_visible("Wait a week")
+  expect tab.texts(css(".scoreboard .week")) == ["1 of 16"]
+  expect tab.count(css(".floating[aria-pressed=true]")) == 0
+}

@@ -1,0 +1,26 @@
+.ending {
+  display: flex;
+  flex-wrap: wrap;
+  grid-column: 1 / -1;
+  gap: 14px 40px;
+  align-items: center;
+  justify-content: center;
+  padding: 16px 32px;
+  animation: rise 0.6s;
+}
+
+@keyframes rise { from { translate: 0 24px; opacity: 0 } }
+
+.verdict { flex: 1 1 260px }
+h2 { margin: 0 0 4px; font: italic 600 2rem / 1.1 var(--font-heading) }
+p { margin: 0; color: var(--faded) }
+
+.stars { display: flex; gap: 22px; margin: 0; padding: 0; list-style: none }
+li { display: grid; gap: 4px; justify-items: center; align-content: start; margin: 0; color: #8ba5b1; font-size: 0.85rem; text-align: center }
+li :global(svg) { width: 52px; height: 52px; stroke-width: 1.2 }
+.won { color: var(--gold) }
+.won :global(svg) { fill: currentColor; animation: shine 1.2s }
+
+@keyframes shine { 0%, 35% { scale: 0 } 70% { scale: 1.25; rotate: 15deg } }
+
+.choices { display: grid; flex: 0 1 220px; gap: 8px }
