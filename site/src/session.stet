@@ -1,10 +1,12 @@
 // The game that's being played, and the player's work on this week's release.
+import storage
 import widgets/dialog
 import ./rules/cards { Card }
 import ./rules/dangers { worst_excess }
-import ./rules/game { Game, lake_capacity }
+import ./rules/game { lake_capacity }
 import ./rules/gates { Gate, Plan }
 import ./rules/preview { preview }
+import ./rules/record { Record }
 import ./rules/weather { Climate, YearNumber }
 
 // Everyone begins with this year, because its opening hand has something for every gate.
@@ -15,8 +17,16 @@ const flow_time = 700ms
 
 pub type Complaint = nothing_picked | does_not_fit(Gate) | still_picked
 
-pub var year: YearNumber = first_year
-pub var game = Game(:gentle, first_year)
+// When another tab moves the game on, whatever was being planned here is out of date.
+live saved = storage.slot(
+  "reservoir",
+  Record { climate: :gentle, year: first_year },
+  on.outside_change: clear_table(),
+)
+
+pub live record = @saved.value
+pub live game = @record.replay()
+
 pub var plan = Plan {}
 pub var picked: List<Card> = []
 pub var complaint: Complaint? = none
@@ -31,12 +41,11 @@ pub live is_playing = @game.status() == :playing
 pub live kept = @game.lake().filter(card => @plan.gate_of(card) is none)
 
 pub fn start(climate: Climate, year: YearNumber) {
-  @year = year
-  @game = Game(climate, year)
+  @saved.change(it => it.start(climate, year))
   clear_table()
 }
 
-pub fn restart() { start(@game.climate, @year) }
+pub fn restart() { start(@record.climate, @record.year) }
 
 fn clear_table() {
   @plan = Plan {}
@@ -82,9 +91,12 @@ pub action end_week() {
     return
   }
 
+  seen = copy @record
   if worst_excess(@game, @plan) > 0 and not await confirm_risk() { return }
-  @game.end_week(@plan)
-  clear_table()
+
+  // Another tab may have moved on while the question was open.
+  if @record != seen { return }
+  save_week()
   await sleep(flow_time)
 }
 
@@ -94,8 +106,14 @@ task run_off {
 
   loop {
     await sleep(flow_time * 2)
-    @game.end_week(Plan {})
+    save_week()
   }
+}
+
+fn save_week() {
+  (week, release) = (@game.week(), copy @plan)
+  @saved.change(it => it.end_week(week, release))
+  clear_table()
 }
 
 fn confirm_risk() -> Bool {

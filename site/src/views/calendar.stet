@@ -11,7 +11,7 @@ pub view Calendar() {
         <h2>
           {season.label}
           if season == :wet {
-            <span class="year">" · {session.game.climate.label} year {session.year}"</span>
+            <span class="year">" · {session.game.climate.label} year {session.record.year}"</span>
           } else {
             <span>" · mills pay double"</span>
           }

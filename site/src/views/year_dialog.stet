@@ -32,7 +32,15 @@ pub view YearDialog(on.close) {
               checked={@climate == choice}
               on.change={@climate = choice}
             />
-            <span><b>{choice.label}</b><small>{blurb(choice)}</small></span>
+            <span>
+              <b>{choice.label}</b>
+              if session.record.best_in(choice) is some(best) {
+                <span class="best">
+                  "Best: {best.stars.with_noun("star", "stars")}, {best.power} power"
+                </span>
+              }
+              <small>{blurb(choice)}</small>
+            </span>
           </label>
         }
       </fieldset>

@@ -1,0 +1,46 @@
+import ./advice { advise }
+import ./notation { card, plan }
+
+fn play_out(edit record: Record) {
+  while not record.replay().is_over() {
+    game = record.replay()
+    record.end_week(game.week(), advise(game))
+  }
+}
+
+test "a record replays to the game that was played" {
+  var record = Record { climate: :stormy, year: 3 }, game = Game(:stormy, 3)
+  while not game.is_over() {
+    release = advise(game)
+    record.end_week(game.week(), release)
+    game.end_week(release)
+    expect json.decode<Record>(json.encode(record)).replay().water == game.water
+  }
+}
+
+test "a move that was meant for an earlier week is dropped" {
+  var record = Record { climate: :gentle, year: 7 }
+  for _ in 0..2 { record.end_week(0, plan()) }
+  expect record.replay().week() == 1
+}
+
+test "a damaged record is played as far as it makes sense, and goes on from there" {
+  lone_card = Release { card: card("2c").id, gate: :pairs }
+  var record = Record { climate: :gentle, year: 7, moves: [[], [lone_card], []] }
+  expect record.replay().week() == 1
+  record.end_week(1, plan(pairs: "2c 2d"))
+  expect record.replay().week() == 2
+}
+
+test "the best year is the one with the most stars, and then the most power" {
+  // By the advice, year 2 makes 410 with two stars, year 7 makes 382 with three, and year 1
+  // makes 374.
+  var record = Record { climate: :gentle, year: 2 }
+  for (year, stars, power) in [(2, 2, 410), (1, 3, 374), (7, 3, 382), (2, 3, 382), (1, 3, 382)] {
+    record.start(:gentle, year)
+    play_out(edit record)
+    expect record.bests == [Best { climate: :gentle, stars, power }]
+  }
+
+  expect record.best_in(:monsoon) is none
+}

@@ -1,0 +1,51 @@
+import test_tabs { css, open_tab, wait }
+import ./player { afloat_at, end_week, lake, load, play_perfect_year, play_week }
+
+with test_tabs
+
+test "a reload keeps the lake and the rivers" {
+  tab = open_tab("/")
+  play_week(tab, runs: "7s 8h 9d")
+  tab.reload()
+  expect lake(tab) == "2 2 2 3 4 5 10 J" and afloat_at(tab, "high_mill") == "7 8 9"
+}
+
+test "a year that's reloaded during the runoff still ends, and is remembered as the best" {
+  tab = open_tab("/")
+  play_perfect_year(tab)
+  tab.reload()
+  wait(10s)
+  tab.click("Try this year again")
+  tab.click("New year")
+  expect tab.texts(css(".best")) == ["Best: 3 stars, 382 power"]
+}
+
+test "a week that's played in one tab empties the gates in another" {
+  (first, second) = (open_tab("/"), open_tab("/"))
+  load(second, "Runs", "7s 8h 9d")
+  play_week(first, suit: "4h 8h")
+  expect lake(second) == lake(first) and second.is_visible("Wait a week")
+}
+
+test "a yes to the risk in one week isn't applied to the next" {
+  (first, second) = (open_tab("/"), open_tab("/"))
+  for _ in 0..2 { end_week(first) }
+  play_week(second, pairs: "2c 2d")
+  first.click("Risk it")
+  expect first.texts(css(".scoreboard .week")) == ["3 of 11"]
+}
+
+test "a save that can't be read gives way to the first year" {
+  tab = open_tab("/")
+  tab.store(:local, "reservoir", `{"climate":"gentle","year":-4}`)
+  tab.reload()
+  expect lake(tab) == "2 2 3 4 7 8 9"
+}
+
+test "the game goes on when there's no room to save it" {
+  tab = open_tab("/")
+  tab.set_storage_full(true)
+  play_week(tab, runs: "7s 8h 9d")
+  play_week(tab)
+  expect afloat_at(tab, "low_mill") == "7 8 9"
+}
