@@ -16,7 +16,7 @@
   --calm: #8fd6a5;
 }
 
-:root, .dark { --background: var(--night); --foreground: var(--paper); --card: var(--panel); --popover: var(--panel); --border: var(--panel-edge) }
+:root, .dark { --background: var(--night); --foreground: var(--paper); --card: var(--panel); --popover: var(--panel); --border: var(--panel-edge); --secondary: var(--panel-edge); --muted: var(--panel-edge); --accent: var(--panel-edge) }
 
 /* The board keeps its shape, so on a short screen the whole page narrows to fit. */
 main {

@@ -1,6 +1,7 @@
 // A card game in which your hand is the lake behind a dam.
 import widgets/dialog
 import widgets/tooltips
+import ./commands
 import ./session
 import ./views/calendar { Calendar }
 import ./views/controls { Controls }
@@ -17,7 +18,7 @@ type Sheet = new_year
 var sheet: Sheet? = none
 
 view Page() {
-  <main class="dark">
+  <main class="dark" on.keydown={commands.press(event)}>
     <header class="masthead">
       <h1>"A Hand Like a Reservoir"</h1>
       <Scoreboard/>

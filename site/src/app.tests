@@ -58,3 +58,36 @@ test "the lake can be sorted by suit" {
   tab.click("Sort by rank")
   expect lake(tab) == "2 2 3 4 7 8 9"
 }
+
+test "a suggestion loads the gates in place of the player's plan, and doesn't end the week" {
+  tab = open_tab("/")
+  load(tab, "Pairs", "2c 2d")
+  pick(tab, "7s")
+  tab.click("Suggest")
+  expect waiting_at(tab, "runs") == "7 8 9" and lake(tab) == "2 2 3 4"
+  expect tab.is_visible("The old keeper would release these. You may do better.")
+  end_week(tab)
+  expect lake(tab) == "2 2 2 3 4 5 10 J"
+}
+
+test "a week can be played by its keys, and holding one down plays no more" {
+  tab = open_tab("/")
+  pick(tab, "3c")
+  tab.press("escape")
+  pick(tab, "2c 2d")
+  tab.press("p")
+  pick(tab, "4h 8h")
+  tab.press("s")
+  expect waiting_at(tab, "pairs") == "2 2" and waiting_at(tab, "suit") == "4 8"
+  tab.key_down("e")
+  wait(1s)
+  tab.key_repeat("e")
+  expect tab.texts(css(".scoreboard .week")) == ["2 of 11"]
+}
+
+test "keys that are pressed in a dialog don't reach the game" {
+  tab = open_tab("/")
+  tab.click("New year")
+  tab.press("e")
+  expect tab.texts(css(".scoreboard .week")) == ["1 of 11"]
+}

@@ -1,6 +1,7 @@
 // The game that's being played, and the player's work on this week's release.
 import storage
 import widgets/dialog
+import ./rules/advice { advise }
 import ./rules/cards { Card }
 import ./rules/dangers { worst_excess }
 import ./rules/game { lake_capacity }
@@ -15,7 +16,8 @@ const first_year = 7
 // The water takes this long to move on the map.
 const flow_time = 700ms
 
-pub type Complaint = nothing_picked | does_not_fit(Gate) | still_picked
+// The page's answer to the last thing that the player did.
+pub type Reply = nothing_picked | does_not_fit(Gate) | still_picked | suggested
 
 // When another tab moves the game on, whatever was being planned here is out of date.
 live saved = storage.slot(
@@ -29,7 +31,7 @@ pub live game = @record.replay()
 
 pub var plan = Plan {}
 pub var picked: List<Card> = []
-pub var complaint: Complaint? = none
+pub var reply: Reply? = none
 
 // Which week of the preview the map is showing, if it isn't showing the present.
 pub var weeks_ahead: Int? = none
@@ -54,13 +56,13 @@ fn clear_table() {
 }
 
 pub fn toggle(card: Card) {
-  @complaint = none
+  @reply = none
   if @picked.has(card) { @picked.retain(other => other != card) } else { @picked.push(card) }
 }
 
 pub fn drop_picked() {
   @picked = []
-  @complaint = none
+  @reply = none
 }
 
 pub fn load(gate: Gate) {
@@ -68,13 +70,19 @@ pub fn load(gate: Gate) {
     @plan.load(gate, cards)
     drop_picked()
   } else {
-    @complaint = if @picked.is_empty() { :nothing_picked } else { :does_not_fit(gate) }
+    @reply = if @picked.is_empty() { :nothing_picked } else { :does_not_fit(gate) }
   }
 }
 
 pub fn unload(gate: Gate) {
   @plan.load(gate, [])
-  @complaint = none
+  @reply = none
+}
+
+pub fn suggest() {
+  clear_table()
+  @plan = advise(@game)
+  @reply = :suggested
 }
 
 pub fn look_ahead(weeks: Int) { @weeks_ahead = weeks }
@@ -87,7 +95,7 @@ pub action end_week() {
 
   if not @is_playing { return }
   if not @picked.is_empty() {
-    @complaint = :still_picked
+    @reply = :still_picked
     return
   }
 

@@ -1,13 +1,15 @@
 // What to do next, and the button that ends the week.
 import icons { Icon }
 import ../rules/dangers { Danger, dangers }
-import ../session { Complaint }
+import ../session { Reply }
 
-fn explain(complaint: Complaint) -> Text {
-  match complaint {
+fn explain(reply: Reply) -> Text {
+  match reply {
     :nothing_picked => "First pick some cards in the lake."
     :does_not_fit(gate) => "The {gate.label} gate takes {gate.rule}."
     :still_picked => "Put the picked cards in a gate, or unpick them."
+    :suggested if @released == 0 => "The old keeper would leave the gates shut this week."
+    :suggested => "The old keeper would release these. You may do better."
   }
 }
 
@@ -27,8 +29,8 @@ live warnings = dangers(session.game, session.plan)
 
 live prompt = if not session.is_playing {
   "The year is over, and the last water is running off to the sea."
-} else if session.complaint is some(complaint) {
-  explain(complaint)
+} else if session.reply is some(reply) {
+  explain(reply)
 } else if not session.picked.is_empty() {
   "A gate lights up when your cards fit it."
 } else {
@@ -39,7 +41,7 @@ live released = session.plan.gates.size
 
 pub view Controls() {
   <section class="panel controls" aria-label="This week">
-    <p class="prompt" role="status" class.complaint={session.complaint is not none}>{@prompt}</p>
+    <p class="prompt" role="status" class.reply={session.reply is not none}>{@prompt}</p>
     <ul class="warnings" aria-live="polite">
       for position, danger in @warnings key position {
         if position >= most_warnings { continue }
@@ -54,6 +56,10 @@ pub view Controls() {
       }
     </ul>
     <div class="buttons">
+      <button disabled={not session.is_playing} on.click={session.suggest()}>
+        <Icon name={icons.lightbulb}/>
+        "Suggest"
+      </button>
       <button
         id="end-week"
         class="primary"
