@@ -7,13 +7,14 @@ import ./views/calendar { Calendar }
 import ./views/controls { Controls }
 import ./views/dam { Dam }
 import ./views/ending { Ending }
+import ./views/help { HelpDialog, Welcome }
 import ./views/lake { Lake }
 import ./views/map { ValleyMap }
 import ./views/preview_chart { PreviewChart }
 import ./views/scoreboard { Census, Scoreboard }
 import ./views/year_dialog { YearDialog }
 
-type Sheet = new_year
+type Sheet = help | new_year
 
 var sheet: Sheet? = none
 
@@ -23,6 +24,7 @@ view Page() {
       <h1>"A Hand Like a Reservoir"</h1>
       <Scoreboard/>
       <nav aria-label="Game">
+        <button class="ghost small" on.click={@sheet = :help}>"How to play"</button>
         <button class="ghost small" on.click={@sheet = :new_year}>"New year"</button>
       </nav>
     </header>
@@ -33,6 +35,7 @@ view Page() {
         <Dam/>
         <ValleyMap/>
         <Census/>
+        <Welcome on.ask_for_help={@sheet = :help}/>
       </div>
     </div>
     <div class="console">
@@ -43,6 +46,7 @@ view Page() {
         <PreviewChart/>
       }
     </div>
+    if @sheet == :help { <HelpDialog on.close={@sheet = none}/> }
     if @sheet == :new_year { <YearDialog on.close={@sheet = none}/> }
     <dialog.ConfirmDialog/>
     <tooltips.Tooltips/>

@@ -91,3 +91,17 @@ test "keys that are pressed in a dialog don't reach the game" {
   tab.press("e")
   expect tab.texts(css(".scoreboard .week")) == ["1 of 11"]
 }
+
+test "a newcomer is welcomed until they first load a gate, and can read the rules" {
+  tab = open_tab("/")
+  tab.click("Read the rules")
+  expect tab.has_text(css("dialog"), "4 at Alderford and 5 at Saltmouth")
+  tab.click("Back to the dam")
+  expect tab.is_visible("Your hand is the lake.")
+  load(tab, "Runs", "7s 8h 9d")
+  tab.click("Take back from Runs")
+  expect not tab.is_visible("Your hand is the lake.")
+  end_week(tab)
+  tab.reload()
+  expect not tab.is_visible("Your hand is the lake.")
+}

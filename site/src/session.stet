@@ -27,6 +27,7 @@ live saved = storage.slot(
 )
 
 pub live record = @saved.value
+pub live is_first_visit = @saved.found is none
 pub live game = @record.replay()
 
 pub var plan = Plan {}

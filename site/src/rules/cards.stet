@@ -11,6 +11,13 @@ pub type Suit = spades | hearts | clubs | diamonds
 
 const rank_signs: List<Text> = ["A", "2", "3", "4", "5", "6", "7", "8", "9", "10", "J", "Q", "K"]
 
+pub fn card_of(rank: Int, suit: Suit) -> Card {
+  require 1 <= rank <= 13
+  claim result.rank() == rank and result.suit() == suit
+
+  Card { id: (rank - 1) * 4 + Int(suit) }
+}
+
 // An ace is 1, and a king is 13.
 pub fn Card.rank(self) -> Int { @id / 4 + 1 }
 

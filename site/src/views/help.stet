@@ -1,0 +1,101 @@
+// The rules, for players.
+import widgets/dialog
+import widgets/shortcuts
+import ../commands
+import ../rules/cards { Card, Suit, card_of }
+import ../rules/game { full_hearts, lake_capacity }
+import ../rules/gates { Gate }
+import ../rules/valley { Town }
+import ../session
+import ./faces { Strip }
+
+pub table example(gate: Gate) -> List<Card> {
+  :pairs => [card_of(8, :spades), card_of(8, :hearts)]
+  :runs  => [card_of(4, :clubs), card_of(5, :hearts), card_of(6, :spades)]
+  :suit  => [card_of(2, :diamonds), card_of(7, :diamonds), card_of(13, :diamonds)]
+}
+
+table journey(gate: Gate) -> Str {
+  :pairs => "Turns one mill, and reaches Alderford next week."
+  :runs  => "Turns two mills, and reaches Alderford in two weeks."
+  :suit  => "Turns no mill, misses Alderford, and reaches Saltmouth in two weeks."
+}
+
+// A newcomer's first words. They go as soon as there's something to see on the map.
+pub view Welcome(on.ask_for_help) {
+  var is_dismissed = not session.is_first_visit
+
+  task leave {
+    run while session.plan.gates.size > 0 or session.game.week() > 0
+
+    @is_dismissed = true
+  }
+
+  if not @is_dismissed {
+    <aside class="welcome" aria-label="Welcome">
+      <h2>"Your hand is the lake."</h2>
+      <p>
+        "Rain deals you cards, and the only way out is through the three gates. Get through the wet "
+        "season without overflowing or flooding a town, and save enough for the dry weeks."
+      </p>
+      <div class="row">
+        <button class="primary" on.click={@is_dismissed = true}>"Take the dam"</button>
+        <button on.click={on.ask_for_help()}>"Read the rules"</button>
+      </div>
+    </aside>
+  }
+}
+
+pub view HelpDialog(on.close) {
+  <dialog.Dialog class="help" aria-label="How to play" on.close={on.close()}>
+    <h2 tabindex="-1" autofocus>"How to play"</h2>
+    <p>
+      "Each week, put cards from the lake in any of the gates, and release them. Then the rivers "
+      "move on one pool, and the next week's rain deals you more."
+    </p>
+    <ul class="gates">
+      for gate in Gate.all {
+        <li>
+          <Strip cards={example(gate)}/>
+          <b>"{gate.label}: {gate.rule}"</b>
+          {journey(gate)}
+        </li>
+      }
+    </ul>
+    <Hazards/>
+    <details>
+      <summary>"Keys"</summary>
+      <shortcuts.Sheet commands={commands.commands}/>
+    </details>
+    <footer><button class="primary" on.click={on.close()}>"Back to the dam"</button></footer>
+  </dialog.Dialog>
+}
+
+view Hazards() {
+  <dl class="hazards">
+    <dt>"Overflow"</dt>
+    <dd>
+      "If the rain ever leaves more than {lake_capacity} cards in the lake, the year is lost."
+    </dd>
+    <dt>"Floods"</dt>
+    <dd>
+      "A town floods when more cards arrive in one week than its limit, which is "
+      "{Town.alderford.limit} at Alderford and {Town.saltmouth.limit} at Saltmouth. "
+      "Cards released in different weeks can arrive together, so watch the preview."
+    </dd>
+    <dt>"Thirst"</dt>
+    <dd>
+      "Alderford's orchards need {Town.alderford.need} cards in every dry week. Only pairs and runs "
+      "get there, so save some."
+    </dd>
+    <dt>"Goodwill"</dt>
+    <dd>
+      "Each flood or thirsty week costs a heart. Lose all {full_hearts}, and you're dismissed."
+    </dd>
+    <dt>"Power"</dt>
+    <dd>
+      "A mill earns the ranks of the cards that reach it, and double in a dry week. An ace is "
+      "always 1, and a king is 13."
+    </dd>
+  </dl>
+}

@@ -1,0 +1,1 @@
+test "each gate accepts its example" (gate: Gate) { expect gate.accepts(example(gate)) }
