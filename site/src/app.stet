@@ -1,7 +1,9 @@
 // A card game in which your hand is the lake behind a dam.
 import widgets/dialog
+import widgets/toasts
 import widgets/tooltips
 import ./commands
+import ./links
 import ./session
 import ./views/calendar { Calendar }
 import ./views/controls { Controls }
@@ -9,14 +11,20 @@ import ./views/dam { Dam }
 import ./views/ending { Ending }
 import ./views/help { HelpDialog, Welcome }
 import ./views/lake { Lake }
+import ./views/logbook { LogbookDialog }
 import ./views/map { ValleyMap }
 import ./views/preview_chart { PreviewChart }
 import ./views/scoreboard { Census, Scoreboard }
 import ./views/year_dialog { YearDialog }
 
-type Sheet = help | new_year
+type Sheet = help | logbook | new_year
 
-var sheet: Sheet? = none
+var sheet: Sheet? = if links.invitation is none { none } else { :new_year }
+
+fn close_sheet() {
+  @sheet = none
+  links.forget_invitation()
+}
 
 view Page() {
   <main class="dark" on.keydown={commands.press(event)}>
@@ -25,6 +33,7 @@ view Page() {
       <Scoreboard/>
       <nav aria-label="Game">
         <button class="ghost small" on.click={@sheet = :help}>"How to play"</button>
+        <button class="ghost small" on.click={@sheet = :logbook}>"Logbook"</button>
         <button class="ghost small" on.click={@sheet = :new_year}>"New year"</button>
       </nav>
     </header>
@@ -46,8 +55,14 @@ view Page() {
         <PreviewChart/>
       }
     </div>
-    if @sheet == :help { <HelpDialog on.close={@sheet = none}/> }
-    if @sheet == :new_year { <YearDialog on.close={@sheet = none}/> }
+    if @sheet is some(sheet) {
+      match sheet {
+        :help => <HelpDialog on.close={close_sheet()}/>
+        :logbook => <LogbookDialog on.close={close_sheet()}/>
+        :new_year => <YearDialog on.close={close_sheet()}/>
+      }
+    }
+    <toasts.ToastList/>
     <dialog.ConfirmDialog/>
     <tooltips.Tooltips/>
   </main>

@@ -71,3 +71,39 @@ test "a new year clears the gates and the picked cards, and cancelling keeps the
   expect tab.texts(css(".scoreboard .week")) == ["1 of 16"]
   expect tab.count(css(".floating[aria-pressed=true]")) == 0
 }
+
+test "the logbook has a line for each week that's been played" {
+  tab = open_tab("/")
+  tab.click("Logbook")
+  expect tab.is_visible("Nothing is written here until the first week ends.")
+  tab.click("Close")
+  play_week(tab, runs: "7s 8h 9d")
+  play_week(tab, pairs: "2c 2d", suit: "10h Jh")
+  play_week(tab)
+  play_week(tab, runs: "2h 3c 4h")
+  tab.click("Logbook")
+  expect tab.texts(css(".logbook tbody td")).chunks(7).map(cells => cells.join("|"))
+    == ["1|7|3|0|0|24|", "2|4|4|0|0|28|", "3|1|0|5|0|0|Alderford flooded", "4|4|3|0|2|9|"]
+}
+
+test "a challenge's link offers the same year, and doesn't replace a game unasked" {
+  tab = open_tab("/")
+  play_perfect_year(tab)
+  wait(10s)
+  tab.click("Challenge a friend")
+  message = tab.copied() else panic("nothing was copied")
+  expect message.starts_with("I got 3 stars and 382 power")
+  expect message.contains(": http") and message.ends_with("/?climate=gentle&year=7")
+
+  tab.visit("/?climate=monsoon&year=42")
+  expect tab.value("Year") == "42" and tab.is_checked("Monsoon")
+  expect tab.has_text(css(".year"), "Gentle year 7")
+  tab.click("Begin")
+  tab.reload()
+  expect tab.has_text(css(".year"), "Monsoon year 42") and tab.count(css("dialog[open]")) == 0
+}
+
+test "a link that names no real year is ignored" {
+  tab = open_tab("/?climate=monsoon&year=0")
+  expect tab.has_text(css(".year"), "Gentle year 7") and tab.count(css("dialog[open]")) == 0
+}

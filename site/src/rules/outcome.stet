@@ -1,11 +1,16 @@
 // What one week's water does to the towns and the mills. The preview and the real week both use
 // this.
-import ./valley { Mill, Town }
+import ./gates { Gate }
+import ./valley { Mill, Town, first_reach }
 import ./water { Water }
 import ./weather { Season }
 
 // `water` is as it stands after the week's flow, so whatever is in a reach has just arrived there.
 pub data Outcome { season: Season, water: Water }
+
+pub fn Outcome.released(self) -> Int {
+  Gate.all.sum(gate => @water.count_in(:river(first_reach(gate))))
+}
 
 pub fn Outcome.arriving(self, town: Town) -> Int { @water.count_in(:river(town.reach)) }
 

@@ -1,5 +1,6 @@
 // How the year ended, and what to do next.
 import icons { Icon }
+import ../links
 import ../rules/game { Game, full_hearts, lake_capacity }
 import ../rules/valley { Town }
 import ../session
@@ -21,6 +22,7 @@ pub view Ending(on.choose_year) {
     <div class="choices">
       <button class="primary" autofocus on.click={on.choose_year()}>"Play another year"</button>
       <button on.click={session.restart()}>"Try this year again"</button>
+      <button on.click={links.copy_challenge()}>"Challenge a friend"</button>
     </div>
   </section>
 }

@@ -1,5 +1,6 @@
 // Choosing a climate and a year to play.
 import widgets/dialog
+import ../links
 import ../rules/weather { Climate, YearNumber, last_year }
 import ../session
 
@@ -10,8 +11,8 @@ table blurb(climate: Climate) -> Str {
 }
 
 pub view YearDialog(on.close) {
-  var climate = session.game.climate
-  var year: YearNumber? = 1 + Random.below(last_year)
+  var climate = links.invitation?.climate else session.game.climate
+  var year: YearNumber? = links.invitation?.year else (1 + Random.below(last_year))
 
   fn begin() {
     session.start(@climate, @year else return)
@@ -20,7 +21,9 @@ pub view YearDialog(on.close) {
 
   <dialog.Dialog aria-label="A new year" on.close={on.close()}>
     <form on.submit={begin()}>
-      <h2>"A new year"</h2>
+      <h2>
+        if links.invitation is none { "A new year" } else { "You've been challenged" }
+      </h2>
       <fieldset>
         <legend>"Climate"</legend>
         for choice in Climate.all {

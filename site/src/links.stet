@@ -1,0 +1,35 @@
+// Links that invite someone to play the same year.
+import browser
+import router
+import widgets/toasts
+import ./rules/weather { Climate, YearNumber }
+import ./session
+
+pub data Invitation { climate: Climate, year: YearNumber }
+
+// The year that the page's address names, if it names one.
+pub live invitation = read_invitation()
+
+fn read_invitation() -> Invitation? {
+  climate = try Climate.from_name(try router.query("climate"))
+  year = try YearNumber.of(try (try router.query("year")).to_int())
+  Invitation { climate, year }
+}
+
+// Clears the address, so that a reload doesn't ask again.
+pub fn forget_invitation() {
+  if @invitation is not none { router.replace("?") }
+}
+
+pub action copy_challenge() {
+  skip if running
+
+  record = session.record
+  link = "{window.location.origin}{window.location.pathname}?climate={record.climate.name}&year={record.year}"
+  score = "{session.game.stars().with_noun("star", "stars")} and {session.game.power()} power"
+  if await Clipboard.write("I got {score} in A Hand Like a Reservoir. Try the same year: {link}") {
+    toasts.show("Copied your score and a link to this year.")
+  } else {
+    toasts.show("This browser wouldn't copy. The link is {link}", kind: :error, duration: 0s)
+  }
+}
