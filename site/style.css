@@ -21,13 +21,16 @@
 /* The board keeps its shape, so on a short screen the whole page narrows to fit. */
 main {
   display: grid;
+  grid-template-columns: 100%;
   gap: 10px;
-  width: min(100% - 32px, max(1040px, (100dvh - 322px) * 8 / 3));
+  width: min(100% - 32px, max(1020px, (100dvh - 322px) * 8 / 3));
   margin: 0 auto;
   padding: 10px 0;
 }
 
 .masthead { display: flex; flex-wrap: wrap; gap: 4px 20px; align-items: center; justify-content: space-between }
+
+nav { display: flex }
 
 h1 { margin: 0; font: italic 600 1.6rem / 1.2 var(--font-heading) }
 
@@ -49,6 +52,25 @@ h1 { margin: 0; font: italic 600 1.6rem / 1.2 var(--font-heading) }
 .console { display: grid; grid-template-columns: 440fr 840fr; gap: 10px; min-height: 172px }
 
 .panel { padding: 10px 14px; border-radius: 14px; background: var(--panel) }
+
+@media (max-width: 1139px), (max-height: 730px) {
+  nav span { display: none }
+  nav svg { width: 20px; height: 20px }
+}
+
+@media (max-height: 720px) {
+  main { gap: 6px; padding: 4px 0 }
+  .console { min-height: 150px }
+}
+
+/* On a narrow screen the water runs down the page. screen.stet switches the map at this width. */
+@media (max-width: 899px) {
+  main { gap: 8px; width: min(100% - 12px, 540px); padding-bottom: 0 }
+  .masthead { gap: 2px 0; padding-inline: 4px }
+  h1 { font-size: min(1.3rem, 5.5vw) }
+  .board { --unit: calc(100cqw / 420); grid-template-columns: 100%; height: auto }
+  .console { display: contents }
+}
 
 @media (prefers-reduced-motion: reduce) {
   *, ::before, ::after { animation: none !important; transition: none !important }

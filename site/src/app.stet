@@ -1,4 +1,5 @@
 // A card game in which your hand is the lake behind a dam.
+import icons { Icon }
 import widgets/dialog
 import widgets/toasts
 import widgets/tooltips
@@ -17,12 +18,16 @@ import ./views/preview_chart { PreviewChart }
 import ./views/scoreboard { Census, Scoreboard }
 import ./views/year_dialog { YearDialog }
 
-type Sheet = help | logbook | new_year
+table Sheet | label: Str    | icon: icons.Drawing {
+  help      | "How to play" | icons.circle_question_mark
+  logbook   | "Logbook"     | icons.book_open
+  new_year  | "New year"    | icons.calendar_plus
+}
 
-var sheet: Sheet? = if links.invitation is none { none } else { :new_year }
+var open_sheet: Sheet? = if links.invitation is none { none } else { :new_year }
 
 fn close_sheet() {
-  @sheet = none
+  @open_sheet = none
   links.forget_invitation()
 }
 
@@ -32,9 +37,7 @@ view Page() {
       <h1>"A Hand Like a Reservoir"</h1>
       <Scoreboard/>
       <nav aria-label="Game">
-        <button class="ghost small" on.click={@sheet = :help}>"How to play"</button>
-        <button class="ghost small" on.click={@sheet = :logbook}>"Logbook"</button>
-        <button class="ghost small" on.click={@sheet = :new_year}>"New year"</button>
+        for sheet in Sheet.all { <SheetButton sheet={sheet}/> }
       </nav>
     </header>
     <Calendar/>
@@ -44,18 +47,18 @@ view Page() {
         <Dam/>
         <ValleyMap/>
         <Census/>
-        <Welcome on.ask_for_help={@sheet = :help}/>
+        <Welcome on.ask_for_help={@open_sheet = :help}/>
       </div>
     </div>
     <div class="console">
       if session.game.is_over() {
-        <Ending on.choose_year={@sheet = :new_year}/>
+        <Ending on.choose_year={@open_sheet = :new_year}/>
       } else {
         <Controls/>
         <PreviewChart/>
       }
     </div>
-    if @sheet is some(sheet) {
+    if @open_sheet is some(sheet) {
       match sheet {
         :help => <HelpDialog on.close={close_sheet()}/>
         :logbook => <LogbookDialog on.close={close_sheet()}/>
@@ -66,4 +69,11 @@ view Page() {
     <dialog.ConfirmDialog/>
     <tooltips.Tooltips/>
   </main>
+}
+
+view SheetButton(sheet: Sheet) {
+  <button class="ghost small" aria-label={sheet.label} on.click={@open_sheet = sheet}>
+    <Icon name={sheet.icon}/>
+    <span>{sheet.label}</span>
+  </button>
 }

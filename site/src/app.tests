@@ -21,7 +21,7 @@ test "only the gates that fit light up, and the others say what they take" {
   pick(tab, "2c 2d")
   expect tab.texts(css(".fits strong")) == ["Pairs"]
   tab.click("Runs gate")
-  expect tab.is_visible("The Runs gate takes 3 or more in a row.")
+  expect tab.is_visible("The Runs gate takes 3+ in a row.")
   pick(tab, "2d 3c")
   expect tab.texts(css(".fits strong")) == ["Suit"]
 }
@@ -104,4 +104,10 @@ test "a newcomer is welcomed until they first load a gate, and can read the rule
   end_week(tab)
   tab.reload()
   expect not tab.is_visible("Your hand is the lake.")
+}
+
+test "no run of clicks, keys and reloads breaks the page" {
+  set_time_limit(120s)
+  tab = open_tab("/")
+  tab.run_random_steps(150)
 }

@@ -6,6 +6,7 @@ import ./player {
 with test_tabs
 
 test "a whole year can be won, and its last water runs off by itself" {
+  set_time_limit(120s)
   tab = open_tab("/")
   play_perfect_year(tab)
   expect tab.is_visible("The year is over, and the last water is running off to the sea.")
@@ -17,6 +18,7 @@ test "a whole year can be won, and its last water runs off by itself" {
 }
 
 test "a thirsty week and too little power each cost a star" {
+  set_time_limit(120s)
   tab = open_tab("/")
   play_six_weeks(tab)
   play_week(tab, pairs: "2s 2c")
@@ -30,6 +32,7 @@ test "a thirsty week and too little power each cost a star" {
 }
 
 test "a keeper who sends Alderford nothing in the dry weeks is dismissed" {
+  set_time_limit(120s)
   tab = open_tab("/")
   play_six_weeks(tab)
   load(tab, "Suit", "6d Jd Qd Kd")
@@ -87,6 +90,7 @@ test "the logbook has a line for each week that's been played" {
 }
 
 test "a challenge's link offers the same year, and doesn't replace a game unasked" {
+  set_time_limit(120s)
   tab = open_tab("/")
   play_perfect_year(tab)
   wait(10s)

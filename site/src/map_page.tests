@@ -31,3 +31,15 @@ test "a pair that catches up with a run floods Alderford" {
   expect afloat_at(tab, "alderford") == "2 2 7 8 9"
   expect tab.texts(css(".town-state")) == ["Flooded: 5 of 4", "limit 5"]
 }
+
+test "each week ends with a sentence on what happened" {
+  tab = open_tab("/")
+  load(tab, "Runs", "7s 8h 9d")
+  end_week(tab)
+  expect tab.texts(css(".prompt")) == ["The mills made 24. Rain dealt 4 cards."]
+  load(tab, "Pairs", "2c 2d")
+  end_week(tab)
+  expect tab.texts(css(".prompt")) == ["The mills made 28. Rain dealt 1 card."]
+  end_week(tab)
+  expect tab.texts(css(".prompt")) == ["Alderford flooded! Rain dealt 4 cards."]
+}

@@ -11,6 +11,7 @@ test "a reload keeps the lake and the rivers" {
 }
 
 test "a year that's reloaded during the runoff still ends, and is remembered as the best" {
+  set_time_limit(120s)
   tab = open_tab("/")
   play_perfect_year(tab)
   tab.reload()

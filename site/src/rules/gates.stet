@@ -3,8 +3,8 @@ import ./cards { Card, cards_where }
 
 pub table Gate | label: Str | fewest_cards: Int | rule: Str {
   pairs        | "Pairs"    | 2                 | "one or more pairs"
-  runs         | "Runs"     | 3                 | "3 or more in a row"
-  suit         | "Suit"     | 2                 | "2 or more of one suit"
+  runs         | "Runs"     | 3                 | "3+ in a row"
+  suit         | "Suit"     | 2                 | "2+ of one suit"
 }
 
 // The cards may be in any order.

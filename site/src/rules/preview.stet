@@ -4,7 +4,7 @@ import ./game { Game }
 import ./gates { Plan }
 import ./outcome { Outcome }
 import ./valley { Place, Reach, Town, downstream, longest_journey }
-import ./water { next_place }
+import ./water { next_place, same_cards_have_same_count }
 
 // Returns this week's outcome, and then one for each week that the water could still be traveling.
 pub fn preview(game: Game, plan: Plan) -> List<Outcome> {
@@ -64,4 +64,12 @@ pub proof fn the_preview_comes_true(before: Game, plan: Plan, after: Game) {
   claim every ahead in 1..longest_journey {
     agree(preview(after, Plan {})[ahead - 1], shown[ahead])
   }
+}
+
+// So a town floods in a week just when that week's preview said that it would.
+pub proof fn agreeing_weeks_flood_alike(a: Outcome, b: Outcome, town: Town) {
+  require agree(a, b)
+  claim a.arriving(town) == b.arriving(town) and a.floods(town) == b.floods(town)
+
+  same_cards_have_same_count(a.water, b.water, :river(town.reach))
 }

@@ -42,6 +42,26 @@ pub proof fn the_four_counts_add_up(water: Water) {
     == pack_size
 }
 
+pub proof fn same_cards_have_same_count(a: Water, b: Water, place: Place) {
+  require every card: Card { (a.place_of(card) == place) == (b.place_of(card) == place) }
+  claim a.count_in(place) == b.count_in(place)
+
+  counts_match_up_to(a, b, place, Card { id: pack_size - 1 })
+}
+
+proof fn counts_match_up_to(a: Water, b: Water, place: Place, last: Card) {
+  require every card: Card { (a.place_of(card) == place) == (b.place_of(card) == place) }
+
+  decreases last.id
+
+  spec end = last.id + 1
+  claim a.places[..end].count(other => other == place)
+    == b.places[..end].count(other => other == place)
+
+  prove (a.place_of(last) == place) == (b.place_of(last) == place)
+  if last.id > 0 { counts_match_up_to(a, b, place, Card { id: last.id - 1 }) }
+}
+
 // Where a card goes when the gates open.
 pub fn next_place(place: Place, card: Card, plan: Plan) -> Place {
   if place == :lake and plan.gate_of(card) is some(gate) {

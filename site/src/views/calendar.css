@@ -32,3 +32,19 @@ li :global(svg) { flex: none; width: 22px; height: 22px }
 .past { opacity: 0.5 }
 .harmed { box-shadow: inset 0 -4px var(--alarm) }
 li[aria-current] { background: var(--paper); color: var(--ink) }
+
+@media (max-width: 1199px) {
+  li { flex-direction: column; gap: 0; padding-top: 1px }
+  li :global(svg) { width: 17px; height: 17px }
+  .rain { font-size: 0.75rem; line-height: 1.3 }
+}
+
+@media (max-width: 899px) {
+  .calendar { gap: 5px }
+  h2 { letter-spacing: 0.03em; white-space: nowrap }
+  .season-dry h2 span { display: none }
+  ol { gap: 1px }
+  li { height: 48px; padding-top: 12px; border-radius: 4px }
+  .week { left: auto }
+  .rain { font-size: 0.65rem; letter-spacing: -0.04em }
+}

@@ -11,3 +11,8 @@
 .warnings li { display: flex; gap: 7px; align-items: center; margin: 0; color: var(--alarm); line-height: 1.45 }
 .warnings .thirst { color: #f0a35e }
 .warnings .safe { color: var(--calm) }
+
+@media (max-width: 899px) {
+  .controls { position: sticky; bottom: 0; z-index: 3; order: 1; border-radius: 14px 14px 0 0; box-shadow: 0 -4px 14px #0007 }
+  .prompt, .warnings { font-size: 0.82rem }
+}

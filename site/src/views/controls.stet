@@ -2,6 +2,7 @@
 import icons { Icon }
 import ../rules/dangers { Danger, dangers }
 import ../session { Reply }
+import ./wording { recap }
 
 fn explain(reply: Reply) -> Text {
   match reply {
@@ -33,6 +34,10 @@ live prompt = if not session.is_playing {
   explain(reply)
 } else if not session.picked.is_empty() {
   "A gate lights up when your cards fit it."
+} else if @released > 0 {
+  "Check the preview, and release when you're ready."
+} else if session.game.week() > 0 {
+  recap(session.game)
 } else {
   "Pick cards in the lake, and then a gate."
 }

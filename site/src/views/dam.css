@@ -1,5 +1,7 @@
 .dam {
   --strip-height: calc(44 * var(--unit));
+  --foam: radial-gradient(26px 2px, #ffffffb0 70%, transparent);
+  position: relative;
   z-index: 1;
   display: grid;
   grid-template-rows: repeat(3, 1fr);
@@ -8,6 +10,21 @@
     linear-gradient(90deg, #a59f91, #d3cdbd 14%, #c6bfae 88%, #8f897b);
   box-shadow: 4px 0 10px #0005;
 }
+
+/* A sheet of water pours over the whole dam. */
+.overtopped::after {
+  content: "";
+  position: absolute;
+  inset: 0 -14px 0 0;
+  background:
+    var(--foam) 0 0 / 90px 34px,
+    var(--foam) 45px 17px / 90px 34px,
+    linear-gradient(90deg, #4aa8d8e0, #2f86bbb0 85%, #d6f0f7);
+  animation: surge 0.9s ease-out, spill 0.6s linear infinite;
+}
+
+@keyframes surge { from { clip-path: inset(0 100% 0 0) } to { clip-path: inset(0) } }
+@keyframes spill { to { background-position: 90px 0, 135px 17px, 0 0 } }
 
 .spillway { position: relative; display: grid; min-width: 0; padding: calc(16 * var(--unit)) calc(9 * var(--unit)) }
 
@@ -63,4 +80,12 @@ small { font-size: max(11px, 12.5 * var(--unit)); color: #4c5559 }
   background: var(--ink);
   color: var(--paper);
   cursor: pointer;
+}
+
+@media (max-width: 899px) {
+  .dam { --strip-height: calc(38 * var(--unit)); grid-template: calc(124 * var(--unit)) / repeat(3, 1fr); background-image: linear-gradient(#a59f91, #d3cdbd 14%, #c6bfae 88%, #8f897b); box-shadow: 0 4px 10px #0005 }
+  .overtopped::after { right: 0 }
+  .spillway { padding: 9px 5px }
+  .gate { padding: 4px }
+  .take-back { top: 2px; right: 0 }
 }

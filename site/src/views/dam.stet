@@ -5,7 +5,7 @@ import ../session
 import ./faces { Strip }
 
 pub view Dam() {
-  <section class="dam" aria-label="The dam">
+  <section class="dam" aria-label="The dam" class.overtopped={session.game.status() == :overflowed}>
     for gate in Gate.all { <Spillway gate={gate}/> }
   </section>
 }

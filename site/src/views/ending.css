@@ -24,3 +24,12 @@ li :global(svg) { width: 52px; height: 52px; stroke-width: 1.2 }
 @keyframes shine { 0%, 35% { scale: 0 } 70% { scale: 1.25; rotate: 15deg } }
 
 .choices { display: grid; flex: 0 1 220px; gap: 8px }
+
+@media (max-width: 899px) {
+  .ending { position: sticky; bottom: 0; z-index: 3; gap: 10px; padding: 14px; border-radius: 14px 14px 0 0; box-shadow: 0 -4px 14px #0007; text-align: center }
+  h2 { font-size: 1.6rem }
+  .verdict, .choices { flex-basis: 100% }
+  .choices { grid-template-columns: 1fr 1fr }
+  .choices .primary { grid-column: 1 / -1 }
+  li :global(svg) { width: 36px; height: 36px }
+}

@@ -22,3 +22,8 @@ h2 { margin: 0 0 8px; font: italic 600 1.7rem / 1.15 var(--font-heading); outlin
 .hazards { display: grid; grid-template-columns: auto 1fr; gap: 7px 16px; margin: 0 0 12px }
 dt { color: var(--gold); font-size: inherit; font-weight: 700 }
 dt, dd { margin: 0 }
+
+@media (max-width: 899px) {
+  .welcome { position: static; order: -1; width: auto; padding: 12px 14px; border-radius: 0; background: var(--panel); box-shadow: none }
+  .welcome h2 { font-size: 1.3rem }
+}

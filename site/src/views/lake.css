@@ -18,7 +18,7 @@
   animation: pour 0.7s linear infinite;
 }
 
-.sky:not(.sky-sun) { --streak: radial-gradient(1px 9px, #ffffff70 70%, transparent) }
+.sky:not(.sky-sun) { --streak: radial-gradient(1px 9px, #ffffff40 70%, transparent) }
 .sky-sun { --cloud: #f3c35e; --haze: #f7e7b9; --tile: 90px; color: var(--ink) }
 .sky-drizzle { --cloud: #4f7f9e; --haze: #b9d3dc; --tile: 90px }
 .sky-showers { --cloud: #436a85; --haze: #9db8c6; --tile: 52px }
@@ -27,8 +27,8 @@
 
 @keyframes pour { to { background-position: 0 92px, calc(var(--tile) / 2) 115px, 0 0 } }
 
-.sky :global(svg) { width: 32px; height: 32px }
-.forecast { margin: 0; font-weight: 700; line-height: 1.15 }
+.sky :global(svg) { width: calc(32 * var(--unit)); height: calc(32 * var(--unit)) }
+.forecast { margin: 0; font-size: max(12px, 15 * var(--unit)); font-weight: 700; line-height: 1.15; text-shadow: 0 0 4px var(--cloud), 0 0 8px var(--cloud) }
 .forecast small { display: block; color: inherit; font-weight: 400 }
 
 .basin {
@@ -112,8 +112,14 @@ footer {
   grid-row: 3;
   align-items: center;
   justify-content: space-between;
-  padding: 2px 4px 2px 14px;
+  padding: 2px 4px 2px calc(12 * var(--unit));
   background: #17496b;
 }
 
-.level { margin: 0; font-size: 0.9rem }
+.level { margin: 0; font-size: 0.85rem; white-space: nowrap }
+footer button { padding-inline: 6px }
+
+@media (max-width: 899px) {
+  .lake { grid-template-rows: calc(74 * var(--unit)) calc(190 * var(--unit)) auto }
+  .slot { width: 16.67%; height: 50% }
+}

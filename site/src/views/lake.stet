@@ -1,12 +1,13 @@
 // The player's hand, which floats in the lake and raises its level.
 import icons { Icon }
 import ../rules/game { lake_capacity }
+import ../screen
 import ../session
 import ./faces { Face }
 import ./skies { SkyIcon, rain_range }
 
-const columns = 3
-const rows = lake_capacity / columns
+live columns = if screen.layout == :wide { 3 } else { 6 }
+live rows = lake_capacity / @columns
 
 var is_sorted_by_suit = false
 
@@ -83,10 +84,21 @@ view ComingRain() {
 // Slots are numbered in reading order, so the lake fills from the last one. Those below 0 are over
 // the brim, where they're fanned out in one row.
 view Slot(index: Int, children: view()) {
-  live left = if index >= 0 { index % columns * 100 / columns } else { 66 + (index + 1) * 11 }
-  live top = if index >= 0 { index / columns * 100 / rows } else { -62 / rows }
+  live fan_step = F64(@columns) / 9.0
+  live column = if index >= 0 {
+    F64(index % @columns)
+  } else {
+    F64(@columns - 1) + F64(index + 1) * @fan_step
+  }
 
-  <div class="slot" class.spilled={index < 0} style.left="{@left}%" style.top="{@top}%">
+  live row = if index >= 0 { F64(index / @columns) } else { -0.66 }
+
+  <div
+    class="slot"
+    class.spilled={index < 0}
+    style.left="{@column * 100.0 / F64(@columns)}%"
+    style.top="{@row * 100.0 / F64(@rows)}%"
+  >
     children()
   </div>
 }

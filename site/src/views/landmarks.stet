@@ -1,12 +1,12 @@
 // The mills and the towns, as one week's water leaves them.
 import ../rules/outcome { Outcome }
 import ../rules/valley { Mill, Town }
-import ./geography
+import ../screen
 
 pub view MillHouse(mill: Mill, outcome: Outcome) {
   live power = outcome.power_at(mill)
 
-  <g class="mill" class.turning={@power > 0} transform={geography.mill_site(mill).translate()}>
+  <g class="mill" class.turning={@power > 0} transform={screen.layout.mill_site(mill).translate()}>
     <House x={-8} y={8} width={34} height={22} roof="#5d6770"/>
     <g transform="translate(19 4)">
       <g class="wheel">
@@ -31,7 +31,7 @@ pub view TownSquare(town: Town, outcome: Outcome) {
     class="town town-{town.name}"
     class.flooded={outcome.floods(town)}
     class.parched={outcome.parches(town)}
-    transform={geography.town_site(town).translate()}
+    transform={screen.layout.town_site(town).translate()}
   >
     <House x={-18} y={2} width={22} height={22} roof="#a8452f"/>
     <House x={8} y={2} width={13} height={34} roof="#5d6770"/>
@@ -61,7 +61,7 @@ pub view TownSquare(town: Town, outcome: Outcome) {
 
 // The orchards are why Alderford needs water in a dry week.
 pub view Orchard(is_parched: Bool) {
-  <g class="orchard" class.parched={is_parched} transform={geography.orchard_site.translate()}>
+  <g class="orchard" class.parched={is_parched} transform={screen.layout.orchard.translate()}>
     <rect x="-40" y="-30" width="80" height="60" rx="8" transform="skewX(-10)"/>
     for index in 0..12 {
       <g transform="translate({index % 4 * 18 - 24 - index / 4 * 3} {index / 4 * 18 - 18})">

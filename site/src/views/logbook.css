@@ -1,2 +1,3 @@
 .logbook { width: min(800px, 100vw - 24px); max-width: none }
-h2 { font: italic 600 1.6rem var(--font-heading) }
+header { display: flex; align-items: center; justify-content: space-between }
+h2 { margin: 0; font: italic 600 1.6rem var(--font-heading) }

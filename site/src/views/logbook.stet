@@ -3,9 +3,8 @@ import fields
 import extra/data_table
 import widgets/dialog
 import ../rules/game { Game }
-import ../rules/outcome { Outcome }
-import ../rules/valley { Town }
 import ../session
+import ./wording { harms }
 
 pub data Entry {
   week: Int,
@@ -29,15 +28,9 @@ fn entries(game: Game) -> List<Entry> {
       alderford: outcome.arriving(:alderford),
       saltmouth: outcome.arriving(:saltmouth),
       power: outcome.power(),
-      harm: describe_harm(outcome),
+      harm: harms(outcome).join(", "),
     }
   })
-}
-
-fn describe_harm(outcome: Outcome) -> Text {
-  floods = Town.all.filter(town => outcome.floods(town)).map(town => "{town.label} flooded")
-  thirsts = Town.all.filter(town => outcome.parches(town)).map(town => "{town.label} thirsty")
-  (floods + thirsts).join(", ")
 }
 
 pub view LogbookDialog(on.close) {
@@ -54,12 +47,14 @@ pub view LogbookDialog(on.close) {
   live table = data_table.table(@rows, entry => "{entry.week}", @columns)
 
   <dialog.Dialog class="logbook" aria-label="Logbook" on.close={on.close()}>
-    <h2>"Logbook"</h2>
+    <header>
+      <h2>"Logbook"</h2>
+      <button autofocus on.click={on.close()}>"Close"</button>
+    </header>
     if @rows.is_empty() {
       <p>"Nothing is written here until the first week ends."</p>
     } else {
       <data_table.Table table={@table} label="The weeks so far"/>
     }
-    <footer><button on.click={on.close()}>"Close"</button></footer>
   </dialog.Dialog>
 }

@@ -1,4 +1,5 @@
 .map { --grass: #9cbf7d; --pine: #3d6f4b; --leaf: #5e9a52; --stream: 20px; display: block; width: 100%; height: auto }
+.drowned { --stream: 54px }
 .season-dry { --grass: #dcc588; --pine: #6f7a42; --leaf: #b39a45; --stream: 12px }
 .season-runoff { --grass: #c4c483; --pine: #56754a; --leaf: #c4823c; --stream: 16px }
 
@@ -34,4 +35,8 @@
   border-radius: 99px;
   background: var(--night);
   font-weight: 700;
+}
+
+@media (max-width: 899px) {
+  .foresight { inset: auto auto 36px 8px }
 }

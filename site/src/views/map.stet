@@ -5,6 +5,7 @@ import ../rules/gates { Gate }
 import ../rules/outcome { Outcome }
 import ../rules/valley { Mill, Reach, Town }
 import ../rules/water { Water }
+import ../screen
 import ../session
 import ./faces { SmallFace }
 import ./geography { Point }
@@ -12,7 +13,7 @@ import ./landmarks { MillHouse, Orchard, TownSquare }
 import ./scenery { Land, Sea, Woods }
 
 // Cards in one pool overlap if they'd be wider than this.
-const widest_raft = 150
+const widest_raft = 135
 
 pub view ValleyMap() {
   live outcome = if session.weeks_ahead is some(ahead) {
@@ -23,7 +24,8 @@ pub view ValleyMap() {
 
   <svg
     class="map season-{@outcome.season.name}"
-    viewBox="0 0 {geography.width} {geography.height}"
+    class.drowned={session.game.status() == :overflowed}
+    viewBox="0 0 {screen.layout.width} {screen.layout.height}"
     role="img"
     aria-label={describe(@outcome.water)}
   >
@@ -49,19 +51,19 @@ view Rivers() {
   <g class="banks"><Channels/></g>
   <g class="channels"><Channels/></g>
   for gate in Gate.all {
-    <path class="current" d={geography.course(gate)}/>
+    <path class="current" d={screen.layout.course(gate)}/>
   }
   for gate in Gate.all {
     if not session.plan.cards_at(gate).is_empty() {
-      <path class="current planned" d={geography.course(gate)}/>
+      <path class="current planned" d={screen.layout.course(gate)}/>
     }
   }
 }
 
 view Channels() {
-  for gate in Gate.all { <path d={geography.course(gate)}/> }
+  for gate in Gate.all { <path d={screen.layout.course(gate)}/> }
   for reach in Reach.all {
-    <ellipse rx="36" ry="15" transform={geography.pool(reach).translate()}/>
+    <ellipse rx="36" ry="15" transform={screen.layout.pool(reach).translate()}/>
   }
 }
 
@@ -84,12 +86,12 @@ fn drawn_at(card: Card, water: Water) -> Point? {
   place = water.place_of(card)
   match place {
     :deck => none
-    :lake => geography.spout(try session.plan.gate_of(card))
-    :sea => geography.river_mouth
+    :lake => screen.layout.spout(try session.plan.gate_of(card))
+    :sea => screen.layout.mouth
     :river(reach) => {
       raft = water.cards_in(place)
       spacing = min(28, widest_raft / raft.size)
-      pool = geography.pool(reach)
+      pool = screen.layout.pool(reach)
       Point { ..pool, x: pool.x + (2 * (try raft.find(card)) + 1 - raft.size) * spacing / 2 }
     }
   }

@@ -40,3 +40,20 @@ rect.excess { fill: var(--alarm) }
 .legend .traveling::before { background: #6cc4f0 }
 .legend .planned::before { background: var(--gold) }
 .legend .needed::before { width: 16px; height: 3px; background: var(--calm); vertical-align: 2px }
+
+@media (max-width: 899px) {
+  .preview { gap: 2px; padding-inline: 8px }
+  .column { grid-template-rows: 24px 42px 42px 24px }
+  button.column { padding: 0 2px; text-align: center }
+  .labels { padding-right: 2px; font-size: 0.78rem; line-height: 1.2 }
+  .labels small { display: block }
+  .title { font-size: 0.68rem }
+  .gauge { flex-direction: column; gap: 0; line-height: 1.2 }
+  .gauge svg { flex: none; width: 100%; height: 18px }
+  .legend { margin-top: 4px }
+  .legend em { margin-left: 0 }
+}
+
+@media (min-width: 900px) and (max-height: 720px) {
+  .legend { display: none }
+}

@@ -31,14 +31,21 @@ pub view PreviewChart() {
 view WeekColumn(ahead: Int, outcome: Outcome) {
   live title = if ahead == 0 { "This week" } else { "Week {session.game.week() + ahead + 1}" }
 
+  fn look_away() {
+    if session.weeks_ahead == ahead { session.look_at_present() }
+  }
+
+  // This listens for a move and not an entry, or a mouse at rest would choose whichever week
+  // scrolled under it.
   <button
     class="plain column ahead-{ahead} season-{outcome.season.name}"
     aria-label="{@title}: {describe(outcome)}"
     aria-pressed={session.weeks_ahead == ahead}
+    data-allow-double-press=""
     on.click={session.look_ahead(ahead)}
-    on.pointerenter={if not event.touch { session.look_ahead(ahead) }}
-    on.pointerleave={if not event.touch { session.look_at_present() }}
-    on.blur={if session.weeks_ahead == ahead { session.look_at_present() }}
+    on.pointermove={if not event.touch { session.look_ahead(ahead) }}
+    on.pointerleave={if not event.touch { look_away() }}
+    on.blur={look_away()}
   >
     <span class="title">{@title}</span>
     for town in Town.all {
