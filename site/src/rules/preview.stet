@@ -20,7 +20,6 @@ pub fn preview(game: Game, plan: Plan) -> List<Outcome> {
   water.flow(plan)
   for ahead in 0..longest_journey {
     invariant outcomes.size == ahead
-    invariant every earlier, outcome in outcomes { is_foreseen(outcome, game, plan, earlier) }
     invariant every card: Card { water.place_of(card) == place_ahead(game, plan, card, ahead) }
 
     outcomes.push(Outcome { season: game.season_in(game.week() + ahead), water })

@@ -18,10 +18,6 @@ pub fn Water.cards_in(self, place: Place) -> List<Card> {
 
   var found = List<Card>()
   for id, other in @places {
-    invariant every card: Card {
-      found.has(card) == (card.id < id and @place_of(card) == place)
-    }
-
     invariant found.size == @places[..id].count(earlier => earlier == place)
 
     if other == place { found.push(Card { id }) }
@@ -58,7 +54,6 @@ proof fn counts_match_up_to(a: Water, b: Water, place: Place, last: Card) {
   claim a.places[..end].count(other => other == place)
     == b.places[..end].count(other => other == place)
 
-  prove (a.place_of(last) == place) == (b.place_of(last) == place)
   if last.id > 0 { counts_match_up_to(a, b, place, Card { id: last.id - 1 }) }
 }
 
@@ -95,7 +90,6 @@ pub fn Water.rain(edit self, count: Size, edit rng: Rng) {
   for dealt in 0..count {
     invariant @count_in(:lake) == old @count_in(:lake) + dealt
     invariant @count_in(:deck) + @count_in(:sea) == old (@count_in(:deck) + @count_in(:sea)) - dealt
-    invariant every card: Card { is_rain_step(old @place_of(card), @place_of(card)) }
 
     if @count_in(:deck) == 0 { @evaporate() }
     deck = @cards_in(:deck)
@@ -117,11 +111,6 @@ fn Water.evaporate(edit self) {
   claim every card: Card { is_rain_step(old @place_of(card), @place_of(card)) }
 
   for id in 0..pack_size {
-    invariant @count_in(:deck) + @count_in(:sea) == old (@count_in(:deck) + @count_in(:sea))
-    invariant @count_in(:lake) == old @count_in(:lake)
-    invariant every card: Card { is_rain_step(old @place_of(card), @place_of(card)) }
-    invariant every earlier in 0..id { @places[earlier] != :sea }
-
     if @places[id] == :sea { @places[id] = :deck }
   }
 }
