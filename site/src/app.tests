@@ -111,3 +111,13 @@ test "no run of clicks, keys and reloads breaks the page" {
   tab = open_tab("/")
   tab.run_random_steps(150)
 }
+
+test "the water's level follows the cards that are kept" {
+  tab = open_tab("/")
+  load(tab, "Pairs", "2c 2d")
+  load(tab, "Suit", "4h 8h")
+  expect tab.attribute(css(".water"), "style") == "height: 25%;"
+  tab.click("Take back from Suit")
+  expect tab.attribute(css(".water"), "style") == "height: 41%;"
+  expect waiting_at(tab, "pairs") == "2 2" and waiting_at(tab, "suit") == ""
+}

@@ -111,3 +111,13 @@ test "a link that names no real year is ignored" {
   tab = open_tab("/?climate=monsoon&year=0")
   expect tab.has_text(css(".year"), "Gentle year 7") and tab.count(css("dialog[open]")) == 0
 }
+
+test "choosing a new year warns only when there's a game to give up" {
+  tab = open_tab("/")
+  tab.click("New year")
+  expect not tab.is_visible("This gives up the year that you're playing.")
+  tab.click("Cancel")
+  play_week(tab)
+  tab.click("New year")
+  expect tab.is_visible("This gives up the year that you're playing.")
+}

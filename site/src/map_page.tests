@@ -23,6 +23,7 @@ test "the map follows a run past its two mills, and a suit through the marsh" {
 
 test "a pair that catches up with a run floods Alderford" {
   tab = open_tab("/")
+  tab.resize(1280, 800)
   load(tab, "Runs", "7s 8h 9d")
   end_week(tab)
   load(tab, "Pairs", "2c 2d")
@@ -30,6 +31,10 @@ test "a pair that catches up with a run floods Alderford" {
   end_week(tab)
   expect afloat_at(tab, "alderford") == "2 2 7 8 9"
   expect tab.texts(css(".town-state")) == ["Flooded: 5 of 4", "limit 5"]
+  expect tab.texts(css(".flooded .town-name")) == ["Alderford"]
+
+  // The middle card of the five is in the middle of Alderford's pool.
+  expect tab.attribute(css(".traveler", text: "7"), "style") == "translate: 395px 190px;"
 }
 
 test "each week ends with a sentence on what happened" {

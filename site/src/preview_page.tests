@@ -1,5 +1,5 @@
 import test_tabs { css, open_tab }
-import ./player { afloat_at, end_week, load, previewed_at, warnings }
+import ./player { afloat_at, end_week, load, play_six_weeks, previewed_at, warnings }
 
 with test_tabs
 
@@ -54,4 +54,18 @@ test "the page asks before a week that could overflow the lake, and keeps the pl
   expect tab.has_text(css("dialog"), "You're keeping 8 cards, and next week brings 4 to 5 more.")
   tab.click("Go back")
   expect tab.texts(css(".scoreboard .week")) == ["3 of 11"] and tab.is_visible("Release 2 cards")
+}
+
+test "a gauge draws its town's limit, and what Alderford needs in a dry week" {
+  set_time_limit(120s)
+  tab = open_tab("/")
+  play_six_weeks(tab)
+
+  // Each box is 14 wide. This is the last wet week, and the four that follow are dry.
+  expect tab.attribute(css(".ahead-0 .gauge-alderford .limit"), "d") == "M56 0v25"
+  expect tab.attribute(css(".ahead-0 .gauge-saltmouth .limit"), "d") == "M70 0v25"
+  expect tab.attribute(css(".ahead-1 .gauge-alderford .need"), "d") == "M2 26h24"
+  expect tab.count(css(".need")) == 4 and tab.count(css(".thirst .need")) == 4
+  load(tab, "Pairs", "Ks Kc")
+  expect tab.count(css(".thirst .need")) == 3
 }

@@ -14,7 +14,7 @@ pub fn recap(game: Game) -> Text {
   outcome = game.latest()
   var sentences = harms(outcome).map(harm => "{harm}!")
   if outcome.power() > 0 { sentences.push("The mills made {outcome.power()}.") }
-  rain = game.rain_in(game.week()) else 0
+  rain = game.rain_in(game.week()) else panic("only a game that goes on has a recap")
   sentences.push(
     if rain == 0 { "No rain fell." } else { "Rain dealt {rain.with_noun("card", "cards")}." }
   )

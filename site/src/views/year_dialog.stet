@@ -51,7 +51,7 @@ pub view YearDialog(on.close) {
         "Year"
         <input inputmode="numeric" aria-label="Year" value={edit @year}/>
         <small>
-          "From 1 to {last_year}. The same year always has the same weather and opening hand."
+          "From 1 to {last_year}. In one climate, a year always has the same weather and opening hand."
         </small>
       </label>
       if session.game.week() > 0 and not session.game.is_over() {
