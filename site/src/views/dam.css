@@ -20,7 +20,7 @@
     var(--foam) 0 0 / 90px 34px,
     var(--foam) 45px 17px / 90px 34px,
     linear-gradient(90deg, #4aa8d8e0, #2f86bbb0 85%, #d6f0f7);
-  animation: surge 0.9s ease-out, spill 0.6s linear infinite;
+  animation: surge 0.9s ease-out, spill 0.6s linear 15;
 }
 
 @keyframes surge { from { clip-path: inset(0 100% 0 0) } to { clip-path: inset(0) } }

@@ -15,7 +15,7 @@
     var(--streak) 0 0 / var(--tile) 46px,
     var(--streak) calc(var(--tile) / 2) 23px / var(--tile) 46px,
     linear-gradient(var(--cloud), var(--haze));
-  animation: pour 0.7s linear infinite;
+  animation: pour 0.7s linear 10;
 }
 
 .sky:not(.sky-sun) { --streak: radial-gradient(1px 9px, #ffffff40 70%, transparent) }
@@ -51,7 +51,7 @@
   inset: -7px 0 auto;
   height: 8px;
   background: radial-gradient(18px 9px at 50% 0, transparent 92%, var(--water)) 0 0 / 34px 8px;
-  animation: ripple 2.6s linear infinite;
+  animation: ripple 2.6s linear 3;
 }
 
 @keyframes ripple { to { background-position-x: 34px } }

@@ -59,7 +59,7 @@ view Forecast() {
     session.game.sky_in(session.game.week())
   }
 
-  <div class="sky sky-{@sky.name}">
+  <div class="sky sky-{@sky.name}" key={session.game.week()}>
     if session.is_playing {
       <SkyIcon sky={@sky}/>
       <p class="forecast">

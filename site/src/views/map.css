@@ -13,12 +13,13 @@
   stroke-width: 2.5;
   stroke-linecap: round;
   stroke-dasharray: 9 39;
-  animation: flow 2.4s linear infinite;
+  animation: flow 6s ease-out;
 }
 
 .planned { stroke: #ffd97d; stroke-width: 5; stroke-dasharray: 1 11 }
 
-@keyframes flow { to { stroke-dashoffset: -48 } }
+/* The current runs for a while after each change, so that an idle page isn't repainted forever. */
+@keyframes flow { to { stroke-dashoffset: -240 } }
 
 .traveler { opacity: 0; transition: translate 0.7s ease-in-out, opacity 0.7s }
 .traveler[data-reach] { opacity: 1; filter: drop-shadow(0 2px 2px #0a2c4280) }

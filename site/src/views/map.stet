@@ -50,9 +50,9 @@ view Rivers() {
   // All the banks go under all the water, so that no bank crosses a confluence.
   <g class="banks"><Channels/></g>
   <g class="channels"><Channels/></g>
-  for gate in Gate.all {
-    <path class="current" d={screen.layout.course(gate)}/>
-  }
+  <g key={session.game.week()}>
+    for gate in Gate.all { <path class="current" d={screen.layout.course(gate)}/> }
+  </g>
   for gate in Gate.all {
     if not session.plan.cards_at(gate).is_empty() {
       <path class="current planned" d={screen.layout.course(gate)}/>
