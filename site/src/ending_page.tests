@@ -1,6 +1,6 @@
 import test_tabs { css, open_tab, wait }
 import ./player {
-  end_week, lake, load, pick, play_perfect_year, play_six_weeks, play_week, warnings,
+  end_week, lake, load, logbook, pick, play_perfect_year, play_six_weeks, play_week, warnings,
 }
 
 with test_tabs
@@ -84,8 +84,7 @@ test "the logbook has a line for each week that's been played" {
   play_week(tab, pairs: "2c 2d", suit: "10h Jh")
   play_week(tab)
   play_week(tab, runs: "2h 3c 4h")
-  tab.click("Logbook")
-  expect tab.texts(css(".logbook tbody td")).chunks(7).map(cells => cells.join("|"))
+  expect logbook(tab)
     == ["1|7|3|0|0|24|", "2|4|4|0|0|28|", "3|1|0|5|0|0|Alderford flooded", "4|4|3|0|2|9|"]
 }
 

@@ -33,6 +33,14 @@ pub fn previewed_at(tab: BrowserTab, town: Str) -> Text {
 
 pub fn warnings(tab: BrowserTab) -> List<Text> { tab.texts(css(".warnings li")) }
 
+// Opens the logbook, and returns its lines with a bar between the cells.
+pub fn logbook(tab: BrowserTab) -> List<Text> {
+  tab.click("Logbook")
+  lines = tab.texts(css(".logbook tbody td")).chunks(7).map(cells => cells.join("|"))
+  tab.click("Close")
+  lines
+}
+
 pub fn play_week(tab: BrowserTab, pairs: Str = "", runs: Str = "", suit: Str = "") {
   for (gate, cards) in [("Pairs", pairs), ("Runs", runs), ("Suit", suit)] {
     if not cards.is_empty() { load(tab, gate, cards) }
