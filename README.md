@@ -27,7 +27,7 @@ The brief, SPEC.md, left the numbers and much else open. These are the choices t
 - A mill earns the ranks of the cards that reach it, and double in a dry week.
 - When the deck runs out, the sea evaporates and becomes the deck.
 - After the last week the gates stay shut while the rivers empty. Mills and floods still count then.
-- Surviving wins a star. A survivor wins another for harming no town, and another for reaching the climate's goal for power.
+- Surviving wins a star. A survivor wins another for harming no town, and another for reaching the climate's goal for power, which is 340 in a gentle year, 470 in a stormy one and 550 in a monsoon.
 - Years are dealt at random, and nothing checks that a given one can be won. In a trial of 100 years in each climate, following every suggestion survived 100 gentle years, 92 stormy ones and 48 monsoons.
 
 ## What's proved

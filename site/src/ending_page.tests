@@ -17,6 +17,22 @@ test "a whole year can be won, and its last water runs off by itself" {
   expect tab.texts(css(".census li")) == ["Deck 22", "Lake 2", "Rivers 0", "Sea 28"]
 }
 
+test "a year with a flood can still win the star for power" {
+  set_time_limit(120s)
+  tab = open_tab("/")
+  play_six_weeks(tab)
+  play_week(tab, pairs: "2s 2c", runs: "10c Jd Qd Ks")
+  play_week(tab, pairs: "3h 3d")
+  play_week(tab, pairs: "6s 6d Kc Kd")
+  play_week(tab, pairs: "4s 4c")
+  play_week(tab)
+  wait(10s)
+  expect tab.is_visible("The dam held")
+  expect tab.is_visible("You made 382 power, with 2 floods and no thirsty weeks.")
+  expect tab.attribute(css(".stars"), "aria-label") == "2 of 3 stars"
+  expect tab.texts(css(".stars .won")) == ["Survive the year : won", "Make 340 power : won"]
+}
+
 test "a thirsty week and too little power each cost a star" {
   set_time_limit(120s)
   tab = open_tab("/")
@@ -41,6 +57,22 @@ test "a keeper who sends Alderford nothing in the dry weeks is dismissed" {
   expect tab.texts(css(".town-state")) == ["Thirsty: 0 of 2", "limit 5"]
   for _ in 0..2 { end_week(tab) }
   expect tab.is_visible("The valley has had enough") and tab.count(css(".stars .won")) == 0
+}
+
+test "a flood while the rivers run off can take the last heart, and the year isn't a best" {
+  set_time_limit(120s)
+  tab = open_tab("/")
+  play_six_weeks(tab)
+  play_week(tab, pairs: "2s 2c")
+  play_week(tab, pairs: "3h 3d")
+  for _ in 0..2 { play_week(tab) }
+  play_week(tab, pairs: "4s 4c 6s 6d Kc Kd")
+  expect tab.attribute(css(".hearts"), "aria-label") == "1 of 3 hearts"
+  wait(10s)
+  expect tab.is_visible("The valley has had enough") and tab.count(css(".stars .won")) == 0
+  expect tab.has_text(css(".verdict"), "with 1 flood and 2 thirsty weeks.")
+  tab.click("Play another year")
+  expect tab.is_visible("A new year") and tab.count(css(".best")) == 0
 }
 
 test "an overflow ends the year, which can then be tried again" {
@@ -72,6 +104,7 @@ test "a new year clears the gates and the picked cards, and cancelling keeps the
   tab.click("Begin")
   expect tab.has_text(css(".year"), "Monsoon year 42") and tab.is_visible("Wait a week")
   expect tab.texts(css(".scoreboard .week")) == ["1 of 16"]
+  expect tab.texts(css(".scoreboard .power")) == ["0 · goal 550"]
   expect tab.count(css(".floating[aria-pressed=true]")) == 0
 }
 

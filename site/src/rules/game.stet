@@ -59,12 +59,27 @@ pub fn Game.latest(self) -> Outcome {
 
 pub fn Game.lake(self) -> List<Card> { @water.cards_in(:lake) }
 
-pub fn Game.hearts(self) -> Int { max(0, full_hearts - @past.sum(outcome => outcome.harm())) }
+pub fn Game.hearts(self) -> Int {
+  claim result == max(0, 3 - @harms())
+
+  max(0, full_hearts - @past.sum(outcome => outcome.harm()))
+}
+
+// All the floods and thirsty weeks so far, including those after the last week.
+pub spec fn Game.harms(self) -> Int { @past.sum(outcome => outcome.harm()) }
 
 pub fn Game.power(self) -> Int { @past.sum(outcome => outcome.power()) }
 
 pub fn Game.status(self) -> Status {
-  claim (result == :overflowed) == (@water.count_in(:lake) > lake_capacity)
+  spec has_held = @water.count_in(:lake) <= 12
+  spec is_keeper = has_held and @harms() < 3
+  claim (result == :overflowed) == not has_held
+  claim (result == :dismissed) == (has_held and @harms() >= 3)
+  claim (result == :playing) == (is_keeper and @week() < @week_count())
+
+  // Nobody has survived while there's a card that could still flood a town.
+  claim (result == :survived)
+    == (is_keeper and @week() >= @week_count() and @water.count_in_rivers() == 0)
 
   if @water.count_in(:lake) > lake_capacity { return :overflowed }
   if @hearts() == 0 { return :dismissed }
@@ -76,6 +91,14 @@ pub fn Game.is_over(self) -> Bool { @status() is :survived | :overflowed | :dism
 
 // There's a star for surviving, and two more that only a survivor can win.
 pub fn Game.stars(self) -> Int {
+  claim if @status() != :survived { result == 0 }
+  claim if @status() == :survived {
+    result
+      == 1
+        + Int(every outcome in @past { outcome.harm() == 0 })
+        + Int(@power() >= @climate.power_goal)
+  }
+
   Int(@status() == :survived) + Int(@has_harmed_nobody()) + Int(@has_met_goal())
 }
 
@@ -85,7 +108,26 @@ pub fn Game.has_met_goal(self) -> Bool {
   @status() == :survived and @power() >= @climate.power_goal
 }
 
+// While the year is being played, the gates take any cards from the lake that fit them. During the
+// runoff they take none, but the weeks still pass.
+pub spec fn Game.allows(self, plan: Plan) -> Bool {
+  match @status() {
+    :playing => every card: Card {
+      if plan.gate_of(card) is some(gate) {
+        @water.place_of(card) == :lake and gate.accepts(plan.cards_at(gate))
+      }
+    }
+    :running_off => plan.gates.is_empty()
+    else => false
+  }
+}
+
 pub fn Game.refusal(self, plan: Plan) -> Refusal? {
+  claim (result is none) == @allows(plan)
+
+  // The game is never stuck, since the player can always wait.
+  claim if not @is_over() and plan.gates.is_empty() { result is none }
+
   if @is_over() { return :year_is_over }
   if @status() == :running_off and plan.gates.size > 0 { return :gates_are_shut }
   if plan.gates.any((card, _) => @water.place_of(card) != :lake) { return :not_in_lake }
@@ -95,7 +137,7 @@ pub fn Game.refusal(self, plan: Plan) -> Refusal? {
 
 // Opens the gates, lets the rivers flow, and then deals the next week's rain.
 pub fn Game.end_week(edit self, plan: Plan) {
-  claim fails == (old @refusal(plan) is not none)
+  claim succeeds == (old self).allows(plan)
   claim if fails { identical(self, old self) }
   claim if succeeds { @follows(old self, plan) }
 

@@ -54,6 +54,50 @@ test "water that's released in the last week still turns mills and floods towns"
   expect (game.status(), game.hearts(), game.power(), game.stars()) == (:survived, 2, 40, 1)
 }
 
+test "a keeper who loses the last heart while the rivers run off is dismissed" {
+  var game = game_with("2s 3h 4c 5d 6s", weeks: [parched, parched])
+  game.end_week(plan())
+  game.end_week(plan(runs: "2s 3h 4c 5d 6s"))
+  game.end_week(plan())
+  expect (game.status(), game.hearts()) == (:running_off, 1)
+
+  game.end_week(plan())
+  expect (game.status(), game.hearts(), game.stars()) == (:dismissed, 0, 0)
+  expect game.end_week(plan()) fails Refusal.year_is_over
+}
+
+test "the last water of the year can cost the last heart as it passes Saltmouth" {
+  var game = game_with("2s 4s 6s 8s 10s Qs", weeks: [parched, parched])
+  game.end_week(plan())
+  game.end_week(plan(suit: "2s 4s 6s 8s 10s Qs"))
+  while not game.is_over() { game.end_week(plan()) }
+  expect (game.status(), game.week(), game.stars()) == (:dismissed, 4, 0)
+}
+
+// A year that's been survived with no harm done. In each of its weeks, an ace made 1 power.
+fn year_that_made(power: Size, climate: Climate) -> Game {
+  var water = lake_of("As")
+  water.flow(plan(pairs: "As"))
+  Game { ..game_with(""), climate, past: List.filled(power, Outcome { season: :wet, water }) }
+}
+
+test "the star for power takes the climate's goal, and no more" {
+  for (climate, goal) in [(Climate.gentle, 340), (:stormy, 470), (:monsoon, 550)] {
+    (short, enough) = (year_that_made(goal - 1, climate), year_that_made(goal, climate))
+    expect (short.power(), short.has_met_goal(), short.stars()) == (goal - 1, false, 2)
+    expect (enough.power(), enough.has_met_goal(), enough.stars()) == (goal, true, 3)
+  }
+}
+
+test "a keeper who reaches the goal and then overflows the lake wins no star" {
+  game = Game {
+    ..year_that_made(340, :gentle),
+    water: lake_of("As 2s 3s 4s 5s 6s 7s 8s 9s 10s Js Qs Ks"),
+  }
+
+  expect not game.has_met_goal() and not game.has_harmed_nobody() and game.stars() == 0
+}
+
 test "a seed decides the year" (climate: Climate, seed: u32) {
   expect Game(climate, seed).lake() == Game(climate, seed).lake()
   expect Game(climate, seed).lake().size == Game(climate, seed).rain_in(0)

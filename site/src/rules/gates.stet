@@ -1,5 +1,5 @@
 // The three spillways in the dam, and the combinations that each one accepts.
-import ./cards { Card, cards_where }
+import ./cards { Card, Suit, cards_where }
 
 pub table Gate | label: Str | fewest_cards: Int | rule: Str {
   pairs        | "Pairs"    | 2                 | "one or more pairs"
@@ -9,11 +9,38 @@ pub table Gate | label: Str | fewest_cards: Int | rule: Str {
 
 // The cards may be in any order.
 pub fn Gate.accepts(self, cards: [Card]) -> Bool {
+  claim result == match self {
+    :pairs => are_pairs(cards)
+    :runs => is_run(cards)
+    :suit => is_one_suit(cards)
+  }
+
   if cards.size < @fewest_cards { return false }
+  proof close_ranks_make_a_run(cards)
   match self {
     :pairs => cards.all(card => count_of_rank(cards, card.rank()) % 2 == 0)
     :runs => cards.all(card => count_of_rank(cards, card.rank()) == 1) and has_no_gap(cards)
     :suit => cards.all(card => card.suit() == cards[0].suit())
+  }
+}
+
+// These say what the README does, and share no helper with the code that they check.
+spec fn are_pairs(cards: [Card]) -> Bool {
+  cards.size > 0 and every rank in 1..=13 { cards.count(card => card.rank() == rank) % 2 == 0 }
+}
+
+// The cards have each rank from some lowest one upward, once each, and no other rank.
+spec fn is_run(cards: [Card]) -> Bool {
+  cards.size >= 3 and any lowest in 1..=13 {
+    lowest + cards.size - 1 <= 13 and every rank in 1..=13 {
+      cards.count(card => card.rank() == rank) == Int(lowest <= rank < lowest + cards.size)
+    }
+  }
+}
+
+spec fn is_one_suit(cards: [Card]) -> Bool {
+  cards.size >= 2 and any suit: Suit {
+    every card in cards { card.suit() == suit }
   }
 }
 
@@ -22,6 +49,52 @@ fn count_of_rank(cards: [Card], rank: Int) -> Int { cards.count(card => card.ran
 // Different ranks are consecutive when no two are further apart than a run of that length allows.
 fn has_no_gap(cards: [Card]) -> Bool {
   cards.all(high => cards.all(low => high.rank() - low.rank() < cards.size))
+}
+
+// Cards of different ranks that are this close together have no room to skip a rank.
+proof fn close_ranks_make_a_run(cards: [Card]) {
+  claim if cards.size >= 3
+      and cards.all(card => count_of_rank(cards, card.rank()) == 1)
+      and has_no_gap(cards) {
+    is_run(cards)
+  }
+
+  if cards.size >= 3
+      and cards.all(card => count_of_rank(cards, card.rank()) == 1)
+      and has_no_gap(cards)
+      and cards.min_by(card => card.rank()) is some(first) {
+    spec lowest = first.rank()
+    spec end = lowest + cards.size
+    prove every rank: Int { cards.count(card => card.rank() == rank) <= 1 }
+    prove every card in cards { lowest <= card.rank() < end }
+    prove count_below(cards, lowest) == 0 and count_below(cards, end) == cards.size
+    prove count_below(cards, 14) == cards.size
+    one_card_a_rank(cards, lowest, 14)
+    prove every rank in lowest..end { cards.count(card => card.rank() == rank) == 1 } by {
+      one_card_a_rank(cards, lowest, rank)
+      one_card_a_rank(cards, rank + 1, end)
+      one_more_rank(cards, rank)
+    }
+  }
+}
+
+spec fn count_below(cards: [Card], rank: Int) -> Int { cards.count(card => card.rank() < rank) }
+
+proof fn one_more_rank(cards: [Card], rank: Int) {
+  claim count_below(cards, rank + 1)
+    == count_below(cards, rank) + cards.count(card => card.rank() == rank)
+}
+
+proof fn one_card_a_rank(cards: [Card], from: Int, to: Int) {
+  require from <= to and every rank in from..to { cards.count(card => card.rank() == rank) <= 1 }
+  claim count_below(cards, to) - count_below(cards, from) <= to - from
+
+  decreases to - from
+
+  if from < to {
+    one_card_a_rank(cards, from, to - 1)
+    one_more_rank(cards, to - 1)
+  }
 }
 
 // The cards that are to be released in one week. A card can wait at only one gate.

@@ -24,6 +24,12 @@ pub fn Outcome.parches(self, town: Town) -> Bool { @arriving(town) < @need(town)
 
 // How many hearts the week costs.
 pub fn Outcome.harm(self) -> Int {
+  // The numbers are the README's, written out so that a slip in the table of towns is caught.
+  claim result
+    == Int(@water.count_in(:river(:alderford)) > 4)
+      + Int(@water.count_in(:river(:saltmouth)) > 5)
+      + Int(@season == :dry and @water.count_in(:river(:alderford)) < 2)
+
   Town.all.count(town => @floods(town)) + Town.all.count(town => @parches(town))
 }
 
