@@ -4,7 +4,7 @@ import ./cards { Card }
 import ./gates { Gate, Plan }
 import ./outcome { Outcome }
 import ./valley { Town }
-import ./water { Water, is_rain_step, next_place }
+import ./water { Water, counts_within_add_up, is_rain_step, next_place }
 import ./weather { Climate, Season, Sky, Week }
 
 pub const lake_capacity = 12
@@ -22,9 +22,15 @@ pub type Game {
   weeks: List<Week>,
   rng: Rng,
 }
+  // The lake and the rivers never have more than a full lake and five weeks of storms, so there are
+  // always cards enough for the rain.
+  claim every weeks in 1..=5 { @water.count_within(weeks) <= 12 + 7 * weeks }
 
 // The same climate and seed always give the same year.
 pub fn Game.new(climate: Climate, seed: Int) -> Game {
+  claim result.climate == climate and result.week() == 0 and result.status() == :playing
+  claim result.water.count_in(:lake) == result.rain_in(0) and result.water.count_in_rivers() == 0
+
   var rng = random.new(seed), water = Water()
   weeks = weather.draw_year(climate, edit rng)
   water.rain(weeks[0].rain, edit rng)
@@ -159,17 +165,39 @@ pub fn Game.end_week(edit self, plan: Plan) {
   }
 
   if @refusal(plan) is some(reason) { fail reason }
+  proof counts_within_add_up(@water)
   @water.flow(plan)
+  proof counts_within_add_up(@water)
+  prove every weeks in 1..=5 { @water.count_within(weeks) <= 5 + 7 * weeks }
   @past.push(Outcome { season: @season_in(@week()), water: @water })
   if @rain_in(@week()) is some(rain) { @water.rain(rain, edit @rng) }
 }
 
+// No rain falls once the year is over, or the keeper has been dismissed.
+spec fn Game.rain_due(self) -> Int {
+  if @week() < @weeks.size and @harms() < 3 { @weeks[@week()].rain } else { 0 }
+}
+
+// The rain that a week deals is what the calendar and the logbook go on to show, and it's within
+// the forecast.
+pub proof fn the_rain_falls_as_forecast(before: Game, plan: Plan, after: Game) {
+  require after.follows(before, plan)
+
+  spec dealt = after.water.count_in(:lake) - before.water.count_bound_for(:lake, plan)
+  claim if after.hearts() == 0 { dealt == 0 }
+  claim if after.hearts() > 0 {
+    after.rain_in(after.week()) == dealt
+      and before.next_sky().least <= dealt <= before.next_sky().most
+  }
+}
+
 // One week has passed, in which each card made its move, and then rain fell.
 pub spec fn Game.follows(self, before: Game, plan: Plan) -> Bool {
-  @weeks == before.weeks
+  @climate == before.climate
+    and @weeks == before.weeks
     and @week() == before.week() + 1
     and @past[..before.week()] == before.past
-    and @water.count_in(:lake) <= before.water.count_bound_for(:lake, plan) + before.next_sky().most
+    and @water.count_in(:lake) == before.water.count_bound_for(:lake, plan) + @rain_due()
     and @past[before.week()].season == before.season_in(before.week())
     and every card: Card {
       moved = next_place(before.water.place_of(card), card, plan)

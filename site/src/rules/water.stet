@@ -73,6 +73,7 @@ pub fn Water.flow(edit self, plan: Plan) {
   }
 
   claim every place: Place { @count_in(place) == (old self).count_bound_for(place, plan) }
+  claim every weeks in 0..5 { @count_within(weeks + 1) <= (old self).count_within(weeks) }
 
   for id in 0..pack_size { @places[id] = next_place(@places[id], Card { id }, plan) }
 }
@@ -81,15 +82,47 @@ pub spec fn Water.count_bound_for(self, place: Place, plan: Plan) -> Int {
   range_list(0, pack_size).count(id => next_place(@places[id], Card { id }, plan) == place)
 }
 
+// The cards in the lake, and those in the reaches that all water leaves within so many weeks of its
+// release.
+pub spec fn Water.count_within(self, weeks: Int) -> Int {
+  @places.count(place => most_weeks_to(place) <= weeks)
+}
+
+pub proof fn counts_within_add_up(water: Water) {
+  claim water.count_within(0) == water.count_in(:lake)
+  claim water.count_within(5) + water.count_in(:deck) + water.count_in(:sea) == pack_size
+}
+
+spec fn most_weeks_to(place: Place) -> Int {
+  match place {
+    :lake => 0
+    :river(:weir_mill) | :river(:high_mill) | :river(:marsh) => 1
+    :river(:low_mill) | :river(:reeds) => 2
+    :river(:alderford) => 3
+    :river(:meadow) => 4
+    :river(:saltmouth) => 5
+    :sea | :deck => 6
+  }
+}
+
 // Deals cards from the deck into the lake. When the deck runs out, the sea evaporates to refill it.
 pub fn Water.rain(edit self, count: Size, edit rng: Rng) {
   claim @count_in(:lake)
     == old @count_in(:lake) + min(count, old @count_in(:deck) + old @count_in(:sea))
   claim every card: Card { is_rain_step(old @place_of(card), @place_of(card)) }
+  claim every weeks in 0..=5 {
+    @count_within(weeks) <= (old self).count_within(weeks) + count
+  }
+
+  // The sea stays as it is for as long as the deck lasts.
+  claim if count <= old @count_in(:deck) { @count_in(:sea) == old @count_in(:sea) }
 
   for dealt in 0..count {
     invariant @count_in(:lake) == old @count_in(:lake) + dealt
     invariant @count_in(:deck) + @count_in(:sea) == old (@count_in(:deck) + @count_in(:sea)) - dealt
+    invariant every weeks in 0..=5 {
+      @count_within(weeks) == (old self).count_within(weeks) + dealt
+    }
 
     if @count_in(:deck) == 0 { @evaporate() }
     deck = @cards_in(:deck)
@@ -108,6 +141,7 @@ pub spec fn is_rain_step(before: Place, after: Place) -> Bool {
 fn Water.evaporate(edit self) {
   claim @count_in(:deck) == old @count_in(:deck) + old @count_in(:sea) and @count_in(:sea) == 0
   claim @count_in(:lake) == old @count_in(:lake)
+  claim every weeks in 0..=5 { @count_within(weeks) == (old self).count_within(weeks) }
   claim every card: Card { is_rain_step(old @place_of(card), @place_of(card)) }
 
   for id in 0..pack_size {
