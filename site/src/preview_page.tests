@@ -1,5 +1,5 @@
 import test_tabs { css, open_tab }
-import ./player { afloat_at, end_week, load, play_six_weeks, previewed_at, warnings }
+import ./player { afloat_at, end_week, load, play_six_weeks, play_week, previewed_at, warnings }
 
 with test_tabs
 
@@ -68,4 +68,19 @@ test "a gauge draws its town's limit, and what Alderford needs in a dry week" {
   expect tab.count(css(".need")) == 4 and tab.count(css(".thirst .need")) == 4
   load(tab, "Pairs", "Ks Kc")
   expect tab.count(css(".thirst .need")) == 3
+}
+
+test "the page spells out three dangers, and the preview marks a fourth" {
+  set_time_limit(120s)
+  tab = open_tab("/")
+  play_six_weeks(tab)
+  play_week(tab, suit: "6d Jd Qd Kd")
+  load(tab, "Pairs", "2s 2c 3h 3d Ks Kc")
+  expect warnings(tab) == [
+    "Alderford has no water coming for week 8.",
+    "Alderford floods in week 9.",
+    "Alderford has no water coming for week 10.",
+  ]
+  expect tab.count(css(".warnings .thirst")) == 2
+  expect tab.count(css(".ahead-3 .gauge-saltmouth.flood")) == 1
 }

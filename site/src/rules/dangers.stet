@@ -14,6 +14,9 @@ pub type Danger =
 // further off than this is no concern of this week's release.
 const thirst_horizon = 2
 
+// The page has room for this many, and the preview shows the rest.
+const most_warnings = 3
+
 // By how many cards the heaviest rain in next week's forecast would overfill the lake.
 pub fn worst_excess(game: Game, plan: Plan) -> Int {
   claim result == game.water.count_bound_for(:lake, plan) + game.next_sky().most - lake_capacity
@@ -27,10 +30,47 @@ pub fn worst_excess(game: Game, plan: Plan) -> Int {
 pub proof fn the_forecast_can_be_trusted(before: Game, plan: Plan, after: Game) {
   require after.follows(before, plan)
   claim if worst_excess(before, plan) <= 0 { after.status() != :overflowed }
+
+  // Nor is it a false alarm when the page says that it will.
+  claim every excess: Int {
+    if threatens(:will_overflow(excess), before, plan) {
+      after.status() is :overflowed | :dismissed
+    }
+  }
+}
+
+// The overflows are those that the forecast allows, and the floods are just those in the preview.
+pub spec fn threatens(danger: Danger, game: Game, plan: Plan) -> Bool {
+  kept = game.water.count_bound_for(:lake, plan)
+  (least, most) = (kept + game.next_sky().least, kept + game.next_sky().most)
+  match danger {
+    :will_overflow(excess) => least > 12 and excess == most - 12
+    :may_overflow(excess) => least <= 12 < most and excess == most - 12
+    :flood(town, week) =>
+      0 <= week - game.week() < 5 and preview(game, plan)[week - game.week()].floods(town)
+    :thirst(town, week) =>
+      0 <= week - game.week() <= 2 and preview(game, plan)[week - game.week()].parches(town)
+  }
+}
+
+// The lake comes first, and then the weeks in turn. No two dangers tie, so none is listed twice.
+spec fn urgency(danger: Danger, game: Game) -> Int {
+  match danger {
+    :will_overflow(_) | :may_overflow(_) => -1
+    :flood(town, week) => (week - game.week()) * 4 + Int(town) * 2
+    :thirst(town, week) => (week - game.week()) * 4 + Int(town) * 2 + 1
+  }
 }
 
 // Returns the dangers with the most pressing first.
-pub fn dangers(game: Game, plan: Plan) -> List<Danger> {
+fn dangers(game: Game, plan: Plan) -> List<Danger> {
+  claim every danger: Danger { result.has(danger) == threatens(danger, game, plan) }
+  claim every later in 0..result.size {
+    every earlier in 0..later {
+      urgency(result[earlier], game) < urgency(result[later], game)
+    }
+  }
+
   var found = List<Danger>()
   excess = worst_excess(game, plan)
   if excess > game.next_sky().most - game.next_sky().least {
@@ -47,5 +87,22 @@ pub fn dangers(game: Game, plan: Plan) -> List<Danger> {
     }
   }
 
+  found
+}
+
+// The dangers that the page spells out.
+pub fn warnings(game: Game, plan: Plan) -> List<Danger> {
+  claim result == dangers(game, plan)[..min(3, dangers(game, plan).size)]
+
+  // A danger goes unmentioned only behind three that are more pressing, so the page never says that
+  // all is well when it isn't.
+  claim every danger: Danger {
+    if threatens(danger, game, plan) and not result.has(danger) {
+      result.size == 3 and every shown in result { urgency(shown, game) < urgency(danger, game) }
+    }
+  }
+
+  var found = dangers(game, plan)
+  found.truncate(most_warnings)
   found
 }

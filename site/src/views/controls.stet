@@ -1,6 +1,6 @@
 // What to do next, and the button that ends the week.
 import icons { Icon }
-import ../rules/dangers { Danger, dangers }
+import ../rules/dangers { Danger }
 import ../session { Reply }
 import ./wording { recap }
 
@@ -23,10 +23,7 @@ fn warn_of(danger: Danger) -> Text {
   }
 }
 
-// There's room for this many, and the preview shows the rest.
-const most_warnings = 3
-
-live warnings = dangers(session.game, session.plan)
+live warnings = dangers.warnings(session.game, session.plan)
 
 live prompt = if not session.is_playing {
   "The year is over, and the last water is running off to the sea."
@@ -49,7 +46,6 @@ pub view Controls() {
     <p class="prompt" role="status" class.reply={session.reply is not none}>{@prompt}</p>
     <ul class="warnings" aria-live="polite">
       for position, danger in @warnings key position {
-        if position >= most_warnings { continue }
         <li class.thirst={danger is :thirst(_, _)}>
           <Icon name={icons.triangle_alert}/>{warn_of(danger)}
         </li>
