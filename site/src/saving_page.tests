@@ -1,5 +1,8 @@
+import json
 import test_tabs { css, open_tab, wait }
-import ./player { afloat_at, end_week, lake, load, play_perfect_year, play_week }
+import ./player { afloat_at, end_week, lake, load, play_perfect_year, play_week, warnings }
+import ./rules/notation { hand }
+import ./rules/record { Record, Release }
 
 with test_tabs
 
@@ -34,6 +37,30 @@ test "a yes to the risk in one week isn't applied to the next" {
   play_week(second, pairs: "2c 2d")
   first.click("Risk it")
   expect first.texts(css(".scoreboard .week")) == ["3 of 11"]
+}
+
+test "a tab that missed the start of another year doesn't play a week of it unseen" {
+  tab = open_tab("/")
+  tab.store(:local, "reservoir", `{"climate":"monsoon","year":42}`, is_heard: false)
+  expect tab.has_text(css(".year"), "Gentle year 7")
+  end_week(tab)
+  expect tab.has_text(css(".year"), "Monsoon year 42")
+  expect tab.texts(css(".scoreboard .week")) == ["1 of 16"]
+}
+
+test "a tab that missed a second try at its year doesn't release into rivers that it hasn't seen" {
+  tab = open_tab("/")
+  play_week(tab, suit: "4h 8h")
+  load(tab, "Pairs", "2c 2d")
+  expect warnings(tab) == ["No overflow next week, and no flood in sight."]
+
+  // In the second try a run went down first, and this pair would meet it at Alderford.
+  run = hand("7s 8h 9d").map(card => Release { card: card.id, gate: :runs })
+  retried = Record { climate: :gentle, year: 7, moves: [run] }
+  tab.store(:local, "reservoir", json.encode(retried), is_heard: false)
+  end_week(tab)
+  expect tab.texts(css(".scoreboard .week")) == ["2 of 11"]
+  expect afloat_at(tab, "high_mill") == "7 8 9" and tab.is_visible("Wait a week")
 }
 
 test "a save that can't be read gives way to the first year" {

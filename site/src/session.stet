@@ -120,8 +120,8 @@ task run_off {
 }
 
 fn save_week() {
-  (week, release) = (@game.week(), copy @plan)
-  @saved.change(it => it.end_week(week, release))
+  (seen, release) = (copy @record, copy @plan)
+  @saved.change(it => it.end_week(seen, release))
   clear_table()
 }
 

@@ -37,11 +37,12 @@ pub fn Record.start(edit self, climate: Climate, year: YearNumber) {
   self = Record { climate, year, bests: @bests }
 }
 
-// Does nothing unless the game is still at `week` and allows the plan, since another tab may have
-// moved it on.
-pub fn Record.end_week(edit self, week: Int, plan: Plan) {
+// `seen` is the record whose game the plan was previewed on. This does nothing if another tab has
+// changed the record since, or if the game refuses the plan.
+pub fn Record.end_week(edit self, seen: Record, plan: Plan) {
+  if self != seen { return }
   var game = @replay()
-  if game.week() != week { return }
+  week = game.week()
   game.end_week(plan) catch _ { return }
   @moves = @moves[..week] + [plan.gates.map((card, gate) => Release { card: card.id, gate })]
   if game.status() == :survived { @note_result(game) }

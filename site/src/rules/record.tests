@@ -2,17 +2,14 @@ import ./advice { advise }
 import ./notation { card, plan }
 
 fn play_out(edit record: Record) {
-  while not record.replay().is_over() {
-    game = record.replay()
-    record.end_week(game.week(), advise(game))
-  }
+  while not record.replay().is_over() { record.end_week(copy record, advise(record.replay())) }
 }
 
 test "a record replays to the game that was played" {
   var record = Record { climate: :stormy, year: 3 }, game = Game(:stormy, 3)
   while not game.is_over() {
     release = advise(game)
-    record.end_week(game.week(), release)
+    record.end_week(copy record, release)
     game.end_week(release)
     expect json.decode<Record>(json.encode(record)).replay().water == game.water
   }
@@ -20,7 +17,8 @@ test "a record replays to the game that was played" {
 
 test "a move that was meant for an earlier week is dropped" {
   var record = Record { climate: :gentle, year: 7 }
-  for _ in 0..2 { record.end_week(0, plan()) }
+  seen = copy record
+  for _ in 0..2 { record.end_week(seen, plan()) }
   expect record.replay().week() == 1
 }
 
@@ -28,7 +26,7 @@ test "a damaged record is played as far as it makes sense, and goes on from ther
   lone_card = Release { card: card("2c").id, gate: :pairs }
   var record = Record { climate: :gentle, year: 7, moves: [[], [lone_card], []] }
   expect record.replay().week() == 1
-  record.end_week(1, plan(pairs: "2c 2d"))
+  record.end_week(copy record, plan(pairs: "2c 2d"))
   expect record.replay().week() == 2
 }
 
