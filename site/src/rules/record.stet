@@ -22,29 +22,85 @@ pub Release is Json
 pub Best is Json
 pub Record is Json
 
+// A reload brings back the game that was saved.
+pub proof fn a_record_reads_back(record: Record) {
+  claim json.try_decode<Record>(json.encode(record)) == record
+}
+
 // Stops at the first move that the rules refuse, which only a damaged record can have.
 pub fn Record.replay(self) -> Game {
+  spec start = Game(@climate, @year)
+  claim result.climate == @climate and result.week() <= @moves.size
+  claim identical(game_after(start, @moves[..result.week()]), some(result))
+  claim if result.week() < @moves.size { not result.allows(plan_of(@moves[result.week()])) }
+  claim if game_after(start, @moves) is some(last) { identical(result, last) }
+
   var game = Game(@climate, @year)
-  for move in @moves {
-    plan = Plan { gates: Map.of(move, release => (Card { id: release.card }, release.gate)) }
-    game.end_week(plan) catch _ { return game }
+  for week, move in @moves {
+    invariant game.climate == @climate and game.week() == week
+    invariant identical(game_after(start, @moves[..week]), some(game))
+
+    proof a_refused_move_ends_the_replay(start, @moves, week + 1)
+    game = played(game, move) else return game
   }
 
   game
 }
 
+// This is none if one of the moves is refused.
+spec fn game_after(start: Game, moves: [List<Release>]) -> Game? {
+  last = moves.last() else return start
+  played(try game_after(start, moves[..moves.size - 1]), last)
+}
+
+proof fn a_refused_move_ends_the_replay(start: Game, moves: [List<Release>], count: Int) {
+  require 0 <= count <= moves.size
+  claim if game_after(start, moves[..count]) is none { game_after(start, moves) is none }
+
+  decreases moves.size - count
+
+  if count < moves.size { a_refused_move_ends_the_replay(start, moves, count + 1) }
+}
+
+fn played(game: Game, move: [Release]) -> Game? {
+  claim (result is not none) == game.allows(plan_of(move))
+  claim if result is some(next) { next.follows(game, plan_of(move)) }
+
+  var next = copy game
+  next.end_week(plan_of(move)) catch _ { return none }
+  next
+}
+
+fn plan_of(move: [Release]) -> Plan {
+  Plan { gates: Map.of(move, release => (Card { id: release.card }, release.gate)) }
+}
+
+fn move_of(plan: Plan) -> List<Release> {
+  claim identical(plan_of(result), plan)
+
+  proof maps_go_by_entries()
+  plan.gates.map((card, gate) => Release { card: card.id, gate })
+}
+
 pub fn Record.start(edit self, climate: Climate, year: YearNumber) {
+  claim identical(@replay(), Game(climate, year)) and @bests == old @bests
+
   self = Record { climate, year, bests: @bests }
 }
 
 // `seen` is the record whose game the plan was previewed on. This does nothing if another tab has
 // changed the record since, or if the game refuses the plan.
 pub fn Record.end_week(edit self, seen: Record, plan: Plan) {
+  spec is_accepted = old self == seen and seen.replay().allows(plan)
+  claim if is_accepted { @replay().follows(seen.replay(), plan) }
+  claim if not is_accepted { identical(self, old self) }
+  claim if @replay() returns next { @bests == old @bests or next.status() == :survived }
+
   if self != seen { return }
-  var game = @replay()
-  week = game.week()
-  game.end_week(plan) catch _ { return }
-  @moves = @moves[..week] + [plan.gates.map((card, gate) => Release { card: card.id, gate })]
+  (before, move) = (@replay(), move_of(plan))
+  game = played(before, move) else return
+  @moves = @moves[..before.week()] + [move]
+  prove identical(game_after(Game(@climate, @year), @moves), some(game))
   if game.status() == :survived { @note_result(game) }
 }
 

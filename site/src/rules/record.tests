@@ -42,3 +42,18 @@ test "the best year is the one with the most stars, and then the most power" {
 
   expect record.best_in(:monsoon) is none
 }
+
+test "a best year in one climate leaves the others' alone" {
+  stormy = Best { climate: :stormy, stars: 3, power: 900 }
+  var record = Record { climate: :gentle, year: 7, bests: [stormy] }
+  play_out(edit record)
+  expect record.best_in(:stormy) == stormy
+  expect record.best_in(:gentle) == Best { climate: :gentle, stars: 3, power: 382 }
+}
+
+test "a release that's refused isn't saved" {
+  fresh = Record { climate: :gentle, year: 7 }
+  var record = copy fresh
+  record.end_week(fresh, plan(pairs: "2c 3c"))
+  expect record == fresh
+}
