@@ -5,6 +5,8 @@ import widgets/toasts
 import widgets/tooltips
 import ./commands
 import ./links
+import ./rules/dangers { worst_excess }
+import ./rules/record { Record }
 import ./session
 import ./views/calendar { Calendar }
 import ./views/controls { Controls }
@@ -17,6 +19,15 @@ import ./views/map { ValleyMap }
 import ./views/preview_chart { PreviewChart }
 import ./views/scoreboard { Census, Scoreboard }
 import ./views/year_dialog { YearDialog }
+
+// Whatever is added to the page, a week is played only by opening the gates or by the runoff.
+claim never uses Record.end_week except [session.save_week]
+claim never uses session.save_week except [session.open_gates, session.run_off]
+
+// The player is asked before a week in which the lake could overflow.
+claim before session.open_gates() {
+  dialog.confirm returned true or any worst_excess(_, _) returned excess { excess <= 0 }
+}
 
 table Sheet | label: Str    | icon: icons.Drawing {
   help      | "How to play" | icons.circle_question_mark

@@ -43,6 +43,9 @@ pub live is_playing = @game.status() == :playing
 // The cards in the lake that aren't waiting at a gate.
 pub live kept = @game.lake().filter(card => @plan.gate_of(card) is none)
 
+// The gates never hold a release that would be refused, so what's previewed can always be played.
+tested claim @plan.gates.is_empty() or @game.refusal(@plan) is none
+
 pub fn start(climate: Climate, year: YearNumber) {
   @saved.change(it => it.start(climate, year))
   clear_table()
@@ -105,6 +108,10 @@ pub action end_week() {
 
   // Another tab may have moved on while the question was open.
   if @record != seen { return }
+  await open_gates()
+}
+
+fn open_gates() {
   save_week()
   await sleep(flow_time)
 }
