@@ -7,10 +7,10 @@ import ./gates { Gate, Plan }
 import ./preview { preview }
 import ./weather { Climate }
 
-data Shipment { week: Int, gate: Gate, cards: List<Card> }
-data Totals { alderford: Int = 0, saltmouth: Int = 0, power: Int = 0 }
+pub data Shipment { week: Int, gate: Gate, cards: List<Card> }
+pub data Totals { alderford: Int = 0, saltmouth: Int = 0, power: Int = 0 }
 
-fn totals_in(week: Int, shipments: [Shipment], is_dry: Bool) -> Totals {
+pub fn totals_in(week: Int, shipments: [Shipment], is_dry: Bool) -> Totals {
   var totals = Totals {}
   for shipment in shipments {
     ranks = shipment.cards.sum(card => card.rank())
@@ -30,7 +30,7 @@ fn totals_in(week: Int, shipments: [Shipment], is_dry: Bool) -> Totals {
 }
 
 // Mostly follows the advice, so that years last, and sometimes blunders, so that towns flood.
-fn choose_plan(game: Game, edit rng: Rng) -> Plan {
+pub fn choose_plan(game: Game, edit rng: Rng) -> Plan {
   var plan = advise(game)
   if game.status() != :playing or rng.chance(0.7) { return plan }
   for _ in 0..20 {

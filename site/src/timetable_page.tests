@@ -1,0 +1,137 @@
+// Plays whole years on the page, blunders and all, and reads each week back against the timetable.
+import random
+import test_tabs { BrowserTab, css, open_tab, wait }
+import ./player { afloat_at, end_week, load, logbook, previewed_at }
+import ./rules/game { Game }
+import ./rules/gates { Gate }
+import ./rules/notation { written }
+import ./rules/timetable { Shipment, Totals, choose_plan, totals_in }
+import ./rules/weather { Climate }
+
+with test_tabs
+
+// What the timetable says of one week.
+data Due { totals: Totals, is_dry: Bool }
+
+fn due_in(week: Int, game: Game, shipments: [Shipment]) -> Due {
+  is_dry = game.season_in(week) == :dry
+  Due { totals: totals_in(week, shipments, is_dry), is_dry }
+}
+
+fn Due.floods_alderford(self) -> Bool { @totals.alderford > 4 }
+
+fn Due.floods_saltmouth(self) -> Bool { @totals.saltmouth > 5 }
+
+fn Due.is_thirsty(self) -> Bool { @is_dry and @totals.alderford < 2 }
+
+fn Due.harms(self) -> List<Text> {
+  var harms = List<Text>()
+  if @floods_alderford() { harms.push("Alderford flooded") }
+  if @floods_saltmouth() { harms.push("Saltmouth flooded") }
+  if @is_thirsty() { harms.push("Alderford went thirsty") }
+  harms
+}
+
+fn check_preview(tab: BrowserTab, weeks: [Due]) {
+  expect previewed_at(tab, "alderford") == weeks.map(due => "{due.totals.alderford}").join(" ")
+  expect previewed_at(tab, "saltmouth") == weeks.map(due => "{due.totals.saltmouth}").join(" ")
+  expect tab.texts(css(".preview .power")) == weeks.map(due => "+{due.totals.power}")
+  for ahead, due in weeks {
+    marks = ["alderford.flood", "saltmouth.flood", "alderford.thirst", "saltmouth.thirst"]
+    expect marks.map(mark => tab.count(css(".ahead-{ahead} .gauge-{mark}")) == 1)
+      == [due.floods_alderford(), due.floods_saltmouth(), due.is_thirsty(), false]
+  }
+}
+
+fn check_map(tab: BrowserTab, due: Due) {
+  totals = due.totals
+  expect afloat_at(tab, "alderford").words().list().size == totals.alderford
+  expect afloat_at(tab, "saltmouth").words().list().size == totals.saltmouth
+  marks = [
+    ".town-alderford.flooded", ".town-saltmouth.flooded", ".town.parched", ".orchard.parched",
+  ]
+  expect marks.map(mark => tab.count(css(mark)) == 1)
+    == [due.floods_alderford(), due.floods_saltmouth(), due.is_thirsty(), due.is_thirsty()]
+
+  alderford = if due.floods_alderford() {
+    "Flooded: {totals.alderford} of 4"
+  } else if due.is_thirsty() {
+    "Thirsty: {totals.alderford} of 2"
+  } else {
+    "limit 4"
+  }
+
+  saltmouth = if due.floods_saltmouth() { "Flooded: {totals.saltmouth} of 5" } else { "limit 5" }
+  expect tab.texts(css(".town-state")) == [alderford, saltmouth]
+}
+
+fn check_score(tab: BrowserTab, past: [Due]) {
+  hearts = max(0, 3 - past.sum(due => due.harms().size))
+  expect tab.attribute(css(".hearts"), "aria-label") == "{hearts} of 3 hearts"
+  expect tab.count(css(".hearts .lost")) == 3 - hearts
+  expect tab.texts(css(".scoreboard .power b")) == ["{past.sum(due => due.totals.power)}"]
+  expect tab.texts(css(".census li")).sum(count => count.cut(' ').1?.to_int() else 0) == 52
+}
+
+// Returns the harms that were done, and how the year ended. `game` is kept beside the page's own
+// only to choose the releases, and to know the weather.
+fn check_year(climate: Climate, year: Int) -> List<Text> {
+  tab = open_tab("/?climate={climate.name}&year={year}")
+  tab.click("Begin")
+  var game = Game(climate, year), rng = random.new(year), shipments = List<Shipment>()
+  var past = List<Due>(), lines = List<Text>()
+  while not game.is_over() {
+    (week, plan, is_playing) = (game.week(), choose_plan(game, edit rng), game.status() == :playing)
+    for gate in Gate.all {
+      cards = plan.cards_at(gate)
+      shipments.push(Shipment { week, gate, cards })
+      if not cards.is_empty() { load(tab, gate.label, written(cards)) }
+    }
+
+    coming = List.filled_by(5, ahead => due_in(week + ahead, game, shipments))
+    check_preview(tab, coming)
+    if is_playing {
+      tab.click(css("#end-week"))
+      could_overflow = game.lake().size - plan.gates.size + game.next_sky().most > 12
+      expect tab.is_visible("Risk it") == could_overflow
+      if could_overflow { tab.click("Risk it") }
+      wait(1s)
+    } else {
+      wait(1400ms)
+    }
+
+    due = coming[0]
+    past.push(due)
+    check_map(tab, due)
+    check_score(tab, past)
+    lines.push(
+      "{week + 1}|{game.rain_in(week) else -1}|{plan.gates.size}|{due.totals.alderford}|"
+        + "{due.totals.saltmouth}|{due.totals.power}|{due.harms().join(", ")}"
+    )
+    game.end_week(plan)
+  }
+
+  expect logbook(tab) == lines
+  past.flat_map(due => due.harms()) + tab.texts(css(".verdict h2"))
+}
+
+// The years are chosen for what happens in them. If the advice changes, choose them again.
+test "the page matches the timetable through a year that's survived" {
+  set_time_limit(120s)
+  expect check_year(:gentle, 2) == ["Saltmouth flooded", "The dam held"]
+}
+
+test "the page matches the timetable through a year with every kind of harm" {
+  set_time_limit(120s)
+  expect check_year(:monsoon, 4).sorted() == [
+    "Alderford flooded",
+    "Alderford went thirsty",
+    "Saltmouth flooded",
+    "The valley has had enough",
+  ]
+}
+
+test "the page matches the timetable up to an overflow" {
+  set_time_limit(120s)
+  expect check_year(:monsoon, 6) == ["Over the top"]
+}
