@@ -1,4 +1,4 @@
-import ./notation { plan }
+import ./notation { plan, written }
 import ./water { lake_of }
 
 const sunny = Week { season: :wet, sky: :sun, rain: 0 }
@@ -102,3 +102,26 @@ test "a seed decides the year" (climate: Climate, seed: u32) {
   expect Game(climate, seed).lake() == Game(climate, seed).lake()
   expect Game(climate, seed).lake().size == Game(climate, seed).rain_in(0)
 }
+
+// A save or a link has only the year's number, so any change here would spoil those that are out
+// there.
+test "a year keeps its weather and its opening hand" {
+  [gentle, stormy_year, monsoon] =
+    Climate.all.map(climate => Game(climate, 42)) else panic("there are three climates")
+  expect skies_of(gentle)
+    == "storm showers downpour downpour showers showers drizzle drizzle drizzle sun sun"
+  expect gentle.weeks.map(week => week.rain) == [7, 4, 5, 5, 4, 3, 2, 1, 2, 0, 0]
+  expect written(gentle.lake()) == "2s 3h 8d 9c 9d Jd Qh"
+
+  expect skies_of(stormy_year)
+    == "storm showers storm showers storm downpour downpour showers drizzle drizzle sun drizzle sun sun"
+  expect stormy_year.weeks.map(week => week.rain) == [7, 4, 7, 3, 7, 4, 5, 2, 2, 2, 0, 2, 0, 0]
+  expect written(stormy_year.lake()) == "2s 3c 5h 6h 6d 7c 9s"
+
+  expect skies_of(monsoon)
+    == "storm showers storm showers storm downpour storm downpour downpour showers drizzle sun sun sun sun sun"
+  expect monsoon.weeks.map(week => week.rain) == [7, 4, 6, 4, 5, 5, 5, 5, 5, 3, 2, 0, 0, 0, 0, 0]
+  expect written(monsoon.lake()) == "3c 5s 6s 7h 8d 9h Jh"
+}
+
+fn skies_of(game: Game) -> Text { game.weeks.map(week => week.sky.name).join(" ") }
