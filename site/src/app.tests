@@ -85,6 +85,13 @@ test "a week can be played by its keys, and holding one down plays no more" {
   expect tab.texts(css(".scoreboard .week")) == ["2 of 11"]
 }
 
+test "a key asks for a suggestion" {
+  tab = open_tab("/")
+  pick(tab, "2c")
+  tab.press("h")
+  expect waiting_at(tab, "runs") == "7 8 9" and lake(tab) == "2 2 3 4"
+}
+
 test "keys that are pressed in a dialog don't reach the game" {
   tab = open_tab("/")
   tab.click("New year")

@@ -11,6 +11,7 @@ test "a whole year can be won, and its last water runs off by itself" {
   play_perfect_year(tab)
   expect tab.is_visible("The year is over, and the last water is running off to the sea.")
   expect tab.is_disabled(css("#end-week"))
+  expect tab.texts(css(".scoreboard .week")) == ["11 of 11"]
   wait(10s)
   expect tab.is_visible("A perfect year") and tab.count(css(".stars .won")) == 3
   expect tab.is_visible("You made 382 power, with no floods and no thirsty weeks.")
@@ -55,7 +56,9 @@ test "a keeper who sends Alderford nothing in the dry weeks is dismissed" {
   expect warnings(tab) == [8, 9].map(week => "Alderford has no water coming for week {week}.")
   for _ in 0..2 { end_week(tab) }
   expect tab.texts(css(".town-state")) == ["Thirsty: 0 of 2", "limit 5"]
-  for _ in 0..2 { end_week(tab) }
+  end_week(tab)
+  expect tab.texts(css(".prompt")) == ["Alderford went thirsty! No rain fell."]
+  end_week(tab)
   expect tab.is_visible("The valley has had enough") and tab.count(css(".stars .won")) == 0
 }
 
@@ -84,6 +87,7 @@ test "an overflow ends the year, which can then be tried again" {
   tab.click("Risk it")
   expect tab.is_visible("The rain in week 4 brought the lake to 16 cards, and it holds only 12.")
   expect tab.count(css(".spilled .floating")) == 4 and tab.is_disabled("Pairs gate")
+  expect tab.count(css(".stars .won")) == 0 and tab.count(css(".hearts .lost")) == 0
   tab.click("Try this year again")
   expect lake(tab) == "2 2 3 4 7 8 9"
 }
@@ -137,6 +141,18 @@ test "a challenge's link offers the same year, and doesn't replace a game unaske
   tab.click("Begin")
   tab.reload()
   expect tab.has_text(css(".year"), "Monsoon year 42") and tab.count(css("dialog[open]")) == 0
+}
+
+test "a challenge names the climate and the year that were played" {
+  tab = open_tab("/?climate=monsoon&year=42")
+  tab.click("Begin")
+  end_week(tab)
+  end_week(tab)
+  tab.click("Risk it")
+  tab.click("Challenge a friend")
+  message = tab.copied() else panic("nothing was copied")
+  expect message.starts_with("I got 0 stars and 0 power")
+  expect message.ends_with("/?climate=monsoon&year=42")
 }
 
 test "a link that names no real year is ignored" {

@@ -5,6 +5,7 @@ with test_tabs
 
 test "the preview adds the gates' cards to the water that's already traveling" {
   tab = open_tab("/")
+  expect tab.texts(css(".preview .labels p")) == ["Alderford limit 4", "Saltmouth limit 5", "Power"]
   expect previewed_at(tab, "alderford") == "0 0 0 0 0"
   load(tab, "Runs", "7s 8h 9d")
   expect previewed_at(tab, "alderford") == "0 0 3 0 0"

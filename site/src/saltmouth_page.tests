@@ -58,6 +58,10 @@ test "seven cards at Saltmouth flood it, cost a heart and go in the logbook" {
   tab = open_with_suit("2h 4h 10h Jh")
   let_them_meet(tab)
   expect afloat_at(tab, "saltmouth") == "2 4 7 8 9 10 J"
+  expect (tab.attribute(css(".map"), "aria-label") else "").ends_with(
+    "At Saltmouth: 2 of hearts, 4 of hearts, 7 of spades, 8 of hearts, 9 of diamonds, "
+      + "10 of hearts, jack of hearts."
+  )
   expect tab.texts(css(".flooded .town-name")) == ["Saltmouth"]
   expect tab.texts(css(".town-state")) == ["limit 4", "Flooded: 7 of 5"]
   expect tab.texts(css(".prompt")) == ["Saltmouth flooded! Rain dealt 2 cards."]

@@ -6,7 +6,7 @@ import ./rules/game { Game }
 import ./rules/gates { Gate }
 import ./rules/notation { written }
 import ./rules/timetable { Shipment, Totals, choose_plan, totals_in }
-import ./rules/weather { Climate }
+import ./rules/weather { Climate, Sky }
 
 with test_tabs
 
@@ -43,10 +43,29 @@ fn check_preview(tab: BrowserTab, weeks: [Due]) {
   }
 }
 
+// No flood is coming, and no thirst that this week's release could reach.
+fn is_calm(weeks: [Due]) -> Bool {
+  not weeks.any(due => due.floods_alderford() or due.floods_saltmouth())
+    and not weeks[..3].any(due => due.is_thirsty())
+}
+
+fn check_forecast(tab: BrowserTab, sky: Sky) {
+  forecast = match sky {
+    :sun => "No rain"
+    :drizzle => "Drizzle, 1–2 cards"
+    :showers => "Showers, 2–4 cards"
+    :downpour => "Downpour, 4–5 cards"
+    :storm => "Storm, 5–7 cards"
+  }
+
+  expect tab.texts(css(".forecast")) == ["Next week: {forecast}"]
+}
+
 fn check_map(tab: BrowserTab, due: Due) {
   totals = due.totals
   expect afloat_at(tab, "alderford").words().list().size == totals.alderford
   expect afloat_at(tab, "saltmouth").words().list().size == totals.saltmouth
+  expect tab.texts(css(".earned")).sum(earned => earned.to_int() else 0) == totals.power
   marks = [
     ".town-alderford.flooded", ".town-saltmouth.flooded", ".town.parched", ".orchard.parched",
   ]
@@ -69,6 +88,11 @@ fn check_score(tab: BrowserTab, past: [Due]) {
   hearts = max(0, 3 - past.sum(due => due.harms().size))
   expect tab.attribute(css(".hearts"), "aria-label") == "{hearts} of 3 hearts"
   expect tab.count(css(".hearts .lost")) == 3 - hearts
+  harmed = tab.texts(css(".calendar .harmed .week"))
+  for week in 0..tab.count(css(".calendar li")) {
+    expect harmed.has("{week + 1}") == (past.get(week) is some(due) and not due.harms().is_empty())
+  }
+
   expect tab.texts(css(".scoreboard .power b")) == ["{past.sum(due => due.totals.power)}"]
   expect tab.texts(css(".census li")).sum(count => count.cut(' ').1?.to_int() else 0) == 52
 }
@@ -91,12 +115,15 @@ fn check_year(climate: Climate, year: Int) -> List<Text> {
     coming = List.filled_by(5, ahead => due_in(week + ahead, game, shipments))
     check_preview(tab, coming)
     if is_playing {
+      check_forecast(tab, game.sky_in(week + 1))
+      could_overflow = game.lake().size - plan.gates.size + game.sky_in(week + 1).most > 12
+      expect tab.count(css(".warnings .safe")) == Int(not could_overflow and is_calm(coming))
       tab.click(css("#end-week"))
-      could_overflow = game.lake().size - plan.gates.size + game.next_sky().most > 12
       expect tab.is_visible("Risk it") == could_overflow
       if could_overflow { tab.click("Risk it") }
       wait(1s)
     } else {
+      expect tab.count(css(".warnings .safe")) == 0
       wait(1400ms)
     }
 
