@@ -105,6 +105,11 @@ pub fn Plan.gate_of(self, card: Card) -> Gate? { @gates.get(card) }
 pub fn Plan.cards_at(self, gate: Gate) -> List<Card> {
   claim every card: Card { result.has(card) == (@gate_of(card) == gate) }
 
+  // No card is listed twice, or it could make a pair with itself.
+  claim every later in 0..result.size {
+    every earlier in 0..later { result[earlier] != result[later] }
+  }
+
   cards_where(card => @gate_of(card) == gate)
 }
 
