@@ -7,7 +7,11 @@ import ./valley { Place, downstream, first_reach }
 // There are no piles to keep in step. Each card has one place, so none can be lost or doubled.
 pub type Water { places: [Place; pack_size] }
 
-pub fn Water.new() -> Water { Water { places: [Place.deck; pack_size] } }
+pub fn Water.new() -> Water {
+  claim result.count_in(:deck) == pack_size and result.count_in_rivers() == 0
+
+  Water { places: [Place.deck; pack_size] }
+}
 
 pub fn Water.place_of(self, card: Card) -> Place { @places[card.id] }
 
@@ -110,6 +114,7 @@ pub fn Water.rain(edit self, count: Size, edit rng: Rng) {
   claim @count_in(:lake)
     == old @count_in(:lake) + min(count, old @count_in(:deck) + old @count_in(:sea))
   claim every card: Card { is_rain_step(old @place_of(card), @place_of(card)) }
+  claim @count_in_rivers() == old @count_in_rivers()
   claim every weeks in 0..=5 {
     @count_within(weeks) <= (old self).count_within(weeks) + count
   }
@@ -120,6 +125,7 @@ pub fn Water.rain(edit self, count: Size, edit rng: Rng) {
   for dealt in 0..count {
     invariant @count_in(:lake) == old @count_in(:lake) + dealt
     invariant @count_in(:deck) + @count_in(:sea) == old (@count_in(:deck) + @count_in(:sea)) - dealt
+    invariant @count_in_rivers() == old @count_in_rivers()
     invariant every weeks in 0..=5 {
       @count_within(weeks) == (old self).count_within(weeks) + dealt
     }
@@ -140,7 +146,7 @@ pub spec fn is_rain_step(before: Place, after: Place) -> Bool {
 
 fn Water.evaporate(edit self) {
   claim @count_in(:deck) == old @count_in(:deck) + old @count_in(:sea) and @count_in(:sea) == 0
-  claim @count_in(:lake) == old @count_in(:lake)
+  claim @count_in(:lake) == old @count_in(:lake) and @count_in_rivers() == old @count_in_rivers()
   claim every weeks in 0..=5 { @count_within(weeks) == (old self).count_within(weeks) }
   claim every card: Card { is_rain_step(old @place_of(card), @place_of(card)) }
 
