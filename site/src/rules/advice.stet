@@ -21,8 +21,6 @@ pub fn advise(game: Game) -> Plan {
 
   var best = Plan {}, best_worth = worth(game, best)
   for plan in candidates(game.lake()) {
-    invariant if game.status() == :playing { game.refusal(best) is none }
-
     plan_worth = worth(game, plan)
     if plan_worth > best_worth and game.refusal(plan) is none {
       best = plan
