@@ -28,6 +28,8 @@ The brief, SPEC.md, left the numbers and much else open. These are the choices t
 - When the deck runs out, the sea evaporates and becomes the deck.
 - After the last week the gates stay shut while the rivers empty. Mills and floods still count then.
 - Surviving wins a star. A survivor wins another for harming no town, and another for reaching the climate's goal for power, which is 340 in a gentle year, 470 in a stormy one and 550 in a monsoon.
+- The page spells out at most three warnings, with the lake's first and then the earliest. The preview marks every flood and thirsty week.
+- If another tab has changed the saved game, a release that was planned before that is dropped, and the page shows the newer game.
 - Years are dealt at random, and nothing checks that a given one can be won. In a trial of 100 years in each climate, following every suggestion survived 100 gentle years, 92 stormy ones and 48 monsoons.
 
 ## What's proved
@@ -37,17 +39,30 @@ These hold for every game and every release.
 - **Every card is in the deck, the lake, a river or the sea,** and in only one of them. The four counts add up to 52.
 - **A town floods exactly when the cards arriving together exceed its limit.** The count includes every card that's bound for the town that week, whenever it was released.
 - **The preview includes all the water that's already traveling,** as well as the cards at the gates, and nothing arrives anywhere after the last week that it shows. The week then goes as previewed, with the same floods. Whatever rain falls, the preview of the later weeks still stands until more is released.
-- A card leaves the lake only through a gate that accepts its combination, and a release that's refused changes nothing.
-- Rain takes cards only from the deck and the sea. It never moves one that's in the lake or a river.
+- A release is allowed exactly when its cards are in the lake and each gate has a combination that it takes, as the table above gives them. During the runoff only an empty release is allowed, and once the year has ended, none is. A card leaves the lake in no other way, and a release that's refused changes nothing.
+- Each week deals exactly its own rain, which is within the forecast, and none falls on a keeper who has been dismissed. There are always cards enough for it. Rain takes them only from the deck and the sea, and leaves the sea alone while the deck lasts.
 - The lake overflows exactly when it has more than 12 cards, and it can't if there was room for the most that the forecast gave.
+- Each flood and each thirsty week costs a heart, at the limits given above, and during the runoff too. A keeper survives exactly when the last week is over, the rivers are empty, the lake has held and a heart is left.
+- Only a survivor wins stars. There's one for that, one if no town was harmed, and one if the power is at least the goal.
+- The warnings are just the preview's floods, its thirst in this week and the next two, and an overflow that the forecast allows. One is left out only behind three that are more pressing. If they say that the lake will overflow, that release does lose the year.
+- After a release, the saved moves replay to the game that follows from the previewed plan, so all of this holds for the game on the page. The save is left as it was if the release is refused, or if it isn't the save that the plan was previewed on. A damaged save is played up to its first refused move, and a save reads back from its JSON as it was written.
+- No handler plays a week without either finding that the lake has room or getting a yes from the player. The runoff, which plays by itself, is the one exception.
+
+## Where the proofs stop
+
+- They say nothing of what's drawn. That session.stet gives the preview, the warnings, the check for room and the save the same game and plan is only tested, and so is the browser's storage.
+- They take the rivers' courses, the year's weather and the power that was made as given.
+- They're about calls that return, and don't rule out a panic. The one about handlers assumes that the page behaves as Stet's experimental model says.
 
 ## What's only tested
 
-- Which cards make pairs, a run or a suit, and that a legal release is allowed. The gates are compared with a second definition on all 4,096 choices from one full lake.
-- Where each river leads and how long it takes, which the proofs take as given, and also thirst, hearts, power and the amount of rain. Whole years are checked against a timetable that's written separately.
-- The stars, the warnings and the suggestions. That a suggestion is legal is checked on every call.
-- Saving, damaged saves, two tabs at once, and links.
-- All that the page shows. Its tests play whole years and read back the figures, the map and the preview. The scenery and the animation have only been looked at.
+- Where each river leads and how long it takes, and what the mills earn. Whole years are checked against a timetable that's written separately.
+- The goals for power, on each side of the goal, and which year counts as the best.
+- The skies, their ranges and the seasons' lengths. One year in each climate is pinned, since saves and links rely on a year staying the same.
+- That the gates never hold a release that would be refused, which is checked after every event of every page test.
+- The suggestions. That a suggestion is legal is checked on every call.
+- Reloading, saves that can't be read, two tabs at once, and links.
+- All that the page shows. Its tests play whole years, and read each week's preview, map, score and logbook line back against the timetable, for both towns. The scenery and the animation have only been looked at.
 
 ## The code
 
