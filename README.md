@@ -40,7 +40,7 @@ These hold for every game and every release.
 - **A town floods exactly when the cards arriving together exceed its limit.** The count includes every card that's bound for the town that week, whenever it was released.
 - **The preview includes all the water that's already traveling,** as well as the cards at the gates, and nothing arrives anywhere after the last week that it shows. The week then goes as previewed, with the same floods. Whatever rain falls, the preview of the later weeks still stands until more is released.
 - A release is allowed exactly when its cards are in the lake and each gate has a combination that it takes, as the table above gives them. During the runoff only an empty release is allowed, and once the year has ended, none is. A card leaves the lake in no other way, and a release that's refused changes nothing.
-- Each week deals exactly its own rain, which is within the forecast, and none falls on a keeper who has been dismissed. There are always cards enough for it. Rain takes them only from the deck and the sea, and leaves the sea alone while the deck lasts.
+- Each week deals exactly its own rain, which is within the forecast, and none falls on a keeper who has been dismissed. There are always cards enough for it. Rain takes them only from the deck and the sea, and leaves the sea alone if the deck has enough.
 - The lake overflows exactly when it has more than 12 cards, and it can't if there was room for the most that the forecast gave.
 - Each flood and each thirsty week costs a heart, at the limits given above, and during the runoff too. A keeper survives exactly when the last week is over, the rivers are empty, the lake has held and a heart is left.
 - Only a survivor wins stars. There's one for that, one if no town was harmed, and one if the power is at least the goal.
@@ -52,7 +52,7 @@ These hold for every game and every release.
 
 - They say nothing of what's drawn. That session.stet gives the preview, the warnings, the check for room and the save the same game and plan is only tested, and so is the browser's storage.
 - They take the rivers' courses, the year's weather and the power that was made as given.
-- They're about calls that return, and don't rule out a panic. The one about handlers assumes that the page behaves as Stet's experimental model says.
+- They're about calls that return, and don't rule out a panic. The one about handlers covers calls of `Record.end_week`, and not code that might write the saved moves by hand. It assumes that the page behaves as Stet's experimental model says.
 
 ## What's only tested
 
