@@ -1,5 +1,5 @@
 import json
-import test_tabs { css, open_tab, wait }
+import test_tabs { BrowserTab, css, open_tab, wait }
 import ./player { afloat_at, end_week, lake, load, play_perfect_year, play_week, warnings }
 import ./rules/notation { hand }
 import ./rules/record { Record, Release }
@@ -61,6 +61,37 @@ test "a tab that missed a second try at its year doesn't release into rivers tha
   end_week(tab)
   expect tab.texts(css(".scoreboard .week")) == ["2 of 11"]
   expect afloat_at(tab, "high_mill") == "7 8 9" and tab.is_visible("Wait a week")
+}
+
+const unseen_year = `{"climate":"monsoon","year":42,"moves":[[]],"bests":[]}`
+
+fn overflow(tab: BrowserTab) {
+  end_week(tab)
+  for _ in 0..2 {
+    end_week(tab)
+    tab.click("Risk it")
+    wait(1s)
+  }
+}
+
+test "trying a year again doesn't erase a game that was begun in another tab unheard" {
+  tab = open_tab("/")
+  overflow(tab)
+  tab.store(:local, "reservoir", unseen_year, is_heard: false)
+  tab.click("Try this year again")
+  expect tab.has_text(css(".year"), "Monsoon year 42")
+  expect tab.texts(css(".scoreboard .week")) == ["2 of 16"]
+}
+
+test "a new year warns of a game that was begun in another tab unheard, and can then replace it" {
+  tab = open_tab("/?climate=stormy&year=3")
+  tab.store(:local, "reservoir", unseen_year, is_heard: false)
+  expect not tab.is_visible("This gives up the year that you're playing.")
+  tab.click("Begin")
+  expect tab.has_text(css(".year"), "Monsoon year 42")
+  expect tab.is_visible("This gives up the year that you're playing.")
+  tab.click("Begin")
+  expect tab.has_text(css(".year"), "Stormy year 3") and tab.count(css("dialog[open]")) == 0
 }
 
 test "a save that can't be read gives way to the first year" {
