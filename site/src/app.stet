@@ -20,6 +20,9 @@ import ./views/preview_chart { PreviewChart }
 import ./views/scoreboard { Census, Scoreboard }
 import ./views/year_dialog { YearDialog }
 
+// Only two functions write the save, and each tells the rules which record the player saw.
+claim never uses Storage.set except [session.start, session.save_week]
+
 // Whatever is added to the page, a week is played only by opening the gates or by the runoff.
 claim never uses Record.end_week except [session.save_week]
 claim never uses session.save_week except [session.open_gates, session.run_off]

@@ -47,7 +47,8 @@ pub live kept = @game.lake().filter(card => @plan.gate_of(card) is none)
 tested claim @plan.gates.is_empty() or @game.refusal(@plan) is none
 
 pub fn start(climate: Climate, year: YearNumber) {
-  @saved.change(it => it.start(climate, year))
+  seen = copy @record
+  @saved.change(it => it.start(seen, climate, year))
   clear_table()
 }
 

@@ -95,6 +95,13 @@ pub fn Game.status(self) -> Status {
 
 pub fn Game.is_over(self) -> Bool { @status() is :survived | :overflowed | :dismissed }
 
+// Whether starting another year would throw some play away.
+pub fn Game.is_under_way(self) -> Bool {
+  claim result == (@week() > 0 and @status() is :playing | :running_off)
+
+  @week() > 0 and not @is_over()
+}
+
 // There's a star for surviving, and two more that only a survivor can win.
 pub fn Game.stars(self) -> Int {
   claim if @status() != :survived { result == 0 }

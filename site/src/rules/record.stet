@@ -82,8 +82,14 @@ fn move_of(plan: Plan) -> List<Release> {
   plan.gates.map((card, gate) => Release { card: card.id, gate })
 }
 
-pub fn Record.start(edit self, climate: Climate, year: YearNumber) {
-  claim identical(@replay(), Game(climate, year)) and @bests == old @bests
+// `seen` is the record that the player was shown.
+pub fn Record.start(edit self, seen: Record, climate: Climate, year: YearNumber) {
+  // Nobody loses a year in progress that they weren't shown.
+  spec is_at_stake = old self != seen and (old self).replay().is_under_way()
+  claim if is_at_stake { identical(self, old self) }
+  claim if not is_at_stake {
+    identical(@replay(), Game(climate, year)) and @bests == old @bests
+  }
 
   self = Record { climate, year, bests: @bests }
 }

@@ -54,7 +54,7 @@ pub view YearDialog(on.close) {
           "From 1 to {last_year}. In one climate, a year always has the same weather and opening hand."
         </small>
       </label>
-      if session.game.week() > 0 and not session.game.is_over() {
+      if session.game.is_under_way() {
         <p class="warning">"This gives up the year that you're playing."</p>
       }
       <footer>
