@@ -29,7 +29,7 @@ The brief, SPEC.md, left the numbers and much else open. These are the choices t
 - After the last week the gates stay shut while the rivers empty. Mills and floods still count then.
 - Surviving wins a star. A survivor wins another for harming no town, and another for reaching the climate's goal for power, which is 340 in a gentle year, 470 in a stormy one and 550 in a monsoon.
 - The page spells out at most three warnings, with the lake's first and then the earliest. The preview marks every flood and thirsty week.
-- If another tab has changed the saved game, a release that was planned before that is dropped, and the page shows the newer game.
+- If another tab has changed the saved game, a release that was planned before that is dropped, and the page shows the newer game. Nor does starting a year replace one in progress until this tab has shown it.
 - Years are dealt at random, and nothing checks that a given one can be won. In a trial of 100 years in each climate, following every suggestion survived 100 gentle years, 92 stormy ones and 48 monsoons.
 
 ## What's proved

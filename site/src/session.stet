@@ -46,13 +46,15 @@ pub live kept = @game.lake().filter(card => @plan.gate_of(card) is none)
 // The gates never hold a release that would be refused, so what's previewed can always be played.
 tested claim @plan.gates.is_empty() or @game.refusal(@plan) is none
 
-pub fn start(climate: Climate, year: YearNumber) {
+// Returns false if another tab has a year in progress that this one hadn't heard of. The page then
+// shows that year.
+pub fn start(climate: Climate, year: YearNumber) -> Bool {
   seen = copy @record
-  @saved.change(it => it.start(seen, climate, year))
   clear_table()
+  @saved.change(it => it.start(seen, climate, year))
 }
 
-pub fn restart() { start(@record.climate, @record.year) }
+pub fn restart() { _ = start(@record.climate, @record.year) }
 
 fn clear_table() {
   @plan = Plan {}

@@ -82,16 +82,19 @@ fn move_of(plan: Plan) -> List<Release> {
   plan.gates.map((card, gate) => Release { card: card.id, gate })
 }
 
-// `seen` is the record that the player was shown.
-pub fn Record.start(edit self, seen: Record, climate: Climate, year: YearNumber) {
+// `seen` is the record that the player was shown. Returns whether the year was started.
+pub fn Record.start(edit self, seen: Record, climate: Climate, year: YearNumber) -> Bool {
   // Nobody loses a year in progress that they weren't shown.
   spec is_at_stake = old self != seen and (old self).replay().is_under_way()
+  claim result == not is_at_stake
   claim if is_at_stake { identical(self, old self) }
   claim if not is_at_stake {
     identical(@replay(), Game(climate, year)) and @bests == old @bests
   }
 
+  if self != seen and @replay().is_under_way() { return false }
   self = Record { climate, year, bests: @bests }
+  true
 }
 
 // `seen` is the record whose game the plan was previewed on. This does nothing if another tab has

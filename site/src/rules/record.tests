@@ -35,7 +35,7 @@ test "the best year is the one with the most stars, and then the most power" {
   // makes 374.
   var record = Record { climate: :gentle, year: 2 }
   for (year, stars, power) in [(2, 2, 410), (1, 3, 374), (7, 3, 382), (2, 3, 382), (1, 3, 382)] {
-    record.start(copy record, :gentle, year)
+    expect record.start(copy record, :gentle, year)
     play_out(edit record)
     expect record.bests == [Best { climate: :gentle, stars, power }]
   }

@@ -15,8 +15,7 @@ pub view YearDialog(on.close) {
   var year: YearNumber? = links.invitation?.year else (1 + Random.below(last_year))
 
   fn begin() {
-    session.start(@climate, @year else return)
-    on.close()
+    if session.start(@climate, @year else return) { on.close() }
   }
 
   <dialog.Dialog aria-label="A new year" on.close={on.close()}>
