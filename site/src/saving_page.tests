@@ -39,6 +39,22 @@ test "a yes to the risk in one week isn't applied to the next" {
   expect first.texts(css(".scoreboard .week")) == ["3 of 11"]
 }
 
+test "a yes to the risk plays the release that was asked about, though the gates were emptied" {
+  (first, second) = (open_tab("/"), open_tab("/"))
+  end_week(first)
+  play_week(first, pairs: "2c 2d")
+  play_week(first, suit: "10h Jh")
+  expect first.has_text(css("dialog"), "You're keeping 8 cards")
+
+  // The other tab tries the year again, and comes back to the same week by the same moves.
+  second.visit("/?climate=gentle&year=7")
+  second.click("Begin")
+  end_week(second)
+  play_week(second, pairs: "2c 2d")
+  first.click("Risk it")
+  expect afloat_at(first, "marsh") == "10 J" and first.texts(css(".level")) == ["Holding 12 of 12"]
+}
+
 test "a tab that missed the start of another year doesn't play a week of it unseen" {
   tab = open_tab("/")
   tab.store(:local, "reservoir", `{"climate":"monsoon","year":42}`, is_heard: false)
