@@ -5,7 +5,6 @@ import widgets/toasts
 import widgets/tooltips
 import ./commands
 import ./links
-import ./rules/dangers { worst_excess }
 import ./rules/record { Record }
 import ./session
 import ./views/calendar { Calendar }
@@ -23,13 +22,13 @@ import ./views/year_dialog { YearDialog }
 // Only two functions write the save, and each tells the rules which record the player saw.
 claim never uses Storage.set except [session.start, session.save_week]
 
-// Whatever is added to the page, a week is played only by opening the gates or by the runoff.
+// Whatever is added to the page, a release that could overflow the lake is played only after a yes
+// to that very release, in that very game.
 claim never uses Record.end_week except [session.save_week]
-claim never uses session.save_week except [session.open_gates, session.run_off]
 
-// The player is asked before a week in which the lake could overflow.
-claim before session.open_gates() {
-  dialog.confirm returned true or any worst_excess(_, _) returned excess { excess <= 0 }
+claim before session.save_week(seen, release) {
+  Record.could_overflow(seen, release) returned false
+    or session.confirm_risk(seen, release) returned true
 }
 
 table Sheet | label: Str    | icon: icons.Drawing {

@@ -3,7 +3,6 @@ import storage
 import widgets/dialog
 import ./rules/advice { advise }
 import ./rules/cards { Card }
-import ./rules/dangers { worst_excess }
 import ./rules/game { lake_capacity }
 import ./rules/gates { Gate, Plan }
 import ./rules/preview { preview }
@@ -106,17 +105,7 @@ pub action end_week() {
     return
   }
 
-  seen = copy @record
-  if worst_excess(@game, @plan) > 0 and not await confirm_risk() { return }
-
-  // Another tab may have moved on while the question was open.
-  if @record != seen { return }
-  await open_gates()
-}
-
-fn open_gates() {
-  save_week()
-  await sleep(flow_time)
+  if await try_week() { await sleep(flow_time) }
 }
 
 // After the last week there's nothing left to decide, so the rivers empty by themselves.
@@ -125,21 +114,35 @@ task run_off {
 
   loop {
     await sleep(flow_time * 2)
-    save_week()
+    _ = await try_week()
   }
 }
 
-fn save_week() {
-  (seen, release) = (copy @record, copy @plan)
+// Returns false if the player thinks better of it.
+fn try_week() -> Bool {
+  seen = copy @record
+  if @record.could_overflow(@plan) and not await confirm_risk(copy @record, copy @plan) {
+    return false
+  }
+
+  // Another tab may have moved on while the question was open.
+  if @record == seen { save_week(copy @record, copy @plan) }
+  true
+}
+
+fn save_week(seen: Record, release: Plan) {
   @saved.change(it => it.end_week(seen, release))
   clear_table()
 }
 
-fn confirm_risk() -> Bool {
-  sky = @game.next_sky()
+fn confirm_risk(seen: Record, release: Plan) -> Bool {
+  claim if result { dialog.confirm returned true }
+
+  before = seen.replay()
+  (keeping, sky) = (before.lake().size - release.gates.size, before.next_sky())
   await dialog.confirm(
     "Risk an overflow?",
-    detail: "You're keeping {@kept.size} cards, and next week brings {sky.least} to {sky.most} more. "
+    detail: "You're keeping {keeping} cards, and next week brings {sky.least} to {sky.most} more. "
       + "If the lake holds more than {lake_capacity}, the year is lost.",
     accept: "Risk it",
     decline: "Go back",

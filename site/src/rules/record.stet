@@ -2,6 +2,7 @@
 // from them, so nothing that's stored can put the game in a state that the rules don't allow.
 import json { Json }
 import ./cards { Card, CardId }
+import ./dangers { the_forecast_can_be_trusted, worst_excess }
 import ./game { Game }
 import ./gates { Gate, Plan }
 import ./weather { Climate, YearNumber }
@@ -97,17 +98,21 @@ pub fn Record.start(edit self, seen: Record, climate: Climate, year: YearNumber)
   true
 }
 
+pub fn Record.could_overflow(self, plan: Plan) -> Bool { worst_excess(@replay(), plan) > 0 }
+
 // `seen` is the record whose game the plan was previewed on. This does nothing if another tab has
 // changed the record since, or if the game refuses the plan.
 pub fn Record.end_week(edit self, seen: Record, plan: Plan) {
   spec is_accepted = old self == seen and seen.replay().allows(plan)
   claim if is_accepted { @replay().follows(seen.replay(), plan) }
+  claim if is_accepted and not seen.could_overflow(plan) { @replay().status() != :overflowed }
   claim if not is_accepted { identical(self, old self) }
   claim if @replay() returns next { @bests == old @bests or next.status() == :survived }
 
   if self != seen { return }
   (before, move) = (@replay(), move_of(plan))
   game = played(before, move) else return
+  proof the_forecast_can_be_trusted(before, plan, game)
   @moves = @moves[..before.week()] + [move]
   prove identical(game_after(Game(@climate, @year), @moves), some(game))
   if game.status() == :survived { @note_result(game) }
