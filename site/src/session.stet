@@ -120,13 +120,10 @@ task run_off {
 
 // Returns false if the player thinks better of it.
 fn try_week() -> Bool {
-  seen = copy @record
-  if @record.could_overflow(@plan) and not await confirm_risk(copy @record, copy @plan) {
-    return false
-  }
-
-  // Another tab may have moved on while the question was open.
-  if @record == seen { save_week(copy @record, copy @plan) }
+  // Another tab may change the game and empty the gates while the question is open.
+  (seen, release) = (copy @record, copy @plan)
+  if seen.could_overflow(release) and not await confirm_risk(seen, release) { return false }
+  save_week(seen, release)
   true
 }
 
