@@ -71,7 +71,7 @@ test "a gauge draws its town's limit, and what Alderford needs in a dry week" {
   expect tab.count(css(".thirst .need")) == 3
 }
 
-test "the page spells out three dangers, and the preview marks a fourth" {
+test "the page spells out a flood that would take the last heart, behind three other dangers" {
   set_time_limit(120s)
   tab = open_tab("/")
   play_six_weeks(tab)
@@ -81,6 +81,7 @@ test "the page spells out three dangers, and the preview marks a fourth" {
     "Alderford has no water coming for week 8.",
     "Alderford floods in week 9.",
     "Alderford has no water coming for week 10.",
+    "Saltmouth floods in week 11.",
   ]
   expect tab.count(css(".warnings .thirst")) == 2
   expect tab.count(css(".ahead-3 .gauge-saltmouth.flood")) == 1
