@@ -1,7 +1,7 @@
 // Plays whole years on the page, blunders and all, and reads each week back against the timetable.
 import random
 import test_tabs { BrowserTab, css, open_tab, wait }
-import ./player { afloat_at, end_week, load, logbook, previewed_at }
+import ./player { afloat_at, end_week, load, logbook, previewed_at, warnings }
 import ./rules/game { Game }
 import ./rules/gates { Gate }
 import ./rules/notation { written }
@@ -47,6 +47,22 @@ fn check_preview(tab: BrowserTab, weeks: [Due]) {
 fn is_calm(weeks: [Due]) -> Bool {
   not weeks.any(due => due.floods_alderford() or due.floods_saltmouth())
     and not weeks[..3].any(due => due.is_thirsty())
+}
+
+// Every flood is spelled out, and so is any thirst that this week's release could reach.
+fn check_warnings(tab: BrowserTab, week: Int, weeks: [Due]) {
+  var expected = List<Text>()
+  for ahead, due in weeks {
+    number = week + ahead + 1
+    if due.floods_alderford() { expected.push("Alderford floods in week {number}.") }
+    if due.is_thirsty() and ahead <= 2 {
+      expected.push("Alderford has no water coming for week {number}.")
+    }
+
+    if due.floods_saltmouth() { expected.push("Saltmouth floods in week {number}.") }
+  }
+
+  expect warnings(tab).filter(line => not line.contains("overflow")) == expected
 }
 
 fn check_forecast(tab: BrowserTab, sky: Sky) {
@@ -114,6 +130,7 @@ fn check_year(climate: Climate, year: Int) -> List<Text> {
 
     coming = List.filled_by(5, ahead => due_in(week + ahead, game, shipments))
     check_preview(tab, coming)
+    check_warnings(tab, week, coming)
     if is_playing {
       check_forecast(tab, game.sky_in(week + 1))
       could_overflow = game.lake().size - plan.gates.size + game.sky_in(week + 1).most > 12

@@ -92,15 +92,8 @@ fn dangers(game: Game, plan: Plan) -> List<Danger> {
 
 // The dangers that the page spells out.
 pub fn warnings(game: Game, plan: Plan) -> List<Danger> {
-  claim result == dangers(game, plan)[..min(3, dangers(game, plan).size)]
-
-  // A danger goes unmentioned only behind three that are more pressing, so the page never says that
-  // all is well when it isn't.
-  claim every danger: Danger {
-    if threatens(danger, game, plan) and not result.has(danger) {
-      result.size == 3 and every shown in result { urgency(shown, game) < urgency(danger, game) }
-    }
-  }
+  // No danger goes unmentioned, and none is made up.
+  claim every danger: Danger { result.has(danger) == threatens(danger, game, plan) }
 
   var found = dangers(game, plan)
   found.truncate(most_warnings)
