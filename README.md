@@ -28,7 +28,7 @@ The brief, SPEC.md, left the numbers and much else open. These are the choices t
 - When the deck runs out, the sea evaporates and becomes the deck.
 - After the last week the gates stay shut while the rivers empty. Mills and floods still count then.
 - Surviving wins a star. A survivor wins another for harming no town, and another for reaching the climate's goal for power, which is 340 in a gentle year, 470 in a stormy one and 550 in a monsoon.
-- The page spells out at most three warnings, with the lake's first and then the earliest. The preview marks every flood and thirsty week.
+- The page spells out its warnings beside the button, with the lake's first and then the earliest. The preview also marks thirst that's too far off for this week's release to reach.
 - If another tab has changed the saved game, a release that was planned before that is dropped, and the page shows the newer game. Nor does starting a year replace one in progress until this tab has shown it.
 - Years are dealt at random, and nothing checks that a given one can be won. In a trial of 100 years in each climate, following every suggestion survived 100 gentle years, 92 stormy ones and 48 monsoons.
 
@@ -44,7 +44,7 @@ These hold for every game and every release.
 - The lake overflows exactly when it has more than 12 cards, and it can't if there was room for the most that the forecast gave.
 - Each flood and each thirsty week costs a heart, at the limits given above, and during the runoff too. A keeper survives exactly when the last week is over, the rivers are empty, the lake has held and a heart is left.
 - Only a survivor wins stars. There's one for that, one if no town was harmed, and one if the power is at least the goal.
-- The warnings are just the preview's floods, its thirst in this week and the next two, and an overflow that the forecast allows. One is left out only behind three that are more pressing. If they say that the lake will overflow, that release does lose the year.
+- The warnings are just the preview's floods, its thirst in this week and the next two, and an overflow that the forecast allows. None is left out. If they say that the lake will overflow, that release does lose the year.
 - After a release, the saved moves replay to the game that follows from the previewed plan, so all of this holds for the game on the page. The save is left as it was if the release is refused, or if it isn't the save that the plan was previewed on. A damaged save is played up to its first refused move, and a save reads back from its JSON as it was written.
 - No handler plays a week without either finding that the lake has room or getting a yes from the player. The runoff, which plays by itself, is the one exception.
 

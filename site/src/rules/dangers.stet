@@ -14,9 +14,6 @@ pub type Danger =
 // further off than this is no concern of this week's release.
 const thirst_horizon = 2
 
-// The page has room for this many, and the preview shows the rest.
-const most_warnings = 3
-
 // By how many cards the heaviest rain in next week's forecast would overfill the lake.
 pub fn worst_excess(game: Game, plan: Plan) -> Int {
   claim result == game.water.count_bound_for(:lake, plan) + game.next_sky().most - lake_capacity
@@ -63,7 +60,8 @@ spec fn urgency(danger: Danger, game: Game) -> Int {
 }
 
 // Returns the dangers with the most pressing first.
-fn dangers(game: Game, plan: Plan) -> List<Danger> {
+pub fn dangers(game: Game, plan: Plan) -> List<Danger> {
+  // No danger goes unmentioned, and none is made up.
   claim every danger: Danger { result.has(danger) == threatens(danger, game, plan) }
   claim every later in 0..result.size {
     every earlier in 0..later {
@@ -87,15 +85,5 @@ fn dangers(game: Game, plan: Plan) -> List<Danger> {
     }
   }
 
-  found
-}
-
-// The dangers that the page spells out.
-pub fn warnings(game: Game, plan: Plan) -> List<Danger> {
-  // No danger goes unmentioned, and none is made up.
-  claim every danger: Danger { result.has(danger) == threatens(danger, game, plan) }
-
-  var found = dangers(game, plan)
-  found.truncate(most_warnings)
   found
 }

@@ -26,10 +26,9 @@ test "thirst is reported from when this week's release could reach it" {
   expect dangers(game, plan(pairs: "As Ah")) == [:thirst(:alderford, 2)]
 }
 
-test "only the three most pressing dangers are spelled out, with the lake's first" {
+test "the lake's danger comes first, and then the earliest" {
   game = game_with("As 2s 3s 4s 5s 6s 8h 9h 10h Jh Qh Kh", weeks: [parched, stormy])
   release = plan(runs: "As 2s 3s 4s 5s 6s")
   expect dangers(game, release)
     == [:may_overflow(1), :thirst(:alderford, 0), :flood(:alderford, 2), :flood(:saltmouth, 4)]
-  expect warnings(game, release) == dangers(game, release)[..3]
 }

@@ -1,6 +1,6 @@
 // What to do next, and the button that ends the week.
 import icons { Icon }
-import ../rules/dangers { Danger }
+import ../rules/dangers { Danger, dangers }
 import ../session { Reply }
 import ./wording { recap }
 
@@ -23,7 +23,7 @@ fn warn_of(danger: Danger) -> Text {
   }
 }
 
-live warnings = dangers.warnings(session.game, session.plan)
+live warnings = dangers(session.game, session.plan)
 
 live prompt = if not session.is_playing {
   "The year is over, and the last water is running off to the sea."
