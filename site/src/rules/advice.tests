@@ -31,6 +31,29 @@ test "the advice holds back a pair that would meet a run at Alderford" {
   expect advise(game).cards_at(:pairs).is_empty()
 }
 
+test "the advice doesn't sit on the pair that would save the last heart" {
+  drizzle = Week { season: :dry, sky: :drizzle, rain: 2 }
+  var game = game_with("2c 4h 4d 6d 10h Kd", weeks: [parched, parched, drizzle, parched])
+  game.end_week(plan())
+  expect game.hearts() == 2
+
+  // This week's thirst can't be helped, and next week's would end the year.
+  expect written(advise(game).cards_at(:pairs)) == "4h 4d"
+}
+
+test "the advice risks an overflow before it gives up the last heart" {
+  storm = Week { season: :wet, sky: :storm, rain: 5 }
+  var game = game_with("2s 3h 4c Ks Kh 6d 8c 10s Qd Ah 3c", weeks: [parched, parched, sunny, storm])
+
+  game.end_week(plan())
+  game.end_week(plan(runs: "2s 3h 4c"))
+  expect (game.hearts(), game.lake().size) == (1, 8)
+
+  // Only the kings could make the lake safe, and they'd meet the run at Alderford.
+  advised = advise(game)
+  expect advised.cards_at(:pairs).is_empty() and advised.cards_at(:suit).size == 2
+}
+
 test "every climate can be survived" {
   set_time_limit(120s)
   for climate in Climate.all {
