@@ -1,5 +1,8 @@
+import random
+import ./dangers { dangers }
 import ./game { game_with }
 import ./notation { plan, written }
+import ./timetable { choose_plan }
 import ./weather { Climate, Week }
 
 const sunny = Week { season: :wet, sky: :sun, rain: 0 }
@@ -52,6 +55,57 @@ test "the advice risks an overflow before it gives up the last heart" {
   // Only the kings could make the lake safe, and they'd meet the run at Alderford.
   advised = advise(game)
   expect advised.cards_at(:pairs).is_empty() and advised.cards_at(:suit).size == 2
+}
+
+// Whether the page's own warnings say that the year is lost, whatever is released later. Thirst in
+// two weeks' time can still be met by a pair.
+fn is_warned_of_loss(game: Game, release: Plan) -> Bool {
+  warnings = dangers(game, release)
+  harms = warnings.count(danger => match danger {
+    :flood(_, _) => true
+    :thirst(_, week) => week < game.week() + 2
+    else => false
+  })
+
+  harms >= game.hearts() or warnings.any(danger => danger is :will_overflow(_))
+}
+
+// Whether the gates could be loaded from these cards so that the year isn't lost.
+fn has_way_out(game: Game, release: Plan, cards: [Card], gates: [Gate]) -> Bool {
+  gate = gates.first() else return not is_warned_of_loss(game, release)
+  for choice in 0..1 << cards.size {
+    var chosen = List<Card>(), rest = List<Card>()
+    for position, card in cards {
+      if (choice >> position) % 2 == 1 { chosen.push(card) } else { rest.push(card) }
+    }
+
+    if not chosen.is_empty() and not gate.accepts(chosen) { continue }
+    var larger = copy release
+    larger.load(gate, chosen)
+    if has_way_out(game, larger, rest, gates[1..]) { return true }
+  }
+
+  false
+}
+
+test "a suggestion is sure to lose the year only if every release is" {
+  set_time_limit(120s)
+  var hopeless_weeks = 0
+  for climate in [Climate.stormy, :monsoon] {
+    for seed in 1..=30 {
+      var game = Game(climate, seed), rng = random.new(seed)
+      while game.status() == :playing {
+        if is_warned_of_loss(game, advise(game)) {
+          expect not has_way_out(game, Plan {}, game.lake(), Gate.all)
+          hopeless_weeks += 1
+        }
+
+        game.end_week(choose_plan(game, edit rng))
+      }
+    }
+  }
+
+  expect hopeless_weeks > 0
 }
 
 test "every climate can be survived" {
