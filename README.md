@@ -30,7 +30,7 @@ The brief, SPEC.md, left the numbers and much else open. These are the choices t
 - Surviving wins a star. A survivor wins another for harming no town, and another for reaching the climate's goal for power, which is 340 in a gentle year, 470 in a stormy one and 550 in a monsoon.
 - The page spells out its warnings beside the button, with the lake's first and then the earliest. The preview also marks thirst that's too far off for this week's release to reach.
 - If another tab has changed the saved game, a release that was planned before that is dropped, and the page shows the newer game. Nor does starting a year replace one in progress until this tab has shown it.
-- Years are dealt at random, and nothing checks that a given one can be won. In a trial of 100 years in each climate, following every suggestion survived 100 gentle years, 92 stormy ones and 48 monsoons.
+- Years are dealt at random, and nothing checks that a given one can be won. In a trial of 100 years in each climate, following every suggestion survived 100 gentle years, 92 stormy ones and 50 monsoons.
 
 ## What's proved
 
@@ -60,7 +60,7 @@ These hold for every game and every release.
 - The goals for power, on each side of the goal, and which year counts as the best.
 - The skies, their ranges and the seasons' lengths. One year in each climate is pinned, since saves and links rely on a year staying the same.
 - That the gates never hold a release that would be refused, which is checked after every event of every page test.
-- The suggestions. That a suggestion is legal is checked on every call.
+- The suggestions. One is sure to lose the year only if every release is, which is checked against all the releases in 60 years. That a suggestion is legal is checked on every call.
 - Reloading, saves that can't be read, two tabs at once, and links.
 - All that the page shows. Its tests play whole years, and read each week's preview, map, score and logbook line back against the timetable, for both towns. The scenery and the animation have only been looked at.
 

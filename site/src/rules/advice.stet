@@ -6,10 +6,11 @@ import ./outcome { Outcome }
 import ./preview { preview }
 import ./valley { Town }
 
-// Any more than this at one gate would flood a town.
-const largest_release = 5
+// A full lake has to shed five cards to stand a chance against a storm, which can take three pairs.
+const largest_release = 6
 
 // What things are worth, measured in power.
+const certain_loss_cost = 100_000
 const overflow_cost = 6000
 const heart_cost = 1000
 const crowding_cost = 60
@@ -63,16 +64,26 @@ fn worth(game: Game, plan: Plan) -> Int {
   outcomes = preview(game, plan)
   kept = outcomes[0].water.cards_in(:lake)
   outcomes.sum(outcome => outcome.power())
-    - certain_harm(outcomes, kept) * heart_cost
+    - Int(is_sure_to_lose(game, outcomes, kept.size)) * certain_loss_cost
+    - likely_harm(outcomes, kept) * heart_cost
     - overflow_risk(game, kept.size)
     + reserve_worth(game, outcomes, kept)
 }
 
+// No rain could be light enough, or no later release could save the last heart.
+fn is_sure_to_lose(game: Game, outcomes: [Outcome], kept: Int) -> Bool {
+  kept + game.next_sky().least > lake_capacity or count_harms(outcomes, 2) >= game.hearts()
+}
+
 // Thirst that's further off than two weeks can still be prevented by a later release.
-fn certain_harm(outcomes: [Outcome], kept: [Card]) -> Int {
+fn likely_harm(outcomes: [Outcome], kept: [Card]) -> Int {
+  count_harms(outcomes, if count_pairs(kept) > 0 { 2 } else { 3 })
+}
+
+// Counts every flood, and the thirst in the first few weeks.
+fn count_harms(outcomes: [Outcome], first_weeks: Int) -> Int {
   floods = outcomes.sum(outcome => Town.all.count(town => outcome.floods(town)))
-  too_late = if count_pairs(kept) > 0 { 2 } else { 3 }
-  floods + outcomes[..too_late].count(outcome => outcome.parches(:alderford))
+  floods + outcomes[..first_weeks].count(outcome => outcome.parches(:alderford))
 }
 
 fn overflow_risk(game: Game, kept: Int) -> Int {

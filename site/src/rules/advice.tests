@@ -1,8 +1,9 @@
 import random
 import ./dangers { dangers }
-import ./game { game_with }
+import ./game { game_on, game_with }
 import ./notation { plan, written }
 import ./timetable { choose_plan }
+import ./water { lake_of }
 import ./weather { Climate, Week }
 
 const sunny = Week { season: :wet, sky: :sun, rain: 0 }
@@ -55,6 +56,17 @@ test "the advice risks an overflow before it gives up the last heart" {
   // Only the kings could make the lake safe, and they'd meet the run at Alderford.
   advised = advise(game)
   expect advised.cards_at(:pairs).is_empty() and advised.cards_at(:suit).size == 2
+}
+
+test "the advice sends three pairs at once if anything less would lose the year" {
+  var water = lake_of("As Ah 4c 4d 7s 7h 8c 8d Jc Js Kd Kh 2s 3s 4s 5s 2h 3h 4h 5h")
+  water.flow(plan(runs: "2s 3s 4s 5s"))
+  water.flow(plan(runs: "2h 3h 4h 5h"))
+
+  // Five cards have to go. Any pair costs two floods, and any suit beside it would cost a third.
+  game = game_on(water, [sunny, Week { season: :wet, sky: :storm, rain: 5 }])
+  advised = advise(game)
+  expect advised.cards_at(:pairs).size == 6 and advised.gates.size == 6
 }
 
 // Whether the page's own warnings say that the year is lost, whatever is released later. Thirst in

@@ -6,7 +6,11 @@ const parched = Week { season: :dry, sky: :sun, rain: 0 }
 const stormy = Week { season: :wet, sky: :storm, rain: 7 }
 
 pub fn game_with(lake: Str, weeks: List<Week> = List.filled(10, sunny)) -> Game {
-  Game { climate: :gentle, water: lake_of(lake), weeks, rng: random.new(1) }
+  game_on(lake_of(lake), weeks)
+}
+
+pub fn game_on(water: Water, weeks: List<Week>) -> Game {
+  Game { climate: :gentle, water, weeks, rng: random.new(1) }
 }
 
 test "a full lake holds, and one more card overflows it" {
