@@ -30,10 +30,11 @@ pub proof fn the_forecast_can_be_trusted(before: Game, plan: Plan, after: Game) 
 
   // Nor is it a false alarm when the page says that it will.
   claim every excess: Int {
-    if threatens(:will_overflow(excess), before, plan) {
-      after.status() is :overflowed | :dismissed
-    }
+    if threatens(:will_overflow(excess), before, plan) { after.status() == :overflowed }
   }
+
+  // No rain falls on a keeper who has been dismissed, so none is to be feared.
+  claim if after.hearts() == 0 and before.status() == :playing { worst_excess(before, plan) <= 0 }
 }
 
 // The overflows are those that the forecast allows, and the floods are just those in the preview.
