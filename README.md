@@ -44,7 +44,7 @@ These hold for every game and every release.
 - The lake overflows exactly when it has more than 12 cards, and it can't if there was room for the most that the forecast gave.
 - Each flood and each thirsty week costs a heart, at the limits given above, and during the runoff too. A keeper survives exactly when the last week is over, the rivers are empty, the lake has held and a heart is left.
 - Only a survivor wins stars. There's one for that, one if no town was harmed, and one if the power is at least the goal.
-- The warnings are just the preview's floods, its thirst in this week and the next two, and an overflow that the forecast allows. None is left out. If they say that the lake will overflow, that release does lose the year.
+- The warnings are just the preview's floods, its thirst in this week and the next two, and an overflow that the forecast allows. None is left out. If they say that the lake will overflow, it does. They fear no overflow in a week that takes the last heart, since no rain follows it.
 - After a release, the saved moves replay to the game that follows from the previewed plan, so all of this holds for the game on the page. The save is left as it was if the release is refused, or if it isn't the save that the plan was previewed on. A damaged save is played up to its first refused move, and a save reads back from its JSON as it was written.
 - No handler plays a week without either finding that the lake has room or getting a yes from the player. The runoff, which plays by itself, is the one exception.
 

@@ -133,7 +133,9 @@ fn check_year(climate: Climate, year: Int) -> List<Text> {
     check_warnings(tab, week, coming)
     if is_playing {
       check_forecast(tab, game.sky_in(week + 1))
-      could_overflow = game.lake().size - plan.gates.size + game.sky_in(week + 1).most > 12
+      will_rain = (past + [coming[0]]).sum(due => due.harms().size) < 3
+      could_overflow =
+        will_rain and game.lake().size - plan.gates.size + game.sky_in(week + 1).most > 12
       expect tab.count(css(".warnings .safe")) == Int(not could_overflow and is_calm(coming))
       tab.click(css("#end-week"))
       expect tab.is_visible("Risk it") == could_overflow

@@ -1,8 +1,9 @@
 // What the player should be warned of before ending a week.
 import ./game { Game, lake_capacity }
 import ./gates { Plan }
-import ./preview { preview }
+import ./preview { agreeing_weeks_flood_alike, preview, the_preview_comes_true }
 import ./valley { Town }
+import ./weather { Sky }
 
 pub type Danger =
   | will_overflow(excess: Int)
@@ -14,13 +15,19 @@ pub type Danger =
 // further off than this is no concern of this week's release.
 const thirst_horizon = 2
 
-// By how many cards the heaviest rain in next week's forecast would overfill the lake.
+// Next week's sky, unless this week takes the last heart, after which no rain falls.
+fn coming_sky(game: Game, plan: Plan) -> Sky {
+  if preview(game, plan)[0].harm() >= game.hearts() { :sun } else { game.next_sky() }
+}
+
+// By how many cards the heaviest rain that could come would overfill the lake.
 pub fn worst_excess(game: Game, plan: Plan) -> Int {
-  claim result == game.water.count_bound_for(:lake, plan) + game.next_sky().most - lake_capacity
+  claim result
+    == game.water.count_bound_for(:lake, plan) + coming_sky(game, plan).most - lake_capacity
 
   var water = copy game.water
   water.flow(plan)
-  water.count_in(:lake) + game.next_sky().most - lake_capacity
+  water.count_in(:lake) + coming_sky(game, plan).most - lake_capacity
 }
 
 // The lake never overflows without warning.
@@ -35,12 +42,21 @@ pub proof fn the_forecast_can_be_trusted(before: Game, plan: Plan, after: Game) 
 
   // No rain falls on a keeper who has been dismissed, so none is to be feared.
   claim if after.hearts() == 0 and before.status() == :playing { worst_excess(before, plan) <= 0 }
+  claim if after.hearts() > 0 { coming_sky(before, plan) == before.next_sky() }
+
+  spec (played, shown) = (after.past[before.week()], preview(before, plan)[0])
+  proof the_preview_comes_true(before, plan, after)
+  proof agreeing_weeks_flood_alike(played, shown, :alderford)
+  proof agreeing_weeks_flood_alike(played, shown, :saltmouth)
+  prove played.harm() == shown.harm()
+  prove after.past == before.past + [played]
+  prove after.harms() == before.harms() + shown.harm()
 }
 
 // The overflows are those that the forecast allows, and the floods are just those in the preview.
 pub spec fn threatens(danger: Danger, game: Game, plan: Plan) -> Bool {
   kept = game.water.count_bound_for(:lake, plan)
-  (least, most) = (kept + game.next_sky().least, kept + game.next_sky().most)
+  (least, most) = (kept + coming_sky(game, plan).least, kept + coming_sky(game, plan).most)
   match danger {
     :will_overflow(excess) => least > 12 and excess == most - 12
     :may_overflow(excess) => least <= 12 < most and excess == most - 12
@@ -71,8 +87,8 @@ pub fn dangers(game: Game, plan: Plan) -> List<Danger> {
   }
 
   var found = List<Danger>()
-  excess = worst_excess(game, plan)
-  if excess > game.next_sky().most - game.next_sky().least {
+  (excess, sky) = (worst_excess(game, plan), coming_sky(game, plan))
+  if excess > sky.most - sky.least {
     found.push(:will_overflow(excess))
   } else if excess > 0 {
     found.push(:may_overflow(excess))
