@@ -13,6 +13,13 @@ test "the calendar gives a range for each coming week, and the count once the ra
   expect tab.texts(css("[aria-current] .week")) == ["2"]
 }
 
+test "the rules name each of the calendar's skies, for a player who can't point at them" {
+  tab = open_tab("/")
+  tab.press_in("How to play", "enter")
+  expect tab.texts(css(".skies li"))
+    == ["Sun 0", "Drizzle 1–2", "Showers 2–4", "Downpour 4–5", "Storm 5–7"]
+}
+
 test "the lake marks the room that the coming rain needs" {
   tab = open_tab("/")
   expect tab.has_text(css(".forecast"), "Showers, 2–4 cards")
