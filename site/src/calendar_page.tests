@@ -45,14 +45,16 @@ test "the scoreboard and the census follow a flood" {
   expect tab.texts(css(".scoreboard .week")) == ["4 of 11"]
 }
 
-test "every tooltip is on a button, or says what the rules also do" (climate: Climate) {
-  tab = open_tab("/?climate={climate.name}&year=1")
-  tab.click("Begin")
-  tab.press_in("How to play", "enter")
-  weeks = tab.count(css(".calendar li"))
-  expect tab.count(css("[data-tip]:not(button)")) == weeks
-  for week in 1..=weeks {
-    tip = tab.attribute(css(`[data-tip^="Week ` + "{week}:" + `"]`), "data-tip") else ""
-    expect tab.has_text(css(".help"), tip.replace("Week {week}: ", ""))
+test "every tooltip is on a button, or says what the rules also do" {
+  for climate in Climate.all {
+    tab = open_tab("/?climate={climate.name}&year=1")
+    tab.click("Begin")
+    tab.press_in("How to play", "enter")
+    weeks = tab.count(css(".calendar li"))
+    expect tab.count(css("[data-tip]:not(button)")) == weeks
+    for week in 1..=weeks {
+      tip = tab.attribute(css(`[data-tip^="Week ` + "{week}:" + `"]`), "data-tip") else ""
+      expect tab.has_text(css(".help"), tip.replace("Week {week}: ", ""))
+    }
   }
 }

@@ -6,8 +6,10 @@ import ../rules/cards { Card, Suit, card_of }
 import ../rules/game { full_hearts, lake_capacity }
 import ../rules/gates { Gate }
 import ../rules/valley { Town }
+import ../rules/weather { Sky }
 import ../session
 import ./faces { Strip }
+import ./skies { SkyIcon, rain_range }
 
 pub table example(gate: Gate) -> List<Card> {
   :pairs => [card_of(8, :spades), card_of(8, :hearts)]
@@ -73,6 +75,12 @@ pub view HelpDialog(on.close) {
 
 view Hazards() {
   <dl class="hazards">
+    <dt>"Rain"</dt>
+    <dd>
+      <ul class="skies">
+        for sky in Sky.all { <li><SkyIcon sky={sky}/>"{sky.label} {rain_range(sky)}"</li> }
+      </ul>
+    </dd>
     <dt>"Overflow"</dt>
     <dd>
       "If the rain ever leaves more than {lake_capacity} cards in the lake, the year is lost."
