@@ -78,7 +78,9 @@ view Hazards() {
     <dt>"Rain"</dt>
     <dd>
       <ul class="skies">
-        for sky in Sky.all { <li><SkyIcon sky={sky}/>"{sky.label} {rain_range(sky)}"</li> }
+        for sky in Sky.all {
+          <li><SkyIcon sky={sky}/>"{sky.label} {rain_range(sky)}"</li>
+        }
       </ul>
     </dd>
     <dt>"Overflow"</dt>
