@@ -46,18 +46,20 @@ These hold for every game and every release.
 - Only a survivor wins stars. There's one for that, one if no town was harmed, and one if the power is at least the goal.
 - The warnings are just the preview's floods, its thirst in this week and the next two, and an overflow that the forecast allows. None is left out. If they say that the lake will overflow, it does. They fear no overflow in a week that takes the last heart, since no rain follows it.
 - After a release, the saved moves replay to the game that follows from the previewed plan, so all of this holds for the game on the page. The save is left as it was if the release is refused, or if it isn't the save that the plan was previewed on. A damaged save is played up to its first refused move, and a save reads back from its JSON as it was written.
-- No handler plays a week without either finding that the lake has room or getting a yes from the player. The runoff, which plays by itself, is the one exception.
+- Starting a year never replaces one in progress, unless that's the save that the tab had. Nothing on the page writes the save except to start a year or to end a week.
+- A climate's best year is never lost, except to one that's at least as good, by stars and then power. After a year is survived, the best is at least as good as that year.
+- No week is saved unless that very release, in that very game, can't overflow the lake, or the player has said yes to the risk.
 
 ## Where the proofs stop
 
-- They say nothing of what's drawn. That session.stet gives the preview, the warnings, the check for room and the save the same game and plan is only tested, and so is the browser's storage.
+- They say nothing of what's drawn. That session.stet saves the same game and plan that the preview and the warnings showed is only tested. So are the words of its questions, and the browser's storage.
 - They take the rivers' courses, the year's weather and the power that was made as given.
-- They're about calls that return, and don't rule out a panic. The one about handlers covers calls of `Record.end_week`, and not code that might write the saved moves by hand. It assumes that the page behaves as Stet's experimental model says.
+- They're about calls that return, and don't rule out a panic. Those about the page trust `start` and `save_week`, in session.stet, to change the save only by the rules' own methods, and with the record that they name as seen. They assume that the page behaves as Stet's experimental model says.
 
 ## What's only tested
 
 - Where each river leads and how long it takes, and what the mills earn. Whole years are checked against a timetable that's written separately.
-- The goals for power, on each side of the goal, and which year counts as the best.
+- The goals for power, on each side of the goal, and that a best is the score of a year that was really played.
 - The skies, their ranges and the seasons' lengths. One year in each climate is pinned, since saves and links rely on a year staying the same.
 - That the gates never hold a release that would be refused, which is checked after every event of every page test.
 - The suggestions. One is sure to lose the year only if every release is, which is checked against all the releases in 60 years. That a suggestion is legal is checked on every call.

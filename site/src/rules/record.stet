@@ -109,6 +109,15 @@ pub fn Record.end_week(edit self, seen: Record, plan: Plan) {
   claim if not is_accepted { identical(self, old self) }
   claim if @replay() returns next { @bests == old @bests or next.status() == :survived }
 
+  // No best year is lost except to one that's at least as good, and a survived year counts.
+  claim every climate: Climate {
+    if (old self).best_in(climate) is some(best) { @has_best_as_good_as(best) }
+  }
+
+  claim if is_accepted and @replay() returns next and next.status() == :survived {
+    @has_best_as_good_as(Best { climate: next.climate, stars: next.stars(), power: next.power() })
+  }
+
   if self != seen { return }
   (before, move) = (@replay(), move_of(plan))
   game = played(before, move) else return
@@ -120,6 +129,11 @@ pub fn Record.end_week(edit self, seen: Record, plan: Plan) {
 
 pub fn Record.best_in(self, climate: Climate) -> Best? {
   @bests.first_where(best => best.climate == climate)
+}
+
+spec fn Record.has_best_as_good_as(self, other: Best) -> Bool {
+  @best_in(other.climate) is some(best)
+    and (best.stars > other.stars or (best.stars == other.stars and best.power >= other.power))
 }
 
 fn Record.note_result(edit self, game: Game) {
