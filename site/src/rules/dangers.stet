@@ -44,12 +44,12 @@ pub proof fn the_forecast_can_be_trusted(before: Game, plan: Plan, after: Game) 
   claim if after.hearts() == 0 and before.status() == :playing { worst_excess(before, plan) <= 0 }
   claim if after.hearts() > 0 { coming_sky(before, plan) == before.next_sky() }
 
-  spec (played, shown) = (after.past[before.week()], preview(before, plan)[0])
+  // The week does the harm that was previewed, so the preview can tell who'll be dismissed.
   proof the_preview_comes_true(before, plan, after)
+
+  spec (played, shown) = (after.past[before.week()], preview(before, plan)[0])
   proof agreeing_weeks_flood_alike(played, shown, :alderford)
   proof agreeing_weeks_flood_alike(played, shown, :saltmouth)
-  prove played.harm() == shown.harm()
-  prove after.past == before.past + [played]
   prove after.harms() == before.harms() + shown.harm()
 }
 
