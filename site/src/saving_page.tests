@@ -124,3 +124,14 @@ test "the game goes on when there's no room to save it" {
   play_week(tab)
   expect afloat_at(tab, "low_mill") == "7 8 9"
 }
+
+test "a year can be given up when the page has got ahead of a save that there's no room to update" {
+  tab = open_tab("/")
+  play_week(tab, runs: "7s 8h 9d")
+  tab.set_storage_full(true)
+  play_week(tab)
+  tab.click("New year")
+  tab.type("Year", "42")
+  tab.click("Begin")
+  expect tab.has_text(css(".year"), "Gentle year 42")
+}
