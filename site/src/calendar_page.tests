@@ -58,3 +58,13 @@ test "every tooltip is on a button, or says what the rules also do" {
     }
   }
 }
+
+test "a screen reader hears each week's sky and its rain" {
+  tab = open_tab("/")
+  end_week(tab)
+  load(tab, "Pairs", "2c 2d")
+  end_week(tab)
+  labels = [2, 3, 4].map(week => tab.name_of(css(".season-wet li:nth-child({week})")))
+  expect labels
+    == ["Week 2: Showers, 4 cards", "Week 3: Drizzle, 1 card", "Week 4: Downpour, 4–5 cards"]
+}
