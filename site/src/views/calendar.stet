@@ -27,13 +27,15 @@ pub view Calendar() {
 view WeekTile(week: Int) {
   live sky = session.game.sky_in(week)
   live rain = if session.game.rain_in(week) is some(fallen) { "{fallen}" } else { rain_range(@sky) }
+  live spoken_rain = session.game.rain_in(week).map(fallen => fallen.with_noun("card", "cards"))
+    else "{@rain} cards"
 
   <li
     class="sky-{@sky.name}"
     class.past={week < session.game.week()}
     class.harmed={session.game.past.get(week) is some(outcome) and outcome.harm() > 0}
     aria-current={if week == session.game.week() { "step" } else { none }}
-    aria-label="Week {week + 1}: {@sky.label}, {@rain} cards"
+    aria-label="Week {week + 1}: {@sky.label}, {@spoken_rain}"
     data-tip="Week {week + 1}: {@sky.label}"
   >
     <span class="week">"{week + 1}"</span>
