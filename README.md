@@ -11,6 +11,15 @@ Pick cards in the lake, press a gate that lights up, check the preview, and rele
 
 It's written in Stet, whose pages are experimental. This one has been tried only in Chromium.
 
+## Open questions
+
+SPEC.md doesn't settle these, so they're for the owner.
+
+- Should the page ask before a release that's sure to take the last heart? It lists the harms, but asks only about an overflow.
+- Should it say so when the save can't be read, as after an edit by hand? It begins the first year with no bests, and says nothing. The old text is kept under "reservoir.unread".
+- Should more be kept? A reload empties the gates, and a browser that's killed can lose its last minute of saves. Stet's `area: :unsent` would keep that minute, but today's saves would have to be moved there.
+- Should a year count if another is begun during its runoff? There's nothing left to decide by then, but it's given up, after the usual warning, and can't be a best.
+
 ## The rules
 
 The brief, SPEC.md, left the numbers and much else open. These are the choices that were made.
@@ -30,7 +39,7 @@ The brief, SPEC.md, left the numbers and much else open. These are the choices t
 - Surviving wins a star. A survivor wins another for harming no town, and another for reaching the climate's goal for power, which is 340 in a gentle year, 470 in a stormy one and 550 in a monsoon.
 - The page spells out its warnings beside the button, with the lake's first and then the earliest. The preview also marks thirst that's too far off for this week's release to reach.
 - If another tab has changed the saved game, a release that was planned before that is dropped, and the page shows the newer game. Nor does starting a year replace one in progress until this tab has shown it.
-- Years are dealt at random, and nothing checks that a given one can be won. In a trial of 100 years in each climate, following every suggestion survived 100 gentle years, 92 stormy ones and 50 monsoons.
+- Years are dealt at random. A search that's not among the tests found a way to survive every year of every climate, though it could see the cards to come, and didn't try for the other stars. In a trial of 100 years in each climate, following every suggestion survived 100 gentle years, 92 stormy ones and 50 monsoons.
 
 ## What's proved
 
