@@ -27,8 +27,8 @@ pub view Calendar() {
 view WeekTile(week: Int) {
   live sky = session.game.sky_in(week)
   live rain = if session.game.rain_in(week) is some(fallen) { "{fallen}" } else { rain_range(@sky) }
-  live spoken_rain = session.game.rain_in(week).map(fallen => fallen.with_noun("card", "cards"))
-    else "{@rain} cards"
+  live spoken_rain =
+    session.game.rain_in(week).map(fallen => fallen.with_noun("card", "cards")) else "{@rain} cards"
 
   <li
     class="sky-{@sky.name}"
