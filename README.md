@@ -11,15 +11,6 @@ Pick cards in the lake, press a gate that lights up, check the preview, and rele
 
 It's written in Stet, whose pages are experimental. This one has been tried only in Chromium.
 
-## Open questions
-
-SPEC.md doesn't settle these, so they're for the owner.
-
-- Should the page ask before a release that's sure to take the last heart? It lists the harms, but asks only about an overflow.
-- Should it say so when the save can't be read, as after an edit by hand? It begins the first year with no bests, and says nothing. The old text is kept under "reservoir.unread".
-- Should more be kept? A reload empties the gates, and a browser that's killed can lose its last minute of saves. Stet's `area: :unsent` would keep that minute, but today's saves would have to be moved there.
-- Should a year count if another is begun during its runoff? There's nothing left to decide by then, but it's given up, after the usual warning, and can't be a best.
-
 ## The rules
 
 The brief, SPEC.md, left the numbers and much else open. These are the choices that were made.
@@ -30,6 +21,7 @@ The brief, SPEC.md, left the numbers and much else open. These are the choices t
 | Runs | 3 or more ranks in a row, with aces low | 2 | in 2 weeks | in 4 weeks |
 | Suit | 2 or more cards of one suit | 0 | never | in 2 weeks |
 
+- A gate takes any picked cards that fit it. They join the cards that are waiting if together they fit, and otherwise replace them.
 - Each gate takes one combination a week, or none. The gates open, the rivers move, and then the next week's rain falls. The forecast gives a range for each week's rain.
 - The lake holds 12 cards. If rain leaves it with more, the year is lost. The page asks before a week in which that could happen.
 - Alderford floods if more than 4 cards arrive in one week, and Saltmouth if more than 5 do. Alderford also needs 2 cards in each dry week. Each flood or thirsty week costs one of three hearts, and losing them all ends the year.
@@ -37,7 +29,16 @@ The brief, SPEC.md, left the numbers and much else open. These are the choices t
 - When the deck runs out, the sea evaporates and becomes the deck.
 - After the last week the gates stay shut while the rivers empty. Mills and floods still count then.
 - Surviving wins a star. A survivor wins another for harming no town, and another for reaching the climate's goal for power, which is 340 in a gentle year, 470 in a stormy one and 550 in a monsoon.
-- The page spells out its warnings beside the button, with the lake's first and then the earliest. The preview also marks thirst that's too far off for this week's release to reach.
+- The page spells out every danger beside the button, with no cap, the lake's first and then the earliest. The preview also marks thirst that's too far off for this week's release to reach.
+- The page asks before a release that's sure to take the last heart, and waiting a week counts as a release.
+  - A harm is *certain* if it's a flood anywhere in the preview, or thirst this week or next. The page asks when the certain harms are at least as many as the hearts left.
+  - It doesn't ask if the year is lost whatever is done, which is when this week's thirst and the floods that would come with the gates shut are already that many. So it asks no more after a yes, and never during the runoff.
+  - The question says that the year will be lost, and lists each certain harm with its town and week. If the release could also overflow the lake, the one question gives both.
+  - Going back keeps the gates as they were, and saves nothing. A yes covers only that release in that game, as it does for an overflow.
+- A dismissed keeper's scoreboard and calendar give the week that took the last heart. If that was in the runoff, the scoreboard gives the year's last week, and the calendar marks none.
+- If the save can't be read, a notice says that the game and the bests couldn't be, and that a new game has begun. It stays until the player dismisses it, ends a week or begins a year. A first visit has no notice. The unread text is kept, under "reservoir.unread" once a new save takes its place.
+- A reload empties the gates, and a browser that's killed may lose its last minute of saves.
+- A year that's given up during its runoff, after the warning, isn't a best.
 - If another tab has changed the saved game, a release that was planned before that is dropped, and the page shows the newer game. Nor does starting a year replace one in progress until this tab has shown it.
 - Years are dealt at random. A search that's not among the tests found a way to survive every year of every climate, though it could see the cards to come, and didn't try for the other stars. In a trial of 100 years in each climate, following every suggestion survived 100 gentle years, 92 stormy ones and 50 monsoons.
 
