@@ -1,5 +1,5 @@
-import test_tabs { css, open_tab }
-import ./player { end_week, load }
+import test_tabs { css, open_tab, wait }
+import ./player { end_week, load, logbook, play_week }
 import ./rules/weather { Climate }
 
 with test_tabs
@@ -67,4 +67,18 @@ test "a screen reader hears each week's sky and its rain" {
   labels = [2, 3, 4].map(week => tab.name_of(css(".season-wet li:nth-child({week})")))
   expect labels
     == ["Week 2: Showers, 4 cards", "Week 3: Drizzle, 1 card", "Week 4: Downpour, 4–5 cards"]
+}
+
+test "a dismissed keeper is shown the week that took the last heart" {
+  tab = open_tab("/?climate=stormy&year=3")
+  tab.click("Begin")
+  for pairs in ["", "7h 7c 8c 8d Qh Qd", "As Ac 3s 3d Jc Jd", "", ""] {
+    play_week(tab, pairs: pairs)
+    if tab.is_visible("Risk it") { tab.click("Risk it") }
+    wait(1s)
+  }
+
+  expect tab.is_visible("The valley has had enough") and logbook(tab).size == 5
+  expect tab.texts(css(".scoreboard .week")) == ["5 of 14"]
+  expect tab.texts(css("[aria-current] .week")) == ["5"]
 }
