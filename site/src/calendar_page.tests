@@ -1,5 +1,9 @@
+import json
+import random
 import test_tabs { css, open_tab, wait }
 import ./player { end_week, load, logbook, play_week }
+import ./rules/record { Record }
+import ./rules/timetable { choose_plan }
 import ./rules/weather { Climate }
 
 with test_tabs
@@ -81,4 +85,44 @@ test "a dismissed keeper is shown the week that took the last heart" {
   expect tab.is_visible("The valley has had enough") and logbook(tab).size == 5
   expect tab.texts(css(".scoreboard .week")) == ["5 of 14"]
   expect tab.texts(css("[aria-current] .week")) == ["5"]
+}
+
+fn finished_year(climate: Climate, year: Int) -> Record {
+  var record = Record { climate, year }, rng = random.new(year)
+  while not record.replay().is_over() {
+    record.end_week(copy record, choose_plan(record.replay(), edit rng))
+  }
+
+  record
+}
+
+test "however a year ends, the page shows the week in which it did" {
+  set_time_limit(120s)
+  tab = open_tab("/")
+  var endings = Set<Text>()
+  for climate in Climate.all {
+    // Year 54 has a dismissal during the runoff, which is rare.
+    for year in [1, 2, 3, 4, 5, 6, 7, 8, 9, 10, 54] {
+      record = finished_year(climate, year)
+      tab.store(:local, "reservoir", json.encode(record))
+
+      // A week's rain is what overflows the lake, and its release comes after that.
+      game = record.replay()
+      (ended_in, last) = (record.moves.size + Int(game.status() == :overflowed), game.week_count())
+      expect tab.texts(css(".scoreboard .week")) == ["{min(ended_in, last)} of {last}"]
+      expect tab.texts(css("[aria-current] .week")).join(" ")
+        == if ended_in <= last { "{ended_in}" } else { "" }
+      expect tab.count(css(".calendar .past")) == min(ended_in - 1, last)
+      expect tab.count(css(".lake .sky-{game.sky_in(ended_in - 1).name}")) == 1
+
+      when = if ended_in < last { "early" } else if ended_in == last { "last" } else { "runoff" }
+      endings.add("{game.status().name} {when}")
+    }
+  }
+
+  for ending in [
+    "dismissed early", "dismissed last", "dismissed runoff", "overflowed early", "survived runoff",
+  ] {
+    expect endings.has(ending)
+  }
 }
