@@ -40,6 +40,11 @@ pub fn Game.new(climate: Climate, seed: Int) -> Game {
 // Weeks are counted from 0.
 pub fn Game.week(self) -> Int { @past.size }
 
+// The latest week to have begun. None begins after the one that takes the last heart.
+pub fn Game.week_reached(self) -> Int {
+  if @status() == :dismissed { @week() - 1 } else { @week() }
+}
+
 pub fn Game.week_count(self) -> Int { @weeks.size }
 
 pub fn Game.season_in(self, week: Int) -> Season { @weeks.get(week)?.season else :runoff }

@@ -32,9 +32,9 @@ view WeekTile(week: Int) {
 
   <li
     class="sky-{@sky.name}"
-    class.past={week < session.game.week()}
+    class.past={week < session.game.week_reached()}
     class.harmed={session.game.past.get(week) is some(outcome) and outcome.harm() > 0}
-    aria-current={if week == session.game.week() { "step" } else { none }}
+    aria-current={if week == session.game.week_reached() { "step" } else { none }}
     aria-label="Week {week + 1}: {@sky.label}, {@spoken_rain}"
     data-tip="Week {week + 1}: {@sky.label}"
   >

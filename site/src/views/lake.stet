@@ -56,7 +56,7 @@ view Forecast() {
   live sky = if session.is_playing {
     session.game.next_sky()
   } else {
-    session.game.sky_in(session.game.week())
+    session.game.sky_in(session.game.week_reached())
   }
 
   <div class="sky sky-{@sky.name}" key={session.game.week()}>

@@ -10,7 +10,7 @@ pub view Scoreboard() {
     <div>
       <dt>"Week"</dt>
       <dd class="week">
-        <b>"{min(@game.week() + 1, @game.week_count())}"</b>
+        <b>"{min(@game.week_reached() + 1, @game.week_count())}"</b>
         " of {@game.week_count()}"
       </dd>
     </div>
