@@ -1,6 +1,6 @@
 // The first year opens with 2♣ 2♦ 3♣ 4♥ 7♠ 8♥ 9♦, and its second week brings 2♥ 5♠ 10♥ J♥.
 import test_tabs { css, open_tab, wait }
-import ./player { end_week, lake, load, pick, waiting_at }
+import ./player { end_week, heard_at, lake, load, pick, waiting_at }
 
 with test_tabs
 
@@ -33,6 +33,13 @@ test "cards can be swapped at a gate, or taken back" {
   expect lake(tab) == "2 7 8 9" and waiting_at(tab, "runs") == "2 3 4"
   tab.click("Take back from Runs")
   expect lake(tab) == "2 2 3 4 7 8 9" and tab.is_visible("Wait a week")
+}
+
+test "a screen reader hears the cards that are waiting at a gate" {
+  tab = open_tab("/")
+  load(tab, "Runs", "7s 8h 9d")
+  expect heard_at(tab, "runs")
+    == ["Runs gate", "3+ in a row", "Waiting: 7 of spades, 8 of hearts, 9 of diamonds"]
 }
 
 test "the week doesn't end while cards are picked but not in a gate" {

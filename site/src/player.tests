@@ -23,6 +23,13 @@ pub fn waiting_at(tab: BrowserTab, gate: Str) -> Text {
   tab.texts(css(".spillway-{gate} .small-face")).join(" ")
 }
 
+// What a screen reader says of a gate, which is its name and then its description.
+pub fn heard_at(tab: BrowserTab, gate: Str) -> List<Text> {
+  button = css("#gate-{gate}")
+  ids = tab.attribute(button, "aria-describedby") else ""
+  [tab.name_of(button)] + ids.words().list().flat_map(id => tab.texts(css("#{id}")))
+}
+
 pub fn afloat_at(tab: BrowserTab, reach: Str) -> Text {
   tab.texts(css("[data-reach={reach}]")).join(" ")
 }
