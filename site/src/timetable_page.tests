@@ -1,9 +1,10 @@
 // Plays whole years on the page, blunders and all, and reads each week back against the timetable.
 import random
 import test_tabs { BrowserTab, css, open_tab, wait }
-import ./player { afloat_at, end_week, load, logbook, previewed_at, warnings }
+import ./player { afloat_at, end_week, heard_at, load, logbook, previewed_at, warnings }
+import ./rules/cards { cards_where }
 import ./rules/game { Game }
-import ./rules/gates { Gate }
+import ./rules/gates { Gate, Plan }
 import ./rules/notation { written }
 import ./rules/timetable { Shipment, Totals, choose_plan, totals_in }
 import ./rules/weather { Climate, Sky }
@@ -63,6 +64,14 @@ fn check_warnings(tab: BrowserTab, week: Int, weeks: [Due]) {
   }
 
   expect warnings(tab).filter(line => not line.contains("overflow")) == expected
+}
+
+// A screen reader hears each waiting card at its own gate, and no other card there.
+fn check_gates(tab: BrowserTab, plan: Plan) {
+  for gate in Gate.all {
+    heard = heard_at(tab, gate.name).join(" ")
+    expect cards_where(card => heard.contains(card.name())) == plan.cards_at(gate)
+  }
 }
 
 fn check_forecast(tab: BrowserTab, sky: Sky) {
@@ -129,6 +138,7 @@ fn check_year(climate: Climate, year: Int) -> List<Text> {
     }
 
     coming = List.filled_by(5, ahead => due_in(week + ahead, game, shipments))
+    check_gates(tab, plan)
     check_preview(tab, coming)
     check_warnings(tab, week, coming)
     if is_playing {
