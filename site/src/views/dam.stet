@@ -23,7 +23,7 @@ view Spillway(gate: Gate) {
       id="gate-{gate.name}"
       class="plain gate"
       aria-label="{gate.label} gate"
-      aria-describedby="rule-{gate.name}"
+      aria-describedby="rule-{gate.name} waiting-{gate.name}"
       disabled={not session.is_playing}
       on.click={session.load(gate)}
     >
@@ -31,6 +31,10 @@ view Spillway(gate: Gate) {
       <small id="rule-{gate.name}">{gate.rule}</small>
       <span class="sluice">
         if not @waiting.is_empty() { <Strip cards={@waiting}/> } else if @fits { "Put them here" }
+      </span>
+      // The button's label hides the picture of the cards from a screen reader.
+      <span id="waiting-{gate.name}" class="sr-only">
+        if not @waiting.is_empty() { "Waiting: {@waiting.map(card => card.name()).join(", ")}" }
       </span>
     </button>
     if not @waiting.is_empty() {
