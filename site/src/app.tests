@@ -120,6 +120,19 @@ test "a newcomer is welcomed until they first load a gate, and can read the rule
   expect not tab.is_visible("Your hand is the lake.")
 }
 
+test "the rules give the three stars, with this climate's goal, and explain the runoff" {
+  tab = open_tab("/")
+  tab.click("How to play")
+  expect tab.has_text(css(".help"), "Make 340 power")
+  tab.visit("/?climate=monsoon&year=47")
+  tab.click("Begin")
+  tab.click("How to play")
+  expect tab.texts(css(".help .goals li")) == ["Survive the year", "Harm no town", "Make 550 power"]
+  for words in ["the gates stay shut", "weeks are numbered on", "mills and floods still count"] {
+    expect tab.has_text(css(".help"), words)
+  }
+}
+
 test "no run of clicks, keys and reloads breaks the page" {
   set_time_limit(120s)
   tab = open_tab("/")
