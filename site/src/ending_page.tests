@@ -2,6 +2,7 @@ import test_tabs { css, open_tab, wait }
 import ./player {
   end_week, lake, load, logbook, pick, play_perfect_year, play_six_weeks, play_week, warnings,
 }
+import ./rules/weather { Climate }
 
 with test_tabs
 
@@ -90,6 +91,23 @@ test "an overflow ends the year, which can then be tried again" {
   expect tab.count(css(".stars .won")) == 0 and tab.count(css(".hearts .lost")) == 0
   tab.click("Try this year again")
   expect lake(tab) == "2 2 3 4 7 8 9"
+}
+
+test "in every climate, the rules name each star that the ending judges" {
+  for climate in Climate.all {
+    tab = open_tab("/?climate={climate.name}&year=1")
+    tab.click("Begin")
+    tab.click("How to play")
+    promised = tab.texts(css(".help .goals li"))
+    tab.click("Back to the dam")
+    while tab.count(css(".ending")) == 0 {
+      end_week(tab)
+      if tab.is_visible("Risk it") { tab.click("Risk it") }
+      wait(1s)
+    }
+
+    expect tab.texts(css(".stars li")) == promised.map(goal => "{goal} : not won")
+  }
 }
 
 test "a new year clears the gates and the picked cards, and cancelling keeps them" {
