@@ -1,4 +1,4 @@
-import test_tabs { css, open_blank_tab, open_tab }
+import test_tabs { css, open_blank_tab, open_tab, wait }
 import ./player { afloat_at, load, play_week }
 
 with test_tabs
@@ -32,4 +32,23 @@ test "on a touch screen, a tapped week stays on the map until it's dismissed" {
   expect afloat_at(tab, "alderford") == "7 8 9"
   tab.tap("Preview of week 3")
   expect afloat_at(tab, "alderford") == ""
+}
+
+test "on a phone, all of the rules can be scrolled to, and none is cut off at the side" {
+  tab = open_tab("/?climate=monsoon&year=47")
+  tab.resize(390, 800)
+  tab.click("Begin")
+  tab.click("How to play")
+  tab.click("Keys")
+  frame = tab.bounding_box(css(".help"))
+  expect frame.x >= 0.0 and frame.x + frame.width <= 390.0
+  expect frame.y >= 0.0 and frame.y + frame.height <= 800.0
+  expect not tab.overflows_horizontally(css(".help"))
+
+  for (end, distance) in [(".help > h2", -5000.0), (".help footer button", 5000.0)] {
+    tab.scroll_by(css(".help"), 0.0, distance)
+    wait(1s)
+    box = tab.bounding_box(css(end))
+    expect box.y >= frame.y and box.y + box.height <= frame.y + frame.height
+  }
 }

@@ -23,8 +23,8 @@ h2 { margin: 0 0 8px; font: italic 600 1.7rem / 1.15 var(--font-heading); outlin
 dt { color: var(--gold); font-size: inherit; font-weight: 700 }
 dt, dd { margin: 0 }
 
-.skies { display: flex; flex-wrap: wrap; gap: 2px 16px; margin: 0; padding: 0; list-style: none }
-.skies li { display: flex; gap: 5px; align-items: center; margin: 0 }
+.skies, .goals { display: flex; flex-wrap: wrap; gap: 2px 16px; margin: 0; padding: 0; list-style: none }
+.skies li, .goals li { display: flex; gap: 5px; align-items: center; margin: 0 }
 
 @media (max-width: 899px) {
   .welcome { position: static; order: -1; width: auto; padding: 12px 14px; border-radius: 0; background: var(--panel); box-shadow: none }

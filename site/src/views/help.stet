@@ -1,4 +1,5 @@
 // The rules, for players.
+import icons { Icon }
 import widgets/dialog
 import widgets/shortcuts
 import ../commands
@@ -106,6 +107,20 @@ view Hazards() {
     <dd>
       "A mill earns the ranks of the cards that reach it, and double in a dry week. An ace is "
       "always 1, and a king is 13."
+    </dd>
+    <dt>"Runoff"</dt>
+    <dd>
+      "After the last week, the gates stay shut while the rivers empty. The weeks are numbered on, "
+      "and mills and floods still count."
+    </dd>
+    <dt>"Stars"</dt>
+    <dd>
+      "There are three to win, and only a keeper who lasts to the end of the runoff wins any."
+      <ul class="goals">
+        <li><Icon name={icons.star}/>"Survive the year"</li>
+        <li><Icon name={icons.star}/>"Harm no town"</li>
+        <li><Icon name={icons.star}/>"Make {session.game.climate.power_goal} power"</li>
+      </ul>
     </dd>
   </dl>
 }
