@@ -1,6 +1,6 @@
 // The first year opens with 2♣ 2♦ 3♣ 4♥ 7♠ 8♥ 9♦, and its second week brings 2♥ 5♠ 10♥ J♥.
 import test_tabs { css, open_tab, wait }
-import ./player { end_week, heard_at, lake, load, pick, waiting_at }
+import ./player { end_week, heard_at, lake, load, pick, play_six_weeks, play_week, waiting_at }
 
 with test_tabs
 
@@ -33,6 +33,29 @@ test "cards can be swapped at a gate, or taken back" {
   expect lake(tab) == "2 7 8 9" and waiting_at(tab, "runs") == "2 3 4"
   tab.click("Take back from Runs")
   expect lake(tab) == "2 2 3 4 7 8 9" and tab.is_visible("Wait a week")
+}
+
+test "picked cards replace those at the Suit gate, and a screen reader hears the change" {
+  tab = open_tab("/")
+  load(tab, "Suit", "4h 8h")
+  load(tab, "Suit", "2d 9d")
+  expect lake(tab) == "2 3 4 7 8" and waiting_at(tab, "suit") == "2 9"
+  expect heard_at(tab, "suit")
+    == ["Suit gate", "2+ of one suit", "Waiting: 2 of diamonds, 9 of diamonds"]
+  tab.click("Take back from Suit")
+  expect heard_at(tab, "suit").join(" ").trim() == "Suit gate 2+ of one suit"
+}
+
+test "a gate takes eight cards at once" {
+  set_time_limit(120s)
+  tab = open_tab("/")
+  play_six_weeks(tab)
+  play_week(tab, suit: "Jd Qd")
+  pick(tab, "2s 2c 3h 3d 6s 6d Ks Kc")
+  expect tab.texts(css(".fits strong")) == ["Pairs"]
+  tab.click("Pairs gate")
+  expect waiting_at(tab, "pairs") == "2 2 3 3 6 6 K K"
+  expect tab.count(css(".floating")) == 4 and tab.texts(css(".level")) == ["Keeping 4 of 12"]
 }
 
 test "a screen reader hears the cards that are waiting at a gate" {

@@ -115,6 +115,11 @@ pub fn Plan.cards_at(self, gate: Gate) -> List<Card> {
 
 // Replaces whatever was waiting at a gate.
 pub fn Plan.load(edit self, gate: Gate, cards: [Card]) {
+  claim every card: Card { (@gate_of(card) == gate) == cards.has(card) }
+  claim every card: Card {
+    if not cards.has(card) and old @gate_of(card) != gate { @gate_of(card) == old @gate_of(card) }
+  }
+
   @gates.retain((_, other) => other != gate)
   for card in cards { @gates[card] = gate }
 }
@@ -123,6 +128,17 @@ pub fn Plan.load(edit self, gate: Gate, cards: [Card]) {
 // can, and otherwise replace them. It's none if the gate won't take them either way.
 pub fn Plan.loaded_with(self, gate: Gate, picked: [Card]) -> List<Card>? {
   claim if result is some(cards) { gate.accepts(cards) }
+
+  // A gate never refuses picked cards that fit it, alone or with those that are waiting.
+  spec can_join = not picked.is_empty() and gate.accepts(@cards_at(gate) + picked)
+  claim (result is not none) == (gate.accepts(picked) or can_join)
+
+  // It then holds every picked card, the waiting ones just if they fit too, and no others.
+  claim if result is some(cards) {
+    every card: Card {
+      cards.has(card) == (picked.has(card) or (can_join and @gate_of(card) == gate))
+    }
+  }
 
   if picked.is_empty() { return none }
   joined = @cards_at(gate) + picked
