@@ -2,9 +2,9 @@
 import ./cards { Card }
 import ./game { Game, lake_capacity }
 import ./gates { Gate, Plan }
+import ./last_heart { count_harms }
 import ./outcome { Outcome }
 import ./preview { preview }
-import ./valley { Town }
 
 // A full lake has to shed five cards to stand a chance against a storm, which can take three pairs.
 const largest_release = 6
@@ -78,12 +78,6 @@ fn is_sure_to_lose(game: Game, outcomes: [Outcome], kept: Int) -> Bool {
 // Thirst that's further off than two weeks can still be prevented by a later release.
 fn likely_harm(outcomes: [Outcome], kept: [Card]) -> Int {
   count_harms(outcomes, if count_pairs(kept) > 0 { 2 } else { 3 })
-}
-
-// Counts every flood, and the thirst in the first few weeks.
-fn count_harms(outcomes: [Outcome], first_weeks: Int) -> Int {
-  floods = outcomes.sum(outcome => Town.all.count(town => outcome.floods(town)))
-  floods + outcomes[..first_weeks].count(outcome => outcome.parches(:alderford))
 }
 
 fn overflow_risk(game: Game, kept: Int) -> Int {

@@ -1,0 +1,46 @@
+import ./game { game_with }
+import ./notation { plan }
+import ./weather { Week }
+
+const sunny = Week { season: :wet, sky: :sun, rain: 0 }
+const parched = Week { season: :dry, sky: :sun, rain: 0 }
+
+test "thirst is certain this week and next, and a flood however far off it is" {
+  game = game_with("As 2s 3s 4s 5s 6s", weeks: List.filled(5, parched))
+  expect certain_harms(game, plan()) == [:thirst(:alderford, 0), :thirst(:alderford, 1)]
+  expect not throws_year_away(game, plan())
+
+  release = plan(runs: "As 2s 3s 4s 5s")
+  expect certain_harms(game, release)
+    == [:thirst(:alderford, 0), :thirst(:alderford, 1), :flood(:alderford, 2)]
+  expect throws_year_away(game, release)
+}
+
+test "an overflow isn't a harm to a town" {
+  storm = Week { season: :wet, sky: :storm, rain: 7 }
+  game = game_with("As 2s 3s 4s 5s 6s 7s 8s", weeks: [sunny, storm])
+  expect certain_harms(game, plan()) == [] and not throws_year_away(game, plan())
+}
+
+test "waiting can throw the year away, and after that no release does" {
+  var game = game_with("As Ah 2s 2h 3s 3h", weeks: List.filled(5, parched))
+  game.end_week(plan())
+  expect throws_year_away(game, plan()) and not throws_year_away(game, plan(pairs: "As Ah"))
+
+  game.end_week(plan())
+  expect game.hearts() == 1 and is_past_saving(game)
+  expect not throws_year_away(game, plan(pairs: "As Ah 2s 2h 3s 3h"))
+}
+
+test "a release in the last week can throw the year away by floods in the runoff" {
+  var game = game_with("As 2s 3s 4s 5s 6s", weeks: [parched, sunny])
+  game.end_week(plan())
+  expect throws_year_away(game, plan(runs: "As 2s 3s 4s 5s 6s"))
+  game.end_week(plan(runs: "As 2s 3s 4s 5s 6s"))
+  while not game.is_over() {
+    expect game.status() == :running_off and not throws_year_away(game, plan())
+    game.end_week(plan())
+  }
+
+  expect game.status() == :dismissed
+}
