@@ -53,6 +53,9 @@ h1 { margin: 0; font: italic 600 1.6rem / 1.2 var(--font-heading) }
 
 .panel { padding: 10px 14px; border-radius: 14px; background: var(--panel) }
 
+/* A question may give a list, a line at a time. */
+dialog.confirm p { white-space: pre-line }
+
 @media (max-width: 1139px), (max-height: 730px) {
   nav span { display: none }
   nav svg { width: 20px; height: 20px }

@@ -22,13 +22,24 @@ import ./views/year_dialog { YearDialog }
 // Only two functions write the save, and each tells the rules which record the player saw.
 claim never uses Storage.set except [session.start, session.save_week]
 
-// Whatever is added to the page, a release that could overflow the lake is played only after a yes
-// to that very release, in that very game.
+// Whatever is added to the page, a release that could overflow the lake, or that throws the year
+// away, is played only after a yes to that very release, in that very game.
 claim never uses Record.end_week except [session.save_week]
 
 claim before session.save_week(seen, release) {
   Record.could_overflow(seen, release) returned false
     or session.confirm_risk(seen, release) returned true
+    or session.confirm_loss(seen, release) returned true
+}
+
+claim before session.save_week(seen, release) {
+  Record.throws_year_away(seen, release) returned false
+    or session.confirm_loss(seen, release) returned true
+}
+
+// Nor does the page say of any other release that it will lose the year.
+claim before session.confirm_loss(seen, release) {
+  Record.throws_year_away(seen, release) returned true
 }
 
 table Sheet | label: Str    | icon: icons.Drawing {

@@ -1,7 +1,7 @@
 import json
 import random
-import test_tabs { css, open_tab, wait }
-import ./player { end_week, load, logbook, play_week }
+import test_tabs { css, open_tab }
+import ./player { answer, end_week, load, logbook, open_before_fatal_pairs }
 import ./rules/record { Record }
 import ./rules/timetable { choose_plan }
 import ./rules/weather { Climate }
@@ -74,14 +74,10 @@ test "a screen reader hears each week's sky and its rain" {
 }
 
 test "a dismissed keeper is shown the week that took the last heart" {
-  tab = open_tab("/?climate=stormy&year=3")
-  tab.click("Begin")
-  for pairs in ["", "7h 7c 8c 8d Qh Qd", "As Ac 3s 3d Jc Jd", "", ""] {
-    play_week(tab, pairs: pairs)
-    if tab.is_visible("Risk it") { tab.click("Risk it") }
-    wait(1s)
-  }
-
+  tab = open_before_fatal_pairs()
+  end_week(tab)
+  answer(tab, "Lose the year")
+  for _ in 0..2 { end_week(tab) }
   expect tab.is_visible("The valley has had enough") and logbook(tab).size == 5
   expect tab.texts(css(".scoreboard .week")) == ["5 of 14"]
   expect tab.texts(css("[aria-current] .week")) == ["5"]

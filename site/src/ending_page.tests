@@ -1,6 +1,7 @@
 import test_tabs { css, open_tab, wait }
 import ./player {
-  end_week, lake, load, logbook, pick, play_perfect_year, play_six_weeks, play_week, warnings,
+  answer, end_week, lake, load, logbook, pick, play_perfect_year, play_six_weeks, play_week,
+  warnings,
 }
 import ./rules/weather { Climate }
 
@@ -58,6 +59,7 @@ test "a keeper who sends Alderford nothing in the dry weeks is dismissed" {
   for _ in 0..2 { end_week(tab) }
   expect tab.texts(css(".town-state")) == ["Thirsty: 0 of 2", "limit 5"]
   end_week(tab)
+  answer(tab, "Lose the year")
   expect tab.texts(css(".prompt")) == ["Alderford went thirsty! No rain fell."]
   end_week(tab)
   expect tab.is_visible("The valley has had enough") and tab.count(css(".stars .won")) == 0
@@ -71,6 +73,7 @@ test "a flood while the rivers run off can take the last heart, and the year isn
   play_week(tab, pairs: "3h 3d")
   for _ in 0..2 { play_week(tab) }
   play_week(tab, pairs: "4s 4c 6s 6d Kc Kd")
+  answer(tab, "Lose the year")
   expect tab.attribute(css(".hearts"), "aria-label") == "1 of 3 hearts"
   wait(10s)
   expect tab.is_visible("The valley has had enough") and tab.count(css(".stars .won")) == 0

@@ -1,5 +1,5 @@
 // The steps that a player takes, for the page tests.
-import test_tabs { BrowserTab, css, wait }
+import test_tabs { BrowserTab, css, open_tab, wait }
 import ./rules/notation { hand }
 
 pub fn pick(tab: BrowserTab, cards: Str) {
@@ -13,6 +13,14 @@ pub fn load(tab: BrowserTab, gate: Str, cards: Str) {
 
 pub fn end_week(tab: BrowserTab) {
   tab.click(css("#end-week"))
+  wait(1s)
+}
+
+// The title and the words of the question that the page is asking, or "" if there's none.
+pub fn question(tab: BrowserTab) -> Text { tab.texts(css("dialog[open] :is(h2, p)")).join(" ") }
+
+pub fn answer(tab: BrowserTab, button: Str) {
+  tab.click(button)
   wait(1s)
 }
 
@@ -74,4 +82,15 @@ pub fn play_perfect_year(tab: BrowserTab) {
   play_week(tab, pairs: "6s 6d Kc Kd")
   play_week(tab, pairs: "3h 3d 4s 4c")
   play_week(tab)
+}
+
+// Plays stormy year 3 up to week 3, with two floods on the way, and loads the pairs that would add
+// two more.
+pub fn open_before_fatal_pairs() -> BrowserTab {
+  tab = open_tab("/?climate=stormy&year=3")
+  tab.click("Begin")
+  play_week(tab)
+  play_week(tab, pairs: "7h 7c 8c 8d Qh Qd")
+  load(tab, "Pairs", "As Ac 3s 3d Jc Jd")
+  tab
 }

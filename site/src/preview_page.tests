@@ -1,5 +1,8 @@
-import test_tabs { css, open_tab, wait }
-import ./player { afloat_at, end_week, load, play_six_weeks, play_week, previewed_at, warnings }
+import test_tabs { css, open_tab }
+import ./player {
+  afloat_at, answer, end_week, load, open_before_fatal_pairs, play_six_weeks, play_week,
+  previewed_at, warnings,
+}
 
 with test_tabs
 
@@ -88,14 +91,10 @@ test "the page spells out a flood that would take the last heart, behind three o
 }
 
 test "no overflow is foretold in the week that takes the last heart, since no rain will follow it" {
-  tab = open_tab("/?climate=stormy&year=3")
-  tab.click("Begin")
-  for pairs in ["", "7h 7c 8c 8d Qh Qd", "As Ac 3s 3d Jc Jd", ""] {
-    play_week(tab, pairs: pairs)
-    if tab.is_visible("Risk it") { tab.click("Risk it") }
-    wait(1s)
-  }
-
+  tab = open_before_fatal_pairs()
+  end_week(tab)
+  answer(tab, "Lose the year")
+  end_week(tab)
   expect tab.texts(css(".level")) == ["Holding 12 of 12"]
   expect tab.has_text(css(".forecast"), "Showers, 2–4 cards")
   expect warnings(tab) == ["Saltmouth floods in week 5.", "Saltmouth floods in week 6."]

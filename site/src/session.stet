@@ -3,11 +3,11 @@ import storage
 import widgets/dialog
 import ./rules/advice { advise }
 import ./rules/cards { Card }
-import ./rules/game { lake_capacity }
 import ./rules/gates { Gate, Plan }
 import ./rules/preview { preview }
 import ./rules/record { Record }
 import ./rules/weather { Climate, YearNumber }
+import ./views/wording { explain_loss, explain_risk }
 
 // Everyone begins with this year, because its opening hand has something for every gate.
 const first_year = 7
@@ -122,7 +122,12 @@ task run_off {
 fn try_week() -> Bool {
   // Another tab may change the game and empty the gates while the question is open.
   (seen, release) = (copy @record, copy @plan)
-  if seen.could_overflow(release) and not await confirm_risk(seen, release) { return false }
+  if seen.throws_year_away(release) {
+    if not await confirm_loss(seen, release) { return false }
+  } else if seen.could_overflow(release) {
+    if not await confirm_risk(seen, release) { return false }
+  }
+
   save_week(seen, release)
   true
 }
@@ -135,13 +140,29 @@ fn save_week(seen: Record, release: Plan) {
 fn confirm_risk(seen: Record, release: Plan) -> Bool {
   claim if result { dialog.confirm returned true }
 
-  before = seen.replay()
-  (keeping, sky) = (before.lake().size - release.gates.size, before.next_sky())
   await dialog.confirm(
     "Risk an overflow?",
-    detail: "You're keeping {keeping} cards, and next week brings {sky.least} to {sky.most} more. "
-      + "If the lake holds more than {lake_capacity}, the year is lost.",
+    detail: explain_risk(seen.replay(), release),
     accept: "Risk it",
+    decline: "Go back",
+    is_destructive: true,
+  )
+}
+
+// If the lake could overflow too, this one question gives both.
+fn confirm_loss(seen: Record, release: Plan) -> Bool {
+  claim if result { dialog.confirm returned true }
+
+  before = seen.replay()
+  var detail = explain_loss(before, release)
+  if seen.could_overflow(release) {
+    detail.add("\n\nThe lake could overflow first. {explain_risk(before, release)}")
+  }
+
+  await dialog.confirm(
+    "Give up your last heart?",
+    detail: detail,
+    accept: "Lose the year",
     decline: "Go back",
     is_destructive: true,
   )

@@ -1,7 +1,7 @@
 // Plays whole years on the page, blunders and all, and reads each week back against the timetable.
 import random
 import test_tabs { BrowserTab, css, open_tab, wait }
-import ./player { afloat_at, end_week, heard_at, load, logbook, previewed_at, warnings }
+import ./player { afloat_at, end_week, heard_at, load, logbook, previewed_at, question, warnings }
 import ./rules/cards { cards_where }
 import ./rules/game { Game }
 import ./rules/gates { Gate, Plan }
@@ -50,20 +50,25 @@ fn is_calm(weeks: [Due]) -> Bool {
     and not weeks[..3].any(due => due.is_thirsty())
 }
 
-// Every flood is spelled out, and so is any thirst that this week's release could reach.
-fn check_warnings(tab: BrowserTab, week: Int, weeks: [Due]) {
+// Spells out every flood, and the thirst in the first few weeks.
+fn spelled_out(week: Int, weeks: [Due], thirsty_weeks: Int) -> List<Text> {
   var expected = List<Text>()
   for ahead, due in weeks {
     number = week + ahead + 1
     if due.floods_alderford() { expected.push("Alderford floods in week {number}.") }
-    if due.is_thirsty() and ahead <= 2 {
+    if due.is_thirsty() and ahead < thirsty_weeks {
       expected.push("Alderford has no water coming for week {number}.")
     }
 
     if due.floods_saltmouth() { expected.push("Saltmouth floods in week {number}.") }
   }
 
-  expect warnings(tab).filter(line => not line.contains("overflow")) == expected
+  expected
+}
+
+// Every flood is spelled out, and so is any thirst that this week's release could reach.
+fn check_warnings(tab: BrowserTab, week: Int, weeks: [Due]) {
+  expect warnings(tab).filter(line => not line.contains("overflow")) == spelled_out(week, weeks, 3)
 }
 
 // A screen reader hears each waiting card at its own gate, and no other card there.
@@ -131,6 +136,7 @@ fn check_year(climate: Climate, year: Int) -> List<Text> {
   var past = List<Due>(), lines = List<Text>()
   while not game.is_over() {
     (week, plan, is_playing) = (game.week(), choose_plan(game, edit rng), game.status() == :playing)
+    shut = List.filled_by(5, ahead => due_in(week + ahead, game, shipments))
     for gate in Gate.all {
       cards = plan.cards_at(gate)
       shipments.push(Shipment { week, gate, cards })
@@ -148,8 +154,11 @@ fn check_year(climate: Climate, year: Int) -> List<Text> {
         will_rain and game.lake().size - plan.gates.size + game.sky_in(week + 1).most > 12
       expect tab.count(css(".warnings .safe")) == Int(not could_overflow and is_calm(coming))
       tab.click(css("#end-week"))
-      expect tab.is_visible("Risk it") == could_overflow
-      if could_overflow { tab.click("Risk it") }
+      (hearts, certain) = (3 - past.sum(due => due.harms().size), spelled_out(week, coming, 2))
+      is_fatal = certain.size >= hearts and spelled_out(week, shut, 1).size < hearts
+      expect question(tab).contains("prevent this: {certain.join(" ")}") == is_fatal
+      expect question(tab).contains("You're keeping") == could_overflow
+      if is_fatal { tab.click("Lose the year") } else if could_overflow { tab.click("Risk it") }
       wait(1s)
     } else {
       expect tab.count(css(".warnings .safe")) == 0

@@ -5,6 +5,7 @@ import ./cards { Card, CardId }
 import ./dangers { the_forecast_can_be_trusted, worst_excess }
 import ./game { Game }
 import ./gates { Gate, Plan }
+import ./last_heart
 import ./weather { Climate, YearNumber }
 
 pub data Release { card: CardId, gate: Gate }
@@ -99,6 +100,10 @@ pub fn Record.start(edit self, seen: Record, climate: Climate, year: YearNumber)
 }
 
 pub fn Record.could_overflow(self, plan: Plan) -> Bool { worst_excess(@replay(), plan) > 0 }
+
+pub fn Record.throws_year_away(self, plan: Plan) -> Bool {
+  last_heart.throws_year_away(@replay(), plan)
+}
 
 // `seen` is the record whose game the plan was previewed on. This does nothing if another tab has
 // changed the record since, or if the game refuses the plan.

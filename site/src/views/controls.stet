@@ -1,8 +1,8 @@
 // What to do next, and the button that ends the week.
 import icons { Icon }
-import ../rules/dangers { Danger, dangers }
+import ../rules/dangers { dangers }
 import ../session { Reply }
-import ./wording { recap }
+import ./wording { recap, warn_of }
 
 fn explain(reply: Reply) -> Text {
   match reply {
@@ -11,15 +11,6 @@ fn explain(reply: Reply) -> Text {
     :still_picked => "Put the picked cards in a gate, or unpick them."
     :suggested if @released == 0 => "The old keeper would leave the gates shut this week."
     :suggested => "The old keeper would release these. You may do better."
-  }
-}
-
-fn warn_of(danger: Danger) -> Text {
-  match danger {
-    :will_overflow(excess) => "The lake will overflow. Release {excess} more to be safe."
-    :may_overflow(excess) => "The lake may overflow. Release {excess} more to be safe."
-    :flood(town, week) => "{town.label} floods in week {week + 1}."
-    :thirst(town, week) => "{town.label} has no water coming for week {week + 1}."
   }
 }
 

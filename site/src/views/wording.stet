@@ -1,5 +1,8 @@
-// Sentences about a week that's been played.
-import ../rules/game { Game }
+// Sentences about the weeks that have been played, and the dangers to come.
+import ../rules/dangers { Danger }
+import ../rules/game { Game, lake_capacity }
+import ../rules/gates { Plan }
+import ../rules/last_heart { certain_harms }
 import ../rules/outcome { Outcome }
 import ../rules/valley { Town }
 
@@ -19,4 +22,26 @@ pub fn recap(game: Game) -> Text {
     if rain == 0 { "No rain fell." } else { "Rain dealt {rain.with_noun("card", "cards")}." }
   )
   sentences.join(" ")
+}
+
+pub fn warn_of(danger: Danger) -> Text {
+  match danger {
+    :will_overflow(excess) => "The lake will overflow. Release {excess} more to be safe."
+    :may_overflow(excess) => "The lake may overflow. Release {excess} more to be safe."
+    :flood(town, week) => "{town.label} floods in week {week + 1}."
+    :thirst(town, week) => "{town.label} has no water coming for week {week + 1}."
+  }
+}
+
+pub fn explain_risk(game: Game, plan: Plan) -> Text {
+  (keeping, sky) = (game.lake().size - plan.gates.size, game.next_sky())
+  "You're keeping {keeping} cards, and next week brings {sky.least} to {sky.most} more. "
+    + "If the lake holds more than {lake_capacity}, the year is lost."
+}
+
+// Each harm has a line of its own.
+pub fn explain_loss(game: Game, plan: Plan) -> Text {
+  "The year will be lost. You have {game.hearts().with_noun("heart", "hearts")} left, "
+    + "and no later release could prevent this:\n"
+    + certain_harms(game, plan).map(harm => warn_of(harm)).join("\n")
 }
