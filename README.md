@@ -37,6 +37,8 @@ The brief, SPEC.md, left the numbers and much else open. These are the choices t
   - Going back keeps the gates as they were, and saves nothing. A yes covers only that release in that game, as it does for an overflow.
 - A dismissed keeper's scoreboard and calendar give the week that took the last heart. If that was in the runoff, the scoreboard gives the year's last week, and the calendar marks none.
 - If the save can't be read, a notice says that the game and the bests couldn't be, and that a new game has begun. It stays until the player dismisses it, ends a week or begins a year. A first visit has no notice. The unread text is kept, under "reservoir.unread" once a new save takes its place.
+  - Dismissing the notice saves nothing, and nor does beginning gentle year 7, which is already showing. So a reload after either finds the same text, and says so again.
+  - A tab that already has a game keeps it if the save is spoiled later, and shows no notice.
 - A reload empties the gates, and a browser that's killed may lose its last minute of saves.
 - A year that's given up during its runoff, after the warning, isn't a best.
 - If another tab has changed the saved game, a release that was planned before that is dropped, and the page shows the newer game. Nor does starting a year replace one in progress until this tab has shown it.
@@ -90,4 +92,5 @@ The page uses Stet's look, icons, dialogs, toasts, tooltips and shortcuts, and e
 - extra/data_table for the preview, which is a chart whose columns are buttons, with no rows to sort or filter.
 - extra/sortable, which moves one row at a time, where a gate has to take a whole combination at once.
 - extra/undo, since undoing a week would show the rain in advance. Cards can be taken back from a gate until the week ends.
+- A toast for the notice of an unread save, since it would lie over the preview, or over a phone's buttons, for as long as it stayed. The notice is the look's `alert`.
 - extra/zoomable, since the map is laid out again for a narrow screen.

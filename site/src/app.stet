@@ -64,6 +64,7 @@ view Page() {
         for sheet in Sheet.all { <SheetButton sheet={sheet}/> }
       </nav>
     </header>
+    if session.has_lost_save { <LostSaveNotice/> }
     <Calendar/>
     <div class="board-frame">
       <div class="board">
@@ -100,4 +101,15 @@ view SheetButton(sheet: Sheet) {
     <Icon name={sheet.icon}/>
     <span>{sheet.label}</span>
   </button>
+}
+
+view LostSaveNotice() {
+  var is_dismissed = false
+
+  if not @is_dismissed {
+    <div class="alert warning lost-save" role="alert">
+      <p>"Your saved game and your bests couldn't be read, so a new game has begun."</p>
+      <button class="small" on.click={@is_dismissed = true}>"Dismiss"</button>
+    </div>
+  }
 }

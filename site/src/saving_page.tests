@@ -1,5 +1,5 @@
 import json
-import test_tabs { BrowserTab, css, open_tab, wait }
+import test_tabs { BrowserTab, css, open_blank_tab, open_tab, role, wait }
 import ./player { afloat_at, end_week, lake, load, play_perfect_year, play_week, warnings }
 import ./rules/notation { hand }
 import ./rules/record { Record, Release }
@@ -115,6 +115,75 @@ test "a save that can't be read gives way to the first year" {
   tab.store(:local, "reservoir", `{"climate":"gentle","year":-4}`)
   tab.reload()
   expect lake(tab) == "2 2 3 4 7 8 9"
+}
+
+const lost_save = "Your saved game and your bests couldn't be read, so a new game has begun."
+
+fn open_with_spoiled_save() -> BrowserTab {
+  tab = open_blank_tab()
+  tab.store(:local, "reservoir", "oops")
+  tab.visit("/")
+  expect tab.is_visible(lost_save)
+  tab
+}
+
+test "the notice of a save that can't be read stays until a week ends, and the text is kept" {
+  tab = open_with_spoiled_save()
+  expect tab.has_text(css(".year"), "Gentle year 7")
+  expect tab.texts(css(".scoreboard .week")) == ["1 of 11"]
+  wait(1m)
+  tab.click("Suggest")
+  tab.click("New year")
+  tab.click("Cancel")
+  expect tab.has_text(role(:alert), lost_save)
+
+  end_week(tab)
+  expect not tab.is_visible(lost_save)
+  tab.reload()
+  expect not tab.is_visible(lost_save) and tab.stored(:local, "reservoir.unread") == "oops"
+}
+
+test "a first visit has no notice" {
+  tab = open_tab("/")
+  expect not tab.is_visible(lost_save)
+}
+
+test "dismissing the notice saves nothing" {
+  tab = open_with_spoiled_save()
+  tab.click("Dismiss")
+  expect not tab.is_visible(lost_save) and tab.stored(:local, "reservoir") == "oops"
+}
+
+test "beginning a year ends the notice, and the text is kept" {
+  tab = open_with_spoiled_save()
+  tab.click("New year")
+  tab.type("Year", "42")
+  tab.click("Begin")
+  expect not tab.is_visible(lost_save)
+  tab.reload()
+  expect not tab.is_visible(lost_save) and tab.stored(:local, "reservoir.unread") == "oops"
+}
+
+test "beginning the year that's already showing ends the notice too, with nothing to save" {
+  tab = open_with_spoiled_save()
+  tab.click("New year")
+  tab.type("Year", "7")
+  tab.click("Begin")
+  expect not tab.is_visible(lost_save) and tab.stored(:local, "reservoir") == "oops"
+}
+
+test "the notice goes when a week ends, though there's no room to save it" {
+  tab = open_with_spoiled_save()
+  tab.set_storage_full(true)
+  end_week(tab)
+  expect not tab.is_visible(lost_save) and tab.stored(:local, "reservoir") == "oops"
+}
+
+test "a tab that still has its game doesn't say that a new one has begun" {
+  tab = open_tab("/")
+  play_week(tab, runs: "7s 8h 9d")
+  tab.store(:local, "reservoir", "oops")
+  expect afloat_at(tab, "high_mill") == "7 8 9" and not tab.is_visible(lost_save)
 }
 
 test "the game goes on when there's no room to save it" {

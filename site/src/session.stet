@@ -29,6 +29,9 @@ pub live record = @saved.value
 pub live is_first_visit = @saved.found is none
 pub live game = @record.replay()
 
+// A tab that has a game keeps it if the save is spoiled later, so nothing is lost there.
+pub live has_lost_save = @saved.is_unreadable and @saved.found is none
+
 pub var plan = Plan {}
 pub var picked: List<Card> = []
 pub var reply: Reply? = none
