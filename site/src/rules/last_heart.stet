@@ -1,9 +1,12 @@
 // When a release is sure to take the last heart, and when it's too late to save it.
-import ./dangers { Danger, dangers }
+import ./dangers { Danger, dangers, threatens }
 import ./game { Game }
 import ./gates { Plan }
 import ./outcome { Outcome }
-import ./preview { preview }
+import ./preview {
+  a_release_only_adds_water, agreeing_weeks_flood_alike, preview, shut_gates_leave_towns_dry,
+  the_preview_comes_true,
+}
 import ./valley { Town }
 
 // Later releases can only add to a flood. But the next one can't reach Alderford for two weeks, so
@@ -12,25 +15,137 @@ const certain_weeks = 2
 
 // Counts every flood, and the thirst in the first few weeks.
 pub fn count_harms(outcomes: [Outcome], first_weeks: Int) -> Int {
+  claim result == outcomes.sum(floods_in) + outcomes[..first_weeks].sum(thirst_in)
+
   floods = outcomes.sum(outcome => Town.all.count(town => outcome.floods(town)))
   floods + outcomes[..first_weeks].count(outcome => outcome.parches(:alderford))
 }
 
 // Whether the harms that no release can prevent are enough to take the last heart.
 pub fn is_past_saving(game: Game) -> Bool {
+  claim if game.status() == :dismissed { result }
+  claim if game.status() == :survived { not result }
+
+  // No year begins so.
+  claim if game.week() == 0 and game.water.count_in_rivers() == 0 { not result }
+
+  prove every ahead in 0..5 {
+    if game.water.count_in_rivers() == 0 { floods_in(preview(game, Plan {})[ahead]) == 0 }
+  } by {
+    if game.water.count_in_rivers() == 0 {
+      shut_gates_leave_towns_dry(game, ahead, :alderford)
+      shut_gates_leave_towns_dry(game, ahead, :saltmouth)
+    }
+  }
+
   count_harms(preview(game, Plan {}), 1) >= game.hearts()
 }
 
 // Whether this is the release that makes the loss of the last heart certain.
 pub fn throws_year_away(game: Game, plan: Plan) -> Bool {
+  spec shown = preview(game, plan)
+  spec shut = preview(game, Plan {})
+  claim result
+    == (shown.sum(floods_in) + thirst_in(shown[0]) + thirst_in(shown[1]) >= game.hearts()
+      and shut.sum(floods_in) + thirst_in(shut[0]) < game.hearts())
+
+  // During the runoff there's nothing left to decide.
+  claim if game.status() == :running_off and game.allows(plan) { not result }
+
+  proof maps_go_by_entries()
+  prove if plan.gates.is_empty() { identical(plan, Plan {}) }
   count_harms(preview(game, plan), certain_weeks) >= game.hearts() and not is_past_saving(game)
+}
+
+spec fn floods_in(outcome: Outcome) -> Int {
+  Int(outcome.floods(:alderford)) + Int(outcome.floods(:saltmouth))
+}
+
+spec fn thirst_in(outcome: Outcome) -> Int { Int(outcome.parches(:alderford)) }
+
+proof fn five_weeks_add_up(weeks: [Outcome]) {
+  require weeks.size == 5
+  claim weeks.sum(floods_in)
+    == floods_in(weeks[0])
+      + floods_in(weeks[1])
+      + floods_in(weeks[2])
+      + floods_in(weeks[3])
+      + floods_in(weeks[4])
+
+  prove every count in 0..5 {
+    weeks[..count + 1].sum(floods_in) == weeks[..count].sum(floods_in) + floods_in(weeks[count])
+  }
 }
 
 // The harms that no later release could prevent, with the earliest first.
 pub fn certain_harms(game: Game, plan: Plan) -> List<Danger> {
+  claim every danger: Danger {
+    result.has(danger)
+      == (threatens(danger, game, plan)
+        and (danger is :flood(_, _) or (danger is :thirst(_, week) and week <= game.week() + 1)))
+  }
+
   dangers(game, plan).filter(danger => match danger {
     :flood(_, _) => true
     :thirst(_, week) => week - game.week() < certain_weeks
     :will_overflow(_) | :may_overflow(_) => false
   })
+}
+
+// A year gets past saving by just the release that's said to throw it away, and then stays so.
+pub proof fn a_year_is_thrown_away_once(before: Game, plan: Plan, after: Game) {
+  require after.follows(before, plan)
+  claim is_past_saving(after) == (is_past_saving(before) or throws_year_away(before, plan))
+
+  spec shown = preview(before, plan)
+  spec shut = preview(before, Plan {})
+  spec next = preview(after, Plan {})
+  five_weeks_add_up(shown)
+  five_weeks_add_up(shut)
+  five_weeks_add_up(next)
+
+  // What was certain has now either happened, or can't be prevented.
+  the_preview_comes_true(before, plan, after)
+  agreeing_weeks_flood_alike(after.past[before.week()], shown[0], :alderford)
+  agreeing_weeks_flood_alike(after.past[before.week()], shown[0], :saltmouth)
+  prove after.harms() == before.harms() + shown[0].harm()
+  prove every ahead in 1..5 {
+    floods_in(next[ahead - 1]) == floods_in(shown[ahead])
+      and thirst_in(next[ahead - 1]) == thirst_in(shown[ahead])
+  } by {
+    agreeing_weeks_flood_alike(next[ahead - 1], shown[ahead], :alderford)
+    agreeing_weeks_flood_alike(next[ahead - 1], shown[ahead], :saltmouth)
+  }
+
+  shut_gates_leave_towns_dry(after, 4, :alderford)
+  shut_gates_leave_towns_dry(after, 4, :saltmouth)
+  prove shown[0].harm() + count_harms(next, 1) == count_harms(shown, 2)
+
+  // And what couldn't be prevented was certain.
+  prove every ahead in 0..5 { floods_in(shut[ahead]) <= floods_in(shown[ahead]) } by {
+    a_release_only_adds_water(before, plan, ahead, :alderford)
+    a_release_only_adds_water(before, plan, ahead, :saltmouth)
+  }
+
+  a_release_only_adds_water(before, plan, 0, :alderford)
+}
+
+// `later` has the game after each of the weeks in `plans`. Whatever is released in them, and
+// whatever rain falls, a year that has been thrown away isn't survived.
+pub proof fn no_later_play_saves_it(before: Game, plans: [Plan], later: [Game]) {
+  require plans.size == later.size and plans.size > 0
+  require throws_year_away(before, plans[0]) and later[0].follows(before, plans[0])
+  require every week in 1..later.size { later[week].follows(later[week - 1], plans[week]) }
+
+  spec last = later.size - 1
+  claim is_past_saving(later[last]) and later[last].status() != :survived
+
+  decreases later.size
+
+  if last > 0 { no_later_play_saves_it(before, plans[..last], later[..last]) }
+  a_year_is_thrown_away_once(
+    if last > 0 { later[last - 1] } else { before },
+    plans[last],
+    later[last],
+  )
 }

@@ -4,7 +4,9 @@ import ./game { Game }
 import ./gates { Plan }
 import ./outcome { Outcome }
 import ./valley { Place, Reach, Town, downstream, longest_journey }
-import ./water { next_place, same_cards_have_same_count }
+import ./water {
+  more_cards_count_for_more, next_place, no_cards_count_for_nothing, same_cards_have_same_count,
+}
 
 // Returns this week's outcome, and then one for each week that the water could still be traveling.
 pub fn preview(game: Game, plan: Plan) -> List<Outcome> {
@@ -71,4 +73,28 @@ pub proof fn agreeing_weeks_flood_alike(a: Outcome, b: Outcome, town: Town) {
   claim a.arriving(town) == b.arriving(town) and a.floods(town) == b.floods(town)
 
   same_cards_have_same_count(a.water, b.water, :river(town.reach))
+}
+
+// No release holds back water that's already traveling, or reaches a town in its own week.
+pub proof fn a_release_only_adds_water(game: Game, plan: Plan, ahead: Int, town: Town) {
+  require 0 <= ahead < longest_journey
+
+  spec shut = preview(game, Plan {})[ahead]
+  spec shown = preview(game, plan)[ahead]
+  claim shut.arriving(town) <= shown.arriving(town)
+  claim if ahead == 0 { shut.arriving(town) == shown.arriving(town) }
+
+  more_cards_count_for_more(shut.water, shown.water, :river(town.reach))
+  if ahead == 0 {
+    more_cards_count_for_more(shown.water, shut.water, :river(town.reach))
+  }
+}
+
+// With the gates shut, nothing arrives from empty rivers, or as late as the preview's last week.
+pub proof fn shut_gates_leave_towns_dry(game: Game, ahead: Int, town: Town) {
+  require 0 <= ahead < longest_journey
+  require ahead == longest_journey - 1 or game.water.count_in_rivers() == 0
+  claim preview(game, Plan {})[ahead].arriving(town) == 0
+
+  no_cards_count_for_nothing(preview(game, Plan {})[ahead].water, :river(town.reach))
 }

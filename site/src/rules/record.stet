@@ -5,7 +5,7 @@ import ./cards { Card, CardId }
 import ./dangers { the_forecast_can_be_trusted, worst_excess }
 import ./game { Game }
 import ./gates { Gate, Plan }
-import ./last_heart
+import ./last_heart { a_year_is_thrown_away_once, is_past_saving }
 import ./weather { Climate, YearNumber }
 
 pub data Release { card: CardId, gate: Gate }
@@ -111,6 +111,10 @@ pub fn Record.end_week(edit self, seen: Record, plan: Plan) {
   spec is_accepted = old self == seen and seen.replay().allows(plan)
   claim if is_accepted { @replay().follows(seen.replay(), plan) }
   claim if is_accepted and not seen.could_overflow(plan) { @replay().status() != :overflowed }
+  claim if is_accepted {
+    is_past_saving(@replay()) == (is_past_saving(seen.replay()) or seen.throws_year_away(plan))
+  }
+
   claim if not is_accepted { identical(self, old self) }
   claim if @replay() returns next { @bests == old @bests or next.status() == :survived }
 
@@ -127,6 +131,7 @@ pub fn Record.end_week(edit self, seen: Record, plan: Plan) {
   (before, move) = (@replay(), move_of(plan))
   game = played(before, move) else return
   proof the_forecast_can_be_trusted(before, plan, game)
+  proof a_year_is_thrown_away_once(before, plan, game)
   @moves = @moves[..before.week()] + [move]
   prove identical(game_after(Game(@climate, @year), @moves), some(game))
   if game.status() == :survived { @note_result(game) }

@@ -46,19 +46,43 @@ pub proof fn same_cards_have_same_count(a: Water, b: Water, place: Place) {
   require every card: Card { (a.place_of(card) == place) == (b.place_of(card) == place) }
   claim a.count_in(place) == b.count_in(place)
 
-  counts_match_up_to(a, b, place, Card { id: pack_size - 1 })
+  more_cards_count_for_more(a, b, place)
+  more_cards_count_for_more(b, a, place)
 }
 
-proof fn counts_match_up_to(a: Water, b: Water, place: Place, last: Card) {
-  require every card: Card { (a.place_of(card) == place) == (b.place_of(card) == place) }
+pub proof fn more_cards_count_for_more(a: Water, b: Water, place: Place) {
+  require every card: Card {
+    if a.place_of(card) == place { b.place_of(card) == place }
+  }
+
+  claim a.count_in(place) <= b.count_in(place)
+
+  counts_compare_up_to(a, b, place, Card { id: pack_size - 1 })
+}
+
+proof fn counts_compare_up_to(a: Water, b: Water, place: Place, last: Card) {
+  require every card: Card {
+    if a.place_of(card) == place { b.place_of(card) == place }
+  }
 
   decreases last.id
 
   spec end = last.id + 1
   claim a.places[..end].count(other => other == place)
-    == b.places[..end].count(other => other == place)
+    <= b.places[..end].count(other => other == place)
 
-  if last.id > 0 { counts_match_up_to(a, b, place, Card { id: last.id - 1 }) }
+  if last.id > 0 { counts_compare_up_to(a, b, place, Card { id: last.id - 1 }) }
+}
+
+pub proof fn no_cards_count_for_nothing(water: Water, place: Place) {
+  require every card: Card { water.place_of(card) != place }
+  claim water.count_in(place) == 0
+
+  more_cards_count_for_more(
+    water,
+    Water { places: [if place == :sea { Place.deck } else { :sea }; pack_size] },
+    place,
+  )
 }
 
 // Where a card goes when the gates open.
