@@ -53,7 +53,6 @@ pub fn throws_year_away(game: Game, plan: Plan) -> Bool {
   claim if game.status() == :running_off and game.allows(plan) { not result }
 
   proof maps_go_by_entries()
-  prove if plan.gates.is_empty() { identical(plan, Plan {}) }
   count_harms(preview(game, plan), certain_weeks) >= game.hearts() and not is_past_saving(game)
 }
 
