@@ -4,6 +4,7 @@ import ./advice { advise }
 import ./cards { Card }
 import ./game { Game }
 import ./gates { Gate, Plan }
+import ./last_heart { certain_harms, throws_year_away }
 import ./preview { preview }
 import ./weather { Climate }
 
@@ -42,14 +43,34 @@ pub fn choose_plan(game: Game, edit rng: Rng) -> Plan {
   plan
 }
 
+// Counts the floods that the shipments are bound to cause, and the thirst in the first few weeks.
+fn harms_due(game: Game, shipments: [Shipment], thirsty_weeks: Int) -> Int {
+  var harms = 0
+  for ahead in 0..5 {
+    week = game.week() + ahead
+    is_dry = game.season_in(week) == :dry
+    totals = totals_in(week, shipments, is_dry)
+    harms += Int(totals.alderford > 4) + Int(totals.saltmouth > 5)
+    harms += Int(ahead < thirsty_weeks and is_dry and totals.alderford < 2)
+  }
+
+  harms
+}
+
 fn check_year(climate: Climate, seed: Int) -> Game {
   var game = Game(climate, seed), rng = random.new(seed), shipments = List<Shipment>()
-  var harms = 0, power = 0
+  var harms = 0, power = 0, questions = 0
   while not game.is_over() {
     (week, held, plan) = (game.week(), game.lake().size, choose_plan(game, edit rng))
+    unavoidable = harms_due(game, shipments, 1)
     for gate in Gate.all {
       shipments.push(Shipment { week, gate, cards: plan.cards_at(gate) })
     }
+
+    certain = harms_due(game, shipments, 2)
+    expect certain_harms(game, plan).size == certain
+    expect throws_year_away(game, plan) == (unavoidable < 3 - harms <= certain)
+    questions += Int(throws_year_away(game, plan))
 
     for ahead, outcome in preview(game, plan) {
       shown = Totals {
@@ -72,10 +93,11 @@ fn check_year(climate: Climate, seed: Int) -> Game {
     expect game.lake().size == held - plan.gates.size + (game.rain_in(week + 1) else 0)
   }
 
+  if game.status() != :overflowed { expect questions == Int(game.status() == :dismissed) }
   game
 }
 
-test "previews, hearts, power and rain all match the timetable, however a year ends" {
+test "previews, questions, hearts, power and rain all match the timetable, however a year ends" {
   set_time_limit(120s)
   var endings = Set<Text>()
   for climate in Climate.all {
