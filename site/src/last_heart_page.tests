@@ -103,7 +103,7 @@ test "one question gives both the last heart and an overflow" {
 test "Escape goes back, and the key that ends the week doesn't say yes" {
   tab = open_before_fatal_pairs()
   for _ in 0..2 { tab.press("e") }
-  expect tab.is_visible("Give up your last heart?")
+  expect tab.is_visible("Give up your last heart?") and tab.is_focused("Go back")
   tab.press("escape")
   expect question(tab) == "" and waiting_at(tab, "pairs") == "A A 3 3 J J"
 }

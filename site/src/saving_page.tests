@@ -148,10 +148,12 @@ test "a first visit has no notice" {
   expect not tab.is_visible(lost_save)
 }
 
-test "dismissing the notice saves nothing" {
+test "dismissing the notice saves nothing, and leaves the keys working" {
   tab = open_with_spoiled_save()
   tab.click("Dismiss")
   expect not tab.is_visible(lost_save) and tab.stored(:local, "reservoir") == "oops"
+  tab.press("h")
+  expect tab.is_visible("Release 3 cards")
 }
 
 test "beginning a year ends the notice, and the text is kept" {
