@@ -60,7 +60,10 @@ These hold for every game and every release.
 - After a release, the saved moves replay to the game that follows from the previewed plan, so all of this holds for the game on the page. The save is left as it was if the release is refused, or if it isn't the save that the plan was previewed on. A damaged save is played up to its first refused move, and a save reads back from its JSON as it was written.
 - Starting a year never replaces one in progress, unless that's the save that the tab had. Nothing on the page writes the save except to start a year or to end a week.
 - A climate's best year is never lost, except to one that's at least as good, by stars and then power. After a year is survived, the best is at least as good as that year.
-- No week is saved unless that very release, in that very game, can't overflow the lake, or the player has said yes to the risk.
+- No week is saved unless that very release, in that very game, can't overflow the lake, or the player has said yes to a question about it. That the question about the last heart also gives the overflow is only tested.
+- **A release that makes the loss of the last heart certain is played only after a yes** to that very release, in that very game. That question is asked by just the rule above, so never once such a release has been played, or during the runoff. Nobody is dismissed from a year that had no such release. The harms that it's given to list are just the certain ones.
+- **When the page says that a release will lose the year, no later play can save it,** whatever rain falls.
+- **A gate never refuses picked cards that fit it,** alone or with those that are waiting. It then holds the picked cards, and the waiting ones just if they all fit together. Loading it takes no other card from another gate. That the page lights and loads its gates by this rule is only tested.
 
 ## Where the proofs stop
 
@@ -75,8 +78,8 @@ These hold for every game and every release.
 - The skies, their ranges and the seasons' lengths. One year in each climate is pinned, since saves and links rely on a year staying the same.
 - That the gates never hold a release that would be refused, which is checked after every event of every page test.
 - The suggestions. One is sure to lose the year only if every release is, which is checked against all the releases in 60 years. That a suggestion is legal is checked on every call.
-- Reloading, saves that can't be read, two tabs at once, and links.
-- All that the page shows. Its tests play whole years, and read each week's preview, map, score and logbook line back against the timetable, for both towns. The scenery and the animation have only been looked at.
+- Reloading, saves that can't be read and their notice, two tabs at once, and links.
+- All that the page shows. Its tests play whole years, and read each week's preview, map, score and logbook line back against the timetable, for both towns. They also read the week that each kind of ending shows, and each gate's name and description, though no real screen reader has been tried. The scenery and the animation have only been looked at.
 
 ## The code
 

@@ -102,6 +102,9 @@ pub fn Record.start(edit self, seen: Record, climate: Climate, year: YearNumber)
 pub fn Record.could_overflow(self, plan: Plan) -> Bool { worst_excess(@replay(), plan) > 0 }
 
 pub fn Record.throws_year_away(self, plan: Plan) -> Bool {
+  // Nobody is asked about a year that's lost whatever is done.
+  claim if is_past_saving(@replay()) { not result }
+
   last_heart.throws_year_away(@replay(), plan)
 }
 
