@@ -35,6 +35,7 @@ The brief, SPEC.md, left the numbers and much else open. These are the choices t
   - It doesn't ask if the year is lost whatever is done, which is when this week's thirst and the floods that would come with the gates shut are already that many. So it asks no more after a yes, and never during the runoff.
   - The question says that the year will be lost, and lists each certain harm with its town and week. If the release could also overflow the lake, the one question gives both.
   - Going back keeps the gates as they were, and saves nothing. A yes covers only that release in that game, as it does for an overflow.
+- The preview and the logbook mark the weeks after the last as runoff. On a phone, the preview is directly under the gates, above the map.
 - A dismissed keeper's scoreboard and calendar give the week that took the last heart. If that was in the runoff, the scoreboard gives the year's last week, and the calendar marks none.
 - If the save can't be read, a notice says that the game and the bests couldn't be, and that a new game has begun. It stays until the player dismisses it, ends a week or begins a year. A first visit has no notice. The unread text is kept, under "reservoir.unread" once a new save takes its place.
   - Dismissing the notice saves nothing, and nor does beginning gentle year 7, which is already showing. So a reload after either finds the same text, and says so again.
@@ -43,6 +44,28 @@ The brief, SPEC.md, left the numbers and much else open. These are the choices t
 - A year that's given up during its runoff, after the warning, isn't a best.
 - If another tab has changed the saved game, a release that was planned before that is dropped, and the page shows the newer game. Nor does starting a year replace one in progress until this tab has shown it.
 - Years are dealt at random. A search that's not among the tests found a way to survive every year of every climate, though it could see the cards to come, and didn't try for the other stars. In a trial of 100 years in each climate, following every suggestion survived 100 gentle years, 92 stormy ones and 50 monsoons.
+
+### Careers
+
+A career is five years: gentle, stormy, stormy, monsoon, monsoon. Career N plays years N, N+1 and so on, with 1 after 9999. Each has that single year's weather, deal and goal, and no cards carry over. The rules above hold in each, with the lake, the limits and the mills as built, and the hearts that the year began with.
+
+| Work | Each one | First | Second |
+|-|-|-|-|
+| Raise the dam | The lake holds 1 more | 300 | 600 |
+| Alderford levee | Its limit is 1 higher | 150 | 300 |
+| Saltmouth levee | Its limit is 1 higher | 250 | 500 |
+| Marsh Mill | Earns on Suit cards in the week of their release, as other mills do | 150 | none |
+
+- The purse begins at 0, and gains a year's power once that year is survived. It's always the power of the years survived, less the price of the works, and is never below zero.
+- Winter follows each survived year but the last, and only then can works be built. They last for the rest of the career, and never change a year that's been played, or any other game.
+  - The player chooses any works that the purse covers together, or none. Both of a kind can be built in one winter, and taking back the first takes back the second too.
+  - Beginning the next year pays for them. Until then nothing is saved, so a reload has nothing chosen, and the board, the logbook and "How to play" still show the year that was played.
+  - A winter's choice from an out-of-date tab is dropped, as a release is.
+- Hearts carry over, and each winter restores one, up to three. "Harm no town" goes by that year's harms alone.
+- A career ends with its fifth year, or with any lost year, which adds no power or stars. It can be tried again only from its start.
+- The best career is the ended one with the most years survived, then stars, then purse. One that's lost in its first year counts, and one that's given up doesn't. Careers never change the climates' bests, nor single years the best career.
+- There's one saved game. Beginning another warns that it gives up the career, from the end of its first week until it ends, winters included.
+- A career's link ends in `?career=N`. A link that also names a single year offers that year, as it always has.
 
 ## What's proved
 
