@@ -101,3 +101,16 @@ test "no overflow is foretold in the week that takes the last heart, since no ra
   end_week(tab)
   expect tab.is_visible("The valley has had enough")
 }
+
+test "the preview marks the weeks after the last as runoff" {
+  set_time_limit(120s)
+  tab = open_tab("/")
+  for _ in 0..10 {
+    tab.click("Suggest")
+    end_week(tab)
+  }
+
+  expect tab.texts(css(".preview .title"))
+    == ["This week", "Week 12 runoff", "Week 13 runoff", "Week 14 runoff", "Week 15 runoff"]
+  expect tab.name_of(css(".ahead-2")) == "Week 13, runoff: 0 at Alderford; 4 at Saltmouth; 0 power"
+}

@@ -146,6 +146,8 @@ fn check_year(climate: Climate, year: Int) -> List<Text> {
     coming = List.filled_by(5, ahead => due_in(week + ahead, game, shipments))
     check_gates(tab, plan)
     check_preview(tab, coming)
+    expect tab.texts(css(".preview .title")).map(title => title.ends_with("runoff"))
+      == List.filled_by(5, ahead => week + ahead >= game.week_count())
     check_warnings(tab, week, coming)
     if is_playing {
       check_forecast(tab, game.sky_in(week + 1))
@@ -169,8 +171,9 @@ fn check_year(climate: Climate, year: Int) -> List<Text> {
     past.push(due)
     check_map(tab, due)
     check_score(tab, past)
+    mark = if is_playing { "" } else { " runoff" }
     lines.push(
-      "{week + 1}|{game.rain_in(week) else -1}|{plan.gates.size}|{due.totals.alderford}|"
+      "{week + 1}{mark}|{game.rain_in(week) else -1}|{plan.gates.size}|{due.totals.alderford}|"
         + "{due.totals.saltmouth}|{due.totals.power}|{due.harms().join(", ")}"
     )
     game.end_week(plan)

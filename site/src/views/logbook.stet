@@ -8,6 +8,7 @@ import ./wording { harms }
 
 pub data Entry {
   week: Int,
+  is_runoff: Bool,
   rain: Int,
   released: Int,
   alderford: Int,
@@ -23,6 +24,7 @@ fn entries(game: Game) -> List<Entry> {
     outcome = game.past[week]
     Entry {
       week: week + 1,
+      is_runoff: outcome.season == :runoff,
       rain: game.rain_in(week) else panic("a past week's rain has fallen"),
       released: outcome.released(),
       alderford: outcome.arriving(:alderford),
@@ -54,7 +56,14 @@ pub view LogbookDialog(on.close) {
     if @rows.is_empty() {
       <p>"Nothing is written here until the first week ends."</p>
     } else {
-      <data_table.Table table={@table} label="The weeks so far"/>
+      <data_table.Table table={@table} label="The weeks so far">
+        view cell(entry, field) {
+          <span>
+            "{@table.cell_text(entry, field)}"
+            if field == "week" and entry.is_runoff { <small>" runoff"</small> }
+          </span>
+        }
+      </data_table.Table>
     }
   </dialog.Dialog>
 }

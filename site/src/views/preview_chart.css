@@ -18,6 +18,7 @@ button.season-runoff { background: #2c3d45 }
 button[aria-pressed="true"] { box-shadow: inset 0 0 0 2px var(--paper) }
 
 .title { font-size: 0.8rem; white-space: nowrap }
+.title small { color: var(--faded); font-size: 0.9em; font-style: italic }
 .power { color: var(--gold); font-size: 0.9rem; font-weight: 700 }
 .idle { color: var(--faded); font-weight: 400 }
 
@@ -46,8 +47,9 @@ rect.excess { fill: var(--alarm) }
   .column { grid-template-rows: 24px 42px 42px 24px }
   button.column { padding: 0 2px; text-align: center }
   .labels { padding-right: 2px; font-size: 0.78rem; line-height: 1.2 }
-  .labels small { display: block }
+  .labels small, .title small { display: block }
   .title { font-size: 0.68rem }
+  .title, .title small { line-height: 1.05 }
   .gauge { flex-direction: column; gap: 0; line-height: 1.2 }
   .gauge svg { flex: none; width: 100%; height: 18px }
   .legend { margin-top: 4px }

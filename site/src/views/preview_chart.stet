@@ -30,6 +30,7 @@ pub view PreviewChart() {
 
 view WeekColumn(ahead: Int, outcome: Outcome) {
   live title = if ahead == 0 { "This week" } else { "Week {session.game.week() + ahead + 1}" }
+  live is_runoff = outcome.season == :runoff
 
   fn look_away() {
     if session.weeks_ahead == ahead { session.look_at_present() }
@@ -39,7 +40,7 @@ view WeekColumn(ahead: Int, outcome: Outcome) {
   // scrolled under it.
   <button
     class="plain column ahead-{ahead} season-{outcome.season.name}"
-    aria-label="{@title}: {describe(outcome)}"
+    aria-label="{@title}{if @is_runoff { ", runoff" } else { "" }}: {describe(outcome)}"
     aria-pressed={session.weeks_ahead == ahead}
     data-allow-double-press=""
     on.click={session.look_ahead(ahead)}
@@ -47,7 +48,10 @@ view WeekColumn(ahead: Int, outcome: Outcome) {
     on.pointerleave={if not event.touch { look_away() }}
     on.blur={look_away()}
   >
-    <span class="title">{@title}</span>
+    <span class="title">
+      {@title}
+      if @is_runoff { <small>" runoff"</small> }
+    </span>
     for town in Town.all {
       <Gauge town={town} outcome={outcome} traveling={@unplanned[ahead].arriving(town)}/>
     }
