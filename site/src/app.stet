@@ -6,6 +6,7 @@ import widgets/tooltips
 import ./commands
 import ./links
 import ./rules/record { Record }
+import ./screen
 import ./session
 import ./views/calendar { Calendar }
 import ./views/controls { Controls }
@@ -70,6 +71,7 @@ view Page() {
       <div class="board">
         <Lake/>
         <Dam/>
+        if screen.layout == :tall and not session.game.is_over() { <PreviewChart/> }
         <ValleyMap/>
         <Census/>
         <Welcome on.ask_for_help={@open_sheet = :help}/>
@@ -80,7 +82,7 @@ view Page() {
         <Ending on.choose_year={@open_sheet = :new_year}/>
       } else {
         <Controls/>
-        <PreviewChart/>
+        if screen.layout == :wide { <PreviewChart/> }
       }
     </div>
     if @open_sheet is some(sheet) {

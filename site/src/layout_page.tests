@@ -1,4 +1,4 @@
-import test_tabs { css, open_blank_tab, open_tab, wait }
+import test_tabs { BrowserTab, css, open_blank_tab, open_tab, wait }
 import ./player { afloat_at, load, play_week }
 
 with test_tabs
@@ -51,4 +51,19 @@ test "on a phone, all of the rules can be scrolled to, and none is cut off at th
     box = tab.bounding_box(css(end))
     expect box.y >= frame.y and box.y + box.height <= frame.y + frame.height
   }
+}
+
+test "the preview is between the gates and the map on a phone, and under the map elsewhere" {
+  tab = open_tab("/")
+  tab.resize(390, 800)
+  expect is_directly_under(tab, ".preview", ".dam") and is_directly_under(tab, ".map", ".preview")
+
+  tab.resize(1280, 800)
+  map = tab.bounding_box(css(".map"))
+  expect tab.bounding_box(css(".preview")).y > map.y + map.height
+}
+
+fn is_directly_under(tab: BrowserTab, lower: Str, upper: Str) -> Bool {
+  above = tab.bounding_box(css(upper))
+  (tab.bounding_box(css(lower)).y - above.y - above.height).abs() < 1.0
 }

@@ -1,3 +1,4 @@
+.valley { position: relative }
 .map { --grass: #9cbf7d; --pine: #3d6f4b; --leaf: #5e9a52; --stream: 20px; display: block; width: 100%; height: auto }
 .drowned { --stream: 54px }
 .season-dry { --grass: #dcc588; --pine: #6f7a42; --leaf: #b39a45; --stream: 12px }
@@ -39,5 +40,5 @@
 }
 
 @media (max-width: 899px) {
-  .foresight { inset: auto auto 36px 8px }
+  .foresight { inset: 8px auto auto 8px }
 }

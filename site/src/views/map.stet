@@ -22,28 +22,30 @@ pub view ValleyMap() {
     session.game.latest()
   }
 
-  <svg
-    class="map season-{@outcome.season.name}"
-    class.drowned={session.game.status() == :overflowed}
-    viewBox="0 0 {screen.layout.width} {screen.layout.height}"
-    role="img"
-    aria-label={describe(@outcome.water)}
-  >
-    <Land/>
-    <Rivers/>
-    <Sea/>
-    <Woods/>
-    <Orchard is_parched={@outcome.parches(:alderford)}/>
-    for mill in Mill.all { <MillHouse mill={mill} outcome={@outcome}/> }
-    for town in Town.all { <TownSquare town={town} outcome={@outcome}/> }
-    for card in cards_where(_ => true) { <Traveler card={card} water={@outcome.water}/> }
-  </svg>
-  if session.weeks_ahead is some(ahead) {
-    <button class="plain foresight" on.click={session.look_at_present()}>
-      "Preview of week {session.game.week() + ahead + 1}"
-      <Icon name={icons.x}/>
-    </button>
-  }
+  <div class="valley">
+    <svg
+      class="map season-{@outcome.season.name}"
+      class.drowned={session.game.status() == :overflowed}
+      viewBox="0 0 {screen.layout.width} {screen.layout.height}"
+      role="img"
+      aria-label={describe(@outcome.water)}
+    >
+      <Land/>
+      <Rivers/>
+      <Sea/>
+      <Woods/>
+      <Orchard is_parched={@outcome.parches(:alderford)}/>
+      for mill in Mill.all { <MillHouse mill={mill} outcome={@outcome}/> }
+      for town in Town.all { <TownSquare town={town} outcome={@outcome}/> }
+      for card in cards_where(_ => true) { <Traveler card={card} water={@outcome.water}/> }
+    </svg>
+    if session.weeks_ahead is some(ahead) {
+      <button class="plain foresight" on.click={session.look_at_present()}>
+        "Preview of week {session.game.week() + ahead + 1}"
+        <Icon name={icons.x}/>
+      </button>
+    }
+  </div>
 }
 
 view Rivers() {

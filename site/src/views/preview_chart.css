@@ -43,7 +43,7 @@ rect.excess { fill: var(--alarm) }
 .legend .needed::before { width: 16px; height: 3px; background: var(--calm); vertical-align: 2px }
 
 @media (max-width: 899px) {
-  .preview { gap: 2px; padding-inline: 8px }
+  .preview { gap: 2px; padding-inline: 8px; border-radius: 0 }
   .column { grid-template-rows: 24px 42px 42px 24px }
   button.column { padding: 0 2px; text-align: center }
   .labels { padding-right: 2px; font-size: 0.78rem; line-height: 1.2 }
