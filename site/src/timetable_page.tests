@@ -16,7 +16,7 @@ data Due { totals: Totals, is_dry: Bool }
 
 fn due_in(week: Int, game: Game, shipments: [Shipment]) -> Due {
   is_dry = game.season_in(week) == :dry
-  Due { totals: totals_in(week, shipments, is_dry), is_dry }
+  Due { totals: totals_in(week, shipments, is_dry, game.works), is_dry }
 }
 
 fn Due.floods_alderford(self) -> Bool { @totals.alderford > 4 }

@@ -1,6 +1,6 @@
 // Suggests a release by rules of thumb. It goes only by what the player can see.
 import ./cards { Card }
-import ./game { Game, lake_capacity }
+import ./game { Game }
 import ./gates { Gate, Plan }
 import ./last_heart { count_harms }
 import ./outcome { Outcome }
@@ -20,8 +20,10 @@ const saved_card_worth = 20
 pub fn advise(game: Game) -> Plan {
   claim if game.status() == :playing { game.refusal(result) is none }
 
+  // Behind two levees, Saltmouth can take a suit that's longer still.
+  largest = max(largest_release, game.works.limit(:saltmouth))
   var best = Plan {}, best_worth = worth(game, best)
-  for plan in candidates(game.lake()) {
+  for plan in candidates(game.lake(), largest) {
     plan_worth = worth(game, plan)
     if plan_worth > best_worth and game.refusal(plan) is none {
       best = plan
@@ -33,8 +35,8 @@ pub fn advise(game: Game) -> Plan {
 }
 
 // Every way to load the gates from the lake.
-fn candidates(lake: [Card]) -> List<Plan> {
-  handfuls = small_subsets(lake)
+fn candidates(lake: [Card], largest: Int) -> List<Plan> {
+  handfuls = small_subsets(lake, largest)
   var plans: List<Plan> = [Plan {}]
   for gate in Gate.all {
     earlier = copy plans
@@ -50,10 +52,10 @@ fn candidates(lake: [Card]) -> List<Plan> {
   plans
 }
 
-fn small_subsets(cards: [Card]) -> List<List<Card>> {
+fn small_subsets(cards: [Card], largest: Int) -> List<List<Card>> {
   var subsets: List<List<Card>> = [[]]
   for card in cards {
-    larger = subsets.filter(some_cards => some_cards.size < largest_release).map(it => it + [card])
+    larger = subsets.filter(some_cards => some_cards.size < largest).map(it => it + [card])
     subsets.append(larger)
   }
 
@@ -72,7 +74,7 @@ fn worth(game: Game, plan: Plan) -> Int {
 
 // No rain could be light enough, or no later release could save the last heart.
 fn is_sure_to_lose(game: Game, outcomes: [Outcome], kept: Int) -> Bool {
-  kept + game.next_sky().least > lake_capacity or count_harms(outcomes, 2) >= game.hearts()
+  kept + game.next_sky().least > game.works.capacity() or count_harms(outcomes, 2) >= game.hearts()
 }
 
 // Thirst that's further off than two weeks can still be prevented by a later release.
@@ -83,10 +85,10 @@ fn likely_harm(outcomes: [Outcome], kept: [Card]) -> Int {
 fn overflow_risk(game: Game, kept: Int) -> Int {
   (next, later) = (game.sky_in(game.week() + 1), game.sky_in(game.week() + 2))
   amounts = next.most - next.least + 1
-  overflowing = (kept + next.most - lake_capacity).clamp(0, amounts)
+  overflowing = (kept + next.most - game.works.capacity()).clamp(0, amounts)
 
   // The rivers can carry only about four cards a week, so a second storm needs room made early.
-  crowding = max(0, kept + next.most + later.most - 4 - lake_capacity)
+  crowding = max(0, kept + next.most + later.most - 4 - game.works.capacity())
   overflow_cost * overflowing / amounts + crowding * crowding_cost
 }
 

@@ -2,9 +2,10 @@ import random
 import ./dangers { dangers }
 import ./game { game_on, game_with }
 import ./notation { plan, written }
-import ./timetable { choose_plan }
+import ./timetable { choose_plan, numbered_works }
 import ./water { lake_of }
 import ./weather { Climate, Week }
+import ./works { Works }
 
 const sunny = Week { season: :wet, sky: :sun, rain: 0 }
 const parched = Week { season: :dry, sky: :sun, rain: 0 }
@@ -69,6 +70,21 @@ test "the advice sends three pairs at once if anything less would lose the year"
   expect advised.cards_at(:pairs).size == 6 and advised.gates.size == 6
 }
 
+test "the advice lets a pair meet a run at Alderford once a levee has made room" {
+  var game = game_with("2s 3h 4c Ks Kh", weeks: [sunny, sunny], works: Works { alderford_levee: 1 })
+  game.end_week(plan(runs: "2s 3h 4c"))
+  expect written(advise(game).cards_at(:pairs)) == "Ks Kh"
+}
+
+test "the advice keeps what a raised dam can hold, and sends what Saltmouth's levees can take" {
+  weeks: List<Week> = [sunny, Week { season: :wet, sky: :storm, rain: 5 }, sunny]
+  expect advise(game_with("As 3s 5s 7h 9h Jd Kc", weeks: weeks, works: Works { dam: 2 })) == plan()
+
+  works = Works { saltmouth_levee: 2, has_marsh_mill: true }
+  last_week = game_with("As 2s 4s 5s 7s 8s 10s Js", weeks: [sunny], works: works)
+  expect written(advise(last_week).cards_at(:suit)) == "2s 4s 5s 7s 8s 10s Js"
+}
+
 // Whether the page's own warnings say that the year is lost, whatever is released later. Thirst in
 // two weeks' time can still be met by a pair.
 fn is_warned_of_loss(game: Game, release: Plan) -> Bool {
@@ -100,21 +116,39 @@ fn has_way_out(game: Game, release: Plan, cards: [Card], gates: [Gate]) -> Bool 
   false
 }
 
+// Plays a year, and returns how many of its suggestions were sure to lose it.
+fn check_hopeless_weeks(take game: Game, seed: Int) -> Int {
+  var rng = random.new(seed), hopeless_weeks = 0
+  while game.status() == :playing {
+    if is_warned_of_loss(game, advise(game)) {
+      expect not has_way_out(game, Plan {}, game.lake(), Gate.all)
+      hopeless_weeks += 1
+    }
+
+    game.end_week(choose_plan(game, edit rng))
+  }
+
+  hopeless_weeks
+}
+
 test "a suggestion is sure to lose the year only if every release is" {
   set_time_limit(120s)
   var hopeless_weeks = 0
   for climate in [Climate.stormy, :monsoon] {
     for seed in 1..=30 {
-      var game = Game(climate, seed), rng = random.new(seed)
-      while game.status() == :playing {
-        if is_warned_of_loss(game, advise(game)) {
-          expect not has_way_out(game, Plan {}, game.lake(), Gate.all)
-          hopeless_weeks += 1
-        }
-
-        game.end_week(choose_plan(game, edit rng))
-      }
+      hopeless_weeks += check_hopeless_weeks(Game(climate, seed), seed)
     }
+  }
+
+  expect hopeless_weeks > 0
+}
+
+test "the same holds with works, and with two hearts" {
+  set_time_limit(120s)
+  var hopeless_weeks = 0
+  for seed in 1..=27 {
+    game = Game(:monsoon, seed, works: numbered_works(seed), first_hearts: 2)
+    hopeless_weeks += check_hopeless_weeks(game, seed)
   }
 
   expect hopeless_weeks > 0

@@ -1,5 +1,5 @@
 // What the player should be warned of before ending a week.
-import ./game { Game, lake_capacity }
+import ./game { Game }
 import ./gates { Plan }
 import ./preview { agreeing_weeks_flood_alike, preview, the_preview_comes_true }
 import ./valley { Town }
@@ -23,11 +23,11 @@ fn coming_sky(game: Game, plan: Plan) -> Sky {
 // By how many cards the heaviest rain that could come would overfill the lake.
 pub fn worst_excess(game: Game, plan: Plan) -> Int {
   claim result
-    == game.water.count_bound_for(:lake, plan) + coming_sky(game, plan).most - lake_capacity
+    == game.water.count_bound_for(:lake, plan) + coming_sky(game, plan).most - game.works.capacity()
 
   var water = copy game.water
   water.flow(plan)
-  water.count_in(:lake) + coming_sky(game, plan).most - lake_capacity
+  water.count_in(:lake) + coming_sky(game, plan).most - game.works.capacity()
 }
 
 // The lake never overflows without warning.
@@ -57,9 +57,10 @@ pub proof fn the_forecast_can_be_trusted(before: Game, plan: Plan, after: Game) 
 pub spec fn threatens(danger: Danger, game: Game, plan: Plan) -> Bool {
   kept = game.water.count_bound_for(:lake, plan)
   (least, most) = (kept + coming_sky(game, plan).least, kept + coming_sky(game, plan).most)
+  holds = 12 + game.works.dam
   match danger {
-    :will_overflow(excess) => least > 12 and excess == most - 12
-    :may_overflow(excess) => least <= 12 < most and excess == most - 12
+    :will_overflow(excess) => least > holds and excess == most - holds
+    :may_overflow(excess) => least <= holds < most and excess == most - holds
     :flood(town, week) =>
       0 <= week - game.week() < 5 and preview(game, plan)[week - game.week()].floods(town)
     :thirst(town, week) =>

@@ -6,9 +6,12 @@ import ./outcome { Outcome }
 import ./valley { Town }
 import ./water { Water, counts_within_add_up, is_rain_step, next_place }
 import ./weather { Climate, Season, Sky, Week }
+import ./works { Works }
 
-pub const lake_capacity = 12
 pub const full_hearts = 3
+
+// A survivor has at least one heart, and winter restores another.
+pub type FirstHearts = Int where 2 <= it <= full_hearts
 
 pub type Status = playing | running_off | survived | overflowed | dismissed
 
@@ -16,25 +19,33 @@ pub type Refusal = year_is_over | gates_are_shut | not_in_lake | wrong_combinati
 
 pub type Game {
   pub readonly climate: Climate,
+  pub readonly works: Works,
+  pub readonly first_hearts: FirstHearts,
   pub readonly water: Water,
   pub readonly past: List<Outcome> = [],
   // These two are private because they hold the rain and the cards that are still to come.
   weeks: List<Week>,
   rng: Rng,
 }
-  // The lake and the rivers never have more than a full lake and five weeks of storms, so there are
-  // always cards enough for the rain.
-  claim every weeks in 1..=5 { @water.count_within(weeks) <= 12 + 7 * weeks }
+  // The lake and the rivers never have more than the largest lake and five weeks of storms, so
+  // there are always cards enough for the rain.
+  claim every weeks in 1..=5 { @water.count_within(weeks) <= 14 + 7 * weeks }
 
-// The same climate and seed always give the same year.
-pub fn Game.new(climate: Climate, seed: Int) -> Game {
+// The same climate and seed always give the same weather and the same deal.
+pub fn Game.new(
+  climate: Climate,
+  seed: Int,
+  works: Works = Works {},
+  first_hearts: FirstHearts = full_hearts,
+) -> Game {
+  claim result.works == works and result.hearts() == first_hearts
   claim result.climate == climate and result.week() == 0 and result.status() == :playing
   claim result.water.count_in(:lake) == result.rain_in(0) and result.water.count_in_rivers() == 0
 
   var rng = random.new(seed), water = Water()
   weeks = weather.draw_year(climate, edit rng)
   water.rain(weeks[0].rain, edit rng)
-  Game { climate, water, weeks, rng }
+  Game { climate, works, first_hearts, water, weeks, rng }
 }
 
 // Weeks are counted from 0.
@@ -65,15 +76,15 @@ pub fn Game.rain_in(self, week: Int) -> Size? {
 
 // How the valley stands now, which is as the last week left it.
 pub fn Game.latest(self) -> Outcome {
-  Outcome { season: @past.last()?.season else :wet, water: @water }
+  Outcome { season: @past.last()?.season else :wet, water: @water, works: @works }
 }
 
 pub fn Game.lake(self) -> List<Card> { @water.cards_in(:lake) }
 
 pub fn Game.hearts(self) -> Int {
-  claim result == max(0, 3 - @harms())
+  claim result == max(0, @first_hearts - @harms())
 
-  max(0, full_hearts - @past.sum(outcome => outcome.harm()))
+  max(0, @first_hearts - @past.sum(outcome => outcome.harm()))
 }
 
 // All the floods and thirsty weeks so far, including those after the last week.
@@ -82,17 +93,17 @@ pub spec fn Game.harms(self) -> Int { @past.sum(outcome => outcome.harm()) }
 pub fn Game.power(self) -> Int { @past.sum(outcome => outcome.power()) }
 
 pub fn Game.status(self) -> Status {
-  spec has_held = @water.count_in(:lake) <= 12
-  spec is_keeper = has_held and @harms() < 3
+  spec has_held = @water.count_in(:lake) <= 12 + @works.dam
+  spec is_keeper = has_held and @harms() < @first_hearts
   claim (result == :overflowed) == not has_held
-  claim (result == :dismissed) == (has_held and @harms() >= 3)
+  claim (result == :dismissed) == (has_held and @harms() >= @first_hearts)
   claim (result == :playing) == (is_keeper and @week() < @week_count())
 
   // Nobody has survived while there's a card that could still flood a town.
   claim (result == :survived)
     == (is_keeper and @week() >= @week_count() and @water.count_in_rivers() == 0)
 
-  if @water.count_in(:lake) > lake_capacity { return :overflowed }
+  if @water.count_in(:lake) > @works.capacity() { return :overflowed }
   if @hearts() == 0 { return :dismissed }
   if @week() < @week_count() { return :playing }
   if @water.count_in_rivers() > 0 { :running_off } else { :survived }
@@ -120,7 +131,9 @@ pub fn Game.stars(self) -> Int {
   Int(@status() == :survived) + Int(@has_harmed_nobody()) + Int(@has_met_goal())
 }
 
-pub fn Game.has_harmed_nobody(self) -> Bool { @status() == :survived and @hearts() == full_hearts }
+pub fn Game.has_harmed_nobody(self) -> Bool {
+  @status() == :survived and @hearts() == @first_hearts
+}
 
 pub fn Game.has_met_goal(self) -> Bool {
   @status() == :survived and @power() >= @climate.power_goal
@@ -163,7 +176,7 @@ pub fn Game.end_week(edit self, plan: Plan) {
   claim if succeeds {
     every town: Town {
       @past[old @week()].floods(town)
-        == ((old @water).count_bound_for(:river(town.reach), plan) > town.limit)
+        == ((old @water).count_bound_for(:river(town.reach), plan) > @works.limit(town))
     }
   }
 
@@ -180,14 +193,14 @@ pub fn Game.end_week(edit self, plan: Plan) {
   proof counts_within_add_up(@water)
   @water.flow(plan)
   proof counts_within_add_up(@water)
-  prove every weeks in 1..=5 { @water.count_within(weeks) <= 5 + 7 * weeks }
-  @past.push(Outcome { season: @season_in(@week()), water: @water })
+  prove every weeks in 1..=5 { @water.count_within(weeks) <= 7 + 7 * weeks }
+  @past.push(Outcome { season: @season_in(@week()), water: @water, works: @works })
   if @rain_in(@week()) is some(rain) { @water.rain(rain, edit @rng) }
 }
 
 // No rain falls once the year is over, or the keeper has been dismissed.
 spec fn Game.rain_due(self) -> Int {
-  if @week() < @weeks.size and @harms() < 3 { @weeks[@week()].rain } else { 0 }
+  if @week() < @weeks.size and @harms() < @first_hearts { @weeks[@week()].rain } else { 0 }
 }
 
 // The rain that a week deals is what the calendar and the logbook go on to show, and it's within
@@ -206,6 +219,8 @@ pub proof fn the_rain_falls_as_forecast(before: Game, plan: Plan, after: Game) {
 // One week has passed, in which each card made its move, and then rain fell.
 pub spec fn Game.follows(self, before: Game, plan: Plan) -> Bool {
   @climate == before.climate
+    and @works == before.works
+    and @first_hearts == before.first_hearts
     and @weeks == before.weeks
     and @week() == before.week() + 1
     and @past[..before.week()] == before.past

@@ -5,12 +5,16 @@ const sunny = Week { season: :wet, sky: :sun, rain: 0 }
 const parched = Week { season: :dry, sky: :sun, rain: 0 }
 const stormy = Week { season: :wet, sky: :storm, rain: 7 }
 
-pub fn game_with(lake: Str, weeks: List<Week> = List.filled(10, sunny)) -> Game {
-  game_on(lake_of(lake), weeks)
+pub fn game_with(
+  lake: Str,
+  weeks: List<Week> = List.filled(10, sunny),
+  works: Works = Works {},
+) -> Game {
+  Game { ..game_on(lake_of(lake), weeks), works }
 }
 
 pub fn game_on(water: Water, weeks: List<Week>) -> Game {
-  Game { climate: :gentle, water, weeks, rng: random.new(1) }
+  Game { climate: :gentle, works: Works {}, first_hearts: 3, water, weeks, rng: random.new(1) }
 }
 
 test "a full lake holds, and one more card overflows it" {
@@ -22,6 +26,24 @@ test "a full lake holds, and one more card overflows it" {
   burst.end_week(plan())
   expect burst.lake().size == 13 and burst.status() == :overflowed and burst.stars() == 0
   expect burst.end_week(plan()) fails Refusal.year_is_over
+}
+
+test "each raising of the dam holds one more card" {
+  for (dam, status) in [(0, Status.overflowed), (1, :overflowed), (2, :playing)] {
+    var game = game_with("As 2s 3s 4s 5s 6s 7s", weeks: [sunny, stormy], works: Works { dam })
+    game.end_week(plan())
+    expect game.lake().size == 14 and game.status() == status
+  }
+}
+
+test "a keeper who begins with two hearts can harm no town, and is dismissed by two harms" {
+  var careful = Game { ..game_with("7s", weeks: [sunny]), first_hearts: 2 }
+  careful.end_week(plan())
+  expect careful.has_harmed_nobody() and (careful.hearts(), careful.stars()) == (2, 2)
+
+  var careless = Game { ..game_with("7s", weeks: [parched, parched, sunny]), first_hearts: 2 }
+  for _ in 0..2 { careless.end_week(plan()) }
+  expect careless.status() == :dismissed
 }
 
 test "the gates open before the rain falls" {
@@ -82,7 +104,8 @@ test "the last water of the year can cost the last heart as it passes Saltmouth"
 fn year_that_made(power: Size, climate: Climate) -> Game {
   var water = lake_of("As")
   water.flow(plan(pairs: "As"))
-  Game { ..game_with(""), climate, past: List.filled(power, Outcome { season: :wet, water }) }
+  week = Outcome { season: :wet, water, works: Works {} }
+  Game { ..game_with(""), climate, past: List.filled(power, week) }
 }
 
 test "the star for power takes the climate's goal, and no more" {

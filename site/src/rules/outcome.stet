@@ -4,9 +4,10 @@ import ./gates { Gate }
 import ./valley { Mill, Town, first_reach }
 import ./water { Water }
 import ./weather { Season }
+import ./works { Works }
 
 // `water` is as it stands after the week's flow, so whatever is in a reach has just arrived there.
-pub data Outcome { season: Season, water: Water }
+pub data Outcome { season: Season, water: Water, works: Works }
 
 pub fn Outcome.released(self) -> Int {
   Gate.all.sum(gate => @water.count_in(:river(first_reach(gate))))
@@ -14,7 +15,7 @@ pub fn Outcome.released(self) -> Int {
 
 pub fn Outcome.arriving(self, town: Town) -> Int { @water.count_in(:river(town.reach)) }
 
-pub fn Outcome.floods(self, town: Town) -> Bool { @arriving(town) > town.limit }
+pub fn Outcome.floods(self, town: Town) -> Bool { @arriving(town) > @works.limit(town) }
 
 pub fn Outcome.need(self, town: Town) -> Int {
   if @season == :dry { town.need } else { 0 }
@@ -26,8 +27,8 @@ pub fn Outcome.parches(self, town: Town) -> Bool { @arriving(town) < @need(town)
 pub fn Outcome.harm(self) -> Int {
   // The numbers are the README's, written out so that a slip in the table of towns is caught.
   claim result
-    == Int(@water.count_in(:river(:alderford)) > 4)
-      + Int(@water.count_in(:river(:saltmouth)) > 5)
+    == Int(@water.count_in(:river(:alderford)) > 4 + @works.alderford_levee)
+      + Int(@water.count_in(:river(:saltmouth)) > 5 + @works.saltmouth_levee)
       + Int(@season == :dry and @water.count_in(:river(:alderford)) < 2)
 
   Town.all.count(town => @floods(town)) + Town.all.count(town => @parches(town))
@@ -35,6 +36,7 @@ pub fn Outcome.harm(self) -> Int {
 
 // A mill earns the ranks of the cards that arrive at it.
 pub fn Outcome.power_at(self, mill: Mill) -> Int {
+  if not @works.has_mill(mill) { return 0 }
   @water.cards_in(:river(mill.reach)).sum(card => card.rank()) * @season.mill_rate
 }
 

@@ -24,7 +24,7 @@ pub fn preview(game: Game, plan: Plan) -> List<Outcome> {
     invariant outcomes.size == ahead
     invariant every card: Card { water.place_of(card) == place_ahead(game, plan, card, ahead) }
 
-    outcomes.push(Outcome { season: game.season_in(game.week() + ahead), water })
+    outcomes.push(Outcome { season: game.season_in(game.week() + ahead), water, works: game.works })
     water.flow(Plan {})
   }
 
@@ -33,9 +33,11 @@ pub fn preview(game: Game, plan: Plan) -> List<Outcome> {
 
 // Every card is in the preview, whether it's about to be released or is already traveling.
 spec fn is_foreseen(outcome: Outcome, game: Game, plan: Plan, ahead: Int) -> Bool {
-  outcome.season == game.season_in(game.week() + ahead) and every card: Card {
-    outcome.water.place_of(card) == place_ahead(game, plan, card, ahead)
-  }
+  outcome.season == game.season_in(game.week() + ahead)
+    and outcome.works == game.works
+    and every card: Card {
+      outcome.water.place_of(card) == place_ahead(game, plan, card, ahead)
+    }
 }
 
 spec fn place_ahead(game: Game, plan: Plan, card: Card, ahead: Int) -> Place {
@@ -46,9 +48,9 @@ spec fn drifted(place: Place, weeks: Int) -> Place {
   if weeks <= 0 { place } else { downstream(drifted(place, weeks - 1)) }
 }
 
-// The same season, and the same cards in every reach.
+// The same season and works, and the same cards in every reach.
 pub spec fn agree(a: Outcome, b: Outcome) -> Bool {
-  a.season == b.season and every card: Card {
+  a.season == b.season and a.works == b.works and every card: Card {
     every reach: Reach {
       (a.water.place_of(card) == :river(reach)) == (b.water.place_of(card) == :river(reach))
     }

@@ -7,20 +7,18 @@ import ./gates { Gate, Plan }
 import ./last_heart { certain_harms, throws_year_away }
 import ./preview { preview }
 import ./weather { Climate }
+import ./works { Works }
 
 pub data Shipment { week: Int, gate: Gate, cards: List<Card> }
 pub data Totals { alderford: Int = 0, saltmouth: Int = 0, power: Int = 0 }
 
-pub fn totals_in(week: Int, shipments: [Shipment], is_dry: Bool) -> Totals {
+pub fn totals_in(week: Int, shipments: [Shipment], is_dry: Bool, works: Works) -> Totals {
   var totals = Totals {}
   for shipment in shipments {
-    ranks = shipment.cards.sum(card => card.rank())
+    earned = shipment.cards.sum(card => card.rank()) * (if is_dry { 2 } else { 1 })
     match (shipment.gate, week - shipment.week) {
-      (:pairs, 0) | (:runs, 0) | (:runs, 1) => totals.power += if is_dry {
-        ranks * 2
-      } else {
-        ranks
-      }
+      (:pairs, 0) | (:runs, 0) | (:runs, 1) => totals.power += earned
+      (:suit, 0) if works.has_marsh_mill => totals.power += earned
       (:pairs, 1) | (:runs, 2) => totals.alderford += shipment.cards.size
       (:pairs, 3) | (:runs, 4) | (:suit, 2) => totals.saltmouth += shipment.cards.size
       else => continue
@@ -28,6 +26,20 @@ pub fn totals_in(week: Int, shipments: [Shipment], is_dry: Bool) -> Totals {
   }
 
   totals
+}
+
+fn Totals.floods(self, works: Works) -> Int {
+  Int(@alderford > 4 + works.alderford_levee) + Int(@saltmouth > 5 + works.saltmouth_levee)
+}
+
+// Each number from 0 to 53 gives a different valley, and there are no others.
+pub fn numbered_works(number: Int) -> Works {
+  Works {
+    dam: number % 3,
+    alderford_levee: number / 3 % 3,
+    saltmouth_levee: number / 9 % 3,
+    has_marsh_mill: number % 2 == 1,
+  }
 }
 
 // Mostly follows the advice, so that years last, and sometimes blunders, so that towns flood.
@@ -49,16 +61,17 @@ fn harms_due(game: Game, shipments: [Shipment], thirsty_weeks: Int) -> Int {
   for ahead in 0..5 {
     week = game.week() + ahead
     is_dry = game.season_in(week) == :dry
-    totals = totals_in(week, shipments, is_dry)
-    harms += Int(totals.alderford > 4) + Int(totals.saltmouth > 5)
+    totals = totals_in(week, shipments, is_dry, game.works)
+    harms += totals.floods(game.works)
     harms += Int(ahead < thirsty_weeks and is_dry and totals.alderford < 2)
   }
 
   harms
 }
 
-fn check_year(climate: Climate, seed: Int) -> Game {
-  var game = Game(climate, seed), rng = random.new(seed), shipments = List<Shipment>()
+fn check_year(climate: Climate, seed: Int, works: Works = Works {}, hearts: Int = 3) -> Game {
+  var game = Game(climate, seed, works: works, first_hearts: hearts)
+  var rng = random.new(seed), shipments = List<Shipment>()
   var harms = 0, power = 0, questions = 0
   while not game.is_over() {
     (week, held, plan) = (game.week(), game.lake().size, choose_plan(game, edit rng))
@@ -69,7 +82,7 @@ fn check_year(climate: Climate, seed: Int) -> Game {
 
     certain = harms_due(game, shipments, 2)
     expect certain_harms(game, plan).size == certain
-    expect throws_year_away(game, plan) == (unavoidable < 3 - harms <= certain)
+    expect throws_year_away(game, plan) == (unavoidable < hearts - harms <= certain)
     questions += Int(throws_year_away(game, plan))
 
     for ahead, outcome in preview(game, plan) {
@@ -79,17 +92,16 @@ fn check_year(climate: Climate, seed: Int) -> Game {
         power: outcome.power(),
       }
 
-      expect shown == totals_in(week + ahead, shipments, game.season_in(week + ahead) == :dry)
+      expect shown
+        == totals_in(week + ahead, shipments, game.season_in(week + ahead) == :dry, works)
     }
 
     is_dry = game.season_in(week) == :dry
-    totals = totals_in(week, shipments, is_dry)
-    harms += Int(totals.alderford > 4)
-      + Int(totals.saltmouth > 5)
-      + Int(is_dry and totals.alderford < 2)
+    totals = totals_in(week, shipments, is_dry, works)
+    harms += totals.floods(works) + Int(is_dry and totals.alderford < 2)
     power += totals.power
     game.end_week(plan)
-    expect (game.hearts(), game.power()) == (max(0, 3 - harms), power)
+    expect (game.hearts(), game.power()) == (max(0, hearts - harms), power)
     expect game.lake().size == held - plan.gates.size + (game.rain_in(week + 1) else 0)
   }
 
@@ -102,6 +114,19 @@ test "previews, questions, hearts, power and rain all match the timetable, howev
   var endings = Set<Text>()
   for climate in Climate.all {
     for seed in 1..=15 { endings.add(check_year(climate, seed).status().name) }
+  }
+
+  expect endings.has("survived") and endings.has("dismissed") and endings.has("overflowed")
+}
+
+test "they match it too in every valley that can be built, with two hearts or three" {
+  set_time_limit(120s)
+  var endings = Set<Text>()
+  for number in 0..54 {
+    for (climate, hearts) in [(Climate.stormy, 2), (:monsoon, 3)] {
+      game = check_year(climate, number + 1, works: numbered_works(number), hearts: hearts)
+      endings.add(game.status().name)
+    }
   }
 
   expect endings.has("survived") and endings.has("dismissed") and endings.has("overflowed")

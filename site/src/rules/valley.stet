@@ -38,17 +38,19 @@ pub fn downstream(place: Place) -> Place {
   }
 }
 
-// A town stands at each place where two channels meet. Its limit is how many cards can arrive there
-// in one week, and its need is how many have to in a dry one.
-pub table Town | label: Str  | reach: Reach | limit: Int | need: Int {
-  alderford    | "Alderford" | :alderford   | 4          | 2
-  saltmouth    | "Saltmouth" | :saltmouth   | 5          | 0
+// A town stands at each place where two channels meet. Its bare limit is how many cards can arrive
+// there in one week with no levee, and its need is how many have to in a dry one.
+pub table Town | label: Str  | reach: Reach | bare_limit: Int | need: Int {
+  alderford    | "Alderford" | :alderford   | 4               | 2
+  saltmouth    | "Saltmouth" | :saltmouth   | 5               | 0
 }
 
-pub table Mill | label: Str  | reach: Reach {
-  weir         | "Weir Mill" | :weir_mill
-  high         | "High Mill" | :high_mill
-  low          | "Low Mill"  | :low_mill
+// Marsh Mill stands only once it's been built.
+pub table Mill | label: Str   | reach: Reach {
+  weir         | "Weir Mill"  | :weir_mill
+  high         | "High Mill"  | :high_mill
+  low          | "Low Mill"   | :low_mill
+  marsh        | "Marsh Mill" | :marsh
 }
 
 // The most weeks that a card can spend in the rivers.

@@ -1,7 +1,7 @@
 // How the year ended, and what to do next.
 import icons { Icon }
 import ../links
-import ../rules/game { Game, full_hearts, lake_capacity }
+import ../rules/game { Game }
 import ../rules/valley { Town }
 import ../session
 
@@ -48,7 +48,7 @@ fn headline(game: Game) -> Str {
 fn story(game: Game) -> Text {
   if game.status() == :overflowed {
     return "The rain in week {game.week() + 1} brought the lake to {game.lake().size} cards, "
-      + "and it holds only {lake_capacity}."
+      + "and it holds only {game.works.capacity()}."
   }
 
   floods = game.past.sum(outcome => Town.all.count(town => outcome.floods(town)))

@@ -4,7 +4,6 @@ import widgets/dialog
 import widgets/shortcuts
 import ../commands
 import ../rules/cards { Card, Suit, card_of }
-import ../rules/game { full_hearts, lake_capacity }
 import ../rules/gates { Gate }
 import ../rules/valley { Town }
 import ../rules/weather { Sky }
@@ -18,10 +17,11 @@ pub table example(gate: Gate) -> List<Card> {
   :suit  => [card_of(2, :diamonds), card_of(7, :diamonds), card_of(13, :diamonds)]
 }
 
-table journey(gate: Gate) -> Str {
-  :pairs => "Turns one mill, and reaches Alderford next week."
-  :runs  => "Turns two mills, and reaches Alderford in two weeks."
-  :suit  => "Turns no mill, misses Alderford, and reaches Saltmouth in two weeks."
+table journey(gate: Gate, has_marsh_mill: Bool) -> Str {
+  :pairs | _     => "Turns one mill, and reaches Alderford next week."
+  :runs  | _     => "Turns two mills, and reaches Alderford in two weeks."
+  :suit  | false => "Turns no mill, misses Alderford, and reaches Saltmouth in two weeks."
+  :suit  | true  => "Turns one mill, misses Alderford, and reaches Saltmouth in two weeks."
 }
 
 // A newcomer's first words. They go as soon as there's something to see on the map.
@@ -61,7 +61,7 @@ pub view HelpDialog(on.close) {
         <li>
           <Strip cards={example(gate)}/>
           <b>"{gate.label}: {gate.rule}"</b>
-          {journey(gate)}
+          {journey(gate, session.game.works.has_marsh_mill)}
         </li>
       }
     </ul>
@@ -75,6 +75,8 @@ pub view HelpDialog(on.close) {
 }
 
 view Hazards() {
+  live works = session.game.works
+
   <dl class="hazards">
     <dt>"Rain"</dt>
     <dd>
@@ -86,12 +88,12 @@ view Hazards() {
     </dd>
     <dt>"Overflow"</dt>
     <dd>
-      "If the rain ever leaves more than {lake_capacity} cards in the lake, the year is lost."
+      "If the rain ever leaves more than {@works.capacity()} cards in the lake, the year is lost."
     </dd>
     <dt>"Floods"</dt>
     <dd>
       "A town floods when more cards arrive in one week than its limit, which is "
-      "{Town.alderford.limit} at Alderford and {Town.saltmouth.limit} at Saltmouth. "
+      "{@works.limit(:alderford)} at Alderford and {@works.limit(:saltmouth)} at Saltmouth. "
       "Cards released in different weeks can arrive together, so watch the preview."
     </dd>
     <dt>"Thirst"</dt>
@@ -101,7 +103,13 @@ view Hazards() {
     </dd>
     <dt>"Goodwill"</dt>
     <dd>
-      "Each flood or thirsty week costs a heart. Lose all {full_hearts}, and you're dismissed."
+      "Each flood or thirsty week costs a heart. "
+      if session.game.first_hearts == 2 {
+        "Lose both"
+      } else {
+        "Lose all {session.game.first_hearts}"
+      }
+      ", and you're dismissed."
     </dd>
     <dt>"Power"</dt>
     <dd>

@@ -1,13 +1,13 @@
 // The player's hand, which floats in the lake and raises its level.
 import icons { Icon }
-import ../rules/game { lake_capacity }
 import ../screen
 import ../session
 import ./faces { Face }
 import ./skies { SkyIcon, rain_range }
 
+live capacity = session.game.works.capacity()
 live columns = if screen.layout == :wide { 3 } else { 6 }
-live rows = lake_capacity / @columns
+live rows = @capacity / @columns
 
 var is_sorted_by_suit = false
 
@@ -18,7 +18,7 @@ live cards = if @is_sorted_by_suit {
 }
 
 pub view Lake() {
-  live level = min(@cards.size, lake_capacity) * 100 / lake_capacity
+  live level = min(@cards.size, @capacity) * 100 / @capacity
 
   <section class="lake" aria-label="The lake">
     <Forecast/>
@@ -26,7 +26,7 @@ pub view Lake() {
       <div class="water" style.height="{@level}%"></div>
       if session.is_playing { <ComingRain/> }
       for position, card in @cards {
-        <Slot index={lake_capacity - @cards.size + position}>
+        <Slot index={@capacity - @cards.size + position}>
           <button
             class="plain floating"
             aria-label={card.name()}
@@ -43,7 +43,7 @@ pub view Lake() {
       <p class="level">
         if session.plan.gates.size > 0 { "Keeping " } else { "Holding " }
         <b>"{@cards.size}"</b>
-        " of {lake_capacity}"
+        " of {@capacity}"
       </p>
       <button class="ghost small" on.click={@is_sorted_by_suit = not @is_sorted_by_suit}>
         if @is_sorted_by_suit { "Sort by rank" } else { "Sort by suit" }
@@ -75,7 +75,7 @@ view ComingRain() {
   live sky = session.game.next_sky()
 
   for drop in 1..=@sky.most {
-    <Slot index={lake_capacity - @cards.size - drop}>
+    <Slot index={@capacity - @cards.size - drop}>
       <span class="raindrop" class.certain={drop <= @sky.least}><Icon name={icons.droplet}/></span>
     </Slot>
   }

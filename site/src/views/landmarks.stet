@@ -26,6 +26,7 @@ pub view MillHouse(mill: Mill, outcome: Outcome) {
 
 pub view TownSquare(town: Town, outcome: Outcome) {
   live arriving = outcome.arriving(town)
+  live limit = outcome.works.limit(town)
 
   <g
     class="town town-{town.name}"
@@ -48,11 +49,11 @@ pub view TownSquare(town: Town, outcome: Outcome) {
       <text class="town-name" y="-3">{town.label}</text>
       <text class="town-state" y="14">
         if outcome.floods(town) {
-          "Flooded: {@arriving} of {town.limit}"
+          "Flooded: {@arriving} of {@limit}"
         } else if outcome.parches(town) {
           "Thirsty: {@arriving} of {town.need}"
         } else {
-          "limit {town.limit}"
+          "limit {@limit}"
         }
       </text>
     </g>

@@ -35,7 +35,9 @@ pub view ValleyMap() {
       <Sea/>
       <Woods/>
       <Orchard is_parched={@outcome.parches(:alderford)}/>
-      for mill in Mill.all { <MillHouse mill={mill} outcome={@outcome}/> }
+      for mill in Mill.all.filter(mill => @outcome.works.has_mill(mill)) {
+        <MillHouse mill={mill} outcome={@outcome}/>
+      }
       for town in Town.all { <TownSquare town={town} outcome={@outcome}/> }
       for card in cards_where(_ => true) { <Traveler card={card} water={@outcome.water}/> }
     </svg>

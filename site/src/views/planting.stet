@@ -2,6 +2,7 @@
 import random
 import ../rules/gates { Gate }
 import ../rules/valley { Mill, Reach, Town }
+import ../rules/works { Works }
 import ./geography { Layout, Point, at }
 
 // The trees are in order from back to front.
@@ -22,8 +23,8 @@ pub fn plant_trees(layout: Layout) -> List<Point> {
 
 fn is_free(spot: Point, layout: Layout) -> Bool {
   is_inland = if layout == :wide { spot.x < 715 } else { spot.y < 560 }
-  sites =
-    Mill.all.map(mill => layout.mill_site(mill)) + Town.all.map(town => layout.town_site(town))
+  mills = Mill.all.filter(mill => Works {}.has_mill(mill))
+  sites = mills.map(mill => layout.mill_site(mill)) + Town.all.map(town => layout.town_site(town))
   is_inland
     and not is_near(spot, layout.orchard, 66)
     and not sites.any(site => is_near(spot, at(site.x, site.y - 26), 90))

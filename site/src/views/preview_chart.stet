@@ -13,7 +13,9 @@ pub view PreviewChart() {
   <section class="panel preview" aria-label="Release preview">
     <div class="column labels">
       <h2>"Preview"</h2>
-      for town in Town.all { <p>{town.label} <small>" limit {town.limit}"</small></p> }
+      for town in Town.all {
+        <p>{town.label} <small>" limit {session.game.works.limit(town)}"</small></p>
+      }
       <p>"Power"</p>
     </div>
     for ahead, outcome in session.outlook key ahead {
@@ -62,6 +64,7 @@ view WeekColumn(ahead: Int, outcome: Outcome) {
 // A box for each card that the town can take, with any that it can't beyond a red line.
 view Gauge(town: Town, outcome: Outcome, traveling: Int) {
   live arriving = outcome.arriving(town)
+  live limit = outcome.works.limit(town)
 
   <span
     class="gauge gauge-{town.name}"
@@ -70,11 +73,11 @@ view Gauge(town: Town, outcome: Outcome, traveling: Int) {
   >
     <b>"{@arriving}"</b>
     <svg viewBox="0 0 {max(@arriving, 7) * 14 + 2} 28">
-      for box in 0..max(@arriving, town.limit) {
+      for box in 0..max(@arriving, @limit) {
         <rect
           class.traveling={box < traveling}
           class.planned={traveling <= box < @arriving}
-          class.excess={box >= town.limit}
+          class.excess={box >= @limit}
           x={box * 14 + 2}
           y="4"
           width="10"
@@ -82,7 +85,7 @@ view Gauge(town: Town, outcome: Outcome, traveling: Int) {
           rx="2"
         />
       }
-      <path class="limit" d="M{town.limit * 14} 0v25"/>
+      <path class="limit" d="M{@limit * 14} 0v25"/>
       if outcome.need(town) > 0 { <path class="need" d="M2 26h{outcome.need(town) * 14 - 4}"/> }
     </svg>
   </span>

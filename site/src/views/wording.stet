@@ -1,6 +1,6 @@
 // Sentences about the weeks that have been played, and the dangers to come.
 import ../rules/dangers { Danger }
-import ../rules/game { Game, lake_capacity }
+import ../rules/game { Game }
 import ../rules/gates { Plan }
 import ../rules/last_heart { certain_harms }
 import ../rules/outcome { Outcome }
@@ -36,7 +36,7 @@ pub fn warn_of(danger: Danger) -> Text {
 pub fn explain_risk(game: Game, plan: Plan) -> Text {
   (keeping, sky) = (game.lake().size - plan.gates.size, game.next_sky())
   "You're keeping {keeping} cards, and next week brings {sky.least} to {sky.most} more. "
-    + "If the lake holds more than {lake_capacity}, the year is lost."
+    + "If the lake holds more than {game.works.capacity()}, the year is lost."
 }
 
 // Each harm has a line of its own.
