@@ -53,7 +53,7 @@ tested claim @plan.gates.is_empty() or @game.refusal(@plan) is none
 pub fn start(climate: Climate, year: YearNumber) -> Bool {
   seen = copy @record
   clear_table()
-  @saved.change(it => it.start(seen, climate, year))
+  @saved.change(it => it.start(seen, :year(climate, year)))
 }
 
 pub fn restart() { _ = start(@record.climate, @record.year) }

@@ -2,22 +2,31 @@
 // from them, so nothing that's stored can put the game in a state that the rules don't allow.
 import json { Json }
 import ./cards { Card, CardId }
+import ./career { Career, Score }
+import ./career_record { CareerRecord }
 import ./dangers { the_forecast_can_be_trusted, worst_excess }
 import ./game { Game }
 import ./gates { Gate, Plan }
 import ./last_heart { a_year_is_thrown_away_once, is_past_saving }
 import ./weather { Climate, YearNumber }
+import ./works { Works }
 
 pub data Release { card: CardId, gate: Gate }
 
 // The best year that's been survived in a climate. Stars count first, and then power.
 pub data Best { climate: Climate, stars: Int, power: Int }
 
+// A game that can be begun, or named in a link.
+pub type Setup = year(Climate, YearNumber) | career(YearNumber)
+
+// If there's a career, it's the saved game, and the first three fields aren't played.
 pub data Record {
   climate: Climate,
   year: YearNumber,
   moves: List<List<Release>> = [],
   bests: List<Best> = [],
+  career: CareerRecord? = none,
+  best_career: Score? = none,
 }
 
 pub Release is Json
@@ -29,8 +38,31 @@ pub proof fn a_record_reads_back(record: Record) {
   claim json.try_decode<Record>(json.encode(record)) == record
 }
 
-// Stops at the first move that the rules refuse, which only a damaged record can have.
+pub fn Record.setup(self) -> Setup {
+  if @career is some(saved) { :career(saved.number) } else { :year(@climate, @year) }
+}
+
+// The year that's being played, or the last one that was.
 pub fn Record.replay(self) -> Game {
+  if @replay_career() is some(career) { career.game } else { @replay_year() }
+}
+
+pub fn Record.replay_career(self) -> Career? { (try @career).replay() }
+
+// Whether beginning another game would throw some play away.
+pub fn Record.is_under_way(self) -> Bool {
+  if @replay_career() is some(career) {
+    career.is_under_way()
+  } else {
+    @replay_year().is_under_way()
+  }
+}
+
+// Stops at the first move that the rules refuse, which only a damaged record can have.
+fn Record.replay_year(self) -> Game {
+  // Whatever was played before it, a single year has no works, and begins with three hearts.
+  claim result.works == Works {} and result.first_hearts == 3
+
   spec start = Game(@climate, @year)
   claim result.climate == @climate and result.week() <= @moves.size
   claim identical(game_after(start, @moves[..result.week()]), some(result))
@@ -40,6 +72,7 @@ pub fn Record.replay(self) -> Game {
   var game = Game(@climate, @year)
   for week, move in @moves {
     invariant game.climate == @climate and game.week() == week
+    invariant game.works == Works {} and game.first_hearts == 3
     invariant identical(game_after(start, @moves[..week]), some(game))
 
     proof a_refused_move_ends_the_replay(start, @moves, week + 1)
@@ -73,7 +106,7 @@ fn played(game: Game, move: [Release]) -> Game? {
   next
 }
 
-fn plan_of(move: [Release]) -> Plan {
+pub fn plan_of(move: [Release]) -> Plan {
   Plan { gates: Map.of(move, release => (Card { id: release.card }, release.gate)) }
 }
 
@@ -84,18 +117,27 @@ fn move_of(plan: Plan) -> List<Release> {
   plan.gates.map((card, gate) => Release { card: card.id, gate })
 }
 
-// `seen` is the record that the player was shown. Returns whether the year was started.
-pub fn Record.start(edit self, seen: Record, climate: Climate, year: YearNumber) -> Bool {
-  // Nobody loses a year in progress that they weren't shown.
-  spec is_at_stake = old self != seen and (old self).replay().is_under_way()
+// `seen` is the record that the player was shown. Returns whether the game was started.
+pub fn Record.start(edit self, seen: Record, setup: Setup) -> Bool {
+  // Nobody loses a game in progress that they weren't shown.
+  spec is_at_stake = old self != seen and (old self).is_under_way()
   claim result == not is_at_stake
   claim if is_at_stake { identical(self, old self) }
+  claim @bests == old @bests and @best_career == old @best_career
   claim if not is_at_stake {
-    identical(@replay(), Game(climate, year)) and @bests == old @bests
+    match setup {
+      :year(climate, year) => @career is none and identical(@replay(), Game(climate, year))
+      :career(number) => identical(@replay_career(), some(Career(number)))
+    }
   }
 
-  if self != seen and @replay().is_under_way() { return false }
-  self = Record { climate, year, bests: @bests }
+  if self != seen and @is_under_way() { return false }
+  fresh = match setup {
+    :year(climate, year) => Record { climate, year }
+    :career(number) => Record { climate: :gentle, year: number, career: CareerRecord { number } }
+  }
+
+  self = Record { ..fresh, bests: @bests, best_career: @best_career }
   true
 }
 
@@ -126,8 +168,28 @@ pub fn Record.end_week(edit self, seen: Record, plan: Plan) {
     if (old self).best_in(climate) is some(best) { @has_best_as_good_as(best) }
   }
 
-  claim if is_accepted and @replay() returns next and next.status() == :survived {
+  claim if is_accepted
+      and @career is none
+      and @replay() returns next
+      and next.status() == :survived {
     @has_best_as_good_as(Best { climate: next.climate, stars: next.stars(), power: next.power() })
+  }
+
+  // A week of a career leaves its earlier years as they were.
+  claim @setup() == (old self).setup()
+  claim if (old self).replay_career() is some(was) and @replay_career() is some(now) {
+    now.number == was.number and identical(now.earlier, was.earlier)
+  }
+
+  // A career never changes the climates' bests, and only one that ends can be the best career.
+  claim if @career is not none { @bests == old @bests }
+  claim if is_accepted
+      and @replay_career() is some(now)
+      and now.is_over()
+      and beats(now.score(), old @best_career) {
+    @best_career == now.score()
+  } else {
+    @best_career == old @best_career
   }
 
   if self != seen { return }
@@ -135,9 +197,30 @@ pub fn Record.end_week(edit self, seen: Record, plan: Plan) {
   game = played(before, move) else return
   proof the_forecast_can_be_trusted(before, plan, game)
   proof a_year_is_thrown_away_once(before, plan, game)
+  if edit @career is some(saved) {
+    career = saved.add(:week(move)) else panic("a career allows what its year does")
+    if career.is_over() { @note_score(career.score()) }
+    return
+  }
+
   @moves = @moves[..before.week()] + [move]
   prove identical(game_after(Game(@climate, @year), @moves), some(game))
   if game.status() == :survived { @note_result(game) }
+}
+
+// `seen` is the record whose winter the works were chosen in. This does nothing if another tab has
+// changed the record since, or if the works can't be built.
+pub fn Record.end_winter(edit self, seen: Record, works: Works) {
+  claim if old self == seen and seen.replay_career() is some(was) and was.can_build(works) {
+    @replay_career() is some(now) and now.follows_winter(was, works)
+  } else {
+    identical(self, old self)
+  }
+
+  claim @bests == old @bests and @best_career == old @best_career
+
+  if self != seen { return }
+  if edit @career is some(saved) { _ = saved.add(:winter(works)) }
 }
 
 pub fn Record.best_in(self, climate: Climate) -> Best? {
@@ -158,4 +241,15 @@ fn Record.note_result(edit self, game: Game) {
 
   @bests.retain(best => best.climate != game.climate)
   @bests.push(latest)
+}
+
+spec fn beats(score: Score, best: Score?) -> Bool {
+  other = best else return true
+  if score.years != other.years { return score.years > other.years }
+  if score.stars != other.stars { score.stars > other.stars } else { score.purse > other.purse }
+}
+
+fn Record.note_score(edit self, latest: Score) {
+  if @best_career is some(best) and best >= latest { return }
+  @best_career = latest
 }

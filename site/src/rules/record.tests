@@ -1,8 +1,27 @@
 import ./advice { advise }
 import ./notation { card, plan }
 
-fn play_out(edit record: Record) {
+pub fn play_out(edit record: Record) {
   while not record.replay().is_over() { record.end_week(copy record, advise(record.replay())) }
+}
+
+pub fn new_career(number: YearNumber) -> Record {
+  Record { climate: :gentle, year: number, career: CareerRecord { number } }
+}
+
+// Follows every suggestion for so many years, and builds nothing.
+pub fn advised_career(number: YearNumber, years: Int) -> Record {
+  var record = new_career(number)
+  for stage in 0..years {
+    if stage > 0 { record.end_winter(copy record, Works {}) }
+    play_out(edit record)
+  }
+
+  record
+}
+
+fn wait_out(edit record: Record) {
+  while not record.replay().is_over() { record.end_week(copy record, plan()) }
 }
 
 test "a record replays to the game that was played" {
@@ -35,7 +54,7 @@ test "the best year is the one with the most stars, and then the most power" {
   // makes 374.
   var record = Record { climate: :gentle, year: 2 }
   for (year, stars, power) in [(2, 2, 410), (1, 3, 374), (7, 3, 382), (2, 3, 382), (1, 3, 382)] {
-    expect record.start(copy record, :gentle, year)
+    expect record.start(copy record, :year(:gentle, year))
     play_out(edit record)
     expect record.bests == [Best { climate: :gentle, stars, power }]
   }
@@ -56,4 +75,55 @@ test "a release that's refused isn't saved" {
   var record = copy fresh
   record.end_week(fresh, plan(pairs: "2c 3c"))
   expect record == fresh
+}
+
+test "a winter's choice is dropped if it's out of date, or costs too much" {
+  winter = advised_career(7, 1)
+  var record = copy winter
+  record.end_winter(winter, Works { dam: 2 })
+  expect record == winter
+
+  // The purse could pay for a dam in the second winter too.
+  record = advised_career(7, 2)
+  record.end_winter(winter, Works { dam: 1 })
+  expect record == advised_career(7, 2)
+}
+
+test "only an ended career is a best, and careers and single years leave each other's alone" {
+  var record = advised_career(7, 2)
+  expect record.start(copy record, :career(7))
+  expect record.best_career is none and record.bests == []
+  wait_out(edit record)
+  expect record.best_career == Score { years: 0, stars: 0, purse: 0 }
+
+  expect record.start(copy record, :year(:gentle, 7))
+  play_out(edit record)
+  expect record.best_career == Score { years: 0, stars: 0, purse: 0 }
+
+  // This career's first year makes 392, which would be the gentle climate's best.
+  expect record.start(copy record, :career(157))
+  play_out(edit record)
+  record.end_winter(copy record, Works {})
+  wait_out(edit record)
+  expect record.best_career == Score { years: 1, stars: 3, purse: 392 }
+  expect record.bests == [Best { climate: :gentle, stars: 3, power: 382 }]
+}
+
+test "a career that a tab hasn't seen isn't replaced in winter, or as its next year opens" {
+  seen = Record { climate: :gentle, year: 7 }
+  var record = advised_career(7, 1)
+  expect not record.start(seen, :year(:stormy, 3))
+  record.end_winter(copy record, Works {})
+  expect not record.start(seen, :career(3))
+}
+
+test "a damaged career is played as far as it makes sense, and goes on from there" {
+  winter = advised_career(7, 1)
+  var sound = copy winter, damaged = copy winter
+  if edit damaged.career is some(saved) { saved.steps += [:winter(Works { dam: 2 }), :week([])] }
+
+  expect damaged.replay_career() is some(career) and career.is_winter() and career.purse() == 382
+  sound.end_winter(copy sound, Works { dam: 1 })
+  damaged.end_winter(copy damaged, Works { dam: 1 })
+  expect damaged == sound
 }

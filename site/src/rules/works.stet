@@ -1,4 +1,5 @@
 // What a keeper can build, and how it changes the valley.
+import json { Json }
 import ./valley { Mill, Town }
 
 const bare_capacity = 12
@@ -21,6 +22,8 @@ pub data Works {
   saltmouth_levee: Level = 0,
   has_marsh_mill: Bool = false,
 }
+
+pub Works is Json
 
 // How many cards the lake holds.
 pub fn Works.capacity(self) -> Int { bare_capacity + @dam }
