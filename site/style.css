@@ -23,7 +23,7 @@ main {
   display: grid;
   grid-template-columns: 100%;
   gap: 10px;
-  width: min(100% - 32px, max(1020px, (100dvh - 322px - var(--notice-room, 0px)) * 8 / 3));
+  width: min(100% - 32px, max(1020px, (100dvh - 322px - var(--notice-room, 0px) - var(--career-room, 0px)) * 8 / 3));
   margin: 0 auto;
   padding: 10px 0;
 }
@@ -36,6 +36,7 @@ h1 { margin: 0; font: italic 600 1.6rem / 1.2 var(--font-heading) }
 
 .lost-save { display: flex; gap: 12px; align-items: center; justify-content: space-between; padding: 5px 14px }
 main:has(.lost-save) { --notice-room: 50px }
+main:has(.career-bar) { --career-room: 30px }
 
 /* Inside the board, --unit is one unit of the map. */
 .board-frame { container-type: inline-size }

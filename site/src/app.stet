@@ -9,6 +9,7 @@ import ./rules/record { Record }
 import ./screen
 import ./session
 import ./views/calendar { Calendar }
+import ./views/career_bar { CareerBar }
 import ./views/controls { Controls }
 import ./views/dam { Dam }
 import ./views/ending { Ending }
@@ -66,6 +67,7 @@ view Page() {
       </nav>
     </header>
     if session.has_lost_save { <LostSaveNotice/> }
+    if session.career is some(career) { <CareerBar career={career}/> }
     <Calendar/>
     <div class="board-frame">
       <div class="board">

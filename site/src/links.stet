@@ -1,20 +1,25 @@
-// Links that invite someone to play the same year.
+// Links that invite someone to play the same year or career.
 import browser
 import router
 import widgets/toasts
+import ./rules/record { Setup }
 import ./rules/weather { Climate, YearNumber }
 import ./session
 
-pub data Invitation { climate: Climate, year: YearNumber }
-
-// The year that the page's address names, if it names one.
+// The game that the page's address names, if it names one.
 pub live invitation = read_invitation()
 
-fn read_invitation() -> Invitation? {
-  climate = try Climate.from_name(try router.query("climate"))
-  year = try YearNumber.of(try (try router.query("year")).to_int())
-  Invitation { climate, year }
+fn read_invitation() -> Setup? {
+  if read_year() is some(year) { return year }
+  Setup.career(try read_number("career"))
 }
+
+fn read_year() -> Setup? {
+  climate = try Climate.from_name(try router.query("climate"))
+  Setup.year(climate, try read_number("year"))
+}
+
+fn read_number(name: Str) -> YearNumber? { YearNumber.of(try (try router.query(name)).to_int()) }
 
 // Clears the address, so that a reload doesn't ask again.
 pub fn forget_invitation() {

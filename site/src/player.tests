@@ -94,3 +94,12 @@ pub fn open_before_fatal_pairs() -> BrowserTab {
   load(tab, "Pairs", "As Ac 3s 3d Jc Jd")
   tab
 }
+
+pub fn open_career(number: Int) -> BrowserTab {
+  tab = open_tab("/?career={number}")
+  tab.click("Begin")
+  tab
+}
+
+// The career's number, its year and its purse, or "" in a single year.
+pub fn standing(tab: BrowserTab) -> Text { tab.texts(css(".career-bar p")).join(" · ") }

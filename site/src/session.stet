@@ -5,8 +5,7 @@ import ./rules/advice { advise }
 import ./rules/cards { Card }
 import ./rules/gates { Gate, Plan }
 import ./rules/preview { preview }
-import ./rules/record { Record }
-import ./rules/weather { Climate, YearNumber }
+import ./rules/record { Record, Setup }
 import ./views/wording { explain_loss, explain_risk }
 
 // Everyone begins with this year, because its opening hand has something for every gate.
@@ -28,6 +27,7 @@ live saved = storage.slot(
 pub live record = @saved.value
 pub live is_first_visit = @saved.found is none
 pub live game = @record.replay()
+pub live career = @record.replay_career()
 
 // A tab that has a game keeps it if the save is spoiled later, so nothing is lost there.
 pub live has_lost_save = @saved.is_unreadable and @saved.found is none
@@ -48,15 +48,15 @@ pub live kept = @game.lake().filter(card => @plan.gate_of(card) is none)
 // The gates never hold a release that would be refused, so what's previewed can always be played.
 tested claim @plan.gates.is_empty() or @game.refusal(@plan) is none
 
-// Returns false if another tab has a year in progress that this one hadn't heard of. The page then
-// shows that year.
-pub fn start(climate: Climate, year: YearNumber) -> Bool {
+// Returns false if another tab has a game in progress that this one hadn't heard of. The page then
+// shows that game.
+pub fn start(setup: Setup) -> Bool {
   seen = copy @record
   clear_table()
-  @saved.change(it => it.start(seen, :year(climate, year)))
+  @saved.change(it => it.start(seen, setup))
 }
 
-pub fn restart() { _ = start(@record.climate, @record.year) }
+pub fn restart() { _ = start(@record.setup()) }
 
 fn clear_table() {
   @plan = Plan {}

@@ -4,6 +4,8 @@ import ../session
 import ./skies { SkyIcon, rain_range }
 
 pub view Calendar() {
+  live year = session.career.map(career => career.year_number(career.stage())) else session.record.year
+
   <section class="calendar" aria-label="The year's weather">
     for season in [Season.wet, Season.dry] {
       weeks = session.game.weeks_of(season)
@@ -11,7 +13,7 @@ pub view Calendar() {
         <h2>
           {season.label}
           if season == :wet {
-            <span class="year">" · {session.game.climate.label} year {session.record.year}"</span>
+            <span class="year">" · {session.game.climate.label} year {@year}"</span>
           } else {
             <span>" · mills pay double"</span>
           }

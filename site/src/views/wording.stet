@@ -1,4 +1,5 @@
 // Sentences about the weeks that have been played, and the dangers to come.
+import ../rules/career { Score }
 import ../rules/dangers { Danger }
 import ../rules/game { Game }
 import ../rules/gates { Plan }
@@ -44,4 +45,9 @@ pub fn explain_loss(game: Game, plan: Plan) -> Text {
   "The year will be lost. You have {game.hearts().with_noun("heart", "hearts")} left, "
     + "and no later release could prevent this:\n"
     + certain_harms(game, plan).map(harm => warn_of(harm)).join("\n")
+}
+
+pub fn sum_up(score: Score) -> Text {
+  "{score.years.with_noun("year", "years")} survived, {score.stars.with_noun("star", "stars")} "
+    + "and a purse of {score.purse.with_commas()}"
 }

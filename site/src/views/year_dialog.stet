@@ -1,8 +1,10 @@
-// Choosing a climate and a year to play.
+// Choosing a year or a career to play.
 import widgets/dialog
 import ../links
+import ../rules/record { Setup }
 import ../rules/weather { Climate, YearNumber, last_year }
 import ../session
+import ./wording { sum_up }
 
 table blurb(climate: Climate) -> Str {
   :gentle  => "7 wet weeks and 4 dry ones, with room to learn."
@@ -10,12 +12,24 @@ table blurb(climate: Climate) -> Str {
   :monsoon => "10 weeks of deluge, and then 6 of drought."
 }
 
+fn climate_of(setup: Setup) -> Climate? {
+  if setup is :year(climate, _) { climate } else { none }
+}
+
 pub view YearDialog(on.close) {
-  var climate = links.invitation?.climate else session.game.climate
-  var year: YearNumber? = links.invitation?.year else (1 + Random.below(last_year))
+  // This is none while a career is chosen.
+  var climate = climate_of(links.invitation else session.record.setup())
+  var number: YearNumber? = match links.invitation {
+    some(:year(_, invited)) | some(:career(invited)) => invited
+    none => 1 + Random.below(last_year)
+  }
+
+  live field = if @climate is none { "Career number" } else { "Year" }
 
   fn begin() {
-    if session.start(@climate, @year else return) { on.close() }
+    chosen = @number else return
+    setup: Setup = if @climate is some(climate) { :year(climate, chosen) } else { :career(chosen) }
+    if session.start(setup) { on.close() }
   }
 
   <dialog.Dialog aria-label="A new year" on.close={on.close()}>
@@ -24,42 +38,55 @@ pub view YearDialog(on.close) {
         if links.invitation is none { "A new year" } else { "You've been challenged" }
       </h2>
       <fieldset>
-        <legend>"Climate"</legend>
+        <legend>"One year's climate, or a career"</legend>
         for choice in Climate.all {
-          <label class="climate">
-            <input
-              type="radio"
-              name="climate"
-              aria-label={choice.label}
-              checked={@climate == choice}
-              on.change={@climate = choice}
-            />
-            <span>
-              <b>{choice.label}</b>
-              if session.record.best_in(choice) is some(best) {
-                <span class="best">
-                  "Best: {best.stars.with_noun("star", "stars")}, {best.power} power"
-                </span>
-              }
-              <small>{blurb(choice)}</small>
-            </span>
-          </label>
+          <Choice
+            label={choice.label}
+            about={blurb(choice)}
+            best={session.record.best_in(choice).map(best => "{best.stars.with_noun("star", "stars")}, {best.power} power")}
+            is_chosen={@climate == choice}
+            on.choose={@climate = choice}
+          />
         }
+        <Choice
+          label="Career"
+          about="Five years, with winters in which your power buys works."
+          best={session.record.best_career.map(best => sum_up(best))}
+          is_chosen={@climate is none}
+          on.choose={@climate = none}
+        />
       </fieldset>
       <label>
-        "Year"
-        <input inputmode="numeric" aria-label="Year" value={edit @year}/>
+        {@field}
+        <input inputmode="numeric" aria-label={@field} value={edit @number}/>
         <small>
-          "From 1 to {last_year}. In one climate, a year always has the same weather and opening hand."
+          "From 1 to {last_year}. "
+          if @climate is none {
+            "A career plays the year with its number, and then the next four."
+          } else {
+            "In one climate, a year always has the same weather and opening hand."
+          }
         </small>
       </label>
-      if session.game.is_under_way() {
-        <p class="warning">"This gives up the year that you're playing."</p>
+      if session.record.is_under_way() {
+        at_stake = if session.career is none { "year" } else { "career" }
+        <p class="warning">"This gives up the {at_stake} that you're playing."</p>
       }
       <footer>
         <button type="button" on.click={on.close()}>"Cancel"</button>
-        <button class="primary" disabled={@year is none}>"Begin"</button>
+        <button class="primary" disabled={@number is none}>"Begin"</button>
       </footer>
     </form>
   </dialog.Dialog>
+}
+
+view Choice(label: Str, about: Str, best: Text?, is_chosen: Bool, on.choose) {
+  <label class="climate">
+    <input type="radio" name="climate" aria-label={label} checked={is_chosen} on.change={on.choose()}/>
+    <span>
+      <b>{label}</b>
+      if best is some(score) { <span class="best">"Best: {score}"</span> }
+      <small>{about}</small>
+    </span>
+  </label>
 }
