@@ -77,6 +77,7 @@ dialog.confirm p { white-space: pre-line }
   h1 { font-size: min(1.3rem, 5.5vw) }
   .board { --unit: calc(100cqw / 420); grid-template-columns: 100%; height: auto }
   .console { display: contents }
+  main:has(.winter) .board-frame { order: 1 }
 }
 
 @media (prefers-reduced-motion: reduce) {

@@ -19,10 +19,11 @@ import ./views/logbook { LogbookDialog }
 import ./views/map { ValleyMap }
 import ./views/preview_chart { PreviewChart }
 import ./views/scoreboard { Census, Scoreboard }
+import ./views/winter { Winter }
 import ./views/year_dialog { YearDialog }
 
-// Only two functions write the save, and each tells the rules which record the player saw.
-claim never uses Storage.set except [session.start, session.save_week]
+// Only three functions write the save, and each tells the rules which record the player saw.
+claim never uses Storage.set except [session.start, session.save_week, session.end_winter]
 
 // Whatever is added to the page, a release that could overflow the lake, or that throws the year
 // away, is played only after a yes to that very release, in that very game.
@@ -80,7 +81,9 @@ view Page() {
       </div>
     </div>
     <div class="console">
-      if session.game.is_over() {
+      if session.career is some(career) and career.is_winter() {
+        <Winter career={career}/>
+      } else if session.game.is_over() {
         <Ending on.choose_year={@open_sheet = :new_year}/>
       } else {
         <Controls/>

@@ -1,6 +1,8 @@
 // The steps that a player takes, for the page tests.
-import test_tabs { BrowserTab, css, open_tab, wait }
+import json
+import test_tabs { BrowserTab, css, open_blank_tab, open_tab, wait }
 import ./rules/notation { hand }
+import ./rules/record { Record, advised_career }
 
 pub fn pick(tab: BrowserTab, cards: Str) {
   for card in hand(cards) { tab.click(card.name()) }
@@ -103,3 +105,21 @@ pub fn open_career(number: Int) -> BrowserTab {
 
 // The career's number, its year and its purse, or "" in a single year.
 pub fn standing(tab: BrowserTab) -> Text { tab.texts(css(".career-bar p")).join(" · ") }
+
+pub fn open_saved(record: Record) -> BrowserTab {
+  tab = open_blank_tab()
+  tab.store(:local, "reservoir", json.encode(record))
+  tab.visit("/")
+  tab
+}
+
+// Career 7, after a perfect first year that has left 382 in the purse.
+pub fn open_good_winter() -> BrowserTab { open_saved(advised_career(7, 1)) }
+
+// Chooses some works, and begins the next year.
+pub fn build(tab: BrowserTab, offers: [Str]) {
+  for offer in offers { tab.click(offer) }
+  tab.click(css(".winter .primary"))
+}
+
+pub fn hearts(tab: BrowserTab) -> Text { tab.name_of(css(".hearts")) }

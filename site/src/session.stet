@@ -1,4 +1,4 @@
-// The game that's being played, and the player's work on this week's release.
+// The game that's being played, and the release or the works that the player is planning.
 import storage
 import widgets/dialog
 import ./rules/advice { advise }
@@ -6,6 +6,7 @@ import ./rules/cards { Card }
 import ./rules/gates { Gate, Plan }
 import ./rules/preview { preview }
 import ./rules/record { Record, Setup }
+import ./rules/works { Level, Work, Works }
 import ./views/wording { explain_loss, explain_risk }
 
 // Everyone begins with this year, because its opening hand has something for every gate.
@@ -39,6 +40,10 @@ pub var reply: Reply? = none
 // Which week of the preview the map is showing, if it isn't showing the present.
 pub var weeks_ahead: Int? = none
 
+// All that would stand next year. This is none until something is chosen.
+var chosen_works: Works? = none
+
+pub live planned_works = @chosen_works else @game.works
 pub live outlook = preview(@game, @plan)
 pub live is_playing = @game.status() == :playing
 
@@ -47,6 +52,9 @@ pub live kept = @game.lake().filter(card => @plan.gate_of(card) is none)
 
 // The gates never hold a release that would be refused, so what's previewed can always be played.
 tested claim @plan.gates.is_empty() or @game.refusal(@plan) is none
+
+// Nor does winter hold a choice that can't be built.
+tested claim if @chosen_works is some(works) { @career is some(career) and career.can_build(works) }
 
 // Returns false if another tab has a game in progress that this one hadn't heard of. The page then
 // shows that game.
@@ -60,6 +68,7 @@ pub fn restart() { _ = start(@record.setup()) }
 
 fn clear_table() {
   @plan = Plan {}
+  @chosen_works = none
   @weeks_ahead = none
   drop_picked()
 }
@@ -97,6 +106,14 @@ pub fn suggest() {
 pub fn look_ahead(weeks: Int) { @weeks_ahead = weeks }
 
 pub fn look_at_present() { @weeks_ahead = none }
+
+pub fn choose(work: Work, level: Level) { @chosen_works = @planned_works.with_level(work, level) }
+
+pub fn end_winter() {
+  (seen, works) = (copy @record, @planned_works)
+  @saved.change(it => it.end_winter(seen, works))
+  clear_table()
+}
 
 pub action end_week() {
   // A second press while the water moves would throw a week away.

@@ -12,12 +12,12 @@
 @keyframes rise { from { translate: 0 24px; opacity: 0 } }
 
 .verdict { flex: 1 1 260px }
-h2 { margin: 0 0 4px; font: italic 600 2rem / 1.1 var(--font-heading) }
+h2 { margin: 0 0 4px; font: italic 600 var(--headline-size, 2rem) / 1.1 var(--font-heading) }
 p { margin: 0; color: var(--faded) }
 
 .stars { display: flex; gap: 22px; margin: 0; padding: 0; list-style: none }
 li { display: grid; gap: 4px; justify-items: center; align-content: start; margin: 0; color: #8ba5b1; font-size: 0.85rem; text-align: center }
-li :global(svg) { width: 52px; height: 52px; stroke-width: 1.2 }
+li :global(svg) { width: var(--star-size, 52px); height: var(--star-size, 52px); stroke-width: 1.2 }
 .won { color: var(--gold) }
 .won :global(svg) { fill: currentColor; animation: shine 1.2s }
 

@@ -6,25 +6,26 @@ import ../rules/valley { Town }
 import ../session
 
 pub view Ending(on.choose_year) {
-  live game = session.game
-  live has_survived = @game.status() == :survived
-
   <section class="panel ending" aria-label="The end of the year">
-    <div class="verdict" role="status">
-      <h2>{headline(@game)}</h2>
-      <p>{story(@game)}</p>
-    </div>
-    <ul class="stars" aria-label="{@game.stars()} of 3 stars">
-      <Star is_won={@has_survived} label="Survive the year"/>
-      <Star is_won={@game.has_harmed_nobody()} label="Harm no town"/>
-      <Star is_won={@game.has_met_goal()} label="Make {@game.climate.power_goal} power"/>
-    </ul>
+    <YearResult game={session.game}/>
     <div class="choices">
       <button class="primary" autofocus on.click={on.choose_year()}>"Play another year"</button>
       <button on.click={session.restart()}>"Try this year again"</button>
       <button on.click={links.copy_challenge()}>"Challenge a friend"</button>
     </div>
   </section>
+}
+
+pub view YearResult(game: Game) {
+  <div class="verdict" role="status">
+    <h2>{headline(game)}</h2>
+    <p>{story(game)}</p>
+  </div>
+  <ul class="stars" aria-label="{game.stars()} of 3 stars">
+    <Star is_won={game.status() == :survived} label="Survive the year"/>
+    <Star is_won={game.has_harmed_nobody()} label="Harm no town"/>
+    <Star is_won={game.has_met_goal()} label="Make {game.climate.power_goal} power"/>
+  </ul>
 }
 
 view Star(is_won: Bool, label: Str) {
