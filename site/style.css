@@ -77,7 +77,9 @@ dialog.confirm p { white-space: pre-line }
   h1 { font-size: min(1.3rem, 5.5vw) }
   .board { --unit: calc(100cqw / 420); grid-template-columns: 100%; height: auto }
   .console { display: contents }
-  main:has(.winter) .board-frame { order: 1 }
+
+  /* These are too tall to stick to the bottom of the screen, so they go above the board. */
+  main:has(.winter, .career-ending) .board-frame { order: 1 }
 }
 
 @media (prefers-reduced-motion: reduce) {

@@ -12,7 +12,7 @@ import ./views/calendar { Calendar }
 import ./views/career_bar { CareerBar }
 import ./views/controls { Controls }
 import ./views/dam { Dam }
-import ./views/ending { Ending }
+import ./views/ending { CareerEnding, Ending }
 import ./views/help { HelpDialog, Welcome }
 import ./views/lake { Lake }
 import ./views/logbook { LogbookDialog }
@@ -83,6 +83,8 @@ view Page() {
     <div class="console">
       if session.career is some(career) and career.is_winter() {
         <Winter career={career}/>
+      } else if session.career is some(career) and career.is_over() {
+        <CareerEnding career={career} on.choose_year={@open_sheet = :new_year}/>
       } else if session.game.is_over() {
         <Ending on.choose_year={@open_sheet = :new_year}/>
       } else {

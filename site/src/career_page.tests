@@ -1,6 +1,9 @@
 // Beginning a career, giving it up, and coming to its end.
-import test_tabs { css, open_blank_tab, open_tab }
-import ./player { afloat_at, lake, open_career, play_week, standing }
+import test_tabs { BrowserTab, css, open_blank_tab, open_tab, wait }
+import ./player {
+  afloat_at, answer, build, end_week, lake, open_career, open_good_winter, play_six_weeks,
+  play_week, question, standing, warnings,
+}
 
 with test_tabs
 
@@ -68,4 +71,113 @@ test "a save from before there were careers opens as its single year, with its b
   expect tab.count(css(".lost-save")) == 0
   tab.click("New year")
   expect tab.texts(css(".best")) == ["Best: 2 stars, 480 power"]
+}
+
+// From the good winter, raises the dam and fills the lake to its brim.
+fn fill_raised_lake(tab: BrowserTab) {
+  build(tab, ["Raise the dam: First 300"])
+  for suit in ["2c 4c Kc", "", ""] {
+    play_week(tab, suit: suit)
+    expect question(tab) == ""
+  }
+}
+
+fn overflow_raised_lake(tab: BrowserTab) {
+  fill_raised_lake(tab)
+  end_week(tab)
+  answer(tab, "Risk it")
+}
+
+fn follow_suggestions(tab: BrowserTab) {
+  while not tab.is_disabled("Suggest") {
+    tab.click("Suggest")
+    end_week(tab)
+    if tab.is_visible("Risk it") { answer(tab, "Risk it") }
+  }
+
+  wait(10s)
+}
+
+// The bests that "New year" shows once a career has ended, when there's nothing to give up.
+fn bests(tab: BrowserTab) -> List<Text> {
+  tab.click("New year")
+  expect not tab.is_visible(giving_up)
+  shown = tab.texts(css(".best"))
+  tab.click("Cancel")
+  shown
+}
+
+test "an overflow of the raised dam ends the career, which can be tried again from its start" {
+  set_time_limit(120s)
+  tab = open_good_winter()
+  fill_raised_lake(tab)
+  expect tab.texts(css(".level")) == ["Holding 13 of 13"]
+    and tab.count(css(".spilled .floating")) == 0
+  expect warnings(tab) == ["The lake will overflow. Release 4 more to be safe."]
+  end_week(tab)
+  expect question(tab).ends_with("If the lake holds more than 13, the year is lost.")
+  answer(tab, "Risk it")
+  expect tab.has_text(css(".verdict"), "brought the lake to 17 cards, and it holds only 13.")
+  expect tab.is_visible("Your career ends with 1 year survived, 3 stars and a purse of 82.")
+  expect tab.texts(css(".history :is(li, p)")) == [
+    "Gentle year 7 3 stars, 382 power",
+    "Stormy year 8 Lost: 0 stars, 0 power",
+    "Works: Raise the dam.",
+  ]
+  expect tab.texts(css(".console button"))
+    == ["Play another game", "Try this career again", "Challenge a friend"]
+  expect bests(tab) == ["Best: 1 year survived, 3 stars and a purse of 82"]
+
+  tab.click("Try this career again")
+  expect standing(tab) == "Career 7 · Year 1 of 5 · Purse 0"
+  expect tab.has_text(css(".year"), "Gentle year 7")
+    and tab.texts(css(".level")) == ["Holding 7 of 12"]
+}
+
+test "a dismissal ends the career, and the power of that year isn't counted" {
+  set_time_limit(120s)
+  tab = open_career(7)
+  play_six_weeks(tab)
+  for suit in ["6d Jd Qd Kd", "", ""] { play_week(tab, suit: suit) }
+  answer(tab, "Lose the year")
+  end_week(tab)
+  expect tab.is_visible("The valley has had enough")
+    and tab.has_text(css(".verdict"), "You made 136 power")
+  expect tab.texts(css(".history li")) == ["Gentle year 7 Lost: 0 stars, 0 power"]
+  expect bests(tab) == ["Best: 0 years survived, 0 stars and a purse of 0"]
+}
+
+test "a whole career ends with its fifth year, stays the best, and has a link" {
+  set_time_limit(300s)
+  tab = open_good_winter()
+  overflow_raised_lake(tab)
+  tab.click("Try this career again")
+  for stage, purse in ["382", "832", "1,298", "1,860", "2,402"] {
+    if stage > 0 { build(tab, []) }
+    follow_suggestions(tab)
+    expect standing(tab) == "Career 7 · Year {stage + 1} of 5 · Purse {purse}"
+  }
+
+  score = "5 years survived, 8 stars and a purse of 2,402"
+  expect tab.count(css(".winter")) == 0 and tab.is_visible("Your career ends with {score}.")
+  expect tab.texts(css(".history :is(li, p)")) == [
+    "Gentle year 7 3 stars, 382 power",
+    "Stormy year 8 1 star, 450 power",
+    "Stormy year 9 1 star, 466 power",
+    "Monsoon year 10 2 stars, 562 power",
+    "Monsoon year 11 1 star, 542 power",
+    "Works: none.",
+  ]
+  expect bests(tab) == ["Best: {score}"]
+
+  tab.click("Challenge a friend")
+  message = tab.copied() else panic("nothing was copied")
+  expect message.starts_with("I got {score}") and message.ends_with("/?career=7")
+  friend = open_tab("/?career=7", browser: "friend")
+  expect friend.is_checked("Career") and friend.value("Career number") == "7"
+
+  tab.click("Try this career again")
+  follow_suggestions(tab)
+  overflow_raised_lake(tab)
+  expect bests(tab) == ["Best: {score}"]
 }

@@ -5,6 +5,7 @@ import widgets/toasts
 import ./rules/record { Setup }
 import ./rules/weather { Climate, YearNumber }
 import ./session
+import ./views/wording { sum_up }
 
 // The game that the page's address names, if it names one.
 pub live invitation = read_invitation()
@@ -29,11 +30,20 @@ pub fn forget_invitation() {
 pub action copy_challenge() {
   skip if running
 
-  record = session.record
-  link = "{window.location.origin}{window.location.pathname}?climate={record.climate.name}&year={record.year}"
-  score = "{session.game.stars().with_noun("star", "stars")} and {session.game.power()} power"
-  if await Clipboard.write("I got {score} in A Hand Like a Reservoir. Try the same year: {link}") {
-    toasts.show("Copied your score and a link to this year.")
+  (kind, query) = match session.record.setup() {
+    :year(climate, year) => ("year", "climate={climate.name}&year={year}")
+    :career(number) => ("career", "career={number}")
+  }
+
+  score = if session.career is some(career) {
+    sum_up(career.score())
+  } else {
+    "{session.game.stars().with_noun("star", "stars")} and {session.game.power()} power"
+  }
+
+  link = "{window.location.origin}{window.location.pathname}?{query}"
+  if await Clipboard.write("I got {score} in A Hand Like a Reservoir. Try the same {kind}: {link}") {
+    toasts.show("Copied your score and a link to this {kind}.")
   } else {
     toasts.show("This browser wouldn't copy. The link is {link}", kind: :error, duration: 0s)
   }

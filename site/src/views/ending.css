@@ -23,10 +23,16 @@ li :global(svg) { width: var(--star-size, 52px); height: var(--star-size, 52px);
 
 @keyframes shine { 0%, 35% { scale: 0 } 70% { scale: 1.25; rotate: 15deg } }
 
+.total { margin-top: 4px; color: var(--gold) }
+.history { flex: 0 1 330px; font-size: 0.85rem }
+.history ol { margin: 0 0 4px; padding: 0 }
+.history li { display: flex; justify-content: space-between; color: var(--paper); line-height: 1.4 }
+
 .choices { display: grid; flex: 0 1 220px; gap: 8px }
 
 @media (max-width: 899px) {
   .ending { position: sticky; bottom: 0; z-index: 3; gap: 10px; padding: 14px; border-radius: 14px 14px 0 0; box-shadow: 0 -4px 14px #0007; text-align: center }
+  .career-ending { position: static; border-radius: 14px; box-shadow: none }
   h2 { font-size: 1.6rem }
   .verdict, .choices { flex-basis: 100% }
   .choices { grid-template-columns: 1fr 1fr }

@@ -1,9 +1,11 @@
-// How the year ended, and what to do next.
+// How the year or the career ended, and what to do next.
 import icons { Icon }
 import ../links
+import ../rules/career { Career, earnings }
 import ../rules/game { Game }
 import ../rules/valley { Town }
 import ../session
+import ./wording { list_works, sum_up }
 
 pub view Ending(on.choose_year) {
   <section class="panel ending" aria-label="The end of the year">
@@ -11,6 +13,39 @@ pub view Ending(on.choose_year) {
     <div class="choices">
       <button class="primary" autofocus on.click={on.choose_year()}>"Play another year"</button>
       <button on.click={session.restart()}>"Try this year again"</button>
+      <button on.click={links.copy_challenge()}>"Challenge a friend"</button>
+    </div>
+  </section>
+}
+
+pub view CareerEnding(career: Career, on.choose_year) {
+  <section class="panel ending career-ending" aria-label="The end of the career">
+    <div class="verdict" role="status">
+      if career.game.status() == :survived {
+        <h2>"Five years at the dam"</h2>
+      } else {
+        <h2>{headline(career.game)}</h2>
+        <p>"{story(career.game)} A lost year adds no power or stars."</p>
+      }
+      <p class="total">"Your career ends with {sum_up(career.score())}."</p>
+    </div>
+    <div class="history">
+      <ol>
+        for stage, year in career.years() key stage {
+          <li>
+            <b>"{year.climate.label} year {career.year_number(stage)}"</b>
+            <span>
+              if year.status() == :survived { " " } else { " Lost: " }
+              "{year.stars().with_noun("star", "stars")}, {earnings(year)} power"
+            </span>
+          </li>
+        }
+      </ol>
+      <p>"Works: {list_works(career.game.works)}."</p>
+    </div>
+    <div class="choices">
+      <button class="primary" autofocus on.click={on.choose_year()}>"Play another game"</button>
+      <button on.click={session.restart()}>"Try this career again"</button>
       <button on.click={links.copy_challenge()}>"Challenge a friend"</button>
     </div>
   </section>

@@ -29,7 +29,6 @@ dt, dd { margin: 0; font-size: inherit }
 dd { color: var(--gold); font-weight: 700; text-align: right }
 button { min-height: 42px; font-weight: 700 }
 
-/* Winter is too tall to stick to the bottom of a phone, so it goes above the board. */
 @media (max-width: 899px) {
   .winter { grid-template-columns: 100%; scroll-margin-top: 100vh }
   .result { justify-items: center; text-align: center }

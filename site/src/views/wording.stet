@@ -6,6 +6,7 @@ import ../rules/gates { Plan }
 import ../rules/last_heart { certain_harms }
 import ../rules/outcome { Outcome }
 import ../rules/valley { Town }
+import ../rules/works { Work, Works }
 
 pub fn harms(outcome: Outcome) -> List<Text> {
   floods = Town.all.filter(town => outcome.floods(town)).map(town => "{town.label} flooded")
@@ -50,4 +51,12 @@ pub fn explain_loss(game: Game, plan: Plan) -> Text {
 pub fn sum_up(score: Score) -> Text {
   "{score.years.with_noun("year", "years")} survived, {score.stars.with_noun("star", "stars")} "
     + "and a purse of {score.purse.with_commas()}"
+}
+
+pub fn list_works(works: Works) -> Text {
+  names = Work.all.filter(work => works.level(work) > 0).map(work => {
+    if works.level(work) == 1 { "{work.label}" } else { "{work.label} (twice)" }
+  })
+
+  if names.is_empty() { "none" } else { names.join(", ") }
 }
