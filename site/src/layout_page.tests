@@ -1,5 +1,6 @@
 import test_tabs { BrowserTab, css, open_blank_tab, open_tab, wait }
-import ./player { afloat_at, load, play_week }
+import ./player { afloat_at, build, load, open_career, open_saved, play_perfect_year, play_week }
+import ./rules/record { advised_career }
 
 with test_tabs
 
@@ -66,4 +67,51 @@ test "the preview is between the gates and the map on a phone, and under the map
 fn is_directly_under(tab: BrowserTab, lower: Str, upper: Str) -> Bool {
   above = tab.bounding_box(css(upper))
   (tab.bounding_box(css(lower)).y - above.y - above.height).abs() < 1.0
+}
+
+// The board hides what overflows it, so this asks of the part as well as of the page.
+fn fits_width(tab: BrowserTab, part: Str) -> Bool {
+  not tab.overflows_horizontally(css("html")) and not tab.overflows_horizontally(css(part))
+}
+
+test "winter, the largest lake and a career's ending have nothing cut off at the side" {
+  set_time_limit(120s)
+  widths = [1280, 900, 340, 390]
+  tab = open_saved(advised_career(157, 3))
+  for width in widths {
+    tab.resize(width, 800)
+    expect fits_width(tab, ".winter")
+  }
+
+  build(tab, [
+    "Raise the dam: First 300",
+    "Raise the dam: Second 600",
+    "Alderford levee: First 150",
+    "Alderford levee: Second 300",
+  ])
+  for width in widths {
+    tab.resize(width, 800)
+    wait(1s)
+    expect fits_width(tab, ".basin") and fits_width(tab, ".board")
+  }
+
+  expect is_directly_under(tab, ".preview", ".dam") and is_directly_under(tab, ".map", ".preview")
+
+  ended = open_saved(advised_career(7, 5))
+  for width in widths {
+    ended.resize(width, 800)
+    expect fits_width(ended, ".career-ending")
+  }
+}
+
+test "on a phone, winter comes into view though the runoff was watched at the foot of the map" {
+  set_time_limit(120s)
+  tab = open_career(7)
+  tab.resize(390, 800)
+  play_perfect_year(tab)
+  tab.scroll_by(css("html"), 0.0, 5000.0)
+  expect tab.bounding_box(css(".lake")).y < 0.0
+  wait(10s)
+  winter = tab.bounding_box(css(".winter"))
+  expect winter.y >= 0.0 and winter.y + winter.height <= 800.0
 }

@@ -1,14 +1,31 @@
 .dam {
   --strip-height: calc(44 * var(--unit));
+  --course: calc(7 * var(--unit));
+  --crest: calc(var(--courses, 0) * var(--course));
   --foam: radial-gradient(26px 2px, #ffffffb0 70%, transparent);
   position: relative;
   z-index: 1;
   display: grid;
   grid-template-rows: repeat(3, 1fr);
+  padding-left: var(--crest);
   background:
     repeating-linear-gradient(transparent 0 31px, #0000001a 31px 32px),
     linear-gradient(90deg, #a59f91, #d3cdbd 14%, #c6bfae 88%, #8f897b);
   box-shadow: 4px 0 10px #0005;
+}
+
+/* Each raising lays a course of red stone along the lake's side. */
+.dam:has(.courses-1) { --courses: 1 }
+.dam:has(.courses-2) { --courses: 2 }
+
+.crest {
+  position: absolute;
+  inset: 0;
+  width: var(--crest);
+  height: 100%;
+  background:
+    repeating-linear-gradient(#0000 0 22px, #5c2f20 22px 24px),
+    linear-gradient(90deg, #cf8560, #a85a3c 80%, #5c2f20 0) 0 0 / var(--course);
 }
 
 /* A sheet of water pours over the whole dam. */
@@ -48,7 +65,7 @@
 .gate:focus-visible { outline: 3px solid var(--ink); outline-offset: 3px }
 
 strong { font: 700 max(16px, 21 * var(--unit)) / 1.15 var(--font-heading) }
-small { font-size: max(11px, 12.5 * var(--unit)); color: #4c5559 }
+small { font-size: max(11px, 12.5 * var(--unit)); color: #4c5559; white-space: nowrap }
 
 .sluice {
   display: grid;
@@ -83,7 +100,8 @@ small { font-size: max(11px, 12.5 * var(--unit)); color: #4c5559 }
 }
 
 @media (max-width: 899px) {
-  .dam { --strip-height: calc(38 * var(--unit)); grid-template: calc(124 * var(--unit)) / repeat(3, 1fr); background-image: linear-gradient(#a59f91, #d3cdbd 14%, #c6bfae 88%, #8f897b); box-shadow: 0 4px 10px #0005 }
+  .dam { --strip-height: calc(38 * var(--unit)); grid-template: calc(124 * var(--unit)) / repeat(3, 1fr); padding: var(--crest) 0 0; background-image: linear-gradient(#a59f91, #d3cdbd 14%, #c6bfae 88%, #8f897b); box-shadow: 0 4px 10px #0005 }
+  .crest { width: 100%; height: var(--crest); background: repeating-linear-gradient(90deg, #0000 0 22px, #5c2f20 22px 24px), linear-gradient(#cf8560, #a85a3c 80%, #5c2f20 0) 0 0 / 100% var(--course) }
   .overtopped::after { right: 0 }
   .spillway { padding: 9px 5px }
   .gate { padding: 4px }

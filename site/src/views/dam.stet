@@ -5,7 +5,12 @@ import ../session
 import ./faces { Strip }
 
 pub view Dam() {
+  live courses = session.game.works.dam
+
   <section class="dam" aria-label="The dam" class.overtopped={session.game.status() == :overflowed}>
+    if @courses > 0 {
+      <div class="crest courses-{@courses}" role="img" aria-label="Raised by {@courses}"></div>
+    }
     for gate in Gate.all { <Spillway gate={gate}/> }
   </section>
 }

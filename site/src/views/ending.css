@@ -30,6 +30,10 @@ li :global(svg) { width: var(--star-size, 52px); height: var(--star-size, 52px);
 
 .choices { display: grid; flex: 0 1 220px; gap: 8px }
 
+@media (min-width: 900px) {
+  .career-ending { flex-wrap: nowrap }
+}
+
 @media (max-width: 899px) {
   .ending { position: sticky; bottom: 0; z-index: 3; gap: 10px; padding: 14px; border-radius: 14px 14px 0 0; box-shadow: 0 -4px 14px #0007; text-align: center }
   .career-ending { position: static; border-radius: 14px; box-shadow: none }

@@ -43,7 +43,15 @@ pub fn Layout.pool(self, reach: Reach) -> Point {
 
 pub fn Layout.mill_site(self, mill: Mill) -> Point {
   pool = @pool(mill.reach)
+
+  // Marsh Mill has to keep clear of the trees, and of a tall map's edge.
+  if mill == :marsh { return at(pool.x + (if self == :wide { 8 } else { 28 }), pool.y - 42) }
   @either(at(pool.x - 4, pool.y - 42), at(pool.x + 50, pool.y - 32))
+}
+
+// Where a mill's earnings are shown, measured from the mill.
+pub fn Layout.earnings_offset(self, mill: Mill) -> Point {
+  if self == :tall and mill == :marsh { at(12, 78) } else { at(58, -10) }
 }
 
 pub fn Layout.town_site(self, town: Town) -> Point {

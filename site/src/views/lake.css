@@ -56,17 +56,23 @@
 
 @keyframes ripple { to { background-position-x: 34px } }
 
+.rocks {
+  position: absolute;
+  height: 25%;
+  background: repeating-linear-gradient(172deg, #0000 0 13px, #00000024 13px 16px), linear-gradient(#77736b, #45433f);
+  clip-path: polygon(0 0, 100% 0, 98% 42%, 90% 78%, 72% 92%, 48% 86%, 24% 98%, 0 94%);
+}
+
 .slot {
   position: absolute;
   display: grid;
   place-items: center;
-  width: 33.33%;
   height: 25%;
   transition: left 0.35s, top 0.35s;
 }
 
 .floating {
-  width: calc(58 * var(--unit));
+  width: min(58 * var(--unit), 90%);
   padding: 0;
   border-radius: 12% / 9%;
   box-shadow: 0 2px 6px #06202f80;
@@ -93,7 +99,7 @@
 .raindrop {
   display: grid;
   place-items: center;
-  width: calc(58 * var(--unit));
+  width: min(58 * var(--unit), 90%);
   aspect-ratio: 60 / 82;
   border: 2px dashed #cdeafa80;
   border-radius: 12% / 9%;
@@ -121,5 +127,5 @@ footer button { padding-inline: 6px }
 
 @media (max-width: 899px) {
   .lake { grid-template-rows: calc(74 * var(--unit)) calc(190 * var(--unit)) auto }
-  .slot { width: 16.67%; height: 50% }
+  .slot, .rocks { height: 50% }
 }

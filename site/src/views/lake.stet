@@ -6,8 +6,11 @@ import ./faces { Face }
 import ./skies { SkyIcon, rain_range }
 
 live capacity = session.game.works.capacity()
-live columns = if screen.layout == :wide { 3 } else { 6 }
-live rows = @capacity / @columns
+live rows = if screen.layout == :wide { 4 } else { 2 }
+live columns = @capacity.ceil_div(@rows)
+
+// Rock fills the start of the top row, so that the lake shows no room that it doesn't have.
+live rocks = @rows * @columns - @capacity
 
 var is_sorted_by_suit = false
 
@@ -24,6 +27,7 @@ pub view Lake() {
     <Forecast/>
     <div class="basin">
       <div class="water" style.height="{@level}%"></div>
+      if @rocks > 0 { <div class="rocks" style.width="{@rocks * 100 / @columns}%"></div> }
       if session.is_playing { <ComingRain/> }
       for position, card in @cards {
         <Slot index={@capacity - @cards.size + position}>
@@ -86,16 +90,17 @@ view ComingRain() {
 view Slot(index: Int, children: view()) {
   live fan_step = F64(@columns) / 9.0
   live column = if index >= 0 {
-    F64(index % @columns)
+    F64((index + @rocks) % @columns)
   } else {
     F64(@columns - 1) + F64(index + 1) * @fan_step
   }
 
-  live row = if index >= 0 { F64(index / @columns) } else { -0.66 }
+  live row = if index >= 0 { F64((index + @rocks) / @columns) } else { -0.66 }
 
   <div
     class="slot"
     class.spilled={index < 0}
+    style.width="{100.0 / F64(@columns)}%"
     style.left="{@column * 100.0 / F64(@columns)}%"
     style.top="{@row * 100.0 / F64(@rows)}%"
   >

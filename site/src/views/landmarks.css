@@ -19,6 +19,9 @@ text { fill: var(--ink); text-anchor: middle }
 .town-name { font: 700 18px var(--font-heading) }
 .town-state { font-size: 14px }
 
+.levee { fill: none; stroke: #5c2f20; stroke-width: 8; stroke-linecap: round }
+.stones { stroke: #cf8560; stroke-width: 5.5; stroke-linecap: butt; stroke-dasharray: 11 1.5 }
+
 .floodwater { fill: #2f86bb; stroke: #d6f0f7; stroke-width: 2; opacity: 0; translate: 0 14px; transition: opacity 0.7s, translate 0.7s }
 .flooded .floodwater { opacity: 0.85; translate: 0 -4px }
 .flooded .sign rect { fill: #b5382a }

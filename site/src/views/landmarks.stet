@@ -16,7 +16,7 @@ pub view MillHouse(mill: Mill, outcome: Outcome) {
     </g>
     <text class="name" y="-34">{mill.label}</text>
     if @power > 0 {
-      <g class="earned" transform="translate(58 -10)" key={@power}>
+      <g class="earned" transform={screen.layout.earnings_offset(mill).translate()} key={@power}>
         <rect x="-22" y="-12" width="44" height="24" rx="12"/>
         <text y="5">"+{@power}"</text>
       </g>
@@ -44,6 +44,10 @@ pub view TownSquare(town: Town, outcome: Outcome) {
       class="floodwater"
       d="M-66 4q8-8 16 0t17 0 17 0 17 0 17 0 17 0 17 0 16 0c10 30-20 34-67 34s-78-4-67-34Z"
     />
+    for ring in 0..outcome.works.levees_at(town) {
+      wall = "M{-60 - ring * 8} -4C{-66 - ring * 8} {34 + ring * 9} {70 + ring * 8} {36 + ring * 9} {64 + ring * 8} 0"
+      <g class="levee"><path d={wall}/><path class="stones" d={wall}/></g>
+    }
     <g class="sign" transform="translate(0 -70)">
       <rect x="-62" y="-22" width="124" height="44" rx="8"/>
       <text class="town-name" y="-3">{town.label}</text>

@@ -33,7 +33,7 @@ pub view ValleyMap() {
       <Land/>
       <Rivers/>
       <Sea/>
-      <Woods/>
+      <Woods has_marsh_mill={@outcome.works.has_marsh_mill}/>
       <Orchard is_parched={@outcome.parches(:alderford)}/>
       for mill in Mill.all.filter(mill => @outcome.works.has_mill(mill)) {
         <MillHouse mill={mill} outcome={@outcome}/>

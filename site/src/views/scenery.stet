@@ -22,7 +22,7 @@ pub view Land() {
   </g>
 }
 
-pub view Woods() {
+pub view Woods(has_marsh_mill: Bool) {
   for index, tree in @trees key index {
     <g transform="{tree.translate()} scale({0.85 + F64(index % 4) * 0.1})">
       <ellipse class="shadow" cx="3" cy="9" rx="9" ry="3"/>
@@ -35,6 +35,7 @@ pub view Woods() {
     </g>
   }
   for reach in [Reach.marsh, Reach.reeds] {
+    if reach == :marsh and has_marsh_mill { continue }
     <g class="rushes" transform={screen.layout.pool(reach).translate()}>
       for (x, y) in [(-44, -20), (-27, -28), (27, -28), (44, -20)] key x {
         <path d="M{x} {y}v-15m0 15l-5-11m5 11l5-12"/>

@@ -30,7 +30,7 @@ b { color: var(--paper); font-size: 1.25rem; font-variant-numeric: tabular-nums 
 .census li { margin: 0 }
 
 @media (max-width: 899px) {
-  .scoreboard { flex: 1 0 100%; gap: 6px; justify-content: space-between; order: 1 }
+  .scoreboard { flex: 1 0 100%; flex-wrap: wrap; gap: 0 6px; justify-content: space-between; order: 1 }
   .scoreboard div { gap: 4px }
   dt, dd { font-size: 0.75rem }
   b { font-size: 1.05rem }
