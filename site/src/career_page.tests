@@ -181,3 +181,18 @@ test "a whole career ends with its fifth year, stays the best, and has a link" {
   overflow_raised_lake(tab)
   expect bests(tab) == ["Best: {score}"]
 }
+
+test "the rules explain careers, with the price of each work" {
+  tab = open_tab("/")
+  tab.click("How to play")
+  for words in ["gentle, stormy, stormy, monsoon, monsoon", "Hearts carry over", "one heart back"] {
+    expect tab.has_text(css(".careers"), words)
+  }
+
+  expect tab.texts(css(".prices li")) == [
+    "Raise the dam for 300, and a second for 600. The lake holds 1 more.",
+    "Alderford levee for 150, and a second for 300. Its limit is 1 higher.",
+    "Saltmouth levee for 250, and a second for 500. Its limit is 1 higher.",
+    "Marsh Mill for 150. Earns on Suit cards as they're released.",
+  ]
+}

@@ -96,7 +96,9 @@ test "a keeper who scrapes through can afford one work, and begins the next year
   expect tab.is_visible("This gives up the career that you're playing.")
   tab.click("Cancel")
   build(tab, [])
-  expect hearts(tab) == "2 of 3 hearts"
+  tab.click("How to play")
+  expect hearts(tab) == "2 of 3 hearts" and tab.has_text(css(".help"), "Lose both, and you're")
+  tab.click("Back to the dam")
   flood_both_towns(tab)
   expect question(tab)
     == "Give up your last heart? The year will be lost. You have 2 hearts left, and no later "

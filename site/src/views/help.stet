@@ -7,6 +7,7 @@ import ../rules/cards { Card, Suit, card_of }
 import ../rules/gates { Gate }
 import ../rules/valley { Town }
 import ../rules/weather { Sky }
+import ../rules/works { Work }
 import ../session
 import ./faces { Strip }
 import ./skies { SkyIcon, rain_range }
@@ -66,6 +67,7 @@ pub view HelpDialog(on.close) {
       }
     </ul>
     <Hazards/>
+    <Careers/>
     <details>
       <summary>"Keys"</summary>
       <shortcuts.Sheet commands={commands.commands}/>
@@ -130,5 +132,35 @@ view Hazards() {
         <li><Icon name={icons.star}/>"Make {session.game.climate.power_goal} power"</li>
       </ul>
     </dd>
+  </dl>
+}
+
+view Careers() {
+  <h3>"Careers"</h3>
+  <dl class="careers">
+    <dt>"Years"</dt>
+    <dd>
+      "“New year” also offers a career of five years: gentle, stormy, stormy, monsoon, monsoon. "
+      "Hearts carry over, and cards don't. It ends with its fifth year, or with any lost year, "
+      "which adds no power or stars. No year of it can be retried alone."
+    </dd>
+    <dt>"Purse"</dt>
+    <dd>"It begins at 0, and gains a year's power once you've survived that year."</dd>
+    <dt>"Winter"</dt>
+    <dd>
+      "Between years you get one heart back, up to three, and can choose any works that the purse "
+      "covers. You pay as the next year begins, and they last for the rest of the career."
+    </dd>
+    <dt>"Works"</dt>
+    <dd>
+      <ul class="prices">
+        for work in Work.all {
+          prices = work.prices.map(price => "{price}").join(", and a second for ")
+          <li><b>{work.label}</b> " for {prices}. {work.effect}."</li>
+        }
+      </ul>
+    </dd>
+    <dt>"Best"</dt>
+    <dd>"Careers that have ended are ranked by years survived, then stars, then purse."</dd>
   </dl>
 }
