@@ -128,4 +128,5 @@ footer button { padding-inline: 6px }
 @media (max-width: 899px) {
   .lake { grid-template-rows: calc(74 * var(--unit)) calc(190 * var(--unit)) auto }
   .slot, .rocks { height: 50% }
+  .spilled .floating { translate: -6px 0 }
 }

@@ -58,10 +58,11 @@ pub view LogbookDialog(on.close) {
     } else {
       <data_table.Table table={@table} label="The weeks so far">
         view cell(entry, field) {
-          <span>
+          if field == "week" and entry.is_runoff {
+            <span>"{entry.week}" <small>" runoff"</small></span>
+          } else {
             "{@table.cell_text(entry, field)}"
-            if field == "week" and entry.is_runoff { <small>" runoff"</small> }
-          </span>
+          }
         }
       </data_table.Table>
     }

@@ -44,7 +44,7 @@ rect.excess { fill: var(--alarm) }
 
 @media (max-width: 899px) {
   .preview { gap: 2px; padding-inline: 8px; border-radius: 0 }
-  .column { grid-template-rows: 24px 42px 42px 24px }
+  .column { grid-template-rows: 30px 40px 40px 22px }
   button.column { padding: 0 2px; text-align: center }
   .labels { padding-right: 2px; font-size: 0.78rem; line-height: 1.2 }
   .labels small, .title small { display: block }
