@@ -1,27 +1,32 @@
 // Plays whole years on the page, blunders and all, and reads each week back against the timetable.
 import random
 import test_tabs { BrowserTab, css, open_tab, wait }
-import ./player { afloat_at, end_week, heard_at, load, logbook, previewed_at, question, warnings }
+import ./player {
+  afloat_at, end_week, heard_at, load, logbook, open_saved, previewed_at, question, warnings,
+}
 import ./rules/cards { cards_where }
 import ./rules/game { Game }
 import ./rules/gates { Gate, Plan }
 import ./rules/notation { written }
+import ./rules/record { advised_career }
 import ./rules/timetable { Shipment, Totals, choose_plan, totals_in }
 import ./rules/weather { Climate, Sky }
+import ./rules/works { Works }
 
 with test_tabs
 
 // What the timetable says of one week.
-data Due { totals: Totals, is_dry: Bool }
+data Due { totals: Totals, is_dry: Bool, limits: (Int, Int) }
 
 fn due_in(week: Int, game: Game, shipments: [Shipment]) -> Due {
   is_dry = game.season_in(week) == :dry
-  Due { totals: totals_in(week, shipments, is_dry, game.works), is_dry }
+  limits = (4 + game.works.alderford_levee, 5 + game.works.saltmouth_levee)
+  Due { totals: totals_in(week, shipments, is_dry, game.works), is_dry, limits }
 }
 
-fn Due.floods_alderford(self) -> Bool { @totals.alderford > 4 }
+fn Due.floods_alderford(self) -> Bool { @totals.alderford > @limits.0 }
 
-fn Due.floods_saltmouth(self) -> Bool { @totals.saltmouth > 5 }
+fn Due.floods_saltmouth(self) -> Bool { @totals.saltmouth > @limits.1 }
 
 fn Due.is_thirsty(self) -> Bool { @is_dry and @totals.alderford < 2 }
 
@@ -103,19 +108,24 @@ fn check_map(tab: BrowserTab, due: Due) {
     == [due.floods_alderford(), due.floods_saltmouth(), due.is_thirsty(), due.is_thirsty()]
 
   alderford = if due.floods_alderford() {
-    "Flooded: {totals.alderford} of 4"
+    "Flooded: {totals.alderford} of {due.limits.0}"
   } else if due.is_thirsty() {
     "Thirsty: {totals.alderford} of 2"
   } else {
-    "limit 4"
+    "limit {due.limits.0}"
   }
 
-  saltmouth = if due.floods_saltmouth() { "Flooded: {totals.saltmouth} of 5" } else { "limit 5" }
+  saltmouth = if due.floods_saltmouth() {
+    "Flooded: {totals.saltmouth} of {due.limits.1}"
+  } else {
+    "limit {due.limits.1}"
+  }
+
   expect tab.texts(css(".town-state")) == [alderford, saltmouth]
 }
 
-fn check_score(tab: BrowserTab, past: [Due]) {
-  hearts = max(0, 3 - past.sum(due => due.harms().size))
+fn check_score(tab: BrowserTab, past: [Due], first_hearts: Int) {
+  hearts = max(0, first_hearts - past.sum(due => due.harms().size))
   expect tab.attribute(css(".hearts"), "aria-label") == "{hearts} of 3 hearts"
   expect tab.count(css(".hearts .lost")) == 3 - hearts
   harmed = tab.texts(css(".calendar .harmed .week"))
@@ -127,12 +137,16 @@ fn check_score(tab: BrowserTab, past: [Due]) {
   expect tab.texts(css(".census li")).sum(count => count.cut(' ').1?.to_int() else 0) == 52
 }
 
-// Returns the harms that were done, and how the year ended. `game` is kept beside the page's own
-// only to choose the releases, and to know the weather.
 fn check_year(climate: Climate, year: Int) -> List<Text> {
   tab = open_tab("/?climate={climate.name}&year={year}")
   tab.click("Begin")
-  var game = Game(climate, year), rng = random.new(year), shipments = List<Shipment>()
+  check_play(tab, Game(climate, year), year)
+}
+
+// Returns the harms that were done, and how the year ended. `game` is kept beside the page's own
+// only to choose the releases, and to know the weather and what the year began with.
+fn check_play(tab: BrowserTab, take game: Game, seed: Int) -> List<Text> {
+  var rng = random.new(seed), shipments = List<Shipment>()
   var past = List<Due>(), lines = List<Text>()
   while not game.is_over() {
     (week, plan, is_playing) = (game.week(), choose_plan(game, edit rng), game.status() == :playing)
@@ -151,12 +165,13 @@ fn check_year(climate: Climate, year: Int) -> List<Text> {
     check_warnings(tab, week, coming)
     if is_playing {
       check_forecast(tab, game.sky_in(week + 1))
-      will_rain = (past + [coming[0]]).sum(due => due.harms().size) < 3
-      could_overflow =
-        will_rain and game.lake().size - plan.gates.size + game.sky_in(week + 1).most > 12
+      will_rain = (past + [coming[0]]).sum(due => due.harms().size) < game.first_hearts
+      could_overflow = will_rain
+        and game.lake().size - plan.gates.size + game.sky_in(week + 1).most > 12 + game.works.dam
       expect tab.count(css(".warnings .safe")) == Int(not could_overflow and is_calm(coming))
       tab.click(css("#end-week"))
-      (hearts, certain) = (3 - past.sum(due => due.harms().size), spelled_out(week, coming, 2))
+      hearts = game.first_hearts - past.sum(due => due.harms().size)
+      certain = spelled_out(week, coming, 2)
       is_fatal = certain.size >= hearts and spelled_out(week, shut, 1).size < hearts
       expect question(tab).contains("prevent this: {certain.join(" ")}") == is_fatal
       expect question(tab).contains("You're keeping") == could_overflow
@@ -170,7 +185,7 @@ fn check_year(climate: Climate, year: Int) -> List<Text> {
     due = coming[0]
     past.push(due)
     check_map(tab, due)
-    check_score(tab, past)
+    check_score(tab, past, game.first_hearts)
     mark = if is_playing { "" } else { " runoff" }
     lines.push(
       "{week + 1}{mark}|{game.rain_in(week) else -1}|{plan.gates.size}|{due.totals.alderford}|"
@@ -202,4 +217,26 @@ test "the page matches the timetable through a year with every kind of harm" {
 test "the page matches the timetable up to an overflow" {
   set_time_limit(120s)
   expect check_year(:monsoon, 6) == ["Over the top"]
+}
+
+// Follows the suggestions for some years of a career, and then builds.
+fn open_built(number: Int, years: Int, works: Works) -> BrowserTab {
+  var record = advised_career(number, years)
+  record.end_winter(copy record, works)
+  open_saved(record)
+}
+
+test "the page matches the timetable through a career's last year, with the largest lake" {
+  set_time_limit(120s)
+  works = Works { dam: 2, alderford_levee: 2, saltmouth_levee: 1, has_marsh_mill: true }
+  expect check_play(open_built(7, 4, works), Game(:monsoon, 11, works: works), 14)
+    == ["Saltmouth flooded", "Alderford went thirsty", "Five years at the dam"]
+}
+
+test "the page matches the timetable through a year with one of each work, and two hearts" {
+  set_time_limit(120s)
+  works = Works { dam: 1, alderford_levee: 1, saltmouth_levee: 1, has_marsh_mill: true }
+  game = Game(:stormy, 159, works: works, first_hearts: 2)
+  expect check_play(open_built(157, 2, works), game, 5)
+    == ["Alderford flooded", "Alderford went thirsty", "The valley has had enough"]
 }

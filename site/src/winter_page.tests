@@ -163,3 +163,8 @@ test "career 9999 goes on to year 1" {
   build(tab, [])
   expect tab.texts(css(".year")) == ["· Stormy year 1"] and lake(tab) == "5 6 7 7 9"
 }
+
+test "no run of clicks, keys and reloads from a winter breaks the page" {
+  set_time_limit(120s)
+  open_saved(advised_career(157, 3)).run_random_steps(60)
+}
