@@ -42,7 +42,9 @@ pub action copy_challenge() {
   }
 
   link = "{window.location.origin}{window.location.pathname}?{query}"
-  if await Clipboard.write("I got {score} in A Hand Like a Reservoir. Try the same {kind}: {link}") {
+  if await Clipboard.write(
+    "I got {score} in A Hand Like a Reservoir. Try the same {kind}: {link}"
+  ) {
     toasts.show("Copied your score and a link to this {kind}.")
   } else {
     toasts.show("This browser wouldn't copy. The link is {link}", kind: :error, duration: 0s)

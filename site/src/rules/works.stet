@@ -5,11 +5,11 @@ import ./valley { Mill, Town }
 const bare_capacity = 12
 
 // The prices are those of the first and the second.
-pub table Work | label: Str | effect: Str | prices: List<Int> {
-  dam | "Raise the dam" | "The lake holds 1 more" | [300, 600]
-  alderford_levee | "Alderford levee" | "Its limit is 1 higher" | [150, 300]
-  saltmouth_levee | "Saltmouth levee" | "Its limit is 1 higher" | [250, 500]
-  marsh_mill | "Marsh Mill" | "Earns on Suit cards as they're released" | [150]
+pub table Work    | label: Str        | effect: Str                               | prices: List<Int> {
+  dam             | "Raise the dam"   | "The lake holds 1 more"                   | [300, 600]
+  alderford_levee | "Alderford levee" | "Its limit is 1 higher"                   | [150, 300]
+  saltmouth_levee | "Saltmouth levee" | "Its limit is 1 higher"                   | [250, 500]
+  marsh_mill      | "Marsh Mill"      | "Earns on Suit cards as they're released" | [150]
 }
 
 // There's no third of anything.
@@ -55,7 +55,9 @@ pub fn Works.level(self, work: Work) -> Level {
 
 pub fn Works.with_level(self, work: Work, level: Level) -> Works {
   require level <= work.prices.size
-  claim every other: Work { result.level(other) == if other == work { level } else { @level(other) } }
+  claim every other: Work {
+    result.level(other) == if other == work { level } else { @level(other) }
+  }
 
   match work {
     :dam => Works { ..self, dam: level }
@@ -68,9 +70,12 @@ pub fn Works.with_level(self, work: Work, level: Level) -> Works {
 pub fn Works.price(self) -> Int {
   // The numbers are the README's, written out so that a slip in the table of works is caught.
   claim result
-    == 300 * Int(@dam >= 1) + 600 * Int(@dam == 2)
-      + 150 * Int(@alderford_levee >= 1) + 300 * Int(@alderford_levee == 2)
-      + 250 * Int(@saltmouth_levee >= 1) + 500 * Int(@saltmouth_levee == 2)
+    == 300 * Int(@dam >= 1)
+      + 600 * Int(@dam == 2)
+      + 150 * Int(@alderford_levee >= 1)
+      + 300 * Int(@alderford_levee == 2)
+      + 250 * Int(@saltmouth_levee >= 1)
+      + 500 * Int(@saltmouth_levee == 2)
       + 150 * Int(@has_marsh_mill)
 
   Work.all.sum(work => work.prices[..@level(work)].sum())

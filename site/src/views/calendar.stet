@@ -4,7 +4,8 @@ import ../session
 import ./skies { SkyIcon, rain_range }
 
 pub view Calendar() {
-  live year = session.career.map(career => career.year_number(career.stage())) else session.record.year
+  live year =
+    session.career.map(career => career.year_number(career.stage())) else session.record.year
 
   <section class="calendar" aria-label="The year's weather">
     for season in [Season.wet, Season.dry] {

@@ -45,7 +45,10 @@ pub fn Layout.mill_site(self, mill: Mill) -> Point {
   pool = @pool(mill.reach)
 
   // Marsh Mill has to keep clear of the trees, and of a tall map's edge.
-  if mill == :marsh { return at(pool.x + (if self == :wide { 8 } else { 28 }), pool.y - 42) }
+  if mill == :marsh {
+    return at(pool.x + (if self == :wide { 8 } else { 28 }), pool.y - 42)
+  }
+
   @either(at(pool.x - 4, pool.y - 42), at(pool.x + 50, pool.y - 32))
 }
 

@@ -27,7 +27,9 @@ pub view Lake() {
     <Forecast/>
     <div class="basin">
       <div class="water" style.height="{@level}%"></div>
-      if @rocks > 0 { <div class="rocks" style.width="{@rocks * 100 / @columns}%"></div> }
+      if @rocks > 0 {
+        <div class="rocks" style.width="{@rocks * 100 / @columns}%"></div>
+      }
       if session.is_playing { <ComingRain/> }
       for position, card in @cards {
         <Slot index={@capacity - @cards.size + position}>

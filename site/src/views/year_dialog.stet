@@ -43,7 +43,8 @@ pub view YearDialog(on.close) {
           <Choice
             label={choice.label}
             about={blurb(choice)}
-            best={session.record.best_in(choice).map(best => "{best.stars.with_noun("star", "stars")}, {best.power} power")}
+            best={session.record.best_in(choice)
+              .map(best => "{best.stars.with_noun("star", "stars")}, {best.power} power")}
             is_chosen={@climate == choice}
             on.choose={@climate = choice}
           />
@@ -82,7 +83,13 @@ pub view YearDialog(on.close) {
 
 view Choice(label: Str, about: Str, best: Text?, is_chosen: Bool, on.choose) {
   <label class="climate">
-    <input type="radio" name="climate" aria-label={label} checked={is_chosen} on.change={on.choose()}/>
+    <input
+      type="radio"
+      name="climate"
+      aria-label={label}
+      checked={is_chosen}
+      on.change={on.choose()}
+    />
     <span>
       <b>{label}</b>
       if best is some(score) { <span class="best">"Best: {score}"</span> }
