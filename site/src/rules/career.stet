@@ -46,9 +46,14 @@ pub fn earnings(year: Game) -> Int {
   if year.status() == :survived { year.power() } else { 0 }
 }
 
+// The power of the years that have been survived, less the price of the works.
+spec fn Career.balance(self) -> Int {
+  survived = (@earlier + [@game]).filter(year => year.status() == :survived)
+  survived.sum(year => year.power()) - @game.works.price()
+}
+
 pub fn Career.purse(self) -> Int {
-  spec survived = @years().filter(year => year.status() == :survived)
-  claim result == survived.sum(year => year.power()) - @game.works.price()
+  claim result == @balance()
   claim result >= 0
 
   @earlier.sum(year => year.power()) + earnings(@game) - @game.works.price()
@@ -101,6 +106,8 @@ pub fn Career.next_hearts(self) -> FirstHearts { min(@game.hearts() + 1, full_he
 
 // Here and below, `works` has all that would then stand, and not just what's new.
 pub fn Career.left_after(self, works: Works) -> Int {
+  claim result == @balance() + @game.works.price() - works.price()
+
   @purse() - (works.price() - @game.works.price())
 }
 
@@ -136,6 +143,6 @@ pub spec fn Career.follows_winter(self, before: Career, works: Works) -> Bool {
   hearts = if before.game.hearts() == 1 { 2 } else { 3 }
   @number == before.number
     and identical(@earlier, before.earlier + [before.game])
-    and @purse() == before.left_after(works)
+    and @balance() == before.left_after(works)
     and identical(@game, Game(climate, year, works: works, first_hearts: hearts))
 }

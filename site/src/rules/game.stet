@@ -30,6 +30,7 @@ pub type Game {
   // The lake and the rivers never have more than the largest lake and five weeks of storms, so
   // there are always cards enough for the rain.
   claim every weeks in 1..=5 { @water.count_within(weeks) <= 14 + 7 * weeks }
+  claim @weeks.size > 0
 
 // The same climate and seed always give the same weather and the same deal.
 pub fn Game.new(
@@ -46,6 +47,21 @@ pub fn Game.new(
   weeks = weather.draw_year(climate, edit rng)
   water.rain(weeks[0].rain, edit rng)
   Game { climate, works, first_hearts, water, weeks, rng }
+}
+
+// Works and hearts change nothing else that a year begins with: its weather, its opening hand, or
+// the shuffle of the cards to come.
+pub proof fn works_leave_the_deal_alone(
+  climate: Climate,
+  seed: Int,
+  works: Works,
+  first_hearts: FirstHearts,
+) {
+  claim identical(Game(climate, seed, works: works, first_hearts: first_hearts), Game {
+    ..Game(climate, seed),
+    works,
+    first_hearts,
+  })
 }
 
 // Weeks are counted from 0.
@@ -226,6 +242,7 @@ pub spec fn Game.follows(self, before: Game, plan: Plan) -> Bool {
     and @past[..before.week()] == before.past
     and @water.count_in(:lake) == before.water.count_bound_for(:lake, plan) + @rain_due()
     and @past[before.week()].season == before.season_in(before.week())
+    and @past[before.week()].works == before.works
     and every card: Card {
       moved = next_place(before.water.place_of(card), card, plan)
       @past[before.week()].water.place_of(card) == moved

@@ -51,6 +51,9 @@ pub fn Record.replay_career(self) -> Career? { (try @career).replay() }
 
 // Whether beginning another game would throw some play away.
 pub fn Record.is_under_way(self) -> Bool {
+  claim result
+    == (@replay().is_under_way() or (@replay_career() is some(career) and career.is_under_way()))
+
   if @replay_career() is some(career) {
     career.is_under_way()
   } else {
