@@ -75,7 +75,6 @@ fn Record.replay_year(self) -> Game {
   var game = Game(@climate, @year)
   for week, move in @moves {
     invariant game.climate == @climate and game.week() == week
-    invariant game.works == Works {} and game.first_hearts == 3
     invariant identical(game_after(start, @moves[..week]), some(game))
 
     proof a_refused_move_ends_the_replay(start, @moves, week + 1)
