@@ -2,7 +2,7 @@
 
 A card game for one, in a web page. Your hand is the lake behind a dam. Each week's rain deals cards into it, and the only way out is through three gates, for pairs, runs and single suits. Released cards travel down the valley for weeks, turning mills and meeting at towns. Get through the wet season without overflowing, and save enough for the dry weeks.
 
-Pick cards in the lake, press a gate that lights up, check the preview, and release. Point at a week in the preview to see it on the map. "Suggest" offers a move, and "How to play" has the rules and the keys. There are three climates with 9,999 years each, and a finished year gives you a link that challenges a friend to it. The game is saved in the browser.
+Pick cards in the lake, press a gate that lights up, check the preview, and release. Point at a week in the preview to see it on the map. "Suggest" offers a move, and "How to play" has the rules and the keys. There are three climates with 9,999 years each, and a finished year gives you a link that challenges a friend to it. "New year" also offers a career of five years, in which your power buys works. The game is saved in the browser.
 
     stet run --watch    # serves it at http://127.0.0.1:8080, and needs Node 22.15 or later
     stet prove          # proves the claims
@@ -69,53 +69,63 @@ A career is five years: gentle, stormy, stormy, monsoon, monsoon. Career N plays
 
 ## What's proved
 
-These hold for every game and every release.
+These hold for every game and every release. In a career they hold in the valley as built, with the hearts that the year began with.
 
 - **Every card is in the deck, the lake, a river or the sea,** and in only one of them. The four counts add up to 52.
 - **A town floods exactly when the cards arriving together exceed its limit.** The count includes every card that's bound for the town that week, whenever it was released.
 - **The preview includes all the water that's already traveling,** as well as the cards at the gates, and nothing arrives anywhere after the last week that it shows. The week then goes as previewed, with the same floods. Whatever rain falls, the preview of the later weeks still stands until more is released.
 - A release is allowed exactly when its cards are in the lake and each gate has a combination that it takes, as the table above gives them. During the runoff only an empty release is allowed, and once the year has ended, none is. A card leaves the lake in no other way, and a release that's refused changes nothing.
 - Each week deals exactly its own rain, which is within the forecast, and none falls on a keeper who has been dismissed. There are always cards enough for it. Rain takes them only from the deck and the sea, and leaves the sea alone if the deck has enough.
-- The lake overflows exactly when it has more than 12 cards, and it can't if there was room for the most that the forecast gave.
-- Each flood and each thirsty week costs a heart, at the limits given above, and during the runoff too. A keeper survives exactly when the last week is over, the rivers are empty, the lake has held and a heart is left.
+- The lake overflows exactly when it has more than 12 cards, plus one for each raising of the dam, and it can't if there was room for the most that the forecast gave.
+- Each flood and each thirsty week costs a heart, at the limits given above plus one for each levee, and during the runoff too. A keeper survives exactly when the last week is over, the rivers are empty, the lake has held and a heart is left.
 - Only a survivor wins stars. There's one for that, one if no town was harmed, and one if the power is at least the goal.
 - The warnings are just the preview's floods, its thirst in this week and the next two, and an overflow that the forecast allows. None is left out. If they say that the lake will overflow, it does. They fear no overflow in a week that takes the last heart, since no rain follows it.
 - After a release, the saved moves replay to the game that follows from the previewed plan, so all of this holds for the game on the page. The save is left as it was if the release is refused, or if it isn't the save that the plan was previewed on. A damaged save is played up to its first refused move, and a save reads back from its JSON as it was written.
-- Starting a year never replaces one in progress, unless that's the save that the tab had. Nothing on the page writes the save except to start a year or to end a week.
-- A climate's best year is never lost, except to one that's at least as good, by stars and then power. After a year is survived, the best is at least as good as that year.
+- Starting a game never replaces one in progress, a career's winters included, unless that's the save that the tab had. Nothing on the page writes the save except to start a game, or to end a week or a winter.
+- A climate's best year is never lost, except to one that's at least as good, by stars and then power. After a single year is survived, the best is at least as good as that year.
 - No week is saved unless that very release, in that very game, can't overflow the lake, or the player has said yes to a question about it. That the question about the last heart also gives the overflow is only tested.
 - **A release that makes the loss of the last heart certain is played only after a yes** to that very release, in that very game. That question is asked by just the rule above, so never once such a release has been played, or during the runoff. Nobody is dismissed from a year that had no such release. The harms that it's given to list are just the certain ones.
 - **When the page says that a release will lose the year, no later play can save it,** whatever rain falls.
 - **A gate never refuses picked cards that fit it,** alone or with those that are waiting. It then holds the picked cards, and the waiting ones just if they all fit together. Loading it takes no other card from another gate. That the page lights and loads its gates by this rule is only tested.
 
+These hold for every career, even one from a damaged save.
+
+- **The purse is the power of the years survived, less the price of the works, and is never below zero.** The prices are those in the table.
+- **Nothing that's built changes a year that's already been played, or any other game.** A single year always has no works and three hearts, and a new career begins the same way, with an empty purse.
+- Works can be built exactly when it's winter, the purse covers them, and nothing is pulled down. There's no third of any, and building nothing is always allowed. The purse is then what winter worked out would be left.
+- A winter's choice leaves the save as it was if it's refused, or if that isn't the save that it was chosen in.
+- Each year has the climate and the number given above, and begins just as that single year does, but for the works and the hearts. It has one more heart than the last ended with, up to three.
+- Winter follows each survived year but the fifth. A career ends exactly when a year is lost or the fifth is survived. Its score is its years survived, their stars and its purse.
+- The best career changes exactly when a career ends with a better score, or is the first to end. No career changes a climate's best.
+
 ## Where the proofs stop
 
 - They say nothing of what's drawn. That session.stet saves the same game and plan that the preview and the warnings showed is only tested. So are the words of its questions, and the browser's storage.
 - They take the rivers' courses, the year's weather and the power that was made as given.
-- They're about calls that return, and don't rule out a panic. Those about the page trust `start` and `save_week`, in session.stet, to change the save only by the rules' own methods, and with the record that they name as seen. They assume that the page behaves as Stet's experimental model says.
+- They're about calls that return, and don't rule out a panic. Those about the page trust `start`, `save_week` and `end_winter`, in session.stet, to change the save only by the rules' own methods, and with the record that they name as seen. They assume that the page behaves as Stet's experimental model says.
 
 ## What's only tested
 
-- Where each river leads and how long it takes, and what the mills earn. Whole years are checked against a timetable that's written separately.
+- Where each river leads and how long it takes, and what the mills earn, Marsh Mill included. Whole years are checked against a timetable that's written separately, in each of the 54 valleys that can be built.
 - The goals for power, on each side of the goal, and that a best is the score of a year that was really played.
 - The skies, their ranges and the seasons' lengths. One year in each climate is pinned, since saves and links rely on a year staying the same.
-- That the gates never hold a release that would be refused, which is checked after every event of every page test.
-- The suggestions. One is sure to lose the year only if every release is, which is checked against all the releases in 60 years. That a suggestion is legal is checked on every call.
-- Reloading, saves that can't be read and their notice, two tabs at once, and links.
-- All that the page shows. Its tests play whole years, and read each week's preview, map, score and logbook line back against the timetable, for both towns. They also read the week that each kind of ending shows, and each gate's name and description, though no real screen reader has been tried. The scenery and the animation have only been looked at.
+- That the gates never hold a release that would be refused, nor winter a choice that can't be built, which is checked after every event of every page test.
+- The suggestions. One is sure to lose the year only if every release is, which is checked against all the releases in 87 years, 27 of them with works. That a suggestion is legal is checked on every call.
+- Reloading, saves that can't be read and their notice, two tabs at once, links, and that a save from before careers still opens.
+- All that the page shows. Its tests play whole years, and read each week's preview, map, score and logbook line back against the timetable, for both towns. They also read winter, the purse, a career's ending, the week that each kind of ending shows, and each gate's name and description, though no real screen reader has been tried. The scenery, the look of the works and the animation have only been looked at.
 
 ## The code
 
 | In site/src | What it has |
 |-|-|
-| rules/ | The game, with its claims, and no vars or views. Begin with water.stet, game.stet and preview.stet |
-| session.stet | The saved game, and the release that's being planned |
+| rules/ | The game, with its claims, and no vars or views. Begin with water.stet, game.stet and preview.stet, and then career.stet |
+| session.stet | The saved game, and the release or the works that are being planned |
 | app.stet, views/ | The page, with a style sheet beside each view that needs one |
 | app.tests, *_page.tests | Page tests, whose steps are in player.tests |
 
 The page uses Stet's look, icons, dialogs, toasts, tooltips and shortcuts, and extra/data_table for the logbook. It leaves out these parts:
 
-- extra/data_table for the preview, which is a chart whose columns are buttons, with no rows to sort or filter.
+- extra/data_table for the preview, which is a chart whose columns are buttons, with no rows to sort or filter. Nor is it used for winter's works, which are a form's checkboxes, or for a career's years, which are a list of at most five lines.
 - extra/sortable, which moves one row at a time, where a gate has to take a whole combination at once.
 - extra/undo, since undoing a week would show the rain in advance. Cards can be taken back from a gate until the week ends.
 - A toast for the notice of an unread save, since it would lie over the preview, or over a phone's buttons, for as long as it stayed. The notice is the look's `alert`.

@@ -44,6 +44,9 @@ pub fn Record.setup(self) -> Setup {
 
 // The year that's being played, or the last one that was.
 pub fn Record.replay(self) -> Game {
+  claim if @career is none { identical(result, @replay_year()) }
+  claim if @career is some(saved) { identical(result, saved.replay().game) }
+
   if @replay_career() is some(career) { career.game } else { @replay_year() }
 }
 
