@@ -205,12 +205,16 @@ pub fn Record.end_week(edit self, seen: Record, plan: Plan) {
   if edit @career is some(saved) {
     career = saved.add(:week(move)) else panic("a career allows what its year does")
     if career.is_over() { @note_score(career.score()) }
+
+    // This step, and its twin below, spare the prover a long search.
+    prove if @replay() returns next { identical(next, game) }
     return
   }
 
   @moves = @moves[..before.week()] + [move]
   prove identical(game_after(Game(@climate, @year), @moves), some(game))
   if game.status() == :survived { @note_result(game) }
+  prove if @replay() returns next { identical(next, game) }
 }
 
 // `seen` is the record whose winter the works were chosen in. This does nothing if another tab has
@@ -238,6 +242,17 @@ spec fn Record.has_best_as_good_as(self, other: Best) -> Bool {
 }
 
 fn Record.note_result(edit self, game: Game) {
+  claim identical(self, Record { ..old self, bests: @bests })
+  claim @has_best_as_good_as(Best {
+    climate: game.climate,
+    stars: game.stars(),
+    power: game.power(),
+  })
+
+  claim every climate: Climate {
+    if (old self).best_in(climate) is some(best) { @has_best_as_good_as(best) }
+  }
+
   latest = Best { climate: game.climate, stars: game.stars(), power: game.power() }
   if @best_in(game.climate) is some(best)
       and (best.stars, best.power) >= (latest.stars, latest.power) {
