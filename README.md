@@ -2,7 +2,7 @@
 
 A card game for one, in a web page. Your hand is the lake behind a dam. Each week's rain deals cards into it, and the only way out is through three gates, for pairs, runs and single suits. Released cards travel down the valley for weeks, turning mills and meeting at towns. Get through the wet season without overflowing, and save enough for the dry weeks.
 
-Pick cards in the lake, press a gate that lights up, check the preview, and release. Point at a week in the preview to see it on the map. "Suggest" offers a move, and "How to play" has the rules and the keys. There are three climates with 9,999 years each, and a finished year gives you a link that challenges a friend to it. "New year" also offers a career of five years, in which your power buys works. The game is saved in the browser.
+Pick cards in the lake, press a gate that lights up, check the preview, and release. Point at a week in the preview to see it on the map. "Suggest" offers a move, and "How to play" has the rules and the keys. There are three climates with 9,999 years each, and a finished year gives you a link that challenges a friend to it. "New year" also offers a career of five years, in which your power buys works and amends. The game is saved in the browser.
 
     stet run --watch    # serves it at http://127.0.0.1:8080, and needs Node 22.15 or later
     stet prove          # proves the claims
@@ -56,7 +56,7 @@ A career is five years: gentle, stormy, stormy, monsoon, monsoon. Career N plays
 | Saltmouth levee | Its limit is 1 higher | 250 | 500 |
 | Marsh Mill | Earns on Suit cards in the week of their release, as other mills do | 150 | none |
 
-- The purse begins at 0, and gains a year's power once that year is survived. It's always the power of the years survived, less the price of the works, and is never below zero.
+- The purse begins at 0, and gains a year's power once that year is survived. It's always the power of the years survived, less the price of the works and 200 for each time that amends were made, and is never below zero.
 - Winter follows each survived year but the last, and only then can works be built. They last for the rest of the career, and never change a year that's been played, or any other game.
   - The player chooses any works that the purse covers together, or none. Both of a kind can be built in one winter, and taking back the first takes back the second too.
   - Beginning the next year pays for them. Until then nothing is saved, so a reload has nothing chosen, and the board, the logbook and "How to play" still show the year that was played.
@@ -66,6 +66,18 @@ A career is five years: gentle, stormy, stormy, monsoon, monsoon. Career N plays
 - The best career is the ended one with the most years survived, then stars, then purse. One that's lost in its first year counts, and one that's given up doesn't. Careers never change the climates' bests, nor single years the best career.
 - There's one saved game. Beginning another warns that it gives up the career, from the end of its first week until it ends, winters included.
 - A career's link ends in `?career=N`. A link that also names a single year offers that year, as it always has.
+
+### Amends
+
+"Make amends" costs 200 from the purse, and restores one heart at once. Nobody ever has more than three hearts, or makes amends twice in one year.
+
+- It's offered in any week of a career's year, up to the last, to a keeper with fewer than three hearts and a purse of at least 200. That year's power doesn't count. There's none in the runoff, in winter, after a career has ended, or in a single year.
+- It doesn't end the week, and leaves the picked cards and the gates as they were. It's saved at once, with no question, and can't be taken back. From an out-of-date tab it's dropped, as a release is.
+- The restored heart is lost, and carries over, like any other. It doesn't undo a harm, so it never wins back "Harm no town".
+- "Suggest" never makes amends. A career's ending marks each year in which they were made, lost or not.
+- Amends can save a year that no release could, so the question about the last heart allows for them.
+  - If amends in a later week could still leave a heart, it says that the year will be lost *unless* they're made in time. That takes a week of the year that begins with one or two hearts.
+  - The page then asks again before the release that would leave it too late, and says that the year will be lost. It adds that amends can be made first, if that would leave a heart.
 
 ## What's proved
 
