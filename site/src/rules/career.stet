@@ -7,6 +7,8 @@ import ./works { Work, Works }
 
 pub const career_climates: List<Climate> = [:gentle, :stormy, :stormy, :monsoon, :monsoon]
 
+pub const amends_price = 200
+
 pub type CannotBuild {}
 
 // `game` is the year that's being played, or the last one that was. Its works are all that have
@@ -18,8 +20,10 @@ pub type Career {
 }
   // There's no sixth year, and none after one that's lost.
   claim @earlier.size < 5 and every year in @earlier { year.status() == :survived }
-  // Nothing is built on credit, or with the power of a year that's still being played.
-  claim @game.works.price() <= @earlier.sum(year => year.power())
+  // Nothing is bought on credit, or with the power of a year that's still being played.
+  claim savings(@earlier, @game) >= 0
+  // Until amends are made, the year knows whether the purse covers them.
+  claim @game.amends == :made or (@game.amends == :affordable) == (savings(@earlier, @game) >= 200)
 
 // Years survived count first, then stars, and then the purse.
 pub data Score { years: Int, stars: Int, purse: Int }
@@ -46,17 +50,24 @@ pub fn earnings(year: Game) -> Int {
   if year.status() == :survived { year.power() } else { 0 }
 }
 
-// The power of the years that have been survived, less the price of the works.
+// The purse, before anything that `game` earns.
+fn savings(earlier: [Game], game: Game) -> Int {
+  amends = earlier.count(year => year.amends == :made) + Int(game.amends == :made)
+  earlier.sum(year => year.power()) - game.works.price() - amends_price * amends
+}
+
+// The power of the years that have been survived, less the price of the works and of the amends.
 spec fn Career.balance(self) -> Int {
   survived = (@earlier + [@game]).filter(year => year.status() == :survived)
-  survived.sum(year => year.power()) - @game.works.price()
+  amends = (@earlier + [@game]).count(year => year.amends == :made)
+  survived.sum(year => year.power()) - @game.works.price() - 200 * amends
 }
 
 pub fn Career.purse(self) -> Int {
   claim result == @balance()
   claim result >= 0
 
-  @earlier.sum(year => year.power()) + earnings(@game) - @game.works.price()
+  savings(@earlier, @game) + earnings(@game)
 }
 
 pub fn Career.score(self) -> Score {
@@ -100,6 +111,32 @@ pub fn Career.end_week(edit self, plan: Plan) {
   @game.end_week(plan)
 }
 
+pub fn Career.can_make_amends(self) -> Bool {
+  claim result
+    == (@game.status() == :playing
+      and @game.hearts() < 3
+      and @purse() >= 200
+      and @game.amends != :made)
+
+  @game.can_make_amends()
+}
+
+pub fn Career.make_amends(edit self) {
+  claim succeeds == (old self).can_make_amends()
+  claim if fails { identical(self, old self) } else { @follows_amends(old self) }
+
+  @game.make_amends()
+}
+
+// The heart is paid for, and there are no more amends this year.
+pub spec fn Career.follows_amends(self, before: Career) -> Bool {
+  @number == before.number
+    and identical(@earlier, before.earlier)
+    and @game.follows_amends(before.game)
+    and @balance() == before.balance() - 200
+    and not @can_make_amends()
+}
+
 pub fn Career.next_climate(self) -> Climate { career_climates[@stage() + 1] }
 
 pub fn Career.next_hearts(self) -> FirstHearts { min(@game.hearts() + 1, full_hearts) }
@@ -131,7 +168,13 @@ pub fn Career.end_winter(edit self, works: Works) {
 
   if not @can_build(works) { fail CannotBuild {} }
   number = @year_number(@stage() + 1)
-  next = Game(@next_climate(), number, works: works, first_hearts: @next_hearts())
+  next = Game(
+    @next_climate(),
+    number,
+    works: works,
+    first_hearts: @next_hearts(),
+    affords_amends: @left_after(works) >= amends_price,
+  )
   @earlier.push(replace(edit @game, next))
 }
 
@@ -144,5 +187,8 @@ pub spec fn Career.follows_winter(self, before: Career, works: Works) -> Bool {
   @number == before.number
     and identical(@earlier, before.earlier + [before.game])
     and @balance() == before.left_after(works)
-    and identical(@game, Game(climate, year, works: works, first_hearts: hearts))
+    and identical(
+      @game,
+      Game(climate, year, works: works, first_hearts: hearts, affords_amends: @balance() >= 200),
+    )
 }

@@ -61,6 +61,27 @@ test "a lost year ends the career, and adds none of its power" {
   expect career.score() == Score { years: 1, stars: 3, purse: 382 }
 }
 
+test "each year's amends cost 200, and their heart carries over" {
+  var career = first_winter(157)
+  career.end_winter(Works {})
+  career.follow_advice()
+  expect career.game.hearts() == 1 and not career.can_make_amends()
+
+  career.end_winter(Works {})
+  career.make_amends()
+  expect (career.game.hearts(), career.purse()) == (3, 690)
+  for release in [plan(runs: "Jd Qd Kh"), plan(pairs: "3h 3c"), plan(runs: "Jh Qh Kc")] {
+    career.end_week(release)
+  }
+
+  expect career.game.hearts() == 2 and not career.can_make_amends()
+  career.follow_advice()
+  expect (career.game.hearts(), career.purse()) == (1, 1172)
+  career.end_winter(Works {})
+  career.make_amends()
+  expect (career.game.hearts(), career.purse()) == (3, 972)
+}
+
 test "year 1 follows year 9999" {
   var career = first_winter(9999)
   expect career.purse() == 238

@@ -15,12 +15,19 @@ pub type FirstHearts = Int where 2 <= it <= full_hearts
 
 pub type Status = playing | running_off | survived | overflowed | dismissed
 
+// The purse changes during a year only by amends, so a year knows from its start whether they can
+// be afforded. A single year has no purse.
+pub type Amends = unaffordable | affordable | made
+
+pub type CannotMakeAmends {}
+
 pub type Refusal = year_is_over | gates_are_shut | not_in_lake | wrong_combination
 
 pub type Game {
   pub readonly climate: Climate,
   pub readonly works: Works,
   pub readonly first_hearts: FirstHearts,
+  pub readonly amends: Amends,
   pub readonly water: Water,
   pub readonly past: List<Outcome> = [],
   // These two are private because they hold the rain and the cards that are still to come.
@@ -31,6 +38,8 @@ pub type Game {
   // there are always cards enough for the rain.
   claim every weeks in 1..=5 { @water.count_within(weeks) <= 14 + 7 * weeks }
   claim @weeks.size > 0
+  // Amends only ever restore a heart that's missing.
+  claim @first_hearts + Int(@amends == :made) - @past.sum(outcome => outcome.harm()) <= 3
 
 // The same climate and seed always give the same weather and the same deal.
 pub fn Game.new(
@@ -38,30 +47,32 @@ pub fn Game.new(
   seed: Int,
   works: Works = Works {},
   first_hearts: FirstHearts = full_hearts,
+  affords_amends: Bool = false,
 ) -> Game {
   claim result.works == works and result.hearts() == first_hearts
+  claim result.amends == if affords_amends { :affordable } else { :unaffordable }
   claim result.climate == climate and result.week() == 0 and result.status() == :playing
   claim result.water.count_in(:lake) == result.rain_in(0) and result.water.count_in_rivers() == 0
 
   var rng = random.new(seed), water = Water()
   weeks = weather.draw_year(climate, edit rng)
   water.rain(weeks[0].rain, edit rng)
-  Game { climate, works, first_hearts, water, weeks, rng }
+  amends: Amends = if affords_amends { :affordable } else { :unaffordable }
+  Game { climate, works, first_hearts, amends, water, weeks, rng }
 }
 
-// Works and hearts change nothing else that a year begins with: its weather, its opening hand, or
-// the shuffle of the cards to come.
+// Works, hearts and the purse change nothing else that a year begins with: its weather, its opening
+// hand, or the shuffle of the cards to come.
 pub proof fn works_leave_the_deal_alone(
   climate: Climate,
   seed: Int,
   works: Works,
   first_hearts: FirstHearts,
+  affords_amends: Bool,
 ) {
-  claim identical(Game(climate, seed, works: works, first_hearts: first_hearts), Game {
-    ..Game(climate, seed),
-    works,
-    first_hearts,
-  })
+  spec game =
+    Game(climate, seed, works: works, first_hearts: first_hearts, affords_amends: affords_amends)
+  claim identical(game, Game { ..Game(climate, seed), works, first_hearts, amends: game.amends })
 }
 
 // Weeks are counted from 0.
@@ -98,9 +109,15 @@ pub fn Game.latest(self) -> Outcome {
 pub fn Game.lake(self) -> List<Card> { @water.cards_in(:lake) }
 
 pub fn Game.hearts(self) -> Int {
-  claim result == max(0, @first_hearts - @harms())
+  claim result == max(0, @hearts_given() - @harms())
+  claim result <= 3
 
-  max(0, @first_hearts - @past.sum(outcome => outcome.harm()))
+  max(0, @first_hearts + Int(@amends == :made) - @past.sum(outcome => outcome.harm()))
+}
+
+// Those that the year began with, and one for amends.
+spec fn Game.hearts_given(self) -> Int {
+  if @amends == :made { @first_hearts + 1 } else { @first_hearts }
 }
 
 // All the floods and thirsty weeks so far, including those after the last week.
@@ -110,9 +127,9 @@ pub fn Game.power(self) -> Int { @past.sum(outcome => outcome.power()) }
 
 pub fn Game.status(self) -> Status {
   spec has_held = @water.count_in(:lake) <= 12 + @works.dam
-  spec is_keeper = has_held and @harms() < @first_hearts
+  spec is_keeper = has_held and @harms() < @hearts_given()
   claim (result == :overflowed) == not has_held
-  claim (result == :dismissed) == (has_held and @harms() >= @first_hearts)
+  claim (result == :dismissed) == (has_held and @harms() >= @hearts_given())
   claim (result == :playing) == (is_keeper and @week() < @week_count())
 
   // Nobody has survived while there's a card that could still flood a town.
@@ -148,11 +165,30 @@ pub fn Game.stars(self) -> Int {
 }
 
 pub fn Game.has_harmed_nobody(self) -> Bool {
-  @status() == :survived and @hearts() == @first_hearts
+  @status() == :survived and @past.all(outcome => outcome.harm() == 0)
 }
 
 pub fn Game.has_met_goal(self) -> Bool {
   @status() == :survived and @power() >= @climate.power_goal
+}
+
+pub fn Game.can_make_amends(self) -> Bool {
+  @amends == :affordable and @status() == :playing and @hearts() < full_hearts
+}
+
+pub fn Game.make_amends(edit self) {
+  claim succeeds == (old self).can_make_amends()
+  claim if fails { identical(self, old self) } else { @follows_amends(old self) }
+
+  if not @can_make_amends() { fail CannotMakeAmends {} }
+  @amends = :made
+}
+
+// One heart is back, and all else is as it was, down to the cards that are still to come.
+pub spec fn Game.follows_amends(self, before: Game) -> Bool {
+  before.can_make_amends()
+    and @hearts() == before.hearts() + 1
+    and identical(self, Game { ..before, amends: :made })
 }
 
 // While the year is being played, the gates take any cards from the lake that fit them. During the
@@ -216,7 +252,7 @@ pub fn Game.end_week(edit self, plan: Plan) {
 
 // No rain falls once the year is over, or the keeper has been dismissed.
 spec fn Game.rain_due(self) -> Int {
-  if @week() < @weeks.size and @harms() < @first_hearts { @weeks[@week()].rain } else { 0 }
+  if @week() < @weeks.size and @harms() < @hearts_given() { @weeks[@week()].rain } else { 0 }
 }
 
 // The rain that a week deals is what the calendar and the logbook go on to show, and it's within
@@ -237,6 +273,7 @@ pub spec fn Game.follows(self, before: Game, plan: Plan) -> Bool {
   @climate == before.climate
     and @works == before.works
     and @first_hearts == before.first_hearts
+    and @amends == before.amends
     and @weeks == before.weeks
     and @week() == before.week() + 1
     and @past[..before.week()] == before.past

@@ -14,7 +14,7 @@ pub fn game_with(
 }
 
 pub fn game_on(water: Water, weeks: List<Week>) -> Game {
-  Game { climate: :gentle, works: Works {}, first_hearts: 3, water, weeks, rng: random.new(1) }
+  Game { ..Game(:gentle, 1), water, weeks, rng: random.new(1) }
 }
 
 test "a full lake holds, and one more card overflows it" {
@@ -44,6 +44,49 @@ test "a keeper who begins with two hearts can harm no town, and is dismissed by 
   var careless = Game { ..game_with("7s", weeks: [parched, parched, sunny]), first_hearts: 2 }
   for _ in 0..2 { careless.end_week(plan()) }
   expect careless.status() == :dismissed
+}
+
+pub fn with_purse(game: Game, hearts: FirstHearts = 3) -> Game {
+  Game { ..game, first_hearts: hearts, amends: :affordable }
+}
+
+test "amends restore one missing heart, once, and it's lost like any other" {
+  var game = with_purse(game_with("7s", weeks: List.filled(5, parched)))
+  expect game.make_amends() fails CannotMakeAmends {}
+  for _ in 0..2 { game.end_week(plan()) }
+  game.make_amends()
+  expect (game.hearts(), game.week()) == (2, 2)
+  expect game.make_amends() fails CannotMakeAmends {}
+
+  for status in [Status.playing, :dismissed] {
+    game.end_week(plan())
+    expect game.status() == status
+  }
+}
+
+test "amends can be made in the last week, and not in the runoff or by a dismissed keeper" {
+  var game = with_purse(game_with("7s 7h", weeks: [parched, sunny]))
+  game.end_week(plan())
+  expect game.can_make_amends()
+  game.end_week(plan(pairs: "7s 7h"))
+  expect game.status() == :running_off and not game.can_make_amends()
+
+  var lost = with_purse(game_with("7s", weeks: List.filled(5, parched)), hearts: 2)
+  for _ in 0..2 { lost.end_week(plan()) }
+  expect lost.make_amends() fails CannotMakeAmends {}
+}
+
+test "amends neither win back the star for harming no town, nor cost it" {
+  var sorry = with_purse(game_with("7s", weeks: [parched, sunny]))
+  sorry.end_week(plan())
+  sorry.make_amends()
+  sorry.end_week(plan())
+  expect (sorry.hearts(), sorry.stars()) == (3, 1)
+
+  var careful = with_purse(game_with("7s", weeks: [sunny]), hearts: 2)
+  careful.make_amends()
+  careful.end_week(plan())
+  expect (careful.hearts(), careful.stars()) == (3, 2)
 }
 
 test "the gates open before the rain falls" {
