@@ -6,7 +6,7 @@ import ./record { Release, plan_of }
 import ./weather { YearNumber }
 import ./works { Works }
 
-pub type Step = week(List<Release>) | winter(Works)
+pub type Step = week(List<Release>) | winter(Works) | amends
 
 pub data CareerRecord { number: YearNumber, steps: List<Step> = [] }
 
@@ -55,6 +55,7 @@ fn stepped(career: Career, step: Step) -> Career? {
   match step {
     :week(move) => next.end_week(plan_of(move)) catch _ { return none }
     :winter(works) => next.end_winter(works) catch _ { return none }
+    :amends => next.make_amends() catch _ { return none }
   }
 
   next

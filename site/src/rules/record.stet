@@ -232,6 +232,22 @@ pub fn Record.end_winter(edit self, seen: Record, works: Works) {
   if edit @career is some(saved) { _ = saved.add(:winter(works)) }
 }
 
+// `seen` is the record that the player was shown. This does nothing, and returns false, if another
+// tab has changed the record since, or if amends can't be made.
+pub fn Record.make_amends(edit self, seen: Record) -> Bool {
+  claim result == (old self == seen and seen.replay_career() is some(was) and was.can_make_amends())
+  claim if result {
+    seen.replay_career() is some(was) and @replay_career() is some(now) and now.follows_amends(was)
+  } else {
+    identical(self, old self)
+  }
+
+  claim @bests == old @bests and @best_career == old @best_career
+
+  if self != seen { return false }
+  if edit @career is some(saved) { saved.add(:amends) is not none } else { false }
+}
+
 pub fn Record.best_in(self, climate: Climate) -> Best? {
   @bests.first_where(best => best.climate == climate)
 }

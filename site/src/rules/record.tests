@@ -20,6 +20,13 @@ pub fn advised_career(number: YearNumber, years: Int) -> Record {
   record
 }
 
+// The first week of the year after those.
+pub fn advised_spring(number: YearNumber, years: Int, works: Works = Works {}) -> Record {
+  var record = advised_career(number, years)
+  record.end_winter(copy record, works)
+  record
+}
+
 fn wait_out(edit record: Record) {
   while not record.replay().is_over() { record.end_week(copy record, plan()) }
 }
@@ -126,4 +133,30 @@ test "a damaged career is played as far as it makes sense, and goes on from ther
   sound.end_winter(copy sound, Works { dam: 1 })
   damaged.end_winter(copy damaged, Works { dam: 1 })
   expect damaged == sound
+}
+
+test "amends are saved, and dropped if they're out of date or not on offer" {
+  spring = advised_spring(157, 2)
+  var record = copy spring
+  expect record.make_amends(spring)
+  expect json.decode<Record>(json.encode(record)).replay_career()?.purse() == 690
+
+  // The keeper could make amends in the second week too.
+  record = copy spring
+  record.end_week(spring, plan())
+  waited = copy record
+  expect not record.make_amends(spring) and record == waited
+
+  for seen in [advised_career(157, 2), advised_spring(7, 1), Record { climate: :stormy, year: 8 }] {
+    record = copy seen
+    expect not record.make_amends(seen) and record == seen
+  }
+}
+
+test "a damaged career that has amends twice in a year is played up to the second" {
+  var record = advised_spring(157, 2)
+  if edit record.career is some(saved) { saved.steps += [:amends, :amends, :week([])] }
+
+  expect record.replay_career()?.purse() == 690
+  expect (record.replay().hearts(), record.replay().week()) == (3, 0)
 }
