@@ -1,6 +1,6 @@
 // When a release is sure to take the last heart, and when it's too late to save it.
 import ./dangers { Danger, dangers, threatens }
-import ./game { Game }
+import ./game { Game, full_hearts }
 import ./gates { Plan }
 import ./outcome { Outcome }
 import ./preview {
@@ -21,7 +21,31 @@ pub fn count_harms(outcomes: [Outcome], first_weeks: Int) -> Int {
   floods + outcomes[..first_weeks].count(outcome => outcome.parches(:alderford))
 }
 
-// Whether the harms that no release can prevent are enough to take the last heart.
+// Whether the harms that no release can prevent are as many as the hearts left.
+fn is_short_of_hearts(game: Game) -> Bool {
+  count_harms(preview(game, Plan {}), 1) >= game.hearts()
+}
+
+// Whether this is the release that makes them so.
+fn leaves_short_of_hearts(game: Game, plan: Plan) -> Bool {
+  count_harms(preview(game, plan), certain_weeks) >= game.hearts() and not is_short_of_hearts(game)
+}
+
+// Whether amends could be made so many weeks ahead, after the harms that come before then.
+fn can_amend_in(game: Game, outcomes: [Outcome], first_weeks: Int, ahead: Int) -> Bool {
+  hearts = game.hearts() - count_harms(outcomes[..ahead], min(first_weeks, ahead))
+  game.amends == :affordable
+    and game.week() + ahead < game.week_count()
+    and 0 < hearts < full_hearts
+}
+
+// Whether the harms take the last heart, though amends are made in one of the weeks in `chances`.
+fn is_lost(game: Game, outcomes: [Outcome], first_weeks: Int, chances: [Int]) -> Bool {
+  has_chance = chances.any(ahead => can_amend_in(game, outcomes, first_weeks, ahead))
+  count_harms(outcomes, first_weeks) >= game.hearts() + Int(has_chance)
+}
+
+// Whether the harms that no release can prevent take the last heart, whatever amends are made.
 pub fn is_past_saving(game: Game) -> Bool {
   claim if game.status() == :dismissed { result }
   claim if game.status() == :survived { not result }
@@ -38,22 +62,35 @@ pub fn is_past_saving(game: Game) -> Bool {
     }
   }
 
-  count_harms(preview(game, Plan {}), 1) >= game.hearts()
+  is_lost(game, preview(game, Plan {}), 1, [0, 1, 2, 3, 4])
 }
 
 // Whether this is the release that makes the loss of the last heart certain.
 pub fn throws_year_away(game: Game, plan: Plan) -> Bool {
-  spec shown = preview(game, plan)
-  spec shut = preview(game, Plan {})
-  claim result
-    == (shown.sum(floods_in) + thirst_in(shown[0]) + thirst_in(shown[1]) >= game.hearts()
-      and shut.sum(floods_in) + thirst_in(shut[0]) < game.hearts())
+  claim if game.amends != :affordable { result == stakes_last_heart(game, plan) }
 
   // During the runoff there's nothing left to decide.
   claim if game.status() == :running_off and game.allows(plan) { not result }
 
   proof maps_go_by_entries()
-  count_harms(preview(game, plan), certain_weeks) >= game.hearts() and not is_past_saving(game)
+  is_lost(game, preview(game, plan), certain_weeks, [1, 2, 3, 4]) and not is_past_saving(game)
+}
+
+// Whether this release would throw the year away, but that amends in a later week could save it.
+pub fn counts_on_amends(game: Game, plan: Plan) -> Bool {
+  claim result == (stakes_last_heart(game, plan) and not throws_year_away(game, plan))
+  claim if result {
+    game.amends == :affordable and game.week() + 1 < game.week_count()
+  }
+
+  leaves_short_of_hearts(game, plan) and not throws_year_away(game, plan)
+}
+
+// The certain harms are as many as the hearts left, and with the gates shut they aren't yet.
+spec fn stakes_last_heart(game: Game, plan: Plan) -> Bool {
+  (shown, shut) = (preview(game, plan), preview(game, Plan {}))
+  shown.sum(floods_in) + thirst_in(shown[0]) + thirst_in(shown[1]) >= game.hearts()
+    and shut.sum(floods_in) + thirst_in(shut[0]) < game.hearts()
 }
 
 spec fn floods_in(outcome: Outcome) -> Int {

@@ -1,4 +1,4 @@
-import ./game { game_with }
+import ./game { game_with, with_purse }
 import ./notation { plan }
 import ./weather { Week }
 
@@ -43,4 +43,43 @@ test "a release in the last week can throw the year away by floods in the runoff
   }
 
   expect game.status() == :dismissed
+}
+
+// Six cards in a run flood Alderford in two weeks, and Saltmouth in four.
+const long_run = "As 2s 3s 4s 5s 6s"
+
+test "a release that amends can make good counts on them, until the last week for them ends" {
+  var game = with_purse(game_with(long_run), hearts: 2)
+  release = plan(runs: long_run)
+  expect counts_on_amends(game, release) and not throws_year_away(game, release)
+  game.end_week(release)
+  for week in 1..=4 {
+    expect not is_past_saving(game) and not counts_on_amends(game, plan())
+    expect throws_year_away(game, plan()) == (week == 4)
+    if week < 4 { game.end_week(plan()) }
+  }
+
+  game.make_amends()
+  expect not throws_year_away(game, plan())
+  while not game.is_over() { game.end_week(plan()) }
+  expect (game.status(), game.hearts()) == (:survived, 1)
+}
+
+test "no later amends can be counted on in the last week, or against two harms too many" {
+  release = plan(runs: long_run)
+  for weeks in [[sunny][..], [sunny, parched, sunny, sunny]] {
+    game = with_purse(game_with(long_run, weeks: weeks), hearts: 2)
+    expect throws_year_away(game, release) and not counts_on_amends(game, release)
+  }
+}
+
+test "a keeper with three hearts can count on amends only if one is lost before the last week" {
+  release = plan(runs: long_run)
+  early = with_purse(game_with(long_run, weeks: [sunny, parched, sunny]))
+  expect counts_on_amends(early, release)
+
+  var late = with_purse(game_with(long_run, weeks: [sunny, parched]))
+  expect throws_year_away(late, release)
+  late.end_week(release)
+  expect is_past_saving(late) and not late.can_make_amends()
 }

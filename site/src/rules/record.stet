@@ -155,6 +155,10 @@ pub fn Record.throws_year_away(self, plan: Plan) -> Bool {
   last_heart.throws_year_away(@replay(), plan)
 }
 
+pub fn Record.counts_on_amends(self, plan: Plan) -> Bool {
+  last_heart.counts_on_amends(@replay(), plan)
+}
+
 // `seen` is the record whose game the plan was previewed on. This does nothing if another tab has
 // changed the record since, or if the game refuses the plan.
 pub fn Record.end_week(edit self, seen: Record, plan: Plan) {

@@ -4,7 +4,7 @@ import ./advice { advise }
 import ./cards { Card }
 import ./game { Game }
 import ./gates { Gate, Plan }
-import ./last_heart { certain_harms, throws_year_away }
+import ./last_heart { certain_harms, counts_on_amends, throws_year_away }
 import ./preview { preview }
 import ./weather { Climate }
 import ./works { Works }
@@ -69,20 +69,58 @@ fn harms_due(game: Game, shipments: [Shipment], thirsty_weeks: Int) -> Int {
   harms
 }
 
-fn check_year(climate: Climate, seed: Int, works: Works = Works {}, hearts: Int = 3) -> Game {
-  var game = Game(climate, seed, works: works, first_hearts: hearts)
+// Whether a keeper would live through those harms, by making amends at the first chance. Those of
+// this week come too late for a release that's being played.
+fn outlives(game: Game, shipments: [Shipment], is_releasing: Bool) -> Bool {
+  var hearts = game.hearts(), can_pay = game.amends == :affordable
+  for ahead in 0..5 {
+    week = game.week() + ahead
+    if can_pay and hearts < 3 and week < game.week_count() and not (is_releasing and ahead == 0) {
+      (hearts, can_pay) = (hearts + 1, false)
+    }
+
+    is_dry = game.season_in(week) == :dry
+    totals = totals_in(week, shipments, is_dry, game.works)
+    hearts -= totals.floods(game.works)
+    hearts -= Int(ahead <= Int(is_releasing) and is_dry and totals.alderford < 2)
+    if hearts <= 0 { return false }
+  }
+
+  true
+}
+
+fn check_year(
+  climate: Climate,
+  seed: Int,
+  works: Works = Works {},
+  first_hearts: Int = 3,
+  has_purse: Bool = false,
+) -> Game {
+  var game =
+    Game(climate, seed, works: works, first_hearts: first_hearts, affords_amends: has_purse)
   var rng = random.new(seed), shipments = List<Shipment>()
-  var harms = 0, power = 0, questions = 0
+  var hearts = first_hearts, harms = 0, power = 0, questions = 0
   while not game.is_over() {
+    is_offered = has_purse and hearts == first_hearts and hearts - harms < 3
+    expect game.can_make_amends() == (is_offered and game.week() < game.week_count())
+    if game.can_make_amends() and rng.chance(0.2) {
+      game.make_amends()
+      hearts += 1
+    }
+
     (week, held, plan) = (game.week(), game.lake().size, choose_plan(game, edit rng))
-    unavoidable = harms_due(game, shipments, 1)
+    (unavoidable, had_hope) = (harms_due(game, shipments, 1), outlives(game, shipments, false))
     for gate in Gate.all {
       shipments.push(Shipment { week, gate, cards: plan.cards_at(gate) })
     }
 
     certain = harms_due(game, shipments, 2)
     expect certain_harms(game, plan).size == certain
-    expect throws_year_away(game, plan) == (unavoidable < hearts - harms <= certain)
+    (is_staked, has_hope) =
+      (unavoidable < hearts - harms <= certain, outlives(game, shipments, true))
+    if not has_purse { expect throws_year_away(game, plan) == is_staked }
+    expect throws_year_away(game, plan) == (had_hope and not has_hope)
+    expect counts_on_amends(game, plan) == (is_staked and has_hope)
     questions += Int(throws_year_away(game, plan))
 
     for ahead, outcome in preview(game, plan) {
@@ -124,10 +162,25 @@ test "they match it too in every valley that can be built, with two hearts or th
   var endings = Set<Text>()
   for number in 0..54 {
     for (climate, hearts) in [(Climate.stormy, 2), (:monsoon, 3)] {
-      game = check_year(climate, number + 1, works: numbered_works(number), hearts: hearts)
+      game = check_year(climate, number + 1, works: numbered_works(number), first_hearts: hearts)
       endings.add(game.status().name)
     }
   }
 
   expect endings.has("survived") and endings.has("dismissed") and endings.has("overflowed")
+}
+
+test "they match it too for a keeper who can afford amends, and sometimes makes them" {
+  set_time_limit(120s)
+  var endings = Set<Text>()
+  for seed in 1..=60 {
+    for (climate, hearts) in [(Climate.stormy, 2), (:monsoon, 3)] {
+      game = check_year(climate, seed, first_hearts: hearts, has_purse: true)
+      endings.add("{game.status().name}, {game.amends.name}")
+    }
+  }
+
+  for status in ["survived", "dismissed", "overflowed"] {
+    expect endings.has("{status}, made") and endings.has("{status}, affordable")
+  }
 }
