@@ -74,7 +74,8 @@ A career is five years: gentle, stormy, stormy, monsoon, monsoon. Career N plays
 - It's offered in any week of a career's year, up to the last, to a keeper with fewer than three hearts and a purse of at least 200. That year's power doesn't count. There's none in the runoff, in winter, after a career has ended, or in a single year.
 - It doesn't end the week, and leaves the picked cards and the gates as they were. It's saved at once, with no question, and can't be taken back. From an out-of-date tab it's dropped, as a release is.
 - The restored heart is lost, and carries over, like any other. It doesn't undo a harm, so it never wins back "Harm no town".
-- "Suggest" never makes amends. A career's ending marks each year in which they were made, lost or not.
+- "Suggest" never makes amends. It leaves the last heart to them only if every other release would lose the year.
+- A career's ending marks each year in which they were made, lost or not.
 - Amends can save a year that no release could, so the question about the last heart allows for them.
   - If amends in a later week could still leave a heart, it says that the year will be lost *unless* they're made in time. That takes a week of the year that begins with one or two hearts.
   - The page then asks again before the release that would leave it too late, and says that the year will be lost. It adds that amends can be made first, if that would leave a heart.

@@ -2,7 +2,7 @@
 import ./cards { Card }
 import ./game { Game }
 import ./gates { Gate, Plan }
-import ./last_heart { count_harms }
+import ./last_heart { count_harms, is_beyond_amends }
 import ./outcome { Outcome }
 import ./preview { preview }
 
@@ -11,6 +11,7 @@ const largest_release = 6
 
 // What things are worth, measured in power.
 const certain_loss_cost = 100_000
+const needing_amends_cost = 50_000
 const overflow_cost = 6000
 const heart_cost = 1000
 const crowding_cost = 60
@@ -66,15 +67,18 @@ fn worth(game: Game, plan: Plan) -> Int {
   outcomes = preview(game, plan)
   kept = outcomes[0].water.cards_in(:lake)
   outcomes.sum(outcome => outcome.power())
-    - Int(is_sure_to_lose(game, outcomes, kept.size)) * certain_loss_cost
+    - loss_cost(game, outcomes, kept.size)
     - likely_harm(outcomes, kept) * heart_cost
     - overflow_risk(game, kept.size)
     + reserve_worth(game, outcomes, kept)
 }
 
-// No rain could be light enough, or no later release could save the last heart.
-fn is_sure_to_lose(game: Game, outcomes: [Outcome], kept: Int) -> Bool {
-  kept + game.next_sky().least > game.works.capacity() or count_harms(outcomes, 2) >= game.hearts()
+// A year is lost if no rain could be light enough, or if no later release could save the last
+// heart. Leaving that to amends is a last resort.
+fn loss_cost(game: Game, outcomes: [Outcome], kept: Int) -> Int {
+  if kept + game.next_sky().least > game.works.capacity() { return certain_loss_cost }
+  if count_harms(outcomes, 2) < game.hearts() { return 0 }
+  if is_beyond_amends(game, outcomes) { certain_loss_cost } else { needing_amends_cost }
 }
 
 // Thirst that's further off than two weeks can still be prevented by a later release.

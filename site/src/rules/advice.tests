@@ -95,7 +95,8 @@ fn is_warned_of_loss(game: Game, release: Plan) -> Bool {
     else => false
   })
 
-  harms >= game.hearts() or warnings.any(danger => danger is :will_overflow(_))
+  harms >= game.hearts() + Int(game.can_make_amends())
+    or warnings.any(danger => danger is :will_overflow(_))
 }
 
 // Whether the gates could be loaded from these cards so that the year isn't lost.
@@ -148,6 +149,17 @@ test "the same holds with works, and with two hearts" {
   var hopeless_weeks = 0
   for seed in 1..=27 {
     game = Game(:monsoon, seed, works: numbered_works(seed), first_hearts: 2)
+    hopeless_weeks += check_hopeless_weeks(game, seed)
+  }
+
+  expect hopeless_weeks > 0
+}
+
+test "the same holds for a keeper who could make amends first" {
+  set_time_limit(120s)
+  var hopeless_weeks = 0
+  for seed in 1..=40 {
+    game = Game(:monsoon, seed, first_hearts: 2, affords_amends: true)
     hopeless_weeks += check_hopeless_weeks(game, seed)
   }
 

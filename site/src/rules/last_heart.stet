@@ -65,6 +65,11 @@ pub fn is_past_saving(game: Game) -> Bool {
   is_lost(game, preview(game, Plan {}), 1, [0, 1, 2, 3, 4])
 }
 
+// Whether a release with this preview takes the last heart, even with amends before it or after.
+pub fn is_beyond_amends(game: Game, outcomes: [Outcome]) -> Bool {
+  is_lost(game, outcomes, certain_weeks, [0, 1, 2, 3, 4])
+}
+
 // Whether this is the release that makes the loss of the last heart certain.
 pub fn throws_year_away(game: Game, plan: Plan) -> Bool {
   claim if game.amends != :affordable { result == stakes_last_heart(game, plan) }
