@@ -22,8 +22,13 @@ import ./views/scoreboard { Census, Scoreboard }
 import ./views/winter { Winter }
 import ./views/year_dialog { YearDialog }
 
-// Only three functions write the save, and each tells the rules which record the player saw.
-claim never uses Storage.set except [session.start, session.save_week, session.end_winter]
+// Only four functions write the save, and each tells the rules which record the player saw.
+claim never uses Storage.set except [
+  session.start,
+  session.save_week,
+  session.end_winter,
+  session.make_amends,
+]
 
 // Whatever is added to the page, a release that could overflow the lake, or that throws the year
 // away, is played only after a yes to that very release, in that very game.

@@ -1,8 +1,8 @@
 // Beginning a career, giving it up, and coming to its end.
-import test_tabs { BrowserTab, css, open_blank_tab, open_tab, wait }
+import test_tabs { BrowserTab, css, open_blank_tab, open_tab }
 import ./player {
-  afloat_at, answer, build, end_week, lake, open_career, open_good_winter, play_six_weeks,
-  play_week, question, standing, warnings,
+  afloat_at, answer, build, end_week, follow_suggestions, lake, open_career, open_good_winter,
+  play_six_weeks, play_week, question, standing, warnings,
 }
 
 with test_tabs
@@ -86,16 +86,6 @@ fn overflow_raised_lake(tab: BrowserTab) {
   fill_raised_lake(tab)
   end_week(tab)
   answer(tab, "Risk it")
-}
-
-fn follow_suggestions(tab: BrowserTab) {
-  while not tab.is_disabled("Suggest") {
-    tab.click("Suggest")
-    end_week(tab)
-    if tab.is_visible("Risk it") { answer(tab, "Risk it") }
-  }
-
-  wait(10s)
 }
 
 // The bests that "New year" shows once a career has ended, when there's nothing to give up.

@@ -66,6 +66,16 @@ pub fn play_week(tab: BrowserTab, pairs: Str = "", runs: Str = "", suit: Str = "
   end_week(tab)
 }
 
+pub fn follow_suggestions(tab: BrowserTab) {
+  while not tab.is_disabled("Suggest") {
+    tab.click("Suggest")
+    end_week(tab)
+    if tab.is_visible("Risk it") { answer(tab, "Risk it") }
+  }
+
+  wait(10s)
+}
+
 // Plays the first year up to its last wet week, which makes 48 + 28 + 60 = 136 power.
 pub fn play_six_weeks(tab: BrowserTab) {
   play_week(tab, runs: "7s 8h 9d")
@@ -115,6 +125,8 @@ pub fn open_saved(record: Record) -> BrowserTab {
 
 // Career 7, after a perfect first year that has left 382 in the purse.
 pub fn open_good_winter() -> BrowserTab { open_saved(advised_career(7, 1)) }
+
+pub const amends = "Make amends for 200"
 
 // Chooses some works, and begins the next year.
 pub fn build(tab: BrowserTab, offers: [Str]) {

@@ -16,7 +16,7 @@ const first_year = 7
 const flow_time = 700ms
 
 // The page's answer to the last thing that the player did.
-pub type Reply = nothing_picked | does_not_fit(Gate) | still_picked | suggested
+pub type Reply = nothing_picked | does_not_fit(Gate) | still_picked | suggested | made_amends
 
 // When another tab moves the game on, whatever was being planned here is out of date.
 live saved = storage.slot(
@@ -113,6 +113,12 @@ pub fn end_winter() {
   (seen, works) = (copy @record, @planned_works)
   @saved.change(it => it.end_winter(seen, works))
   clear_table()
+}
+
+// The week goes on, so the gates stay loaded, unless they were for a game that's out of date.
+pub fn make_amends() {
+  seen = copy @record
+  if @saved.change(it => it.make_amends(seen)) { @reply = :made_amends } else { clear_table() }
 }
 
 pub action end_week() {

@@ -1,5 +1,5 @@
 import json
-import test_tabs { BrowserTab, css, open_tab, wait }
+import test_tabs { BrowserTab, css, open_blank_tab, open_tab, wait }
 import ./player {
   build, hearts, lake, logbook, open_career, open_good_winter, open_saved, play_perfect_year,
   play_six_weeks, play_week, question, standing,
@@ -67,6 +67,24 @@ test "a choice from a tab that hasn't heard of the next year is dropped" {
   expect tab.texts(css(".level")) == ["Holding 6 of 13"]
   expect tab.texts(css(".town-state")) == ["limit 4", "limit 5"]
   expect tab.stored(:local, "reservoir") == json.encode(elsewhere)
+}
+
+// Career 7's second winter, as it was saved before there were amends.
+const old_save: Str = embed "before_amends.json"
+
+test "a choice from an earlier winter is dropped, and a save from before amends opens as it did" {
+  stale = open_good_winter()
+  stale.store(:local, "reservoir", old_save, is_heard: false)
+  build(stale, [saltmouth])
+  expect stale.stored(:local, "reservoir") == old_save
+
+  fresh = open_blank_tab(browser: "other")
+  fresh.store(:local, "reservoir", old_save)
+  fresh.visit("/")
+  for tab in [stale, fresh] {
+    expect standing(tab) == "Career 7 · Year 2 of 5 · Purse 832" and accounts(tab) == ["832", "832"]
+    expect tab.count(css(".offer.built, .offer :checked, .lost-save")) == 0
+  }
 }
 
 test "a tab that hears of the next year follows it, and takes no choice into the next winter" {

@@ -6,6 +6,9 @@
 .buttons { display: flex; gap: 8px; margin-top: auto }
 .buttons button { min-height: 42px }
 #end-week { flex: 1; font-size: 1.05rem; font-weight: 700 }
+#make-amends { flex-direction: column; gap: 0; padding-block: 0; line-height: 1.15 }
+#make-amends small { color: var(--faded) }
+#make-amends b { color: var(--gold) }
 
 .warnings { margin: 0; padding: 0; font-size: 0.9rem; list-style: none }
 .warnings li { display: flex; gap: 7px; align-items: center; margin: 0; color: var(--alarm); line-height: 1.45 }

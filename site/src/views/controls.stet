@@ -1,5 +1,6 @@
 // What to do next, and the button that ends the week.
 import icons { Icon }
+import ../rules/career { amends_price }
 import ../rules/dangers { dangers }
 import ../session { Reply }
 import ./wording { recap, warn_of }
@@ -11,6 +12,7 @@ fn explain(reply: Reply) -> Text {
     :still_picked => "Put the picked cards in a gate, or unpick them."
     :suggested if @released == 0 => "The old keeper would leave the gates shut this week."
     :suggested => "The old keeper would release these. You may do better."
+    :made_amends => "You made amends, and have a heart back."
   }
 }
 
@@ -48,6 +50,13 @@ pub view Controls() {
       }
     </ul>
     <div class="buttons">
+      // This can't be taken back, so it never appears where the week's button has just been.
+      if session.game.can_make_amends() {
+        <button id="make-amends" on.click={session.make_amends()}>
+          "Make amends"
+          <small>" for " <b>"{amends_price}"</b></small>
+        </button>
+      }
       <button disabled={not session.is_playing} on.click={session.suggest()}>
         <Icon name={icons.lightbulb}/>
         "Suggest"
