@@ -1,14 +1,16 @@
 // The question before a release that's sure to take the last heart.
-import test_tabs { css, open_tab, wait }
+import test_tabs { BrowserTab, css, open_tab, wait }
 import ./player {
-  afloat_at, answer, end_week, open_before_fatal_pairs, play_six_weeks, play_week, question,
-  waiting_at, warnings,
+  afloat_at, amends, answer, end_week, hearts, load, open_before_fatal_pairs, open_saved,
+  play_six_weeks, play_week, question, waiting_at, warnings,
 }
+import ./rules/advice { advise }
+import ./rules/record { advised_spring }
 
 with test_tabs
 
-fn asking(hearts: Str, harms: [Str]) -> Text {
-  "Give up your last heart? The year will be lost. You have {hearts} left, and no later release "
+fn asking(left: Str, harms: [Str]) -> Text {
+  "Give up your last heart? The year will be lost. You have {left} left, and no later release "
     + "could prevent this: {harms.join(" ")}"
 }
 
@@ -116,4 +118,68 @@ test "a yes isn't applied to a game that another tab has moved on" {
   saved = second.stored(:local, "reservoir")
   answer(first, "Lose the year")
   expect first.stored(:local, "reservoir") == saved and afloat_at(first, "weir_mill") == "A A"
+}
+
+// Week 5 of a year with two hearts and a purse of 890. The pairs would meet a run at both towns.
+fn open_before_costly_pairs() -> BrowserTab {
+  var record = advised_spring(157, 2)
+  for _ in 0..4 { record.end_week(copy record, advise(record.replay())) }
+  tab = open_saved(record)
+  load(tab, "Pairs", "9h 9c 10h 10c")
+  tab
+}
+
+test "a release that amends could make good says so, and once they're made it isn't asked about" {
+  tab = open_before_costly_pairs()
+  saved = tab.stored(:local, "reservoir")
+  end_week(tab)
+  expect question(tab).starts_with(
+    "Risk your last heart? The year will be lost unless you make amends in time, for 200. You have "
+      + "2 hearts left, and no later release could prevent this: Alderford floods in week 6. "
+      + "Saltmouth floods in week 8. The lake could overflow first. You're keeping 6 cards"
+  )
+
+  answer(tab, "Go back")
+  expect tab.stored(:local, "reservoir") == saved
+  tab.click(amends)
+  end_week(tab)
+  expect question(tab).starts_with("Risk an overflow?")
+}
+
+test "a keeper who puts amends off is asked again in the last week that they could save" {
+  set_time_limit(120s)
+  tab = open_before_costly_pairs()
+  end_week(tab)
+  answer(tab, "Risk it")
+  for _ in 0..2 {
+    tab.click("Suggest")
+    end_week(tab)
+    expect question(tab) == ""
+  }
+
+  end_week(tab)
+  expect question(tab) == asking("1 heart", [
+    "Saltmouth floods in week 8.",
+    "Going back to make amends first, for 200, would leave you a heart.",
+  ])
+
+  answer(tab, "Go back")
+  tab.click(amends)
+  tab.click("Suggest")
+  end_week(tab)
+  expect question(tab) == "" and hearts(tab) == "1 of 3 hearts"
+  expect tab.texts(css(".scoreboard .week")) == ["9 of 14"]
+}
+
+test "a release that amends couldn't make good says that the year will be lost, and offers no hope" {
+  tab = open_before_costly_pairs()
+  end_week(tab)
+  answer(tab, "Risk it")
+  play_week(tab, pairs: "Ah Ad 7s 7c Ks Kd")
+  expect question(tab) == asking("2 hearts", [
+    "Alderford floods in week 6.",
+    "Alderford floods in week 7.",
+    "Saltmouth floods in week 8.",
+    "Saltmouth floods in week 9.",
+  ])
 }

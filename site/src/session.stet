@@ -7,7 +7,7 @@ import ./rules/gates { Gate, Plan }
 import ./rules/preview { preview }
 import ./rules/record { Record, Setup }
 import ./rules/works { Level, Work, Works }
-import ./views/wording { explain_loss, explain_risk }
+import ./views/wording { explain_loss, explain_need_for_amends, explain_risk }
 
 // Everyone begins with this year, because its opening hand has something for every gate.
 const first_year = 7
@@ -150,6 +150,8 @@ fn try_week() -> Bool {
   (seen, release) = (copy @record, copy @plan)
   if seen.throws_year_away(release) {
     if not await confirm_loss(seen, release) { return false }
+  } else if seen.counts_on_amends(release) {
+    if not await confirm_need_for_amends(seen, release) { return false }
   } else if seen.could_overflow(release) {
     if not await confirm_risk(seen, release) { return false }
   }
@@ -175,21 +177,32 @@ fn confirm_risk(seen: Record, release: Plan) -> Bool {
   )
 }
 
-// If the lake could overflow too, this one question gives both.
 fn confirm_loss(seen: Record, release: Plan) -> Bool {
   claim if result { dialog.confirm returned true }
 
-  before = seen.replay()
-  var detail = explain_loss(before, release)
-  if seen.could_overflow(release) {
-    detail.add("\n\nThe lake could overflow first. {explain_risk(before, release)}")
-  }
-
   await dialog.confirm(
     "Give up your last heart?",
-    detail: detail,
+    detail: explain_loss(seen.replay(), release) + overflow_postscript(seen, release),
     accept: "Lose the year",
     decline: "Go back",
     is_destructive: true,
   )
+}
+
+fn confirm_need_for_amends(seen: Record, release: Plan) -> Bool {
+  claim if result { dialog.confirm returned true }
+
+  await dialog.confirm(
+    "Risk your last heart?",
+    detail: explain_need_for_amends(seen.replay(), release) + overflow_postscript(seen, release),
+    accept: "Risk it",
+    decline: "Go back",
+    is_destructive: true,
+  )
+}
+
+// If the lake could overflow too, a question about the last heart gives both.
+fn overflow_postscript(seen: Record, release: Plan) -> Text {
+  if not seen.could_overflow(release) { return "" }
+  "\n\nThe lake could overflow first. {explain_risk(seen.replay(), release)}"
 }

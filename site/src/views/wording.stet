@@ -1,10 +1,11 @@
 // Sentences about the weeks that have been played, and the dangers to come.
-import ../rules/career { Score }
+import ../rules/career { Score, amends_price }
 import ../rules/dangers { Danger }
 import ../rules/game { Game }
 import ../rules/gates { Plan }
-import ../rules/last_heart { certain_harms }
+import ../rules/last_heart { certain_harms, is_beyond_amends }
 import ../rules/outcome { Outcome }
+import ../rules/preview { preview }
 import ../rules/valley { Town }
 import ../rules/works { Work, Works }
 
@@ -41,9 +42,23 @@ pub fn explain_risk(game: Game, plan: Plan) -> Text {
     + "If the lake holds more than {game.works.capacity()}, the year is lost."
 }
 
-// Each harm has a line of its own.
 pub fn explain_loss(game: Game, plan: Plan) -> Text {
-  "The year will be lost. You have {game.hearts().with_noun("heart", "hearts")} left, "
+  var words = "The year will be lost. {list_certain_harms(game, plan)}"
+  if not is_beyond_amends(game, preview(game, plan)) {
+    words.add("\n\nGoing back to make amends first, for {amends_price}, would leave you a heart.")
+  }
+
+  words
+}
+
+pub fn explain_need_for_amends(game: Game, plan: Plan) -> Text {
+  "The year will be lost unless you make amends in time, for {amends_price}. "
+    + list_certain_harms(game, plan)
+}
+
+// Each harm has a line of its own.
+fn list_certain_harms(game: Game, plan: Plan) -> Text {
+  "You have {game.hearts().with_noun("heart", "hearts")} left, "
     + "and no later release could prevent this:\n"
     + certain_harms(game, plan).map(harm => warn_of(harm)).join("\n")
 }
