@@ -6,7 +6,7 @@ import ./player {
 }
 import ./rules/advice { advise }
 import ./rules/gates { Plan }
-import ./rules/record { advised_spring }
+import ./rules/record { advised_spring, remorseful_career }
 import ./rules/works { Works }
 
 with test_tabs
@@ -47,6 +47,8 @@ test "amends restore a heart for 200, leave the week as it was, and are saved at
   score = "1 year survived, 3 stars and a purse of 182"
   expect tab.has_text(css(".verdict"), "brought the lake to 15 cards")
   expect tab.is_visible("Your career ends with {score}.") and not tab.is_visible(amends)
+  expect tab.texts(css(".history li"))
+    == ["Gentle year 7 3 stars, 382 power", "Stormy year 8 made amends Lost: 0 stars, 0 power"]
   tab.click("New year")
   expect tab.texts(css(".best")) == ["Best: {score}"]
   tab.click("Cancel")
@@ -159,4 +161,27 @@ test "the keys still work once the button for amends has gone" {
   expect state(tab) == "Week 1, 3 of 3 hearts, Purse 690"
   tab.press("e")
   expect state(tab) == "Week 2, 3 of 3 hearts, Purse 690"
+}
+
+test "a career's ending marks each survived year with amends, the fifth too" {
+  set_time_limit(120s)
+  tab = open_saved(remorseful_career(7))
+  expect tab.texts(css(".history li")) == [
+    "Gentle year 7 3 stars, 382 power",
+    "Stormy year 8 made amends 1 star, 450 power",
+    "Stormy year 9 made amends 1 star, 466 power",
+    "Monsoon year 10 made amends 2 stars, 562 power",
+    "Monsoon year 11 made amends 1 star, 542 power",
+  ]
+  expect tab.is_visible("Your career ends with 5 years survived, 8 stars and a purse of 1,602.")
+}
+
+test "the rules explain amends, and no longer speak of both hearts once there are three" {
+  tab = open_saved(advised_spring(157, 2))
+  tab.click(amends)
+  tab.click("How to play")
+  expect tab.has_text(css(".hazards"), "Lose your last, and you're dismissed.")
+  for words in ["“Make amends” restores one", "200 from the purse", "once a year"] {
+    expect tab.has_text(css(".careers"), words)
+  }
 }

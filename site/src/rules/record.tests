@@ -27,6 +27,20 @@ pub fn advised_spring(number: YearNumber, years: Int, works: Works = Works {}) -
   record
 }
 
+// Follows every suggestion to the career's end, and makes amends whenever they're offered.
+pub fn remorseful_career(number: YearNumber) -> Record {
+  var record = new_career(number)
+  while record.replay_career() is some(career) and not career.is_over() {
+    if career.is_winter() {
+      record.end_winter(copy record, Works {})
+    } else if not record.make_amends(copy record) {
+      record.end_week(copy record, advise(career.game))
+    }
+  }
+
+  record
+}
+
 fn wait_out(edit record: Record) {
   while not record.replay().is_over() { record.end_week(copy record, plan()) }
 }

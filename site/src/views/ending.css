@@ -24,9 +24,11 @@ li :global(svg) { width: var(--star-size, 52px); height: var(--star-size, 52px);
 @keyframes shine { 0%, 35% { scale: 0 } 70% { scale: 1.25; rotate: 15deg } }
 
 .total { margin-top: 4px; color: var(--gold) }
-.history { flex: 0 1 330px; font-size: 0.85rem }
+.history { flex: 0 1 370px; font-size: 0.85rem }
 .history ol { margin: 0 0 4px; padding: 0 }
-.history li { display: flex; justify-content: space-between; color: var(--paper); line-height: 1.4 }
+.history li { display: flex; flex-wrap: wrap; gap: 0 6px; color: var(--paper); line-height: 1.4 }
+.history li span { margin-left: auto }
+.history em { color: var(--alarm) }
 
 .choices { display: grid; flex: 0 1 220px; gap: 8px }
 

@@ -34,6 +34,7 @@ pub view CareerEnding(career: Career, on.choose_year) {
         for stage, year in career.years() key stage {
           <li>
             <b>"{year.climate.label} year {career.year_number(stage)}"</b>
+            if year.amends == :made { <em>" made amends"</em> }
             <span>
               if year.status() == :survived { " " } else { " Lost: " }
               "{year.stars().with_noun("star", "stars")}, {earnings(year)} power"

@@ -4,6 +4,7 @@ import widgets/dialog
 import widgets/shortcuts
 import ../commands
 import ../rules/cards { Card, Suit, card_of }
+import ../rules/career { amends_price }
 import ../rules/gates { Gate }
 import ../rules/valley { Town }
 import ../rules/weather { Sky }
@@ -106,7 +107,9 @@ view Hazards() {
     <dt>"Goodwill"</dt>
     <dd>
       "Each flood or thirsty week costs a heart. "
-      if session.game.first_hearts == 2 {
+      if session.game.amends == :made {
+        "Lose your last"
+      } else if session.game.first_hearts == 2 {
         "Lose both"
       } else {
         "Lose all {session.game.first_hearts}"
@@ -159,6 +162,12 @@ view Careers() {
           <li><b>{work.label}</b> " for {prices}. {work.effect}."</li>
         }
       </ul>
+    </dd>
+    <dt>"Amends"</dt>
+    <dd>
+      "With fewer than three hearts, “Make amends” restores one at once, for {amends_price} from the "
+      "purse. You can do it once a year, in any week up to the last, but not in the runoff or in "
+      "winter. It doesn't end the week or undo a harm, and can't be taken back."
     </dd>
     <dt>"Best"</dt>
     <dd>"Careers that have ended are ranked by years survived, then stars, then purse."</dd>
