@@ -35,7 +35,7 @@ The brief, SPEC.md, left the numbers and much else open. These are the choices t
   - It doesn't ask if the year is lost whatever is done, which is when this week's thirst and the floods that would come with the gates shut are already that many. So it asks no more after a yes, and never during the runoff.
   - The question says that the year will be lost, and lists each certain harm with its town and week. If the release could also overflow the lake, the one question gives both.
   - Going back keeps the gates as they were, and saves nothing. A yes covers only that release in that game, as it does for an overflow.
-- The preview and the logbook mark the weeks after the last as runoff. On a phone, the preview is directly under the gates, above the map.
+- The preview and the logbook mark the weeks after the last as runoff. On a phone, the preview is directly under the gates, above the map. At 390 by 800, its Power row is clear of the buttons while there's one warning line at most.
 - A dismissed keeper's scoreboard and calendar give the week that took the last heart. If that was in the runoff, the scoreboard gives the year's last week, and the calendar marks none.
 - If the save can't be read, a notice says that the game and the bests couldn't be, and that a new game has begun. It stays until the player dismisses it, ends a week or begins a year. A first visit has no notice. The unread text is kept, under "reservoir.unread" once a new save takes its place.
   - Dismissing the notice saves nothing, and nor does beginning gentle year 7, which is already showing. So a reload after either finds the same text, and says so again.

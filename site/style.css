@@ -72,7 +72,8 @@ dialog.confirm p { white-space: pre-line }
 
 /* On a narrow screen the water runs down the page. screen.stet switches the map at this width. */
 @media (max-width: 899px) {
-  main { gap: 8px; width: min(100% - 12px, 540px); padding-bottom: 0 }
+  /* At 390 by 800, the preview's Power row has to end above the buttons. */
+  main { gap: 6px; width: min(100% - 12px, 540px); padding: 4px 0 0 }
   .masthead { gap: 2px 0; padding-inline: 4px }
   h1 { font-size: min(1.3rem, 5.5vw) }
   .board { --unit: calc(100cqw / 420); grid-template-columns: 100%; height: auto }

@@ -1,6 +1,11 @@
+import json
 import test_tabs { BrowserTab, css, open_blank_tab, open_tab, wait }
-import ./player { afloat_at, build, load, open_career, open_saved, play_perfect_year, play_week }
-import ./rules/record { advised_career }
+import ./player {
+  afloat_at, amends, build, load, open_career, open_saved, play_perfect_year, play_week, warnings,
+}
+import ./rules/advice { advise }
+import ./rules/record { advised_career, advised_spring, remorseful_career }
+import ./rules/works { Works }
 
 with test_tabs
 
@@ -102,6 +107,12 @@ test "winter, the largest lake and a career's ending have nothing cut off at the
     ended.resize(width, 800)
     expect fits_width(ended, ".career-ending")
   }
+
+  ended.store(:local, "reservoir", json.encode(remorseful_career(7)))
+  for width in widths {
+    ended.resize(width, 800)
+    expect fits_width(ended, ".career-ending")
+  }
 }
 
 test "on a phone, winter comes into view though the runoff was watched at the foot of the map" {
@@ -114,4 +125,48 @@ test "on a phone, winter comes into view though the runoff was watched at the fo
   wait(10s)
   winter = tab.bounding_box(css(".winter"))
   expect winter.y >= 0.0 and winter.y + winter.height <= 800.0
+}
+
+// How far the buttons' panel is below the preview's Power row, with the page not scrolled.
+fn room_under_power_row(tab: BrowserTab) -> F64 {
+  expect tab.bounding_box(css(".masthead")).y >= 0.0
+  week = tab.bounding_box(css(".ahead-0"))
+  tab.bounding_box(css(".controls")).y - week.y - week.height
+}
+
+test "on a phone, the offer of amends and the whole Power row show without scrolling" {
+  tab = open_saved(advised_spring(157, 2))
+  tab.resize(390, 800)
+  wait(1s)
+  offer = tab.bounding_box(amends)
+  expect offer.y + offer.height <= 800.0 and room_under_power_row(tab) >= 0.0
+
+  // Nor is the offer under the finger of someone who has been pressing the week's button.
+  tab.click(amends)
+  expect tab.bounding_box(css("#end-week")).x >= offer.x + offer.width - 10.0
+}
+
+test "the Power row stays clear under the highest dam, with room for a second line of prompt" {
+  set_time_limit(120s)
+  var record = advised_spring(7, 4, works: Works { dam: 2 }), offers = 0
+  tab = open_saved(record)
+  tab.resize(390, 800)
+  while record.replay().status() == :playing {
+    record.end_week(copy record, advise(record.replay()))
+    tab.store(:local, "reservoir", json.encode(record))
+    if warnings(tab).size > 1 { continue }
+    expect room_under_power_row(tab) >= 20.0
+    offers += Int(tab.is_visible(amends))
+  }
+
+  expect offers > 0
+}
+
+test "the three buttons keep to one row on any screen" {
+  tab = open_saved(advised_spring(157, 2))
+  load(tab, "Runs", "Jd Qd Kh")
+  for width in [1280, 900, 390, 340] {
+    tab.resize(width, 800)
+    expect fits_width(tab, ".buttons") and tab.bounding_box(css(".buttons")).height < 43.0
+  }
 }

@@ -6,7 +6,10 @@
 .buttons { display: flex; gap: 8px; margin-top: auto }
 .buttons button { min-height: 42px }
 #end-week { flex: 1; font-size: 1.05rem; font-weight: 700 }
-#make-amends { flex-direction: column; gap: 0; padding-block: 0; line-height: 1.15 }
+.buttons:has(#make-amends) { gap: 6px }
+.buttons:has(#make-amends) button { padding: 0 8px; line-height: 1.15 }
+.buttons:has(#make-amends) #end-week { padding: 0 4px; white-space: normal }
+#make-amends { flex-direction: column; gap: 0 }
 #make-amends small { color: var(--faded) }
 #make-amends b { color: var(--gold) }
 
@@ -16,6 +19,7 @@
 .warnings .safe { color: var(--calm) }
 
 @media (max-width: 899px) {
-  .controls { position: sticky; bottom: 0; z-index: 3; order: 1; border-radius: 14px 14px 0 0; box-shadow: 0 -4px 14px #0007 }
+  .controls { position: sticky; bottom: 0; z-index: 3; order: 1; gap: 2px; padding: 6px 10px 8px; border-radius: 14px 14px 0 0; box-shadow: 0 -4px 14px #0007 }
   .prompt, .warnings { font-size: 0.82rem }
+  .buttons { margin-top: 2px }
 }

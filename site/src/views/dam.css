@@ -100,10 +100,10 @@ small { font-size: max(11px, 12.5 * var(--unit)); color: #4c5559; white-space: n
 }
 
 @media (max-width: 899px) {
-  .dam { --strip-height: calc(38 * var(--unit)); grid-template: calc(124 * var(--unit)) / repeat(3, 1fr); padding: var(--crest) 0 0; background-image: linear-gradient(#a59f91, #d3cdbd 14%, #c6bfae 88%, #8f897b); box-shadow: 0 4px 10px #0005 }
+  .dam { --strip-height: calc(38 * var(--unit)); grid-template: calc(116 * var(--unit)) / repeat(3, 1fr); padding: var(--crest) 0 0; background-image: linear-gradient(#a59f91, #d3cdbd 14%, #c6bfae 88%, #8f897b); box-shadow: 0 4px 10px #0005 }
   .crest { width: 100%; height: var(--crest); background: repeating-linear-gradient(90deg, #0000 0 22px, #5c2f20 22px 24px), linear-gradient(#cf8560, #a85a3c 80%, #5c2f20 0) 0 0 / 100% var(--course) }
   .overtopped::after { right: 0 }
-  .spillway { padding: 9px 5px }
+  .spillway { padding: 6px 5px 5px }
   .gate { padding: 4px }
   .take-back { top: 2px; right: 0 }
 }

@@ -126,7 +126,7 @@ footer {
 footer button { padding-inline: 6px }
 
 @media (max-width: 899px) {
-  .lake { grid-template-rows: calc(74 * var(--unit)) calc(190 * var(--unit)) auto }
+  .lake { grid-template-rows: calc(74 * var(--unit)) calc(180 * var(--unit)) auto }
   .slot, .rocks { height: 50% }
   .spilled .floating { translate: -6px 0 }
 }

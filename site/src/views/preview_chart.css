@@ -43,8 +43,8 @@ rect.excess { fill: var(--alarm) }
 .legend .needed::before { width: 16px; height: 3px; background: var(--calm); vertical-align: 2px }
 
 @media (max-width: 899px) {
-  .preview { gap: 2px; padding-inline: 8px; border-radius: 0 }
-  .column { grid-template-rows: 30px 40px 40px 22px }
+  .preview { gap: 2px; padding: 6px 8px; border-radius: 0 }
+  .column { grid-template-rows: 26px 37px 37px 22px }
   button.column { padding: 0 2px; text-align: center }
   .labels { padding-right: 2px; font-size: 0.78rem; line-height: 1.2 }
   .labels small, .title small { display: block }
