@@ -5,7 +5,7 @@ import ./player {
 }
 import ./rules/advice { advise }
 import ./rules/record { advised_career, advised_spring, remorseful_career }
-import ./rules/works { Works }
+import ./rules/works { Work, Works }
 
 with test_tabs
 
@@ -168,5 +168,18 @@ test "the three buttons keep to one row on any screen" {
   for width in [1280, 900, 390, 340] {
     tab.resize(width, 800)
     expect fits_width(tab, ".buttons") and tab.bounding_box(css(".buttons")).height < 43.0
+  }
+}
+
+test "on a laptop, each of winter's rows keeps its prices near its name" {
+  tab = open_saved(advised_career(7, 1))
+  for width in [1280, 1440, 1920] {
+    tab.resize(width, 900)
+    for work in Work.all {
+      name = tab.bounding_box(css(".work-{work.name} p"))
+      price = tab.bounding_box(css(".work-{work.name} .offer", text: "First {work.prices[0]}"))
+      expect price.x - name.x < 280.0
+      expect (price.y + price.height / 2.0 - name.y - name.height / 2.0).abs() < 1.0
+    }
   }
 }

@@ -2,7 +2,7 @@
   --headline-size: 1.5rem;
   --star-size: 32px;
   display: grid;
-  grid-template-columns: 27fr 51fr 22fr;
+  grid-template-columns: 27fr min(48%, 480px) 22fr;
   grid-column: 1 / -1;
   gap: 12px 24px;
   outline: none;
@@ -15,7 +15,10 @@ small { color: var(--faded); font: 400 0.8rem var(--font-sans) }
 p { margin: 0 }
 
 .works { display: grid; gap: 3px; margin: 0; padding: 0; font-size: 0.85rem; line-height: 1.15; list-style: none }
-li { display: grid; grid-template-columns: minmax(0, 1fr) 92px 110px; gap: 4px; align-items: center; margin: 0 }
+
+/* A band joins each work to its prices. */
+li { display: grid; grid-template-columns: minmax(0, 1fr) 92px 110px; gap: 4px; align-items: center; margin: 0; padding-left: 8px; border-radius: 8px; background: var(--night) }
+li:hover, li:focus-within { background: #1d465e }
 li small { display: block; font-size: 0.75rem }
 
 .offer { display: flex; gap: 6px; align-items: center; min-height: 29px; padding: 0 6px; border: 1px solid var(--panel-edge); border-radius: 8px; font-size: 0.8rem; white-space: nowrap }
