@@ -51,9 +51,9 @@ pub fn earnings(year: Game) -> Int {
 }
 
 // The purse, before anything that `game` earns.
-fn savings(earlier: [Game], game: Game) -> Int {
+spec fn savings(earlier: [Game], game: Game) -> Int {
   amends = earlier.count(year => year.amends == :made) + Int(game.amends == :made)
-  earlier.sum(year => year.power()) - game.works.price() - amends_price * amends
+  earlier.sum(year => year.power()) - game.works.price() - 200 * amends
 }
 
 // The power of the years that have been survived, less the price of the works and of the amends.
@@ -67,7 +67,9 @@ pub fn Career.purse(self) -> Int {
   claim result == @balance()
   claim result >= 0
 
-  savings(@earlier, @game) + earnings(@game)
+  amends = @earlier.count(year => year.amends == :made) + Int(@game.amends == :made)
+  earned = @earlier.sum(year => year.power()) + earnings(@game)
+  earned - @game.works.price() - amends_price * amends
 }
 
 pub fn Career.score(self) -> Score {
@@ -167,15 +169,16 @@ pub fn Career.end_winter(edit self, works: Works) {
   claim if fails { identical(self, old self) } else { @follows_winter(old self, works) }
 
   if not @can_build(works) { fail CannotBuild {} }
-  number = @year_number(@stage() + 1)
+  (number, left) = (@year_number(@stage() + 1), @left_after(works))
   next = Game(
     @next_climate(),
     number,
     works: works,
     first_hearts: @next_hearts(),
-    affords_amends: @left_after(works) >= amends_price,
+    affords_amends: left >= amends_price,
   )
   @earlier.push(replace(edit @game, next))
+  prove savings(@earlier, @game) == left
 }
 
 // The years that were played are just as they were, the purse is what winter said would be left,

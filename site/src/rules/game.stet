@@ -123,7 +123,11 @@ spec fn Game.hearts_given(self) -> Int {
 // All the floods and thirsty weeks so far, including those after the last week.
 pub spec fn Game.harms(self) -> Int { @past.sum(outcome => outcome.harm()) }
 
-pub fn Game.power(self) -> Int { @past.sum(outcome => outcome.power()) }
+pub fn Game.power(self) -> Int {
+  claim result >= 0
+
+  @past.sum(outcome => outcome.power())
+}
 
 pub fn Game.status(self) -> Status {
   spec has_held = @water.count_in(:lake) <= 12 + @works.dam

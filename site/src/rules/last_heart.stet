@@ -23,6 +23,10 @@ pub fn count_harms(outcomes: [Outcome], first_weeks: Int) -> Int {
 
 // Whether the harms that no release can prevent are as many as the hearts left.
 fn is_short_of_hearts(game: Game) -> Bool {
+  claim if result { game.status() != :survived }
+
+  proof five_weeks_add_up(preview(game, Plan {}))
+  proof empty_rivers_flood_nothing(game)
   count_harms(preview(game, Plan {}), 1) >= game.hearts()
 }
 
@@ -31,18 +35,51 @@ fn leaves_short_of_hearts(game: Game, plan: Plan) -> Bool {
   count_harms(preview(game, plan), certain_weeks) >= game.hearts() and not is_short_of_hearts(game)
 }
 
-// Whether amends could be made so many weeks ahead, after the harms that come before then.
-fn can_amend_in(game: Game, outcomes: [Outcome], first_weeks: Int, ahead: Int) -> Bool {
-  hearts = game.hearts() - count_harms(outcomes[..ahead], min(first_weeks, ahead))
-  game.amends == :affordable
-    and game.week() + ahead < game.week_count()
-    and 0 < hearts < full_hearts
+// Whether the harms take the last heart, even with amends `soonest` weeks ahead or later.
+fn is_lost(game: Game, outcomes: [Outcome], first_weeks: Int, soonest: Int) -> Bool {
+  require outcomes.size == 5 and 1 <= first_weeks <= 2
+  claim result == is_doomed(game, outcomes, first_weeks, soonest)
+
+  var hearts = game.hearts(), has_chance = false
+  for ahead, outcome in outcomes {
+    invariant hearts == hearts_ahead(game, outcomes, first_weeks, ahead)
+    invariant has_chance == any week in 0..ahead {
+      week >= soonest and is_chance(game, outcomes, first_weeks, week)
+    }
+
+    is_open = ahead >= soonest and game.week() + ahead < game.week_count()
+    if is_open and game.amends == :affordable and 0 < hearts < full_hearts { has_chance = true }
+    hearts -= count_harms([outcome], Int(ahead < first_weeks))
+  }
+
+  hearts + Int(has_chance) <= 0
 }
 
-// Whether the harms take the last heart, though amends are made in one of the weeks in `chances`.
-fn is_lost(game: Game, outcomes: [Outcome], first_weeks: Int, chances: [Int]) -> Bool {
-  has_chance = chances.any(ahead => can_amend_in(game, outcomes, first_weeks, ahead))
-  count_harms(outcomes, first_weeks) >= game.hearts() + Int(has_chance)
+spec fn is_doomed(game: Game, outcomes: [Outcome], first_weeks: Int, soonest: Int) -> Bool {
+  has_chance = (soonest <= 0 and is_chance(game, outcomes, first_weeks, 0))
+    or (soonest <= 1 and is_chance(game, outcomes, first_weeks, 1))
+    or (soonest <= 2 and is_chance(game, outcomes, first_weeks, 2))
+    or (soonest <= 3 and is_chance(game, outcomes, first_weeks, 3))
+    or (soonest <= 4 and is_chance(game, outcomes, first_weeks, 4))
+  hearts_ahead(game, outcomes, first_weeks, 5) + Int(has_chance) <= 0
+}
+
+// Amends take a week of the year that begins with one or two hearts.
+spec fn is_chance(game: Game, outcomes: [Outcome], first_weeks: Int, ahead: Int) -> Bool {
+  game.amends == :affordable
+    and game.week() + ahead < game.week_count()
+    and 1 <= hearts_ahead(game, outcomes, first_weeks, ahead) <= 2
+}
+
+// The hearts that a week would begin with, if no amends were made.
+spec fn hearts_ahead(game: Game, outcomes: [Outcome], first_weeks: Int, ahead: Int) -> Int {
+  game.hearts()
+    - (if ahead > 0 { floods_in(outcomes[0]) + thirst_in(outcomes[0]) } else { 0 })
+    - (if ahead > 1 and first_weeks > 1 { thirst_in(outcomes[1]) } else { 0 })
+    - (if ahead > 1 { floods_in(outcomes[1]) } else { 0 })
+    - (if ahead > 2 { floods_in(outcomes[2]) } else { 0 })
+    - (if ahead > 3 { floods_in(outcomes[3]) } else { 0 })
+    - (if ahead > 4 { floods_in(outcomes[4]) } else { 0 })
 }
 
 // Whether the harms that no release can prevent take the last heart, whatever amends are made.
@@ -53,21 +90,13 @@ pub fn is_past_saving(game: Game) -> Bool {
   // No year begins so.
   claim if game.week() == 0 and game.water.count_in_rivers() == 0 { not result }
 
-  prove every ahead in 0..5 {
-    if game.water.count_in_rivers() == 0 { floods_in(preview(game, Plan {})[ahead]) == 0 }
-  } by {
-    if game.water.count_in_rivers() == 0 {
-      shut_gates_leave_towns_dry(game, ahead, :alderford)
-      shut_gates_leave_towns_dry(game, ahead, :saltmouth)
-    }
-  }
-
-  is_lost(game, preview(game, Plan {}), 1, [0, 1, 2, 3, 4])
+  proof empty_rivers_flood_nothing(game)
+  is_lost(game, preview(game, Plan {}), 1, 0)
 }
 
 // Whether a release with this preview takes the last heart, even with amends before it or after.
 pub fn is_beyond_amends(game: Game, outcomes: [Outcome]) -> Bool {
-  is_lost(game, outcomes, certain_weeks, [0, 1, 2, 3, 4])
+  is_lost(game, outcomes, certain_weeks, 0)
 }
 
 // Whether this is the release that makes the loss of the last heart certain.
@@ -78,7 +107,9 @@ pub fn throws_year_away(game: Game, plan: Plan) -> Bool {
   claim if game.status() == :running_off and game.allows(plan) { not result }
 
   proof maps_go_by_entries()
-  is_lost(game, preview(game, plan), certain_weeks, [1, 2, 3, 4]) and not is_past_saving(game)
+  proof five_weeks_add_up(preview(game, plan))
+  proof five_weeks_add_up(preview(game, Plan {}))
+  is_lost(game, preview(game, plan), certain_weeks, 1) and not is_past_saving(game)
 }
 
 // Whether this release would throw the year away, but that amends in a later week could save it.
@@ -103,6 +134,19 @@ spec fn floods_in(outcome: Outcome) -> Int {
 }
 
 spec fn thirst_in(outcome: Outcome) -> Int { Int(outcome.parches(:alderford)) }
+
+proof fn empty_rivers_flood_nothing(game: Game) {
+  claim if game.water.count_in_rivers() == 0 {
+    every ahead in 0..5 { floods_in(preview(game, Plan {})[ahead]) == 0 }
+  }
+
+  if game.water.count_in_rivers() == 0 {
+    prove every ahead in 0..5 { floods_in(preview(game, Plan {})[ahead]) == 0 } by {
+      shut_gates_leave_towns_dry(game, ahead, :alderford)
+      shut_gates_leave_towns_dry(game, ahead, :saltmouth)
+    }
+  }
+}
 
 proof fn five_weeks_add_up(weeks: [Outcome]) {
   require weeks.size == 5
@@ -137,6 +181,8 @@ pub fn certain_harms(game: Game, plan: Plan) -> List<Danger> {
 pub proof fn a_year_is_thrown_away_once(before: Game, plan: Plan, after: Game) {
   require after.follows(before, plan)
   claim is_past_saving(after) == (is_past_saving(before) or throws_year_away(before, plan))
+  claim is_short_of_hearts(after)
+    == (is_short_of_hearts(before) or leaves_short_of_hearts(before, plan))
 
   spec shown = preview(before, plan)
   spec shut = preview(before, Plan {})
@@ -171,12 +217,30 @@ pub proof fn a_year_is_thrown_away_once(before: Game, plan: Plan, after: Game) {
   a_release_only_adds_water(before, plan, 0, :alderford)
 }
 
-// `later` has the game after each of the weeks in `plans`. Whatever is released in them, and
-// whatever rain falls, a year that has been thrown away isn't survived.
+// A year that's past saving has been judged with its amends already counted.
+pub proof fn amends_were_counted(before: Game, after: Game) {
+  require after.follows_amends(before)
+  claim is_past_saving(after) == is_past_saving(before)
+
+  spec (was, now) = (preview(before, Plan {}), preview(after, Plan {}))
+  prove every ahead in 0..5 {
+    floods_in(now[ahead]) == floods_in(was[ahead])
+      and thirst_in(now[ahead]) == thirst_in(was[ahead])
+  } by {
+    agreeing_weeks_flood_alike(now[ahead], was[ahead], :alderford)
+    agreeing_weeks_flood_alike(now[ahead], was[ahead], :saltmouth)
+  }
+}
+
+// `later` has the game after each step, which is either amends or the week in `plans`. Whatever is
+// released, whatever rain falls, and whenever amends are made, a year that has been thrown away
+// isn't survived.
 pub proof fn no_later_play_saves_it(before: Game, plans: [Plan], later: [Game]) {
   require plans.size == later.size and plans.size > 0
   require throws_year_away(before, plans[0]) and later[0].follows(before, plans[0])
-  require every week in 1..later.size { later[week].follows(later[week - 1], plans[week]) }
+  require every step in 1..later.size {
+    later[step].follows(later[step - 1], plans[step]) or later[step].follows_amends(later[step - 1])
+  }
 
   spec last = later.size - 1
   claim is_past_saving(later[last]) and later[last].status() != :survived
@@ -184,6 +248,26 @@ pub proof fn no_later_play_saves_it(before: Game, plans: [Plan], later: [Game]) 
   decreases later.size
 
   if last > 0 { no_later_play_saves_it(before, plans[..last], later[..last]) }
+  spec previous = if last > 0 { later[last - 1] } else { before }
+  if later[last].follows(previous, plans[last]) {
+    a_year_is_thrown_away_once(previous, plans[last], later[last])
+  } else {
+    amends_were_counted(previous, later[last])
+  }
+}
+
+// Nor is a year survived without amends, once a release has counted on them.
+pub proof fn only_amends_save_it(before: Game, plans: [Plan], later: [Game]) {
+  require plans.size == later.size and plans.size > 0
+  require counts_on_amends(before, plans[0]) and later[0].follows(before, plans[0])
+  require every week in 1..later.size { later[week].follows(later[week - 1], plans[week]) }
+
+  spec last = later.size - 1
+  claim is_short_of_hearts(later[last]) and later[last].status() != :survived
+
+  decreases later.size
+
+  if last > 0 { only_amends_save_it(before, plans[..last], later[..last]) }
   a_year_is_thrown_away_once(
     if last > 0 { later[last - 1] } else { before },
     plans[last],

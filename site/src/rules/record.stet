@@ -7,7 +7,7 @@ import ./career_record { CareerRecord }
 import ./dangers { the_forecast_can_be_trusted, worst_excess }
 import ./game { Game }
 import ./gates { Gate, Plan }
-import ./last_heart { a_year_is_thrown_away_once, is_past_saving }
+import ./last_heart { a_year_is_thrown_away_once, amends_were_counted, is_past_saving }
 import ./weather { Climate, YearNumber }
 import ./works { Works }
 
@@ -68,6 +68,9 @@ pub fn Record.is_under_way(self) -> Bool {
 fn Record.replay_year(self) -> Game {
   // Whatever was played before it, a single year has no works, and begins with three hearts.
   claim result.works == Works {} and result.first_hearts == 3
+
+  // Nor has it a purse to make amends from.
+  claim result.amends == :unaffordable
 
   spec start = Game(@climate, @year)
   claim result.climate == @climate and result.week() <= @moves.size
@@ -247,9 +250,13 @@ pub fn Record.make_amends(edit self, seen: Record) -> Bool {
   }
 
   claim @bests == old @bests and @best_career == old @best_career
+  claim is_past_saving(@replay()) == is_past_saving((old self).replay())
 
   if self != seen { return false }
-  if edit @career is some(saved) { saved.add(:amends) is not none } else { false }
+  edit saved = @career else return false
+  career = saved.add(:amends) else return false
+  proof amends_were_counted(seen.replay(), career.game)
+  true
 }
 
 pub fn Record.best_in(self, climate: Climate) -> Best? {

@@ -51,7 +51,7 @@ pub view Controls() {
     </ul>
     <div class="buttons">
       // This can't be taken back, so it never appears where the week's button has just been.
-      if session.game.can_make_amends() {
+      if session.career is some(career) and career.can_make_amends() {
         <button id="make-amends" on.click={session.make_amends()}>
           "Make amends"
           <small>" for " <b>"{amends_price}"</b></small>
