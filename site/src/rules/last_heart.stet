@@ -25,7 +25,6 @@ pub fn count_harms(outcomes: [Outcome], first_weeks: Int) -> Int {
 fn is_short_of_hearts(game: Game) -> Bool {
   claim if result { game.status() != :survived }
 
-  proof five_weeks_add_up(preview(game, Plan {}))
   proof empty_rivers_flood_nothing(game)
   count_harms(preview(game, Plan {}), 1) >= game.hearts()
 }
@@ -142,6 +141,7 @@ proof fn empty_rivers_flood_nothing(game: Game) {
 
   if game.water.count_in_rivers() == 0 {
     prove every ahead in 0..5 { floods_in(preview(game, Plan {})[ahead]) == 0 } by {
+      // The prover needs only one of these, but the claim is about both towns.
       shut_gates_leave_towns_dry(game, ahead, :alderford)
       shut_gates_leave_towns_dry(game, ahead, :saltmouth)
     }
@@ -221,15 +221,6 @@ pub proof fn a_year_is_thrown_away_once(before: Game, plan: Plan, after: Game) {
 pub proof fn amends_were_counted(before: Game, after: Game) {
   require after.follows_amends(before)
   claim is_past_saving(after) == is_past_saving(before)
-
-  spec (was, now) = (preview(before, Plan {}), preview(after, Plan {}))
-  prove every ahead in 0..5 {
-    floods_in(now[ahead]) == floods_in(was[ahead])
-      and thirst_in(now[ahead]) == thirst_in(was[ahead])
-  } by {
-    agreeing_weeks_flood_alike(now[ahead], was[ahead], :alderford)
-    agreeing_weeks_flood_alike(now[ahead], was[ahead], :saltmouth)
-  }
 }
 
 // `later` has the game after each step, which is either amends or the week in `plans`. Whatever is
