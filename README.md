@@ -30,7 +30,7 @@ The brief, SPEC.md, left the numbers and much else open. These are the choices t
 - After the last week the gates stay shut while the rivers empty. Mills and floods still count then.
 - Surviving wins a star. A survivor wins another for harming no town, and another for reaching the climate's goal for power, which is 340 in a gentle year, 470 in a stormy one and 550 in a monsoon.
 - The page spells out every danger beside the button, with no cap, the lake's first and then the earliest. The preview also marks thirst that's too far off for this week's release to reach.
-- The page asks before a release that's sure to take the last heart, and waiting a week counts as a release.
+- The page asks before a release that's sure to take the last heart, and waiting a week counts as a release. For a keeper who can afford amends, see also "Amends" below.
   - A harm is *certain* if it's a flood anywhere in the preview, or thirst this week or next. The page asks when the certain harms are at least as many as the hearts left.
   - It doesn't ask if the year is lost whatever is done, which is when this week's thirst and the floods that would come with the gates shut are already that many. So it asks no more after a yes, and never during the runoff.
   - The question says that the year will be lost, and lists each certain harm with its town and week. If the release could also overflow the lake, the one question gives both.
@@ -82,7 +82,7 @@ A career is five years: gentle, stormy, stormy, monsoon, monsoon. Career N plays
 
 ## What's proved
 
-These hold for every game and every release. In a career they hold in the valley as built, with the hearts that the year began with.
+These hold for every game and every release. In a career they hold in the valley as built, with the hearts that the year began with and any that amends restored.
 
 - **Every card is in the deck, the lake, a river or the sea,** and in only one of them. The four counts add up to 52.
 - **A town floods exactly when the cards arriving together exceed its limit.** The count includes every card that's bound for the town that week, whenever it was released.
@@ -94,20 +94,24 @@ These hold for every game and every release. In a career they hold in the valley
 - Only a survivor wins stars. There's one for that, one if no town was harmed, and one if the power is at least the goal.
 - The warnings are just the preview's floods, its thirst in this week and the next two, and an overflow that the forecast allows. None is left out. If they say that the lake will overflow, it does. They fear no overflow in a week that takes the last heart, since no rain follows it.
 - After a release, the saved moves replay to the game that follows from the previewed plan, so all of this holds for the game on the page. The save is left as it was if the release is refused, or if it isn't the save that the plan was previewed on. A damaged save is played up to its first refused move, and a save reads back from its JSON as it was written.
-- Starting a game never replaces one in progress, a career's winters included, unless that's the save that the tab had. Nothing on the page writes the save except to start a game, or to end a week or a winter.
+- Starting a game never replaces one in progress, a career's winters included, unless that's the save that the tab had. Nothing on the page writes the save except to start a game, to end a week or a winter, or to make amends.
 - A climate's best year is never lost, except to one that's at least as good, by stars and then power. After a single year is survived, the best is at least as good as that year.
-- No week is saved unless that very release, in that very game, can't overflow the lake, or the player has said yes to a question about it. That the question about the last heart also gives the overflow is only tested.
-- **A release that makes the loss of the last heart certain is played only after a yes** to that very release, in that very game. That question is asked by just the rule above, so never once such a release has been played, or during the runoff. Nobody is dismissed from a year that had no such release. The harms that it's given to list are just the certain ones.
-- **When the page says that a release will lose the year, no later play can save it,** whatever rain falls.
+- No week is saved unless that very release, in that very game, can't overflow the lake, or the player has said yes to a question about it. That a question about the last heart also gives the overflow is only tested.
+- **A release that makes the loss of the last heart certain is played only after a yes** to that very release, in that very game. That question is asked just when a year passes beyond saving, amends included, so never once such a release has been played, or during the runoff. Nobody is dismissed from a year that had no such release. Without amends to afford, that's just the rule above. The harms that it's given to list are just the certain ones.
+- **When the page says that a release will lose the year, no later play can save it,** whatever rain falls, and whenever amends are made.
+- Any other release that the rule above would ask about is played only after a yes to the question that says "unless you make amends". That year is then never survived without them. That they could still save it is only tested.
 - **A gate never refuses picked cards that fit it,** alone or with those that are waiting. It then holds the picked cards, and the waiting ones just if they all fit together. Loading it takes no other card from another gate. That the page lights and loads its gates by this rule is only tested.
 
 These hold for every career, even one from a damaged save.
 
-- **The purse is the power of the years survived, less the price of the works, and is never below zero.** The prices are those in the table.
+- **The purse is the power of the years survived, less the price of the works and 200 for each year with amends, and is never below zero.** The prices are those in the table.
+- **Nobody has more than three hearts, or makes amends twice in one year.**
+- Amends can be made exactly when a week of the year is being played, the keeper has fewer than three hearts and a purse of at least 200, and none were made that year. They add one heart and take 200, and change nothing else in the career or the bests. There are none in a single year.
+- Amends leave the save as it was if they're refused, or if that isn't the save that the tab had.
 - **Nothing that's built changes a year that's already been played, or any other game.** A single year always has no works and three hearts, and a new career begins the same way, with an empty purse.
 - Works can be built exactly when it's winter, the purse covers them, and nothing is pulled down. There's no third of any, and building nothing is always allowed. The purse is then what winter worked out would be left.
 - A winter's choice leaves the save as it was if it's refused, or if that isn't the save that it was chosen in.
-- Each year has the climate and the number given above, and begins just as that single year does, but for the works and the hearts. It has one more heart than the last ended with, up to three.
+- Each year has the climate and the number given above, and begins just as that single year does, but for the works, the hearts and whether the purse covers amends. It has one more heart than the last ended with, up to three.
 - Winter follows each survived year but the fifth. A career ends exactly when a year is lost or the fifth is survived. Its score is its years survived, their stars and its purse.
 - The best career changes exactly when a career ends with a better score, or is the first to end. No career changes a climate's best.
 
@@ -115,7 +119,7 @@ These hold for every career, even one from a damaged save.
 
 - They say nothing of what's drawn. That session.stet saves the same game and plan that the preview and the warnings showed is only tested. So are the words of its questions, and the browser's storage.
 - They take the rivers' courses, the year's weather and the power that was made as given.
-- They're about calls that return, and don't rule out a panic. Those about the page trust `start`, `save_week` and `end_winter`, in session.stet, to change the save only by the rules' own methods, and with the record that they name as seen. They assume that the page behaves as Stet's experimental model says.
+- They're about calls that return, and don't rule out a panic. Those about the page trust `start`, `save_week`, `end_winter` and `make_amends`, in session.stet, to change the save only by the rules' own methods, and with the record that they name as seen. They assume that the page behaves as Stet's experimental model says.
 
 ## What's only tested
 
@@ -123,9 +127,10 @@ These hold for every career, even one from a damaged save.
 - The goals for power, on each side of the goal, and that a best is the score of a year that was really played.
 - The skies, their ranges and the seasons' lengths. One year in each climate is pinned, since saves and links rely on a year staying the same.
 - That the gates never hold a release that would be refused, nor winter a choice that can't be built, which is checked after every event of every page test.
-- The suggestions. One is sure to lose the year only if every release is, which is checked against all the releases in 87 years, 27 of them with works. That a suggestion is legal is checked on every call.
-- Reloading, saves that can't be read and their notice, two tabs at once, links, and that a save from before careers still opens.
-- All that the page shows. Its tests play whole years, and read each week's preview, map, score and logbook line back against the timetable, for both towns. They also read winter, the purse, a career's ending, the week that each kind of ending shows, and each gate's name and description, though no real screen reader has been tried. The scenery, the look of the works and the animation have only been looked at.
+- The suggestions. One is sure to lose the year only if every release is, which is checked against all the releases in 127 years, 27 of them with works and 40 with amends to make first. That "Suggest" makes no amends is tested too. That a suggestion is legal is checked on every call.
+- Reloading, saves that can't be read and their notice, two tabs at once, links, and that saves from before careers and from before amends still open.
+- That amends leave the picked cards and the gates alone. Which question is asked about the last heart is also checked against the timetable, in 120 years with amends on offer.
+- All that the page shows. Its tests play whole years, and read each week's preview, map, score and logbook line back against the timetable, for both towns. They also read winter, the purse, the offer of amends, a career's ending, the week that each kind of ending shows, and each gate's name and description, though no real screen reader has been tried. The scenery, the look of the works, winter's bands and the animation have only been looked at.
 
 ## The code
 
