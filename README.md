@@ -82,44 +82,62 @@ A career is five years: gentle, stormy, stormy, monsoon, monsoon. Career N plays
 
 ## What's proved
 
-These hold for every game and every release. In a career they hold in the valley as built, with the hearts that the year began with and any that amends restored.
+These hold for every game and every release. In a career they allow for the works that are built, and for hearts that were carried over or restored. "Where the proofs stop" has the gaps that they share.
+
+### The water
 
 - **Every card is in the deck, the lake, a river or the sea,** and in only one of them. The four counts add up to 52.
 - **A town floods exactly when the cards arriving together exceed its limit.** The count includes every card that's bound for the town that week, whenever it was released.
-- **The preview includes all the water that's already traveling,** as well as the cards at the gates, and nothing arrives anywhere after the last week that it shows. The week then goes as previewed, with the same floods. Whatever rain falls, the preview of the later weeks still stands until more is released.
-- A release is allowed exactly when its cards are in the lake and each gate has a combination that it takes, as the table above gives them. During the runoff only an empty release is allowed, and once the year has ended, none is. A card leaves the lake in no other way, and a release that's refused changes nothing.
-- Each week deals exactly its own rain, which is within the forecast, and none falls on a keeper who has been dismissed. There are always cards enough for it. Rain takes them only from the deck and the sea, and leaves the sea alone if the deck has enough.
-- The lake overflows exactly when it has more than 12 cards, plus one for each raising of the dam, and it can't if there was room for the most that the forecast gave.
-- Each flood and each thirsty week costs a heart, at the limits given above plus one for each levee, and during the runoff too. A keeper survives exactly when the last week is over, the rivers are empty, the lake has held and a heart is left.
-- Only a survivor wins stars. There's one for that, one if no town was harmed, and one if the power is at least the goal.
-- The warnings are just the preview's floods, its thirst in this week and the next two, and an overflow that the forecast allows. None is left out. If they say that the lake will overflow, it does. They fear no overflow in a week that takes the last heart, since no rain follows it.
-- After a release, the saved moves replay to the game that follows from the previewed plan, so all of this holds for the game on the page. The save is left as it was if the release is refused, or if it isn't the save that the plan was previewed on. A damaged save is played up to its first refused move, and a save reads back from its JSON as it was written.
-- Starting a game never replaces one in progress, a career's winters included, unless that's the save that the tab had. Nothing on the page writes the save except to start a game, to end a week or a winter, or to make amends.
-- A climate's best year is never lost, except to one that's at least as good, by stars and then power. After a single year is survived, the best is at least as good as that year.
-- No week is saved unless that very release, in that very game, can't overflow the lake, or the player has said yes to a question about it. That a question about the last heart also gives the overflow is only tested.
-- **A release that makes the loss of the last heart certain is played only after a yes** to that very release, in that very game. That question is asked just when a year passes beyond saving, amends included, so never once such a release has been played, or during the runoff. Nobody is dismissed from a year that had no such release. Without amends to afford, that's just the rule above. The harms that it's given to list are just the certain ones.
-- **When the page says that a release will lose the year, no later play can save it,** whatever rain falls, and whenever amends are made.
-- Any other release that the rule above would ask about is played only after a yes to the question that says "unless you make amends". That year is then never survived without them. That they could still save it is only tested.
-- **A gate never refuses picked cards that fit it,** alone or with those that are waiting. It then holds the picked cards, and the waiting ones just if they all fit together. Loading it takes no other card from another gate. That the page lights and loads its gates by this rule is only tested.
+- **The preview includes all the water that's already traveling,** as well as the cards at the gates, and nothing arrives after the last week that it shows. The week then goes as previewed. Whatever rain falls, the later weeks do too, until more is released.
+- **A gate never refuses picked cards that fit it,** alone or with those that are waiting. It keeps the waiting ones only if they all fit together, and leaves the other gates alone.
+- A release is allowed exactly when its cards are in the lake and each gate that's used has a combination that it takes. No card can be released in the runoff, or once the year has ended. Cards leave the lake in no other way, and a refused release changes nothing.
+- Each week's rain is within the forecast, and none falls on a dismissed keeper. There are always cards enough for it. They come from the deck, and from the sea only if the deck runs out.
 
-These hold for every career, even one from a damaged save.
+### Winning and losing
+
+- The lake overflows exactly when it has more than 12 cards, plus one for each raising of the dam. It can't if there was room for the most rain that was forecast.
+- Each flood and each thirsty week costs a heart, by the limits given above, plus one for each levee. Floods count in the runoff too.
+- A keeper survives exactly when the last week is over, the rivers are empty, the lake has held and a heart is left.
+- Only a survivor wins stars: one for surviving, one for harming no town, and one for reaching the goal for power.
+
+### Warnings and questions
+
+A *certain* harm is a flood anywhere in the preview, or thirst this week or next. The questions count no later thirst, even when the lake has no cards that could prevent it. So a year can be lost some weeks before the page says so.
+
+- The warnings give every flood in the preview, thirst in this week and the next two, and any overflow that the rain could bring. They give nothing else. If they say that the lake will overflow, it does.
+- A release that could overflow the lake is played only after a yes to a question about it.
+- **The release that first makes the loss of the last heart certain is played only after a yes** to that very release, in that very game. Nobody is dismissed without having been asked. The harms that the question lists are just the certain ones.
+- **When the page says that a release will lose the year, no later play can save it,** whatever rain falls, and whatever amends are made afterward. It says so for only one of the releases that are played in a year, and never in the runoff.
+- When it says that the year will be lost "unless you make amends", the year can't be survived without them. It isn't proved that it can be with them, and sometimes it can't: see REVIEWS.md.
+
+### The save
+
+- After a release, the save holds the game that follows from it, and reads back as it was written. A damaged save that can still be read is played up to its first refused move.
+- A release, a winter's choice or amends leave the save as it was if they're refused, or come from an out-of-date tab.
+- Starting a game never replaces one in progress that this tab hasn't shown, even in a career's winter.
+- Nothing on the page writes the save except to start a game, to end a week or a winter, or to make amends.
+- Play never replaces a climate's best year with a worse one, by stars and then power. After a single year is survived, the best is at least as good as that year.
+
+### Careers and amends
+
+These hold even for a career from a damaged save.
 
 - **The purse is the power of the years survived, less the price of the works and 200 for each year with amends, and is never below zero.** The prices are those in the table.
 - **Nobody has more than three hearts, or makes amends twice in one year.**
-- Amends can be made exactly when a week of the year is being played, the keeper has fewer than three hearts and a purse of at least 200, and none were made that year. They add one heart and take 200, and change nothing else in the career or the bests. There are none in a single year.
-- Amends leave the save as it was if they're refused, or if that isn't the save that the tab had.
-- **Nothing that's built changes a year that's already been played, or any other game.** A single year always has no works and three hearts, and a new career begins the same way, with an empty purse.
-- Works can be built exactly when it's winter, the purse covers them, and nothing is pulled down. There's no third of any, and building nothing is always allowed. The purse is then what winter worked out would be left.
-- A winter's choice leaves the save as it was if it's refused, or if that isn't the save that it was chosen in.
-- Each year has the climate and the number given above, and begins just as that single year does, but for the works, the hearts and whether the purse covers amends. It has one more heart than the last ended with, up to three.
+- Amends can be made exactly when a week of a career's year is being played, the keeper has fewer than three hearts and a purse of at least 200, and none were made that year. They add one heart and take 200, and change nothing else in the career or the bests.
+- **Nothing that's built changes a year that's already been played, or any other game.** A single year and a new career both begin with three hearts, and no works or money.
+- Works can be built exactly when it's winter and the purse covers them. None is ever pulled down, there's no third of any, and building nothing is always allowed. The purse is then what winter said would be left.
+- Each year has the climate and the number given above, and the same weather and opening hand as that single year. It begins with one more heart than the last ended with, up to three.
 - Winter follows each survived year but the fifth. A career ends exactly when a year is lost or the fifth is survived. Its score is its years survived, their stars and its purse.
 - The best career changes exactly when a career ends with a better score, or is the first to end. No career changes a climate's best.
 
 ## Where the proofs stop
 
-- They say nothing of what's drawn. That session.stet saves the same game and plan that the preview and the warnings showed is only tested. So are the words of its questions, and the browser's storage.
+- They say nothing of what's drawn. It's only tested that the page plays the release that it previewed, and that it lights and loads the gates by the rule above. So is the wording of its questions, such as the mention of an overflow in a question about the last heart.
 - They take the rivers' courses, the year's weather and the power that was made as given.
-- They're about calls that return, and don't rule out a panic. Those about the page trust `start`, `save_week`, `end_winter` and `make_amends`, in session.stet, to change the save only by the rules' own methods, and with the record that they name as seen. They assume that the page behaves as Stet's experimental model says.
+- They don't cover the browser's storage. A save that can't be read loses the game and the bests, and if two tabs save within a few milliseconds, one change may be lost.
+- They don't rule out a panic, and they assume that the page behaves as Stet's experimental model says.
+- They trust the four functions that write the save, in session.stet, to change it only by the rules, and to say truly which game the tab was showing.
 
 ## What's only tested
 
@@ -127,7 +145,7 @@ These hold for every career, even one from a damaged save.
 - The goals for power, on each side of the goal, and that a best is the score of a year that was really played.
 - The skies, their ranges and the seasons' lengths. One year in each climate is pinned, since saves and links rely on a year staying the same.
 - That the gates never hold a release that would be refused, nor winter a choice that can't be built, which is checked after every event of every page test.
-- The suggestions. One is sure to lose the year only if every release is, which is checked against all the releases in 127 years, 27 of them with works and 40 with amends to make first. That "Suggest" makes no amends is tested too. That a suggestion is legal is checked on every call.
+- The suggestions. One is sure to lose the year, by an overflow or by certain harms, only if every release is, which is checked against all the releases in 127 years, 27 of them with works and 40 with amends to make first. That "Suggest" makes no amends is tested too. That a suggestion is legal is checked on every call.
 - Reloading, saves that can't be read and their notice, two tabs at once, links, and that saves from before careers and from before amends still open.
 - That amends leave the picked cards and the gates alone. Which question is asked about the last heart is also checked against the timetable, in 120 years with amends on offer.
 - All that the page shows. Its tests play whole years, and read each week's preview, map, score and logbook line back against the timetable, for both towns. They also read winter, the purse, the offer of amends, a career's ending, the week that each kind of ending shows, and each gate's name and description, though no real screen reader has been tried. The scenery, the look of the works, winter's bands and the animation have only been looked at.
