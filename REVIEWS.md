@@ -29,3 +29,31 @@ All in Chromium, on the built page, apart from the searches.
 - Double clicks and double taps on "Make amends" and "Begin year 3", and amends in one tab at the same moment as a week in another.
 - Saves that are cut short, empty, or name a card or a work that doesn't exist, and amends with the storage full. Each gave a notice.
 - Odd numbers for a year or a career, such as 0, 10000, 7.5 and "1,000".
+
+## 2027-01-09, a second review, at 89c6f6a
+
+No new bug was found. The program wasn't changed, so the bug and the questions above are still open. This review looked where that one didn't.
+
+### For the owner to decide
+
+Each of these was seen, and may be deliberate. "By suggestions" means following every suggestion and building nothing.
+
+1. **Should "Make amends" warn when the year is already lost?** Play career 157 by suggestions to week 4 of year 3. Release Runs A♥ 2♠ 3♣ 4♥ 5♣ 6♦ with Suit 3♦ 8♦ K♦, and press "Lose the year". Week 5 offers amends as usual, and no longer says that the year is lost. Paying can't save it, and the best career is saved with a purse of 690 instead of 890. The ticket does ask for the offer in any week.
+2. **Should "Suggest" risk an overflow that 200 would avoid?** Play career 111 by suggestions to week 8 of year 2. It suggests five clubs, with one chance in three of an overflow, which comes and ends the career. After amends it suggests a release that can't overflow, and its suggestions survive the year. In careers 1 to 1,500 it took such a risk 334 times, and 156 of those overflowed. README.md allows this, and the page does warn of the overflow.
+3. **Should "Suggest" try more than six cards in a gate?** Play stormy year 1253 by suggestions to week 8. It suggests a release with three harms that may also overflow. Pairs 2♠ 2♣ 7♥ 7♣ 8♣ 8♦ Q♥ Q♣ has three harms too, and can't overflow. This came up twice in those 1,500 careers.
+4. **Should a game that's given up in its last runoff still count?** End week 16 of a career's fifth year, and begin a new game in the few seconds before the rivers empty. The page has just said "The year is over", and five years' play isn't recorded as a best. The dialog does say that it gives up the career, and README.md names the gap.
+5. **Need a phone's layout allow for larger text?** At 390 by 800, with the browser's text at 24 pixels instead of 16 and amends on offer, nearly half of the week's button is past the right edge. Winter's prices run into the next box, or off the edge. At 20 pixels the buttons fit 390 but not 360.
+6. **Is it all right that a killed browser takes back a week?** Killed 8 seconds after week 9 ended, it opened at week 9 again, with no notice. README.md names the gap.
+
+### What else was tried, and held
+
+All in Chromium, on the built page, apart from the searches.
+
+- Some 590 jumps among 210 saves, written by another tab after random clicks, with dialogs and questions left open, at both layouts. Each time the page matched a freshly opened one, a stale yes saved nothing, and nothing panicked.
+- The keyboard: Enter held on the week's button, Enter again after amends and after winter, shortcuts with Ctrl, Alt or Meta, and shortcuts inside each dialog.
+- Double clicks and double taps, at three sizes, on buttons that open or close a dialog or try a game again. On a phone the second tap can land on "Make amends" or "Wait a week", and it's ignored.
+- Two tabs watching one runoff, and coming back by the Back button after another tab has played.
+- Storage that's blocked, cleared from another tab, or full, then freed, then full again.
+- Challenge links as they're copied, with extra or repeated parameters, and over a career in progress. Sorting the logbook.
+- The Power row at 390 by 800 through three careers with four-digit numbers, two of them with the highest dam. Phones on their side, high contrast, and a width of 320, where a year's ending is just 2 pixels too wide on each side.
+- The lake with the most ways to load the gates, 9,834, that hoarding one suit reached in 1,500 monsoon years. "Suggest" took under 0.2 seconds.
