@@ -27,6 +27,12 @@ pub fn advised_spring(number: YearNumber, years: Int, works: Works = Works {}) -
   record
 }
 
+// Follows every suggestion up to a week, which is numbered as on the page.
+pub fn advised_until(take record: Record, week: Int) -> Record {
+  while record.replay().week() + 1 < week { record.end_week(copy record, advise(record.replay())) }
+  record
+}
+
 // Follows every suggestion to the career's end, and makes amends whenever they're offered.
 pub fn remorseful_career(number: YearNumber) -> Record {
   var record = new_career(number)

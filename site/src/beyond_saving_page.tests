@@ -1,0 +1,98 @@
+// What the page says of a year that can't be saved, and of the release that would leave it so.
+import test_tabs { BrowserTab, css, wait }
+import ./player {
+  amends, answer, end_week, follow_suggestions, hearts, lake, load, open_saved, play_week, question,
+  standing, waiting_at,
+}
+import ./rules/record { Record, advised_spring, advised_until }
+
+with test_tabs
+
+const loss = "Give up your last heart? The year will be lost. "
+
+const too_few =
+  "You're keeping too few pairs and runs to reach Alderford in time for the dry weeks."
+
+fn week(tab: BrowserTab) -> Text { tab.texts(css(".scoreboard .week b")).join("") }
+
+fn power(tab: BrowserTab) -> Text { tab.texts(css(".scoreboard .power b")).join("") }
+
+fn wait_unasked(tab: BrowserTab) {
+  end_week(tab)
+  expect question(tab) == ""
+}
+
+// Week 12 of a career's second year is the first with no rain to come.
+fn twelfth_week(career: Int) -> Record { advised_until(advised_spring(career, 1), 12) }
+
+fn open_monsoon() -> BrowserTab {
+  open_saved(advised_until(Record { climate: :monsoon, year: 12 }, 12))
+}
+
+test "amends aren't urged on a keeper whose cards can't save the year" {
+  tab = open_saved(twelfth_week(40))
+  expect (hearts(tab), lake(tab)) == ("1 of 3 hearts", "A 3 5 7 9 10 Q K")
+  for _ in 0..2 { wait_unasked(tab) }
+  expect tab.is_visible("Your career ends with 1 year survived, 3 stars and a purse of 378.")
+}
+
+test "a release that keeps too little for the dry weeks is asked about, and one that doesn't isn't" {
+  set_time_limit(120s)
+  tab = open_monsoon()
+  expect (hearts(tab), lake(tab)) == ("2 of 3 hearts", "A 2 3 4 5 5 Q")
+  for (gate, cards, ranks) in [("Runs", "3h 4h 5h", "3 4 5"), ("Pairs", "5h 5d", "5 5")] {
+    load(tab, gate, cards)
+    end_week(tab)
+    expect question(tab) == "{loss}You have 2 hearts left, and no rain is to come. {too_few}"
+    answer(tab, "Go back")
+    expect week(tab) == "12" and waiting_at(tab, gate.lower_ascii()) == ranks
+    tab.reload()
+  }
+
+  for runs in ["", "2d 3h 4h"] {
+    other = open_monsoon()
+    play_week(other, runs: runs)
+    expect question(other) == "" and week(other) == "13"
+    other.close()
+  }
+
+  advised = open_monsoon()
+  follow_suggestions(advised)
+  expect advised.is_visible("The dam held")
+  expect (hearts(advised), power(advised)) == ("1 of 3 hearts", "669")
+}
+
+test "with no rain to come, amends are held out only with the release that they can make good" {
+  set_time_limit(120s)
+  tab = open_saved(twelfth_week(33))
+  expect (hearts(tab), lake(tab)) == ("1 of 3 hearts", "4 6 7 8 10 J K")
+  expect standing(tab).ends_with("Purse 381")
+  end_week(tab)
+  expect question(tab)
+    == "{loss}You have 1 heart left, and no rain is to come. {too_few} "
+      + "No later release could prevent this: Alderford has no water coming for week 13."
+
+  answer(tab, "Go back")
+  play_week(tab, runs: "6d 7d 8h")
+  expect question(tab)
+    == "Risk your last heart? The year will be lost unless you make amends in time, for 200. You have "
+      + "1 heart left, and no later release could prevent this: "
+      + "Alderford has no water coming for week 13."
+
+  answer(tab, "Risk it")
+  tab.click(amends)
+  for _ in 0..2 { wait_unasked(tab) }
+  wait(10s)
+  expect (hearts(tab), power(tab)) == ("1 of 3 hearts", "488")
+  expect tab.texts(css(".accounts dd")) == ["669", "669"]
+}
+
+test "after amends, the release that would waste them is asked about" {
+  tab = open_saved(twelfth_week(33))
+  tab.click(amends)
+  end_week(tab)
+  expect question(tab).starts_with(loss) and not question(tab).contains("amends")
+  answer(tab, "Go back")
+  play_week(tab, runs: "6d 7d 8h")
+  expect question(tab) == "" and week(tab) == "13"
+}
