@@ -30,11 +30,6 @@ The brief, SPEC.md, left the numbers and much else open. These are the choices t
 - After the last week the gates stay shut while the rivers empty. Mills and floods still count then.
 - Surviving wins a star. A survivor wins another for harming no town, and another for reaching the climate's goal for power, which is 340 in a gentle year, 470 in a stormy one and 550 in a monsoon.
 - The page spells out every danger beside the button, with no cap, the lake's first and then the earliest. The preview also marks thirst that's too far off for this week's release to reach.
-- The page asks before a release that's sure to take the last heart, and waiting a week counts as a release. For a keeper who can afford amends, see also "Amends" below.
-  - A harm is *certain* if it's a flood anywhere in the preview, or thirst this week or next. The page asks when the certain harms are at least as many as the hearts left.
-  - It doesn't ask if the year is lost whatever is done, which is when this week's thirst and the floods that would come with the gates shut are already that many. So it asks no more after a yes, and never during the runoff.
-  - The question says that the year will be lost, and lists each certain harm with its town and week. If the release could also overflow the lake, the one question gives both.
-  - Going back keeps the gates as they were, and saves nothing. A yes covers only that release in that game, as it does for an overflow.
 - The preview and the logbook mark the weeks after the last as runoff. On a phone, the preview is directly under the gates, above the map. At 390 by 800, its Power row is clear of the buttons while there's one warning line at most.
 - A dismissed keeper's scoreboard and calendar give the week that took the last heart. If that was in the runoff, the scoreboard gives the year's last week, and the calendar marks none.
 - If the save can't be read, a notice says that the game and the bests couldn't be, and that a new game has begun. It stays until the player dismisses it, ends a week or begins a year. A first visit has no notice. The unread text is kept, under "reservoir.unread" once a new save takes its place.
@@ -44,6 +39,15 @@ The brief, SPEC.md, left the numbers and much else open. These are the choices t
 - A year that's given up during its runoff, after the warning, isn't a best.
 - If another tab has changed the saved game, a release that was planned before that is dropped, and the page shows the newer game. Nor does starting a year replace one in progress until this tab has shown it.
 - Years are dealt at random. A search that's not among the tests found a way to survive every year of every climate, though it could see the cards to come, and didn't try for the other stars. In a trial of 100 years in each climate, following every suggestion survived 100 gentle years, 92 stormy ones and 50 monsoons.
+
+### The last heart
+
+A harm is *certain* if it's a flood anywhere in the preview, or thirst this week or next. A week is *rainless* if no later week can bring rain, which is from week 9 of a gentle year, week 12 of a stormy one and week 11 of a monsoon.
+
+- A year is *beyond saving* when its certain harms take the last heart whatever is released and whenever amends are made. In a rainless week, it's beyond saving exactly when no releases and no amends can survive it. So the last rain alone may leave a year so.
+- The page asks before the release that would put the year beyond saving, and waiting a week counts as a release. It asks nothing more about the last heart once the year is so, and never during the runoff. For a keeper who can afford amends, see also "Amends" below.
+- The question says that the year will be lost, and lists each certain harm with its town and week. If those aren't reason enough, it says that too few pairs and runs are kept for the dry weeks. If the release could also overflow the lake, the one question gives both.
+- Going back keeps the gates as they were, and saves nothing. A yes covers only that release in that game, as it does for an overflow.
 
 ### Careers
 
@@ -77,8 +81,8 @@ A career is five years: gentle, stormy, stormy, monsoon, monsoon. Career N plays
 - "Suggest" never makes amends. It leaves the last heart to them only if every other release would lose the year.
 - A career's ending marks each year in which they were made, lost or not.
 - Amends can save a year that no release could, so the question about the last heart allows for them.
-  - If amends in a later week could still leave a heart, it says that the year will be lost *unless* they're made in time. That takes a week of the year that begins with one or two hearts.
-  - The page then asks again before the release that would leave it too late, and says that the year will be lost. It adds that amends can be made first, if that would leave a heart.
+  - If a release first makes the certain harms as many as the hearts left, but doesn't put the year beyond saving, it says that the year will be lost *unless* amends are made in time. That takes a later week of the year that begins with one or two hearts.
+  - The page then asks again before the release that would leave it too late, and says that the year will be lost. It adds that amends can be made first, if the release then wouldn't put the year beyond saving.
 
 ## What's proved
 

@@ -40,10 +40,14 @@ test "a release that keeps too little for the dry weeks is asked about, and one 
   set_time_limit(120s)
   tab = open_monsoon()
   expect (hearts(tab), lake(tab)) == ("2 of 3 hearts", "A 2 3 4 5 5 Q")
-  for (gate, cards, ranks) in [("Runs", "3h 4h 5h", "3 4 5"), ("Pairs", "5h 5d", "5 5")] {
+  for (gate, cards, ranks, certain) in [
+    ("Runs", "3h 4h 5h", "3 4 5", ""),
+    ("Pairs", "5h 5d", "5 5", " No later release could prevent this: Alderford floods in week 13."),
+  ] {
     load(tab, gate, cards)
     end_week(tab)
-    expect question(tab) == "{loss}You have 2 hearts left, and no rain is to come. {too_few}"
+    expect question(tab)
+      == "{loss}You have 2 hearts left, and no rain is to come. {too_few}{certain}"
     answer(tab, "Go back")
     expect week(tab) == "12" and waiting_at(tab, gate.lower_ascii()) == ranks
     tab.reload()

@@ -5,6 +5,7 @@ import ./player {
   afloat_at, end_week, heard_at, load, logbook, open_saved, previewed_at, question, warnings,
 }
 import ./rules/cards { cards_where }
+import ./rules/every_way { hopes }
 import ./rules/game { Game }
 import ./rules/gates { Gate, Plan }
 import ./rules/notation { written }
@@ -158,6 +159,10 @@ fn check_play(tab: BrowserTab, take game: Game, seed: Int) -> List<Text> {
     }
 
     coming = List.filled_by(5, ahead => due_in(week + ahead, game, shipments))
+    hearts = game.first_hearts - past.sum(due => due.harms().size)
+    certain = spelled_out(week, coming, 2)
+    (had_hope, has_hope) =
+      hopes(game, plan) else (spelled_out(week, shut, 1).size < hearts, certain.size < hearts)
     check_gates(tab, plan)
     check_preview(tab, coming)
     expect tab.texts(css(".preview .title")).map(title => title.ends_with("runoff"))
@@ -170,11 +175,13 @@ fn check_play(tab: BrowserTab, take game: Game, seed: Int) -> List<Text> {
         and game.lake().size - plan.gates.size + game.sky_in(week + 1).most > 12 + game.works.dam
       expect tab.count(css(".warnings .safe")) == Int(not could_overflow and is_calm(coming))
       tab.click(css("#end-week"))
-      hearts = game.first_hearts - past.sum(due => due.harms().size)
-      certain = spelled_out(week, coming, 2)
-      is_fatal = certain.size >= hearts and spelled_out(week, shut, 1).size < hearts
-      expect question(tab).contains("prevent this: {certain.join(" ")}") == is_fatal
-      expect question(tab).contains("You're keeping") == could_overflow
+      is_fatal = had_hope and not has_hope
+      expect question(tab).contains("The year will be lost.") == is_fatal
+      expect question(tab).contains("prevent this: {certain.join(" ")}")
+        == (is_fatal and not certain.is_empty())
+      expect question(tab).contains("too few pairs and runs")
+        == (is_fatal and certain.size < hearts)
+      expect question(tab).contains("If the lake holds more than") == could_overflow
       if is_fatal { tab.click("Lose the year") } else if could_overflow { tab.click("Risk it") }
       wait(1s)
     } else {

@@ -4,7 +4,7 @@ import random { Rng }
 import ./cards { Card, cards_where }
 import ./game { Game, game_with, with_purse }
 import ./gates { Gate, Plan }
-import ./last_heart { counts_on_amends, is_beyond_amends, is_past_saving, throws_year_away }
+import ./last_heart { counts_on_amends, is_beyond_amends, is_beyond_saving, throws_year_away }
 import ./notation { written }
 import ./preview { preview }
 import ./timetable { choose_plan, numbered_works }
@@ -113,8 +113,18 @@ fn Search.survives(edit self, now: Position) -> Bool {
   is_found
 }
 
-fn is_rainless(game: Game) -> Bool {
-  List.filled_by(20, ahead => game.sky_in(game.week() + 1 + ahead)).all(sky => sky == :sun)
+// Whether some way of playing survives the year, as it stands and after a release. This is none if
+// there's rain to come.
+pub fn hopes(game: Game, plan: Plan) -> (Bool, Bool)? {
+  if has_rain_to_come(game) { return none }
+  var search = Search(game)
+  now = search.start()
+  way = search.ways.first_where(way => way.plan == plan) else panic("every release is listed")
+  (search.survives(now), search.survives(search.after(now, way)))
+}
+
+fn has_rain_to_come(game: Game) -> Bool {
+  List.filled_by(20, ahead => game.sky_in(game.week() + 1 + ahead)).any(sky => sky != :sun)
 }
 
 // Tries a dozen of the week's releases, and adds a word to `seen` for each kind of answer.
@@ -122,7 +132,7 @@ fn check_week(game: Game, edit rng: Rng, edit seen: Set<Text>) {
   var search = Search(game)
   now = search.start()
   has_hope = search.survives(now)
-  expect is_past_saving(game) == not has_hope
+  expect is_beyond_saving(game) == not has_hope
   seen.add(if has_hope { "hope" } else { "no hope" })
   if game.status() != :playing { return }
 
@@ -193,7 +203,7 @@ test "the same holds in the last weeks of real years" {
       var game = Game(climate, seed, works: numbered_works(seed), affords_amends: seed % 4 > 0)
       var rng = random.new(seed)
       while not game.is_over() {
-        if is_rainless(game) { check_week(game, edit rng, edit seen) }
+        if not has_rain_to_come(game) { check_week(game, edit rng, edit seen) }
         game.end_week(choose_plan(game, edit rng))
       }
     }

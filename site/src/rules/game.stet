@@ -91,6 +91,13 @@ pub fn Game.sky_in(self, week: Int) -> Sky { @weeks.get(week)?.sky else :sun }
 
 pub fn Game.next_sky(self) -> Sky { @sky_in(@week() + 1) }
 
+// Whether no later week can bring rain.
+pub fn Game.is_rainless(self) -> Bool {
+  claim result == every week in @week() + 1..@week_count() { @sky_in(week).most == 0 }
+
+  not (@weeks.find_last_where(week => week.sky.most > 0) is some(last) and last > @week())
+}
+
 pub fn Game.weeks_of(self, season: Season) -> List<Int> {
   List.filled_by(@weeks.size, week => week).filter(week => @season_in(week) == season)
 }

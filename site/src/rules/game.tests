@@ -46,6 +46,10 @@ test "a keeper who begins with two hearts can harm no town, and is dismissed by 
   expect careless.status() == :dismissed
 }
 
+pub fn with_hearts(game: Game, hearts: FirstHearts) -> Game {
+  Game { ..game, first_hearts: hearts }
+}
+
 pub fn with_purse(game: Game, hearts: FirstHearts = 3) -> Game {
   Game { ..game, first_hearts: hearts, amends: :affordable }
 }

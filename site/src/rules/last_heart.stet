@@ -1,5 +1,6 @@
 // When a release is sure to take the last heart, and when it's too late to save it.
 import ./dangers { Danger, dangers, threatens }
+import ./dry_weeks { can_last_out }
 import ./game { Game, full_hearts }
 import ./gates { Plan }
 import ./outcome { Outcome }
@@ -81,26 +82,41 @@ spec fn hearts_ahead(game: Game, outcomes: [Outcome], first_weeks: Int, ahead: I
     - (if ahead > 4 { floods_in(outcomes[4]) } else { 0 })
 }
 
-// Whether the harms that no release can prevent take the last heart, whatever amends are made.
-pub fn is_past_saving(game: Game) -> Bool {
+// With no rain to come, the cards that are kept are all there'll be, so later thirst counts too.
+fn is_hopeless(game: Game, outcomes: [Outcome], first_weeks: Int, soonest: Int) -> Bool {
+  is_lost(game, outcomes, first_weeks, soonest)
+    or (game.is_rainless() and not can_last_out(game, outcomes, first_weeks, soonest))
+}
+
+// Whether the last heart is lost whatever is released, and whenever amends are made.
+pub fn is_beyond_saving(game: Game) -> Bool {
   claim if game.status() == :dismissed { result }
   claim if game.status() == :survived { not result }
 
-  // No year begins so.
-  claim if game.week() == 0 and game.water.count_in_rivers() == 0 { not result }
+  // No year begins so, if it has any rain to come.
+  claim if game.week() == 0 and game.water.count_in_rivers() == 0 and not game.is_rainless() {
+    not result
+  }
 
   proof empty_rivers_flood_nothing(game)
-  is_lost(game, preview(game, Plan {}), 1, 0)
+  is_hopeless(game, preview(game, Plan {}), 1, 0)
 }
 
 // Whether a release with this preview takes the last heart, even with amends before it or after.
 pub fn is_beyond_amends(game: Game, outcomes: [Outcome]) -> Bool {
-  is_lost(game, outcomes, certain_weeks, 0)
+  is_hopeless(game, outcomes, certain_weeks, 0)
 }
 
-// Whether this is the release that makes the loss of the last heart certain.
+// Whether the certain harms are reason enough, if a release throws the year away.
+pub fn is_lost_to_certain_harms(game: Game, plan: Plan) -> Bool {
+  is_lost(game, preview(game, plan), certain_weeks, 1)
+}
+
+// Whether this is the release that puts the year beyond saving.
 pub fn throws_year_away(game: Game, plan: Plan) -> Bool {
-  claim if game.amends != :affordable { result == stakes_last_heart(game, plan) }
+  claim if game.amends != :affordable and not game.is_rainless() {
+    result == stakes_last_heart(game, plan)
+  }
 
   // During the runoff there's nothing left to decide.
   claim if game.status() == :running_off and game.allows(plan) { not result }
@@ -108,17 +124,22 @@ pub fn throws_year_away(game: Game, plan: Plan) -> Bool {
   proof maps_go_by_entries()
   proof five_weeks_add_up(preview(game, plan))
   proof five_weeks_add_up(preview(game, Plan {}))
-  is_lost(game, preview(game, plan), certain_weeks, 1) and not is_past_saving(game)
+  is_hopeless(game, preview(game, plan), certain_weeks, 1) and not is_beyond_saving(game)
 }
 
 // Whether this release would throw the year away, but that amends in a later week could save it.
 pub fn counts_on_amends(game: Game, plan: Plan) -> Bool {
-  claim result == (stakes_last_heart(game, plan) and not throws_year_away(game, plan))
+  claim result
+    == (stakes_last_heart(game, plan)
+      and not throws_year_away(game, plan)
+      and not is_beyond_saving(game))
   claim if result {
     game.amends == :affordable and game.week() + 1 < game.week_count()
   }
 
-  leaves_short_of_hearts(game, plan) and not throws_year_away(game, plan)
+  leaves_short_of_hearts(game, plan)
+    and not throws_year_away(game, plan)
+    and not is_beyond_saving(game)
 }
 
 // The certain harms are as many as the hearts left, and with the gates shut they aren't yet.
@@ -180,7 +201,7 @@ pub fn certain_harms(game: Game, plan: Plan) -> List<Danger> {
 // A year gets past saving by just the release that's said to throw it away, and then stays so.
 pub proof fn a_year_is_thrown_away_once(before: Game, plan: Plan, after: Game) {
   require after.follows(before, plan)
-  claim is_past_saving(after) == (is_past_saving(before) or throws_year_away(before, plan))
+  claim is_beyond_saving(after) == (is_beyond_saving(before) or throws_year_away(before, plan))
   claim is_short_of_hearts(after)
     == (is_short_of_hearts(before) or leaves_short_of_hearts(before, plan))
 
@@ -220,7 +241,7 @@ pub proof fn a_year_is_thrown_away_once(before: Game, plan: Plan, after: Game) {
 // A year that's past saving has been judged with its amends already counted.
 pub proof fn amends_were_counted(before: Game, after: Game) {
   require after.follows_amends(before)
-  claim is_past_saving(after) == is_past_saving(before)
+  claim is_beyond_saving(after) == is_beyond_saving(before)
 }
 
 // `later` has the game after each step, which is either amends or the week in `plans`. Whatever is
@@ -234,7 +255,7 @@ pub proof fn no_later_play_saves_it(before: Game, plans: [Plan], later: [Game]) 
   }
 
   spec last = later.size - 1
-  claim is_past_saving(later[last]) and later[last].status() != :survived
+  claim is_beyond_saving(later[last]) and later[last].status() != :survived
 
   decreases later.size
 

@@ -1,12 +1,13 @@
-import ./game { game_with, with_purse }
+import ./game { game_with, with_hearts, with_purse }
 import ./notation { plan }
 import ./weather { Week }
 
 const sunny = Week { season: :wet, sky: :sun, rain: 0 }
 const parched = Week { season: :dry, sky: :sun, rain: 0 }
+const drizzly = Week { season: :dry, sky: :drizzle, rain: 1 }
 
 test "thirst is certain this week and next, and a flood however far off it is" {
-  game = game_with("As 2s 3s 4s 5s 6s", weeks: List.filled(5, parched))
+  game = game_with("As 2s 3s 4s 5s 6s", weeks: List.filled(5, parched) + [drizzly])
   expect certain_harms(game, plan()) == [:thirst(:alderford, 0), :thirst(:alderford, 1)]
   expect not throws_year_away(game, plan())
 
@@ -28,7 +29,7 @@ test "waiting can throw the year away, and after that no release does" {
   expect throws_year_away(game, plan()) and not throws_year_away(game, plan(pairs: "As Ah"))
 
   game.end_week(plan())
-  expect game.hearts() == 1 and is_past_saving(game)
+  expect game.hearts() == 1 and is_beyond_saving(game)
   expect not throws_year_away(game, plan(pairs: "As Ah 2s 2h 3s 3h"))
 }
 
@@ -54,7 +55,7 @@ test "a release that amends can make good counts on them, until the last week fo
   expect counts_on_amends(game, release) and not throws_year_away(game, release)
   game.end_week(release)
   for week in 1..=4 {
-    expect not is_past_saving(game) and not counts_on_amends(game, plan())
+    expect not is_beyond_saving(game) and not counts_on_amends(game, plan())
     expect throws_year_away(game, plan()) == (week == 4)
     if week < 4 { game.end_week(plan()) }
   }
@@ -81,5 +82,30 @@ test "a keeper with three hearts can count on amends only if one is lost before 
   var late = with_purse(game_with(long_run, weeks: [sunny, parched]))
   expect throws_year_away(late, release)
   late.end_week(release)
-  expect is_past_saving(late) and not late.can_make_amends()
+  expect is_beyond_saving(late) and not late.can_make_amends()
+}
+
+// A keeper with two hearts, in the first of some dry weeks, which is thirsty and leaves one.
+fn facing(dry_weeks: Int, lake: Str) -> Game {
+  with_hearts(game_with(lake, weeks: List.filled(dry_weeks, parched)), 2)
+}
+
+test "each later dry week takes a pair or a run, and a run is too slow for the next" {
+  expect not is_beyond_saving(facing(2, "9s 9h")) and is_beyond_saving(facing(2, "Js Qs Ks"))
+  expect not is_beyond_saving(facing(3, "9s 9h Js Qs Ks"))
+  expect is_beyond_saving(facing(3, "9s 9h Qs Ks As")) and is_beyond_saving(facing(3, "9s 9h 9c"))
+}
+
+test "a pair is broken up if that makes two runs" {
+  game = facing(4, "2s 3s 4s 4h 5s 6s Ks Kh")
+  expect not throws_year_away(game, plan(pairs: "Ks Kh", runs: "2s 3s 4s"))
+  expect throws_year_away(game, plan(pairs: "4s 4h"))
+  expect throws_year_away(game, plan(pairs: "Ks Kh", runs: "3s 4s 5s"))
+}
+
+test "later thirst isn't counted until the last rain has fallen" {
+  var game = game_with("7s", weeks: [sunny, drizzly, parched, parched, parched])
+  expect not is_beyond_saving(game) and not throws_year_away(game, plan())
+  game.end_week(plan())
+  expect is_beyond_saving(game)
 }

@@ -7,7 +7,7 @@ import ./career_record { CareerRecord }
 import ./dangers { the_forecast_can_be_trusted, worst_excess }
 import ./game { Game }
 import ./gates { Gate, Plan }
-import ./last_heart { a_year_is_thrown_away_once, amends_were_counted, is_past_saving }
+import ./last_heart { a_year_is_thrown_away_once, amends_were_counted, is_beyond_saving }
 import ./weather { Climate, YearNumber }
 import ./works { Works }
 
@@ -153,7 +153,7 @@ pub fn Record.could_overflow(self, plan: Plan) -> Bool { worst_excess(@replay(),
 
 pub fn Record.throws_year_away(self, plan: Plan) -> Bool {
   // Nobody is asked about a year that's lost whatever is done.
-  claim if is_past_saving(@replay()) { not result }
+  claim if is_beyond_saving(@replay()) { not result }
 
   last_heart.throws_year_away(@replay(), plan)
 }
@@ -169,7 +169,7 @@ pub fn Record.end_week(edit self, seen: Record, plan: Plan) {
   claim if is_accepted { @replay().follows(seen.replay(), plan) }
   claim if is_accepted and not seen.could_overflow(plan) { @replay().status() != :overflowed }
   claim if is_accepted {
-    is_past_saving(@replay()) == (is_past_saving(seen.replay()) or seen.throws_year_away(plan))
+    is_beyond_saving(@replay()) == (is_beyond_saving(seen.replay()) or seen.throws_year_away(plan))
   }
 
   claim if not is_accepted { identical(self, old self) }
@@ -250,7 +250,7 @@ pub fn Record.make_amends(edit self, seen: Record) -> Bool {
   }
 
   claim @bests == old @bests and @best_career == old @best_career
-  claim is_past_saving(@replay()) == is_past_saving((old self).replay())
+  claim is_beyond_saving(@replay()) == is_beyond_saving((old self).replay())
 
   if self != seen { return false }
   edit saved = @career else return false

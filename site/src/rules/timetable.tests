@@ -2,9 +2,10 @@
 import random { Rng }
 import ./advice { advise }
 import ./cards { Card }
+import ./every_way { hopes }
 import ./game { Game }
 import ./gates { Gate, Plan }
-import ./last_heart { certain_harms, counts_on_amends, throws_year_away }
+import ./last_heart { certain_harms, counts_on_amends, is_beyond_saving, throws_year_away }
 import ./preview { preview }
 import ./weather { Climate }
 import ./works { Works }
@@ -100,6 +101,7 @@ fn check_year(
     Game(climate, seed, works: works, first_hearts: first_hearts, affords_amends: has_purse)
   var rng = random.new(seed), shipments = List<Shipment>()
   var hearts = first_hearts, harms = 0, power = 0, questions = 0
+  var was_left_hope = true, is_lost_to_rain = false
   while not game.is_over() {
     is_offered = has_purse and hearts == first_hearts and hearts - harms < 3
     expect game.can_make_amends() == (is_offered and game.week() < game.week_count())
@@ -109,19 +111,28 @@ fn check_year(
     }
 
     (week, held, plan) = (game.week(), game.lake().size, choose_plan(game, edit rng))
-    (unavoidable, had_hope) = (harms_due(game, shipments, 1), outlives(game, shipments, false))
+    (unavoidable, outlived) = (harms_due(game, shipments, 1), outlives(game, shipments, false))
     for gate in Gate.all {
       shipments.push(Shipment { week, gate, cards: plan.cards_at(gate) })
     }
 
     certain = harms_due(game, shipments, 2)
     expect certain_harms(game, plan).size == certain
-    (is_staked, has_hope) =
-      (unavoidable < hearts - harms <= certain, outlives(game, shipments, true))
-    if not has_purse { expect throws_year_away(game, plan) == is_staked }
+    (is_staked, searched) = (unavoidable < hearts - harms <= certain, hopes(game, plan))
+    (had_hope, has_hope) = searched else (outlived, outlives(game, shipments, true))
+    if not has_purse and searched is none { expect throws_year_away(game, plan) == is_staked }
+    expect is_beyond_saving(game) == not had_hope
     expect throws_year_away(game, plan) == (had_hope and not has_hope)
     expect counts_on_amends(game, plan) == (is_staked and has_hope)
     questions += Int(throws_year_away(game, plan))
+
+    // Between two weeks, only the last rain can take away hope.
+    if had_hope != was_left_hope {
+      expect not had_hope and searched is not none and game.sky_in(week) != :sun
+      is_lost_to_rain = true
+    }
+
+    was_left_hope = has_hope
 
     for ahead, outcome in preview(game, plan) {
       shown = Totals {
@@ -143,7 +154,10 @@ fn check_year(
     expect game.lake().size == held - plan.gates.size + (game.rain_in(week + 1) else 0)
   }
 
-  if game.status() != :overflowed { expect questions == Int(game.status() == :dismissed) }
+  if game.status() != :overflowed {
+    expect questions + Int(is_lost_to_rain) == Int(game.status() == :dismissed)
+  }
+
   game
 }
 

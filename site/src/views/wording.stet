@@ -3,7 +3,7 @@ import ../rules/career { Score, amends_price }
 import ../rules/dangers { Danger }
 import ../rules/game { Game }
 import ../rules/gates { Plan }
-import ../rules/last_heart { certain_harms, is_beyond_amends }
+import ../rules/last_heart { certain_harms, is_beyond_amends, is_lost_to_certain_harms }
 import ../rules/outcome { Outcome }
 import ../rules/preview { preview }
 import ../rules/valley { Town }
@@ -43,7 +43,13 @@ pub fn explain_risk(game: Game, plan: Plan) -> Text {
 }
 
 pub fn explain_loss(game: Game, plan: Plan) -> Text {
-  var words = "The year will be lost. {list_certain_harms(game, plan)}"
+  reason = if is_lost_to_certain_harms(game, plan) {
+    blame_certain_harms(game, plan)
+  } else {
+    blame_dry_weeks(game, plan)
+  }
+
+  var words = "The year will be lost. {reason}"
   if not is_beyond_amends(game, preview(game, plan)) {
     words.add("\n\nGoing back to make amends first, for {amends_price}, would leave you a heart.")
   }
@@ -53,15 +59,28 @@ pub fn explain_loss(game: Game, plan: Plan) -> Text {
 
 pub fn explain_need_for_amends(game: Game, plan: Plan) -> Text {
   "The year will be lost unless you make amends in time, for {amends_price}. "
-    + list_certain_harms(game, plan)
+    + blame_certain_harms(game, plan)
 }
 
-// Each harm has a line of its own.
-fn list_certain_harms(game: Game, plan: Plan) -> Text {
-  "You have {game.hearts().with_noun("heart", "hearts")} left, "
-    + "and no later release could prevent this:\n"
-    + certain_harms(game, plan).map(harm => warn_of(harm)).join("\n")
+fn blame_certain_harms(game: Game, plan: Plan) -> Text {
+  "{hearts_left(game)}, and no later release could prevent this:{list(certain_harms(game, plan))}"
 }
+
+fn blame_dry_weeks(game: Game, plan: Plan) -> Text {
+  var words = "{hearts_left(game)}, and no rain is to come. You're keeping too few pairs and runs "
+    + "to reach Alderford in time for the dry weeks."
+  certain = certain_harms(game, plan)
+  if not certain.is_empty() {
+    words.add("\n\nNo later release could prevent this:{list(certain)}")
+  }
+
+  words
+}
+
+fn hearts_left(game: Game) -> Text { "You have {game.hearts().with_noun("heart", "hearts")} left" }
+
+// Each harm has a line of its own.
+fn list(certain: [Danger]) -> Text { certain.map(harm => "\n{warn_of(harm)}").join("") }
 
 pub fn sum_up(score: Score) -> Text {
   "{score.years.with_noun("year", "years")} survived, {score.stars.with_noun("star", "stars")} "
