@@ -47,6 +47,7 @@ A harm is *certain* if it's a flood anywhere in the preview, or thirst this week
 - A year is *beyond saving* when its certain harms take the last heart whatever is released and whenever amends are made. In a rainless week, it's beyond saving exactly when no releases and no amends can survive it. So the last rain alone may leave a year so.
 - The page asks before the release that would put the year beyond saving, and waiting a week counts as a release. It asks nothing more about the last heart once the year is so, and never during the runoff. For a keeper who can afford amends, see also "Amends" below.
 - The question says that the year will be lost, and lists each certain harm with its town and week. If those aren't reason enough, it says that too few pairs and runs are kept for the dry weeks. If the release could also overflow the lake, the one question gives both.
+- In a rainless week, "Suggest" puts the year beyond saving only if every release would. It then prefers one that could be survived by making amends first.
 - Going back keeps the gates as they were, and saves nothing. A yes covers only that release in that game, as it does for an overflow.
 
 ### Careers

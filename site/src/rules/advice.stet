@@ -68,9 +68,16 @@ fn worth(game: Game, plan: Plan) -> Int {
   kept = outcomes[0].water.cards_in(:lake)
   outcomes.sum(outcome => outcome.power())
     - loss_cost(game, outcomes, kept.size)
+    - drought_cost(game, outcomes)
     - likely_harm(outcomes, kept) * heart_cost
     - overflow_risk(game, kept.size)
     + reserve_worth(game, outcomes, kept)
+}
+
+// With no rain to come, it's known for sure whether the cards that are kept can last out the year.
+// In a year that's beyond saving already, this costs every release alike.
+fn drought_cost(game: Game, outcomes: [Outcome]) -> Int {
+  if game.is_rainless() and is_beyond_amends(game, outcomes) { certain_loss_cost } else { 0 }
 }
 
 // A year is lost if no rain could be light enough, or if no later release could save the last

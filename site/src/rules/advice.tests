@@ -1,6 +1,6 @@
 import random
 import ./dangers { dangers }
-import ./game { game_on, game_with }
+import ./game { game_on, game_with, with_purse }
 import ./notation { plan, written }
 import ./timetable { choose_plan, numbered_works }
 import ./water { lake_of }
@@ -44,6 +44,11 @@ test "the advice doesn't sit on the pair that would save the last heart" {
 
   // This week's thirst can't be helped, and next week's would end the year.
   expect written(advise(game).cards_at(:pairs)) == "4h 4d"
+}
+
+test "the advice splits a pair between two runs, if nothing else would last out the dry weeks" {
+  game = with_purse(game_with("9d 10d Js Jh Qd Kc", weeks: List.filled(4, parched)), hearts: 2)
+  expect written(advise(game).cards_at(:runs)) == "Js Qd Kc"
 }
 
 test "the advice risks an overflow before it gives up the last heart" {

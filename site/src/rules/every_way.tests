@@ -1,6 +1,7 @@
 // Checks what's said of a rainless week against a search of every release and every week for
 // amends.
 import random { Rng }
+import ./advice { advise }
 import ./cards { Card, cards_where }
 import ./game { Game, game_with, with_purse }
 import ./gates { Gate, Plan }
@@ -23,10 +24,10 @@ data Position {
   can_pay: Bool,
 }
 
-pub type Search { game: Game, ways: List<Way>, known: Map<Position, Bool> = Map() }
+type Search { game: Game, ways: List<Way>, known: Map<Position, Bool> = Map() }
 
 // Lists every way to load the gates, however wasteful.
-pub fn Search.new(game: Game) -> Search {
+fn Search.new(game: Game) -> Search {
   lake = game.lake()
   var ways: List<Way> = [Way { plan: Plan {}, cards: 0 }]
   for gate in Gate.all {
@@ -53,6 +54,10 @@ pub fn Search.new(game: Game) -> Search {
   }
 
   Search { game, ways }
+}
+
+fn Search.way_of(self, plan: Plan) -> Way {
+  @ways.first_where(way => way.plan == plan) else panic("every release is listed")
 }
 
 fn Search.start(self) -> Position {
@@ -119,8 +124,7 @@ pub fn hopes(game: Game, plan: Plan) -> (Bool, Bool)? {
   if has_rain_to_come(game) { return none }
   var search = Search(game)
   now = search.start()
-  way = search.ways.first_where(way => way.plan == plan) else panic("every release is listed")
-  (search.survives(now), search.survives(search.after(now, way)))
+  (search.survives(now), search.survives(search.after(now, search.way_of(plan))))
 }
 
 fn has_rain_to_come(game: Game) -> Bool {
@@ -158,7 +162,7 @@ const every_answer: List<Text> = ["amends first", "hope", "lost", "no hope", "un
 
 // The end of a year, with up to two wet weeks to fill the rivers, and up to six dry ones. The cards
 // come from a few ranks in a row, so that pairs and runs compete for them.
-pub fn deal_last_weeks(edit rng: Rng) -> Game {
+fn deal_last_weeks(edit rng: Rng) -> Game {
   (lowest, span) = (1 + rng.below(9), 5 + rng.below(9))
   pack = cards_where(card => lowest <= card.rank() < lowest + span)
   weeks = List.filled(rng.below(3), Week { season: :wet, sky: :sun, rain: 0 })
@@ -171,11 +175,9 @@ pub fn deal_last_weeks(edit rng: Rng) -> Game {
   if rng.chance(0.7) { with_purse(game, hearts: 2 + rng.below(2)) } else { game }
 }
 
-pub fn Search.plans(self) -> List<Plan> { @ways.map(way => way.plan) }
-
-pub fn play_at_random(edit game: Game, edit rng: Rng) {
+fn play_at_random(edit game: Game, edit rng: Rng) {
   if game.can_make_amends() and rng.chance(0.15) { game.make_amends() }
-  plans = Search(game).plans()
+  plans = Search(game).ways.map(way => way.plan)
   is_waiting = game.status() != :playing or rng.chance(0.3)
   game.end_week(plans[if is_waiting { 0 } else { rng.below(plans.size) }])
 }
@@ -210,4 +212,24 @@ test "the same holds in the last weeks of real years" {
   }
 
   expect every_answer.all(word => seen.has(word))
+}
+
+test "a suggestion leaves a way to survive if any release does, with amends first if need be" {
+  set_time_limit(120s)
+  for seed in 1..=600 {
+    var rng = random.new(seed)
+    var game = deal_last_weeks(edit rng)
+    while game.status() == :playing {
+      var search = Search(game)
+      (now, ways) = (search.start(), copy search.ways)
+      advised = search.way_of(advise(game))
+      for start in [now, search.amended(now) else now] {
+        if not search.survives(search.after(start, advised)) {
+          for way in ways { expect not search.survives(search.after(start, way)) }
+        }
+      }
+
+      play_at_random(edit game, edit rng)
+    }
+  }
 }
