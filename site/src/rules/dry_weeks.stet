@@ -2,16 +2,24 @@
 //
 // The lake can't overflow then, so the only reason to release is Alderford's thirst. One pair or
 // one run of three meets that, and floods nothing, so no larger release is worth trying.
-import ./cards { Suit, card_of }
+import ./cards { Card, Suit, card_of }
 import ./game { Game, full_hearts }
+import ./gates { Gate, Plan, a_run_begins_with_three }
 import ./outcome { Outcome }
+import ./preview {
+  a_release_only_adds_water, agreeing_weeks_flood_alike, only_pairs_and_runs_reach_alderford,
+  preview, shut_gates_leave_towns_dry, the_preview_comes_true,
+}
 import ./valley { Town, longest_journey }
 import ./water { Water }
 
+part proofs/dry_weeks
+
 type Rank = Int where 1 <= it <= 13
+type RunStart = Int where 1 <= it <= 11
 
 // What's sent to Alderford for one week.
-type Supply = nothing | pair(Rank) | run(lowest: Rank)
+type Supply = nothing | pair(Rank) | run(lowest: RunStart)
 
 // A week that's to come, as it would go if nothing more were released, and what could still help.
 data Due { floods: u8, is_thirsty: Bool, takes_pair: Bool, takes_run: Bool, takes_amends: Bool }
@@ -32,12 +40,16 @@ pub fn can_last_out(game: Game, outcomes: [Outcome], first_weeks: Int, soonest: 
 }
 
 fn keeper_of(game: Game, water: Water) -> Keeper {
-  var cards = [u8(0); 13]
-  for index in 0..13 {
-    cards[index] = u8(Suit.all.count(suit => water.place_of(card_of(index + 1, suit)) == :lake))
-  }
+  claim result.hearts == game.hearts() and result.can_pay == (game.amends == :affordable)
+  claim every index in 0..13 { result.cards[index] == in_lake(water, index + 1) }
 
+  var cards = [u8(0); 13]
+  for index in 0..13 { cards[index] = u8(in_lake(water, index + 1)) }
   Keeper { hearts: u8(game.hearts()), can_pay: game.amends == :affordable, cards }
+}
+
+fn in_lake(water: Water, rank: Rank) -> Int {
+  Suit.all.count(suit => water.place_of(card_of(rank, suit)) == :lake)
 }
 
 // The weeks from this one to the end of the longest runoff.
@@ -65,8 +77,7 @@ fn Keeper.can_send(self, supply: Supply, week: Due) -> Bool {
   match supply {
     :nothing => true
     :pair(rank) => week.takes_pair and @cards[rank - 1] >= 2
-    :run(lowest) =>
-      week.takes_run and lowest <= 11 and @cards[lowest - 1..lowest + 2].all(count => count >= 1)
+    :run(lowest) => week.takes_run and @cards[lowest - 1..lowest + 2].all(count => count >= 1)
   }
 }
 

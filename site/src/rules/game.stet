@@ -37,7 +37,7 @@ pub type Game {
   // The lake and the rivers never have more than the largest lake and five weeks of storms, so
   // there are always cards enough for the rain.
   claim every weeks in 1..=5 { @water.count_within(weeks) <= 14 + 7 * weeks }
-  claim @weeks.size > 0
+  claim 0 < @weeks.size <= 52
   // Amends only ever restore a heart that's missing.
   claim @first_hearts + Int(@amends == :made) - @past.sum(outcome => outcome.harm()) <= 3
 
@@ -289,6 +289,7 @@ pub spec fn Game.follows(self, before: Game, plan: Plan) -> Bool {
     and @week() == before.week() + 1
     and @past[..before.week()] == before.past
     and @water.count_in(:lake) == before.water.count_bound_for(:lake, plan) + @rain_due()
+    and (@rain_due() > 0 or @water == @past[before.week()].water)
     and @past[before.week()].season == before.season_in(before.week())
     and @past[before.week()].works == before.works
     and every card: Card {

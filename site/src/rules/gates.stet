@@ -78,6 +78,18 @@ proof fn close_ranks_make_a_run(cards: [Card]) {
   }
 }
 
+pub proof fn a_run_begins_with_three(cards: [Card], first: Card) {
+  require Gate.runs.accepts(cards) and cards.has(first)
+  require every card in cards { first.rank() <= card.rank() }
+  claim first.rank() <= 11
+  claim every rank in first.rank()..first.rank() + 3 {
+    cards.count(card => card.rank() == rank) == 1
+  }
+
+  prove cards.count(card => card.rank() == first.rank()) >= 1
+  prove every rank in 1..first.rank() { cards.count(card => card.rank() == rank) == 0 }
+}
+
 spec fn count_below(cards: [Card], rank: Int) -> Int { cards.count(card => card.rank() < rank) }
 
 proof fn one_more_rank(cards: [Card], rank: Int) {

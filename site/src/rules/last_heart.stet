@@ -1,6 +1,9 @@
 // When a release is sure to take the last heart, and when it's too late to save it.
 import ./dangers { Danger, dangers, threatens }
-import ./dry_weeks { can_last_out }
+import ./dry_weeks {
+  can_last_out, no_release_beats_the_search, the_runoff_has_only_floods, the_search_counts_amends,
+  the_search_goes_on,
+}
 import ./game { Game, full_hearts }
 import ./gates { Plan }
 import ./outcome { Outcome }
@@ -99,6 +102,7 @@ pub fn is_beyond_saving(game: Game) -> Bool {
   }
 
   proof empty_rivers_flood_nothing(game)
+  proof the_runoff_has_only_floods(game)
   is_hopeless(game, preview(game, Plan {}), 1, 0)
 }
 
@@ -118,10 +122,16 @@ pub fn throws_year_away(game: Game, plan: Plan) -> Bool {
     result == stakes_last_heart(game, plan)
   }
 
+  // With no rain to come it may be an earlier release, but it's never a later one.
+  claim if game.amends != :affordable and stakes_last_heart(game, plan) {
+    result or is_beyond_saving(game)
+  }
+
   // During the runoff there's nothing left to decide.
   claim if game.status() == :running_off and game.allows(plan) { not result }
 
   proof maps_go_by_entries()
+  proof the_runoff_has_only_floods(game)
   proof five_weeks_add_up(preview(game, plan))
   proof five_weeks_add_up(preview(game, Plan {}))
   is_hopeless(game, preview(game, plan), certain_weeks, 1) and not is_beyond_saving(game)
@@ -198,10 +208,31 @@ pub fn certain_harms(game: Game, plan: Plan) -> List<Danger> {
   })
 }
 
-// A year gets past saving by just the release that's said to throw it away, and then stays so.
+// A year gets beyond saving by just the release that's said to throw it away, or by its last rain,
+// and then stays so.
 pub proof fn a_year_is_thrown_away_once(before: Game, plan: Plan, after: Game) {
+  require before.allows(plan) and after.follows(before, plan)
+
+  spec is_known = is_beyond_saving(before) or throws_year_away(before, plan)
+  claim if is_known { is_beyond_saving(after) }
+  claim if before.is_rainless() == after.is_rainless() { is_beyond_saving(after) == is_known }
+
+  // The last rain dismisses nobody before they've seen the week that it brings.
+  claim if after.status() == :dismissed { is_known }
+
+  certain_harms_stay_certain(before, plan, after)
+  if before.is_rainless() {
+    prove after.is_rainless()
+    no_release_beats_the_search(before, plan)
+    the_search_goes_on(before, plan, after)
+  }
+}
+
+// Whatever rain falls, certain harms take the last heart from just the release that makes them so.
+proof fn certain_harms_stay_certain(before: Game, plan: Plan, after: Game) {
   require after.follows(before, plan)
-  claim is_beyond_saving(after) == (is_beyond_saving(before) or throws_year_away(before, plan))
+  claim is_lost(after, preview(after, Plan {}), 1, 0)
+    == (is_lost(before, preview(before, Plan {}), 1, 0) or is_lost_to_certain_harms(before, plan))
   claim is_short_of_hearts(after)
     == (is_short_of_hearts(before) or leaves_short_of_hearts(before, plan))
 
@@ -238,21 +269,27 @@ pub proof fn a_year_is_thrown_away_once(before: Game, plan: Plan, after: Game) {
   a_release_only_adds_water(before, plan, 0, :alderford)
 }
 
-// A year that's past saving has been judged with its amends already counted.
+// A year that's beyond saving has been judged with its amends already counted.
 pub proof fn amends_were_counted(before: Game, after: Game) {
   require after.follows_amends(before)
   claim is_beyond_saving(after) == is_beyond_saving(before)
+
+  the_search_counts_amends(before, after)
 }
 
-// `later` has the game after each step, which is either amends or the week in `plans`. Whatever is
-// released, whatever rain falls, and whenever amends are made, a year that has been thrown away
-// isn't survived.
+// A week with this release, whatever rain falls, or else amends.
+spec fn is_step(before: Game, plan: Plan, after: Game) -> Bool {
+  (before.allows(plan) and after.follows(before, plan)) or after.follows_amends(before)
+}
+
+// `later` has the game after each step. Whatever is released, whatever rain falls, and whenever
+// amends are made, a year isn't survived once it's beyond saving or has been thrown away.
 pub proof fn no_later_play_saves_it(before: Game, plans: [Plan], later: [Game]) {
   require plans.size == later.size and plans.size > 0
-  require throws_year_away(before, plans[0]) and later[0].follows(before, plans[0])
-  require every step in 1..later.size {
-    later[step].follows(later[step - 1], plans[step]) or later[step].follows_amends(later[step - 1])
-  }
+  require is_beyond_saving(before)
+    or (throws_year_away(before, plans[0]) and later[0].follows(before, plans[0]))
+  require is_step(before, plans[0], later[0])
+  require every step in 1..later.size { is_step(later[step - 1], plans[step], later[step]) }
 
   spec last = later.size - 1
   claim is_beyond_saving(later[last]) and later[last].status() != :survived
@@ -261,10 +298,10 @@ pub proof fn no_later_play_saves_it(before: Game, plans: [Plan], later: [Game]) 
 
   if last > 0 { no_later_play_saves_it(before, plans[..last], later[..last]) }
   spec previous = if last > 0 { later[last - 1] } else { before }
-  if later[last].follows(previous, plans[last]) {
-    a_year_is_thrown_away_once(previous, plans[last], later[last])
-  } else {
+  if later[last].follows_amends(previous) {
     amends_were_counted(previous, later[last])
+  } else {
+    a_year_is_thrown_away_once(previous, plans[last], later[last])
   }
 }
 
@@ -280,7 +317,7 @@ pub proof fn only_amends_save_it(before: Game, plans: [Plan], later: [Game]) {
   decreases later.size
 
   if last > 0 { only_amends_save_it(before, plans[..last], later[..last]) }
-  a_year_is_thrown_away_once(
+  certain_harms_stay_certain(
     if last > 0 { later[last - 1] } else { before },
     plans[last],
     later[last],

@@ -92,6 +92,20 @@ pub proof fn a_release_only_adds_water(game: Game, plan: Plan, ahead: Int, town:
   }
 }
 
+// Only pairs add to Alderford's water next week, only runs the week after, and nothing later.
+pub proof fn only_pairs_and_runs_reach_alderford(game: Game, plan: Plan, ahead: Int) {
+  require 0 <= ahead < longest_journey
+
+  spec (shown, shut) = (preview(game, plan)[ahead], preview(game, Plan {})[ahead])
+  spec is_spared = (ahead != 1 or plan.cards_at(:pairs).is_empty())
+    and (ahead != 2 or plan.cards_at(:runs).is_empty())
+  claim if is_spared { shown.arriving(:alderford) == shut.arriving(:alderford) }
+
+  if is_spared {
+    same_cards_have_same_count(shown.water, shut.water, :river(:alderford))
+  }
+}
+
 // With the gates shut, nothing arrives from empty rivers, or as late as the preview's last week.
 pub proof fn shut_gates_leave_towns_dry(game: Game, ahead: Int, town: Town) {
   require 0 <= ahead < longest_journey

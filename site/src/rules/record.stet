@@ -168,9 +168,14 @@ pub fn Record.end_week(edit self, seen: Record, plan: Plan) {
   spec is_accepted = old self == seen and seen.replay().allows(plan)
   claim if is_accepted { @replay().follows(seen.replay(), plan) }
   claim if is_accepted and not seen.could_overflow(plan) { @replay().status() != :overflowed }
-  claim if is_accepted {
-    is_beyond_saving(@replay()) == (is_beyond_saving(seen.replay()) or seen.throws_year_away(plan))
+
+  // Only the last rain can put a year beyond saving unannounced, and nobody is dismissed so.
+  spec is_known = is_beyond_saving(seen.replay()) or seen.throws_year_away(plan)
+  claim if is_accepted and (is_known or @replay().is_rainless() == seen.replay().is_rainless()) {
+    is_beyond_saving(@replay()) == is_known
   }
+
+  claim if is_accepted and @replay().status() == :dismissed { is_known }
 
   claim if not is_accepted { identical(self, old self) }
   claim if @replay() returns next { @bests == old @bests or next.status() == :survived }

@@ -143,6 +143,8 @@ pub fn Water.rain(edit self, count: Size, edit rng: Rng) {
     @count_within(weeks) <= (old self).count_within(weeks) + count
   }
 
+  claim if count == 0 { identical(self, old self) }
+
   // The sea stays as it is for as long as the deck lasts.
   claim if count <= old @count_in(:deck) { @count_in(:sea) == old @count_in(:sea) }
 
