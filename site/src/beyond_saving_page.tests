@@ -2,7 +2,7 @@
 import test_tabs { BrowserTab, css, wait }
 import ./player {
   amends, answer, end_week, follow_suggestions, hearts, lake, load, open_saved, play_week, question,
-  standing, waiting_at,
+  standing, waiting_at, warnings,
 }
 import ./rules/record { Record, advised_spring, advised_until }
 
@@ -17,6 +17,8 @@ fn week(tab: BrowserTab) -> Text { tab.texts(css(".scoreboard .week b")).join(""
 
 fn power(tab: BrowserTab) -> Text { tab.texts(css(".scoreboard .power b")).join("") }
 
+fn is_told(tab: BrowserTab) -> Bool { warnings(tab).first() == "This year can't be saved." }
+
 fn wait_unasked(tab: BrowserTab) {
   end_week(tab)
   expect question(tab) == ""
@@ -30,10 +32,25 @@ fn open_monsoon() -> BrowserTab {
 }
 
 test "amends aren't urged on a keeper whose cards can't save the year" {
-  tab = open_saved(twelfth_week(40))
+  tab = open_saved(advised_until(advised_spring(40, 1), 11))
+  expect not is_told(tab) and tab.is_visible(amends)
+  tab.click("Suggest")
+  wait_unasked(tab)
   expect (hearts(tab), lake(tab)) == ("1 of 3 hearts", "A 3 5 7 9 10 Q K")
-  for _ in 0..2 { wait_unasked(tab) }
+  for _ in 0..2 {
+    expect is_told(tab) and not tab.is_visible(amends)
+    wait_unasked(tab)
+  }
+
   expect tab.is_visible("Your career ends with 1 year survived, 3 stars and a purse of 378.")
+}
+
+test "a save that has amends in a lost year opens with them made, and with the warning" {
+  var record = twelfth_week(40)
+  if edit record.career is some(saved) { saved.steps.push(:amends) }
+  tab = open_saved(record)
+  expect (week(tab), hearts(tab)) == ("12", "2 of 3 hearts") and is_told(tab)
+  expect standing(tab).ends_with("Purse 178")
 }
 
 test "a release that keeps too little for the dry weeks is asked about, and one that doesn't isn't" {
@@ -64,6 +81,35 @@ test "a release that keeps too little for the dry weeks is asked about, and one 
   follow_suggestions(advised)
   expect advised.is_visible("The dam held")
   expect (hearts(advised), power(advised)) == ("1 of 3 hearts", "669")
+}
+
+test "a year that's been given up says so each week, even after a reload, and asks no more" {
+  set_time_limit(120s)
+  tab = open_monsoon()
+  play_week(tab, runs: "3h 4h 5h")
+  answer(tab, "Lose the year")
+  for number in 13..=16 {
+    expect week(tab) == "{number}" and is_told(tab) and tab.count(css(".warnings .safe")) == 0
+    tab.reload()
+    expect is_told(tab)
+    wait_unasked(tab)
+  }
+
+  expect tab.is_visible("The valley has had enough") and (week(tab), power(tab)) == ("16", "661")
+}
+
+test "amends aren't sold once a year has been given up, though there's rain to come" {
+  set_time_limit(120s)
+  tab = open_saved(advised_until(advised_spring(157, 2), 4))
+  expect hearts(tab) == "2 of 3 hearts" and standing(tab).ends_with("Purse 890")
+  play_week(tab, runs: "Ah 2s 3c 4h 5c 6d")
+  expect question(tab).contains("unless you make amends")
+  answer(tab, "Go back")
+  play_week(tab, suit: "3d 8d Kd")
+  answer(tab, "Lose the year")
+  expect week(tab) == "5" and is_told(tab) and not tab.is_visible(amends)
+  follow_suggestions(tab)
+  expect tab.is_visible("Your career ends with 2 years survived, 5 stars and a purse of 890.")
 }
 
 test "with no rain to come, amends are held out only with the release that they can make good" {
