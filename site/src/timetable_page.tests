@@ -72,9 +72,13 @@ fn spelled_out(week: Int, weeks: [Due], thirsty_weeks: Int) -> List<Text> {
   expected
 }
 
-// Every flood is spelled out, and so is any thirst that this week's release could reach.
-fn check_warnings(tab: BrowserTab, week: Int, weeks: [Due]) {
-  expect warnings(tab).filter(line => not line.contains("overflow")) == spelled_out(week, weeks, 3)
+// A lost year comes first. Every flood is spelled out, and so is any thirst that this week's
+// release could reach.
+fn check_warnings(tab: BrowserTab, week: Int, weeks: [Due], has_hope: Bool) {
+  lines = warnings(tab)
+  expect (lines.first() == "This year can't be saved.") == not has_hope
+  expect lines[Int(not has_hope)..].filter(line => not line.contains("overflow"))
+    == spelled_out(week, weeks, 3)
 }
 
 // A screen reader hears each waiting card at its own gate, and no other card there.
@@ -167,13 +171,14 @@ fn check_play(tab: BrowserTab, take game: Game, seed: Int) -> List<Text> {
     check_preview(tab, coming)
     expect tab.texts(css(".preview .title")).map(title => title.ends_with("runoff"))
       == List.filled_by(5, ahead => week + ahead >= game.week_count())
-    check_warnings(tab, week, coming)
+    check_warnings(tab, week, coming, had_hope)
     if is_playing {
       check_forecast(tab, game.sky_in(week + 1))
       will_rain = (past + [coming[0]]).sum(due => due.harms().size) < game.first_hearts
       could_overflow = will_rain
         and game.lake().size - plan.gates.size + game.sky_in(week + 1).most > 12 + game.works.dam
-      expect tab.count(css(".warnings .safe")) == Int(not could_overflow and is_calm(coming))
+      expect tab.count(css(".warnings .safe"))
+        == Int(had_hope and not could_overflow and is_calm(coming))
       tab.click(css("#end-week"))
       is_fatal = had_hope and not has_hope
       expect question(tab).contains("The year will be lost.") == is_fatal

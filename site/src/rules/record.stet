@@ -257,6 +257,9 @@ pub fn Record.make_amends(edit self, seen: Record) -> Bool {
   claim @bests == old @bests and @best_career == old @best_career
   claim is_beyond_saving(@replay()) == is_beyond_saving((old self).replay())
 
+  // Nobody pays for a heart and is left with a year that can't be saved.
+  claim if self != old self { not is_beyond_saving(@replay()) }
+
   if self != seen { return false }
   edit saved = @career else return false
   career = saved.add(:amends) else return false
