@@ -45,7 +45,8 @@ The brief, SPEC.md, left the numbers and much else open. These are the choices t
 A harm is *certain* if it's a flood anywhere in the preview, or thirst this week or next. A week is *rainless* if no later week can bring rain, which is from week 9 of a gentle year, week 12 of a stormy one and week 11 of a monsoon.
 
 - A year is *beyond saving* when its certain harms take the last heart whatever is released and whenever amends are made. In a rainless week, it's beyond saving exactly when no releases and no amends can survive it. So the last rain alone may leave a year so.
-- The page asks before the release that would put the year beyond saving, and waiting a week counts as a release. It asks nothing more about the last heart once the year is so, and never during the runoff. For a keeper who can afford amends, see also "Amends" below.
+- While it is, "This year can't be saved." is the first of the warnings, in the runoff too. The page doesn't offer amends, and asks nothing more about the last heart. Play goes on.
+- The page asks before the release that would put the year beyond saving, and waiting a week counts as a release. It never asks during the runoff. For a keeper who can afford amends, see also "Amends" below.
 - The question says that the year will be lost, and lists each certain harm with its town and week. If those aren't reason enough, it says that too few pairs and runs are kept for the dry weeks. If the release could also overflow the lake, the one question gives both.
 - In a rainless week, "Suggest" puts the year beyond saving only if every release would. It then prefers one that could be survived by making amends first.
 - Going back keeps the gates as they were, and saves nothing. A yes covers only that release in that game, as it does for an overflow.
@@ -76,7 +77,7 @@ A career is five years: gentle, stormy, stormy, monsoon, monsoon. Career N plays
 
 "Make amends" costs 200 from the purse, and restores one heart at once. Nobody ever has more than three hearts, or makes amends twice in one year.
 
-- It's offered in any week of a career's year, up to the last, to a keeper with fewer than three hearts and a purse of at least 200. That year's power doesn't count. There's none in the runoff, in winter, after a career has ended, or in a single year.
+- It's offered in any week of a career's year, up to the last, to a keeper with fewer than three hearts and a purse of at least 200. That year's power doesn't count. There's none in a year that's beyond saving, in the runoff, in winter, after a career has ended, or in a single year. A save that has amends in a year that was beyond saving still opens with them made.
 - It doesn't end the week, and leaves the picked cards and the gates as they were. It's saved at once, with no question, and can't be taken back. From an out-of-date tab it's dropped, as a release is.
 - The restored heart is lost, and carries over, like any other. It doesn't undo a harm, so it never wins back "Harm no town".
 - "Suggest" never makes amends. It leaves the last heart to them only if every other release would lose the year.

@@ -67,7 +67,7 @@ pub fn play_week(tab: BrowserTab, pairs: Str = "", runs: Str = "", suit: Str = "
 }
 
 pub fn follow_suggestions(tab: BrowserTab) {
-  while not tab.is_disabled("Suggest") {
+  while tab.count(css("#end-week:enabled")) > 0 {
     tab.click("Suggest")
     end_week(tab)
     if tab.is_visible("Risk it") { answer(tab, "Risk it") }

@@ -97,7 +97,8 @@ test "no overflow is foretold in the week that takes the last heart, since no ra
   end_week(tab)
   expect tab.texts(css(".level")) == ["Holding 12 of 12"]
   expect tab.has_text(css(".forecast"), "Showers, 2–4 cards")
-  expect warnings(tab) == ["Saltmouth floods in week 5.", "Saltmouth floods in week 6."]
+  expect warnings(tab)
+    == ["This year can't be saved.", "Saltmouth floods in week 5.", "Saltmouth floods in week 6."]
   end_week(tab)
   expect tab.is_visible("The valley has had enough")
 }

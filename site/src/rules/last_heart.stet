@@ -106,6 +106,9 @@ pub fn is_beyond_saving(game: Game) -> Bool {
   is_hopeless(game, preview(game, Plan {}), 1, 0)
 }
 
+// Game still takes amends in a year that's beyond saving, since a save may have them there.
+pub fn offers_amends(game: Game) -> Bool { game.can_make_amends() and not is_beyond_saving(game) }
+
 // Whether a release with this preview takes the last heart, even with amends before it or after.
 pub fn is_beyond_amends(game: Game, outcomes: [Outcome]) -> Bool {
   is_hopeless(game, outcomes, certain_weeks, 0)

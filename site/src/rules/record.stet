@@ -7,7 +7,9 @@ import ./career_record { CareerRecord }
 import ./dangers { the_forecast_can_be_trusted, worst_excess }
 import ./game { Game }
 import ./gates { Gate, Plan }
-import ./last_heart { a_year_is_thrown_away_once, amends_were_counted, is_beyond_saving }
+import ./last_heart {
+  a_year_is_thrown_away_once, amends_were_counted, is_beyond_saving, offers_amends,
+}
 import ./weather { Climate, YearNumber }
 import ./works { Works }
 
@@ -245,9 +247,13 @@ pub fn Record.end_winter(edit self, seen: Record, works: Works) {
 }
 
 // `seen` is the record that the player was shown. This does nothing, and returns false, if another
-// tab has changed the record since, or if amends can't be made.
+// tab has changed the record since, or if amends aren't on offer.
 pub fn Record.make_amends(edit self, seen: Record) -> Bool {
-  claim result == (old self == seen and seen.replay_career() is some(was) and was.can_make_amends())
+  claim result
+    == (old self == seen
+      and seen.replay_career() is some(was)
+      and was.can_make_amends()
+      and not is_beyond_saving(was.game))
   claim if result {
     seen.replay_career() is some(was) and @replay_career() is some(now) and now.follows_amends(was)
   } else {
@@ -258,12 +264,13 @@ pub fn Record.make_amends(edit self, seen: Record) -> Bool {
   claim is_beyond_saving(@replay()) == is_beyond_saving((old self).replay())
 
   // Nobody pays for a heart and is left with a year that can't be saved.
-  claim if self != old self { not is_beyond_saving(@replay()) }
+  claim if self != old self and @replay() returns game { not is_beyond_saving(game) }
 
-  if self != seen { return false }
+  if self != seen or not offers_amends(@replay()) { return false }
   edit saved = @career else return false
   career = saved.add(:amends) else return false
   proof amends_were_counted(seen.replay(), career.game)
+  prove not is_beyond_saving(career.game)
   true
 }
 

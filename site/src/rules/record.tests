@@ -167,7 +167,13 @@ test "amends are saved, and dropped if they're out of date or not on offer" {
   waited = copy record
   expect not record.make_amends(spring) and record == waited
 
-  for seen in [advised_career(157, 2), advised_spring(7, 1), Record { climate: :stormy, year: 8 }] {
+  lost = advised_until(advised_spring(40, 1), 12)
+  for seen in [
+    advised_career(157, 2),
+    advised_spring(7, 1),
+    lost,
+    Record { climate: :stormy, year: 8 },
+  ] {
     record = copy seen
     expect not record.make_amends(seen) and record == seen
   }

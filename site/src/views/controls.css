@@ -15,6 +15,7 @@
 
 .warnings { margin: 0; padding: 0; font-size: 0.9rem; list-style: none }
 .warnings li { display: flex; gap: 7px; align-items: center; margin: 0; color: var(--alarm); line-height: 1.45 }
+.warnings .lost { font-weight: 700 }
 .warnings .thirst { color: #f0a35e }
 .warnings .safe { color: var(--calm) }
 

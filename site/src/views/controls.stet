@@ -2,6 +2,7 @@
 import icons { Icon }
 import ../rules/career { amends_price }
 import ../rules/dangers { dangers }
+import ../rules/last_heart { is_beyond_saving, offers_amends }
 import ../session { Reply }
 import ./wording { recap, warn_of }
 
@@ -17,6 +18,7 @@ fn explain(reply: Reply) -> Text {
 }
 
 live warnings = dangers(session.game, session.plan)
+live is_lost = is_beyond_saving(session.game)
 
 live prompt = if not session.is_playing {
   "The year is over, and the last water is running off to the sea."
@@ -38,12 +40,15 @@ pub view Controls() {
   <section class="panel controls" aria-label="This week">
     <p class="prompt" role="status" class.reply={session.reply is not none}>{@prompt}</p>
     <ul class="warnings" aria-live="polite">
+      if @is_lost {
+        <li class="lost"><Icon name={icons.heart_crack}/>"This year can't be saved."</li>
+      }
       for position, danger in @warnings key position {
         <li class.thirst={danger is :thirst(_, _)}>
           <Icon name={icons.triangle_alert}/>{warn_of(danger)}
         </li>
       }
-      if @warnings.is_empty() and session.is_playing {
+      if @warnings.is_empty() and not @is_lost and session.is_playing {
         <li class="safe">
           <Icon name={icons.circle_check}/>"No overflow next week, and no flood in sight."
         </li>
@@ -51,7 +56,7 @@ pub view Controls() {
     </ul>
     <div class="buttons">
       // This can't be taken back, so it never appears where the week's button has just been.
-      if session.career is some(career) and career.can_make_amends() {
+      if offers_amends(session.game) {
         <button id="make-amends" on.click={session.make_amends()}>
           "Make amends"
           <small>" for " <b>"{amends_price}"</b></small>

@@ -166,8 +166,9 @@ view Careers() {
     <dt>"Amends"</dt>
     <dd>
       "With fewer than three hearts, “Make amends” restores one at once, for {amends_price} from the "
-      "purse. You can do it once a year, in any week up to the last, but not in the runoff or in "
-      "winter. It doesn't end the week or undo a harm, and can't be taken back."
+      "purse. You can do it once a year, in any week up to the last, but not in the runoff, in "
+      "winter, or once the year can't be saved. It doesn't end the week or undo a harm, and can't be "
+      "taken back."
     </dd>
     <dt>"Best"</dt>
     <dd>"Careers that have ended are ranked by years survived, then stars, then purse."</dd>
