@@ -84,6 +84,7 @@ A career is five years: gentle, stormy, stormy, monsoon, monsoon. Career N plays
 - A career's ending marks each year in which they were made, lost or not.
 - Amends can save a year that no release could, so the question about the last heart allows for them.
   - If a release first makes the certain harms as many as the hearts left, but doesn't put the year beyond saving, it says that the year will be lost *unless* amends are made in time. That takes a later week of the year that begins with one or two hearts.
+  - In a rainless week, amends and the right releases will then save it. While rain can still come, the page has counted only the certain harms, and the rain may overflow the lake or deal too little for the dry weeks. So it adds "Even that may not be enough."
   - The page then asks again before the release that would leave it too late, and says that the year will be lost. It adds that amends can be made first, if the release then wouldn't put the year beyond saving.
 
 ## What's proved

@@ -103,7 +103,8 @@ test "amends aren't sold once a year has been given up, though there's rain to c
   tab = open_saved(advised_until(advised_spring(157, 2), 4))
   expect hearts(tab) == "2 of 3 hearts" and standing(tab).ends_with("Purse 890")
   play_week(tab, runs: "Ah 2s 3c 4h 5c 6d")
-  expect question(tab).contains("unless you make amends")
+  expect question(tab)
+    .contains("unless you make amends in time, for 200. Even that may not be enough.")
   answer(tab, "Go back")
   play_week(tab, suit: "3d 8d Kd")
   answer(tab, "Lose the year")

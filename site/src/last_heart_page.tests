@@ -134,9 +134,10 @@ test "a release that amends could make good says so, and once they're made it is
   saved = tab.stored(:local, "reservoir")
   end_week(tab)
   expect question(tab).starts_with(
-    "Risk your last heart? The year will be lost unless you make amends in time, for 200. You have "
-      + "2 hearts left, and no later release could prevent this: Alderford floods in week 6. "
-      + "Saltmouth floods in week 8. The lake could overflow first. You're keeping 6 cards"
+    "Risk your last heart? The year will be lost unless you make amends in time, for 200. "
+      + "Even that may not be enough. You have 2 hearts left, and no later release could prevent this: "
+      + "Alderford floods in week 6. Saltmouth floods in week 8. The lake could overflow first. "
+      + "You're keeping 6 cards"
   )
 
   answer(tab, "Go back")

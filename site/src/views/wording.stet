@@ -58,7 +58,8 @@ pub fn explain_loss(game: Game, plan: Plan) -> Text {
 }
 
 pub fn explain_need_for_amends(game: Game, plan: Plan) -> Text {
-  "The year will be lost unless you make amends in time, for {amends_price}. "
+  doubt = if game.is_rainless() { "" } else { "Even that may not be enough. " }
+  "The year will be lost unless you make amends in time, for {amends_price}. {doubt}"
     + blame_certain_harms(game, plan)
 }
 
