@@ -1,10 +1,11 @@
 import json
-import test_tabs { BrowserTab, css, open_blank_tab, open_tab, wait }
+import test_tabs { BoundingBox, BrowserTab, css, open_blank_tab, open_tab, wait }
 import ./player {
-  afloat_at, amends, build, load, open_career, open_saved, play_perfect_year, play_week, warnings,
+  afloat_at, amends, build, end_week, load, open_career, open_saved, play_perfect_year, play_week,
+  warnings,
 }
 import ./rules/advice { advise }
-import ./rules/record { advised_career, advised_spring, remorseful_career }
+import ./rules/record { advised_career, advised_spring, advised_until, remorseful_career }
 import ./rules/works { Work, Works }
 
 with test_tabs
@@ -181,5 +182,27 @@ test "on a laptop, each of winter's rows keeps its prices near its name" {
       expect price.x - name.x < 280.0
       expect (price.y + price.height / 2.0 - name.y - name.height / 2.0).abs() < 1.0
     }
+  }
+}
+
+// Where "Suggest" and the week's button are.
+fn habitual_spots(tab: BrowserTab) -> List<BoundingBox> {
+  [tab.bounding_box("Suggest"), tab.bounding_box(css("#end-week"))]
+}
+
+test "amends don't appear where the last week's buttons were, or move them" {
+  set_time_limit(120s)
+  for width in [390, 1366] {
+    tab = open_saved(advised_until(advised_spring(157, 1), 13))
+    tab.resize(width, 800)
+    wait(1s)
+    spots = habitual_spots(tab)
+    expect not tab.is_visible(amends)
+    end_week(tab)
+    expect spots.all(spot => not spot.overlaps(tab.bounding_box(amends)))
+    expect habitual_spots(tab) == spots
+    tab.click(amends)
+    expect habitual_spots(tab) == spots and not tab.is_visible(amends)
+    tab.close()
   }
 }
