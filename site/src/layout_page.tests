@@ -5,7 +5,8 @@ import ./player {
   warnings,
 }
 import ./rules/advice { advise }
-import ./rules/record { advised_career, advised_spring, advised_until, remorseful_career }
+import ./rules/last_heart { offers_amends }
+import ./rules/record { advised_career, advised_spring, advised_until, remorseful_career, saves_of }
 import ./rules/works { Work, Works }
 
 with test_tabs
@@ -203,6 +204,38 @@ test "amends don't appear where the last week's buttons were, or move them" {
     expect habitual_spots(tab) == spots
     tab.click(amends)
     expect habitual_spots(tab) == spots and not tab.is_visible(amends)
+    tab.close()
+  }
+}
+
+test "all through a career, the two buttons keep their places and the offer keeps clear of them" {
+  set_time_limit(120s)
+  saves = saves_of(remorseful_career(7)).filter(save => save.replay().status() == :playing)
+  for width in [340, 390, 900, 1366] {
+    tab = open_saved(saves[0])
+    tab.resize(width, 800)
+    wait(1s)
+    spots = habitual_spots(tab)
+    var offers = 0
+    for index, save in saves {
+      is_change =
+        index > 0 and offers_amends(save.replay()) != offers_amends(saves[index - 1].replay())
+      if not is_change and save.replay().week() > 0 { continue }
+      tab.store(:local, "reservoir", json.encode(save))
+
+      // A laptop's panel grows downward if it has many warnings, so this goes by columns.
+      for button, spot in habitual_spots(tab) {
+        expect spot
+          == BoundingBox { ..spots[button], y: if width < 900 { spots[button].y } else { spot.y } }
+      }
+
+      if not tab.is_visible(amends) { continue }
+      offer = tab.bounding_box(amends)
+      expect spots.all(spot => not offer.overlaps(BoundingBox { ..spot, y: offer.y }))
+      offers += 1
+    }
+
+    expect offers >= 4
     tab.close()
   }
 }
