@@ -78,6 +78,7 @@ A career is five years: gentle, stormy, stormy, monsoon, monsoon. Career N plays
 "Make amends" costs 200 from the purse, and restores one heart at once. Nobody ever has more than three hearts, or makes amends twice in one year.
 
 - It's offered in any week of a career's year, up to the last, to a keeper with fewer than three hearts and a purse of at least 200. That year's power doesn't count. There's none in a year that's beyond saving, in the runoff, in winter, after a career has ended, or in a single year. A save that has amends in a year that was beyond saving still opens with them made.
+- A career keeps a place for the offer beside "Suggest", which is empty in other weeks. So its coming and going moves neither "Suggest" nor the week's button, and it's never where they were.
 - It doesn't end the week, and leaves the picked cards and the gates as they were. It's saved at once, with no question, and can't be taken back. From an out-of-date tab it's dropped, as a release is.
 - The restored heart is lost, and carries over, like any other. It doesn't undo a harm, so it never wins back "Harm no town".
 - "Suggest" never makes amends. It leaves the last heart to them only if every other release would lose the year.

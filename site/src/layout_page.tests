@@ -145,7 +145,7 @@ test "on a phone, the offer of amends and the whole Power row show without scrol
 
   // Nor is the offer under the finger of someone who has been pressing the week's button.
   tab.click(amends)
-  expect tab.bounding_box(css("#end-week")).x >= offer.x + offer.width - 10.0
+  expect tab.bounding_box(css("#end-week")).x >= offer.x + offer.width
 }
 
 test "the Power row stays clear under the highest dam, with room for a second line of prompt" {

@@ -6,10 +6,11 @@
 .buttons { display: flex; gap: 8px; margin-top: auto }
 .buttons button { min-height: 42px }
 #end-week { flex: 1; font-size: 1.05rem; font-weight: 700 }
-.buttons:has(#make-amends) { gap: 6px }
-.buttons:has(#make-amends) button { padding: 0 8px; line-height: 1.15 }
-.buttons:has(#make-amends) #end-week { padding: 0 4px; white-space: normal }
-#make-amends { flex-direction: column; gap: 0 }
+.career { display: grid; grid-template-columns: 7.3em auto minmax(0, 1fr); gap: 6px }
+.career button { padding: 0 8px; line-height: 1.15 }
+.career #suggest { grid-column: -3 }
+.career #end-week { padding: 0 4px; white-space: normal }
+#make-amends { flex-direction: column; gap: 0; padding: 0 }
 #make-amends small { color: var(--faded) }
 #make-amends b { color: var(--gold) }
 

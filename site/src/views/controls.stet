@@ -54,15 +54,15 @@ pub view Controls() {
         </li>
       }
     </ul>
-    <div class="buttons">
-      // This can't be taken back, so it never appears where the week's button has just been.
+    // Amends can't be taken back, so a career keeps a place for them that no other button uses.
+    <div class="buttons" class.career={session.career is not none}>
       if offers_amends(session.game) {
         <button id="make-amends" on.click={session.make_amends()}>
           "Make amends"
           <small>" for " <b>"{amends_price}"</b></small>
         </button>
       }
-      <button disabled={not session.is_playing} on.click={session.suggest()}>
+      <button id="suggest" disabled={not session.is_playing} on.click={session.suggest()}>
         <Icon name={icons.lightbulb}/>
         "Suggest"
       </button>
