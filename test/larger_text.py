@@ -1,6 +1,6 @@
 #!/usr/bin/env python3
 """On a phone with larger text, the buttons, the prices and the headings are whole and readable."""
-import json, sys
+import itertools, json, sys
 from pathlib import Path
 
 sys.dont_write_bytecode = True
@@ -43,22 +43,44 @@ def save(name):
 
 def check(tab, scene, selector):
     faults.extend(f"{scene}: {fault}" for fault in tab.run(f"({FAULTS})({json.dumps(selector)})"))
-    tab.screenshot(scene.replace(" ", "-"))
+    if "24px" in scene:
+        tab.screenshot(scene.replace(" ", "-"))
+
+
+def check_week(tab, scene):
+    check(tab, scene, ".buttons button, .prompt, .warnings li")
+    check(tab, scene, ".career-bar p, .calendar :is(h2, li), .preview :is(h2, .labels p, .title, .gauge, .power)")
+
+
+def places(tab):
+    return tab.run("['#suggest', '#end-week'].map(id => document.querySelector(id).getBoundingClientRect().toJSON())")
 
 
 with open_tab() as tab:
-    # The first week of career 157's third year.
-    tab.open(save("spring"), 24)
-    for card in ["jack of diamonds", "queen of diamonds", "king of hearts"]:
-        tab.click(f'.floating[aria-label="{card}"]')
-    tab.click("#gate-runs")
-    labels = tab.run("[...document.querySelectorAll('.buttons button')].map(button => button.textContent)")
-    assert labels == ["Make amends for 200", "Suggest", "Release 3 cards"], labels
-    check(tab, "spring", ".buttons button")
-    check(tab, "spring", ".calendar h2, .preview h2, .preview .title")
+    # On a touch screen, the look makes its own text larger again.
+    for size, is_touch in itertools.product(range(16, 25), [False, True]):
+        phone = f"{size}px {'touch' if is_touch else 'mouse'}"
 
-    # Career 7's first winter.
-    tab.open(save("winter"), 24)
-    check(tab, "winter", ".offer")
+        # The first week of career 157's third year.
+        tab.open(save("spring"), size, is_touch)
+        before = places(tab)
+        for card in ["jack of diamonds", "queen of diamonds", "king of hearts"]:
+            tab.click(f'.floating[aria-label="{card}"]')
+        tab.click("#gate-runs")
+        labels = tab.run("[...document.querySelectorAll('.buttons button')].map(button => button.textContent)")
+        assert labels == ["Make amends for 200", "Suggest", "Release 3 cards"], labels
+        check_week(tab, f"spring {phone}")
+        tab.click("#make-amends")
+        if places(tab) != before:
+            faults.append(f"spring {phone}: the buttons moved")
+
+        # Week 15 of monsoon year 12, which has the longest calendar, and runoff in its preview.
+        tab.open(save("monsoon"), size, is_touch)
+        tab.click("#suggest")
+        check_week(tab, f"monsoon {phone}")
+
+        # Career 7's first winter.
+        tab.open(save("winter"), size, is_touch)
+        check(tab, f"winter {phone}", ".winter :is(h2, p, .offer, .stars li, dt, dd, button)")
 
 sys.exit("\n".join(faults) or None)
