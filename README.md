@@ -7,6 +7,7 @@ Pick cards in the lake, press a gate that lights up, check the preview, and rele
     stet run --watch    # serves it at http://127.0.0.1:8080, and needs Node 22.15 or later
     stet prove          # proves the claims
     stet test           # runs the tests, some of them in Chromium
+    stet test --scripts # also tries larger text, and needs Python 3
     stet release        # writes the site to site/dist
 
 It's written in Stet, whose pages are experimental. This one has been tried only in Chromium.
@@ -30,7 +31,8 @@ The brief, SPEC.md, left the numbers and much else open. These are the choices t
 - After the last week the gates stay shut while the rivers empty. Mills and floods still count then.
 - Surviving wins a star. A survivor wins another for harming no town, and another for reaching the climate's goal for power, which is 340 in a gentle year, 470 in a stormy one and 550 in a monsoon.
 - The page spells out every danger beside the button, with no cap, the lake's first and then the earliest. The preview also marks thirst that's too far off for this week's release to reach.
-- The preview and the logbook mark the weeks after the last as runoff. On a phone, the preview is directly under the gates, above the map. At 390 by 800, its Power row is clear of the buttons while there's one warning line at most.
+- The preview and the logbook mark the weeks after the last as runoff. On a phone, the preview is directly under the gates, above the map. At 390 by 800, its Power row is clear of the buttons while there's one warning line at most, unless the welcome is showing or the text is enlarged.
+- With text of up to 24 pixels, a phone's buttons, winter's prices, and the headings of the calendar and the preview are whole, and the page scrolls only downward. Headings wrap, prices go under their work's name, and the offer of amends goes above the other buttons.
 - A dismissed keeper's scoreboard and calendar give the week that took the last heart. If that was in the runoff, the scoreboard gives the year's last week, and the calendar marks none.
 - If the save can't be read, a notice says that the game and the bests couldn't be, and that a new game has begun. It stays until the player dismisses it, ends a week or begins a year. A first visit has no notice. The unread text is kept, under "reservoir.unread" once a new save takes its place.
   - Dismissing the notice saves nothing, and nor does beginning gentle year 7, which is already showing. So a reload after either finds the same text, and says so again.

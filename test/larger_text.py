@@ -18,6 +18,7 @@ FAULTS = """selector => {
     if (box.matches(".buttons *") && frame.bottom > innerHeight) faults.push(`${name} is below the screen`)
     const walker = document.createTreeWalker(box, NodeFilter.SHOW_TEXT), range = document.createRange()
     while (walker.nextNode()) {
+      if (walker.currentNode.parentElement.matches(".sr-only")) continue
       range.selectNodeContents(walker.currentNode)
       for (const line of range.getClientRects()) {
         // A line's box has room above and below its letters, which may be shared.
@@ -79,8 +80,13 @@ with open_tab() as tab:
         tab.click("#suggest")
         check_week(tab, f"monsoon {phone}")
 
-        # Career 7's first winter.
-        tab.open(save("winter"), size, is_touch)
-        check(tab, f"winter {phone}", ".winter :is(h2, p, .offer, .stars li, dt, dd, button)")
+        # The first week of the year with the longest name, and the narrowest forecasts.
+        tab.open('{"climate": "monsoon", "year": 9999}', size, is_touch)
+        check_week(tab, f"opening {phone}")
+
+        # Career 7's first winter, and career 9990's third, whose purse has four digits.
+        for name in ["winter", "rich"]:
+            tab.open(save(name), size, is_touch)
+            check(tab, f"{name} {phone}", ".career-bar p, .winter :is(h2, p, .offer, .stars li, dt, dd, button)")
 
 sys.exit("\n".join(faults) or None)

@@ -41,10 +41,11 @@ li[aria-current] { background: var(--paper); color: var(--ink) }
 
 @media (max-width: 899px) {
   .calendar { gap: 5px }
-  h2 { letter-spacing: 0.03em; white-space: nowrap }
+  .season { display: flex; flex-direction: column; justify-content: end }
+  h2 { letter-spacing: 0.03em }
   .season-dry h2 span { display: none }
   ol { gap: 1px }
-  li { height: 48px; padding-top: 12px; border-radius: 4px }
+  li { height: 3rem; padding-top: 0.75rem; border-radius: 4px }
   .week { left: auto }
-  .rain { font-size: 0.65rem; letter-spacing: -0.04em }
+  .rain { font-size: min(0.65rem, 3.4vw); letter-spacing: -0.04em }
 }

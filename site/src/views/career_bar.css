@@ -9,6 +9,6 @@ li { flex: 1; margin: 0; border-bottom: 3px solid var(--panel-edge); font-size: 
 .reached { border-color: var(--gold); color: var(--paper) }
 
 @media (max-width: 899px) {
-  .career-bar { gap: 10px; height: 14px; padding-inline: 4px; font-size: 0.75rem }
+  .career-bar { flex-wrap: wrap; gap: 0 10px; height: auto; padding-inline: 4px; font-size: 0.75rem; line-height: 0.875rem }
   li span { display: none }
 }

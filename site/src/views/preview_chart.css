@@ -43,16 +43,17 @@ rect.excess { fill: var(--alarm) }
 .legend .needed::before { width: 16px; height: 3px; background: var(--calm); vertical-align: 2px }
 
 @media (max-width: 899px) {
-  .preview { gap: 2px; padding: 6px 8px; border-radius: 0 }
-  .column { grid-template-rows: 26px 37px 37px 22px }
+  /* The columns share their rows, which grow if larger text needs it. */
+  .preview { grid-template-rows: minmax(26px, auto) repeat(2, minmax(37px, auto)) minmax(22px, auto) auto; gap: 0 2px; padding: 6px 8px; border-radius: 0 }
+  .column { grid-row: span 4; grid-template-rows: subgrid }
   button.column { padding: 0 2px; text-align: center }
   .labels { padding-right: 2px; font-size: 0.78rem; line-height: 1.2 }
   .labels small, .title small { display: block }
-  .title { font-size: 0.68rem }
+  .title { font-size: 0.68rem; white-space: normal }
   .title, .title small { line-height: 1.05 }
   .gauge { flex-direction: column; gap: 0; line-height: 1.2 }
   .gauge svg { flex: none; width: 100%; height: 18px }
-  .legend { margin-top: 4px }
+  .legend { margin-top: 6px }
   .legend em { margin-left: 0 }
 }
 
