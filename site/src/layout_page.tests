@@ -239,3 +239,15 @@ test "all through a career, the two buttons keep their places and the offer keep
     tab.close()
   }
 }
+
+test "on a laptop, the buttons stay put when a lost year's warning takes the place of the offer" {
+  tab = open_saved(advised_until(advised_spring(40, 1), 11))
+  tab.resize(1366, 800)
+  tab.click("Suggest")
+  wait(1s)
+  spots = habitual_spots(tab)
+  expect tab.is_visible(amends)
+  end_week(tab)
+  expect warnings(tab).size == 3 and not tab.is_visible(amends)
+  expect habitual_spots(tab) == spots
+}

@@ -1,4 +1,4 @@
-.controls { display: flex; flex-direction: column; gap: 4px; container-type: inline-size }
+.controls { display: flex; flex-direction: column; gap: 2px; container-type: inline-size }
 
 .prompt { margin: 0; color: var(--faded); font-size: 0.9rem }
 .prompt.reply { color: var(--gold); font-weight: 700 }
@@ -26,7 +26,7 @@
 .warnings .safe { color: var(--calm) }
 
 @media (max-width: 899px) {
-  .controls { position: sticky; bottom: 0; z-index: 3; order: 1; gap: 2px; padding: 6px 10px 8px; border-radius: 14px 14px 0 0; box-shadow: 0 -4px 14px #0007 }
+  .controls { position: sticky; bottom: 0; z-index: 3; order: 1; padding: 6px 10px 8px; border-radius: 14px 14px 0 0; box-shadow: 0 -4px 14px #0007 }
   .prompt, .warnings { font-size: 0.82rem }
 
   /* The panel grows upward here, so the offer's row needn't be kept empty. */
