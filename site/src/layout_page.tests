@@ -251,3 +251,11 @@ test "on a laptop, the buttons stay put when a lost year's warning takes the pla
   expect warnings(tab).size == 3 and not tab.is_visible(amends)
   expect habitual_spots(tab) == spots
 }
+
+test "the preview's runoff headings keep to their own columns on any screen" {
+  tab = open_saved(advised_until(advised_spring(157, 1), 14))
+  for width in [340, 390, 899, 900, 1000, 1366] {
+    tab.resize(width, 800)
+    expect not tab.overflows_horizontally(css(".preview .title"))
+  }
+}
