@@ -17,7 +17,8 @@ button.season-dry { background: #4d3f22 }
 button.season-runoff { background: #2c3d45 }
 button[aria-pressed="true"] { box-shadow: inset 0 0 0 2px var(--paper) }
 
-.title { font-size: 0.8rem; white-space: nowrap }
+.title { font-size: 0.8rem }
+.title, .title small { line-height: 1.05 }
 .title small { color: var(--faded); font-size: 0.9em; font-style: italic }
 .power { color: var(--gold); font-size: 0.9rem; font-weight: 700 }
 .idle { color: var(--faded); font-weight: 400 }
@@ -49,8 +50,7 @@ rect.excess { fill: var(--alarm) }
   button.column { padding: 0 2px; text-align: center }
   .labels { padding-right: 2px; font-size: 0.78rem; line-height: 1.2 }
   .labels small, .title small { display: block }
-  .title { font-size: 0.68rem; white-space: normal }
-  .title, .title small { line-height: 1.05 }
+  .title { font-size: 0.68rem }
   .gauge { flex-direction: column; gap: 0; line-height: 1.2 }
   .gauge svg { flex: none; width: 100%; height: 18px }
   .legend { margin-top: 6px }
