@@ -2,7 +2,7 @@
 import ./cards { Card }
 import ./game { Game }
 import ./gates { Gate, Plan }
-import ./last_heart { count_harms, is_beyond_amends }
+import ./last_heart { count_harms, is_beyond_amends, is_beyond_saving }
 import ./outcome { Outcome }
 import ./preview { preview }
 
@@ -23,9 +23,12 @@ pub fn advise(game: Game) -> Plan {
 
   // Behind two levees, Saltmouth can take a suit that's longer still.
   largest = max(largest_release, game.works.limit(:saltmouth))
-  var best = Plan {}, best_worth = worth(game, best)
+  var best = Plan {}, best_worth = worth(game, best) - drought_cost(game, best)
   for plan in candidates(game.lake(), largest) {
-    plan_worth = worth(game, plan)
+    var plan_worth = worth(game, plan)
+
+    // This takes a search, which only a plan that could be the best is worth.
+    if plan_worth > best_worth { plan_worth -= drought_cost(game, plan) }
     if plan_worth > best_worth and game.refusal(plan) is none {
       best = plan
       best_worth = plan_worth
@@ -68,16 +71,15 @@ fn worth(game: Game, plan: Plan) -> Int {
   kept = outcomes[0].water.cards_in(:lake)
   outcomes.sum(outcome => outcome.power())
     - loss_cost(game, outcomes, kept.size)
-    - drought_cost(game, outcomes)
     - likely_harm(outcomes, kept) * heart_cost
     - overflow_risk(game, kept.size)
     + reserve_worth(game, outcomes, kept)
 }
 
 // With no rain to come, it's known for sure whether the cards that are kept can last out the year.
-// In a year that's beyond saving already, this costs every release alike.
-fn drought_cost(game: Game, outcomes: [Outcome]) -> Int {
-  if game.is_rainless() and is_beyond_amends(game, outcomes) { certain_loss_cost } else { 0 }
+fn drought_cost(game: Game, plan: Plan) -> Int {
+  if not game.is_rainless() or is_beyond_saving(game) { return 0 }
+  if is_beyond_amends(game, preview(game, plan)) { certain_loss_cost } else { 0 }
 }
 
 // A year is lost if no rain could be light enough, or if no later release could save the last
