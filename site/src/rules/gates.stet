@@ -87,7 +87,6 @@ pub proof fn a_run_begins_with_three(cards: [Card], first: Card) {
   }
 
   prove cards.count(card => card.rank() == first.rank()) >= 1
-  prove every rank in 1..first.rank() { cards.count(card => card.rank() == rank) == 0 }
 }
 
 spec fn count_below(cards: [Card], rank: Int) -> Int { cards.count(card => card.rank() < rank) }

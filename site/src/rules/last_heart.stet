@@ -130,6 +130,8 @@ pub fn throws_year_away(game: Game, plan: Plan) -> Bool {
     result or is_beyond_saving(game)
   }
 
+  claim if is_lost_to_certain_harms(game, plan) { result or is_beyond_saving(game) }
+
   // During the runoff there's nothing left to decide.
   claim if game.status() == :running_off and game.allows(plan) { not result }
 

@@ -270,7 +270,6 @@ pub fn Record.make_amends(edit self, seen: Record) -> Bool {
   edit saved = @career else return false
   career = saved.add(:amends) else return false
   proof amends_were_counted(seen.replay(), career.game)
-  prove not is_beyond_saving(career.game)
   true
 }
 

@@ -50,7 +50,10 @@ pub fn remorseful_career(number: YearNumber) -> Record {
 // A career's save as it was before each of its steps.
 pub fn saves_of(record: Record) -> List<Record> {
   saved = record.career else panic("only a career has steps")
-  List.filled_by(saved.steps.size, count => Record { ..record, career: CareerRecord { ..saved, steps: saved.steps[..count] } })
+  List.filled_by(saved.steps.size, count => Record {
+    ..record,
+    career: CareerRecord { ..saved, steps: saved.steps[..count] },
+  })
 }
 
 fn wait_out(edit record: Record) {

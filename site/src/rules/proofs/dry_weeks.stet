@@ -53,9 +53,6 @@ proof fn more_never_hurts(rich: Keeper, easy: [Due], poor: Keeper, hard: [Due], 
     } by {
       spec same = if sent[0] == :nothing and easy[0].is_thirsty { supply } else { sent[0] }
       spec later = [sent[1], sent[2], Supply.nothing]
-      prove easy[0].is_as_easy(hard[0], sent[0])
-      prove rich.can_send(same, easy[0])
-      prove rich.after(same, easy[0]).outdoes(poor.after(supply, hard[0]), later)
       more_never_hurts(
         rich.after(same, easy[0]),
         easy[1..],
@@ -63,18 +60,8 @@ proof fn more_never_hurts(rich: Keeper, easy: [Due], poor: Keeper, hard: [Due], 
         hard[1..],
         later,
       )
-      one_way_is_enough(rich, easy, same)
     }
   }
-}
-
-proof fn one_way_is_enough(keeper: Keeper, weeks: [Due], supply: Supply) {
-  require weeks.size > 0 and keeper.can_send(supply, weeks[0])
-  claim if keeper.hearts > 0 and keeper.after(supply, weeks[0]).can_last(weeks[1..]) {
-    keeper.can_last(weeks)
-  }
-
-  prove supplies.has(supply)
 }
 
 // The search misses nothing by trying only single pairs and runs of three.
@@ -92,6 +79,9 @@ pub proof fn no_release_beats_the_search(game: Game, plan: Plan) {
   prove every rank in 1..=13 {
     in_lake(shut[0].water, rank) - in_lake(shown[0].water, rank)
       >= at_gate(plan, :pairs, rank) + at_gate(plan, :runs, rank)
+  } by {
+    // This spares the prover a long search.
+    released_cards_leave_the_lake(shut[0].water, shown[0].water, plan, rank)
   }
 
   a_gate_holds_its_supply(game, plan)
@@ -109,6 +99,16 @@ pub proof fn no_release_beats_the_search(game: Game, plan: Plan) {
   more_never_hurts(rich, easy, poor, hard, sent)
 }
 
+proof fn released_cards_leave_the_lake(before: Water, after: Water, plan: Plan, rank: Rank) {
+  require every card: Card {
+    Int(before.place_of(card) == :lake) - Int(after.place_of(card) == :lake)
+      == Int(plan.gate_of(card) is not none)
+  }
+
+  claim in_lake(before, rank) - in_lake(after, rank)
+    >= at_gate(plan, :pairs, rank) + at_gate(plan, :runs, rank)
+}
+
 spec fn pair_in(plan: Plan) -> Supply {
   if plan.cards_at(:pairs).first() is some(card) { :pair(card.rank()) } else { :nothing }
 }
@@ -121,6 +121,7 @@ spec fn run_in(plan: Plan) -> Supply {
   }
 }
 
+// Whatever the Pairs gate takes has a pair in it, and whatever the Runs gate takes a run of three.
 proof fn a_gate_holds_its_supply(game: Game, plan: Plan) {
   require game.allows(plan)
   claim every rank in 1..=13 { pair_in(plan).cards_of(rank) <= at_gate(plan, :pairs, rank) }
@@ -194,8 +195,6 @@ pub proof fn the_search_goes_on(before: Game, plan: Plan, after: Game) {
       same_lake_has_same_ranks(next[0].water, shown[0].water, rank)
     }
 
-    prove every index in 0..13 { now.cards[index] == was.cards[index] }
-    prove weeks[0].floods + Int(weeks[0].is_thirsty) == shown[0].harm()
     prove now == was.after(:nothing, weeks[0])
     prove every ahead in 0..later.size { later[ahead] == weeks[ahead + 1] } by {
       if ahead < 4 {
@@ -208,7 +207,9 @@ pub proof fn the_search_goes_on(before: Game, plan: Plan, after: Game) {
     }
 
     prove later == weeks[1..]
-    one_way_is_enough(was, weeks, :nothing)
+
+    // It's too late to send anything for this week, so the search had only one way on.
+    prove every supply in supplies { was.can_send(supply, weeks[0]) == (supply == :nothing) }
   }
 }
 
@@ -248,10 +249,10 @@ proof fn calm_weeks_are_lasted(keeper: Keeper, weeks: [Due]) {
 
   if weeks.size > 0 {
     calm_weeks_are_lasted(keeper.after(:nothing, weeks[0]), weeks[1..])
-    one_way_is_enough(keeper, weeks, :nothing)
   }
 }
 
+// The search had already made them, in its first week.
 pub proof fn the_search_counts_amends(before: Game, after: Game) {
   require after.follows_amends(before)
   claim can_last_out(after, preview(after, Plan {}), 1, 0)
@@ -260,9 +261,5 @@ pub proof fn the_search_counts_amends(before: Game, after: Game) {
   spec (shut, next) = (preview(before, Plan {}), preview(after, Plan {}))
   spec (was, now) = (keeper_of(before, shut[0].water), keeper_of(after, next[0].water))
   spec weeks = weeks_due(before, shut, 1, 0)
-  prove shut == next
-  prove weeks_due(after, next, 1, 0) == weeks
   prove was.after(:nothing, weeks[0]) == now.after(:nothing, weeks[0])
-  one_way_is_enough(was, weeks, :nothing)
-  one_way_is_enough(now, weeks, :nothing)
 }
