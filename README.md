@@ -80,7 +80,7 @@ A career is five years: gentle, stormy, stormy, monsoon, monsoon. Career N plays
 "Make amends" costs 200 from the purse, and restores one heart at once. Nobody ever has more than three hearts, or makes amends twice in one year.
 
 - It's offered in any week of a career's year, up to the last, to a keeper with fewer than three hearts and a purse of at least 200. That year's power doesn't count. There's none in a year that's beyond saving, in the runoff, in winter, after a career has ended, or in a single year. A save that has amends in a year that was beyond saving still opens with them made.
-- A career keeps a place for the offer beside "Suggest", which is empty in other weeks. So its coming and going moves neither "Suggest" nor the week's button, and it's never where they were.
+- A career keeps a place for the offer beside "Suggest", which is empty in other weeks. So its coming and going moves neither "Suggest" nor the week's button, and it's never where they were. On a laptop, a long list of warnings can still push all three down.
 - It doesn't end the week, and leaves the picked cards and the gates as they were. It's saved at once, with no question, and can't be taken back. From an out-of-date tab it's dropped, as a release is.
 - The restored heart is lost, and carries over, like any other. It doesn't undo a harm, so it never wins back "Harm no town".
 - "Suggest" never makes amends. It leaves the last heart to them only if every other release would lose the year.
@@ -112,13 +112,15 @@ These hold for every game and every release. In a career they allow for the work
 
 ### Warnings and questions
 
-A *certain* harm is a flood anywhere in the preview, or thirst this week or next. The questions count no later thirst, even when the lake has no cards that could prevent it. So a year can be lost some weeks before the page says so.
+While rain can still come, the page counts only certain harms, and no later thirst. So a year can be lost some weeks before the page says so.
 
-- The warnings give every flood in the preview, thirst in this week and the next two, and any overflow that the rain could bring. They give nothing else. If they say that the lake will overflow, it does.
+- The warnings give every flood in the preview, thirst in this week and the next two, and any overflow that the rain could bring. They give no other danger. If they say that the lake will overflow, it does.
 - A release that could overflow the lake is played only after a yes to a question about it.
-- **The release that first makes the loss of the last heart certain is played only after a yes** to that very release, in that very game. Nobody is dismissed without having been asked. The harms that the question lists are just the certain ones.
-- **When the page says that a release will lose the year, no later play can save it,** whatever rain falls, and whatever amends are made afterward. It says so for only one of the releases that are played in a year, and never in the runoff.
-- When it says that the year will be lost "unless you make amends", the year can't be survived without them. It isn't proved that it can be with them, and sometimes it can't: see REVIEWS.md.
+- **When the page says that a year will be lost or can't be saved, no later play can save it,** whatever rain falls, and whatever amends are made afterward. It says "will be lost" for only one of the releases that are played in a year, and never in the runoff.
+- **The release that puts a year beyond saving is played only after a yes** to that very release, in that very game. That includes the release that first makes the loss of the last heart certain, unless the year was beyond saving already. Nothing else puts a year beyond saving but its last rain.
+- **Nobody is dismissed without having been asked, unless the year was beyond saving as that week began.** That the page then says so is only tested.
+- The harms that the question lists are just the certain ones.
+- When it says that the year will be lost "unless you make amends", the year can't be survived without them. That it can be with them, in a rainless week, is only tested.
 
 ### The save
 
@@ -134,7 +136,7 @@ These hold even for a career from a damaged save.
 
 - **The purse is the power of the years survived, less the price of the works and 200 for each year with amends, and is never below zero.** The prices are those in the table.
 - **Nobody has more than three hearts, or makes amends twice in one year.**
-- Amends can be made exactly when a week of a career's year is being played, the keeper has fewer than three hearts and a purse of at least 200, and none were made that year. They add one heart and take 200, and change nothing else in the career or the bests.
+- Amends can be made exactly when a week of a career's year is being played, the year isn't beyond saving, the keeper has fewer than three hearts and a purse of at least 200, and none were made that year. They add one heart and take 200, leave the year not beyond saving, and change nothing else in the career or the bests.
 - **Nothing that's built changes a year that's already been played, or any other game.** A single year and a new career both begin with three hearts, and no works or money.
 - Works can be built exactly when it's winter and the purse covers them. None is ever pulled down, there's no third of any, and building nothing is always allowed. The purse is then what winter said would be left.
 - Each year has the climate and the number given above, and the same weather and opening hand as that single year. It begins with one more heart than the last ended with, up to three.
@@ -154,17 +156,19 @@ These hold even for a career from a damaged save.
 - Where each river leads and how long it takes, and what the mills earn, Marsh Mill included. Whole years are checked against a timetable that's written separately, in each of the 54 valleys that can be built.
 - The goals for power, on each side of the goal, and that a best is the score of a year that was really played.
 - The skies, their ranges and the seasons' lengths. One year in each climate is pinned, since saves and links rely on a year staying the same.
+- That in a rainless week, a year that isn't called beyond saving can really be survived, and so can one for which amends are held out. That's checked against a search of every release and every week for amends, in 400 made-up endings, and in the rainless weeks of some 300 dealt years.
 - That the gates never hold a release that would be refused, nor winter a choice that can't be built, which is checked after every event of every page test.
-- The suggestions. One is sure to lose the year, by an overflow or by certain harms, only if every release is, which is checked against all the releases in 127 years, 27 of them with works and 40 with amends to make first. That "Suggest" makes no amends is tested too. That a suggestion is legal is checked on every call.
-- Reloading, saves that can't be read and their notice, two tabs at once, links, and that saves from before careers and from before amends still open.
+- The suggestions. One is sure to lose the year, by an overflow or by certain harms, only if every release is, which is checked against all the releases in 127 years, 27 of them with works and 40 with amends to make first. In 600 rainless endings, it leaves a way to survive whenever any release does. That "Suggest" makes no amends is tested too. That a suggestion is legal is checked on every call.
+- Reloading, saves that can't be read and their notice, two tabs at once, links, and that saves from before careers, from before amends, and with amends in a lost year still open.
 - That amends leave the picked cards and the gates alone. Which question is asked about the last heart is also checked against the timetable, in 120 years with amends on offer.
-- All that the page shows. Its tests play whole years, and read each week's preview, map, score and logbook line back against the timetable, for both towns. They also read winter, the purse, the offer of amends, a career's ending, the week that each kind of ending shows, and each gate's name and description, though no real screen reader has been tried. The scenery, the look of the works, winter's bands and the animation have only been looked at.
+- All that the page shows. Its tests play whole years, and read each week's preview, map, score and logbook line back against the timetable, for both towns. They also read the warning that a year can't be saved, winter, the purse, the offer of amends, a career's ending, the week that each kind of ending shows, and each gate's name and description, though no real screen reader has been tried. The scenery, the look of the works, winter's bands and the animation have only been looked at.
+- The layout, with the fonts that Chromium had. That includes where the buttons are all through a career, and a phone with each size of text from 16 to 24 pixels, which test/larger_text.py tries.
 
 ## The code
 
 | In site/src | What it has |
 |-|-|
-| rules/ | The game, with its claims, and no vars or views. Begin with water.stet, game.stet and preview.stet, and then career.stet |
+| rules/ | The game, with its claims, and no vars or views. Begin with water.stet, game.stet and preview.stet, and then career.stet. last_heart.stet and dry_weeks.stet judge whether a year can be saved |
 | session.stet | The saved game, and the release or the works that are being planned |
 | app.stet, views/ | The page, with a style sheet beside each view that needs one |
 | app.tests, *_page.tests | Page tests, whose steps are in player.tests |

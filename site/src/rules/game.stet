@@ -37,6 +37,7 @@ pub type Game {
   // The lake and the rivers never have more than the largest lake and five weeks of storms, so
   // there are always cards enough for the rain.
   claim every weeks in 1..=5 { @water.count_within(weeks) <= 14 + 7 * weeks }
+  // The upper bound only tells the prover that a list of a year's weeks fits in memory.
   claim 0 < @weeks.size <= 52
   // Amends only ever restore a heart that's missing.
   claim @first_hearts + Int(@amends == :made) - @past.sum(outcome => outcome.harm()) <= 3
