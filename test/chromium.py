@@ -74,9 +74,8 @@ def open_tab():
     program = os.environ.get("CHROME_PATH") or shutil.which("chromium") or shutil.which("google-chrome")
     assert program, "Chromium isn't on the PATH, or at CHROME_PATH"
     with tempfile.TemporaryDirectory(ignore_cleanup_errors=True) as profile:
-        flags = ["--headless", "--hide-scrollbars", "--remote-debugging-pipe", f"--user-data-dir={profile}"]
-        if os.geteuid() == 0:
-            flags.append("--no-sandbox")  # Chromium won't start its sandbox as root.
+        # Its sandbox can't start in a container, and it opens nothing but this project's own page.
+        flags = ["--headless", "--no-sandbox", "--hide-scrollbars", "--remote-debugging-pipe", f"--user-data-dir={profile}"]
 
         # It takes commands on descriptor 3, and answers on 4.
         command = ["sh", "-c", 'exec "$@" 3<&0 4>&1 </dev/null >/dev/null 2>&1', "sh", program, *flags]

@@ -72,6 +72,7 @@ with open_tab() as tab:
         assert labels == ["Make amends for 200", "Suggest", "Release 3 cards"], labels
         check_week(tab, f"spring {phone}")
         tab.click("#make-amends")
+        assert tab.run("!document.querySelector('#make-amends')"), "amends weren't made"
         if places(tab) != before:
             faults.append(f"spring {phone}: the buttons moved")
 
