@@ -1,27 +1,23 @@
 import json
 import test_tabs { BrowserTab, css, open_tab, wait }
 import ./player {
-  amends, answer, build, end_week, follow_suggestions, hearts, load, open_good_winter, open_saved,
-  pick, play_week, standing, waiting_at,
+  amends, answer, build, end_week, flood_both_towns, follow_suggestions, hearts, load,
+  open_good_winter, open_saved, pick, play_week, power, standing, switch_to_year, waiting_at, week,
 }
-import ./rules/advice { advise }
 import ./rules/gates { Plan }
-import ./rules/record { advised_spring, remorseful_career }
+import ./rules/record { advised_spring, advised_until, remorseful_career }
 import ./rules/works { Works }
 
 with test_tabs
 
 // The week, the hearts and the purse.
 fn state(tab: BrowserTab) -> Text {
-  week = tab.texts(css(".scoreboard .week b")).join("")
-  "Week {week}, {hearts(tab)}, {tab.texts(css(".purse")).join("")}"
+  (number, _) = week(tab).cut(' ')
+  "Week {number}, {hearts(tab)}, {tab.texts(css(".purse")).join("")}"
 }
 
-// In stormy year 8, these flood Alderford in week 4, and Saltmouth in week 6.
 fn play_four_careless_weeks(tab: BrowserTab) {
-  play_week(tab, suit: "2c 4c")
-  play_week(tab)
-  play_week(tab, pairs: "6h 6d 9s 9h 9c 9d")
+  flood_both_towns(tab)
   play_week(tab, runs: "Js Qs Kc")
 }
 
@@ -36,7 +32,7 @@ test "amends restore a heart for 200, leave the week as it was, and are saved at
   pick(tab, "4h")
   tab.click(amends)
   expect state(tab) == "Week 5, 3 of 3 hearts, Purse 182" and not tab.is_visible(amends)
-  expect tab.texts(css(".scoreboard .power b")) == ["84"] and waiting_at(tab, "suit") == "A 3"
+  expect power(tab) == "84" and waiting_at(tab, "suit") == "A 3"
   expect tab.name_of(css(".floating[aria-pressed=true]")) == "4 of hearts"
   expect tab.is_visible("You made amends, and have a heart back.")
   tab.reload()
@@ -100,28 +96,26 @@ test "a purse of 200 is enough, and 199 isn't, whatever power the year has made"
   expect state(tab) == "Week 1, 3 of 3 hearts, Purse 0"
 
   short = open_saved(advised_spring(275, 2, works: Works { dam: 1, saltmouth_levee: 1 }))
-  for week in 1..=4 {
-    expect state(short) == "Week {week}, 2 of 3 hearts, Purse 199" and not short.is_visible(amends)
+  for number in 1..=4 {
+    expect state(short) == "Week {number}, 2 of 3 hearts, Purse 199"
+      and not short.is_visible(amends)
     short.click("Suggest")
     end_week(short)
   }
 
-  expect short.texts(css(".scoreboard .power b")) != ["0"] and not short.is_visible(amends)
+  expect power(short) != "0" and not short.is_visible(amends)
 }
 
 test "amends are offered in the last week, but not in the runoff or in a single year" {
   set_time_limit(120s)
-  var record = advised_spring(157, 1)
-  for _ in 0..13 { record.end_week(copy record, advise(record.replay())) }
-  tab = open_saved(record)
+  tab = open_saved(advised_until(advised_spring(157, 1), 14))
   expect state(tab) == "Week 14, 2 of 3 hearts, Purse 392" and tab.is_visible(amends)
   tab.click("Suggest")
   end_week(tab)
   expect tab.has_text(css(".prompt"), "running off")
   expect state(tab) == "Week 14, 1 of 3 hearts, Purse 392" and not tab.is_visible(amends)
 
-  tab.visit("/?climate=stormy&year=8")
-  tab.click("Begin")
+  switch_to_year(tab, :stormy, 8)
   play_four_careless_weeks(tab)
   expect hearts(tab) == "2 of 3 hearts" and not tab.is_visible(amends)
 }

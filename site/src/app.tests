@@ -1,6 +1,8 @@
 // The first year opens with 2♣ 2♦ 3♣ 4♥ 7♠ 8♥ 9♦, and its second week brings 2♥ 5♠ 10♥ J♥.
 import test_tabs { css, open_tab, wait }
-import ./player { end_week, heard_at, lake, load, pick, play_six_weeks, play_week, waiting_at }
+import ./player {
+  end_week, heard_at, lake, load, pick, play_six_weeks, play_week, switch_to_year, waiting_at, week,
+}
 
 with test_tabs
 
@@ -112,7 +114,7 @@ test "a week can be played by its keys, and holding one down plays no more" {
   tab.key_down("e")
   wait(1s)
   tab.key_repeat("e")
-  expect tab.texts(css(".scoreboard .week")) == ["2 of 11"]
+  expect week(tab) == "2 of 11"
 }
 
 test "a key asks for a suggestion" {
@@ -126,7 +128,7 @@ test "keys that are pressed in a dialog don't reach the game" {
   tab = open_tab("/")
   tab.click("New year")
   tab.press("e")
-  expect tab.texts(css(".scoreboard .week")) == ["1 of 11"]
+  expect week(tab) == "1 of 11"
 }
 
 test "a newcomer is welcomed until they first load a gate, and can read the rules" {
@@ -147,8 +149,7 @@ test "the rules give the three stars, with this climate's goal, and explain the 
   tab = open_tab("/")
   tab.click("How to play")
   expect tab.has_text(css(".help"), "Make 340 power")
-  tab.visit("/?climate=monsoon&year=47")
-  tab.click("Begin")
+  switch_to_year(tab, :monsoon, 47)
   tab.click("How to play")
   expect tab.texts(css(".help .goals li")) == ["Survive the year", "Harm no town", "Make 550 power"]
   for words in ["the gates stay shut", "weeks are numbered on", "mills and floods still count"] {

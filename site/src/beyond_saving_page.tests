@@ -1,8 +1,8 @@
 // What the page says of a year that can't be saved, and of the release that would leave it so.
 import test_tabs { BrowserTab, css, wait }
 import ./player {
-  amends, answer, end_week, follow_suggestions, hearts, lake, load, open_saved, play_week, question,
-  standing, waiting_at, warnings,
+  amends, answer, end_week, follow_suggestions, hearts, lake, load, open_saved, play_week, power,
+  question, standing, waiting_at, warnings, week,
 }
 import ./rules/record { Record, advised_spring, advised_until }
 
@@ -12,10 +12,6 @@ const loss = "Give up your last heart? The year will be lost. "
 
 const too_few =
   "You're keeping too few pairs and runs to reach Alderford in time for the dry weeks."
-
-fn week(tab: BrowserTab) -> Text { tab.texts(css(".scoreboard .week b")).join("") }
-
-fn power(tab: BrowserTab) -> Text { tab.texts(css(".scoreboard .power b")).join("") }
 
 fn is_told(tab: BrowserTab) -> Bool { warnings(tab).first() == "This year can't be saved." }
 
@@ -49,7 +45,7 @@ test "a save that has amends in a lost year opens with them made, and with the w
   var record = twelfth_week(40)
   if edit record.career is some(saved) { saved.steps.push(:amends) }
   tab = open_saved(record)
-  expect (week(tab), hearts(tab)) == ("12", "2 of 3 hearts") and is_told(tab)
+  expect (week(tab), hearts(tab)) == ("12 of 14", "2 of 3 hearts") and is_told(tab)
   expect standing(tab).ends_with("Purse 178")
 }
 
@@ -66,14 +62,14 @@ test "a release that keeps too little for the dry weeks is asked about, and one 
     expect question(tab)
       == "{loss}You have 2 hearts left, and no rain is to come. {too_few}{certain}"
     answer(tab, "Go back")
-    expect week(tab) == "12" and waiting_at(tab, gate.lower_ascii()) == ranks
+    expect week(tab) == "12 of 16" and waiting_at(tab, gate.lower_ascii()) == ranks
     tab.reload()
   }
 
   for runs in ["", "2d 3h 4h"] {
     other = open_monsoon()
     play_week(other, runs: runs)
-    expect question(other) == "" and week(other) == "13"
+    expect question(other) == "" and week(other) == "13 of 16"
     other.close()
   }
 
@@ -89,13 +85,14 @@ test "a year that's been given up says so each week, even after a reload, and as
   play_week(tab, runs: "3h 4h 5h")
   answer(tab, "Lose the year")
   for number in 13..=16 {
-    expect week(tab) == "{number}" and is_told(tab) and tab.count(css(".warnings .safe")) == 0
+    expect week(tab) == "{number} of 16" and is_told(tab) and tab.count(css(".warnings .safe")) == 0
     tab.reload()
     expect is_told(tab)
     wait_unasked(tab)
   }
 
-  expect tab.is_visible("The valley has had enough") and (week(tab), power(tab)) == ("16", "661")
+  expect tab.is_visible("The valley has had enough")
+    and (week(tab), power(tab)) == ("16 of 16", "661")
 }
 
 test "amends aren't sold once a year has been given up, though there's rain to come" {
@@ -108,7 +105,7 @@ test "amends aren't sold once a year has been given up, though there's rain to c
   answer(tab, "Go back")
   play_week(tab, suit: "3d 8d Kd")
   answer(tab, "Lose the year")
-  expect week(tab) == "5" and is_told(tab) and not tab.is_visible(amends)
+  expect week(tab) == "5 of 14" and is_told(tab) and not tab.is_visible(amends)
   follow_suggestions(tab)
   expect tab.is_visible("Your career ends with 2 years survived, 5 stars and a purse of 890.")
 }
@@ -145,5 +142,5 @@ test "after amends, the release that would waste them is asked about" {
   expect question(tab).starts_with(loss) and not question(tab).contains("amends")
   answer(tab, "Go back")
   play_week(tab, runs: "6d 7d 8h")
-  expect question(tab) == "" and week(tab) == "13"
+  expect question(tab) == "" and week(tab) == "13 of 14"
 }

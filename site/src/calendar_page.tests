@@ -1,7 +1,9 @@
 import json
 import random
 import test_tabs { css, open_tab }
-import ./player { answer, end_week, load, logbook, open_before_fatal_pairs }
+import ./player {
+  answer, end_week, hearts, load, logbook, open_before_fatal_pairs, open_year, week,
+}
 import ./rules/record { Record }
 import ./rules/timetable { choose_plan }
 import ./rules/weather { Climate }
@@ -39,20 +41,19 @@ test "the scoreboard and the census follow a flood" {
   expect tab.texts(css(".census li")) == ["Deck 41", "Lake 8", "Rivers 3", "Sea 0"]
   load(tab, "Pairs", "2c 2d")
   end_week(tab)
-  expect tab.attribute(css(".hearts"), "aria-label") == "3 of 3 hearts"
+  expect hearts(tab) == "3 of 3 hearts"
   end_week(tab)
-  expect tab.attribute(css(".hearts"), "aria-label") == "2 of 3 hearts"
+  expect hearts(tab) == "2 of 3 hearts"
   expect tab.count(css(".hearts .lost")) == 1 and tab.texts(css(".harmed .week")) == ["3"]
 
   // The run earned 24 at each of two mills, and the pair earned 4 at one.
   expect tab.texts(css(".scoreboard .power")) == ["52 · goal 340"]
-  expect tab.texts(css(".scoreboard .week")) == ["4 of 11"]
+  expect week(tab) == "4 of 11"
 }
 
 test "every tooltip is on a button, or says what the rules also do" {
   for climate in Climate.all {
-    tab = open_tab("/?climate={climate.name}&year=1")
-    tab.click("Begin")
+    tab = open_year(climate, 1)
     tab.press_in("How to play", "enter")
     weeks = tab.count(css(".calendar li"))
     expect tab.count(css("[data-tip]:not(button)")) == weeks
@@ -79,7 +80,7 @@ test "a dismissed keeper is shown the week that took the last heart" {
   answer(tab, "Lose the year")
   for _ in 0..2 { end_week(tab) }
   expect tab.is_visible("The valley has had enough") and logbook(tab).size == 5
-  expect tab.texts(css(".scoreboard .week")) == ["5 of 14"]
+  expect week(tab) == "5 of 14"
   expect tab.texts(css("[aria-current] .week")) == ["5"]
 }
 
@@ -105,7 +106,7 @@ test "however a year ends, the page shows the week in which it did" {
       // A week's rain is what overflows the lake, and its release comes after that.
       game = record.replay()
       (ended_in, last) = (record.moves.size + Int(game.status() == :overflowed), game.week_count())
-      expect tab.texts(css(".scoreboard .week")) == ["{min(ended_in, last)} of {last}"]
+      expect week(tab) == "{min(ended_in, last)} of {last}"
       expect tab.texts(css("[aria-current] .week")).join(" ")
         == if ended_in <= last { "{ended_in}" } else { "" }
       expect tab.count(css(".calendar .past")) == min(ended_in - 1, last)

@@ -1,7 +1,7 @@
 import test_tabs { css, open_tab, wait }
 import ./player {
-  answer, end_week, lake, load, logbook, pick, play_perfect_year, play_six_weeks, play_week,
-  warnings,
+  answer, end_week, hearts, lake, load, logbook, open_year, pick, play_perfect_year, play_six_weeks,
+  play_week, warnings, week,
 }
 import ./rules/weather { Climate }
 
@@ -13,7 +13,7 @@ test "a whole year can be won, and its last water runs off by itself" {
   play_perfect_year(tab)
   expect tab.is_visible("The year is over, and the last water is running off to the sea.")
   expect tab.is_disabled(css("#end-week"))
-  expect tab.texts(css(".scoreboard .week")) == ["11 of 11"]
+  expect week(tab) == "11 of 11"
   wait(10s)
   expect tab.is_visible("A perfect year") and tab.count(css(".stars .won")) == 3
   expect tab.is_visible("You made 382 power, with no floods and no thirsty weeks.")
@@ -74,7 +74,7 @@ test "a flood while the rivers run off can take the last heart, and the year isn
   for _ in 0..2 { play_week(tab) }
   play_week(tab, pairs: "4s 4c 6s 6d Kc Kd")
   answer(tab, "Lose the year")
-  expect tab.attribute(css(".hearts"), "aria-label") == "1 of 3 hearts"
+  expect hearts(tab) == "1 of 3 hearts"
   wait(10s)
   expect tab.is_visible("The valley has had enough") and tab.count(css(".stars .won")) == 0
   expect tab.has_text(css(".verdict"), "with 1 flood and 2 thirsty weeks.")
@@ -98,8 +98,7 @@ test "an overflow ends the year, which can then be tried again" {
 
 test "in every climate, the rules name each star that the ending judges" {
   for climate in Climate.all {
-    tab = open_tab("/?climate={climate.name}&year=1")
-    tab.click("Begin")
+    tab = open_year(climate, 1)
     tab.click("How to play")
     promised = tab.texts(css(".help .goals li"))
     tab.click("Back to the dam")
@@ -128,7 +127,7 @@ test "a new year clears the gates and the picked cards, and cancelling keeps the
   tab.type("Year", "42")
   tab.click("Begin")
   expect tab.has_text(css(".year"), "Monsoon year 42") and tab.is_visible("Wait a week")
-  expect tab.texts(css(".scoreboard .week")) == ["1 of 16"]
+  expect week(tab) == "1 of 16"
   expect tab.texts(css(".scoreboard .power")) == ["0 · goal 550"]
   expect tab.count(css(".floating[aria-pressed=true]")) == 0
 }
@@ -165,8 +164,7 @@ test "a challenge's link offers the same year, and doesn't replace a game unaske
 }
 
 test "a challenge names the climate and the year that were played" {
-  tab = open_tab("/?climate=monsoon&year=42")
-  tab.click("Begin")
+  tab = open_year(:monsoon, 42)
   end_week(tab)
   end_week(tab)
   tab.click("Risk it")

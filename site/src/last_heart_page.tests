@@ -1,11 +1,10 @@
 // The question before a release that's sure to take the last heart.
 import test_tabs { BrowserTab, css, open_tab, wait }
 import ./player {
-  afloat_at, amends, answer, end_week, hearts, load, open_before_fatal_pairs, open_saved,
-  play_six_weeks, play_week, question, waiting_at, warnings,
+  afloat_at, amends, answer, end_week, hearts, load, open_before_fatal_pairs, open_saved, open_year,
+  play_six_weeks, play_week, question, waiting_at, warnings, week,
 }
-import ./rules/advice { advise }
-import ./rules/record { advised_spring }
+import ./rules/record { advised_spring, advised_until }
 
 with test_tabs
 
@@ -26,7 +25,7 @@ test "floods that would take the last heart are asked about once, and going back
   ])
 
   answer(tab, "Go back")
-  expect tab.texts(css(".scoreboard .week")) == ["3 of 14"]
+  expect week(tab) == "3 of 14"
   expect waiting_at(tab, "pairs") == "A A 3 3 J J" and tab.stored(:local, "reservoir") == saved
 
   end_week(tab)
@@ -38,7 +37,7 @@ test "floods that would take the last heart are asked about once, and going back
 
   for _ in 0..2 {
     expect tab.is_visible("The valley has had enough")
-    expect tab.texts(css(".scoreboard .week")) == ["5 of 14"]
+    expect week(tab) == "5 of 14"
     expect tab.texts(css("[aria-current] .week")) == ["5"]
     tab.reload()
   }
@@ -61,7 +60,7 @@ test "waiting is asked about once its thirst is certain, and a pair can still sa
 
   answer(tab, "Go back")
   play_week(tab, pairs: "2s 2c")
-  expect question(tab) == "" and tab.texts(css(".scoreboard .week")) == ["10 of 11"]
+  expect question(tab) == "" and week(tab) == "10 of 11"
 }
 
 test "floods in the runoff are asked about in the last week, and not again" {
@@ -79,13 +78,12 @@ test "floods in the runoff are asked about in the last week, and not again" {
   answer(tab, "Lose the year")
   wait(10s)
   expect question(tab) == "" and tab.is_visible("The valley has had enough")
-  expect tab.texts(css(".scoreboard .week")) == ["11 of 11"]
+  expect week(tab) == "11 of 11"
   expect tab.count(css(".calendar [aria-current]")) == 0
 }
 
 test "one question gives both the last heart and an overflow" {
-  tab = open_tab("/?climate=monsoon&year=47")
-  tab.click("Begin")
+  tab = open_year(:monsoon, 47)
   play_week(tab, runs: "10s Jh Qd Kd")
   play_week(tab, pairs: "8s 8h")
   play_week(tab, pairs: "As Ac Jc Jd")
@@ -96,7 +94,7 @@ test "one question gives both the last heart and an overflow" {
       + " If the lake holds more than 12, the year is lost."
 
   answer(tab, "Lose the year")
-  expect question(tab) == "" and tab.texts(css(".scoreboard .week")) == ["5 of 16"]
+  expect question(tab) == "" and week(tab) == "5 of 16"
   end_week(tab)
   expect question(tab).starts_with("Risk an overflow? You're keeping")
   expect not question(tab).contains("heart")
@@ -122,9 +120,7 @@ test "a yes isn't applied to a game that another tab has moved on" {
 
 // Week 5 of a year with two hearts and a purse of 890. The pairs would meet a run at both towns.
 fn open_before_costly_pairs() -> BrowserTab {
-  var record = advised_spring(157, 2)
-  for _ in 0..4 { record.end_week(copy record, advise(record.replay())) }
-  tab = open_saved(record)
+  tab = open_saved(advised_until(advised_spring(157, 2), 5))
   load(tab, "Pairs", "9h 9c 10h 10c")
   tab
 }
@@ -169,7 +165,7 @@ test "a keeper who puts amends off is asked again in the last week that they cou
   tab.click("Suggest")
   end_week(tab)
   expect question(tab) == "" and hearts(tab) == "1 of 3 hearts"
-  expect tab.texts(css(".scoreboard .week")) == ["9 of 14"]
+  expect week(tab) == "9 of 14"
 }
 
 test "a release that amends couldn't make good says that the year will be lost, and offers no hope" {

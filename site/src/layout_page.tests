@@ -1,8 +1,8 @@
 import json
 import test_tabs { BoundingBox, BrowserTab, css, open_blank_tab, open_tab, wait }
 import ./player {
-  afloat_at, amends, build, end_week, load, open_career, open_saved, play_perfect_year, play_week,
-  warnings,
+  afloat_at, amends, build, end_week, load, open_career, open_saved, open_year, play_perfect_year,
+  play_week, warnings,
 }
 import ./rules/advice { advise }
 import ./rules/last_heart { offers_amends }
@@ -12,8 +12,7 @@ import ./rules/works { Work, Works }
 with test_tabs
 
 test "the longest year fits the width of any screen" {
-  tab = open_tab("/?climate=monsoon&year=42")
-  tab.click("Begin")
+  tab = open_year(:monsoon, 42)
   for width in [340, 390, 768, 900, 1280] {
     tab.resize(width, 800)
     expect not tab.overflows_horizontally(css("html"))

@@ -1,8 +1,54 @@
-// The steps that a player takes, for the page tests.
+// What the page tests share: ways to open a game, to play it, and to read what the page shows.
 import json
 import test_tabs { BrowserTab, css, open_blank_tab, open_tab, wait }
 import ./rules/notation { hand }
 import ./rules/record { Record, advised_career }
+import ./rules/weather { Climate }
+
+pub const amends = "Make amends for 200"
+
+// Opening a game.
+
+fn link_to(climate: Climate, year: Int) -> Text { "/?climate={climate.name}&year={year}" }
+
+pub fn open_year(climate: Climate, year: Int) -> BrowserTab {
+  tab = open_tab(link_to(climate, year))
+  tab.click("Begin")
+  tab
+}
+
+pub fn switch_to_year(tab: BrowserTab, climate: Climate, year: Int) {
+  tab.visit(link_to(climate, year))
+  tab.click("Begin")
+}
+
+pub fn open_career(number: Int) -> BrowserTab {
+  tab = open_tab("/?career={number}")
+  tab.click("Begin")
+  tab
+}
+
+pub fn open_saved(record: Record) -> BrowserTab {
+  tab = open_blank_tab()
+  tab.store(:local, "reservoir", json.encode(record))
+  tab.visit("/")
+  tab
+}
+
+// Career 7, after a perfect first year that has left 382 in the purse.
+pub fn open_good_winter() -> BrowserTab { open_saved(advised_career(7, 1)) }
+
+// Plays stormy year 3 up to week 3, with two floods on the way, and loads the pairs that would add
+// two more.
+pub fn open_before_fatal_pairs() -> BrowserTab {
+  tab = open_year(:stormy, 3)
+  play_week(tab)
+  play_week(tab, pairs: "7h 7c 8c 8d Qh Qd")
+  load(tab, "Pairs", "As Ac 3s 3d Jc Jd")
+  tab
+}
+
+// Playing it.
 
 pub fn pick(tab: BrowserTab, cards: Str) {
   for card in hand(cards) { tab.click(card.name()) }
@@ -18,44 +64,9 @@ pub fn end_week(tab: BrowserTab) {
   wait(1s)
 }
 
-// The title and the words of the question that the page is asking, or "" if there's none.
-pub fn question(tab: BrowserTab) -> Text { tab.texts(css("dialog[open] :is(h2, p)")).join(" ") }
-
 pub fn answer(tab: BrowserTab, button: Str) {
   tab.click(button)
   wait(1s)
-}
-
-// The ranks that are printed on the cards in the lake.
-pub fn lake(tab: BrowserTab) -> Text { tab.texts(css(".floating")).join(" ") }
-
-pub fn waiting_at(tab: BrowserTab, gate: Str) -> Text {
-  tab.texts(css(".spillway-{gate} .small-face")).join(" ")
-}
-
-// What a screen reader says of a gate, which is its name and then its description.
-pub fn heard_at(tab: BrowserTab, gate: Str) -> List<Text> {
-  button = css("#gate-{gate}")
-  ids = tab.attribute(button, "aria-describedby") else ""
-  [tab.name_of(button)] + ids.words().list().flat_map(id => tab.texts(css("#{id}")))
-}
-
-pub fn afloat_at(tab: BrowserTab, reach: Str) -> Text {
-  tab.texts(css("[data-reach={reach}]")).join(" ")
-}
-
-pub fn previewed_at(tab: BrowserTab, town: Str) -> Text {
-  tab.texts(css(".gauge-{town} b")).join(" ")
-}
-
-pub fn warnings(tab: BrowserTab) -> List<Text> { tab.texts(css(".warnings li")) }
-
-// Opens the logbook, and returns its lines with a bar between the cells.
-pub fn logbook(tab: BrowserTab) -> List<Text> {
-  tab.click("Logbook")
-  lines = tab.texts(css(".logbook tbody td")).chunks(7).map(cells => cells.join("|"))
-  tab.click("Close")
-  lines
 }
 
 pub fn play_week(tab: BrowserTab, pairs: Str = "", runs: Str = "", suit: Str = "") {
@@ -64,6 +75,12 @@ pub fn play_week(tab: BrowserTab, pairs: Str = "", runs: Str = "", suit: Str = "
   }
 
   end_week(tab)
+}
+
+// Chooses some works, and begins the next year.
+pub fn build(tab: BrowserTab, offers: [Str]) {
+  for offer in offers { tab.click(offer) }
+  tab.click(css(".winter .primary"))
 }
 
 pub fn follow_suggestions(tab: BrowserTab) {
@@ -96,42 +113,56 @@ pub fn play_perfect_year(tab: BrowserTab) {
   play_week(tab)
 }
 
-// Plays stormy year 3 up to week 3, with two floods on the way, and loads the pairs that would add
-// two more.
-pub fn open_before_fatal_pairs() -> BrowserTab {
-  tab = open_tab("/?climate=stormy&year=3")
-  tab.click("Begin")
+// In stormy year 8, these three weeks flood Alderford in week 4, and Saltmouth in week 6.
+pub fn flood_both_towns(tab: BrowserTab) {
+  play_week(tab, suit: "2c 4c")
   play_week(tab)
-  play_week(tab, pairs: "7h 7c 8c 8d Qh Qd")
-  load(tab, "Pairs", "As Ac 3s 3d Jc Jd")
-  tab
+  play_week(tab, pairs: "6h 6d 9s 9h 9c 9d")
 }
 
-pub fn open_career(number: Int) -> BrowserTab {
-  tab = open_tab("/?career={number}")
-  tab.click("Begin")
-  tab
-}
+// Reading the page.
+
+// The scoreboard's week, such as "2 of 11".
+pub fn week(tab: BrowserTab) -> Text { tab.texts(css(".scoreboard .week")).join(" ") }
+
+pub fn hearts(tab: BrowserTab) -> Text { tab.name_of(css(".hearts")) }
+
+pub fn power(tab: BrowserTab) -> Text { tab.texts(css(".scoreboard .power b")).join(" ") }
 
 // The career's number, its year and its purse, or "" in a single year.
 pub fn standing(tab: BrowserTab) -> Text { tab.texts(css(".career-bar p")).join(" · ") }
 
-pub fn open_saved(record: Record) -> BrowserTab {
-  tab = open_blank_tab()
-  tab.store(:local, "reservoir", json.encode(record))
-  tab.visit("/")
-  tab
+// The ranks that are printed on the cards in the lake.
+pub fn lake(tab: BrowserTab) -> Text { tab.texts(css(".floating")).join(" ") }
+
+pub fn waiting_at(tab: BrowserTab, gate: Str) -> Text {
+  tab.texts(css(".spillway-{gate} .small-face")).join(" ")
 }
 
-// Career 7, after a perfect first year that has left 382 in the purse.
-pub fn open_good_winter() -> BrowserTab { open_saved(advised_career(7, 1)) }
-
-pub const amends = "Make amends for 200"
-
-// Chooses some works, and begins the next year.
-pub fn build(tab: BrowserTab, offers: [Str]) {
-  for offer in offers { tab.click(offer) }
-  tab.click(css(".winter .primary"))
+// What a screen reader says of a gate, which is its name and then its description.
+pub fn heard_at(tab: BrowserTab, gate: Str) -> List<Text> {
+  button = css("#gate-{gate}")
+  ids = tab.attribute(button, "aria-describedby") else ""
+  [tab.name_of(button)] + ids.words().list().flat_map(id => tab.texts(css("#{id}")))
 }
 
-pub fn hearts(tab: BrowserTab) -> Text { tab.name_of(css(".hearts")) }
+pub fn afloat_at(tab: BrowserTab, reach: Str) -> Text {
+  tab.texts(css("[data-reach={reach}]")).join(" ")
+}
+
+pub fn previewed_at(tab: BrowserTab, town: Str) -> Text {
+  tab.texts(css(".gauge-{town} b")).join(" ")
+}
+
+pub fn warnings(tab: BrowserTab) -> List<Text> { tab.texts(css(".warnings li")) }
+
+// The title and the words of the question that the page is asking, or "" if there's none.
+pub fn question(tab: BrowserTab) -> Text { tab.texts(css("dialog[open] :is(h2, p)")).join(" ") }
+
+// Opens the logbook, and returns its lines with a bar between the cells.
+pub fn logbook(tab: BrowserTab) -> List<Text> {
+  tab.click("Logbook")
+  lines = tab.texts(css(".logbook tbody td")).chunks(7).map(cells => cells.join("|"))
+  tab.click("Close")
+  lines
+}

@@ -1,7 +1,7 @@
 import test_tabs { css, open_tab }
 import ./player {
   afloat_at, answer, end_week, load, open_before_fatal_pairs, play_six_weeks, play_week,
-  previewed_at, warnings,
+  previewed_at, warnings, week,
 }
 
 with test_tabs
@@ -38,7 +38,7 @@ test "pointing at a week shows it on the map, and changes nothing" {
   expect afloat_at(tab, "alderford") == "7 8 9" and tab.is_visible("Preview of week 3")
   tab.hover(css("h1"))
   expect tab.count(css("[data-reach]")) == 0 and not tab.is_visible("Preview of week 3")
-  expect tab.texts(css(".scoreboard .week")) == ["1 of 11"]
+  expect week(tab) == "1 of 11"
 }
 
 test "the page asks before a week that could overflow the lake, and keeps the plan if told not to" {
@@ -57,7 +57,7 @@ test "the page asks before a week that could overflow the lake, and keeps the pl
   end_week(tab)
   expect tab.has_text(css("dialog"), "You're keeping 8 cards, and next week brings 4 to 5 more.")
   tab.click("Go back")
-  expect tab.texts(css(".scoreboard .week")) == ["3 of 11"] and tab.is_visible("Release 2 cards")
+  expect week(tab) == "3 of 11" and tab.is_visible("Release 2 cards")
 }
 
 test "a gauge draws its town's limit, and what Alderford needs in a dry week" {

@@ -1,15 +1,15 @@
 // Saltmouth can flood while Alderford stays dry, so all that shows a flood is read back for it too.
 import test_tabs { BrowserTab, css, open_tab }
-import ./player { afloat_at, end_week, load, logbook, play_week, previewed_at, warnings }
+import ./player { afloat_at, end_week, hearts, load, logbook, play_week, previewed_at, warnings }
 
 with test_tabs
 
 // A run of three is due at Saltmouth in week 5, and so is a suit that's released now, in week 3.
-fn open_with_suit(hearts: Str) -> BrowserTab {
+fn open_with_suit(cards: Str) -> BrowserTab {
   tab = open_tab("/")
   play_week(tab, runs: "7s 8h 9d")
   play_week(tab)
-  load(tab, "Suit", hearts)
+  load(tab, "Suit", cards)
   tab
 }
 
@@ -50,7 +50,7 @@ test "five cards at Saltmouth are no flood" {
   let_them_meet(tab)
   expect afloat_at(tab, "saltmouth") == "7 8 9 10 J"
   expect tab.count(css(".flooded")) == 0 and tab.texts(css(".town-state")) == ["limit 4", "limit 5"]
-  expect tab.attribute(css(".hearts"), "aria-label") == "3 of 3 hearts"
+  expect hearts(tab) == "3 of 3 hearts"
   expect logbook(tab)[4] == "5|3|2|2|5|0|"
 }
 
@@ -65,7 +65,7 @@ test "seven cards at Saltmouth flood it, cost a heart and go in the logbook" {
   expect tab.texts(css(".flooded .town-name")) == ["Saltmouth"]
   expect tab.texts(css(".town-state")) == ["limit 4", "Flooded: 7 of 5"]
   expect tab.texts(css(".prompt")) == ["Saltmouth flooded! Rain dealt 2 cards."]
-  expect tab.attribute(css(".hearts"), "aria-label") == "2 of 3 hearts"
+  expect hearts(tab) == "2 of 3 hearts"
   expect tab.texts(css(".harmed .week")) == ["5"]
   expect logbook(tab)[4] == "5|3|2|2|7|0|Saltmouth flooded"
 }

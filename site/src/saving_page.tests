@@ -1,6 +1,8 @@
 import json
 import test_tabs { BrowserTab, css, open_blank_tab, open_tab, role, wait }
-import ./player { afloat_at, end_week, lake, load, play_perfect_year, play_week, warnings }
+import ./player {
+  afloat_at, end_week, lake, load, play_perfect_year, play_week, switch_to_year, warnings, week,
+}
 import ./rules/notation { hand }
 import ./rules/record { Record, Release }
 
@@ -36,7 +38,7 @@ test "a yes to the risk in one week isn't applied to the next" {
   for _ in 0..2 { end_week(first) }
   play_week(second, pairs: "2c 2d")
   first.click("Risk it")
-  expect first.texts(css(".scoreboard .week")) == ["3 of 11"]
+  expect week(first) == "3 of 11"
 }
 
 test "a yes to the risk plays the release that was asked about, though the gates were emptied" {
@@ -47,8 +49,7 @@ test "a yes to the risk plays the release that was asked about, though the gates
   expect first.has_text(css("dialog"), "You're keeping 8 cards")
 
   // The other tab tries the year again, and comes back to the same week by the same moves.
-  second.visit("/?climate=gentle&year=7")
-  second.click("Begin")
+  switch_to_year(second, :gentle, 7)
   end_week(second)
   play_week(second, pairs: "2c 2d")
   first.click("Risk it")
@@ -61,7 +62,7 @@ test "a tab that missed the start of another year doesn't play a week of it unse
   expect tab.has_text(css(".year"), "Gentle year 7")
   end_week(tab)
   expect tab.has_text(css(".year"), "Monsoon year 42")
-  expect tab.texts(css(".scoreboard .week")) == ["1 of 16"]
+  expect week(tab) == "1 of 16"
 }
 
 test "a tab that missed a second try at its year doesn't release into rivers that it hasn't seen" {
@@ -75,7 +76,7 @@ test "a tab that missed a second try at its year doesn't release into rivers tha
   retried = Record { climate: :gentle, year: 7, moves: [run] }
   tab.store(:local, "reservoir", json.encode(retried), is_heard: false)
   end_week(tab)
-  expect tab.texts(css(".scoreboard .week")) == ["2 of 11"]
+  expect week(tab) == "2 of 11"
   expect afloat_at(tab, "high_mill") == "7 8 9" and tab.is_visible("Wait a week")
 }
 
@@ -96,7 +97,7 @@ test "trying a year again doesn't erase a game that was begun in another tab unh
   tab.store(:local, "reservoir", unseen_year, is_heard: false)
   tab.click("Try this year again")
   expect tab.has_text(css(".year"), "Monsoon year 42")
-  expect tab.texts(css(".scoreboard .week")) == ["2 of 16"]
+  expect week(tab) == "2 of 16"
 }
 
 test "a new year warns of a game that was begun in another tab unheard, and can then replace it" {
@@ -130,7 +131,7 @@ fn open_with_spoiled_save() -> BrowserTab {
 test "the notice of a save that can't be read stays until a week ends, and the text is kept" {
   tab = open_with_spoiled_save()
   expect tab.has_text(css(".year"), "Gentle year 7")
-  expect tab.texts(css(".scoreboard .week")) == ["1 of 11"]
+  expect week(tab) == "1 of 11"
   wait(1m)
   tab.click("Suggest")
   tab.click("New year")

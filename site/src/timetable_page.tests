@@ -2,14 +2,15 @@
 import random
 import test_tabs { BrowserTab, css, open_tab, wait }
 import ./player {
-  afloat_at, end_week, heard_at, load, logbook, open_saved, previewed_at, question, warnings,
+  afloat_at, end_week, heard_at, hearts, load, logbook, open_saved, open_year, power, previewed_at,
+  question, warnings,
 }
 import ./rules/cards { cards_where }
 import ./rules/every_way { hopes }
 import ./rules/game { Game }
 import ./rules/gates { Gate, Plan }
 import ./rules/notation { written }
-import ./rules/record { advised_career }
+import ./rules/record { advised_spring }
 import ./rules/timetable { Shipment, Totals, choose_plan, totals_in }
 import ./rules/weather { Climate, Sky }
 import ./rules/works { Works }
@@ -130,21 +131,20 @@ fn check_map(tab: BrowserTab, due: Due) {
 }
 
 fn check_score(tab: BrowserTab, past: [Due], first_hearts: Int) {
-  hearts = max(0, first_hearts - past.sum(due => due.harms().size))
-  expect tab.attribute(css(".hearts"), "aria-label") == "{hearts} of 3 hearts"
-  expect tab.count(css(".hearts .lost")) == 3 - hearts
+  left = max(0, first_hearts - past.sum(due => due.harms().size))
+  expect hearts(tab) == "{left} of 3 hearts"
+  expect tab.count(css(".hearts .lost")) == 3 - left
   harmed = tab.texts(css(".calendar .harmed .week"))
   for week in 0..tab.count(css(".calendar li")) {
     expect harmed.has("{week + 1}") == (past.get(week) is some(due) and not due.harms().is_empty())
   }
 
-  expect tab.texts(css(".scoreboard .power b")) == ["{past.sum(due => due.totals.power)}"]
+  expect power(tab) == "{past.sum(due => due.totals.power)}"
   expect tab.texts(css(".census li")).sum(count => count.cut(' ').1?.to_int() else 0) == 52
 }
 
 fn check_year(climate: Climate, year: Int) -> List<Text> {
-  tab = open_tab("/?climate={climate.name}&year={year}")
-  tab.click("Begin")
+  tab = open_year(climate, year)
   check_play(tab, Game(climate, year), year)
 }
 
@@ -231,24 +231,20 @@ test "the page matches the timetable up to an overflow" {
   expect check_year(:monsoon, 6) == ["Over the top"]
 }
 
-// Follows the suggestions for some years of a career, and then builds.
-fn open_built(number: Int, years: Int, works: Works) -> BrowserTab {
-  var record = advised_career(number, years)
-  record.end_winter(copy record, works)
-  open_saved(record)
-}
-
 test "the page matches the timetable through a career's last year, with the largest lake" {
   set_time_limit(120s)
   works = Works { dam: 2, alderford_levee: 2, saltmouth_levee: 1, has_marsh_mill: true }
-  expect check_play(open_built(7, 4, works), Game(:monsoon, 11, works: works), 14)
-    == ["Saltmouth flooded", "Alderford went thirsty", "Five years at the dam"]
+  expect check_play(
+    open_saved(advised_spring(7, 4, works: works)),
+    Game(:monsoon, 11, works: works),
+    14,
+  ) == ["Saltmouth flooded", "Alderford went thirsty", "Five years at the dam"]
 }
 
 test "the page matches the timetable through a year with one of each work, and two hearts" {
   set_time_limit(120s)
   works = Works { dam: 1, alderford_levee: 1, saltmouth_levee: 1, has_marsh_mill: true }
   game = Game(:stormy, 159, works: works, first_hearts: 2)
-  expect check_play(open_built(157, 2, works), game, 5)
+  expect check_play(open_saved(advised_spring(157, 2, works: works)), game, 5)
     == ["Alderford flooded", "Alderford went thirsty", "The valley has had enough"]
 }

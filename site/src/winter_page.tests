@@ -1,10 +1,10 @@
 import json
 import test_tabs { BrowserTab, css, open_blank_tab, open_tab, wait }
 import ./player {
-  build, hearts, lake, logbook, open_career, open_good_winter, open_saved, play_perfect_year,
-  play_six_weeks, play_week, question, standing,
+  build, flood_both_towns, hearts, lake, logbook, open_career, open_good_winter, open_saved,
+  play_perfect_year, play_six_weeks, play_week, question, standing, switch_to_year, week,
 }
-import ./rules/record { advised_career, play_out }
+import ./rules/record { advised_career, advised_spring, play_out }
 import ./rules/works { Works }
 
 with test_tabs
@@ -40,7 +40,7 @@ test "winter shows the year's result, the purse, the works and the next year" {
   build(tab, [])
   expect tab.has_text(css(".year"), "Stormy year 8") and lake(tab) == "2 4 9 9 J K"
   tab.press("e")
-  expect tab.texts(css(".scoreboard .week")) == ["2 of 14"]
+  expect week(tab) == "2 of 14"
 }
 
 test "works are chosen as far as the purse goes, can be taken back, and don't outlast a reload" {
@@ -59,8 +59,7 @@ test "works are chosen as far as the purse goes, can be taken back, and don't ou
 
 test "a choice from a tab that hasn't heard of the next year is dropped" {
   tab = open_good_winter()
-  var elsewhere = advised_career(7, 1)
-  elsewhere.end_winter(copy elsewhere, Works { dam: 1 })
+  elsewhere = advised_spring(7, 1, works: Works { dam: 1 })
   tab.store(:local, "reservoir", json.encode(elsewhere), is_heard: false)
   build(tab, [saltmouth])
   expect standing(tab) == "Career 7 · Year 2 of 5 · Purse 82"
@@ -122,16 +121,9 @@ test "a keeper who scrapes through can afford one work, and begins the next year
     == "Give up your last heart? The year will be lost. You have 2 hearts left, and no later "
       + "release could prevent this: Alderford floods in week 4. Saltmouth floods in week 6."
 
-  tab.visit("/?climate=stormy&year=8")
-  tab.click("Begin")
+  switch_to_year(tab, :stormy, 8)
   flood_both_towns(tab)
-  expect question(tab) == "" and tab.texts(css(".scoreboard .week")) == ["4 of 14"]
-}
-
-fn flood_both_towns(tab: BrowserTab) {
-  play_week(tab, suit: "2c 4c")
-  play_week(tab)
-  play_week(tab, pairs: "6h 6d 9s 9h 9c 9d")
+  expect question(tab) == "" and week(tab) == "4 of 14"
 }
 
 test "both of a work can be built in one winter, the first before the second" {
@@ -157,8 +149,7 @@ test "both of a work can be built in one winter, the first before the second" {
 
 test "a later winter shows what's built, and asks only the price of what's new" {
   set_time_limit(120s)
-  var record = advised_career(7, 1)
-  record.end_winter(copy record, Works { alderford_levee: 1, has_marsh_mill: true })
+  var record = advised_spring(7, 1, works: Works { alderford_levee: 1, has_marsh_mill: true })
   play_out(edit record)
   tab = open_saved(record)
   expect tab.texts(css(".work-alderford_levee .offer")) == ["Built", "Second 300"]

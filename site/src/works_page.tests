@@ -1,7 +1,7 @@
 // Stormy year 8, in the valley as it was built in the good winter.
 import test_tabs { BrowserTab, css }
 import ./player {
-  build, end_week, lake, load, logbook, open_good_winter, play_week, previewed_at, standing,
+  build, end_week, lake, load, logbook, open_good_winter, play_week, power, previewed_at, standing,
   warnings,
 }
 
@@ -36,7 +36,7 @@ test "a levee and a mill count in their career, and not in the same year played 
   expect warnings(tab) == [all_clear] and drawn_works(tab) == [0, 1, 0, 4]
   end_week(tab)
   for _ in 0..2 {
-    expect tab.texts(css(".scoreboard .power b")) == ["141"] and logbook(tab)[0] == "1|6|2|0|0|6|"
+    expect power(tab) == "141" and logbook(tab)[0] == "1|6|2|0|0|6|"
     expect standing(tab) == "Career 7 · Year 2 of 5 · Purse 82"
     tab.reload()
   }
@@ -53,7 +53,7 @@ test "a levee and a mill count in their career, and not in the same year played 
   crowd_alderford(tab)
   expect warnings(tab) == ["Alderford floods in week 6."] and drawn_works(tab) == [0, 0, 0, 3]
   end_week(tab)
-  expect tab.texts(css(".scoreboard .power b")) == ["120"]
+  expect power(tab) == "120"
 }
 
 test "Saltmouth's levee takes a sixth card, and not a seventh" {
