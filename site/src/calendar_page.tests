@@ -5,7 +5,7 @@ import ./player {
   answer, end_week, hearts, load, logbook, open_before_fatal_pairs, open_year, week,
 }
 import ./rules/record { Record }
-import ./rules/timetable { choose_plan }
+import ./rules/variety { choose_plan }
 import ./rules/weather { Climate }
 
 with test_tabs

@@ -11,7 +11,8 @@ import ./rules/game { Game }
 import ./rules/gates { Gate, Plan }
 import ./rules/notation { written }
 import ./rules/record { advised_spring }
-import ./rules/timetable { Shipment, Totals, choose_plan, totals_in }
+import ./rules/timetable { Shipment, Totals, totals_in }
+import ./rules/variety { choose_plan }
 import ./rules/weather { Climate, Sky }
 import ./rules/works { Works }
 

@@ -2,15 +2,12 @@ import random
 import ./dangers { dangers }
 import ./game { game_on, game_with, with_purse }
 import ./notation { plan, written }
-import ./timetable { choose_plan, numbered_works }
+import ./variety { choose_plan, numbered_works }
 import ./water { lake_of }
-import ./weather { Climate, Week }
+import ./weather { Climate, Week, dry_drizzle_of, parched, storm_of, sunny }
 import ./works { Works }
 
-const sunny = Week { season: :wet, sky: :sun, rain: 0 }
-const parched = Week { season: :dry, sky: :sun, rain: 0 }
-
-pub fn play_by_advice(climate: Climate, seed: Int) -> Game {
+fn play_by_advice(climate: Climate, seed: Int) -> Game {
   var game = Game(climate, seed)
   while not game.is_over() { game.end_week(advise(game)) }
   game
@@ -18,8 +15,7 @@ pub fn play_by_advice(climate: Climate, seed: Int) -> Game {
 
 test "the advice makes room for the most that a storm could bring, and doesn't peek" {
   advised = [5, 7].map(rain => {
-    storm = Week { season: :wet, sky: :storm, rain }
-    advise(game_with("As 3s 5s 7h 9h Jd Kc 8s", weeks: [sunny, storm, sunny]))
+    advise(game_with("As 3s 5s 7h 9h Jd Kc 8s", weeks: [sunny, storm_of(rain), sunny]))
   })
 
   expect advised[0].gates.size >= 3 and advised[0] == advised[1]
@@ -37,8 +33,7 @@ test "the advice holds back a pair that would meet a run at Alderford" {
 }
 
 test "the advice doesn't sit on the pair that would save the last heart" {
-  drizzle = Week { season: :dry, sky: :drizzle, rain: 2 }
-  var game = game_with("2c 4h 4d 6d 10h Kd", weeks: [parched, parched, drizzle, parched])
+  var game = game_with("2c 4h 4d 6d 10h Kd", weeks: [parched, parched, dry_drizzle_of(2), parched])
   game.end_week(plan())
   expect game.hearts() == 2
 
@@ -52,8 +47,8 @@ test "the advice splits a pair between two runs, if nothing else would last out 
 }
 
 test "the advice risks an overflow before it gives up the last heart" {
-  storm = Week { season: :wet, sky: :storm, rain: 5 }
-  var game = game_with("2s 3h 4c Ks Kh 6d 8c 10s Qd Ah 3c", weeks: [parched, parched, sunny, storm])
+  var game =
+    game_with("2s 3h 4c Ks Kh 6d 8c 10s Qd Ah 3c", weeks: [parched, parched, sunny, storm_of(5)])
 
   game.end_week(plan())
   game.end_week(plan(runs: "2s 3h 4c"))
@@ -70,7 +65,7 @@ test "the advice sends three pairs at once if anything less would lose the year"
   water.flow(plan(runs: "2h 3h 4h 5h"))
 
   // Five cards have to go. Any pair costs two floods, and any suit beside it would cost a third.
-  game = game_on(water, [sunny, Week { season: :wet, sky: :storm, rain: 5 }])
+  game = game_on(water, [sunny, storm_of(5)])
   advised = advise(game)
   expect advised.cards_at(:pairs).size == 6 and advised.gates.size == 6
 }
@@ -82,7 +77,7 @@ test "the advice lets a pair meet a run at Alderford once a levee has made room"
 }
 
 test "the advice keeps what a raised dam can hold, and sends what Saltmouth's levees can take" {
-  weeks: List<Week> = [sunny, Week { season: :wet, sky: :storm, rain: 5 }, sunny]
+  weeks: List<Week> = [sunny, storm_of(5), sunny]
   expect advise(game_with("As 3s 5s 7h 9h Jd Kc", weeks: weeks, works: Works { dam: 2 })) == plan()
 
   works = Works { saltmouth_levee: 2, has_marsh_mill: true }

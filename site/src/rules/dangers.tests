@@ -1,13 +1,9 @@
 import ./game { game_with }
 import ./notation { plan }
-import ./weather { Week }
-
-const sunny = Week { season: :wet, sky: :sun, rain: 0 }
-const parched = Week { season: :dry, sky: :sun, rain: 0 }
-const stormy = Week { season: :wet, sky: :storm, rain: 6 }
+import ./weather { parched, storm_of, sunny }
 
 test "a storm of 5 to 7 is safe with 5 cards kept, a gamble with 6 or 7, and fatal with 8" {
-  game = game_with("As 2s 3s 4s 5s 6s 7s 8s 9s 10s", weeks: [sunny, stormy])
+  game = game_with("As 2s 3s 4s 5s 6s 7s 8s 9s 10s", weeks: [sunny, storm_of(6)])
   expect dangers(game, plan(suit: "As 2s 3s 4s 5s")) == []
   expect dangers(game, plan(suit: "As 2s 3s 4s")) == [:may_overflow(1)]
   expect dangers(game, plan(suit: "As 2s 3s")) == [:may_overflow(2)]
@@ -27,7 +23,7 @@ test "thirst is reported from when this week's release could reach it" {
 }
 
 test "the lake's danger comes first, and then the earliest" {
-  game = game_with("As 2s 3s 4s 5s 6s 8h 9h 10h Jh Qh Kh", weeks: [parched, stormy])
+  game = game_with("As 2s 3s 4s 5s 6s 8h 9h 10h Jh Qh Kh", weeks: [parched, storm_of(6)])
   release = plan(runs: "As 2s 3s 4s 5s 6s")
   expect dangers(game, release)
     == [:may_overflow(1), :thirst(:alderford, 0), :flood(:alderford, 2), :flood(:saltmouth, 4)]

@@ -8,8 +8,8 @@ import ./gates { Gate, Plan }
 import ./last_heart { counts_on_amends, is_beyond_amends, is_beyond_saving, throws_year_away }
 import ./notation { written }
 import ./preview { preview }
-import ./timetable { choose_plan, numbered_works }
-import ./weather { Climate, Week }
+import ./variety { choose_plan, numbered_works }
+import ./weather { Climate, parched, sunny }
 
 // A set of the lake's cards has a bit for each of them.
 data Way { plan: Plan, cards: Int, pairs: Int = 0, runs: Int = 0, suit: Int = 0 }
@@ -165,8 +165,7 @@ const every_answer: List<Text> = ["amends first", "hope", "lost", "no hope", "un
 fn deal_last_weeks(edit rng: Rng) -> Game {
   (lowest, span) = (1 + rng.below(9), 5 + rng.below(9))
   pack = cards_where(card => lowest <= card.rank() < lowest + span)
-  weeks = List.filled(rng.below(3), Week { season: :wet, sky: :sun, rain: 0 })
-    + List.filled(1 + rng.below(6), Week { season: :dry, sky: :sun, rain: 0 })
+  weeks = List.filled(rng.below(3), sunny) + List.filled(1 + rng.below(6), parched)
   game = game_with(
     written(rng.sample(pack, 3 + rng.below(8))),
     weeks: weeks,

@@ -1,10 +1,8 @@
 import ./notation { plan, written }
 import ./water { lake_of }
+import ./weather { parched, storm_of, sunny }
 
-const sunny = Week { season: :wet, sky: :sun, rain: 0 }
-const parched = Week { season: :dry, sky: :sun, rain: 0 }
-const stormy = Week { season: :wet, sky: :storm, rain: 7 }
-
+// These four make up games for the other tests too. They're here because they set private fields.
 pub fn game_with(
   lake: Str,
   weeks: List<Week> = List.filled(10, sunny),
@@ -17,12 +15,20 @@ pub fn game_on(water: Water, weeks: List<Week>) -> Game {
   Game { ..Game(:gentle, 1), water, weeks, rng: random.new(1) }
 }
 
+pub fn with_hearts(game: Game, hearts: FirstHearts) -> Game {
+  Game { ..game, first_hearts: hearts }
+}
+
+pub fn with_purse(game: Game, hearts: FirstHearts = 3) -> Game {
+  Game { ..game, first_hearts: hearts, amends: :affordable }
+}
+
 test "a full lake holds, and one more card overflows it" {
-  var held = game_with("As 2s 3s 4s 5s", weeks: [sunny, stormy])
+  var held = game_with("As 2s 3s 4s 5s", weeks: [sunny, storm_of(7)])
   held.end_week(plan())
   expect held.lake().size == 12 and held.status() == :playing
 
-  var burst = game_with("As 2s 3s 4s 5s 6s", weeks: [sunny, stormy])
+  var burst = game_with("As 2s 3s 4s 5s 6s", weeks: [sunny, storm_of(7)])
   burst.end_week(plan())
   expect burst.lake().size == 13 and burst.status() == :overflowed and burst.stars() == 0
   expect burst.end_week(plan()) fails Refusal.year_is_over
@@ -30,7 +36,7 @@ test "a full lake holds, and one more card overflows it" {
 
 test "each raising of the dam holds one more card" {
   for (dam, status) in [(0, Status.overflowed), (1, :overflowed), (2, :playing)] {
-    var game = game_with("As 2s 3s 4s 5s 6s 7s", weeks: [sunny, stormy], works: Works { dam })
+    var game = game_with("As 2s 3s 4s 5s 6s 7s", weeks: [sunny, storm_of(7)], works: Works { dam })
     game.end_week(plan())
     expect game.lake().size == 14 and game.status() == status
   }
@@ -44,14 +50,6 @@ test "a keeper who begins with two hearts can harm no town, and is dismissed by 
   var careless = Game { ..game_with("7s", weeks: [parched, parched, sunny]), first_hearts: 2 }
   for _ in 0..2 { careless.end_week(plan()) }
   expect careless.status() == :dismissed
-}
-
-pub fn with_hearts(game: Game, hearts: FirstHearts) -> Game {
-  Game { ..game, first_hearts: hearts }
-}
-
-pub fn with_purse(game: Game, hearts: FirstHearts = 3) -> Game {
-  Game { ..game, first_hearts: hearts, amends: :affordable }
 }
 
 test "amends restore one missing heart, once, and it's lost like any other" {
@@ -94,7 +92,7 @@ test "amends neither win back the star for harming no town, nor cost it" {
 }
 
 test "the gates open before the rain falls" {
-  var game = game_with("As 2s 3s 4s 5s 6s 7s", weeks: [sunny, stormy])
+  var game = game_with("As 2s 3s 4s 5s 6s 7s", weeks: [sunny, storm_of(7)])
   expect game.rain_in(1) is none
   game.end_week(plan(suit: "As 7s"))
   expect game.lake().size == 12 and game.status() == :playing and game.rain_in(1) == 7
@@ -109,7 +107,7 @@ test "a release needs cards from the lake, in a combination that the gate accept
 }
 
 test "three thirsty weeks cost the keeper the job, and no more rain falls" {
-  var game = game_with("7s", weeks: [parched, parched, parched, stormy])
+  var game = game_with("7s", weeks: [parched, parched, parched, storm_of(7)])
   for hearts in [2, 1, 0] {
     game.end_week(plan())
     expect game.hearts() == hearts

@@ -1,13 +1,9 @@
 import ./game { game_with, with_hearts, with_purse }
 import ./notation { plan }
-import ./weather { Week }
-
-const sunny = Week { season: :wet, sky: :sun, rain: 0 }
-const parched = Week { season: :dry, sky: :sun, rain: 0 }
-const drizzly = Week { season: :dry, sky: :drizzle, rain: 1 }
+import ./weather { dry_drizzle_of, parched, storm_of, sunny }
 
 test "thirst is certain this week and next, and a flood however far off it is" {
-  game = game_with("As 2s 3s 4s 5s 6s", weeks: List.filled(5, parched) + [drizzly])
+  game = game_with("As 2s 3s 4s 5s 6s", weeks: List.filled(5, parched) + [dry_drizzle_of(1)])
   expect certain_harms(game, plan()) == [:thirst(:alderford, 0), :thirst(:alderford, 1)]
   expect not throws_year_away(game, plan())
 
@@ -18,8 +14,7 @@ test "thirst is certain this week and next, and a flood however far off it is" {
 }
 
 test "an overflow isn't a harm to a town" {
-  storm = Week { season: :wet, sky: :storm, rain: 7 }
-  game = game_with("As 2s 3s 4s 5s 6s 7s 8s", weeks: [sunny, storm])
+  game = game_with("As 2s 3s 4s 5s 6s 7s 8s", weeks: [sunny, storm_of(7)])
   expect certain_harms(game, plan()) == [] and not throws_year_away(game, plan())
 }
 
@@ -104,7 +99,7 @@ test "a pair is broken up if that makes two runs" {
 }
 
 test "later thirst isn't counted until the last rain has fallen" {
-  var game = game_with("7s", weeks: [sunny, drizzly, parched, parched, parched])
+  var game = game_with("7s", weeks: [sunny, dry_drizzle_of(1), parched, parched, parched])
   expect not is_beyond_saving(game) and not throws_year_away(game, plan())
   game.end_week(plan())
   expect is_beyond_saving(game)

@@ -1,12 +1,12 @@
 // Plays whole years at random, and checks them against a timetable that knows nothing of reaches.
-import random { Rng }
-import ./advice { advise }
+import random
 import ./cards { Card }
 import ./every_way { hopes }
 import ./game { Game }
 import ./gates { Gate, Plan }
 import ./last_heart { certain_harms, counts_on_amends, is_beyond_saving, throws_year_away }
 import ./preview { preview }
+import ./variety { choose_plan, numbered_works }
 import ./weather { Climate }
 import ./works { Works }
 
@@ -31,29 +31,6 @@ pub fn totals_in(week: Int, shipments: [Shipment], is_dry: Bool, works: Works) -
 
 fn Totals.floods(self, works: Works) -> Int {
   Int(@alderford > 4 + works.alderford_levee) + Int(@saltmouth > 5 + works.saltmouth_levee)
-}
-
-// Each number from 0 to 53 gives a different valley, and there are no others.
-pub fn numbered_works(number: Int) -> Works {
-  Works {
-    dam: number % 3,
-    alderford_levee: number / 3 % 3,
-    saltmouth_levee: number / 9 % 3,
-    has_marsh_mill: number % 2 == 1,
-  }
-}
-
-// Mostly follows the advice, so that years last, and sometimes blunders, so that towns flood.
-pub fn choose_plan(game: Game, edit rng: Rng) -> Plan {
-  var plan = advise(game)
-  if game.status() != :playing or rng.chance(0.7) { return plan }
-  for _ in 0..20 {
-    var blunder = plan
-    blunder.load(Gate.all[rng.below(3)], rng.sample(game.lake(), 2 + rng.below(5)))
-    if game.refusal(blunder) is none { plan = blunder }
-  }
-
-  plan
 }
 
 // Counts the floods that the shipments are bound to cause, and the thirst in the first few weeks.

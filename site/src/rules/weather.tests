@@ -1,5 +1,13 @@
 import random
 
+// The weeks that other tests make their years from.
+pub const sunny = Week { season: :wet, sky: :sun, rain: 0 }
+pub const parched = Week { season: :dry, sky: :sun, rain: 0 }
+
+pub fn storm_of(rain: Size) -> Week { Week { season: :wet, sky: :storm, rain } }
+
+pub fn dry_drizzle_of(rain: Size) -> Week { Week { season: :dry, sky: :drizzle, rain } }
+
 test "a year is a wet season and then dry weeks" (climate: Climate, seed: u32) {
   var rng = random.new(seed)
   seasons = draw_year(climate, edit rng).map(week => week.season)
