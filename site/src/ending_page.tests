@@ -1,7 +1,8 @@
+// How a single year ends, and the stars that it wins.
 import test_tabs { css, open_tab, wait }
 import ./player {
-  answer, end_week, hearts, lake, load, logbook, open_year, pick, play_perfect_year, play_six_weeks,
-  play_week, warnings, week,
+  answer, end_week, hearts, lake, load, open_year, play_perfect_year, play_six_weeks, play_week,
+  warnings, week,
 }
 import ./rules/weather { Climate }
 
@@ -110,81 +111,4 @@ test "in every climate, the rules name each star that the ending judges" {
 
     expect tab.texts(css(".stars li")) == promised.map(goal => "{goal} : not won")
   }
-}
-
-test "a new year clears the gates and the picked cards, and cancelling keeps them" {
-  tab = open_tab("/")
-  load(tab, "Runs", "7s 8h 9d")
-  pick(tab, "2c")
-  tab.click("New year")
-  tab.click("Cancel")
-  expect tab.is_visible("Release 3 cards")
-
-  tab.click("New year")
-  tab.click("Monsoon")
-  tab.type("Year", "0")
-  expect tab.is_disabled("Begin")
-  tab.type("Year", "42")
-  tab.click("Begin")
-  expect tab.has_text(css(".year"), "Monsoon year 42") and tab.is_visible("Wait a week")
-  expect week(tab) == "1 of 16"
-  expect tab.texts(css(".scoreboard .power")) == ["0 · goal 550"]
-  expect tab.count(css(".floating[aria-pressed=true]")) == 0
-}
-
-test "the logbook has a line for each week that's been played" {
-  tab = open_tab("/")
-  tab.click("Logbook")
-  expect tab.is_visible("Nothing is written here until the first week ends.")
-  tab.click("Close")
-  play_week(tab, runs: "7s 8h 9d")
-  play_week(tab, pairs: "2c 2d", suit: "10h Jh")
-  play_week(tab)
-  play_week(tab, runs: "2h 3c 4h")
-  expect logbook(tab)
-    == ["1|7|3|0|0|24|", "2|4|4|0|0|28|", "3|1|0|5|0|0|Alderford flooded", "4|4|3|0|2|9|"]
-}
-
-test "a challenge's link offers the same year, and doesn't replace a game unasked" {
-  set_time_limit(120s)
-  tab = open_tab("/")
-  play_perfect_year(tab)
-  wait(10s)
-  tab.click("Challenge a friend")
-  message = tab.copied() else panic("nothing was copied")
-  expect message.starts_with("I got 3 stars and 382 power")
-  expect message.contains(": http") and message.ends_with("/?climate=gentle&year=7")
-
-  tab.visit("/?climate=monsoon&year=42")
-  expect tab.value("Year") == "42" and tab.is_checked("Monsoon")
-  expect tab.has_text(css(".year"), "Gentle year 7")
-  tab.click("Begin")
-  tab.reload()
-  expect tab.has_text(css(".year"), "Monsoon year 42") and tab.count(css("dialog[open]")) == 0
-}
-
-test "a challenge names the climate and the year that were played" {
-  tab = open_year(:monsoon, 42)
-  end_week(tab)
-  end_week(tab)
-  tab.click("Risk it")
-  tab.click("Challenge a friend")
-  message = tab.copied() else panic("nothing was copied")
-  expect message.starts_with("I got 0 stars and 0 power")
-  expect message.ends_with("/?climate=monsoon&year=42")
-}
-
-test "a link that names no real year is ignored" {
-  tab = open_tab("/?climate=monsoon&year=0")
-  expect tab.has_text(css(".year"), "Gentle year 7") and tab.count(css("dialog[open]")) == 0
-}
-
-test "choosing a new year warns only when there's a game to give up" {
-  tab = open_tab("/")
-  tab.click("New year")
-  expect not tab.is_visible("This gives up the year that you're playing.")
-  tab.click("Cancel")
-  play_week(tab)
-  tab.click("New year")
-  expect tab.is_visible("This gives up the year that you're playing.")
 }

@@ -1,0 +1,39 @@
+// Copying a challenge, and following its link.
+import test_tabs { css, open_tab, wait }
+import ./player { end_week, open_year, play_perfect_year }
+
+with test_tabs
+
+test "a challenge's link offers the same year, and doesn't replace a game unasked" {
+  set_time_limit(120s)
+  tab = open_tab("/")
+  play_perfect_year(tab)
+  wait(10s)
+  tab.click("Challenge a friend")
+  message = tab.copied() else panic("nothing was copied")
+  expect message.starts_with("I got 3 stars and 382 power")
+  expect message.contains(": http") and message.ends_with("/?climate=gentle&year=7")
+
+  tab.visit("/?climate=monsoon&year=42")
+  expect tab.value("Year") == "42" and tab.is_checked("Monsoon")
+  expect tab.has_text(css(".year"), "Gentle year 7")
+  tab.click("Begin")
+  tab.reload()
+  expect tab.has_text(css(".year"), "Monsoon year 42") and tab.count(css("dialog[open]")) == 0
+}
+
+test "a challenge names the climate and the year that were played" {
+  tab = open_year(:monsoon, 42)
+  end_week(tab)
+  end_week(tab)
+  tab.click("Risk it")
+  tab.click("Challenge a friend")
+  message = tab.copied() else panic("nothing was copied")
+  expect message.starts_with("I got 0 stars and 0 power")
+  expect message.ends_with("/?climate=monsoon&year=42")
+}
+
+test "a link that names no real year is ignored" {
+  tab = open_tab("/?climate=monsoon&year=0")
+  expect tab.has_text(css(".year"), "Gentle year 7") and tab.count(css("dialog[open]")) == 0
+}
