@@ -1,8 +1,9 @@
 import json
 import test_tabs { BrowserTab, css, open_tab, wait }
 import ./player {
-  amends, answer, build, end_week, flood_both_towns, follow_suggestions, hearts, load,
-  open_good_winter, open_saved, pick, play_week, power, standing, switch_to_year, waiting_at, week,
+  accounts, amends, answer, build, choose_works, end_week, flood_both_towns, follow_suggestions,
+  hearts, load, open_good_winter, open_saved, pick, play_week, power, standing, switch_to_year,
+  waiting_at, week,
 }
 import ./rules/gates { Plan }
 import ./rules/record { advised_spring, advised_until, remorseful_career }
@@ -71,15 +72,12 @@ test "amends are made once a year, never by a suggestion, and leave less to buil
   follow_suggestions(tab)
   expect state(tab) == "Week 14, 1 of 3 hearts, Purse 1,172" and not tab.is_visible(amends)
   expect tab.has_text(css(".verdict"), "You made 482 power")
-  for offer in [
+  choose_works(tab, [
     "Raise the dam: First 300",
     "Raise the dam: Second 600",
     "Alderford levee: First 150",
-  ] {
-    tab.click(offer)
-  }
-
-  expect tab.texts(css(".accounts dd")) == ["1,172", "122"]
+  ])
+  expect accounts(tab) == ["1,172", "122"]
   expect tab.is_disabled("Marsh Mill: First 150")
   tab.reload()
   build(tab, [])

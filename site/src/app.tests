@@ -1,8 +1,10 @@
 // The first year opens with 2♣ 2♦ 3♣ 4♥ 7♠ 8♥ 9♦, and its second week brings 2♥ 5♠ 10♥ J♥.
 import test_tabs { css, open_tab, wait }
 import ./player {
-  end_week, heard_at, lake, load, pick, play_six_weeks, play_week, switch_to_year, waiting_at, week,
+  end_week, heard_at, lake, load, open_saved, pick, play_six_weeks, play_week, prompt,
+  switch_to_year, waiting_at, week,
 }
+import ./rules/record { advised_until }
 
 with test_tabs
 
@@ -102,6 +104,15 @@ test "a suggestion loads the gates in place of the player's plan, and doesn't en
   expect lake(tab) == "2 2 2 3 4 5 10 J"
 }
 
+test "a suggestion to wait loads no gate, and says so" {
+  tab = open_saved(advised_until(Record { climate: :gentle, year: 7 }, 3))
+  tab.click("Suggest")
+  expect lake(tab) == "A 2 2 10 J"
+  for gate in ["pairs", "runs", "suit"] { expect waiting_at(tab, gate) == "" }
+  expect prompt(tab) == "The old keeper would leave the gates shut this week."
+  expect tab.texts(css("#end-week")) == ["Wait a week"]
+}
+
 test "a week can be played by its keys, and holding one down plays no more" {
   tab = open_tab("/")
   pick(tab, "3c")
@@ -143,6 +154,20 @@ test "a newcomer is welcomed until they first load a gate, and can read the rule
   end_week(tab)
   tab.reload()
   expect not tab.is_visible("Your hand is the lake.")
+}
+
+test "a newcomer takes the dam, and is prompted through each step of a first release" {
+  tab = open_tab("/")
+  expect tab.is_visible("Your hand is the lake.")
+  tab.click("Take the dam")
+  expect not tab.is_visible("Your hand is the lake.")
+  expect prompt(tab) == "Pick cards in the lake, and then a gate."
+  expect tab.name_of(css(".map")) == "The valley. Its rivers are empty."
+  pick(tab, "7s 8h 9d")
+  expect prompt(tab) == "A gate lights up when your cards fit it."
+  tab.press("r")
+  expect waiting_at(tab, "runs") == "7 8 9"
+  expect prompt(tab) == "Check the preview, and release when you're ready."
 }
 
 test "the rules give the three stars, with this climate's goal, and explain the runoff" {

@@ -1,8 +1,8 @@
 // What the page says of a year that can't be saved, and of the release that would leave it so.
 import test_tabs { BrowserTab, css, wait }
 import ./player {
-  amends, answer, end_week, follow_suggestions, hearts, lake, load, open_saved, play_week, power,
-  question, standing, waiting_at, warnings, week,
+  accounts, amends, answer, end_week, follow_suggestions, hearts, lake, load, open_saved, play_week,
+  power, prompt, question, standing, waiting_at, warnings, week,
 }
 import ./rules/record { Record, advised_spring, advised_until }
 
@@ -95,6 +95,25 @@ test "a year that's been given up says so each week, even after a reload, and as
     and (week(tab), power(tab)) == ("16 of 16", "661")
 }
 
+test "a year that's given up in its last week says so in the runoff, ahead of the floods" {
+  tab = open_saved(advised_until(Record { climate: :gentle, year: 7 }, 7))
+  for pairs in ["2s 2c", "3h 3d", "", "", "4s 4c 6s 6d Kc Kd"] { play_week(tab, pairs: pairs) }
+  answer(tab, "Lose the year")
+  for _ in 0..2 {
+    expect prompt(tab).contains("running off")
+    expect warnings(tab) == [
+      "This year can't be saved.",
+      "Alderford floods in week 12.",
+      "Saltmouth floods in week 14.",
+    ]
+    tab.reload()
+  }
+
+  wait(10s)
+  expect tab.is_visible("The valley has had enough")
+  expect tab.is_visible("You made 244 power, with 1 flood and 2 thirsty weeks.")
+}
+
 test "amends aren't sold once a year has been given up, though there's rain to come" {
   set_time_limit(120s)
   tab = open_saved(advised_until(advised_spring(157, 2), 4))
@@ -132,7 +151,7 @@ test "with no rain to come, amends are held out only with the release that they 
   for _ in 0..2 { wait_unasked(tab) }
   wait(10s)
   expect (hearts(tab), power(tab)) == ("1 of 3 hearts", "488")
-  expect tab.texts(css(".accounts dd")) == ["669", "669"]
+  expect accounts(tab) == ["669", "669"]
 }
 
 test "after amends, the release that would waste them is asked about" {

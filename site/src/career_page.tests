@@ -1,9 +1,10 @@
 // Beginning a career, giving it up, and coming to its end.
 import test_tabs { BrowserTab, css, open_blank_tab, open_tab }
 import ./player {
-  afloat_at, answer, build, end_week, follow_suggestions, lake, open_career, open_good_winter,
-  play_six_weeks, play_week, question, standing, warnings,
+  accounts, afloat_at, answer, build, choose_works, end_week, follow_suggestions, lake, open_career,
+  open_good_winter, open_saved, play_six_weeks, play_week, question, standing, warnings,
 }
+import ./rules/record { advised_career }
 
 with test_tabs
 
@@ -122,6 +123,28 @@ test "an overflow of the raised dam ends the career, which can be tried again fr
   expect standing(tab) == "Career 7 · Year 1 of 5 · Purse 0"
   expect tab.has_text(css(".year"), "Gentle year 7")
     and tab.texts(css(".level")) == ["Holding 7 of 12"]
+}
+
+test "a dam that's raised twice holds 14, and the career's ending lists each work" {
+  set_time_limit(120s)
+  tab = open_saved(advised_career(157, 3))
+  expect standing(tab) == "Career 157 · Year 3 of 5 · Purse 1,476"
+  choose_works(tab, [
+    "Raise the dam: First 300",
+    "Raise the dam: Second 600",
+    "Alderford levee: First 150",
+    "Marsh Mill: First 150",
+  ])
+  expect accounts(tab) == ["1,476", "276"]
+  tab.click("Begin year 4")
+  expect tab.name_of(css(".crest")) == "Raised by 2"
+  expect tab.texts(css(".level")) == ["Holding 7 of 14"]
+
+  for _ in 0..2 { end_week(tab) }
+  answer(tab, "Risk it")
+  expect tab.has_text(css(".verdict"), "brought the lake to 18 cards, and it holds only 14.")
+  expect tab.is_visible("Your career ends with 3 years survived, 8 stars and a purse of 276.")
+  expect tab.is_visible("Works: Raise the dam (twice), Alderford levee, Marsh Mill.")
 }
 
 test "a dismissal ends the career, and the power of that year isn't counted" {

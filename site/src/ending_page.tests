@@ -2,7 +2,7 @@
 import test_tabs { css, open_tab, wait }
 import ./player {
   answer, end_week, hearts, lake, load, open_year, play_perfect_year, play_six_weeks, play_week,
-  warnings, week,
+  prompt, warnings, week,
 }
 import ./rules/weather { Climate }
 
@@ -61,7 +61,7 @@ test "a keeper who sends Alderford nothing in the dry weeks is dismissed" {
   expect tab.texts(css(".town-state")) == ["Thirsty: 0 of 2", "limit 5"]
   end_week(tab)
   answer(tab, "Lose the year")
-  expect tab.texts(css(".prompt")) == ["Alderford went thirsty! No rain fell."]
+  expect prompt(tab) == "Alderford went thirsty! No rain fell."
   end_week(tab)
   expect tab.is_visible("The valley has had enough") and tab.count(css(".stars .won")) == 0
 }

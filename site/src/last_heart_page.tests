@@ -2,7 +2,7 @@
 import test_tabs { BrowserTab, css, open_tab, wait }
 import ./player {
   afloat_at, amends, answer, end_week, hearts, load, open_before_fatal_pairs, open_saved, open_year,
-  play_six_weeks, play_week, question, waiting_at, warnings, week,
+  play_six_weeks, play_week, question, standing, waiting_at, warnings, week,
 }
 import ./rules/record { advised_spring, advised_until }
 
@@ -179,4 +179,20 @@ test "a release that amends couldn't make good says that the year will be lost, 
     "Saltmouth floods in week 8.",
     "Saltmouth floods in week 9.",
   ])
+}
+
+test "amends may not be enough while any later week has rain, though the next has none" {
+  tab = open_saved(advised_until(advised_spring(27, 1), 10))
+  expect hearts(tab) == "1 of 3 hearts" and standing(tab) == "Career 27 · Year 2 of 5 · Purse 372"
+  expect tab.texts(css(".forecast")) == ["Next week: No rain"]
+  expect tab.name_of(css(".season-dry li:nth-child(3)")) == "Week 12: Drizzle, 1–2 cards"
+  end_week(tab)
+  expect question(tab)
+    == "Risk your last heart? The year will be lost unless you make amends in time, for 200. "
+      + "Even that may not be enough. You have 1 heart left, and no later release could prevent "
+      + "this: Alderford has no water coming for week 11."
+
+  answer(tab, "Go back")
+  play_week(tab, pairs: "10h 10c")
+  expect question(tab) == "" and week(tab) == "11 of 14"
 }

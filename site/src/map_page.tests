@@ -1,5 +1,5 @@
 import test_tabs { css, open_tab }
-import ./player { afloat_at, end_week, load }
+import ./player { afloat_at, end_week, load, prompt }
 
 with test_tabs
 
@@ -41,10 +41,10 @@ test "each week ends with a sentence on what happened" {
   tab = open_tab("/")
   load(tab, "Runs", "7s 8h 9d")
   end_week(tab)
-  expect tab.texts(css(".prompt")) == ["The mills made 24. Rain dealt 4 cards."]
+  expect prompt(tab) == "The mills made 24. Rain dealt 4 cards."
   load(tab, "Pairs", "2c 2d")
   end_week(tab)
-  expect tab.texts(css(".prompt")) == ["The mills made 28. Rain dealt 1 card."]
+  expect prompt(tab) == "The mills made 28. Rain dealt 1 card."
   end_week(tab)
-  expect tab.texts(css(".prompt")) == ["Alderford flooded! Rain dealt 4 cards."]
+  expect prompt(tab) == "Alderford flooded! Rain dealt 4 cards."
 }

@@ -77,9 +77,13 @@ pub fn play_week(tab: BrowserTab, pairs: Str = "", runs: Str = "", suit: Str = "
   end_week(tab)
 }
 
+pub fn choose_works(tab: BrowserTab, offers: [Str]) {
+  for offer in offers { tab.click(offer) }
+}
+
 // Chooses some works, and begins the next year.
 pub fn build(tab: BrowserTab, offers: [Str]) {
-  for offer in offers { tab.click(offer) }
+  choose_works(tab, offers)
   tab.click(css(".winter .primary"))
 }
 
@@ -132,6 +136,9 @@ pub fn power(tab: BrowserTab) -> Text { tab.texts(css(".scoreboard .power b")).j
 // The career's number, its year and its purse, or "" in a single year.
 pub fn standing(tab: BrowserTab) -> Text { tab.texts(css(".career-bar p")).join(" · ") }
 
+// Winter's purse, and what would be left.
+pub fn accounts(tab: BrowserTab) -> List<Text> { tab.texts(css(".accounts dd")) }
+
 // The ranks that are printed on the cards in the lake.
 pub fn lake(tab: BrowserTab) -> Text { tab.texts(css(".floating")).join(" ") }
 
@@ -153,6 +160,8 @@ pub fn afloat_at(tab: BrowserTab, reach: Str) -> Text {
 pub fn previewed_at(tab: BrowserTab, town: Str) -> Text {
   tab.texts(css(".gauge-{town} b")).join(" ")
 }
+
+pub fn prompt(tab: BrowserTab) -> Text { tab.texts(css(".prompt")).join(" ") }
 
 pub fn warnings(tab: BrowserTab) -> List<Text> { tab.texts(css(".warnings li")) }
 

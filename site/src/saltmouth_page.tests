@@ -1,6 +1,8 @@
 // Saltmouth can flood while Alderford stays dry, so all that shows a flood is read back for it too.
 import test_tabs { BrowserTab, css, open_tab }
-import ./player { afloat_at, end_week, hearts, load, logbook, play_week, previewed_at, warnings }
+import ./player {
+  afloat_at, end_week, hearts, load, logbook, play_week, previewed_at, prompt, warnings,
+}
 
 with test_tabs
 
@@ -64,7 +66,7 @@ test "seven cards at Saltmouth flood it, cost a heart and go in the logbook" {
   )
   expect tab.texts(css(".flooded .town-name")) == ["Saltmouth"]
   expect tab.texts(css(".town-state")) == ["limit 4", "Flooded: 7 of 5"]
-  expect tab.texts(css(".prompt")) == ["Saltmouth flooded! Rain dealt 2 cards."]
+  expect prompt(tab) == "Saltmouth flooded! Rain dealt 2 cards."
   expect hearts(tab) == "2 of 3 hearts"
   expect tab.texts(css(".harmed .week")) == ["5"]
   expect logbook(tab)[4] == "5|3|2|2|7|0|Saltmouth flooded"

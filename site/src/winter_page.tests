@@ -1,8 +1,9 @@
 import json
 import test_tabs { BrowserTab, css, open_blank_tab, open_tab, wait }
 import ./player {
-  build, flood_both_towns, hearts, lake, logbook, open_career, open_good_winter, open_saved,
-  play_perfect_year, play_six_weeks, play_week, question, standing, switch_to_year, week,
+  accounts, build, flood_both_towns, hearts, lake, logbook, open_career, open_good_winter,
+  open_saved, play_perfect_year, play_six_weeks, play_week, question, standing, switch_to_year,
+  week,
 }
 import ./rules/record { advised_career, advised_spring, play_out }
 import ./rules/works { Works }
@@ -14,9 +15,6 @@ const second_dam = "Raise the dam: Second 600"
 const alderford = "Alderford levee: First 150"
 const saltmouth = "Saltmouth levee: First 250"
 const mill = "Marsh Mill: First 150"
-
-// The purse, and what would be left.
-fn accounts(tab: BrowserTab) -> List<Text> { tab.texts(css(".accounts dd")) }
 
 fn count_addable(tab: BrowserTab) -> Int { tab.count(css(".offer input:enabled:not(:checked)")) }
 
