@@ -1,86 +1,92 @@
 // Plays whole years on the page, blunders and all, and reads each week back against the timetable.
 import random
-import test_tabs { BrowserTab, css, open_tab, wait }
+import test_tabs { BrowserTab, css, wait }
 import ./player {
-  afloat_at, end_week, heard_at, hearts, load, logbook, open_saved, open_year, power, previewed_at,
-  question, warnings,
+  afloat_at, heard_at, hearts, load, logbook, open_saved, open_year, power, previewed_at, question,
+  warnings,
 }
 import ./rules/cards { cards_where }
-import ./rules/every_way { hopes }
 import ./rules/game { Game }
 import ./rules/gates { Gate, Plan }
 import ./rules/notation { written }
 import ./rules/record { advised_spring }
-import ./rules/timetable { Shipment, Totals, totals_in }
+import ./rules/timetable { Fate, Row, Timetable }
 import ./rules/variety { choose_plan }
 import ./rules/weather { Climate, Sky }
 import ./rules/works { Works }
 
 with test_tabs
 
-// What the timetable says of one week.
-data Due { totals: Totals, is_dry: Bool, limits: (Int, Int) }
+// A week that's about to be played, and what the timetable expects of it.
+data Turn { game: Game, plan: Plan, hearts: Int, coming: List<Row>, fate: Fate }
 
-fn due_in(week: Int, game: Game, shipments: [Shipment]) -> Due {
-  is_dry = game.season_in(week) == :dry
-  limits = (4 + game.works.alderford_levee, 5 + game.works.saltmouth_levee)
-  Due { totals: totals_in(week, shipments, is_dry, game.works), is_dry, limits }
-}
-
-fn Due.floods_alderford(self) -> Bool { @totals.alderford > @limits.0 }
-
-fn Due.floods_saltmouth(self) -> Bool { @totals.saltmouth > @limits.1 }
-
-fn Due.is_thirsty(self) -> Bool { @is_dry and @totals.alderford < 2 }
-
-fn Due.harms(self) -> List<Text> {
-  var harms = List<Text>()
-  if @floods_alderford() { harms.push("Alderford flooded") }
-  if @floods_saltmouth() { harms.push("Saltmouth flooded") }
-  if @is_thirsty() { harms.push("Alderford went thirsty") }
-  harms
-}
-
-fn check_preview(tab: BrowserTab, weeks: [Due]) {
-  expect previewed_at(tab, "alderford") == weeks.map(due => "{due.totals.alderford}").join(" ")
-  expect previewed_at(tab, "saltmouth") == weeks.map(due => "{due.totals.saltmouth}").join(" ")
-  expect tab.texts(css(".preview .power")) == weeks.map(due => "+{due.totals.power}")
-  for ahead, due in weeks {
-    marks = ["alderford.flood", "saltmouth.flood", "alderford.thirst", "saltmouth.thirst"]
-    expect marks.map(mark => tab.count(css(".ahead-{ahead} .gauge-{mark}")) == 1)
-      == [due.floods_alderford(), due.floods_saltmouth(), due.is_thirsty(), false]
+fn Turn.new(game: Game, plan: Plan, timetable: Timetable) -> Turn {
+  Turn {
+    game,
+    plan,
+    hearts: timetable.hearts_before(game.week()),
+    coming: timetable.with_release(game.week(), plan).rows_from(game.week()),
+    fate: timetable.fate_of(game, plan),
   }
 }
 
-// No flood is coming, and no thirst that this week's release could reach.
-fn is_calm(weeks: [Due]) -> Bool {
-  not weeks.any(due => due.floods_alderford() or due.floods_saltmouth())
-    and not weeks[..3].any(due => due.is_thirsty())
+fn Turn.is_runoff(self) -> Bool { @game.status() == :running_off }
+
+fn Turn.next_sky(self) -> Sky { @game.sky_in(@game.week() + 1) }
+
+// No rain falls after a week that takes the last heart.
+fn Turn.could_overflow(self) -> Bool {
+  kept = @game.lake().size - @plan.gates.size
+  harms_in(@coming[0]).size < @hearts and kept + @next_sky().most > 12 + @game.works.dam
 }
 
 // Spells out every flood, and the thirst in the first few weeks.
-fn spelled_out(week: Int, weeks: [Due], thirsty_weeks: Int) -> List<Text> {
+fn Turn.spelled_out(self, thirsty_weeks: Int) -> List<Text> {
   var expected = List<Text>()
-  for ahead, due in weeks {
-    number = week + ahead + 1
-    if due.floods_alderford() { expected.push("Alderford floods in week {number}.") }
-    if due.is_thirsty() and ahead < thirsty_weeks {
+  for ahead, row in @coming {
+    number = @game.week() + ahead + 1
+    if row.floods_alderford() { expected.push("Alderford floods in week {number}.") }
+    if row.is_thirsty() and ahead < thirsty_weeks {
       expected.push("Alderford has no water coming for week {number}.")
     }
 
-    if due.floods_saltmouth() { expected.push("Saltmouth floods in week {number}.") }
+    if row.floods_saltmouth() { expected.push("Saltmouth floods in week {number}.") }
   }
 
   expected
 }
 
+fn harms_in(row: Row) -> List<Text> {
+  var harms = List<Text>()
+  if row.floods_alderford() { harms.push("Alderford flooded") }
+  if row.floods_saltmouth() { harms.push("Saltmouth flooded") }
+  if row.is_thirsty() { harms.push("Alderford went thirsty") }
+  harms
+}
+
+fn check_preview(tab: BrowserTab, turn: Turn) {
+  coming = turn.coming
+  expect tab.texts(css(".preview .title")).map(title => title.ends_with("runoff"))
+    == List.filled_by(5, ahead => turn.game.week() + ahead >= turn.game.week_count())
+  expect previewed_at(tab, "alderford") == coming.map(row => "{row.alderford}").join(" ")
+  expect previewed_at(tab, "saltmouth") == coming.map(row => "{row.saltmouth}").join(" ")
+  expect tab.texts(css(".preview .power")) == coming.map(row => "+{row.power}")
+  for ahead, row in coming {
+    marks = ["alderford.flood", "saltmouth.flood", "alderford.thirst", "saltmouth.thirst"]
+    expect marks.map(mark => tab.count(css(".ahead-{ahead} .gauge-{mark}")) == 1)
+      == [row.floods_alderford(), row.floods_saltmouth(), row.is_thirsty(), false]
+  }
+}
+
 // A lost year comes first. Every flood is spelled out, and so is any thirst that this week's
-// release could reach.
-fn check_warnings(tab: BrowserTab, week: Int, weeks: [Due], has_hope: Bool) {
-  lines = warnings(tab)
-  expect (lines.first() == "This year can't be saved.") == not has_hope
-  expect lines[Int(not has_hope)..].filter(line => not line.contains("overflow"))
-    == spelled_out(week, weeks, 3)
+// release could reach. A week of play with nothing to warn of says so.
+fn check_warnings(tab: BrowserTab, turn: Turn) {
+  (lines, harms, is_lost) = (warnings(tab), turn.spelled_out(3), turn.fate == :already_lost)
+  expect (lines.first() == "This year can't be saved.") == is_lost
+  expect lines[Int(is_lost)..].filter(line => not line.contains("overflow")) == harms
+
+  is_safe = harms.is_empty() and not is_lost and not turn.could_overflow()
+  expect tab.count(css(".warnings .safe")) == Int(is_safe and not turn.is_runoff())
 }
 
 // A screen reader hears each waiting card at its own gate, and no other card there.
@@ -103,112 +109,118 @@ fn check_forecast(tab: BrowserTab, sky: Sky) {
   expect tab.texts(css(".forecast")) == ["Next week: {forecast}"]
 }
 
-fn check_map(tab: BrowserTab, due: Due) {
-  totals = due.totals
-  expect afloat_at(tab, "alderford").words().list().size == totals.alderford
-  expect afloat_at(tab, "saltmouth").words().list().size == totals.saltmouth
-  expect tab.texts(css(".earned")).sum(earned => earned.to_int() else 0) == totals.power
+fn check_map(tab: BrowserTab, row: Row) {
+  expect afloat_at(tab, "alderford").words().list().size == row.alderford
+  expect afloat_at(tab, "saltmouth").words().list().size == row.saltmouth
+  expect tab.texts(css(".earned")).sum(earned => earned.to_int() else 0) == row.power
   marks = [
     ".town-alderford.flooded", ".town-saltmouth.flooded", ".town.parched", ".orchard.parched",
   ]
   expect marks.map(mark => tab.count(css(mark)) == 1)
-    == [due.floods_alderford(), due.floods_saltmouth(), due.is_thirsty(), due.is_thirsty()]
+    == [row.floods_alderford(), row.floods_saltmouth(), row.is_thirsty(), row.is_thirsty()]
 
-  alderford = if due.floods_alderford() {
-    "Flooded: {totals.alderford} of {due.limits.0}"
-  } else if due.is_thirsty() {
-    "Thirsty: {totals.alderford} of 2"
+  alderford = if row.floods_alderford() {
+    "Flooded: {row.alderford} of {row.alderford_limit()}"
+  } else if row.is_thirsty() {
+    "Thirsty: {row.alderford} of 2"
   } else {
-    "limit {due.limits.0}"
+    "limit {row.alderford_limit()}"
   }
 
-  saltmouth = if due.floods_saltmouth() {
-    "Flooded: {totals.saltmouth} of {due.limits.1}"
+  saltmouth = if row.floods_saltmouth() {
+    "Flooded: {row.saltmouth} of {row.saltmouth_limit()}"
   } else {
-    "limit {due.limits.1}"
+    "limit {row.saltmouth_limit()}"
   }
 
   expect tab.texts(css(".town-state")) == [alderford, saltmouth]
 }
 
-fn check_score(tab: BrowserTab, past: [Due], first_hearts: Int) {
-  left = max(0, first_hearts - past.sum(due => due.harms().size))
-  expect hearts(tab) == "{left} of 3 hearts"
-  expect tab.count(css(".hearts .lost")) == 3 - left
+// `week` is the one that's about to be played.
+fn check_score(tab: BrowserTab, timetable: Timetable, week: Int) {
+  (past, left) = (timetable.rows_before(week), timetable.hearts_before(week))
+  expect hearts(tab) == "{left} of 3 hearts" and tab.count(css(".hearts .lost")) == 3 - left
   harmed = tab.texts(css(".calendar .harmed .week"))
-  for week in 0..tab.count(css(".calendar li")) {
-    expect harmed.has("{week + 1}") == (past.get(week) is some(due) and not due.harms().is_empty())
+  for index in 0..tab.count(css(".calendar li")) {
+    expect harmed.has("{index + 1}")
+      == (past.get(index) is some(row) and not harms_in(row).is_empty())
   }
 
-  expect power(tab) == "{past.sum(due => due.totals.power)}"
+  expect power(tab) == "{timetable.power_before(week)}"
   expect tab.texts(css(".census li")).sum(count => count.cut(' ').1?.to_int() else 0) == 52
 }
 
-fn check_year(climate: Climate, year: Int) -> List<Text> {
-  tab = open_year(climate, year)
-  check_play(tab, Game(climate, year), year)
+fn logbook_line(turn: Turn) -> Text {
+  (week, row) = (turn.game.week(), turn.coming[0])
+  mark = if turn.is_runoff() { " runoff" } else { "" }
+  "{week + 1}{mark}|{turn.game.rain_in(week) else -1}|{turn.plan.gates.size}|{row.alderford}|"
+    + "{row.saltmouth}|{row.power}|{harms_in(row).join(", ")}"
+}
+
+fn check_question(tab: BrowserTab, turn: Turn) {
+  (asked, certain, is_fatal) = (question(tab), turn.spelled_out(2), turn.fate == :thrown_away)
+  expect asked.contains("The year will be lost.") == is_fatal
+  expect asked.contains("prevent this: {certain.join(" ")}")
+    == (is_fatal and not certain.is_empty())
+  expect asked.contains("too few pairs and runs") == (is_fatal and certain.size < turn.hearts)
+  expect asked.contains("If the lake holds more than") == turn.could_overflow()
+}
+
+// Loads the gates and ends the week, checking all that the page says beforehand.
+fn play_turn(tab: BrowserTab, turn: Turn) {
+  for gate in Gate.all {
+    cards = turn.plan.cards_at(gate)
+    if not cards.is_empty() { load(tab, gate.label, written(cards)) }
+  }
+
+  check_gates(tab, turn.plan)
+  check_preview(tab, turn)
+  check_warnings(tab, turn)
+
+  // A week of the runoff ends by itself.
+  if turn.is_runoff() {
+    wait(1400ms)
+    return
+  }
+
+  check_forecast(tab, turn.next_sky())
+  tab.click(css("#end-week"))
+  check_question(tab, turn)
+  if turn.fate == :thrown_away {
+    tab.click("Lose the year")
+  } else if turn.could_overflow() {
+    tab.click("Risk it")
+  }
+
+  wait(1s)
 }
 
 // Returns the harms that were done, and how the year ended. `game` is kept beside the page's own
-// only to choose the releases, and to know the weather and what the year began with.
+// only to choose and judge the releases, and to know the weather and what the year began with.
 fn check_play(tab: BrowserTab, take game: Game, seed: Int) -> List<Text> {
-  var rng = random.new(seed), shipments = List<Shipment>()
-  var past = List<Due>(), lines = List<Text>()
+  var timetable = Timetable {
+    dry_weeks: game.weeks_of(:dry),
+    works: game.works,
+    hearts_given: game.first_hearts,
+  }
+
+  var rng = random.new(seed), lines = List<Text>()
   while not game.is_over() {
-    (week, plan, is_playing) = (game.week(), choose_plan(game, edit rng), game.status() == :playing)
-    shut = List.filled_by(5, ahead => due_in(week + ahead, game, shipments))
-    for gate in Gate.all {
-      cards = plan.cards_at(gate)
-      shipments.push(Shipment { week, gate, cards })
-      if not cards.is_empty() { load(tab, gate.label, written(cards)) }
-    }
-
-    coming = List.filled_by(5, ahead => due_in(week + ahead, game, shipments))
-    hearts = game.first_hearts - past.sum(due => due.harms().size)
-    certain = spelled_out(week, coming, 2)
-    (had_hope, has_hope) =
-      hopes(game, plan) else (spelled_out(week, shut, 1).size < hearts, certain.size < hearts)
-    check_gates(tab, plan)
-    check_preview(tab, coming)
-    expect tab.texts(css(".preview .title")).map(title => title.ends_with("runoff"))
-      == List.filled_by(5, ahead => week + ahead >= game.week_count())
-    check_warnings(tab, week, coming, had_hope)
-    if is_playing {
-      check_forecast(tab, game.sky_in(week + 1))
-      will_rain = (past + [coming[0]]).sum(due => due.harms().size) < game.first_hearts
-      could_overflow = will_rain
-        and game.lake().size - plan.gates.size + game.sky_in(week + 1).most > 12 + game.works.dam
-      expect tab.count(css(".warnings .safe"))
-        == Int(had_hope and not could_overflow and is_calm(coming))
-      tab.click(css("#end-week"))
-      is_fatal = had_hope and not has_hope
-      expect question(tab).contains("The year will be lost.") == is_fatal
-      expect question(tab).contains("prevent this: {certain.join(" ")}")
-        == (is_fatal and not certain.is_empty())
-      expect question(tab).contains("too few pairs and runs")
-        == (is_fatal and certain.size < hearts)
-      expect question(tab).contains("If the lake holds more than") == could_overflow
-      if is_fatal { tab.click("Lose the year") } else if could_overflow { tab.click("Risk it") }
-      wait(1s)
-    } else {
-      expect tab.count(css(".warnings .safe")) == 0
-      wait(1400ms)
-    }
-
-    due = coming[0]
-    past.push(due)
-    check_map(tab, due)
-    check_score(tab, past, game.first_hearts)
-    mark = if is_playing { "" } else { " runoff" }
-    lines.push(
-      "{week + 1}{mark}|{game.rain_in(week) else -1}|{plan.gates.size}|{due.totals.alderford}|"
-        + "{due.totals.saltmouth}|{due.totals.power}|{due.harms().join(", ")}"
-    )
-    game.end_week(plan)
+    turn = Turn(game, choose_plan(game, edit rng), timetable)
+    play_turn(tab, turn)
+    lines.push(logbook_line(turn))
+    timetable = timetable.with_release(game.week(), turn.plan)
+    game.end_week(turn.plan)
+    check_map(tab, turn.coming[0])
+    check_score(tab, timetable, game.week())
   }
 
   expect logbook(tab) == lines
-  past.flat_map(due => due.harms()) + tab.texts(css(".verdict h2"))
+  timetable.rows_before(game.week()).flat_map(harms_in) + tab.texts(css(".verdict h2"))
+}
+
+fn check_year(climate: Climate, year: Int) -> List<Text> {
+  check_play(open_year(climate, year), Game(climate, year), year)
 }
 
 // The years are chosen for what happens in them. If the advice changes, choose them again.

@@ -118,16 +118,23 @@ fn Search.survives(edit self, now: Position) -> Bool {
   is_found
 }
 
-// Whether some way of playing survives the year, as it stands and after a release. This is none if
-// there's rain to come.
-pub fn hopes(game: Game, plan: Plan) -> (Bool, Bool)? {
-  if has_rain_to_come(game) { return none }
+// Whether some way of playing survives the year.
+pub fn can_survive(game: Game) -> Bool {
+  require not has_rain_to_come(game)
+
   var search = Search(game)
-  now = search.start()
-  (search.survives(now), search.survives(search.after(now, search.way_of(plan))))
+  search.survives(search.start())
 }
 
-fn has_rain_to_come(game: Game) -> Bool {
+// The same, once this release has been played.
+pub fn can_survive_after(game: Game, plan: Plan) -> Bool {
+  require not has_rain_to_come(game)
+
+  var search = Search(game)
+  search.survives(search.after(search.start(), search.way_of(plan)))
+}
+
+pub fn has_rain_to_come(game: Game) -> Bool {
   List.filled_by(20, ahead => game.sky_in(game.week() + 1 + ahead)).any(sky => sky != :sun)
 }
 

@@ -1,8 +1,9 @@
 // Plays whole years at random, and checks them against a timetable that knows nothing of reaches.
-import random
+// Its numbers are its own, so that a slip in the rules doesn't change both.
+import random { Rng }
 import ./cards { Card }
-import ./every_way { hopes }
-import ./game { Game }
+import ./every_way { can_survive, can_survive_after, has_rain_to_come }
+import ./game { Game, Status }
 import ./gates { Gate, Plan }
 import ./last_heart { certain_harms, counts_on_amends, is_beyond_saving, throws_year_away }
 import ./preview { preview }
@@ -10,38 +11,78 @@ import ./variety { choose_plan, numbered_works }
 import ./weather { Climate }
 import ./works { Works }
 
-pub data Shipment { week: Int, gate: Gate, cards: List<Card> }
-pub data Totals { alderford: Int = 0, saltmouth: Int = 0, power: Int = 0 }
+data Shipment { week: Int, gate: Gate, cards: List<Card> }
 
-pub fn totals_in(week: Int, shipments: [Shipment], is_dry: Bool, works: Works) -> Totals {
-  var totals = Totals {}
-  for shipment in shipments {
-    earned = shipment.cards.sum(card => card.rank()) * (if is_dry { 2 } else { 1 })
+// A year's releases so far, from which all that happens downstream is worked out.
+pub data Timetable {
+  dry_weeks: List<Int>,
+  works: Works,
+  hearts_given: Int,
+  can_pay: Bool = false,
+  shipments: List<Shipment> = [],
+}
+
+// What the timetable says of one week.
+pub data Row { is_dry: Bool, works: Works, alderford: Int = 0, saltmouth: Int = 0, power: Int = 0 }
+
+// What a week's release leaves of the keeper's chance to survive.
+pub type Fate = still_open | thrown_away | already_lost
+
+pub fn Row.alderford_limit(self) -> Int { 4 + @works.alderford_levee }
+
+pub fn Row.saltmouth_limit(self) -> Int { 5 + @works.saltmouth_levee }
+
+pub fn Row.floods_alderford(self) -> Bool { @alderford > @alderford_limit() }
+
+pub fn Row.floods_saltmouth(self) -> Bool { @saltmouth > @saltmouth_limit() }
+
+pub fn Row.is_thirsty(self) -> Bool { @is_dry and @alderford < 2 }
+
+fn Row.count_harms(self, with_thirst: Bool = true) -> Int {
+  Int(@floods_alderford()) + Int(@floods_saltmouth()) + Int(with_thirst and @is_thirsty())
+}
+
+pub fn Timetable.with_release(self, week: Int, plan: Plan) -> Timetable {
+  released = Gate.all.map(gate => Shipment { week, gate, cards: plan.cards_at(gate) })
+  Timetable { ..self, shipments: @shipments + released }
+}
+
+pub fn Timetable.row(self, week: Int) -> Row {
+  var row = Row { is_dry: @dry_weeks.has(week), works: @works }
+  for shipment in @shipments {
+    earned = shipment.cards.sum(card => card.rank()) * (if row.is_dry { 2 } else { 1 })
     match (shipment.gate, week - shipment.week) {
-      (:pairs, 0) | (:runs, 0) | (:runs, 1) => totals.power += earned
-      (:suit, 0) if works.has_marsh_mill => totals.power += earned
-      (:pairs, 1) | (:runs, 2) => totals.alderford += shipment.cards.size
-      (:pairs, 3) | (:runs, 4) | (:suit, 2) => totals.saltmouth += shipment.cards.size
+      (:pairs, 0) | (:runs, 0) | (:runs, 1) => row.power += earned
+      (:suit, 0) if @works.has_marsh_mill => row.power += earned
+      (:pairs, 1) | (:runs, 2) => row.alderford += shipment.cards.size
+      (:pairs, 3) | (:runs, 4) | (:suit, 2) => row.saltmouth += shipment.cards.size
       else => continue
     }
   }
 
-  totals
+  row
 }
 
-fn Totals.floods(self, works: Works) -> Int {
-  Int(@alderford > 4 + works.alderford_levee) + Int(@saltmouth > 5 + works.saltmouth_levee)
+pub fn Timetable.rows_before(self, week: Int) -> List<Row> {
+  List.filled_by(week, earlier => @row(earlier))
 }
 
-// Counts the floods that the shipments are bound to cause, and the thirst in the first few weeks.
-fn harms_due(game: Game, shipments: [Shipment], thirsty_weeks: Int) -> Int {
+// This week and the next four, which is as far as any release travels.
+pub fn Timetable.rows_from(self, week: Int) -> List<Row> {
+  List.filled_by(5, ahead => @row(week + ahead))
+}
+
+pub fn Timetable.hearts_before(self, week: Int) -> Int {
+  max(0, @hearts_given - @rows_before(week).sum(row => row.count_harms()))
+}
+
+pub fn Timetable.power_before(self, week: Int) -> Int { @rows_before(week).sum(row => row.power) }
+
+// Counts the floods that are bound to come, and the thirst in the first few weeks.
+fn Timetable.harms_from(self, week: Int, thirsty_weeks: Int) -> Int {
   var harms = 0
-  for ahead in 0..5 {
-    week = game.week() + ahead
-    is_dry = game.season_in(week) == :dry
-    totals = totals_in(week, shipments, is_dry, game.works)
-    harms += totals.floods(game.works)
-    harms += Int(ahead < thirsty_weeks and is_dry and totals.alderford < 2)
+  for ahead, row in @rows_from(week) {
+    harms += row.count_harms(with_thirst: ahead < thirsty_weeks)
   }
 
   harms
@@ -49,22 +90,89 @@ fn harms_due(game: Game, shipments: [Shipment], thirsty_weeks: Int) -> Int {
 
 // Whether a keeper would live through those harms, by making amends at the first chance. Those of
 // this week come too late for a release that's being played.
-fn outlives(game: Game, shipments: [Shipment], is_releasing: Bool) -> Bool {
-  var hearts = game.hearts(), can_pay = game.amends == :affordable
-  for ahead in 0..5 {
-    week = game.week() + ahead
-    if can_pay and hearts < 3 and week < game.week_count() and not (is_releasing and ahead == 0) {
-      (hearts, can_pay) = (hearts + 1, false)
-    }
-
-    is_dry = game.season_in(week) == :dry
-    totals = totals_in(week, shipments, is_dry, game.works)
-    hearts -= totals.floods(game.works)
-    hearts -= Int(ahead <= Int(is_releasing) and is_dry and totals.alderford < 2)
+fn Timetable.is_outlived(self, game: Game, is_releasing: Bool = false) -> Bool {
+  var hearts = @hearts_before(game.week()), can_pay = @can_pay
+  for ahead, row in @rows_from(game.week()) {
+    is_in_time = game.week() + ahead < game.week_count() and not (is_releasing and ahead == 0)
+    if can_pay and hearts < 3 and is_in_time { (hearts, can_pay) = (hearts + 1, false) }
+    hearts -= row.count_harms(with_thirst: ahead <= Int(is_releasing))
     if hearts <= 0 { return false }
   }
 
   true
+}
+
+// Judges a release that isn't in the timetable yet. While there's rain to come, only the harms that
+// are on their way count. After that, every way of playing on is tried.
+pub fn Timetable.fate_of(self, game: Game, plan: Plan) -> Fate {
+  (was_open, stays_open) = if has_rain_to_come(game) {
+    (@is_outlived(game), @with_release(game.week(), plan).is_outlived(game, is_releasing: true))
+  } else {
+    (can_survive(game), can_survive_after(game, plan))
+  }
+
+  match (was_open, stays_open) {
+    (true, true) => :still_open
+    (true, false) => :thrown_away
+    (false, false) => :already_lost
+    (false, true) => panic("no release brings back a year that's lost")
+  }
+}
+
+fn check_last_heart(game: Game, plan: Plan, timetable: Timetable, fate: Fate) {
+  expect is_beyond_saving(game) == (fate == :already_lost)
+  expect throws_year_away(game, plan) == (fate == :thrown_away)
+
+  week = game.week()
+  certain = timetable.with_release(week, plan).harms_from(week, 2)
+  expect certain_harms(game, plan).size == certain
+
+  stakes_last_heart = timetable.harms_from(week, 1) < timetable.hearts_before(week) <= certain
+  expect counts_on_amends(game, plan) == (stakes_last_heart and fate == :still_open)
+  if not timetable.can_pay and has_rain_to_come(game) {
+    expect throws_year_away(game, plan) == stakes_last_heart
+  }
+}
+
+fn check_preview(game: Game, plan: Plan, coming: [Row]) {
+  for ahead, outcome in preview(game, plan) {
+    expect outcome.arriving(:alderford) == coming[ahead].alderford
+    expect outcome.arriving(:saltmouth) == coming[ahead].saltmouth
+    expect outcome.power() == coming[ahead].power
+  }
+}
+
+fn sometimes_make_amends(edit game: Game, edit timetable: Timetable, edit rng: Rng) {
+  lacks_a_heart = timetable.hearts_before(game.week()) < 3
+  expect game.can_make_amends()
+    == (timetable.can_pay and lacks_a_heart and game.week() < game.week_count())
+  if game.can_make_amends() and rng.chance(0.2) {
+    game.make_amends()
+    timetable.hearts_given += 1
+    timetable.can_pay = false
+  }
+}
+
+fn end_and_check_week(edit game: Game, plan: Plan, timetable: Timetable) {
+  (next, kept) = (game.week() + 1, game.lake().size - plan.gates.size)
+  game.end_week(plan)
+  expect game.hearts() == timetable.hearts_before(next)
+  expect game.power() == timetable.power_before(next)
+  expect game.lake().size == kept + (game.rain_in(next) else 0)
+}
+
+data JudgedWeek { fate: Fate, had_last_rain: Bool }
+
+// A year is lost once, by a release or by its last rain, and then stays lost. The keeper is
+// dismissed in just those years, unless the lake overflows first.
+fn check_ending(status: Status, weeks: [JudgedWeek]) {
+  first_lost = weeks.find_where(week => week.fate != :still_open)
+  if first_lost is some(first) {
+    expect weeks[first].fate == :thrown_away or weeks[first].had_last_rain
+    expect weeks[first + 1..].all(week => week.fate == :already_lost)
+  }
+
+  if status != :overflowed { expect (status == :dismissed) == (first_lost is not none) }
 }
 
 fn check_year(
@@ -76,65 +184,28 @@ fn check_year(
 ) -> Game {
   var game =
     Game(climate, seed, works: works, first_hearts: first_hearts, affords_amends: has_purse)
-  var rng = random.new(seed), shipments = List<Shipment>()
-  var hearts = first_hearts, harms = 0, power = 0, questions = 0
-  var was_left_hope = true, is_lost_to_rain = false
+  var timetable = Timetable {
+    dry_weeks: game.weeks_of(:dry),
+    works,
+    hearts_given: first_hearts,
+    can_pay: has_purse,
+  }
+
+  var rng = random.new(seed), judged = List<JudgedWeek>()
   while not game.is_over() {
-    is_offered = has_purse and hearts == first_hearts and hearts - harms < 3
-    expect game.can_make_amends() == (is_offered and game.week() < game.week_count())
-    if game.can_make_amends() and rng.chance(0.2) {
-      game.make_amends()
-      hearts += 1
-    }
+    sometimes_make_amends(edit game, edit timetable, edit rng)
+    (week, plan) = (game.week(), choose_plan(game, edit rng))
+    fate = timetable.fate_of(game, plan)
+    check_last_heart(game, plan, timetable, fate)
+    had_last_rain = game.sky_in(week) != :sun and not has_rain_to_come(game)
+    judged.push(JudgedWeek { fate, had_last_rain })
 
-    (week, held, plan) = (game.week(), game.lake().size, choose_plan(game, edit rng))
-    (unavoidable, outlived) = (harms_due(game, shipments, 1), outlives(game, shipments, false))
-    for gate in Gate.all {
-      shipments.push(Shipment { week, gate, cards: plan.cards_at(gate) })
-    }
-
-    certain = harms_due(game, shipments, 2)
-    expect certain_harms(game, plan).size == certain
-    (is_staked, searched) = (unavoidable < hearts - harms <= certain, hopes(game, plan))
-    (had_hope, has_hope) = searched else (outlived, outlives(game, shipments, true))
-    if not has_purse and searched is none { expect throws_year_away(game, plan) == is_staked }
-    expect is_beyond_saving(game) == not had_hope
-    expect throws_year_away(game, plan) == (had_hope and not has_hope)
-    expect counts_on_amends(game, plan) == (is_staked and has_hope)
-    questions += Int(throws_year_away(game, plan))
-
-    // Between two weeks, only the last rain can take away hope.
-    if had_hope != was_left_hope {
-      expect not had_hope and searched is not none and game.sky_in(week) != :sun
-      is_lost_to_rain = true
-    }
-
-    was_left_hope = has_hope
-
-    for ahead, outcome in preview(game, plan) {
-      shown = Totals {
-        alderford: outcome.arriving(:alderford),
-        saltmouth: outcome.arriving(:saltmouth),
-        power: outcome.power(),
-      }
-
-      expect shown
-        == totals_in(week + ahead, shipments, game.season_in(week + ahead) == :dry, works)
-    }
-
-    is_dry = game.season_in(week) == :dry
-    totals = totals_in(week, shipments, is_dry, works)
-    harms += totals.floods(works) + Int(is_dry and totals.alderford < 2)
-    power += totals.power
-    game.end_week(plan)
-    expect (game.hearts(), game.power()) == (max(0, hearts - harms), power)
-    expect game.lake().size == held - plan.gates.size + (game.rain_in(week + 1) else 0)
+    timetable = timetable.with_release(week, plan)
+    check_preview(game, plan, timetable.rows_from(week))
+    end_and_check_week(edit game, plan, timetable)
   }
 
-  if game.status() != :overflowed {
-    expect questions + Int(is_lost_to_rain) == Int(game.status() == :dismissed)
-  }
-
+  check_ending(game.status(), judged)
   game
 }
 
