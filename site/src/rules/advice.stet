@@ -5,6 +5,7 @@ import ./gates { Gate, Plan }
 import ./last_heart { count_harms, is_beyond_amends, is_beyond_saving }
 import ./outcome { Outcome }
 import ./preview { preview }
+import ./standpoint { certain_weeks }
 
 // A full lake has to shed five cards to stand a chance against a storm, which can take three pairs.
 const largest_release = 6
@@ -86,13 +87,13 @@ fn drought_cost(game: Game, plan: Plan) -> Int {
 // heart. Leaving that to amends is a last resort.
 fn loss_cost(game: Game, outcomes: [Outcome], kept: Int) -> Int {
   if kept + game.next_sky().least > game.works.capacity() { return certain_loss_cost }
-  if count_harms(outcomes, 2) < game.hearts() { return 0 }
+  if count_harms(outcomes, certain_weeks) < game.hearts() { return 0 }
   if is_beyond_amends(game, outcomes) { certain_loss_cost } else { needing_amends_cost }
 }
 
-// Thirst that's further off than two weeks can still be prevented by a later release.
+// Later thirst can still be prevented, though for the first week of it, only a pair is fast enough.
 fn likely_harm(outcomes: [Outcome], kept: [Card]) -> Int {
-  count_harms(outcomes, if count_pairs(kept) > 0 { 2 } else { 3 })
+  count_harms(outcomes, if count_pairs(kept) > 0 { certain_weeks } else { certain_weeks + 1 })
 }
 
 fn overflow_risk(game: Game, kept: Int) -> Int {

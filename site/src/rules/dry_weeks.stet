@@ -10,6 +10,7 @@ import ./preview {
   a_release_only_adds_water, agreeing_weeks_flood_alike, only_pairs_and_runs_reach_alderford,
   preview, shut_gates_leave_towns_dry, the_preview_comes_true,
 }
+import ./standpoint { Standpoint }
 import ./valley { Town, longest_journey }
 import ./water { Water }
 
@@ -31,12 +32,11 @@ const supplies: List<Supply> = List.filled_by(13, index => Supply.pair(index + 1
   + List.filled_by(11, index => Supply.run(index + 1))
   + [Supply.nothing]
 
-// `outcomes` is a preview, whose first weeks are too soon for any more water to reach Alderford.
-// Amends can be made `soonest` weeks ahead or later.
-pub fn can_last_out(game: Game, outcomes: [Outcome], first_weeks: Int, soonest: Int) -> Bool {
-  require outcomes.size == 5 and 1 <= first_weeks <= 2
+// `outcomes` is the preview of the release, or of shut gates for a keeper who is undecided.
+pub fn can_last_out(game: Game, outcomes: [Outcome], standpoint: Standpoint) -> Bool {
+  require outcomes.size == 5
 
-  keeper_of(game, outcomes[0].water).can_last(weeks_due(game, outcomes, first_weeks, soonest))
+  keeper_of(game, outcomes[0].water).can_last(weeks_due(game, outcomes, standpoint))
 }
 
 fn keeper_of(game: Game, water: Water) -> Keeper {
@@ -53,16 +53,16 @@ fn in_lake(water: Water, rank: Rank) -> Int {
 }
 
 // The weeks from this one to the end of the longest runoff.
-fn weeks_due(game: Game, outcomes: [Outcome], first_weeks: Int, soonest: Int) -> List<Due> {
+fn weeks_due(game: Game, outcomes: [Outcome], standpoint: Standpoint) -> List<Due> {
   List.filled_by(max(0, game.week_count() + longest_journey - 1 - game.week()), ahead => {
     (week, shown) = (game.week() + ahead, outcomes.get(ahead))
     is_thirsty = shown?.parches(:alderford) else (game.season_in(week) == :dry)
     Due {
       floods: u8(Town.all.count(town => shown is some(outcome) and outcome.floods(town))),
       is_thirsty,
-      takes_pair: is_thirsty and ahead >= first_weeks,
-      takes_run: is_thirsty and ahead > first_weeks,
-      takes_amends: ahead >= soonest and week < game.week_count(),
+      takes_pair: is_thirsty and ahead >= standpoint.settled_weeks(),
+      takes_run: is_thirsty and ahead > standpoint.settled_weeks(),
+      takes_amends: standpoint.leaves_time_for_amends(ahead) and week < game.week_count(),
     }
   })
 }

@@ -11,13 +11,10 @@ import ./preview {
   a_release_only_adds_water, agreeing_weeks_flood_alike, preview, shut_gates_leave_towns_dry,
   the_preview_comes_true,
 }
+import ./standpoint { Standpoint, certain_weeks }
 import ./valley { Town }
 
 part proofs/last_heart
-
-// Later releases can only add to a flood. But the next one can't reach Alderford for two weeks, so
-// thirst is certain this week and next, and can be prevented after that.
-const certain_weeks = 2
 
 // Whether the last heart is lost whatever is released, and whenever amends are made.
 pub fn is_beyond_saving(game: Game) -> Bool {
@@ -31,7 +28,7 @@ pub fn is_beyond_saving(game: Game) -> Bool {
 
   proof empty_rivers_flood_nothing(game)
   proof the_runoff_has_only_floods(game)
-  is_hopeless(game, preview(game, Plan {}), 1, 0)
+  is_hopeless(game, preview(game, Plan {}), :undecided)
 }
 
 // Game still takes amends in a year that's beyond saving, since a save may have them there.
@@ -57,7 +54,7 @@ pub fn throws_year_away(game: Game, plan: Plan) -> Bool {
   proof the_runoff_has_only_floods(game)
   proof five_weeks_add_up(preview(game, plan))
   proof five_weeks_add_up(preview(game, Plan {}))
-  is_hopeless(game, preview(game, plan), certain_weeks, 1) and not is_beyond_saving(game)
+  is_hopeless(game, preview(game, plan), :released) and not is_beyond_saving(game)
 }
 
 // Whether this release would throw the year away, but that amends in a later week could save it.
@@ -77,12 +74,12 @@ pub fn counts_on_amends(game: Game, plan: Plan) -> Bool {
 
 // Whether a release with this preview takes the last heart, even with amends before it or after.
 pub fn is_beyond_amends(game: Game, outcomes: [Outcome]) -> Bool {
-  is_hopeless(game, outcomes, certain_weeks, 0)
+  is_hopeless(game, outcomes, :planned)
 }
 
 // Whether the certain harms are reason enough, if a release throws the year away.
 pub fn is_lost_to_certain_harms(game: Game, plan: Plan) -> Bool {
-  is_lost(game, preview(game, plan), certain_weeks, 1)
+  is_lost(game, preview(game, plan), :released)
 }
 
 // The harms that no later release could prevent, with the earliest first.
@@ -109,26 +106,24 @@ pub fn count_harms(outcomes: [Outcome], first_weeks: Int) -> Int {
 }
 
 // With no rain to come, the cards that are kept are all there'll be, so later thirst counts too.
-fn is_hopeless(game: Game, outcomes: [Outcome], first_weeks: Int, soonest: Int) -> Bool {
-  is_lost(game, outcomes, first_weeks, soonest)
-    or (game.is_rainless() and not can_last_out(game, outcomes, first_weeks, soonest))
+fn is_hopeless(game: Game, outcomes: [Outcome], standpoint: Standpoint) -> Bool {
+  is_lost(game, outcomes, standpoint)
+    or (game.is_rainless() and not can_last_out(game, outcomes, standpoint))
 }
 
 // Whether the harms take the last heart, even with amends `soonest` weeks ahead or later.
-fn is_lost(game: Game, outcomes: [Outcome], first_weeks: Int, soonest: Int) -> Bool {
-  require outcomes.size == 5 and 1 <= first_weeks <= 2
-  claim result == is_doomed(game, outcomes, first_weeks, soonest)
+fn is_lost(game: Game, outcomes: [Outcome], standpoint: Standpoint) -> Bool {
+  require outcomes.size == 5
+  claim result == is_doomed(game, outcomes, standpoint)
 
   var hearts = game.hearts(), has_chance = false
   for ahead, outcome in outcomes {
-    invariant hearts == hearts_ahead(game, outcomes, first_weeks, ahead)
-    invariant has_chance == any week in 0..ahead {
-      week >= soonest and is_chance(game, outcomes, first_weeks, week)
-    }
+    invariant hearts == hearts_ahead(game, outcomes, standpoint, ahead)
+    invariant has_chance == any week in 0..ahead { is_chance(game, outcomes, standpoint, week) }
 
-    is_open = ahead >= soonest and game.week() + ahead < game.week_count()
+    is_open = standpoint.leaves_time_for_amends(ahead) and game.week() + ahead < game.week_count()
     if is_open and game.amends == :affordable and 0 < hearts < full_hearts { has_chance = true }
-    hearts -= count_harms([outcome], Int(ahead < first_weeks))
+    hearts -= count_harms([outcome], Int(ahead < standpoint.settled_weeks()))
   }
 
   hearts + Int(has_chance) <= 0

@@ -69,10 +69,10 @@ pub proof fn no_release_beats_the_search(game: Game, plan: Plan) {
   require game.allows(plan)
 
   spec (shown, shut) = (preview(game, plan), preview(game, Plan {}))
-  claim if can_last_out(game, shown, 2, 1) { can_last_out(game, shut, 1, 0) }
+  claim if can_last_out(game, shown, :released) { can_last_out(game, shut, :undecided) }
 
   spec (rich, poor) = (keeper_of(game, shut[0].water), keeper_of(game, shown[0].water))
-  spec (easy, hard) = (weeks_due(game, shut, 1, 0), weeks_due(game, shown, 2, 1))
+  spec (easy, hard) = (weeks_due(game, shut, :undecided), weeks_due(game, shown, :released))
   spec pair = if easy.size > 1 and easy[1].is_thirsty { pair_in(plan) } else { Supply.nothing }
   spec run = if easy.size > 2 and easy[2].is_thirsty { run_in(plan) } else { Supply.nothing }
   spec sent = [Supply.nothing, pair, run]
@@ -175,11 +175,11 @@ pub proof fn the_search_goes_on(before: Game, plan: Plan, after: Game) {
 
   spec (shown, next) = (preview(before, plan), preview(after, Plan {}))
   claim if before.week() < before.week_count() + 4 {
-    can_last_out(after, next, 1, 0) == can_last_out(before, shown, 2, 1)
+    can_last_out(after, next, :undecided) == can_last_out(before, shown, :released)
   }
 
   spec (was, now) = (keeper_of(before, shown[0].water), keeper_of(after, next[0].water))
-  spec (weeks, later) = (weeks_due(before, shown, 2, 1), weeks_due(after, next, 1, 0))
+  spec (weeks, later) = (weeks_due(before, shown, :released), weeks_due(after, next, :undecided))
   if weeks.size > 0 {
     the_preview_comes_true(before, plan, after)
     agreeing_weeks_flood_alike(after.past[before.week()], shown[0], :alderford)
@@ -222,12 +222,12 @@ proof fn same_lake_has_same_ranks(a: Water, b: Water, rank: Rank) {
 pub proof fn the_runoff_has_only_floods(game: Game) {
   spec shut = preview(game, Plan {})
   claim if game.week() >= game.week_count() {
-    can_last_out(game, shut, 2, 1) == can_last_out(game, shut, 1, 0)
+    can_last_out(game, shut, :released) == can_last_out(game, shut, :undecided)
   }
 
-  claim if game.status() == :survived { can_last_out(game, shut, 1, 0) }
+  claim if game.status() == :survived { can_last_out(game, shut, :undecided) }
 
-  spec weeks = weeks_due(game, shut, 1, 0)
+  spec weeks = weeks_due(game, shut, :undecided)
   if game.status() == :survived {
     prove every ahead in 0..weeks.size {
       weeks[ahead].floods == 0 and not weeks[ahead].is_thirsty
@@ -255,11 +255,11 @@ proof fn calm_weeks_are_lasted(keeper: Keeper, weeks: [Due]) {
 // The search had already made them, in its first week.
 pub proof fn the_search_counts_amends(before: Game, after: Game) {
   require after.follows_amends(before)
-  claim can_last_out(after, preview(after, Plan {}), 1, 0)
-    == can_last_out(before, preview(before, Plan {}), 1, 0)
+  claim can_last_out(after, preview(after, Plan {}), :undecided)
+    == can_last_out(before, preview(before, Plan {}), :undecided)
 
   spec (shut, next) = (preview(before, Plan {}), preview(after, Plan {}))
   spec (was, now) = (keeper_of(before, shut[0].water), keeper_of(after, next[0].water))
-  spec weeks = weeks_due(before, shut, 1, 0)
+  spec weeks = weeks_due(before, shut, :undecided)
   prove was.after(:nothing, weeks[0]) == now.after(:nothing, weeks[0])
 }

@@ -14,27 +14,28 @@ spec fn stakes_last_heart(game: Game, plan: Plan) -> Bool {
     and shut.sum(floods_in) + thirst_in(shut[0]) < game.hearts()
 }
 
-spec fn is_doomed(game: Game, outcomes: [Outcome], first_weeks: Int, soonest: Int) -> Bool {
-  has_chance = (soonest <= 0 and is_chance(game, outcomes, first_weeks, 0))
-    or (soonest <= 1 and is_chance(game, outcomes, first_weeks, 1))
-    or (soonest <= 2 and is_chance(game, outcomes, first_weeks, 2))
-    or (soonest <= 3 and is_chance(game, outcomes, first_weeks, 3))
-    or (soonest <= 4 and is_chance(game, outcomes, first_weeks, 4))
-  hearts_ahead(game, outcomes, first_weeks, 5) + Int(has_chance) <= 0
+spec fn is_doomed(game: Game, outcomes: [Outcome], standpoint: Standpoint) -> Bool {
+  has_chance = is_chance(game, outcomes, standpoint, 0)
+    or is_chance(game, outcomes, standpoint, 1)
+    or is_chance(game, outcomes, standpoint, 2)
+    or is_chance(game, outcomes, standpoint, 3)
+    or is_chance(game, outcomes, standpoint, 4)
+  hearts_ahead(game, outcomes, standpoint, 5) + Int(has_chance) <= 0
 }
 
-// Amends take a week of the year that begins with one or two hearts.
-spec fn is_chance(game: Game, outcomes: [Outcome], first_weeks: Int, ahead: Int) -> Bool {
+// Amends take a week of the year that begins with one or two hearts, and hasn't been played.
+spec fn is_chance(game: Game, outcomes: [Outcome], standpoint: Standpoint, ahead: Int) -> Bool {
   game.amends == :affordable
+    and not (ahead == 0 and standpoint == :released)
     and game.week() + ahead < game.week_count()
-    and 1 <= hearts_ahead(game, outcomes, first_weeks, ahead) <= 2
+    and 1 <= hearts_ahead(game, outcomes, standpoint, ahead) <= 2
 }
 
 // The hearts that a week would begin with, if no amends were made.
-spec fn hearts_ahead(game: Game, outcomes: [Outcome], first_weeks: Int, ahead: Int) -> Int {
+spec fn hearts_ahead(game: Game, outcomes: [Outcome], standpoint: Standpoint, ahead: Int) -> Int {
   game.hearts()
     - (if ahead > 0 { floods_in(outcomes[0]) + thirst_in(outcomes[0]) } else { 0 })
-    - (if ahead > 1 and first_weeks > 1 { thirst_in(outcomes[1]) } else { 0 })
+    - (if ahead > 1 and standpoint != :undecided { thirst_in(outcomes[1]) } else { 0 })
     - (if ahead > 1 { floods_in(outcomes[1]) } else { 0 })
     - (if ahead > 2 { floods_in(outcomes[2]) } else { 0 })
     - (if ahead > 3 { floods_in(outcomes[3]) } else { 0 })
@@ -119,8 +120,9 @@ pub proof fn only_amends_save_it(before: Game, plans: [Plan], later: [Game]) {
 // Whatever rain falls, certain harms take the last heart from just the release that makes them so.
 proof fn certain_harms_stay_certain(before: Game, plan: Plan, after: Game) {
   require after.follows(before, plan)
-  claim is_lost(after, preview(after, Plan {}), 1, 0)
-    == (is_lost(before, preview(before, Plan {}), 1, 0) or is_lost_to_certain_harms(before, plan))
+  claim is_lost(after, preview(after, Plan {}), :undecided)
+    == (is_lost(before, preview(before, Plan {}), :undecided)
+      or is_lost_to_certain_harms(before, plan))
   claim is_short_of_hearts(after)
     == (is_short_of_hearts(before) or leaves_short_of_hearts(before, plan))
 
