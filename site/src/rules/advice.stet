@@ -2,7 +2,7 @@
 import ./cards { Card }
 import ./game { Game }
 import ./gates { Gate, Plan }
-import ./last_heart { count_harms, is_beyond_amends, is_beyond_saving }
+import ./last_heart { count_harms, loses_despite_amends_first, is_beyond_saving }
 import ./outcome { Outcome }
 import ./preview { preview }
 import ./standpoint { certain_weeks }
@@ -80,7 +80,7 @@ fn worth(game: Game, plan: Plan) -> Int {
 // With no rain to come, it's known for sure whether the cards that are kept can last out the year.
 fn drought_cost(game: Game, plan: Plan) -> Int {
   if not game.is_rainless() or is_beyond_saving(game) { return 0 }
-  if is_beyond_amends(game, preview(game, plan)) { certain_loss_cost } else { 0 }
+  if loses_despite_amends_first(game, preview(game, plan)) { certain_loss_cost } else { 0 }
 }
 
 // A year is lost if no rain could be light enough, or if no later release could save the last
@@ -88,7 +88,7 @@ fn drought_cost(game: Game, plan: Plan) -> Int {
 fn loss_cost(game: Game, outcomes: [Outcome], kept: Int) -> Int {
   if kept + game.next_sky().least > game.works.capacity() { return certain_loss_cost }
   if count_harms(outcomes, certain_weeks) < game.hearts() { return 0 }
-  if is_beyond_amends(game, outcomes) { certain_loss_cost } else { needing_amends_cost }
+  if loses_despite_amends_first(game, outcomes) { certain_loss_cost } else { needing_amends_cost }
 }
 
 // Later thirst can still be prevented, though for the first week of it, only a pair is fast enough.

@@ -95,7 +95,7 @@ fn is_warned_of_loss(game: Game, release: Plan) -> Bool {
     else => false
   })
 
-  harms >= game.hearts() + Int(game.can_make_amends())
+  harms >= game.hearts() + Int(game.accepts_amends())
     or warnings.any(danger => danger is :will_overflow(_))
 }
 

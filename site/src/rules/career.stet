@@ -113,18 +113,18 @@ pub fn Career.end_week(edit self, plan: Plan) {
   @game.end_week(plan)
 }
 
-pub fn Career.can_make_amends(self) -> Bool {
+pub fn Career.accepts_amends(self) -> Bool {
   claim result
     == (@game.status() == :playing
       and @game.hearts() < 3
       and @purse() >= 200
       and @game.amends != :made)
 
-  @game.can_make_amends()
+  @game.accepts_amends()
 }
 
 pub fn Career.make_amends(edit self) {
-  claim succeeds == (old self).can_make_amends()
+  claim succeeds == (old self).accepts_amends()
   claim if fails { identical(self, old self) } else { @follows_amends(old self) }
 
   @game.make_amends()
@@ -136,7 +136,7 @@ pub spec fn Career.follows_amends(self, before: Career) -> Bool {
     and identical(@earlier, before.earlier)
     and @game.follows_amends(before.game)
     and @balance() == before.balance() - 200
-    and not @can_make_amends()
+    and not @accepts_amends()
 }
 
 pub fn Career.next_climate(self) -> Climate { career_climates[@stage() + 1] }

@@ -65,7 +65,7 @@ test "each year's amends cost 200, and their heart carries over" {
   var career = first_winter(157)
   career.end_winter(Works {})
   career.follow_advice()
-  expect career.game.hearts() == 1 and not career.can_make_amends()
+  expect career.game.hearts() == 1 and not career.accepts_amends()
 
   career.end_winter(Works {})
   career.make_amends()
@@ -74,7 +74,7 @@ test "each year's amends cost 200, and their heart carries over" {
     career.end_week(release)
   }
 
-  expect career.game.hearts() == 2 and not career.can_make_amends()
+  expect career.game.hearts() == 2 and not career.accepts_amends()
   career.follow_advice()
   expect (career.game.hearts(), career.purse()) == (1, 1172)
   career.end_winter(Works {})

@@ -5,7 +5,9 @@ import ./advice { advise }
 import ./cards { Card, cards_where }
 import ./game { Game, game_with, with_purse }
 import ./gates { Gate, Plan }
-import ./last_heart { counts_on_amends, is_beyond_amends, is_beyond_saving, throws_year_away }
+import ./last_heart {
+  counts_on_amends, loses_despite_amends_first, is_beyond_saving, throws_year_away,
+}
 import ./notation { written }
 import ./preview { preview }
 import ./variety { choose_plan, numbered_works }
@@ -153,7 +155,8 @@ fn check_week(game: Game, edit rng: Rng, edit seen: Set<Text>) {
     expect throws_year_away(game, way.plan) == (has_hope and not leaves_hope)
 
     is_made_good = search.amended(now) is some(paid) and search.survives(search.after(paid, way))
-    expect is_beyond_amends(game, preview(game, way.plan)) == not (leaves_hope or is_made_good)
+    expect loses_despite_amends_first(game, preview(game, way.plan))
+      == not (leaves_hope or is_made_good)
     if has_hope and not leaves_hope {
       seen.add(if is_made_good { "amends first" } else { "lost" })
     }
@@ -182,7 +185,7 @@ fn deal_last_weeks(edit rng: Rng) -> Game {
 }
 
 fn play_at_random(edit game: Game, edit rng: Rng) {
-  if game.can_make_amends() and rng.chance(0.15) { game.make_amends() }
+  if game.accepts_amends() and rng.chance(0.15) { game.make_amends() }
   plans = Search(game).ways.map(way => way.plan)
   is_waiting = game.status() != :playing or rng.chance(0.3)
   game.end_week(plans[if is_waiting { 0 } else { rng.below(plans.size) }])

@@ -184,21 +184,23 @@ pub fn Game.has_met_goal(self) -> Bool {
   @status() == :survived and @power() >= @climate.power_goal
 }
 
-pub fn Game.can_make_amends(self) -> Bool {
+// A year accepts amends even if it's beyond saving, since an old save may have them there. Whether
+// a player can make them is up to last_heart.offers_amends.
+pub fn Game.accepts_amends(self) -> Bool {
   @amends == :affordable and @status() == :playing and @hearts() < full_hearts
 }
 
 pub fn Game.make_amends(edit self) {
-  claim succeeds == (old self).can_make_amends()
+  claim succeeds == (old self).accepts_amends()
   claim if fails { identical(self, old self) } else { @follows_amends(old self) }
 
-  if not @can_make_amends() { fail CannotMakeAmends {} }
+  if not @accepts_amends() { fail CannotMakeAmends {} }
   @amends = :made
 }
 
 // One heart is back, and all else is as it was, down to the cards that are still to come.
 pub spec fn Game.follows_amends(self, before: Game) -> Bool {
-  before.can_make_amends()
+  before.accepts_amends()
     and @hearts() == before.hearts() + 1
     and identical(self, Game { ..before, amends: :made })
 }

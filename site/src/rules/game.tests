@@ -69,9 +69,9 @@ test "amends restore one missing heart, once, and it's lost like any other" {
 test "amends can be made in the last week, and not in the runoff or by a dismissed keeper" {
   var game = with_purse(game_with("7s 7h", weeks: [parched, sunny]))
   game.end_week(plan())
-  expect game.can_make_amends()
+  expect game.accepts_amends()
   game.end_week(plan(pairs: "7s 7h"))
-  expect game.status() == :running_off and not game.can_make_amends()
+  expect game.status() == :running_off and not game.accepts_amends()
 
   var lost = with_purse(game_with("7s", weeks: List.filled(5, parched)), hearts: 2)
   for _ in 0..2 { lost.end_week(plan()) }

@@ -1,4 +1,10 @@
 // When a release is sure to take the last heart, and when it's too late to save it.
+//
+// It all comes down to `is_dismissal_sure`, which is asked from three standpoints:
+//
+//   :undecided   is_beyond_saving             The year is lost, whatever is done.
+//   :planned     loses_despite_amends_first   This release loses it, even after amends.
+//   :released    throws_year_away             This release loses it, if it's played now.
 import ./dangers { Danger, dangers, threatens }
 import ./dry_weeks {
   can_last_out, no_release_beats_the_search, the_runoff_has_only_floods, the_search_counts_amends,
@@ -28,11 +34,11 @@ pub fn is_beyond_saving(game: Game) -> Bool {
 
   proof empty_rivers_flood_nothing(game)
   proof the_runoff_has_only_floods(game)
-  is_hopeless(game, preview(game, Plan {}), :undecided)
+  is_dismissal_sure(game, preview(game, Plan {}), :undecided)
 }
 
-// Game still takes amends in a year that's beyond saving, since a save may have them there.
-pub fn offers_amends(game: Game) -> Bool { game.can_make_amends() and not is_beyond_saving(game) }
+// Whether the player can make amends now.
+pub fn offers_amends(game: Game) -> Bool { game.accepts_amends() and not is_beyond_saving(game) }
 
 // Whether this is the release that puts the year beyond saving.
 pub fn throws_year_away(game: Game, plan: Plan) -> Bool {
@@ -45,7 +51,7 @@ pub fn throws_year_away(game: Game, plan: Plan) -> Bool {
     result or is_beyond_saving(game)
   }
 
-  claim if is_lost_to_certain_harms(game, plan) { result or is_beyond_saving(game) }
+  claim if loses_to_certain_harms(game, plan) { result or is_beyond_saving(game) }
 
   // During the runoff there's nothing left to decide.
   claim if game.status() == :running_off and game.allows(plan) { not result }
@@ -54,7 +60,7 @@ pub fn throws_year_away(game: Game, plan: Plan) -> Bool {
   proof the_runoff_has_only_floods(game)
   proof five_weeks_add_up(preview(game, plan))
   proof five_weeks_add_up(preview(game, Plan {}))
-  is_hopeless(game, preview(game, plan), :released) and not is_beyond_saving(game)
+  is_dismissal_sure(game, preview(game, plan), :released) and not is_beyond_saving(game)
 }
 
 // Whether this release would throw the year away, but that amends in a later week could save it.
@@ -73,13 +79,13 @@ pub fn counts_on_amends(game: Game, plan: Plan) -> Bool {
 }
 
 // Whether a release with this preview takes the last heart, even with amends before it or after.
-pub fn is_beyond_amends(game: Game, outcomes: [Outcome]) -> Bool {
-  is_hopeless(game, outcomes, :planned)
+pub fn loses_despite_amends_first(game: Game, outcomes: [Outcome]) -> Bool {
+  is_dismissal_sure(game, outcomes, :planned)
 }
 
 // Whether the certain harms are reason enough, if a release throws the year away.
-pub fn is_lost_to_certain_harms(game: Game, plan: Plan) -> Bool {
-  is_lost(game, preview(game, plan), :released)
+pub fn loses_to_certain_harms(game: Game, plan: Plan) -> Bool {
+  certain_harms_dismiss(game, preview(game, plan), :released)
 }
 
 // The harms that no later release could prevent, with the earliest first.
@@ -98,28 +104,30 @@ pub fn certain_harms(game: Game, plan: Plan) -> List<Danger> {
 }
 
 // Counts every flood, and the thirst in the first few weeks.
-pub fn count_harms(outcomes: [Outcome], first_weeks: Int) -> Int {
-  claim result == outcomes.sum(floods_in) + outcomes[..first_weeks].sum(thirst_in)
+pub fn count_harms(outcomes: [Outcome], thirsty_weeks: Int) -> Int {
+  claim result == outcomes.sum(floods_in) + outcomes[..thirsty_weeks].sum(thirst_in)
 
   floods = outcomes.sum(outcome => Town.all.count(town => outcome.floods(town)))
-  floods + outcomes[..first_weeks].count(outcome => outcome.parches(:alderford))
+  floods + outcomes[..thirsty_weeks].count(outcome => outcome.parches(:alderford))
 }
 
-// With no rain to come, the cards that are kept are all there'll be, so later thirst counts too.
-fn is_hopeless(game: Game, outcomes: [Outcome], standpoint: Standpoint) -> Bool {
-  is_lost(game, outcomes, standpoint)
+// While rain can still come, only the certain harms count. After that, the cards that are kept are
+// all there'll be, so later thirst counts too.
+fn is_dismissal_sure(game: Game, outcomes: [Outcome], standpoint: Standpoint) -> Bool {
+  certain_harms_dismiss(game, outcomes, standpoint)
     or (game.is_rainless() and not can_last_out(game, outcomes, standpoint))
 }
 
-// Whether the harms take the last heart, even with amends `soonest` weeks ahead or later.
-fn is_lost(game: Game, outcomes: [Outcome], standpoint: Standpoint) -> Bool {
+// Whether the certain harms take the last heart, even with any amends that there's still time for.
+fn certain_harms_dismiss(game: Game, outcomes: [Outcome], standpoint: Standpoint) -> Bool {
   require outcomes.size == 5
-  claim result == is_doomed(game, outcomes, standpoint)
+  claim result == (most_hearts_left(game, outcomes, standpoint) <= 0)
 
   var hearts = game.hearts(), has_chance = false
   for ahead, outcome in outcomes {
     invariant hearts == hearts_ahead(game, outcomes, standpoint, ahead)
-    invariant has_chance == any week in 0..ahead { is_chance(game, outcomes, standpoint, week) }
+    invariant has_chance
+      == any week in 0..ahead { is_week_for_amends(game, outcomes, standpoint, week) }
 
     is_open = standpoint.leaves_time_for_amends(ahead) and game.week() + ahead < game.week_count()
     if is_open and game.amends == :affordable and 0 < hearts < full_hearts { has_chance = true }

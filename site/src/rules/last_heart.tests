@@ -77,7 +77,7 @@ test "a keeper with three hearts can count on amends only if one is lost before 
   var late = with_purse(game_with(long_run, weeks: [sunny, parched]))
   expect throws_year_away(late, release)
   late.end_week(release)
-  expect is_beyond_saving(late) and not late.can_make_amends()
+  expect is_beyond_saving(late) and not late.accepts_amends()
 }
 
 // A keeper with two hearts, in the first of some dry weeks, which is thirsty and leaves one.

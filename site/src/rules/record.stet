@@ -252,7 +252,7 @@ pub fn Record.make_amends(edit self, seen: Record) -> Bool {
   claim result
     == (old self == seen
       and seen.replay_career() is some(was)
-      and was.can_make_amends()
+      and was.accepts_amends()
       and not is_beyond_saving(was.game))
   claim if result {
     seen.replay_career() is some(was) and @replay_career() is some(now) and now.follows_amends(was)

@@ -144,9 +144,9 @@ fn check_preview(game: Game, plan: Plan, coming: [Row]) {
 
 fn sometimes_make_amends(edit game: Game, edit timetable: Timetable, edit rng: Rng) {
   lacks_a_heart = timetable.hearts_before(game.week()) < 3
-  expect game.can_make_amends()
+  expect game.accepts_amends()
     == (timetable.can_pay and lacks_a_heart and game.week() < game.week_count())
-  if game.can_make_amends() and rng.chance(0.2) {
+  if game.accepts_amends() and rng.chance(0.2) {
     game.make_amends()
     timetable.hearts_given += 1
     timetable.can_pay = false

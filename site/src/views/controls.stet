@@ -2,7 +2,7 @@
 import icons { Icon }
 import ../rules/career { amends_price }
 import ../rules/dangers { dangers }
-import ../rules/last_heart { is_beyond_saving, offers_amends }
+import ../rules/last_heart { offers_amends }
 import ../session { Reply }
 import ./wording { recap, warn_of }
 
@@ -18,7 +18,7 @@ fn explain(reply: Reply) -> Text {
 }
 
 live warnings = dangers(session.game, session.plan)
-live is_lost = is_beyond_saving(session.game)
+live is_beyond_saving = last_heart.is_beyond_saving(session.game)
 
 live prompt = if not session.is_playing {
   "The year is over, and the last water is running off to the sea."
@@ -40,7 +40,7 @@ pub view Controls() {
   <section class="panel controls" aria-label="This week">
     <p class="prompt" role="status" class.reply={session.reply is not none}>{@prompt}</p>
     <ul class="warnings" aria-live="polite">
-      if @is_lost {
+      if @is_beyond_saving {
         <li class="lost"><Icon name={icons.heart_crack}/>"This year can't be saved."</li>
       }
       for position, danger in @warnings key position {
@@ -48,7 +48,7 @@ pub view Controls() {
           <Icon name={icons.triangle_alert}/>{warn_of(danger)}
         </li>
       }
-      if @warnings.is_empty() and not @is_lost and session.is_playing {
+      if @warnings.is_empty() and not @is_beyond_saving and session.is_playing {
         <li class="safe">
           <Icon name={icons.circle_check}/>"No overflow next week, and no flood in sight."
         </li>

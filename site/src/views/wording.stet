@@ -3,7 +3,7 @@ import ../rules/career { Score, amends_price }
 import ../rules/dangers { Danger }
 import ../rules/game { Game }
 import ../rules/gates { Plan }
-import ../rules/last_heart { certain_harms, is_beyond_amends, is_lost_to_certain_harms }
+import ../rules/last_heart { certain_harms, loses_despite_amends_first, loses_to_certain_harms }
 import ../rules/outcome { Outcome }
 import ../rules/preview { preview }
 import ../rules/valley { Town }
@@ -43,14 +43,14 @@ pub fn explain_risk(game: Game, plan: Plan) -> Text {
 }
 
 pub fn explain_loss(game: Game, plan: Plan) -> Text {
-  reason = if is_lost_to_certain_harms(game, plan) {
+  reason = if loses_to_certain_harms(game, plan) {
     blame_certain_harms(game, plan)
   } else {
     blame_dry_weeks(game, plan)
   }
 
   var words = "The year will be lost. {reason}"
-  if not is_beyond_amends(game, preview(game, plan)) {
+  if not loses_despite_amends_first(game, preview(game, plan)) {
     words.add("\n\nGoing back to make amends first, for {amends_price}, would leave you a heart.")
   }
 

@@ -14,17 +14,23 @@ spec fn stakes_last_heart(game: Game, plan: Plan) -> Bool {
     and shut.sum(floods_in) + thirst_in(shut[0]) < game.hearts()
 }
 
-spec fn is_doomed(game: Game, outcomes: [Outcome], standpoint: Standpoint) -> Bool {
-  has_chance = is_chance(game, outcomes, standpoint, 0)
-    or is_chance(game, outcomes, standpoint, 1)
-    or is_chance(game, outcomes, standpoint, 2)
-    or is_chance(game, outcomes, standpoint, 3)
-    or is_chance(game, outcomes, standpoint, 4)
-  hearts_ahead(game, outcomes, standpoint, 5) + Int(has_chance) <= 0
+// The hearts that outlast the certain harms, with amends if there's a week for them.
+spec fn most_hearts_left(game: Game, outcomes: [Outcome], standpoint: Standpoint) -> Int {
+  has_chance = is_week_for_amends(game, outcomes, standpoint, 0)
+    or is_week_for_amends(game, outcomes, standpoint, 1)
+    or is_week_for_amends(game, outcomes, standpoint, 2)
+    or is_week_for_amends(game, outcomes, standpoint, 3)
+    or is_week_for_amends(game, outcomes, standpoint, 4)
+  hearts_ahead(game, outcomes, standpoint, 5) + Int(has_chance)
 }
 
 // Amends take a week of the year that begins with one or two hearts, and hasn't been played.
-spec fn is_chance(game: Game, outcomes: [Outcome], standpoint: Standpoint, ahead: Int) -> Bool {
+spec fn is_week_for_amends(
+  game: Game,
+  outcomes: [Outcome],
+  standpoint: Standpoint,
+  ahead: Int,
+) -> Bool {
   game.amends == :affordable
     and not (ahead == 0 and standpoint == :released)
     and game.week() + ahead < game.week_count()
@@ -120,9 +126,9 @@ pub proof fn only_amends_save_it(before: Game, plans: [Plan], later: [Game]) {
 // Whatever rain falls, certain harms take the last heart from just the release that makes them so.
 proof fn certain_harms_stay_certain(before: Game, plan: Plan, after: Game) {
   require after.follows(before, plan)
-  claim is_lost(after, preview(after, Plan {}), :undecided)
-    == (is_lost(before, preview(before, Plan {}), :undecided)
-      or is_lost_to_certain_harms(before, plan))
+  claim certain_harms_dismiss(after, preview(after, Plan {}), :undecided)
+    == (certain_harms_dismiss(before, preview(before, Plan {}), :undecided)
+      or loses_to_certain_harms(before, plan))
   claim is_short_of_hearts(after)
     == (is_short_of_hearts(before) or leaves_short_of_hearts(before, plan))
 
