@@ -5,6 +5,7 @@ import widgets/toasts
 import widgets/tooltips
 import ./commands
 import ./links
+import ./question
 import ./rules/record { Record }
 import ./screen
 import ./session
@@ -36,30 +37,34 @@ claim never uses Record.end_week except [session.save_week]
 
 claim before session.save_week(seen, release) {
   Record.could_overflow(seen, release) returned false
-    or session.confirm_risk(seen, release) returned true
-    or session.confirm_need_for_amends(seen, release) returned true
-    or session.confirm_loss(seen, release) returned true
+    or any question.ask(shown, plan, asked) returned true {
+      shown == seen and plan == release and asked.could_overflow
+    }
 }
 
 claim before session.save_week(seen, release) {
   Record.throws_year_away(seen, release) returned false
-    or session.confirm_loss(seen, release) returned true
+    or any question.ask(shown, plan, asked) returned true {
+      shown == seen and plan == release and asked.topic is :loss(_, _)
+    }
 }
 
 // Nor does the page say of any other release that it will lose the year.
-claim before session.confirm_loss(seen, release) {
-  Record.throws_year_away(seen, release) returned true
+claim before question.ask(seen, release, asked) {
+  if asked.topic is :loss(_, _) { Record.throws_year_away(seen, release) returned true }
 }
 
 // A release that only amends could make good has a question of its own, and no other release does.
 claim before session.save_week(seen, release) {
   Record.throws_year_away(seen, release) returned true
     or Record.counts_on_amends(seen, release) returned false
-    or session.confirm_need_for_amends(seen, release) returned true
+    or any question.ask(shown, plan, asked) returned true {
+      shown == seen and plan == release and asked.topic == :need_for_amends
+    }
 }
 
-claim before session.confirm_need_for_amends(seen, release) {
-  Record.counts_on_amends(seen, release) returned true
+claim before question.ask(seen, release, asked) {
+  if asked.topic == :need_for_amends { Record.counts_on_amends(seen, release) returned true }
 }
 
 table Sheet | label: Str    | icon: icons.Drawing {

@@ -1,13 +1,12 @@
 // The game that's being played, and the release or the works that the player is planning.
 import storage
-import widgets/dialog
+import ./question
 import ./rules/advice { advise }
 import ./rules/cards { Card }
 import ./rules/gates { Gate, Plan }
 import ./rules/preview { preview }
 import ./rules/record { Record, Setup }
 import ./rules/works { Level, Work, Works }
-import ./views/wording { explain_loss, explain_need_for_amends, explain_risk }
 
 // Everyone begins with this year, because its opening hand has something for every gate.
 const first_year = 7
@@ -148,12 +147,8 @@ task run_off {
 fn try_week() -> Bool {
   // Another tab may change the game and empty the gates while the question is open.
   (seen, release) = (copy @record, copy @plan)
-  if seen.throws_year_away(release) {
-    if not await confirm_loss(seen, release) { return false }
-  } else if seen.counts_on_amends(release) {
-    if not await confirm_need_for_amends(seen, release) { return false }
-  } else if seen.could_overflow(release) {
-    if not await confirm_risk(seen, release) { return false }
+  if question.choose(seen, release) is some(due) {
+    if not await question.ask(seen, release, due) { return false }
   }
 
   save_week(seen, release)
@@ -163,46 +158,4 @@ fn try_week() -> Bool {
 fn save_week(seen: Record, release: Plan) {
   @saved.change(it => it.end_week(seen, release))
   clear_table()
-}
-
-fn confirm_risk(seen: Record, release: Plan) -> Bool {
-  claim if result { dialog.confirm returned true }
-
-  await dialog.confirm(
-    "Risk an overflow?",
-    detail: explain_risk(seen.replay(), release),
-    accept: "Risk it",
-    decline: "Go back",
-    is_destructive: true,
-  )
-}
-
-fn confirm_loss(seen: Record, release: Plan) -> Bool {
-  claim if result { dialog.confirm returned true }
-
-  await dialog.confirm(
-    "Give up your last heart?",
-    detail: explain_loss(seen.replay(), release) + overflow_postscript(seen, release),
-    accept: "Lose the year",
-    decline: "Go back",
-    is_destructive: true,
-  )
-}
-
-fn confirm_need_for_amends(seen: Record, release: Plan) -> Bool {
-  claim if result { dialog.confirm returned true }
-
-  await dialog.confirm(
-    "Risk your last heart?",
-    detail: explain_need_for_amends(seen.replay(), release) + overflow_postscript(seen, release),
-    accept: "Risk it",
-    decline: "Go back",
-    is_destructive: true,
-  )
-}
-
-// If the lake could overflow too, a question about the last heart gives both.
-fn overflow_postscript(seen: Record, release: Plan) -> Text {
-  if not seen.could_overflow(release) { return "" }
-  "\n\nThe lake could overflow first. {explain_risk(seen.replay(), release)}"
 }

@@ -2,9 +2,10 @@
 import icons { Icon }
 import ../rules/career { amends_price }
 import ../rules/dangers { dangers }
+import ../rules/game { Game }
 import ../rules/last_heart { offers_amends }
 import ../session { Reply }
-import ./wording { recap, warn_of }
+import ./wording { harms, warn_of }
 
 fn explain(reply: Reply) -> Text {
   match reply {
@@ -15,6 +16,18 @@ fn explain(reply: Reply) -> Text {
     :suggested => "The old keeper would release these. You may do better."
     :made_amends => "You made amends, and have a heart back."
   }
+}
+
+// What happened when the last week ended.
+fn recap(game: Game) -> Text {
+  outcome = game.latest()
+  var sentences = harms(outcome).map(harm => "{harm}!")
+  if outcome.power() > 0 { sentences.push("The mills made {outcome.power()}.") }
+  rain = game.rain_in(game.week()) else panic("only a game that goes on has a recap")
+  sentences.push(
+    if rain == 0 { "No rain fell." } else { "Rain dealt {rain.with_noun("card", "cards")}." }
+  )
+  sentences.join(" ")
 }
 
 live warnings = dangers(session.game, session.plan)

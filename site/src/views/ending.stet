@@ -4,8 +4,9 @@ import ../links
 import ../rules/career { Career, earnings }
 import ../rules/game { Game }
 import ../rules/valley { Town }
+import ../rules/works { Work, Works }
 import ../session
-import ./wording { list_works, sum_up }
+import ./wording { sum_up }
 
 pub view Ending(on.choose_year) {
   <section class="panel ending" aria-label="The end of the year">
@@ -96,4 +97,12 @@ fn story(game: Game) -> Text {
 
 fn tally(count: Int, one: Str, several: Str) -> Text {
   if count == 0 { "no {several}" } else { count.with_noun(one, several) }
+}
+
+fn list_works(works: Works) -> Text {
+  names = Work.all.filter(work => works.level(work) > 0).map(work => {
+    if works.level(work) == 1 { "{work.label}" } else { "{work.label} (twice)" }
+  })
+
+  if names.is_empty() { "none" } else { names.join(", ") }
 }
