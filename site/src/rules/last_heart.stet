@@ -142,7 +142,7 @@ fn is_short_of_hearts(game: Game) -> Bool {
   claim if result { game.status() != :survived }
 
   proof empty_rivers_flood_nothing(game)
-  count_harms(preview(game, Plan {}), 1) >= game.hearts()
+  count_harms(preview(game, Plan {}), Standpoint.undecided.settled_weeks()) >= game.hearts()
 }
 
 // Whether this is the release that makes them so.
