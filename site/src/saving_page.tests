@@ -3,8 +3,9 @@ import test_tabs { BrowserTab, css, open_blank_tab, open_tab, role, wait }
 import ./player {
   afloat_at, end_week, lake, load, play_perfect_year, play_week, switch_to_year, warnings, week,
 }
+import ./rules/moves { Release }
 import ./rules/notation { hand }
-import ./rules/record { Record, Release }
+import ./rules/record { Record }
 
 with test_tabs
 

@@ -1,19 +1,18 @@
 // What's saved between visits. It has the moves and not the position, and the game is played again
 // from them, so nothing that's stored can put the game in a state that the rules don't allow.
 import json { Json }
-import ./cards { Card, CardId }
 import ./career { Career, Score }
 import ./career_record { CareerRecord }
 import ./dangers { the_forecast_can_be_trusted, worst_excess }
 import ./game { Game }
-import ./gates { Gate, Plan }
+import ./gates { Plan }
 import ./last_heart {
   a_year_is_thrown_away_once, amends_were_counted, is_beyond_saving, offers_amends,
 }
+import ./moves { Release, move_of, plan_of }
+import ./replay { Playable, after_all, moves_only_pass_weeks, replay_from }
 import ./weather { Climate, YearNumber }
 import ./works { Works }
-
-pub data Release { card: CardId, gate: Gate }
 
 // The best year that's been survived in a climate. Stars count first, and then power.
 pub data Best { climate: Climate, stars: Int, power: Int }
@@ -31,7 +30,6 @@ pub data Record {
   best_career: Score? = none,
 }
 
-pub Release is Json
 pub Best is Json
 pub Record is Json
 
@@ -66,7 +64,6 @@ pub fn Record.is_under_way(self) -> Bool {
   }
 }
 
-// Stops at the first move that the rules refuse, which only a damaged record can have.
 fn Record.replay_year(self) -> Game {
   // Whatever was played before it, a single year has no works, and begins with three hearts.
   claim result.works == Works {} and result.first_hearts == 3
@@ -76,55 +73,13 @@ fn Record.replay_year(self) -> Game {
 
   spec start = Game(@climate, @year)
   claim result.climate == @climate and result.week() <= @moves.size
-  claim identical(game_after(start, @moves[..result.week()]), some(result))
+  claim identical(after_all(start, @moves[..result.week()]), some(result))
   claim if result.week() < @moves.size { not result.allows(plan_of(@moves[result.week()])) }
-  claim if game_after(start, @moves) is some(last) { identical(result, last) }
+  claim if after_all(start, @moves) is some(last) { identical(result, last) }
 
-  var game = Game(@climate, @year)
-  for week, move in @moves {
-    invariant game.climate == @climate and game.week() == week
-    invariant identical(game_after(start, @moves[..week]), some(game))
-
-    proof a_refused_move_ends_the_replay(start, @moves, week + 1)
-    game = played(game, move) else return game
-  }
-
-  game
-}
-
-// This is none if one of the moves is refused.
-spec fn game_after(start: Game, moves: [List<Release>]) -> Game? {
-  last = moves.last() else return start
-  played(try game_after(start, moves[..moves.size - 1]), last)
-}
-
-proof fn a_refused_move_ends_the_replay(start: Game, moves: [List<Release>], count: Int) {
-  require 0 <= count <= moves.size
-  claim if game_after(start, moves[..count]) is none { game_after(start, moves) is none }
-
-  decreases moves.size - count
-
-  if count < moves.size { a_refused_move_ends_the_replay(start, moves, count + 1) }
-}
-
-fn played(game: Game, move: [Release]) -> Game? {
-  claim (result is not none) == game.allows(plan_of(move))
-  claim if result is some(next) { next.follows(game, plan_of(move)) }
-
-  var next = copy game
-  next.end_week(plan_of(move)) catch _ { return none }
-  next
-}
-
-pub fn plan_of(move: [Release]) -> Plan {
-  Plan { gates: Map.of(move, release => (Card { id: release.card }, release.gate)) }
-}
-
-fn move_of(plan: Plan) -> List<Release> {
-  claim identical(plan_of(result), plan)
-
-  proof maps_go_by_entries()
-  plan.gates.map((card, gate) => Release { card: card.id, gate })
+  replayed = replay_from(Game(@climate, @year), @moves)
+  proof moves_only_pass_weeks(start, @moves[..replayed.count])
+  replayed.game
 }
 
 // `seen` is the record that the player was shown. Returns whether the game was started.
@@ -213,7 +168,7 @@ pub fn Record.end_week(edit self, seen: Record, plan: Plan) {
 
   if self != seen { return }
   (before, move) = (@replay(), move_of(plan))
-  game = played(before, move) else return
+  game = before.after(move) else return
   proof the_forecast_can_be_trusted(before, plan, game)
   proof a_year_is_thrown_away_once(before, plan, game)
   if edit @career is some(saved) {
@@ -226,7 +181,7 @@ pub fn Record.end_week(edit self, seen: Record, plan: Plan) {
   }
 
   @moves = @moves[..before.week()] + [move]
-  prove identical(game_after(Game(@climate, @year), @moves), some(game))
+  prove identical(after_all(Game(@climate, @year), @moves), some(game))
   if game.status() == :survived { @note_result(game) }
   prove if @replay() returns next { identical(next, game) }
 }
