@@ -3,7 +3,7 @@
 import json { Json }
 import ./career { Career }
 import ./moves { Step }
-import ./replay { Playable, after_all, replay_from }
+import ./replay { Playable, add_step, replay_from }
 import ./weather { YearNumber }
 
 pub data CareerRecord { number: YearNumber, steps: List<Step> = [] }
@@ -17,9 +17,5 @@ pub fn CareerRecord.add(edit self, step: Step) -> Career? {
   claim identical(result, (old self).replay().after(step))
   claim if result is some(next) { identical(@replay(), next) } else { identical(self, old self) }
 
-  replayed = replay_from(Career(@number), @steps)
-  next = try replayed.game.after(step)
-  @steps = @steps[..replayed.count] + [step]
-  prove identical(after_all(Career(@number), @steps), some(next))
-  next
+  add_step(Career(@number), edit @steps, step)
 }

@@ -10,9 +10,11 @@ import ./last_heart {
   a_year_is_thrown_away_once, amends_were_counted, is_beyond_saving, offers_amends,
 }
 import ./moves { Release, move_of, plan_of }
-import ./replay { Playable, after_all, moves_only_pass_weeks, replay_from }
+import ./replay { Playable, add_step, after_all, moves_only_pass_weeks, replay_from }
 import ./weather { Climate, YearNumber }
 import ./works { Works }
+
+part proofs/record
 
 // The best year that's been survived in a climate. Stars count first, and then power.
 pub data Best { climate: Climate, stars: Int, power: Int }
@@ -32,11 +34,6 @@ pub data Record {
 
 pub Best is Json
 pub Record is Json
-
-// A reload brings back the game that was saved.
-pub proof fn a_record_reads_back(record: Record) {
-  claim json.try_decode<Record>(json.encode(record)) == record
-}
 
 pub fn Record.setup(self) -> Setup {
   if @career is some(saved) { :career(saved.number) } else { :year(@climate, @year) }
@@ -123,67 +120,30 @@ pub fn Record.counts_on_amends(self, plan: Plan) -> Bool {
 // changed the record since, or if the game refuses the plan.
 pub fn Record.end_week(edit self, seen: Record, plan: Plan) {
   spec is_accepted = old self == seen and seen.replay().allows(plan)
-  claim if is_accepted { @replay().follows(seen.replay(), plan) }
-  claim if is_accepted and not seen.could_overflow(plan) { @replay().status() != :overflowed }
-
-  // Only the last rain can put a year beyond saving unannounced, and nobody is dismissed so.
-  spec is_known = is_beyond_saving(seen.replay()) or seen.throws_year_away(plan)
-  claim if is_accepted and (is_known or @replay().is_rainless() == seen.replay().is_rainless()) {
-    is_beyond_saving(@replay()) == is_known
-  }
-
-  claim if is_accepted and @replay().status() == :dismissed { is_known }
-
   claim if not is_accepted { identical(self, old self) }
-  claim if @replay() returns next { @bests == old @bests or next.status() == :survived }
-
-  // No best year is lost except to one that's at least as good, and a survived year counts.
-  claim every climate: Climate {
-    if (old self).best_in(climate) is some(best) { @has_best_as_good_as(best) }
-  }
-
-  claim if is_accepted
-      and @career is none
-      and @replay() returns next
-      and next.status() == :survived {
-    @has_best_as_good_as(Best { climate: next.climate, stars: next.stars(), power: next.power() })
-  }
-
-  // A week of a career leaves its earlier years as they were.
-  claim @setup() == (old self).setup()
-  claim if (old self).replay_career() is some(was) and @replay_career() is some(now) {
-    now.number == was.number and identical(now.earlier, was.earlier)
-  }
-
-  // A career never changes the climates' bests, and only one that ends can be the best career.
-  claim if @career is not none { @bests == old @bests }
-  claim if is_accepted
-      and @replay_career() is some(now)
-      and now.is_over()
-      and beats(now.score(), old @best_career) {
-    @best_career == now.score()
-  } else {
-    @best_career == old @best_career
-  }
+  claim if is_accepted { @follows_week(seen, plan) }
+  claim if is_accepted { @keeps_best_years(seen) }
+  claim if is_accepted { @keeps_best_career(seen) }
 
   if self != seen { return }
-  (before, move) = (@replay(), move_of(plan))
-  game = before.after(move) else return
-  proof the_forecast_can_be_trusted(before, plan, game)
-  proof a_year_is_thrown_away_once(before, plan, game)
+  move = move_of(plan)
   if edit @career is some(saved) {
-    career = saved.add(:week(move)) else panic("a career allows what its year does")
-    if career.is_over() { @note_score(career.score()) }
+    if saved.add(:week(move)) is some(career) { @note_career(career) }
+  } else {
+    if @add_to_year(move) is some(game) { @note_year(game) }
+  }
+}
 
-    // This step, and its twin below, spare the prover a long search.
-    prove if @replay() returns next { identical(next, game) }
-    return
+// Returns the single year as the move leaves it, or none if the rules refuse the move.
+fn Record.add_to_year(edit self, move: List<Release>) -> Game? {
+  claim identical(result, (old self).replay_year().after(move))
+  claim if result is some(next) {
+    identical(@replay_year(), next)
+  } else {
+    identical(self, old self)
   }
 
-  @moves = @moves[..before.week()] + [move]
-  prove identical(after_all(Game(@climate, @year), @moves), some(game))
-  if game.status() == :survived { @note_result(game) }
-  prove if @replay() returns next { identical(next, game) }
+  add_step(Game(@climate, @year), edit @moves, move)
 }
 
 // `seen` is the record whose winter the works were chosen in. This does nothing if another tab has
@@ -232,23 +192,12 @@ pub fn Record.best_in(self, climate: Climate) -> Best? {
   @bests.first_where(best => best.climate == climate)
 }
 
-spec fn Record.has_best_as_good_as(self, other: Best) -> Bool {
-  @best_in(other.climate) is some(best)
-    and (best.stars > other.stars or (best.stars == other.stars and best.power >= other.power))
-}
-
-fn Record.note_result(edit self, game: Game) {
+// Keeps a single year as its climate's best, if it's been survived and is better.
+fn Record.note_year(edit self, game: Game) {
   claim identical(self, Record { ..old self, bests: @bests })
-  claim @has_best_as_good_as(Best {
-    climate: game.climate,
-    stars: game.stars(),
-    power: game.power(),
-  })
+  claim @has_noted_year(old self, game)
 
-  claim every climate: Climate {
-    if (old self).best_in(climate) is some(best) { @has_best_as_good_as(best) }
-  }
-
+  if game.status() != :survived { return }
   latest = Best { climate: game.climate, stars: game.stars(), power: game.power() }
   if @best_in(game.climate) is some(best)
       and (best.stars, best.power) >= (latest.stars, latest.power) {
@@ -259,13 +208,10 @@ fn Record.note_result(edit self, game: Game) {
   @bests.push(latest)
 }
 
-spec fn beats(score: Score, best: Score?) -> Bool {
-  other = best else return true
-  if score.years != other.years { return score.years > other.years }
-  if score.stars != other.stars { score.stars > other.stars } else { score.purse > other.purse }
-}
-
-fn Record.note_score(edit self, latest: Score) {
+// Keeps a career as the best, if it has ended and is better.
+fn Record.note_career(edit self, career: Career) {
+  if not career.is_over() { return }
+  latest = career.score()
   if @best_career is some(best) and best >= latest { return }
   @best_career = latest
 }

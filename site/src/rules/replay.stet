@@ -60,6 +60,22 @@ pub fn replay_from<T: Playable>(start: T, steps: [T.Step]) -> Replay<T> {
   Replay { game, count: steps.size }
 }
 
+// Saves a step after those that can be replayed, in place of any that can't. Returns the game as
+// the step leaves it, or none if the rules refuse the step.
+pub fn add_step<T: Playable>(start: T, edit steps: List<T.Step>, step: T.Step) -> T? {
+  claim identical(result, replay_from(start, old steps).game.after(step))
+  claim if result is some(next) {
+    identical(after_all(start, steps), some(next))
+  } else {
+    identical(steps, old steps)
+  }
+
+  replayed = replay_from(start, steps)
+  next = try replayed.game.after(step)
+  steps = steps[..replayed.count] + [step]
+  next
+}
+
 // This is none if one of the steps is refused.
 pub spec fn after_all<T: Playable>(start: T, steps: [T.Step]) -> T? {
   last = steps.last() else return start
