@@ -172,8 +172,8 @@ test "the rules explain amends, and no longer speak of both hearts once there ar
   tab = open_saved(advised_spring(157, 2))
   tab.click(amends)
   tab.click("How to play")
-  expect tab.has_text(css(".hazards"), "Lose your last, and you're dismissed.")
+  expect tab.has_text(css(".year-rules"), "Lose your last, and you're dismissed.")
   for words in ["“Make amends” restores one", "200 from the purse", "once a year"] {
-    expect tab.has_text(css(".careers"), words)
+    expect tab.has_text(css(".career-rules"), words)
   }
 }

@@ -174,6 +174,7 @@ test "the rules give the three stars, with this climate's goal, and explain the 
   tab = open_tab("/")
   tab.click("How to play")
   expect tab.has_text(css(".help"), "Make 340 power")
+  expect tab.has_text(css(".help"), "costs a heart. Lose all 3, and you're dismissed.")
   switch_to_year(tab, :monsoon, 47)
   tab.click("How to play")
   expect tab.texts(css(".help .goals li")) == ["Survive the year", "Harm no town", "Make 550 power"]

@@ -199,7 +199,7 @@ test "the rules explain careers, with the price of each work" {
   tab = open_tab("/")
   tab.click("How to play")
   for words in ["gentle, stormy, stormy, monsoon, monsoon", "Hearts carry over", "one heart back"] {
-    expect tab.has_text(css(".careers"), words)
+    expect tab.has_text(css(".career-rules"), words)
   }
 
   expect tab.texts(css(".prices li")) == [

@@ -1,6 +1,6 @@
 // The dialog that begins another game.
 import test_tabs { css, open_tab }
-import ./player { load, pick, play_week, week }
+import ./player { load, open_career, pick, play_week, week }
 
 with test_tabs
 
@@ -32,4 +32,17 @@ test "choosing a new year warns only when there's a game to give up" {
   play_week(tab)
   tab.click("New year")
   expect tab.is_visible("This gives up the year that you're playing.")
+}
+
+test "the dialog opens on the kind of game that's being played, and a typed number outlasts a choice" {
+  tab = open_career(7)
+  tab.click("New year")
+  expect tab.is_checked("Career")
+  tab.type("Career number", "42")
+  tab.click("Stormy")
+  expect tab.value("Year") == "42" and not tab.is_checked("Career")
+  tab.click("Begin")
+  expect tab.has_text(css(".year"), "Stormy year 42")
+  tab.click("New year")
+  expect tab.is_checked("Stormy")
 }

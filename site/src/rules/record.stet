@@ -35,6 +35,19 @@ pub data Record {
 pub Best is Json
 pub Record is Json
 
+pub fn Setup.number(self) -> YearNumber {
+  match self {
+    :year(_, number) | :career(number) => number
+  }
+}
+
+pub fn Setup.with_number(self, number: YearNumber) -> Setup {
+  match self {
+    :year(climate, _) => :year(climate, number)
+    :career(_) => :career(number)
+  }
+}
+
 pub fn Record.setup(self) -> Setup {
   if @career is some(saved) { :career(saved.number) } else { :year(@climate, @year) }
 }

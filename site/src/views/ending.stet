@@ -6,6 +6,7 @@ import ../rules/game { Game }
 import ../rules/valley { Town }
 import ../rules/works { Work, Works }
 import ../session
+import ./stars { Star }
 import ./wording { sum_up }
 
 pub view Ending(on.choose_year) {
@@ -59,13 +60,13 @@ pub view YearResult(game: Game) {
     <p>{story(game)}</p>
   </div>
   <ul class="stars" aria-label="{game.stars()} of 3 stars">
-    <Star is_won={game.status() == :survived} label="Survive the year"/>
-    <Star is_won={game.has_harmed_nobody()} label="Harm no town"/>
-    <Star is_won={game.has_met_goal()} label="Make {game.climate.power_goal} power"/>
+    for star in Star.all {
+      <Award is_won={star.is_won(game)} label={star.label(game)}/>
+    }
   </ul>
 }
 
-view Star(is_won: Bool, label: Str) {
+view Award(is_won: Bool, label: Str) {
   <li class.won={is_won}>
     <Icon name={icons.star}/>
     {label}

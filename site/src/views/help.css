@@ -21,7 +21,7 @@ h2 { margin: 0 0 8px; font: italic 600 1.7rem / 1.15 var(--font-heading); outlin
 
 h3 { margin: 0 0 6px; font: italic 600 1.25rem var(--font-heading) }
 
-.hazards, .careers { display: grid; grid-template-columns: auto 1fr; gap: 7px 16px; margin: 0 0 12px }
+.year-rules, .career-rules { display: grid; grid-template-columns: auto 1fr; gap: 7px 16px; margin: 0 0 12px }
 dt { color: var(--gold); font-size: inherit; font-weight: 700 }
 dt, dd { margin: 0 }
 

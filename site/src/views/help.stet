@@ -5,6 +5,7 @@ import widgets/shortcuts
 import ../commands
 import ../rules/cards { Card, Suit, card_of }
 import ../rules/career { amends_price }
+import ../rules/game { Game }
 import ../rules/gates { Gate }
 import ../rules/valley { Town }
 import ../rules/weather { Sky }
@@ -12,6 +13,7 @@ import ../rules/works { Work }
 import ../session
 import ./faces { Strip }
 import ./skies { SkyIcon, rain_range }
+import ./stars { Star }
 
 pub table example(gate: Gate) -> List<Card> {
   :pairs => [card_of(8, :spades), card_of(8, :hearts)]
@@ -67,8 +69,8 @@ pub view HelpDialog(on.close) {
         </li>
       }
     </ul>
-    <Hazards/>
-    <Careers/>
+    <YearRules/>
+    <CareerRules/>
     <details>
       <summary>"Keys"</summary>
       <shortcuts.Sheet commands={commands.commands}/>
@@ -77,10 +79,17 @@ pub view HelpDialog(on.close) {
   </dialog.Dialog>
 }
 
-view Hazards() {
+// This is how many harms would end the year. Amends add one to the hearts that it began with, which
+// can make four where the scoreboard shows three, so after them no number is given.
+fn every_heart(game: Game) -> Text {
+  if game.amends == :made { return "your last" }
+  if game.first_hearts == 2 { "both" } else { "all {game.first_hearts}" }
+}
+
+view YearRules() {
   live works = session.game.works
 
-  <dl class="hazards">
+  <dl class="year-rules">
     <dt>"Rain"</dt>
     <dd>
       <ul class="skies">
@@ -107,14 +116,7 @@ view Hazards() {
     <dt>"Goodwill"</dt>
     <dd>
       "Each flood or thirsty week costs a heart. "
-      if session.game.amends == :made {
-        "Lose your last"
-      } else if session.game.first_hearts == 2 {
-        "Lose both"
-      } else {
-        "Lose all {session.game.first_hearts}"
-      }
-      ", and you're dismissed."
+      "Lose {every_heart(session.game)}, and you're dismissed."
     </dd>
     <dt>"Power"</dt>
     <dd>
@@ -130,17 +132,17 @@ view Hazards() {
     <dd>
       "There are three to win, and only a keeper who lasts to the end of the runoff wins any."
       <ul class="goals">
-        <li><Icon name={icons.star}/>"Survive the year"</li>
-        <li><Icon name={icons.star}/>"Harm no town"</li>
-        <li><Icon name={icons.star}/>"Make {session.game.climate.power_goal} power"</li>
+        for star in Star.all {
+          <li><Icon name={icons.star}/>{star.label(session.game)}</li>
+        }
       </ul>
     </dd>
   </dl>
 }
 
-view Careers() {
+view CareerRules() {
   <h3>"Careers"</h3>
-  <dl class="careers">
+  <dl class="career-rules">
     <dt>"Years"</dt>
     <dd>
       "“New year” also offers a career of five years: gentle, stormy, stormy, monsoon, monsoon. "

@@ -23,6 +23,9 @@ pub fn plant_trees(layout: Layout) -> List<Point> {
 
 fn is_free(spot: Point, layout: Layout) -> Bool {
   is_inland = if layout == :wide { spot.x < 715 } else { spot.y < 560 }
+
+  // The trees are the same in every game, so that building moves none of them. They leave room only
+  // for the mills of a valley with no works, and Marsh Mill's site is chosen to miss them.
   mills = Mill.all.filter(mill => Works {}.has_mill(mill))
   sites = mills.map(mill => layout.mill_site(mill)) + Town.all.map(town => layout.town_site(town))
   is_inland

@@ -12,24 +12,23 @@ table blurb(climate: Climate) -> Str {
   :monsoon => "10 weeks of deluge, and then 6 of drought."
 }
 
-fn climate_of(setup: Setup) -> Climate? {
-  if setup is :year(climate, _) { climate } else { none }
+// The game that a link names, or else one of the kind that's being played, with a random number.
+fn first_offer() -> Setup {
+  links.invitation else session.record.setup().with_number(1 + Random.below(last_year))
 }
 
 pub view YearDialog(on.close) {
-  // This is none while a career is chosen.
-  var climate = climate_of(links.invitation else session.record.setup())
-  var number: YearNumber? = match links.invitation {
-    some(:year(_, invited)) | some(:career(invited)) => invited
-    none => 1 + Random.below(last_year)
-  }
+  var setup = first_offer()
 
-  live field = if @climate is none { "Career number" } else { "Year" }
+  // The field may be blank or out of range, so the setup takes its number only on "Begin".
+  var number: YearNumber? = @setup.number()
+
+  live is_career = @setup is :career(_)
+  live field = if @is_career { "Career number" } else { "Year" }
 
   fn begin() {
     chosen = @number else return
-    setup: Setup = if @climate is some(climate) { :year(climate, chosen) } else { :career(chosen) }
-    if session.start(setup) { on.close() }
+    if session.start(@setup.with_number(chosen)) { on.close() }
   }
 
   <dialog.Dialog aria-label="A new year" on.close={on.close()}>
@@ -39,22 +38,23 @@ pub view YearDialog(on.close) {
       </h2>
       <fieldset>
         <legend>"One year's climate, or a career"</legend>
-        for choice in Climate.all {
+        for climate in Climate.all {
+          year = Setup.year(climate, @setup.number())
           <Choice
-            label={choice.label}
-            about={blurb(choice)}
-            best={session.record.best_in(choice)
+            label={climate.label}
+            about={blurb(climate)}
+            best={session.record.best_in(climate)
               .map(best => "{best.stars.with_noun("star", "stars")}, {best.power} power")}
-            is_chosen={@climate == choice}
-            on.choose={@climate = choice}
+            is_chosen={@setup == year}
+            on.choose={@setup = year}
           />
         }
         <Choice
           label="Career"
           about="Five years, with winters in which your power buys works."
           best={session.record.best_career.map(best => sum_up(best))}
-          is_chosen={@climate is none}
-          on.choose={@climate = none}
+          is_chosen={@is_career}
+          on.choose={@setup = :career(@setup.number())}
         />
       </fieldset>
       <label>
@@ -62,7 +62,7 @@ pub view YearDialog(on.close) {
         <input inputmode="numeric" aria-label={@field} value={edit @number}/>
         <small>
           "From 1 to {last_year}. "
-          if @climate is none {
+          if @is_career {
             "A career plays the year with its number, and then the next four."
           } else {
             "In one climate, a year always has the same weather and opening hand."
