@@ -1,7 +1,8 @@
 import random
-import ./dangers { dangers }
+import ./dangers { dangers, worst_excess }
 import ./game { game_on, game_with, with_purse }
 import ./notation { plan, written }
+import ./record { Record, advised_spring, advised_until }
 import ./variety { choose_plan, numbered_works }
 import ./water { lake_of }
 import ./weather { Climate, Week, dry_drizzle_of, parched, storm_of, sunny }
@@ -83,6 +84,21 @@ test "the advice keeps what a raised dam can hold, and sends what Saltmouth's le
   works = Works { saltmouth_levee: 2, has_marsh_mill: true }
   last_week = game_with("As 2s 4s 5s 7s 8s 10s Js", weeks: [sunny], works: works)
   expect written(advise(last_week).cards_at(:suit)) == "2s 4s 5s 7s 8s 10s Js"
+}
+
+// README.md gives these two limits.
+test "the advice can risk an overflow that it would avoid after amends" {
+  var game = advised_until(advised_spring(111, 1), 8).replay()
+  expect worst_excess(game, advise(game)) == 1
+  game.make_amends()
+  expect worst_excess(game, advise(game)) <= 0
+}
+
+test "the advice can risk an overflow that four pairs would avoid" {
+  game = advised_until(Record { climate: :stormy, year: 1253 }, 8).replay()
+  four_pairs = plan(pairs: "2s 2c 7h 7c 8c 8d Qh Qc")
+  expect worst_excess(game, advise(game)) > 0
+  expect game.refusal(four_pairs) is none and worst_excess(game, four_pairs) <= 0
 }
 
 // Whether the page's own warnings say that the year is lost, whatever is released later. Thirst in
