@@ -96,7 +96,7 @@ These are proved, even for a career from a damaged save:
 
 "Make amends" is saved at once, asks no question, and can't be taken back. It leaves the picked cards and the gates as they were. The restored heart is lost, and carries over, like any other. It doesn't undo a harm, so it never wins back "Harm no town". A career's ending marks each year with amends, lost or not.
 
-If a release first makes the certain harms as many as the hearts left, but doesn't put the year beyond saving, the question says that the year will be lost *unless* amends are made in time. That takes a later week of the year that begins with one or two hearts. In a rainless week, amends and the right releases will then save it. While rain can still come, it may overflow the lake or deal too little, so the question adds "Even that may not be enough." The page asks again before the release that would leave it too late, and adds that amends can be made first, if that release then wouldn't put the year beyond saving.
+If a release first makes the certain harms as many as the hearts left, but doesn't put the year beyond saving, the question says that the year will be lost *unless* amends are made in time. That takes a later week of the year that begins with one or two hearts. In a rainless week, amends and the right releases will then save it. In earlier weeks the rain may yet overflow the lake or deal too little, so the question adds "Even that may not be enough." The page asks again before the release that would leave it too late, and adds that amends can be made first, if that release then wouldn't put the year beyond saving.
 
 These are proved, even for a career from a damaged save:
 
